@@ -5,6 +5,7 @@ must not panic
 pub const max_block_size = 1024
 pub const full_tries = 3
 
+pub type Tag = Int where it >= 0
 pub type BlockSize = Int where 1 <= it <= max_block_size
 pub type Tries = Int where 0 <= it <= full_tries
 pub type Bars = Int where 0 <= it <= 5
@@ -26,7 +27,7 @@ pub type Reply =
 pub type Notice = booted | network_up | network_down | data_down | session_down | signal(Bars)
 
 // A reply comes with the tag of the command that it answers.
-pub type Message = reply(Int, Reply) | notice(Notice)
+pub type Message = reply(Tag, Reply) | notice(Notice)
 
 // Returns the size of the block that follows, if the line is a block's header.
 pub fn parse_block_header(line: [u8]) -> BlockSize? {

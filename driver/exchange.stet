@@ -1,0 +1,60 @@
+// Matches replies to commands. One command is awaited at a time, and no tag is ever used twice.
+
+must only panic explicitly
+
+import ./commands { Command }
+import ./messages { Tag }
+
+// The data sheet promises an answer within a second. The rest is for audio that's ahead of it.
+const local_timeout = 2s
+const network_timeout = 30s
+
+pub data Awaited { command: Command, deadline: MonotonicTime }
+
+// The command that's awaited is always the one with the last tag.
+pub type Exchange { pub readonly last_tag: Size = 0, pub readonly awaited: Awaited? = none }
+  // Once a command is over, it stays over.
+  claim every method {
+    every tag: Tag {
+      if (old self).is_over(tag) { @is_over(tag) }
+    }
+  }
+
+pub fn Exchange.new() -> Exchange { Exchange {} }
+
+// Whether a command was sent with this tag, and has since been answered or given up on.
+pub spec fn Exchange.is_over(self, tag: Int) -> Bool {
+  tag < @last_tag or (tag == @last_tag and @awaited is none)
+}
+
+// Starts to await a command, in place of any other, and returns the tag to send it with.
+pub fn Exchange.start(edit self, command: Command, now: MonotonicTime) -> Tag {
+  claim result == @last_tag and result > old @last_tag
+
+  timeout = if waits_for_network(command) { network_timeout } else { local_timeout }
+  @awaited = Awaited { command, deadline: now + timeout }
+  @last_tag += 1
+  @last_tag
+}
+
+// Returns the command that a reply with this tag completes, if it's still awaited.
+pub fn Exchange.complete(edit self, tag: Tag) -> Command? {
+  claim if (old self).is_over(tag) { result is none and identical(self, old self) }
+  claim result == if tag == old @last_tag { old @awaited?.command } else { none }
+
+  if tag != @last_tag { return none }
+  @awaited.take()?.command
+}
+
+// Gives up on the awaited command if its time has run out, and returns it.
+pub fn Exchange.expire(edit self, now: MonotonicTime) -> Command? {
+  claim if result is not none { @is_over(old @last_tag) }
+
+  if now < (try @awaited).deadline { return none }
+  @awaited.take()?.command
+}
+
+pub fn Exchange.abandon(edit self) { @awaited = none }
+
+// Whether the reply depends on coverage, so that its absence says nothing about the modem.
+pub fn waits_for_network(command: Command) -> Bool { command is :attach | :open }

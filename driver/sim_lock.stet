@@ -1,0 +1,87 @@
+// Decides when the unlock code may be sent. Three wrong tries block a SIM, far from anyone who
+// could mend it.
+//
+// A rejection can be lost on the line, or forgotten when the box restarts, but the SIM's own count
+// of tries can't. So a code is only sent while that count shows that it hasn't been rejected.
+
+must not panic
+
+import ./commands { Code }
+import ./messages { Tries, full_tries }
+
+// `in_doubt` means that the code was sent, and its outcome isn't known yet.
+pub type Standing = usable | in_doubt | rejected
+
+pub type CodeRefused = not_4_to_8_digits | already_rejected | still_trying_another
+
+CodeRefused is Shown {
+  fn text(self) -> Text {
+    match self {
+      :not_4_to_8_digits => "an unlock code has to be 4 to 8 digits"
+      :already_rejected => "the SIM has already rejected that code"
+      :still_trying_another => "the SIM hasn't answered the last code yet"
+    }
+  }
+}
+
+pub type SimLock {
+  pub readonly code: Code?,
+  pub readonly standing: Standing = :usable,
+  // The code is only sent to a SIM that has at least this many tries left.
+  pub readonly tries_needed: Tries = full_tries,
+  earlier_rejected: List<Code> = [],
+} where tries_needed > 0
+  claim if @code is some(code) { not @earlier_rejected.has(code) }
+
+  // A rejection is never forgotten.
+  claim every method {
+    every code: Code {
+      if (old self).has_rejected(code) { @has_rejected(code) }
+    }
+  }
+
+pub fn SimLock.new(code: Code?) -> SimLock { SimLock { code } }
+
+pub fn SimLock.has_rejected(self, code: Code) -> Bool {
+  (@standing is :rejected and @code == code) or @earlier_rejected.has(code)
+}
+
+// Takes the news that the SIM is locked, and returns the code to send, if one may be sent.
+pub fn SimLock.code_to_try(edit self, tries_left: Tries) -> Code? {
+  claim if result is some(code) { not @has_rejected(code) and tries_left > 0 }
+
+  if tries_left < @tries_needed {
+    // If a try has been used up since the code was sent, it was rejected.
+    @note_rejected()
+    return none
+  }
+
+  if @standing is :rejected { return none }
+  code = try @code
+  @standing = :in_doubt
+  @tries_needed = tries_left
+  code
+}
+
+pub fn SimLock.note_unlocked(edit self) {
+  if @standing is :in_doubt {
+    @standing = :usable
+    @tries_needed = full_tries
+  }
+}
+
+pub fn SimLock.note_rejected(edit self) {
+  if @standing is :in_doubt { @standing = :rejected }
+}
+
+// Takes a code that a person has entered, which may use even the SIM's last try.
+pub fn SimLock.enter(edit self, code: Code) fails CodeRefused {
+  claim fails == ((old self).has_rejected(code) or old @standing is :in_doubt)
+
+  if @has_rejected(code) { fail :already_rejected }
+  if @standing is :in_doubt { fail :still_trying_another }
+  if @standing is :rejected and @code is some(rejected) { @earlier_rejected.push(rejected) }
+  @code = code
+  @standing = :usable
+  @tries_needed = 1
+}

@@ -1,0 +1,124 @@
+// Decides how long to wait after a setback, and when to try something stronger.
+//
+// There are two ladders, and nothing leads from one to the other. Only the modem's own faults climb
+// the one that restarts it. The network's failures climb one that ends with the radio.
+
+must not panic
+
+import ./commands { Command }
+
+const shortest_backoff = 1s
+const longest_backoff = 30s
+
+pub const faults_per_remedy = 3
+
+// A remedy has worked if the modem is still healthy this long afterward.
+const probation = 5m
+
+// A search that has found nothing for this long is started afresh.
+const longest_search = 10m
+
+// The first retry is immediate, because someone may be on the air.
+type Backoff { delay: Duration = 0s } where 0s <= delay <= longest_backoff
+
+fn Backoff.next(edit self) -> Duration {
+  delay = @delay
+  @delay = (delay * 2).clamp(shortest_backoff, longest_backoff)
+  delay
+}
+
+pub type Remedy = restart_command | reset_pin | power_cycle
+pub type Response = retry_after(Duration) | apply(Remedy)
+
+pub type ModemRecovery {
+  // How many faults there have been in a row, since the last remedy.
+  pub readonly faults: Int = 0,
+  // The last remedy, unless it's known to have worked.
+  pub readonly last_remedy: Remedy? = none,
+  probation_ends: MonotonicTime = MonotonicTime.distant_past(),
+  backoff: Backoff = Backoff {},
+} where 0 <= faults < faults_per_remedy
+
+pub fn ModemRecovery.new() -> ModemRecovery { ModemRecovery {} }
+
+pub fn ModemRecovery.note_fault(edit self, now: MonotonicTime) -> Response {
+  claim (result is :apply(_)) == (old @faults == 2)
+  claim if result is :apply(:reset_pin) { old @last_remedy == :restart_command }
+  claim if result is :apply(:power_cycle) { old @last_remedy == :reset_pin }
+
+  if @faults + 1 < faults_per_remedy {
+    @faults += 1
+    return :retry_after(@backoff.next())
+  }
+
+  remedy: Remedy = match @last_remedy {
+    none | some(:power_cycle) => :restart_command
+    some(:restart_command) => :reset_pin
+    some(:reset_pin) => :power_cycle
+  }
+
+  @faults = 0
+  @last_remedy = remedy
+  @probation_ends = now + probation
+  :apply(remedy)
+}
+
+// The modem has answered all that it was asked, whether or not the news was good.
+pub fn ModemRecovery.note_healthy(edit self, now: MonotonicTime) {
+  @faults = 0
+  @backoff = Backoff {}
+
+  // A restart can hide a fault until the modem has registered again. Without a probation, such a
+  // modem would be restarted forever, and never reset.
+  if now >= @probation_ends { @last_remedy = none }
+}
+
+// A stage to take down on purpose, so that it's set up afresh.
+pub type Teardown = session | data | radio
+
+pub table command_for(teardown: Teardown) -> Command {
+  :session => :close
+  :data    => :detach
+  :radio   => :radio_off
+}
+
+pub type NetworkRecovery {
+  // This stays set until the modem has confirmed it.
+  pub readonly teardown: Teardown? = none,
+  failures: Int = 0,
+  search_ends: MonotonicTime? = none,
+  backoff: Backoff = Backoff {},
+} where 0 <= failures < 6
+
+pub fn NetworkRecovery.new() -> NetworkRecovery { NetworkRecovery {} }
+
+// Returns how long to wait after a setback that doesn't put the lower stages in doubt.
+pub fn NetworkRecovery.note_setback(edit self) -> Duration { @backoff.next() }
+
+// Returns how long to wait after the network has failed to do its part. Every third failure takes
+// down a lower stage, since the modem may wrongly believe that it's up.
+pub fn NetworkRecovery.note_failure(edit self) -> Duration {
+  @failures = (@failures + 1) % 6
+  if @failures == 3 { @teardown = :data }
+  if @failures == 0 { @teardown = :radio }
+  @backoff.next()
+}
+
+// The session is open and carries nothing, so it has to be closed too.
+pub fn NetworkRecovery.note_stall(edit self) -> Duration {
+  @teardown = :session
+  @note_failure()
+}
+
+pub fn NetworkRecovery.note_unregistered(edit self, now: MonotonicTime) {
+  ends = @search_ends else now + longest_search
+  @search_ends = ends
+  if now >= ends { @teardown = :radio }
+}
+
+pub fn NetworkRecovery.note_registered(edit self) { @search_ends = none }
+
+pub fn NetworkRecovery.note_torn_down(edit self) {
+  @teardown = none
+  @search_ends = none
+}

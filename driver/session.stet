@@ -1,0 +1,218 @@
+// Decides what to do next, from the modem's messages and the time. It never sees a byte.
+//
+// It keeps no belief about which stages are up, since a notice can be missed. After any setback it
+// runs a check, which asks about each stage from the bottom, and sets up only what's missing. So
+// the first connection and every later one take the same path.
+
+must only panic explicitly
+
+import ./commands { Code, Command }
+import ./exchange { Exchange }
+import ./messages { Reply, Tag, Tries }
+import ./recovery { ModemRecovery, NetworkRecovery }
+import ./sim_lock { CodeRefused, SimLock }
+import ./status { Status, Trouble }
+
+const power_off_time = 1s
+const reset_time = 200ms
+
+// The data sheet allows three seconds.
+const boot_time = 4s
+
+// How often to ask again while waiting for something that the driver can't bring about.
+const poll_interval = 5s
+
+// The modem runs while it has power and isn't held in reset.
+pub data Pins { power: Bool, reset: Bool }
+
+pub type Order = send(Tag, Command) | set_pins(Pins)
+
+// The next thing to do, once it's due.
+pub type Task = cut_power | hold_reset | let_run | restart | check | send(Command) | await_reply
+
+pub type Session {
+  pub readonly status: Status = :starting,
+  // This is none unless the SIM was locked when it was last asked.
+  pub readonly tries_left: Tries? = none,
+  // The modem may have been left in any state, with replies to another run's tags still to come.
+  pub readonly task: Task = :cut_power,
+  due: MonotonicTime = MonotonicTime.distant_past(),
+  needs_sync: Bool = true,
+  pub readonly exchange: Exchange = Exchange.new(),
+  pub readonly lock: SimLock,
+  pub readonly modem: ModemRecovery = ModemRecovery.new(),
+  network: NetworkRecovery = NetworkRecovery.new(),
+}
+
+pub fn Session.new(code: Code?) -> Session { Session { lock: SimLock.new(code) } }
+
+// Notices timeouts, and returns the order that's due, if there is one.
+pub fn Session.advance(edit self, now: MonotonicTime) -> Order? {
+  if @exchange.expire(now) is some(command) { @timed_out(command, now) }
+  if now < @due { return none }
+
+  match @task {
+    :cut_power => {
+      @schedule(:let_run, now + power_off_time)
+      :set_pins(Pins { power: false, reset: false })
+    }
+    :hold_reset => {
+      @schedule(:let_run, now + reset_time)
+      :set_pins(Pins { power: true, reset: true })
+    }
+    :let_run => {
+      @schedule(:check, now + boot_time)
+      :set_pins(Pins { power: true, reset: false })
+    }
+    :restart => {
+      // There's no reply to await.
+      tag = @exchange.start(:restart, now)
+      @schedule(:check, now + boot_time)
+      :send(tag, :restart)
+    }
+    :check => @start(@first_command_of_check(), now)
+    :send(command) => @start(command, now)
+    :await_reply => none
+  }
+}
+
+pub fn Session.receive_reply(edit self, tag: Tag, reply: Reply, now: MonotonicTime) {
+  command = @exchange.complete(tag) else return
+  match (command, reply) {
+    (:sync, :ok) => {
+      @needs_sync = false
+      @schedule(:check, now)
+    }
+    (:close | :detach | :radio_off, :ok) => {
+      @network.note_torn_down()
+      @schedule(:check, now)
+    }
+
+    (:ask_sim, :sim(:ready)) | (:unlock(_), :ok) => {
+      @lock.note_unlocked()
+      @tries_left = none
+      @send(:ask_network, now)
+    }
+    (:ask_sim, :sim(:locked(tries_left))) => @sim_is_locked(tries_left, now)
+    (:ask_sim, :sim(:absent)) => {
+      @tries_left = none
+      @wait(:no_sim, poll_interval, now)
+    }
+    (:unlock(_), :wrong_code) => {
+      @lock.note_rejected()
+      @send(:ask_sim, now)
+    }
+
+    (:ask_network, :network(:registered)) => {
+      @network.note_registered()
+      @send(:ask_data, now)
+    }
+    (:ask_network, :network(:off)) => @send(:radio_on, now)
+    (:ask_network, :network(:searching)) | (:radio_on, :ok) => @wait_for_network(:searching, now)
+    (:ask_network, :network(:denied)) => @wait_for_network(:denied, now)
+
+    (:ask_data, :attached(true)) => @send(:ask_session, now)
+    (:ask_data, :attached(false)) => {
+      @status = :attaching
+      @send(:attach, now)
+    }
+    (:attach, :failed) => @wait(:attach_failed, @network.note_failure(), now)
+
+    (:ask_session, :session_open(false)) | (:attach, :ok) => {
+      @status = :opening
+      @send(:open, now)
+    }
+    (:ask_session, :session_open(true)) | (:open, :ok) => @session_is_open(now)
+    (:open, :failed) => @wait(:open_failed, @network.note_failure(), now)
+    (:open, :refused) => @wait(:refused, @network.note_setback(), now)
+
+    // ERROR, or a reply that doesn't fit its command.
+    else => @fault(:modem_error, now)
+  }
+}
+
+// The parser has lost its place, and hears nothing until the modem is asked to sync.
+pub fn Session.line_damaged(edit self, now: MonotonicTime) {
+  if @needs_sync { return }
+  @needs_sync = true
+  if @is_relying_on_modem() { @fault(:line_damaged, now) }
+}
+
+pub fn Session.enter_code(edit self, code: Code) fails CodeRefused { @lock.enter(code) }
+
+fn Session.first_command_of_check(self) -> Command {
+  if @needs_sync { return :sync }
+  if @network.teardown is some(teardown) { recovery.command_for(teardown) } else { :ask_sim }
+}
+
+fn Session.sim_is_locked(edit self, tries_left: Tries, now: MonotonicTime) {
+  @tries_left = tries_left
+  if @lock.code_to_try(tries_left) is some(code) {
+    @status = :unlocking
+    @send(:unlock(code), now)
+  } else if tries_left == 0 {
+    @wait(:sim_blocked, poll_interval, now)
+  } else {
+    @wait(
+      if @lock.standing is :rejected { :code_rejected } else { :code_needed },
+      poll_interval,
+      now,
+    )
+  }
+}
+
+fn Session.wait_for_network(edit self, trouble: Trouble, now: MonotonicTime) {
+  @network.note_unregistered(now)
+  @wait(trouble, poll_interval, now)
+}
+
+fn Session.session_is_open(edit self, now: MonotonicTime) {
+  @status = :online
+  @modem.note_healthy(now)
+  @schedule(:check, now + poll_interval)
+}
+
+fn Session.timed_out(edit self, command: Command, now: MonotonicTime) {
+  match command {
+    :attach => @wait(:attach_failed, @network.note_failure(), now)
+    :open => @wait(:open_failed, @network.note_failure(), now)
+    else => @fault(:modem_silent, now)
+  }
+}
+
+// Between checks, a modem that's booting or making noise does no harm, and isn't counted as faulty.
+fn Session.is_relying_on_modem(self) -> Bool {
+  @status is :online or @task is :send(_) | :await_reply
+}
+
+// Ends a check that found trouble outside the modem.
+fn Session.wait(edit self, trouble: Trouble, delay: Duration, now: MonotonicTime) {
+  @status = :down(trouble)
+  @modem.note_healthy(now)
+  @schedule(:check, now + delay)
+}
+
+// Ends a check in which the modem itself failed. This is the only way to a remedy.
+fn Session.fault(edit self, trouble: Trouble, now: MonotonicTime) {
+  @status = :down(trouble)
+  match @modem.note_fault(now) {
+    :retry_after(delay) => @schedule(:check, now + delay)
+    :apply(:restart_command) => @schedule(:restart, now)
+    :apply(:reset_pin) => @schedule(:hold_reset, now)
+    :apply(:power_cycle) => @schedule(:cut_power, now)
+  }
+}
+
+fn Session.send(edit self, command: Command, now: MonotonicTime) { @schedule(:send(command), now) }
+
+// Replaces the task, and stops awaiting any reply.
+fn Session.schedule(edit self, task: Task, due: MonotonicTime) {
+  @exchange.abandon()
+  @task = task
+  @due = due
+}
+
+fn Session.start(edit self, command: Command, now: MonotonicTime) -> Order {
+  @task = :await_reply
+  :send(@exchange.start(command, now), command)
+}

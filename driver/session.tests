@@ -1,0 +1,133 @@
+// Plays the modem's side of a conversation.
+type Script { session: Session, now: MonotonicTime = MonotonicTime.distant_past() }
+
+fn code() -> Code { Code.parse("1234") else panic("the test's code is valid") }
+
+// Waits for the next order, and returns it with how long that took.
+fn Script.next_order(edit self) -> (Duration, Order) {
+  start = @now
+  loop {
+    if @session.advance(@now) is some(order) { return (@now - start, order) }
+    @now += 100ms
+  }
+}
+
+// Expects a command after exactly this delay, and returns its tag.
+fn Script.expect_command(edit self, command: Command, delay: Duration = 0s) -> Tag {
+  (waited, order) = @next_order()
+  expect order is :send(_, sent) and sent == command and waited == delay
+  @session.exchange.last_tag
+}
+
+fn Script.answer(edit self, command: Command, reply: Reply, delay: Duration = 0s) {
+  tag = @expect_command(command, delay)
+  @session.receive_reply(tag, reply, @now)
+}
+
+fn Script.expect_pins(edit self, power: Bool, reset: Bool, delay: Duration) {
+  expect @next_order() == (delay, :set_pins(Pins { power, reset }))
+}
+
+fn Script.confirm_registered(edit self, delay: Duration = 0s) {
+  @answer(:ask_sim, :sim(:ready), delay)
+  @answer(:ask_network, :network(:registered))
+}
+
+fn powered_up() -> Script {
+  var script = Script { session: Session.new(code()) }
+  script.expect_pins(power: false, reset: false, delay: 0s)
+  script.expect_pins(power: true, reset: false, delay: 1s)
+  script.answer(:sync, :ok, 4s)
+  script
+}
+
+test "the first connection goes through every stage" {
+  var script = powered_up()
+  script.answer(:ask_sim, :sim(:locked(3)))
+  script.answer(:unlock(code()), :ok)
+  script.answer(:ask_network, :network(:searching))
+  expect script.session.status == :down(:searching)
+  script.confirm_registered(5s)
+  script.answer(:ask_data, :attached(false))
+  script.answer(:attach, :ok)
+  script.answer(:open, :ok)
+  expect script.session.status == :online
+}
+
+test "a late reply changes nothing, and the next check finds out what happened" {
+  var script = powered_up()
+  script.confirm_registered()
+  script.answer(:ask_data, :attached(false))
+  late = script.expect_command(:attach)
+  script.confirm_registered(30s)
+  script.answer(:ask_data, :attached(true))
+  script.answer(:ask_session, :session_open(false))
+  _ = script.expect_command(:open)
+  script.session.receive_reply(late, :ok, script.now)
+  expect script.session.status == :opening
+}
+
+test "a session that won't open gets a fresh attachment, and then a fresh radio" {
+  var script = powered_up()
+  script.confirm_registered()
+  for delay in [0s, 1s, 2s, 4s, 8s, 16s] {
+    script.answer(:ask_data, :attached(true))
+    script.answer(:ask_session, :session_open(false))
+    script.answer(:open, :failed)
+    if delay == 2s { script.answer(:detach, :ok, delay) }
+    if delay < 16s {
+      script.confirm_registered(if delay == 2s { 0s } else { delay })
+    }
+  }
+
+  script.answer(:radio_off, :ok, 16s)
+  script.answer(:ask_sim, :sim(:ready))
+  script.answer(:ask_network, :network(:off))
+  script.answer(:radio_on, :ok)
+  expect script.session.status == :down(:searching)
+}
+
+test "a silent modem is asked again, restarted, reset and then power cycled" {
+  var script = powered_up()
+  for delay in [0s, 2s, 3s] { _ = script.expect_command(:ask_sim, delay) }
+  _ = script.expect_command(:restart, 2s)
+  for delay in [4s, 4s, 6s] { _ = script.expect_command(:ask_sim, delay) }
+  script.expect_pins(power: true, reset: true, delay: 2s)
+  script.expect_pins(power: true, reset: false, delay: 200ms)
+  for delay in [4s, 10s, 18s] { _ = script.expect_command(:ask_sim, delay) }
+  script.expect_pins(power: false, reset: false, delay: 2s)
+  script.expect_pins(power: true, reset: false, delay: 1s)
+}
+
+test "a modem that only fails partway through each check is still restarted" {
+  var script = powered_up()
+  for delay in [0s, 0s, 1s] {
+    script.confirm_registered(delay)
+    script.answer(:ask_data, each(Reply.error, Reply.ok))
+  }
+
+  _ = script.expect_command(:restart)
+}
+
+test "a rejected code is reported, and only a new one is sent" {
+  var script = powered_up()
+  script.answer(:ask_sim, :sim(:locked(3)))
+  script.answer(:unlock(code()), :wrong_code)
+  script.answer(:ask_sim, :sim(:locked(2)))
+  expect script.session.status == :down(:code_rejected) and script.session.tries_left == 2
+  script.answer(:ask_sim, :sim(:locked(2)), 5s)
+
+  other = try Code.parse("5678")
+  script.session.enter_code(other)
+  script.answer(:ask_sim, :sim(:locked(2)), 5s)
+  script.answer(:unlock(other), :ok)
+  expect script.session.tries_left is none
+}
+
+test "a burst of damage is one fault, and is followed by a sync" {
+  var script = powered_up()
+  _ = script.expect_command(:ask_sim)
+  for _ in 0..10 { script.session.line_damaged(script.now) }
+  script.answer(:sync, :ok)
+  script.confirm_registered()
+}

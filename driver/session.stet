@@ -8,7 +8,7 @@ must only panic explicitly
 
 import ./commands { Code, Command }
 import ./exchange { Exchange }
-import ./messages { Reply, Tag, Tries }
+import ./messages { Bars, Notice, Reply, Tag, Tries }
 import ./recovery { ModemRecovery, NetworkRecovery }
 import ./sim_lock { CodeRefused, SimLock }
 import ./status { Status, Trouble }
@@ -19,8 +19,11 @@ const reset_time = 200ms
 // The data sheet allows three seconds.
 const boot_time = 4s
 
-// How often to ask again while waiting for something that the driver can't bring about.
+// How often to ask about an open session, or about something that the driver can only wait for.
 const poll_interval = 5s
+
+// A session that has worked for this long starts the network's backoff afresh.
+const steady_time = 30s
 
 // The modem runs while it has power and isn't held in reset.
 pub data Pins { power: Bool, reset: Bool }
@@ -34,6 +37,7 @@ pub type Session {
   pub readonly status: Status = :starting,
   // This is none unless the SIM was locked when it was last asked.
   pub readonly tries_left: Tries? = none,
+  pub readonly signal: Bars? = none,
   // The modem may have been left in any state, with replies to another run's tags still to come.
   pub readonly task: Task = :cut_power,
   due: MonotonicTime = MonotonicTime.distant_past(),
@@ -42,13 +46,20 @@ pub type Session {
   pub readonly lock: SimLock,
   pub readonly modem: ModemRecovery = ModemRecovery.new(),
   network: NetworkRecovery = NetworkRecovery.new(),
+  audio_timeout: Duration?,
+  online_since: MonotonicTime = MonotonicTime.distant_past(),
+  // When audio last came, or when the session opened if that's later.
+  last_progress: MonotonicTime = MonotonicTime.distant_past(),
 }
 
-pub fn Session.new(code: Code?) -> Session { Session { lock: SimLock.new(code) } }
+pub fn Session.new(code: Code?, audio_timeout: Duration?) -> Session {
+  Session { lock: SimLock.new(code), audio_timeout }
+}
 
 // Notices timeouts, and returns the order that's due, if there is one.
 pub fn Session.advance(edit self, now: MonotonicTime) -> Order? {
   if @exchange.expire(now) is some(command) { @timed_out(command, now) }
+  if @has_stalled(now) { @wait(:stalled, @network.note_stall(), now) }
   if now < @due { return none }
 
   match @task {
@@ -118,6 +129,9 @@ pub fn Session.receive_reply(edit self, tag: Tag, reply: Reply, now: MonotonicTi
     }
     (:attach, :failed) => @wait(:attach_failed, @network.note_failure(), now)
 
+    (:ask_session, :session_open(false)) if @status is :online => {
+      @wait(:dropped, @network.note_setback(), now)
+    }
     (:ask_session, :session_open(false)) | (:attach, :ok) => {
       @status = :opening
       @send(:open, now)
@@ -130,6 +144,25 @@ pub fn Session.receive_reply(edit self, tag: Tag, reply: Reply, now: MonotonicTi
     else => @fault(:modem_error, now)
   }
 }
+
+// A notice only brings a check forward. One that comes during a check can be ignored, since the
+// next question or step will run into the same loss.
+pub fn Session.receive_notice(edit self, notice: Notice, now: MonotonicTime) {
+  is_online = @status is :online
+  match notice {
+    :signal(bars) => @signal = bars
+    :booted => {
+      @signal = none
+      if @is_relying_on_modem() { @fault(:modem_restarted, now) }
+    }
+    :network_up => if @task is :check and @status is :down(:searching | :denied) { @due = now }
+    :network_down => if is_online or @is_awaiting_network() { @wait_for_network(:searching, now) }
+    :data_down => if is_online { @wait(:detached, @network.note_setback(), now) }
+    :session_down => if is_online { @wait(:dropped, @network.note_setback(), now) }
+  }
+}
+
+pub fn Session.heard_audio(edit self, now: MonotonicTime) { @last_progress = now }
 
 // The parser has lost its place, and hears nothing until the modem is asked to sync.
 pub fn Session.line_damaged(edit self, now: MonotonicTime) {
@@ -167,9 +200,25 @@ fn Session.wait_for_network(edit self, trouble: Trouble, now: MonotonicTime) {
 }
 
 fn Session.session_is_open(edit self, now: MonotonicTime) {
-  @status = :online
+  if @status is not :online {
+    @status = :online
+    @online_since = now
+    @last_progress = now
+  }
+
+  worked_until = if @audio_timeout is none { now } else { @last_progress }
+  if worked_until - @online_since >= steady_time { @network = NetworkRecovery.new() }
   @modem.note_healthy(now)
-  @schedule(:check, now + poll_interval)
+  @schedule(:send(:ask_session), now + poll_interval)
+}
+
+// A modem can go on calling a session open long after its far end has gone.
+fn Session.has_stalled(self, now: MonotonicTime) -> Bool {
+  @status is :online and @audio_timeout is some(timeout) and now - @last_progress >= timeout
+}
+
+fn Session.is_awaiting_network(self) -> Bool {
+  @exchange.awaited is some(awaited) and exchange.waits_for_network(awaited.command)
 }
 
 fn Session.timed_out(edit self, command: Command, now: MonotonicTime) {
@@ -180,10 +229,9 @@ fn Session.timed_out(edit self, command: Command, now: MonotonicTime) {
   }
 }
 
-// Between checks, a modem that's booting or making noise does no harm, and isn't counted as faulty.
-fn Session.is_relying_on_modem(self) -> Bool {
-  @status is :online or @task is :send(_) | :await_reply
-}
+// While the connection is down and between checks, a modem that's booting or making noise does no
+// harm, and isn't counted as faulty.
+fn Session.is_relying_on_modem(self) -> Bool { @task is :send(_) | :await_reply }
 
 // Ends a check that found trouble outside the modem.
 fn Session.wait(edit self, trouble: Trouble, delay: Duration, now: MonotonicTime) {

@@ -33,8 +33,8 @@ fn Script.confirm_registered(edit self, delay: Duration = 0s) {
   @answer(:ask_network, :network(:registered))
 }
 
-fn powered_up() -> Script {
-  var script = Script { session: Session.new(code()) }
+fn powered_up(audio_timeout: Duration? = none) -> Script {
+  var script = Script { session: Session.new(code(), audio_timeout) }
   script.expect_pins(power: false, reset: false, delay: 0s)
   script.expect_pins(power: true, reset: false, delay: 1s)
   script.answer(:sync, :ok, 4s)
@@ -130,4 +130,80 @@ test "a burst of damage is one fault, and is followed by a sync" {
   for _ in 0..10 { script.session.line_damaged(script.now) }
   script.answer(:sync, :ok)
   script.confirm_registered()
+}
+
+fn Script.reopen(edit self, delay: Duration = 0s) {
+  @confirm_registered(delay)
+  @answer(:ask_data, :attached(true))
+  @answer(:ask_session, :session_open(false))
+  @answer(:open, :ok)
+}
+
+fn online(audio_timeout: Duration? = none) -> Script {
+  var script = powered_up(audio_timeout)
+  script.reopen()
+  script
+}
+
+test "a dropped session is reopened at once, with or without a notice" {
+  var script = online()
+  if each(true, false) {
+    script.session.receive_notice(:session_down, script.now)
+  } else {
+    script.answer(:ask_session, :session_open(false), 5s)
+  }
+
+  expect script.session.status == :down(:dropped)
+  script.reopen()
+}
+
+test "a session that keeps dropping is backed off, until it has held for a while" {
+  var script = online()
+  for delay in [0s, 1s, 2s, 4s] {
+    script.session.receive_notice(:session_down, script.now)
+    script.reopen(delay)
+  }
+
+  for _ in 0..6 { script.answer(:ask_session, :session_open(true), 5s) }
+  script.session.receive_notice(:session_down, script.now)
+  script.reopen(0s)
+}
+
+test "an answer that was overtaken by a loss doesn't bring the session back" {
+  var script = online()
+  tag = script.expect_command(:ask_session, 5s)
+  script.session.receive_notice(:data_down, script.now)
+  script.session.receive_reply(tag, :session_open(true), script.now)
+  expect script.session.status == :down(:detached)
+}
+
+test "a session that outlives a short fade is kept" {
+  var script = online()
+  script.session.receive_notice(:network_down, script.now)
+  expect script.session.status == :down(:searching)
+  script.session.receive_notice(:network_up, script.now)
+  script.confirm_registered()
+  script.answer(:ask_data, :attached(true))
+  script.answer(:ask_session, :session_open(true))
+  expect script.session.status == :online
+}
+
+test "a session whose audio has stopped is closed and reopened" {
+  var script = online(audio_timeout: 8s)
+  script.answer(:ask_session, :session_open(true), 5s)
+  script.session.heard_audio(script.now)
+  script.answer(:ask_session, :session_open(true), 5s)
+  script.answer(:close, :ok, 3s)
+  expect script.session.status == :down(:stalled)
+  script.reopen()
+}
+
+test "a modem that restarts by itself is unlocked again" {
+  var script = online()
+  script.session.receive_notice(:signal(4), script.now)
+  expect script.session.signal == 4
+  script.session.receive_notice(:booted, script.now)
+  expect script.session.status == :down(:modem_restarted) and script.session.signal is none
+  script.answer(:ask_sim, :sim(:locked(3)))
+  script.answer(:unlock(code()), :ok)
 }

@@ -58,34 +58,34 @@ pub type Command =
 pub type Line { buffer: [u8; max_command_size] = [0; max_command_size], size: Size = 0 }
   where size <= max_command_size
 
-pub fn Line.new() -> Line { Line {} }
-
 pub fn Line.bytes(self) -> [u8] { @buffer[..@size] }
 
-pub fn Line.set_command(edit self, tag: Tag, command: Command, to: Destination) {
-  @size = 0
-  @add("AT#")
-  @add_number(tag)
-  @add(" ")
-  @add(name_of(command))
+pub fn command_line(tag: Tag, command: Command, to: Destination) -> Line {
+  var line = Line {}
+  line.add("AT#")
+  line.add_number(tag)
+  line.add(" ")
+  line.add(name_of(command))
   if command is :unlock(code) {
-    @add(code.digits[..code.size])
+    line.add(code.digits[..code.size])
   } else if command is :attach {
-    @add(to.apn)
+    line.add(to.apn)
   } else if command is :open {
-    @add(to.host)
-    @add(" ")
-    @add_number(to.port)
+    line.add(to.host)
+    line.add(" ")
+    line.add_number(to.port)
   }
 
-  @add("\r\n")
+  line.add("\r\n")
+  line
 }
 
-pub fn Line.set_block_header(edit self, size: BlockSize) {
-  @size = 0
-  @add("AT+AUDIO ")
-  @add_number(size)
-  @add("\r\n")
+pub fn block_header(size: BlockSize) -> Line {
+  var line = Line {}
+  line.add("AT+AUDIO ")
+  line.add_number(size)
+  line.add("\r\n")
+  line
 }
 
 table name_of(command: Command) -> Str {

@@ -1,12 +1,6 @@
 fn spell(tag: Tag, command: Command) -> Text {
-  var line = Line.new()
-  line.set_command(tag, command, Destination {
-    apn: "internet",
-    host: "studio.example",
-    port: 9000,
-  })
-
-  line.bytes().utf8_lossy()
+  to = Destination { apn: "internet", host: "studio.example", port: 9000 }
+  command_line(tag, command, to).bytes().utf8_lossy()
 }
 
 test spell {
@@ -34,13 +28,8 @@ test "a name can't smuggle in another command" {
 
 test "the longest command fits" {
   host = "h".repeat(253)
-  var line = Line.new()
-  line.set_command(Int.max_value(), :open, Destination { apn: "a", host, port: 65535 })
+  line = command_line(Int.max_value(), :open, Destination { apn: "a", host, port: 65535 })
   expect line.bytes() == "AT#9223372036854775807 OPEN {host} 65535\r\n"
 }
 
-test "a block's header has its size" {
-  var line = Line.new()
-  line.set_block_header(160)
-  expect line.bytes() == "AT+AUDIO 160\r\n"
-}
+test "a block's header has its size" { expect block_header(160).bytes() == "AT+AUDIO 160\r\n" }

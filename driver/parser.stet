@@ -70,6 +70,10 @@ pub fn Parser.lose_place(edit self) {
 
 // Skips input until a run of padding is too long to be audio, and returns how much it skipped.
 fn Parser.find_padding(edit self, run_so_far: PaddingCount, input: [u8]) -> Size {
+  require not input.is_empty()
+
+  claim 1 <= result <= input.size
+
   var run = run_so_far
   for at, byte in input {
     if byte != padding {
@@ -87,6 +91,10 @@ fn Parser.find_padding(edit self, run_so_far: PaddingCount, input: [u8]) -> Size
 }
 
 fn Parser.read_line(edit self, input: [u8]) -> (Size, Event) {
+  require not input.is_empty()
+
+  claim 1 <= result.0 <= input.size
+
   room = max_line_size - @buffered
   size = input.first_items(room + 1).find_or_end('\n')
   if size > room {

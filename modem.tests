@@ -1,0 +1,80 @@
+fn settings() -> Settings {
+  Settings { apn: "internet", host: "studio.example", port: 9000 }
+}
+
+// Talks to a keeper in the modem's own bytes.
+type Wire {
+  keeper: Keeper,
+  now: MonotonicTime = MonotonicTime.distant_past(),
+  played: List<u8> = [],
+}
+
+// Delivers the bytes, and returns what the keeper writes.
+fn Wire.say(edit self, bytes: [u8], after: Duration = 0s) -> Text {
+  @now += after
+  action = @keeper.step(@now, bytes, audio => @played.extend(audio))
+  if action is :write(line) { line.bytes().utf8_lossy() } else { "" }
+}
+
+fn padding() -> List<u8> { List.filled(1025, u8(0x16)) }
+
+fn online() -> Wire {
+  var wire = Wire { keeper: Keeper.new(Settings { ..settings(), unlock_code: "0042" }) }
+  expect wire.say("") == "" and wire.say("", after: 1s) == ""
+  expect wire.say("?~+BOOT\r\n", after: 4s) == "AT#1 SYNC\r\n"
+  expect wire.say(concat([padding(), "#1 OK\r\n"])) == "AT#2 SIM?\r\n"
+  expect wire.say("#2 SIM LOCKED 3\r\n") == "AT#3 UNLOCK 0042\r\n"
+  expect wire.say("#3 OK\r\n") == "AT#4 NET?\r\n"
+  expect wire.say("+SIGNAL 3\r\n#4 NET UP\r\n") == "AT#5 DATA?\r\n"
+  expect wire.say("#5 DATA DOWN\r\n") == "AT#6 ATTACH internet\r\n"
+  expect wire.say("#6 OK\r\n") == "AT#7 OPEN studio.example 9000\r\n"
+  expect wire.say("#7 OK\r\n") == ""
+  wire
+}
+
+test "a whole connection, byte for byte" {
+  wire = online()
+  expect wire.keeper.status() == :online and wire.keeper.signal() == 3
+}
+
+test "audio that spells the awaited reply is played, and the real reply is still awaited" {
+  var wire = online()
+  expect wire.say("", after: 5s) == "AT#8 LINK?\r\n"
+  expect wire.say("+AUDIO 16\r\n\r\n#8 LINK DOWN\r\n\r\n") == ""
+  expect wire.played == "\r\n#8 LINK DOWN\r\n" and wire.keeper.status() == :online
+  expect wire.say("#8 LINK DOWN\r\n") == "AT#9 SIM?\r\n"
+}
+
+test "the rest of a block that paused isn't taken for messages" {
+  var wire = online()
+  _ = wire.say("+AUDIO 100\r\nab")
+  expect wire.say("", after: 500ms) == "AT#8 SYNC\r\n"
+  expect wire.say("\r\n#8 OK\r\n+SIGNAL 0\r\n") == ""
+  expect wire.played == "ab" and wire.keeper.signal() == 3
+  expect wire.say(concat([padding(), "#8 OK\r\n"])) == "AT#9 SIM?\r\n"
+}
+
+test "after an overrun, audio isn't taken for messages" {
+  var wire = online()
+  wire.keeper.report_line_error(wire.now)  // A block's header was lost here.
+  expect wire.say("+SIGNAL 0\r\n") == "AT#8 SYNC\r\n"
+  expect wire.keeper.signal() == 3
+}
+
+test "a program that calls late loses nothing" {
+  var wire = online()
+  expect wire.say("+AUDIO 4\r\nab", after: 5s) == "AT#8 LINK?\r\n"
+  _ = wire.say("cd\r\n#8 LINK UP\r\n", after: 1m)
+  expect wire.played == "abcd" and wire.keeper.status() == :online
+}
+
+test "each bad setting is named" {
+  expect Keeper.new(Settings { ..settings(), apn: "" }) fails :apn
+  expect Keeper.new(Settings { ..settings(), host: "a\r\nAT#1 RESTART" }) fails :host
+  expect Keeper.new(Settings { ..settings(), port: 0 }) fails :port
+  expect Keeper.new(Settings { ..settings(), unlock_code: "12" }) fails :unlock_code
+  expect Keeper.new(Settings { ..settings(), audio_timeout: 0s }) fails :audio_timeout
+
+  var keeper = Keeper.new(settings())
+  expect keeper.enter_code("12ab") fails :not_4_to_8_digits
+}

@@ -42,7 +42,7 @@ A notice is a line that can come between any two frames.
 ## Audio
 The modem sends a block of audio as the line `+AUDIO n`, then exactly n bytes, and then CR LF. A block has 1 to 1,024 bytes, of any value.
 
-The box sends one in the same way, under the line `AT+AUDIO n`. That has no tag and no reply, and the modem drops it if there's no session.
+The box sends one in the same way, under the line `AT+AUDIO n`. That has no tag and no reply, and the modem drops any block that it can't send, so audio never holds up a command.
 
 ## Finding the start of a frame
 A frame is a reply, a notice or a block, and frames never overlap. The modem sends no other lines. So after a line that isn't on this page, or a block with the wrong ending, a receiver can't know whether the next byte is audio.

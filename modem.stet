@@ -8,6 +8,7 @@ pub module
 must only panic explicitly
 
 import ./driver/commands { Apn, Code, Destination, Host, Port }
+import ./driver/messages { max_block_size }
 import ./driver/parser { Parser }
 import ./driver/session { Session }
 import ./driver/sim_lock
@@ -53,6 +54,12 @@ BadSetting is Shown {
 // What the program has to do for the keeper. A Line's `bytes()` go to the serial line.
 pub type Action = nothing | write(Line) | set_pins(Pins)
 
+pub data Offline {}
+
+Offline is Shown {
+  fn text(self) -> Text { "the session isn't open" }
+}
+
 // It's unique because a copy would reuse tags, and wouldn't learn of a rejected code.
 pub unique type Keeper {
   destination: Destination,
@@ -94,6 +101,20 @@ pub fn Keeper.step(edit self, now: MonotonicTime, received: [u8], play: fn([u8])
   match @session.advance(now) else return :nothing {
     :set_pins(pins) => :set_pins(pins)
     :send(tag, command) => :write(commands.command_line(tag, command, @destination))
+  }
+}
+
+// Sends audio of any size to the station, by passing its blocks to `write`. All that's written has
+// to reach the serial line whole and in order, along with the lines from `step`.
+pub fn Keeper.send_audio<E>(self, audio: [u8], write: fn([u8]) fails E) fails Offline | E {
+  claim never allocates
+
+  if @status() is not :online { fail Offline {} }
+  for start in 0..audio.size by max_block_size {
+    block = audio[start..].first_items(max_block_size)
+    write(commands.block_header(block.size).bytes())
+    write(block)
+    write("\r\n")
   }
 }
 

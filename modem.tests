@@ -78,3 +78,24 @@ test "each bad setting is named" {
   var keeper = Keeper.new(settings())
   expect keeper.enter_code("12ab") fails :not_4_to_8_digits
 }
+
+fn sent_for(keeper: Keeper, audio: [u8]) -> Text {
+  var sent = List<u8>()
+  keeper.send_audio(audio, bytes => sent.extend(bytes))
+  sent.utf8_lossy()
+}
+
+test "audio is sent in counted blocks" {
+  wire = online()
+  full = "x".repeat(1024)
+  expect sent_for(wire.keeper, "") == ""
+  expect sent_for(wire.keeper, "AT#1 RESTART\r\n") == "AT+AUDIO 14\r\nAT#1 RESTART\r\n\r\n"
+  expect sent_for(wire.keeper, full) == "AT+AUDIO 1024\r\n{full}\r\n"
+  expect sent_for(wire.keeper, "{full}y") == "AT+AUDIO 1024\r\n{full}\r\nAT+AUDIO 1\r\ny\r\n"
+}
+
+test "audio is refused while the session is down" {
+  var wire = online()
+  _ = wire.say("+LINK DOWN\r\n")
+  expect sent_for(wire.keeper, "hello") fails Offline {}
+}

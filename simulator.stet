@@ -1,0 +1,256 @@
+// A modem that follows PROTOCOL.md, with a network and a station behind it, for trying a program
+// without the hardware. It shares no parsing with the driver, and panics on a line that isn't a
+// command.
+
+pub module
+
+import ./modem { Action, Pins }
+
+const boot_time = 2s
+const search_time = 3s
+
+// The modem's surroundings, which a program may change at any time.
+pub data World {
+  has_sim: Bool = true,
+  sim_code: Text? = none,
+  tries_left: Int = 3,
+  has_coverage: Bool = true,
+  is_denied: Bool = false,
+  station_accepts: Bool = true,
+  // How long ATTACH and OPEN take.
+  network_delay: Duration = 1s,
+}
+
+// The ways of starting the modem again, from the gentlest.
+pub type Restart = command | reset_pin | power
+
+// Each level needs the ones before it.
+pub type Level = locked | unlocked | registered | attached | open
+
+// An ATTACH or an OPEN that's waiting for the network.
+data Attempt { tag: Text, from: Level, to: Level, ends: MonotonicTime }
+
+pub type Modem {
+  pub world: World,
+  pub readonly level: Level = :locked,
+  // What has been done to the modem, not counting the first time that it got power.
+  pub readonly restarts: List<Restart> = [],
+  // Every command so far, without its tag.
+  pub readonly commands: List<Text> = [],
+  // The audio that has reached the station.
+  pub readonly station_heard: List<u8> = [],
+
+  now: MonotonicTime = MonotonicTime.distant_past(),
+  pins: Pins = Pins { power: false, reset: false },
+  boot_ends: MonotonicTime? = none,
+  hung_until: Restart? = none,
+  is_radio_on: Bool = true,
+  search_ends: MonotonicTime = MonotonicTime.distant_past(),
+  attempts: List<Attempt> = [],
+  input: List<u8> = [],
+  output: List<u8> = [],
+}
+
+pub fn Modem.new(take world: World = World {}) -> Modem { Modem { world } }
+
+// Moves the time on, and returns what the modem has sent since the last call.
+pub fn Modem.read(edit self, now: MonotonicTime) -> List<u8> {
+  @now = now
+  if @boot_ends is some(ends) and now >= ends {
+    @boot_ends = none
+    @say("+BOOT")
+  }
+
+  if @is_running() {
+    @follow_world()
+    for attempt in copy @attempts {
+      if now >= attempt.ends { @finish(attempt) }
+    }
+
+    @attempts.retain(attempt => now < attempt.ends)
+  }
+
+  replace(edit @output, [])
+}
+
+// Carries out what a keeper's `step` returned.
+pub fn Modem.apply(edit self, action: Action) {
+  match action {
+    :nothing => {}
+    :write(line) => @write(line.bytes())
+    :set_pins(pins) => @set_pins(pins)
+  }
+}
+
+pub fn Modem.write(edit self, bytes: [u8]) {
+  if not @is_listening() { return }
+  @input.extend(bytes)
+  while @input.find_bytes("\r\n") is some(line_size) {
+    line = @input[..line_size].utf8_lossy()
+    start = line_size + 2
+    if line.strip_prefix("AT+AUDIO ") is some(digits) {
+      end = start + (digits.to_int() else panic("a block's header has a size"))
+      ending = @input.slice(end, end + 2) else return
+      if ending != "\r\n" { panic("a block ends with CR LF") }
+      if @level is :open { @station_heard.extend(@input[start..end]) }
+      @input.remove_range(0, end + 2)
+    } else {
+      @input.remove_range(0, start)
+      @run(line)
+    }
+  }
+}
+
+// The station sends a block of audio, which is lost unless the session is open.
+pub fn Modem.station_says(edit self, audio: [u8]) {
+  require 1 <= audio.size <= 1024
+
+  if @level is :open and @is_running() {
+    @output.extend(concat(["+AUDIO {audio.size}\r\n", audio, "\r\n"]))
+  }
+}
+
+pub fn Modem.drop_session(edit self) { @lose(:attached, "+LINK DOWN") }
+
+pub fn Modem.drop_data(edit self) { @lose(:registered, "+DATA DOWN") }
+
+// The modem falls silent until it gets this kind of restart, or a stronger one.
+pub fn Modem.hang(edit self, until: Restart) { @hung_until = until }
+
+// The modem starts again by itself.
+pub fn Modem.crash(edit self) {
+  if @is_running() { @boot() }
+}
+
+fn Modem.set_pins(edit self, pins: Pins) {
+  if @pins.power and not pins.power { @restart(:power) }
+  if pins.reset and not @pins.reset { @restart(:reset_pin) }
+  if pins != @pins { @boot() }
+  if not pins.power or pins.reset { @boot_ends = none }
+  @pins = pins
+}
+
+fn Modem.restart(edit self, kind: Restart) {
+  @restarts.push(kind)
+  if @hung_until is some(cure) and Int(kind) >= Int(cure) { @hung_until = none }
+}
+
+fn Modem.boot(edit self) {
+  @boot_ends = @now + boot_time
+  @level = :locked
+  @is_radio_on = true
+  @attempts.clear()
+  @input.clear()
+}
+
+fn Modem.is_listening(self) -> Bool { @pins.power and not @pins.reset and @boot_ends is none }
+
+fn Modem.is_running(self) -> Bool { @is_listening() and @hung_until is none }
+
+fn Modem.has(self, level: Level) -> Bool { Int(@level) >= Int(level) }
+
+fn Modem.say(edit self, line: Str) {
+  if @is_running() { @output.extend("{line}\r\n") }
+}
+
+fn Modem.fall_to(edit self, level: Level) {
+  if @has(level) { @level = level }
+}
+
+fn Modem.lose(edit self, level: Level, notice: Str) {
+  if Int(@level) > Int(level) { @say(notice) }
+  @fall_to(level)
+}
+
+fn Modem.follow_world(edit self) {
+  can_register = @world.has_sim and @is_radio_on and @world.has_coverage and not @world.is_denied
+  if not can_register { @lose(:unlocked, "+NET DOWN") }
+  if not can_register or @level is :locked { @search_ends = @now + search_time }
+
+  if not @world.has_sim {
+    @level = :locked
+  } else if @level is :locked and @world.sim_code is none {
+    @level = :unlocked
+  } else if @level is :unlocked and @now >= @search_ends {
+    @level = :registered
+    @say("+NET UP")
+    @say("+SIGNAL 4")
+  }
+}
+
+fn Modem.run(edit self, line: Str) {
+  (tag, rest) = (line.strip_prefix("AT#") else panic("not a command: {line}")).cut(' ')
+  command = rest else panic("not a command: {line}")
+  @commands.push(command)
+  if command == "RESTART" {
+    @restart(:command)
+    if @is_running() { @boot() }
+  } else if @is_running() and @reply_to(tag, command) is some(reply) {
+    @say("#{tag} {reply}")
+  }
+}
+
+// Returns none if the reply will come later.
+fn Modem.reply_to(edit self, tag: Str, command: Str) -> Text? {
+  ends = @now + @world.network_delay
+  match command.words().list() {
+    ["SIM?"] => return "SIM {@sim_state()}"
+    ["NET?"] => return "NET {@network_state()}"
+    ["DATA?"] => return if @has(:attached) { "DATA UP" } else { "DATA DOWN" }
+    ["LINK?"] => return if @has(:open) { "LINK UP" } else { "LINK DOWN" }
+    ["UNLOCK", code] => return @unlock(code)
+    ["ATTACH", _] => {
+      @attempts.push(Attempt { tag, from: :registered, to: :attached, ends })
+      return none
+    }
+    ["OPEN", _, _] => {
+      @attempts.push(Attempt { tag, from: :attached, to: :open, ends })
+      return none
+    }
+    ["SYNC"] => @output.grow_by(1025, 0x16)
+    ["RADIO", "ON"] => @is_radio_on = true
+    ["RADIO", "OFF"] => {
+      @is_radio_on = false
+      @fall_to(:unlocked)
+    }
+    ["DETACH"] => @fall_to(:registered)
+    ["CLOSE"] => @fall_to(:attached)
+    else => panic("not a command: {command}")
+  }
+
+  "OK"
+}
+
+fn Modem.sim_state(self) -> Text {
+  if not @world.has_sim { return "ABSENT" }
+  if @has(:unlocked) { "READY" } else { "LOCKED {@world.tries_left}" }
+}
+
+fn Modem.network_state(self) -> Text {
+  if @has(:registered) { return "UP" }
+  if not @is_radio_on { return "OFF" }
+  if @world.is_denied and @world.has_coverage { "DENIED" } else { "SEARCHING" }
+}
+
+fn Modem.unlock(edit self, code: Str) -> Text {
+  if not @world.has_sim or @world.tries_left == 0 { return "ERROR" }
+  if @world.sim_code is some(right) and code != right {
+    @world.tries_left -= 1
+    return "WRONG CODE"
+  }
+
+  @world.tries_left = 3
+  if @level is :locked { @level = :unlocked }
+  "OK"
+}
+
+fn Modem.finish(edit self, attempt: Attempt) {
+  if not @has(attempt.from) {
+    @say("#{attempt.tag} FAILED")
+  } else if attempt.to is :open and not @world.station_accepts {
+    @say("#{attempt.tag} REFUSED")
+  } else {
+    if not @has(attempt.to) { @level = attempt.to }
+    @say("#{attempt.tag} OK")
+  }
+}

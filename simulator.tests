@@ -1,0 +1,33 @@
+fn at(elapsed: Duration) -> MonotonicTime { MonotonicTime.distant_past() + elapsed }
+
+fn Modem.ask(edit self, line: Str, then_wait_until: Duration) -> Text {
+  @write("{line}\r\n")
+  @read(at(then_wait_until)).utf8_lossy()
+}
+
+test "the simulator follows the data sheet from power to audio" {
+  var modem = Modem.new(World { sim_code: "1234" })
+  modem.apply(:set_pins(Pins { power: true, reset: false }))
+  expect modem.ask("AT#1 SIM?", 2s) == "+BOOT\r\n"
+  expect modem.ask("AT#2 UNLOCK 1111", 2s) == "#2 WRONG CODE\r\n"
+  expect modem.ask("AT#3 SIM?", 2s) == "#3 SIM LOCKED 2\r\n"
+  expect modem.ask("AT#4 UNLOCK 1234", 5s) == "#4 OK\r\n+NET UP\r\n+SIGNAL 4\r\n"
+  expect modem.ask("AT#5 ATTACH internet", 5s) == ""
+  expect modem.ask("AT#6 DATA?", 6s) == "#6 DATA DOWN\r\n#5 OK\r\n"
+  expect modem.ask("AT#7 OPEN studio 9000", 7s) == "#7 OK\r\n"
+
+  modem.station_says("hi")
+  expect modem.ask("AT+AUDIO 4\r\na\r\nb", 7s) == "+AUDIO 2\r\nhi\r\n"
+  expect modem.station_heard == "a\r\nb"
+}
+
+test "a hang is only cured by a restart that's strong enough" {
+  var modem = Modem.new()
+  modem.apply(:set_pins(Pins { power: true, reset: false }))
+  _ = modem.read(at(2s))
+  modem.hang(until: :reset_pin)
+  expect modem.ask("AT#1 RESTART", 9s) == "" and modem.ask("AT#2 SIM?", 9s) == ""
+  for reset in [true, false] { modem.apply(:set_pins(Pins { power: true, reset })) }
+  expect modem.read(at(11s)) == "+BOOT\r\n"
+  expect modem.restarts == [Restart.command, :reset_pin]
+}

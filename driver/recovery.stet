@@ -10,7 +10,8 @@ import ./commands { Command }
 const shortest_backoff = 1s
 const longest_backoff = 30s
 
-pub const faults_per_remedy = 3
+const faults_per_remedy = 3
+const failures_per_teardown = 3
 
 // A remedy has worked if the modem is still healthy this long afterward.
 const probation = 5m
@@ -82,32 +83,56 @@ pub table command_for(teardown: Teardown) -> Command {
   :radio   => :radio_off
 }
 
+// A count that stops once it calls for a teardown.
+type Failures = Int where 0 <= it <= failures_per_teardown
+
+// When a stage keeps failing, the one below is taken down, since the modem may wrongly believe that
+// it's up. That waits until a check has found the stage still missing, because a step that timed
+// out may have succeeded since.
 pub type NetworkRecovery {
   // This stays set until the modem has confirmed it.
   pub readonly teardown: Teardown? = none,
-  failures: Int = 0,
+  attach_failures: Failures = 0,
+  session_failures: Failures = 0,
+  has_tried_reattaching: Bool = false,
   search_ends: MonotonicTime? = none,
   backoff: Backoff = Backoff {},
-} where 0 <= failures < 6
+}
 
 pub fn NetworkRecovery.new() -> NetworkRecovery { NetworkRecovery {} }
 
 // Returns how long to wait after a setback that doesn't put the lower stages in doubt.
 pub fn NetworkRecovery.note_setback(edit self) -> Duration { @backoff.next() }
 
-// Returns how long to wait after the network has failed to do its part. Every third failure takes
-// down a lower stage, since the modem may wrongly believe that it's up.
-pub fn NetworkRecovery.note_failure(edit self) -> Duration {
-  @failures = (@failures + 1) % 6
-  if @failures == 3 { @teardown = :data }
-  if @failures == 0 { @teardown = :radio }
+pub fn NetworkRecovery.note_attach_failed(edit self) -> Duration {
+  @attach_failures = min(@attach_failures + 1, failures_per_teardown)
+  @backoff.next()
+}
+
+pub fn NetworkRecovery.note_open_failed(edit self) -> Duration {
+  @session_failures = min(@session_failures + 1, failures_per_teardown)
   @backoff.next()
 }
 
 // The session is open and carries nothing, so it has to be closed too.
 pub fn NetworkRecovery.note_stall(edit self) -> Duration {
   @teardown = :session
-  @note_failure()
+  @note_open_failed()
+}
+
+pub fn NetworkRecovery.note_attached(edit self) { @attach_failures = 0 }
+
+pub fn NetworkRecovery.note_data_missing(edit self) {
+  if @attach_failures < failures_per_teardown { return }
+  @attach_failures = 0
+  @teardown = :radio
+}
+
+pub fn NetworkRecovery.note_session_missing(edit self) {
+  if @session_failures < failures_per_teardown { return }
+  @session_failures = 0
+  @teardown = if @has_tried_reattaching { :radio } else { :data }
+  @has_tried_reattaching = not @has_tried_reattaching
 }
 
 pub fn NetworkRecovery.note_unregistered(edit self, now: MonotonicTime) {

@@ -42,7 +42,7 @@ test "a restart only counts as a cure once it has held for five minutes" {
   expect three_faults(edit recovery, healthy_for) == :apply(next)
 }
 
-test "every third network failure takes down a lower stage" {
+test "every third failure to open takes down a lower stage" {
   var recovery = NetworkRecovery.new()
   expected: List<(Duration, Teardown?)> = [
     (0s, none),
@@ -57,14 +57,26 @@ test "every third network failure takes down a lower stage" {
   ]
 
   for (delay, teardown) in expected {
-    expect recovery.note_failure() == delay and recovery.teardown == teardown
+    expect recovery.note_open_failed() == delay and recovery.teardown is none
+    recovery.note_session_missing()
+    expect recovery.teardown == teardown
     recovery.note_torn_down()
   }
+}
+
+test "three failures to attach take down the radio, unless it attached after all" {
+  var recovery = NetworkRecovery.new()
+  for _ in 0..3 { _ = recovery.note_attach_failed() }
+  has_attached = each(false, true)
+  if has_attached { recovery.note_attached() }
+  recovery.note_data_missing()
+  expect recovery.teardown == if has_attached { none } else { :radio }
 }
 
 test "other setbacks take nothing down" {
   var recovery = NetworkRecovery.new()
   for _ in 0..20 { _ = recovery.note_setback() }
+  recovery.note_session_missing()
   expect recovery.note_setback() == 30s and recovery.teardown is none
 }
 

@@ -122,22 +122,29 @@ pub fn Session.receive_reply(edit self, tag: Tag, reply: Reply, now: MonotonicTi
     (:ask_network, :network(:searching)) | (:radio_on, :ok) => @wait_for_network(:searching, now)
     (:ask_network, :network(:denied)) => @wait_for_network(:denied, now)
 
-    (:ask_data, :attached(true)) => @send(:ask_session, now)
-    (:ask_data, :attached(false)) => {
-      @status = :attaching
-      @send(:attach, now)
+    (:ask_data, :attached(true)) => {
+      @network.note_attached()
+      @send(:ask_session, now)
     }
-    (:attach, :failed) => @wait(:attach_failed, @network.note_failure(), now)
+    (:ask_data, :attached(false)) => {
+      @network.note_data_missing()
+      @set_up(:attach, :attaching, now)
+    }
+    (:attach, :ok) => {
+      @network.note_attached()
+      @set_up(:open, :opening, now)
+    }
+    (:attach, :failed) => @wait(:attach_failed, @network.note_attach_failed(), now)
 
     (:ask_session, :session_open(false)) if @status is :online => {
       @wait(:dropped, @network.note_setback(), now)
     }
-    (:ask_session, :session_open(false)) | (:attach, :ok) => {
-      @status = :opening
-      @send(:open, now)
+    (:ask_session, :session_open(false)) => {
+      @network.note_session_missing()
+      @set_up(:open, :opening, now)
     }
     (:ask_session, :session_open(true)) | (:open, :ok) => @session_is_open(now)
-    (:open, :failed) => @wait(:open_failed, @network.note_failure(), now)
+    (:open, :failed) => @wait(:open_failed, @network.note_open_failed(), now)
     (:open, :refused) => @wait(:refused, @network.note_setback(), now)
 
     // ERROR, or a reply that doesn't fit its command.
@@ -194,6 +201,13 @@ fn Session.sim_is_locked(edit self, tries_left: Tries, now: MonotonicTime) {
   }
 }
 
+// Sets up a missing stage, unless a lower one has to be taken down first.
+fn Session.set_up(edit self, command: Command, status: Status, now: MonotonicTime) {
+  if @network.teardown is not none { return @schedule(:check, now) }
+  @status = status
+  @send(command, now)
+}
+
 fn Session.wait_for_network(edit self, trouble: Trouble, now: MonotonicTime) {
   @network.note_unregistered(now)
   @wait(trouble, poll_interval, now)
@@ -223,8 +237,8 @@ fn Session.is_awaiting_network(self) -> Bool {
 
 fn Session.timed_out(edit self, command: Command, now: MonotonicTime) {
   match command {
-    :attach => @wait(:attach_failed, @network.note_failure(), now)
-    :open => @wait(:open_failed, @network.note_failure(), now)
+    :attach => @wait(:attach_failed, @network.note_attach_failed(), now)
+    :open => @wait(:open_failed, @network.note_open_failed(), now)
     else => @fault(:modem_silent, now)
   }
 }

@@ -67,20 +67,27 @@ test "a late reply changes nothing, and the next check finds out what happened" 
   expect script.session.status == :opening
 }
 
+fn Script.find_session_missing(edit self, delay: Duration) {
+  @confirm_registered(delay)
+  @answer(:ask_data, :attached(true))
+  @answer(:ask_session, :session_open(false))
+}
+
+fn Script.fail_to_open(edit self, delays: [Duration]) {
+  for delay in delays {
+    @find_session_missing(delay)
+    @answer(:open, :failed)
+  }
+}
+
 test "a session that won't open gets a fresh attachment, and then a fresh radio" {
   var script = powered_up()
-  script.confirm_registered()
-  for delay in [0s, 1s, 2s, 4s, 8s, 16s] {
-    script.answer(:ask_data, :attached(true))
-    script.answer(:ask_session, :session_open(false))
-    script.answer(:open, :failed)
-    if delay == 2s { script.answer(:detach, :ok, delay) }
-    if delay < 16s {
-      script.confirm_registered(if delay == 2s { 0s } else { delay })
-    }
-  }
-
-  script.answer(:radio_off, :ok, 16s)
+  script.fail_to_open([0s, 0s, 1s])
+  script.find_session_missing(2s)
+  script.answer(:detach, :ok)
+  script.fail_to_open([0s, 4s, 8s])
+  script.find_session_missing(16s)
+  script.answer(:radio_off, :ok)
   script.answer(:ask_sim, :sim(:ready))
   script.answer(:ask_network, :network(:off))
   script.answer(:radio_on, :ok)
@@ -133,9 +140,7 @@ test "a burst of damage is one fault, and is followed by a sync" {
 }
 
 fn Script.reopen(edit self, delay: Duration = 0s) {
-  @confirm_registered(delay)
-  @answer(:ask_data, :attached(true))
-  @answer(:ask_session, :session_open(false))
+  @find_session_missing(delay)
   @answer(:open, :ok)
 }
 

@@ -1,0 +1,146 @@
+// One outage at a time, through the public interface, against the simulator.
+
+import ../simulator { Restart, World }
+import ./rig { Rig, new_keeper, on_air }
+
+test "a healthy connection is made once, and left alone" {
+  var rig = on_air()
+  rig.run(10m)
+  expect rig.steps_taken() == ["SYNC", "UNLOCK 1234", "ATTACH internet", "OPEN studio 9000"]
+  expect rig.modem.restarts.is_empty()
+}
+
+type Loss = session | data | network | modem
+
+table steps_to_restore(loss: Loss) -> Str {
+  :session          => "OPEN studio 9000"
+  :data or :network => "ATTACH internet, OPEN studio 9000"
+  :modem            => "UNLOCK 1234, ATTACH internet, OPEN studio 9000"
+}
+
+test "only the lost stages are set up again, even if the notice is missed" {
+  var rig = on_air()
+  before = rig.modem.commands.size
+  loss = each(Loss.all)
+  match loss {
+    :session => rig.modem.drop_session()
+    :data => rig.modem.drop_data()
+    :network => rig.modem.world.has_coverage = false
+    :modem => rig.modem.crash()
+  }
+
+  if each(false, true) { _ = rig.modem.read(rig.now) }
+  rig.run(1s)
+  rig.modem.world.has_coverage = true
+  rig.run(20s)
+  rig.expect_on_air()
+  expect rig.steps_taken(before).join(", ") == steps_to_restore(loss)
+}
+
+test "an hour without a network only ever touches the radio" {
+  var rig = on_air()
+  before = rig.modem.commands.size
+  is_denied = each(false, true)
+  rig.modem.world = World { ..rig.modem.world, has_coverage: is_denied, is_denied }
+  rig.run(1h)
+  expect rig.keeper.status() == :down(if is_denied { :denied } else { :searching })
+  expect rig.steps_taken(before).join(", ") == ["RADIO OFF, RADIO ON"].repeat(5).join(", ")
+
+  rig.modem.world = World { sim_code: "1234" }
+  rig.run(10s)
+  rig.expect_on_air()
+  expect rig.modem.restarts.is_empty()
+}
+
+test "a network that's slower than every timeout still connects" {
+  var rig = Rig.new(World { network_delay: each(31s, 45s, 60s, 90s) })
+  rig.run(4m)
+  rig.expect_on_air()
+  expect rig.modem.restarts.is_empty()
+}
+
+test "a station that refuses is tried again, and nothing else is disturbed" {
+  var rig = Rig.new(World { station_accepts: false })
+  rig.run(5m)
+  steps = rig.steps_taken()
+  expect steps[..2] == ["SYNC", "ATTACH internet"]
+  expect steps[2..] == List<Text>.filled(15, "OPEN studio 9000")
+  rig.modem.world.station_accepts = true
+  rig.run(35s)
+  rig.expect_on_air()
+}
+
+test "a session that has gone quiet is replaced" {
+  var rig = on_air()
+  before = rig.modem.commands.size
+  rig.is_station_silent = true
+  rig.run(11s)
+  rig.is_station_silent = false
+  rig.run(2s)
+  rig.expect_on_air()
+  expect rig.steps_taken(before) == ["CLOSE", "OPEN studio 9000"]
+}
+
+test "a hung modem gets the gentlest remedy that works, and no more" {
+  var rig = on_air()
+  cure = each(Restart.all)
+  rig.modem.hang(until: cure)
+  rig.run(2m)
+  rig.expect_on_air()
+  expect rig.modem.restarts == Restart.all[..Int(cure) + 1]
+}
+
+test "a crash partway through a block is survived without a remedy" {
+  var rig = on_air()
+  rig.in_transit.extend("+AUDIO 1024\r\nab")
+  rig.modem.crash()
+  rig.played.clear()
+  rig.run(5s)
+  expect rig.played == "ab"
+  rig.run(10s)
+  rig.expect_on_air()
+  expect rig.modem.restarts.is_empty()
+}
+
+test "noise on the line costs a sync, and the session is kept" {
+  var rig = on_air()
+  before = rig.modem.commands.size
+  rig.in_transit.extend([u8(0xff), 0x00])
+  rig.run(1s)
+  rig.expect_on_air()
+  expect rig.steps_taken(before) == ["SYNC"]
+}
+
+test "a SIM that's put in late is noticed" {
+  var rig = Rig.new(World { has_sim: false })
+  rig.run(5m)
+  expect rig.keeper.status() == :down(:no_sim)
+  rig.modem.world.has_sim = true
+  rig.run(15s)
+  rig.expect_on_air()
+  expect rig.modem.restarts.is_empty()
+}
+
+test "a wrong code costs one try, however often the box restarts" {
+  var rig = Rig.new(World { sim_code: "7777" })
+  rig.run(1m)
+  expect rig.keeper.status() == :down(:code_rejected)
+  expect rig.keeper.enter_code("1234") fails :already_rejected
+
+  for _ in 0..3 {
+    rig.keeper = new_keeper("1234")
+    rig.run(1m)
+    expect rig.keeper.status() == :down(:code_needed) and rig.keeper.tries_left() == 2
+  }
+
+  rig.keeper.enter_code("7777")
+  rig.run(15s)
+  rig.expect_on_air()
+}
+
+test "a blocked SIM is reported, and sent nothing" {
+  var rig = Rig.new(World { sim_code: "1234", tries_left: 0 })
+  rig.keeper.enter_code("1234")
+  rig.run(1m)
+  expect rig.keeper.status() == :down(:sim_blocked) and rig.steps_taken() == ["SYNC"]
+}

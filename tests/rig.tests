@@ -1,0 +1,68 @@
+// A guest's box: a keeper and a simulated modem, joined by a line that a test can spoil.
+
+import modem { Keeper, Settings }
+import ../simulator { Modem, World }
+
+const tick = 50ms
+
+// The simulator never reports a signal of 0, so a keeper that does has taken audio for a notice.
+const tricky_audio = "\r\n+SIGNAL 0\r\n+LINK DOWN\r\n+BOOT\r\n#7 ERROR\r\n+AUDIO 9\r\n"
+
+pub data Rig {
+  keeper: Keeper,
+  modem: Modem,
+  now: MonotonicTime = MonotonicTime.distant_past(),
+  played: List<u8> = [],
+  is_station_silent: Bool = false,
+  // Bytes from the modem that haven't reached the keeper.
+  in_transit: List<u8> = [],
+  bytes_per_tick: Int = 576,  // This is 115,200 baud.
+  loses_commands: Bool = false,
+}
+
+pub fn new_keeper(unlock_code: Text?) -> Keeper {
+  Keeper.new(Settings { apn: "internet", host: "studio", port: 9000, unlock_code }) catch _ {
+    panic("the settings are valid")
+  }
+}
+
+pub fn Rig.new(take world: World = World { sim_code: "1234" }) -> Rig {
+  Rig { keeper: new_keeper("1234"), modem: Modem.new(world) }
+}
+
+pub fn Rig.tick(edit self) {
+  @now += tick
+  if not @is_station_silent { @modem.station_says(tricky_audio) }
+  @in_transit.extend(@modem.read(@now))
+
+  size = min(@bytes_per_tick, @in_transit.size)
+  action = @keeper.step(@now, @in_transit[..size], audio => @played.extend(audio))
+  @in_transit.remove_range(0, size)
+  if not (@loses_commands and action is :write(_)) { @modem.apply(action) }
+  expect @keeper.signal() != 0
+}
+
+pub fn Rig.run(edit self, time: Duration) {
+  for _ in 0..time / tick { @tick() }
+}
+
+// Returns the commands that changed something, without the questions.
+pub fn Rig.steps_taken(self, since: Int = 0) -> List<Text> {
+  @modem.commands[since..].filter(command => not command.ends_with("?"))
+}
+
+// Expects audio to be getting through in both directions.
+pub fn Rig.expect_on_air(edit self) {
+  expect @keeper.status() == :online
+  @played.clear()
+  @keeper.send_audio(tricky_audio, bytes => @modem.write(bytes))
+  @run(1s)
+  expect @played == tricky_audio.repeat(20) and @modem.station_heard.ends_with(tricky_audio)
+}
+
+pub fn on_air() -> Rig {
+  var rig = Rig.new()
+  rig.run(15s)
+  rig.expect_on_air()
+  rig
+}

@@ -1,0 +1,127 @@
+// Generated runs of bad luck. After each, the box has to get back on the air by itself.
+
+import ../simulator { Restart, World }
+import ./rig { Rig, new_keeper, on_air }
+
+// What poor coverage can do.
+type Weather =
+  | coverage(Bool)
+  | denied(Bool)
+  | network_delay(u8)
+  | station_accepts(Bool)
+  | station_silent(Bool)
+  | drop_session
+  | drop_data
+
+// What else can go wrong.
+type Mishap =
+  | weather(Weather)
+  | crash
+  | hang(Restart)
+  | sim_present(Bool)
+  | lose_commands(Bool)
+  | line_speed(u8)
+  | overrun(u8)
+  | noise(List<u8>)
+  | restart_box
+
+// How long passes after each event. The short ones land in the middle of a check.
+table Pause | time: Duration {
+  tick      | 50ms
+  moment    | 300ms
+  seconds   | 3s
+  long      | 40s
+}
+
+type Spell = List<(Weather, Pause)> where it.size <= 24
+type Storm = List<(Mishap, Pause)> where it.size <= 24
+
+fn change_weather(edit rig: Rig, weather: Weather) {
+  match weather {
+    :coverage(has) => rig.modem.world.has_coverage = has
+    :denied(is_denied) => rig.modem.world.is_denied = is_denied
+    :network_delay(seconds) => rig.modem.world.network_delay = Int(seconds) * 1s
+    :station_accepts(accepts) => rig.modem.world.station_accepts = accepts
+    :station_silent(is_silent) => rig.is_station_silent = is_silent
+    :drop_session => rig.modem.drop_session()
+    :drop_data => rig.modem.drop_data()
+  }
+}
+
+fn suffer(edit rig: Rig, mishap: Mishap) {
+  match mishap {
+    :weather(weather) => change_weather(edit rig, weather)
+    :crash => rig.modem.crash()
+    :hang(until) => rig.modem.hang(until)
+    :sim_present(has) => rig.modem.world.has_sim = has
+    :lose_commands(loses) => rig.loses_commands = loses
+    :line_speed(bytes) => rig.bytes_per_tick = bytes
+    :overrun(size) => {
+      rig.in_transit.extend(rig.modem.read(rig.now))
+      rig.in_transit.remove_range(0, min(Int(size), rig.in_transit.size))
+      rig.keeper.report_line_error(rig.now)
+    }
+    :noise(bytes) => rig.in_transit.extend(concat([[u8(0xff)], bytes]))
+    :restart_box => rig.keeper = new_keeper("1234")
+  }
+}
+
+fn calm_down(edit rig: Rig) {
+  world = rig.modem.world
+  rig.modem.world = World { sim_code: world.sim_code, tries_left: world.tries_left }
+  rig.is_station_silent = false
+  rig.loses_commands = false
+  rig.bytes_per_tick = 576
+}
+
+test "no weather restarts the modem, and the session comes back after it" (spell: Spell) {
+  var rig = on_air()
+  for (weather, pause) in spell {
+    change_weather(edit rig, weather)
+    rig.run(pause.time)
+  }
+
+  calm_down(edit rig)
+  rig.run(90s)
+  rig.expect_on_air()
+  expect rig.modem.restarts.is_empty()
+}
+
+test "the session comes back after any storm" (storm: Storm) {
+  var rig = Rig.new()
+  for (mishap, pause) in storm {
+    suffer(edit rig, mishap)
+    rig.run(pause.time)
+  }
+
+  calm_down(edit rig)
+  rig.run(7m)
+  rig.expect_on_air()
+}
+
+test "no storm gets a wrong code tried twice" (storm: Storm, ticks_before: u8) {
+  var rig = Rig.new(World { sim_code: "7777" })
+
+  // The code is first sent a little after five seconds.
+  rig.run(5s + Int(ticks_before % 10) * 50ms)
+  for (mishap, pause) in storm {
+    suffer(edit rig, mishap)
+    rig.run(pause.time)
+  }
+
+  calm_down(edit rig)
+  rig.run(7m)
+  expect rig.modem.world.tries_left == 2
+  expect rig.keeper.status() is :down(:code_rejected | :code_needed)
+}
+
+test "a reply that's held up past its timeout doesn't spoil what follows" (ticks_before: u8) {
+  var rig = Rig.new()
+  rig.run(Int(ticks_before) * 50ms)
+  rig.bytes_per_tick = 0
+  rig.run(2500ms)
+  rig.bytes_per_tick = 576
+  rig.run(20s)
+  rig.expect_on_air()
+  expect rig.modem.restarts.is_empty() and rig.modem.world.tries_left == 3
+}

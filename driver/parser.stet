@@ -40,6 +40,7 @@ pub fn Parser.next(edit self, input: [u8]) -> (Size, Event) {
   require not input.is_empty()
 
   claim 1 <= result.0 <= input.size
+  claim (result.1 is :audio) == (old @place is :block(_))
 
   match @place {
     :block(left) => {
@@ -73,9 +74,13 @@ fn Parser.find_padding(edit self, run_so_far: PaddingCount, input: [u8]) -> Size
   require not input.is_empty()
 
   claim 1 <= result <= input.size
+  claim @place is :lost(_) or (@place is :line and run_so_far + result > max_block_size)
+  claim if @place is :lost(run_now) { run_now <= run_so_far + result }
 
   var run = run_so_far
   for at, byte in input {
+    invariant run <= run_so_far + at
+
     if byte != padding {
       run = 0
     } else if run < max_block_size {

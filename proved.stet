@@ -1,8 +1,11 @@
 // Laws about many calls, which are here only to be proved. Each function makes the real calls, and
 // returns false if its rule is ever broken. The package's users can't import this file.
 
-import ./driver/messages { max_block_size }
+import ./driver/commands { Code, Command }
+import ./driver/messages { Notice, Reply, Tag, max_block_size }
 import ./driver/parser { Parser }
+import ./driver/recovery { Remedy }
+import ./driver/session { Order, Session }
 
 // After a header, exactly the counted bytes are audio, whatever they are and however they're split.
 // `read_sizes` gives the size of each read, and a read may run on past the block.
@@ -45,6 +48,156 @@ pub fn a_lost_parser_is_not_fooled(edit parser: Parser, audio: [u8], read_sizes:
     (size, event) = parser.next(input)
     if event is not :nothing or parser.place is not :lost(_) { return false }
     skipped += size
+  }
+
+  true
+}
+
+// Everything that can happen to a session. The times needn't even be in order.
+pub type Event = advance | reply(Tag, Reply) | notice(Notice) | audio | damage | enter_code(Code)
+pub type History = [(MonotonicTime, Event)]
+
+fn play(edit session: Session, now: MonotonicTime, event: Event) -> Order? {
+  match event {
+    :advance => return session.advance(now)
+    :reply(tag, reply) => session.receive_reply(tag, reply, now)
+    :notice(notice) => session.receive_notice(notice, now)
+    :audio => session.heard_audio(now)
+    :damage => session.line_damaged(now)
+    :enter_code(code) => session.enter_code(code) catch _ {}
+  }
+
+  none
+}
+
+// Once a command's deadline has been reached, no reply with its tag changes anything, ever.
+pub fn a_late_reply_changes_nothing(
+  edit session: Session,
+  late: MonotonicTime,
+  history: History,
+  reply: Reply,
+  now: MonotonicTime,
+) -> ProofOnly<Bool> {
+  claim result
+
+  tag = session.exchange.last_tag
+  awaited = session.exchange.awaited else return proof_only(true)
+  if late < awaited.deadline { return proof_only(true) }
+
+  _ = session.advance(late)
+  for (time, event) in history {
+    invariant session.exchange.is_over(tag)
+
+    // No later command is given the same tag.
+    if play(edit session, time, event) is some(:send(later, _)) and later == tag {
+      return proof_only(false)
+    }
+  }
+
+  spec before = session
+  session.receive_reply(tag, reply, now)
+  proof_only(identical(session, before))
+}
+
+// The replies that PROTOCOL.md allows a working modem, however bad their news is.
+table fits(command: Command, reply: Reply) -> Bool {
+  :sync or :radio_on or :radio_off or :detach or :close | :ok => true
+  :ask_sim     | :sim(_)                    => true
+  :unlock(_)   | :ok or :wrong_code         => true
+  :ask_network | :network(_)                => true
+  :ask_data    | :attached(_)               => true
+  :ask_session | :session_open(_)           => true
+  :attach      | :ok or :failed             => true
+  :open        | :ok or :failed or :refused => true
+  _            | _                          => false
+}
+
+// Whether an event shows something wrong with the modem or its line. Coverage can cause the rest.
+fn is_modem_at_fault(session: Session, now: MonotonicTime, event: Event) -> Bool {
+  if event is :damage | :notice(:booted) { return true }
+  awaited = session.exchange.awaited else return false
+  match event {
+    :advance => now >= awaited.deadline and awaited.command is not :attach | :open
+    :reply(tag, reply) => tag == session.exchange.last_tag and not fits(awaited.command, reply)
+    else => false
+  }
+}
+
+// Unless a remedy is already under way, none is ordered until the modem itself has failed.
+pub fn coverage_never_restarts_the_modem(edit session: Session, history: History) -> Bool {
+  claim result
+
+  if not is_running(session) { return true }
+  for (now, event) in history {
+    invariant is_running(session)
+
+    if is_modem_at_fault(session, now, event) { return true }
+    if play(edit session, now, event) is some(:set_pins(_) | :send(_, :restart)) { return false }
+  }
+
+  true
+}
+
+fn is_running(session: Session) -> Bool {
+  session.task is not :cut_power | :hold_reset | :let_run | :restart | :send(:restart)
+}
+
+// After the first power-up, the reset pin only ever follows a restart command, and a power cut only
+// ever follows the reset pin.
+pub fn remedies_come_in_order(
+  code: Code?,
+  audio_timeout: Duration?,
+  start: MonotonicTime,
+  history: History,
+) -> Bool {
+  claim result
+
+  var session = Session.new(code, audio_timeout), last: Remedy? = none
+  _ = session.advance(start)
+  for (now, event) in history {
+    invariant session.is_consistent()
+    invariant match session.task {
+      :restart => session.modem.last_remedy == :restart_command
+      :hold_reset => session.modem.last_remedy == :reset_pin and last == :restart_command
+      :cut_power => session.modem.last_remedy == :power_cycle and last == :reset_pin
+      else => session.modem.last_remedy is none or session.modem.last_remedy == last
+    }
+
+    match play(edit session, now, event) else continue {
+      :send(_, command) => if command is :restart { last = :restart_command }
+      :set_pins(pins) => if not pins.power {
+        if last != :reset_pin { return false }
+        last = :power_cycle
+      } else if pins.reset {
+        if last != :restart_command { return false }
+        last = :reset_pin
+      }
+    }
+  }
+
+  true
+}
+
+// Once the SIM has rejected a code in reply to its command, that code is never sent again.
+pub fn a_rejected_code_is_never_sent(
+  code: Code?,
+  audio_timeout: Duration?,
+  history: History,
+  watched: Code,
+) -> Bool {
+  claim result
+
+  var session = Session.new(code, audio_timeout), was_rejected = false
+  for (now, event) in history {
+    invariant session.is_consistent()
+    invariant if was_rejected { session.lock.has_rejected(watched) }
+
+    was_rejected = was_rejected
+      or (event == :reply(session.exchange.last_tag, :wrong_code)
+        and session.exchange.awaited?.command == :unlock(watched))
+
+    order = play(edit session, now, event)
+    if was_rejected and order is some(:send(_, :unlock(sent))) and sent == watched { return false }
   }
 
   true

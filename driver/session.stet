@@ -51,6 +51,27 @@ pub type Session {
   // When audio last came, or when the session opened if that's later.
   last_progress: MonotonicTime = MonotonicTime.distant_past(),
 }
+  claim every pub method {
+    if (old self).is_consistent() { @is_consistent() }
+  }
+
+// How a session's parts agree with each other between calls.
+pub spec fn Session.is_consistent(self) -> Bool {
+  (if @status is :online { @task is :send(_) | :await_reply })
+    and (if @task is :send(command) { @may_send(command) })
+    and (if @exchange.awaited is some(awaited) {
+      @task is :await_reply and @may_send(awaited.command)
+    })
+}
+
+pub spec fn Session.may_send(self, command: Command) -> Bool {
+  if @status is :online { return command is :ask_session }
+  match command {
+    :unlock(code) => @lock.code == code and @lock.standing is :in_doubt
+    :restart => false  // That's a task of its own.
+    else => true
+  }
+}
 
 pub fn Session.new(code: Code?, audio_timeout: Duration?) -> Session {
   Session { lock: SimLock.new(code), audio_timeout }

@@ -1,11 +1,12 @@
 // Laws about many calls, which are here only to be proved. Each function makes the real calls, and
-// returns false if its rule is ever broken. The package's users can't import this file.
+// claims that its rule is never broken. The package's users can't import this file.
 
 import ./driver/commands { Code, Command }
-import ./driver/messages { Notice, Reply, Tag, max_block_size }
+import ./driver/messages { Notice, Reply, Tag, Tries, max_block_size }
 import ./driver/parser { Parser }
 import ./driver/recovery { Remedy }
 import ./driver/session { Order, Session }
+import ./driver/sim_lock { SimLock }
 
 // After a header, exactly the counted bytes are audio, whatever they are and however they're split.
 // `read_sizes` gives the size of each read, and a read may run on past the block.
@@ -201,4 +202,31 @@ pub fn a_rejected_code_is_never_sent(
   }
 
   true
+}
+
+// What becomes of one check that finds the SIM locked.
+pub data Attempt { command_arrives: Bool, reply_arrives: Bool, box_restarts: Bool }
+
+// A wrong code costs the SIM one try at most, whatever is lost and however often the box restarts.
+pub fn a_wrong_code_costs_one_try(
+  take start: SimLock,
+  tries_at_start: Tries,
+  attempts: [Attempt],
+) -> Int {
+  claim result >= tries_at_start - 1
+
+  var lock = start, tries_left = tries_at_start
+  for attempt in attempts {
+    invariant tries_left == tries_at_start
+      or (tries_left == tries_at_start - 1 and tries_left < lock.tries_needed)
+
+    if lock.code_to_try(tries_left) is not none and attempt.command_arrives {
+      tries_left -= 1
+      if attempt.reply_arrives { lock.note_rejected() }
+    }
+
+    if attempt.box_restarts { lock = SimLock.new(lock.code) }
+  }
+
+  tries_left
 }

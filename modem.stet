@@ -87,9 +87,6 @@ pub fn Keeper.new(settings: Settings) -> Keeper fails BadSetting {
 // Takes the bytes that have arrived since the last call, which may be none, and passes each run of
 // audio in them to `play`. A block that arrives in pieces is played in pieces.
 pub fn Keeper.step(edit self, now: MonotonicTime, received: [u8], play: fn([u8])) -> Action {
-  claim never allocates
-  claim terminates
-
   // The input comes first, so that a program that calls late doesn't make the modem look silent.
   if not received.is_empty() {
     @last_heard = now
@@ -107,8 +104,6 @@ pub fn Keeper.step(edit self, now: MonotonicTime, received: [u8], play: fn([u8])
 // Sends audio of any size to the station, by passing its blocks to `write`. All that's written has
 // to reach the serial line whole and in order, along with the lines from `step`.
 pub fn Keeper.send_audio<E>(self, audio: [u8], write: fn([u8]) fails E) fails Offline | E {
-  claim never allocates
-
   if @status() is not :online { fail Offline {} }
   for start in 0..audio.size by max_block_size {
     block = audio[start..].first_items(max_block_size)

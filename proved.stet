@@ -7,6 +7,7 @@ import ./driver/parser { Parser }
 import ./driver/recovery { Remedy }
 import ./driver/session { Order, Session }
 import ./driver/sim_lock { SimLock }
+import ./modem { Action, Keeper }
 
 // After a header, exactly the counted bytes are audio, whatever they are and however they're split.
 // `read_sizes` gives the size of each read, and a read may run on past the block.
@@ -229,4 +230,17 @@ pub fn a_wrong_code_costs_one_try(
   }
 
   tries_left
+}
+
+// These claims aren't on the methods, where they would also bind the closures that users pass.
+pub fn a_step_ends_without_the_heap(
+  edit keeper: Keeper,
+  now: MonotonicTime,
+  bytes: [u8],
+) -> Action {
+  claim never allocates
+  claim terminates
+
+  keeper.send_audio(bytes, _ => {}) catch _ {}
+  keeper.step(now, bytes, _ => {})
 }

@@ -79,6 +79,14 @@ pub fn Session.new(code: Code?, audio_timeout: Duration?) -> Session {
 
 // Notices timeouts, and returns the order that's due, if there is one.
 pub fn Session.advance(edit self, now: MonotonicTime) -> Order? {
+  // What's awaited is what was sent, and the modem has at least two seconds to answer it.
+  claim if result is some(:send(tag, command)) and command is not :restart {
+    tag == @exchange.last_tag
+      and @exchange.awaited is some(awaited)
+      and awaited.command == command
+      and awaited.deadline >= now + 2s
+  }
+
   if @exchange.expire(now) is some(command) { @timed_out(command, now) }
   if @has_stalled(now) { @wait(:stalled, @network.note_stall(), now) }
   if now < @due { return none }

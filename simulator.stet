@@ -122,7 +122,7 @@ pub fn Modem.crash(edit self) {
   if @is_running() { @boot() }
 }
 
-fn Modem.set_pins(edit self, pins: Pins) {
+pub fn Modem.set_pins(edit self, pins: Pins) {
   if @pins.power and not pins.power { @restart(:power) }
   if pins.reset and not @pins.reset { @restart(:reset_pin) }
   if pins != @pins { @boot() }

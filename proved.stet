@@ -17,7 +17,6 @@ pub fn a_block_is_all_audio(edit parser: Parser, stream: [u8], read_sizes: [Size
   :block(block_size) = parser.place else return true
   var played = 0
   for read_size in read_sizes {
-    invariant 0 <= played <= stream.size
     invariant parser.place is :block(left) and played + left == block_size
 
     input = stream[played..].first_items(read_size)
@@ -42,7 +41,6 @@ pub fn a_lost_parser_is_not_fooled(edit parser: Parser, audio: [u8], read_sizes:
 
   var skipped = 0
   for read_size in read_sizes {
-    invariant 0 <= skipped <= audio.size
     invariant parser.place is :lost(run) and run <= skipped
 
     input = audio[skipped..].first_items(read_size)

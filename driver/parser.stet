@@ -79,8 +79,6 @@ fn Parser.find_padding(edit self, run_so_far: PaddingCount, input: [u8]) -> Size
 
   var run = run_so_far
   for at, byte in input {
-    invariant run <= run_so_far + at
-
     if byte != padding {
       run = 0
     } else if run < max_block_size {

@@ -30,6 +30,9 @@ pub fn Rig.new(take world: World = World { sim_code: "1234" }) -> Rig {
   Rig { keeper: new_keeper("1234"), modem: Modem.new(world) }
 }
 
+// Starts the program again, with all that a box can keep between runs.
+pub fn Rig.restart_box(edit self) { @keeper = new_keeper("1234") }
+
 pub fn Rig.tick(edit self) {
   @now += tick
   if not @is_station_silent { @modem.station_says(tricky_audio) }
@@ -49,6 +52,10 @@ pub fn Rig.run(edit self, time: Duration) {
 // Returns the commands that changed something, without the questions.
 pub fn Rig.steps_taken(self, since: Int = 0) -> List<Text> {
   @modem.commands[since..].filter(command => not command.ends_with("?"))
+}
+
+pub fn Rig.codes_sent(self) -> List<Text> {
+  @modem.commands.filter_map(command => copy (try command.strip_prefix("UNLOCK ")))
 }
 
 // Expects audio to be getting through in both directions.

@@ -178,26 +178,37 @@ pub fn remedies_come_in_order(
   true
 }
 
-// Once the SIM has rejected a code in reply to its command, that code is never sent again.
+// Whether an event is the SIM's timely answer that rules a code out. Accepting any other code rules
+// out the configured one.
+fn rules_out(session: Session, event: Event, code: Code, configured: Code?) -> Bool {
+  :reply(tag, reply) = event else return false
+  some(:unlock(sent)) = session.exchange.awaited?.command else return false
+  if tag != session.exchange.last_tag { return false }
+  if sent == code { reply is :wrong_code } else { reply is :ok and code == configured }
+}
+
+// Once the SIM has ruled a code out, it's never sent again, in that run of the box or a later one.
 pub fn a_rejected_code_is_never_sent(
   code: Code?,
   audio_timeout: Duration?,
-  history: History,
+  runs: [List<(MonotonicTime, Event)>],
   watched: Code,
 ) -> Bool {
   claim result
 
-  var session = Session.new(code, audio_timeout), was_rejected = false
-  for (now, event) in history {
-    invariant session.is_consistent()
-    invariant if was_rejected { session.lock.has_rejected(watched) }
+  var was_rejected = false
+  for history in runs {
+    var session = Session.new(code, audio_timeout)
+    for (now, event) in history {
+      invariant session.is_consistent()
+      invariant if was_rejected { session.lock.has_rejected(watched) }
 
-    was_rejected = was_rejected
-      or (event == :reply(session.exchange.last_tag, :wrong_code)
-        and session.exchange.awaited?.command == :unlock(watched))
-
-    order = play(edit session, now, event)
-    if was_rejected and order is some(:send(_, :unlock(sent))) and sent == watched { return false }
+      was_rejected = was_rejected or rules_out(session, event, watched, code)
+      order = play(edit session, now, event)
+      if was_rejected and order is some(:send(_, :unlock(sent))) and sent == watched {
+        return false
+      }
+    }
   }
 
   true

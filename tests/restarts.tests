@@ -25,3 +25,52 @@ test "a rejected code isn't sent again once the right one has restored the SIM's
 
   expect rig.codes_sent() == ["1234", "7777", "7777", "7777"]
 }
+
+table Guess  | digits: Str {
+  configured | "1234"
+  wrong      | "5555"
+  longer     | "12340000"
+  right      | "7777"
+}
+
+// With `restore_tries`, someone has unlocked the SIM in a phone.
+type Step = enter(Guess) | restart_box | crash_modem | lose_replies | restore_tries
+
+// Each step is followed by a full wait, or if it's cut short, by one that ends as a code is sent.
+type Steps = List<(Step, Bool)> where it.size <= 24
+
+test "no code that's known to be wrong is sent, whatever is entered, lost or restarted" (
+  steps: Steps,
+) {
+  var rig = Rig.new(World { sim_code: "7777" })
+  var known_wrong = Set<Text>(), unanswered: Text? = none
+  for (step, is_cut_short) in steps {
+    match step {
+      :enter(guess) => if known_wrong.has(guess.digits) {
+        expect rig.keeper.enter_code(guess.digits) fails :already_rejected
+      } else {
+        rig.keeper.enter_code(guess.digits) catch refusal {
+          expect guess is not :right or refusal is :still_trying_another
+        }
+      }
+      :restart_box => rig.restart_box()
+      :crash_modem => rig.modem.crash()
+      :lose_replies => _ = rig.modem.read(rig.now)
+      :restore_tries => rig.modem.world.tries_left = 3
+    }
+
+    if step is :restart_box | :lose_replies { unanswered = none }
+    for _ in 0..300 {
+      before = rig.modem.commands.size
+      rig.tick()
+      if unanswered is some(code) {
+        known_wrong.add(if code == "7777" { "1234" } else { code })
+      }
+
+      unanswered = rig.codes_sent(before).first()
+      code = unanswered else continue
+      expect not known_wrong.has(code)
+      if is_cut_short { break }
+    }
+  }
+}

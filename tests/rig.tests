@@ -54,8 +54,8 @@ pub fn Rig.steps_taken(self, since: Int = 0) -> List<Text> {
   @modem.commands[since..].filter(command => not command.ends_with("?"))
 }
 
-pub fn Rig.codes_sent(self) -> List<Text> {
-  @modem.commands.filter_map(command => copy (try command.strip_prefix("UNLOCK ")))
+pub fn Rig.codes_sent(self, since: Int = 0) -> List<Text> {
+  @modem.commands[since..].filter_map(command => copy (try command.strip_prefix("UNLOCK ")))
 }
 
 // Expects audio to be getting through in both directions.

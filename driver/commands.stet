@@ -8,7 +8,7 @@ import ./messages { BlockSize, Tag }
 const max_apn_size = 100
 const max_host_size = 253
 const min_code_size = 4
-const max_code_size = 8
+pub const max_code_size = 8
 
 // No Int has more digits.
 const max_digits = 19
@@ -28,15 +28,29 @@ pub data Destination { apn: Apn, host: Host, port: Port }
 // A SIM's unlock code. It isn't text, so that it can't be printed by accident.
 pub type Code { digits: [u8; max_code_size], size: Int }
   where min_code_size <= size <= max_code_size
+  // A code has one form, so two that are sent alike are equal.
+  claim every i in 0..max_code_size {
+    if i < @size { @digits[i].is_digit() } else { @digits[i] == 0 }
+  }
 
 // Returns none unless the text is 4 to 8 digits.
-pub fn Code.parse(text: Str) -> Code? {
+pub fn Code.parse(text: [u8]) -> Code? {
   if not (min_code_size <= text.size <= max_code_size) { return none }
-  if not text.bytes.all(c => c.is_digit()) { return none }
+  if not text.all(c => c.is_digit()) { return none }
 
   var digits = [u8(0); max_code_size]
   digits[..text.size].copy_from(text)
   Code { digits, size: text.size }
+}
+
+// Returns the digits, padded with zero bytes to the size of the longest code.
+pub fn Code.padded(self) -> [u8; max_code_size] { @digits }
+
+pub fn Code.from_padded(bytes: [u8]) -> Code? {
+  claim every code: Code { (result == code) == (bytes == code.padded()) }
+
+  found = try Code.parse(bytes[..bytes.find_or_end(0)])
+  if bytes == found.padded() { found } else { none }
 }
 
 pub type Command =

@@ -38,11 +38,42 @@ fn main() {
 | `report_line_error(now)` | Tells the keeper of a UART overrun, or a parity or framing error. **Call it,** since lost bytes can't always be seen in the stream. |
 | `status()` | `:online`, a step that's under way, or `:down(trouble)`, where `trouble.stage` is what was lost. It prints as a phrase. |
 | `enter_code(digits)` | Takes an unlock code from a person, after `:code_needed` or `:code_rejected`. |
+| `record()`, `rejected_count()` | The rejected codes as bytes to save, and how many they are. |
 | `tries_left()`, `signal()` | The locked SIM's remaining tries, and the signal in bars. |
 
 `Settings` also takes an `unlock_code`, and an `audio_timeout`. That's 10 seconds unless you change it, so set it to `none` if the station may send nothing.
 
 For a longer story, with a dropped session, a cellar and a hung modem, run `stet run demo/main.stet`.
+
+## Keeping rejected codes across a restart
+The package stores nothing. Save `record()` whenever `rejected_count()` changes, and give those bytes to the next keeper. It never sends a code that's in the record, refuses one that's entered, and keeps them all in its own record.
+
+```stet
+import io
+import radio/modem { Keeper, Settings }
+
+fn start(settings: Settings) -> Keeper {
+  record = io.read("rejected-codes") catch io.Error { reason: :missing, .. } {
+    return Keeper.new(settings)
+  }
+
+  Keeper.new(settings, record)
+}
+
+// Call this after each step, before carrying out its action. `saved_count` starts as the new
+// keeper's `rejected_count()`.
+fn save_if_changed(keeper: Keeper, edit saved_count: Int) {
+  if keeper.rejected_count() == saved_count { return }
+  io.save("rejected-codes", keeper.record())
+  saved_count = keeper.rejected_count()
+}
+```
+
+The record takes 5 bytes, and 8 more for each code, which isn't encrypted. Once the SIM has accepted a different code, the configured one counts as rejected too. An entered code that worked isn't kept, so it has to be entered again after a restart. Given bytes that aren't a record, even empty ones, `Keeper.new` fails with `BadSetting.unlock_code`.
+
+- **A record belongs to one SIM.** The keeper can't tell SIMs apart, and would refuse a code that's right for the new one. When the SIM or its code is changed, discard the record and make a new keeper.
+- **What isn't saved can be sent again.** A person can enter a rejected code again, and the configured one is sent whenever a new keeper finds all three tries left, as it does after the right code was entered. Even so, restarts alone never cost a SIM more than one try.
+- **The same goes for an answer that the box restarted too soon to read.** If that answer rejected the configured code, the missing try holds the code back until a keeper has seen another accepted, and recorded it.
 
 ## How it recovers
 After any setback it asks about the SIM, the network, the data service and the session, in that order, and sets up only what's missing. The first retry is immediate, and later ones wait 1, 2, 4 and up to 30 seconds.
@@ -62,7 +93,9 @@ The laws are in proved.stet. They cover the parser, the state machine and the SI
 - Once a command has timed out, a reply with its tag changes nothing, and no later command gets that tag.
 - A running modem is never restarted, reset or switched off while its line is undamaged, it doesn't restart by itself, and it answers its own commands properly within 2 seconds. That holds whatever it reports of the network, and however long attaching and opening take.
 - After the first power-up, the reset pin only follows a restart command, and a power cut only follows the reset pin. That each takes three faults in a row is only tested.
-- Once the SIM has answered `WRONG CODE` in time, the keeper never sends that code again. If the answer is lost or the box restarts, the SIM lock still lets a wrong code cost only one try, given the SIM's true count each time and no code entered meanwhile. That the keeper gives it a fresh count is only tested.
+- A code that's in the record is never sent, whatever is entered and however often the box restarts with its latest record. A code gets there once the SIM has answered `WRONG CODE` in time, and the configured one once the SIM has answered `OK` to another. Working out a lost answer is only tested.
+- A record reads back as it was written, and no other bytes are accepted. Its count changes just when it does.
+- With or without a record, and whatever is lost, the SIM lock lets a wrong code cost only one try over any restarts, if no code is entered meanwhile. It never records the SIM's own code. Both assume that it's given the SIM's true count and answers, and that the keeper does so is only tested.
 - No input makes `step` panic or loop forever, and it doesn't allocate, apart from what your closure does. Only the count of commands could overflow, after 2^56 of them.
 
 ## What's only tested

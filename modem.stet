@@ -10,6 +10,7 @@ must only panic explicitly
 import ./driver/commands { Apn, Code, Destination, Host, Port }
 import ./driver/messages { max_block_size }
 import ./driver/parser { Parser }
+import ./driver/record
 import ./driver/session { Session }
 import ./driver/sim_lock
 import ./driver/status
@@ -31,12 +32,14 @@ pub data Settings {
   // The station's name or address.
   host: Text,
   port: u16,
-  // This is only sent to a SIM that has all three of its tries left.
+  // This is only sent to a SIM that has all three of its tries left, and never once it's rejected.
   unlock_code: Text? = none,
   // The session is reopened if no audio comes for this long. Use none if the station may be silent.
   audio_timeout: Duration? = 10s,
 }
 
+// `unlock_code` also covers the record of rejected codes. A case of its own would break the
+// programs that match on all of these.
 pub type BadSetting = apn | host | port | unlock_code | audio_timeout
 
 BadSetting is Shown {
@@ -45,7 +48,7 @@ BadSetting is Shown {
       :apn => "apn has to be 1 to 100 letters, digits or any of . - _ :"
       :host => "host has to be 1 to 253 letters, digits or any of . - _ :"
       :port => "port can't be 0"
-      :unlock_code => "unlock_code has to be 4 to 8 digits"
+      :unlock_code => "unlock_code has to be 4 to 8 digits, and any saved_record has to be intact"
       :audio_timeout => "audio_timeout has to be more than 0"
     }
   }
@@ -69,7 +72,8 @@ pub unique type Keeper {
 }
 
 // The keeper's first actions switch the modem off and on, so that it starts from a known state.
-pub fn Keeper.new(settings: Settings) -> Keeper fails BadSetting {
+// `saved_record` is what `record()` returned in the last run with the same SIM.
+pub fn Keeper.new(settings: Settings, saved_record: [u8]? = none) -> Keeper fails BadSetting {
   apn = Apn.of(settings.apn) else fail :apn
   host = Host.of(settings.host) else fail :host
   port = Port.of(settings.port) else fail :port
@@ -78,9 +82,12 @@ pub fn Keeper.new(settings: Settings) -> Keeper fails BadSetting {
   var code: Code? = none
   if settings.unlock_code is some(digits) { code = Code.parse(digits) else fail :unlock_code }
 
+  var rejected = List<Code>()
+  if saved_record is some(bytes) { rejected = record.decode(bytes) else fail :unlock_code }
+
   Keeper {
     destination: Destination { apn, host, port },
-    session: Session.new(code, settings.audio_timeout),
+    session: Session.new(code, settings.audio_timeout, rejected),
   }
 }
 
@@ -125,6 +132,13 @@ pub fn Keeper.report_line_error(edit self, now: MonotonicTime) {
 pub fn Keeper.enter_code(edit self, digits: Str) fails CodeRefused {
   @session.enter_code(Code.parse(digits) else fail :not_4_to_8_digits)
 }
+
+// The rejected codes, as bytes for the program to save and give to its next keeper.
+pub fn Keeper.record(self) -> List<u8> { record.encode(@session.lock.rejected_codes()) }
+
+// How many codes the record holds. It changes just when the record does, and is cheap enough to
+// call after every step.
+pub fn Keeper.rejected_count(self) -> Int { @session.lock.rejected_count() }
 
 pub fn Keeper.status(self) -> Status { @session.status }
 

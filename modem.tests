@@ -79,6 +79,13 @@ test "each bad setting is named" {
   expect keeper.enter_code("12ab") fails :not_4_to_8_digits
 }
 
+test "bytes that aren't a record are a bad setting" {
+  saved = Keeper.new(settings()).record()
+  expect Keeper.new(settings(), saved).record() == saved
+  expect Keeper.new(settings(), saved[..each(0..saved.size)]) fails :unlock_code
+  expect Keeper.new(settings(), "1234".bytes) fails :unlock_code
+}
+
 fn sent_for(keeper: Keeper, audio: [u8]) -> Text {
   var sent = List<u8>()
   keeper.send_audio(audio, bytes => sent.extend(bytes))

@@ -2,8 +2,9 @@
 // claims that its rule is never broken. The package's users can't import this file.
 
 import ./driver/commands { Code, Command }
-import ./driver/messages { Notice, Reply, Tag, Tries, max_block_size }
+import ./driver/messages { Notice, Reply, Tag, Tries, full_tries, max_block_size }
 import ./driver/parser { Parser }
+import ./driver/record
 import ./driver/recovery { Remedy }
 import ./driver/session { Order, Session }
 import ./driver/sim_lock { SimLock }
@@ -187,20 +188,27 @@ fn rules_out(session: Session, event: Event, code: Code, configured: Code?) -> B
   if sent == code { reply is :wrong_code } else { reply is :ok and code == configured }
 }
 
-// Once the SIM has ruled a code out, it's never sent again, in that run of the box or a later one.
+// Once a code is in the record, or the SIM has ruled it out, it's never sent again. That covers
+// each later run of the box that's given the record of the run before.
 pub fn a_rejected_code_is_never_sent(
   code: Code?,
   audio_timeout: Duration?,
+  first_record: [Code],
   runs: [List<(MonotonicTime, Event)>],
   watched: Code,
 ) -> Bool {
   claim result
 
-  var was_rejected = false
+  var saved = record.encode(first_record), was_rejected = first_record.has(watched)
+  spec var listed = first_record
   for history in runs {
-    var session = Session.new(code, audio_timeout)
+    invariant record.is_record_of(saved, listed)
+    invariant if was_rejected { listed.has(watched) }
+
+    var session = Session.new(code, audio_timeout, record.decode(saved) else return false)
     for (now, event) in history {
       invariant session.is_consistent()
+      invariant session.lock.configured == code
       invariant if was_rejected { session.lock.has_rejected(watched) }
 
       was_rejected = was_rejected or rules_out(session, event, watched, code)
@@ -209,13 +217,22 @@ pub fn a_rejected_code_is_never_sent(
         return false
       }
     }
+
+    rejected = session.lock.rejected_codes()
+    saved = record.encode(rejected)
+    spec listed = rejected
   }
 
   true
 }
 
 // What becomes of one check that finds the SIM locked.
-pub data Attempt { command_arrives: Bool, reply_arrives: Bool, box_restarts: Bool }
+pub data Attempt {
+  command_arrives: Bool,
+  reply_arrives: Bool,
+  box_restarts: Bool,
+  keeps_record: Bool,
+}
 
 // A wrong code costs the SIM one try at most, whatever is lost and however often the box restarts.
 pub fn a_wrong_code_costs_one_try(
@@ -225,6 +242,7 @@ pub fn a_wrong_code_costs_one_try(
 ) -> Int {
   claim result >= tries_at_start - 1
 
+  code = start.code
   var lock = start, tries_left = tries_at_start
   for attempt in attempts {
     invariant tries_left == tries_at_start
@@ -235,10 +253,48 @@ pub fn a_wrong_code_costs_one_try(
       if attempt.reply_arrives { lock.note_rejected() }
     }
 
-    if attempt.box_restarts { lock = SimLock.new(lock.code) }
+    if attempt.box_restarts {
+      lock = SimLock.new(code, if attempt.keeps_record { lock.rejected_codes() } else { [] })
+    }
   }
 
   tries_left
+}
+
+// The SIM's own code never gets into the record, where it would lock the guest out for good. Before
+// each attempt, a person may enter a code.
+pub fn the_right_code_is_never_recorded(
+  right: Code,
+  configured: Code?,
+  tries_at_start: Tries,
+  attempts: [(Code?, Attempt)],
+) -> Bool {
+  claim result
+
+  var lock = SimLock.new(configured), tries_left = tries_at_start
+  for (entered, attempt) in attempts {
+    invariant not lock.has_rejected(right)
+    invariant if lock.standing is :in_doubt and lock.code == right {
+      tries_left >= lock.tries_needed
+    }
+
+    if entered is some(code) {
+      lock.enter(code) catch _ {}
+    }
+
+    if lock.code_to_try(tries_left) is some(sent) and attempt.command_arrives {
+      tries_left = if sent == right { full_tries } else { tries_left - 1 }
+      if attempt.reply_arrives {
+        if sent == right { lock.note_unlocked() } else { lock.note_rejected() }
+      }
+    }
+
+    if attempt.box_restarts {
+      lock = SimLock.new(configured, if attempt.keeps_record { lock.rejected_codes() } else { [] })
+    }
+  }
+
+  not lock.rejected_codes().has(right)
 }
 
 // These claims aren't on the methods, where they would also bind the closures that users pass.
@@ -250,6 +306,7 @@ pub fn a_step_ends_without_the_heap(
   claim never allocates
   claim terminates
 
+  _ = keeper.rejected_count()
   keeper.send_audio(bytes, _ => {}) catch _ {}
   keeper.step(now, bytes, _ => {})
 }

@@ -73,8 +73,12 @@ pub spec fn Session.may_send(self, command: Command) -> Bool {
   }
 }
 
-pub fn Session.new(code: Code?, audio_timeout: Duration?) -> Session {
-  Session { lock: SimLock.new(code), audio_timeout }
+pub fn Session.new(
+  code: Code?,
+  audio_timeout: Duration?,
+  take rejected: List<Code> = [],
+) -> Session {
+  Session { lock: SimLock.new(code, rejected), audio_timeout }
 }
 
 // Notices timeouts, and returns the order that's due, if there is one.

@@ -2,7 +2,8 @@
 // could mend it.
 //
 // A rejection can be lost on the line, or forgotten when the box restarts, but the SIM's own count
-// of tries can't. So a code is only sent while that count shows that it hasn't been rejected.
+// of tries can't. So a code is only sent while that count shows that it hasn't been rejected. The
+// right code restores the count, so the rejected ones are also listed for the next run.
 
 must not panic
 
@@ -25,13 +26,19 @@ CodeRefused is Shown {
 }
 
 pub type SimLock {
+  pub readonly configured: Code?,
+  // The last code that was entered, or else the configured one if no earlier run rejected it.
   pub readonly code: Code?,
   pub readonly standing: Standing = :usable,
   // The code is only sent to a SIM that has at least this many tries left.
   pub readonly tries_needed: Tries = full_tries,
   earlier_rejected: List<Code> = [],
+  // The configured code, if it's only known to be wrong because the SIM accepted another. It isn't
+  // pushed onto the list, since a step mustn't allocate.
+  superseded: Code? = none,
 } where tries_needed > 0
-  claim if @code is some(code) { not @earlier_rejected.has(code) }
+  claim if @code is some(code) { not @earlier_rejected.has(code) and @superseded != code }
+  claim @superseded is none or @superseded == @configured
 
   // A rejection is never forgotten.
   claim every method {
@@ -40,10 +47,41 @@ pub type SimLock {
     }
   }
 
-pub fn SimLock.new(code: Code?) -> SimLock { SimLock { code } }
+  // The count changes just when the list does.
+  claim every method {
+    (@rejected_count() == (old self).rejected_count())
+      == (@rejected_codes() == (old self).rejected_codes())
+  }
+
+// `rejected` is the codes that were rejected in earlier runs.
+pub fn SimLock.new(configured: Code?, take rejected: List<Code> = []) -> SimLock {
+  if configured is some(code) and rejected.has(code) {
+    SimLock { configured, code: none, standing: :rejected, earlier_rejected: rejected }
+  } else {
+    SimLock { configured, code: configured, earlier_rejected: rejected }
+  }
+}
 
 pub fn SimLock.has_rejected(self, code: Code) -> Bool {
-  (@standing is :rejected and @code == code) or @earlier_rejected.has(code)
+  @earlier_rejected.has(code) or @last_rejected() == code or @superseded == code
+}
+
+pub fn SimLock.rejected_codes(self) -> List<Code> {
+  claim every code: Code { result.has(code) == @has_rejected(code) }
+  claim result.size == @rejected_count()
+
+  var codes = copy @earlier_rejected
+  if @last_rejected() is some(code) { codes.push(code) }
+  if @superseded is some(code) { codes.push(code) }
+  codes
+}
+
+pub fn SimLock.rejected_count(self) -> Int {
+  @earlier_rejected.size + Int(@last_rejected() is not none) + Int(@superseded is not none)
+}
+
+fn SimLock.last_rejected(self) -> Code? {
+  if @standing is :rejected { @code } else { none }
 }
 
 // Takes the news that the SIM is locked, and returns the code to send, if one may be sent.
@@ -64,10 +102,10 @@ pub fn SimLock.code_to_try(edit self, tries_left: Tries) -> Code? {
 }
 
 pub fn SimLock.note_unlocked(edit self) {
-  if @standing is :in_doubt {
-    @standing = :usable
-    @tries_needed = full_tries
-  }
+  if @standing is not :in_doubt { return }
+  @standing = :usable
+  @tries_needed = full_tries
+  if @configured is some(code) and @code != code and not @has_rejected(code) { @superseded = code }
 }
 
 pub fn SimLock.note_rejected(edit self) {
@@ -80,7 +118,7 @@ pub fn SimLock.enter(edit self, code: Code) fails CodeRefused {
 
   if @has_rejected(code) { fail :already_rejected }
   if @standing is :in_doubt { fail :still_trying_another }
-  if @standing is :rejected and @code is some(rejected) { @earlier_rejected.push(rejected) }
+  if @last_rejected() is some(rejected) { @earlier_rejected.push(rejected) }
   @code = code
   @standing = :usable
   @tries_needed = 1

@@ -1,7 +1,7 @@
 // What a box remembers of its SIM's codes when it restarts. The configured code is 1234.
 
 import ../simulator { World }
-import ./rig { Rig }
+import ./rig { Rig, new_keeper }
 
 fn get_on_air_with(edit rig: Rig, digits: Str) {
   rig.keeper.enter_code(digits)
@@ -24,6 +24,80 @@ test "a rejected code isn't sent again once the right one has restored the SIM's
   }
 
   expect rig.codes_sent() == ["1234", "7777", "7777", "7777"]
+}
+
+test "an entered code that was rejected is refused after a restart" {
+  var rig = Rig.new(World { sim_code: "7777" })
+  rig.run(15s)
+  expect rig.keeper.rejected_count() == 1
+  rig.keeper.enter_code("5555")
+  rig.run(15s)
+
+  record = rig.keeper.record()
+  rig.restart_box()
+  rig.run(15s)
+  for digits in ["1234", "5555"] { expect rig.keeper.enter_code(digits) fails :already_rejected }
+  expect rig.keeper.tries_left() == 1
+  get_on_air_with(edit rig, "7777")
+  expect rig.keeper.record() == record and rig.keeper.rejected_count() == 2
+}
+
+test "the configured code counts as rejected once another is accepted" {
+  var rig = Rig.new(World { sim_code: "7777" })
+  while rig.codes_sent().is_empty() { rig.tick() }
+  rig.restart_box()
+  rig.run(1m)
+  expect rig.codes_sent() == ["1234"] and rig.keeper.tries_left() == 2
+  expect rig.keeper.rejected_count() == 0
+  get_on_air_with(edit rig, "7777")
+  expect rig.keeper.rejected_count() == 1
+
+  rig.restart_box()
+  rig.run(1m)
+  expect rig.codes_sent() == ["1234", "7777"] and rig.keeper.tries_left() == 3
+}
+
+test "an answer that's lost on the line is recorded once the SIM has been asked" {
+  var rig = Rig.new(World { sim_code: "7777" })
+  rig.keeper.enter_code(each("1234", "7777"))
+  while rig.codes_sent().is_empty() { rig.tick() }
+  _ = rig.modem.read(rig.now)
+  rig.run(3s)
+  rig.restart_box()
+  expect rig.keeper.enter_code("1234") fails :already_rejected
+  expect rig.keeper.rejected_count() == 1
+}
+
+test "the right configured code unlocks the SIM at every start, and the record never changes" {
+  var rig = Rig.new()
+  record = rig.keeper.record()
+  for _ in 0..3 {
+    for _ in 0..300 {
+      rig.tick()
+      expect rig.keeper.record() == record and rig.keeper.rejected_count() == 0
+    }
+
+    rig.expect_on_air()
+    rig.restart_box()
+  }
+}
+
+test "a SIM that needs no code rules none out" {
+  var rig = Rig.new(World {})
+  get_on_air_with(edit rig, "7777")
+  expect rig.keeper.rejected_count() == 0
+}
+
+test "a record is kept when the configured code is corrected or removed" {
+  var rig = Rig.new(World { sim_code: "7777" })
+  get_on_air_with(edit rig, "7777")
+  record = rig.keeper.record()
+
+  is_corrected = each(true, false)
+  rig.keeper = new_keeper(if is_corrected { "7777" } else { none }, record)
+  rig.run(15s)
+  expect rig.keeper.status() == if is_corrected { :online } else { :down(:code_needed) }
+  expect rig.keeper.record() == record
 }
 
 table Guess  | digits: Str {

@@ -20,10 +20,9 @@ pub data Rig {
   loses_commands: Bool = false,
 }
 
-pub fn new_keeper(unlock_code: Text?) -> Keeper {
-  Keeper.new(Settings { apn: "internet", host: "studio", port: 9000, unlock_code }) catch _ {
-    panic("the settings are valid")
-  }
+pub fn new_keeper(unlock_code: Text?, record: [u8]? = none) -> Keeper {
+  settings = Settings { apn: "internet", host: "studio", port: 9000, unlock_code }
+  Keeper.new(settings, record) catch _ { panic("the settings are valid") }
 }
 
 pub fn Rig.new(take world: World = World { sim_code: "1234" }) -> Rig {
@@ -31,7 +30,7 @@ pub fn Rig.new(take world: World = World { sim_code: "1234" }) -> Rig {
 }
 
 // Starts the program again, with all that a box can keep between runs.
-pub fn Rig.restart_box(edit self) { @keeper = new_keeper("1234") }
+pub fn Rig.restart_box(edit self) { @keeper = new_keeper("1234", @keeper.record()) }
 
 pub fn Rig.tick(edit self) {
   @now += tick

@@ -24,6 +24,7 @@ type Mishap =
   | overrun(u8)
   | noise(List<u8>)
   | restart_box
+  | restart_box_with_record
 
 // How long passes after each event. The short ones land in the middle of a check.
 table Pause | time: Duration {
@@ -63,6 +64,7 @@ fn suffer(edit rig: Rig, mishap: Mishap) {
     }
     :noise(bytes) => rig.in_transit.extend(concat([[u8(0xff)], bytes]))
     :restart_box => rig.keeper = new_keeper("1234")
+    :restart_box_with_record => rig.restart_box()
   }
 }
 

@@ -106,3 +106,64 @@ test "audio is refused while the session is down" {
   _ = wire.say("+LINK DOWN\r\n")
   expect sent_for(wire.keeper, "hello") fails Offline {}
 }
+
+// Waits for the keeper to write a line.
+fn Wire.next_line(edit self) -> Text {
+  var line = ""
+  while line.is_empty() { line = @say("", after: 100ms) }
+  line
+}
+
+// Answers a run of commands, each of which follows at once on the last reply.
+fn Wire.answer(edit self, exchanges: [(Str, Str)]) {
+  var line = @next_line()
+  for (command, reply) in exchanges {
+    (tag, words) = line.trim_prefix("AT").cut(' ')
+    expect words == "{command}\r\n"
+    line = @say("{tag} {reply}\r\n")
+  }
+}
+
+fn online_with_four_bars() -> Wire {
+  var wire = online()
+  _ = wire.say("+SIGNAL 4\r\n")
+  expect wire.keeper.signal() == 4
+  wire
+}
+
+test "the bars go with the network, and a report during the search stands" {
+  var wire = online_with_four_bars()
+  _ = wire.say("+NET DOWN\r\n")
+  expect wire.keeper.signal() is none
+  _ = wire.say("+SIGNAL 1\r\n")
+  for _ in 0..12 {
+    wire.answer([("SIM?", "SIM READY"), ("NET?", "NET SEARCHING")])
+  }
+
+  expect wire.keeper.signal() == 1
+}
+
+test "the bars go when the network is found lost by asking" {
+  var wire = online_with_four_bars()
+  wire.answer([("LINK?", "LINK DOWN"), ("SIM?", "SIM READY"), ("NET?", "NET SEARCHING")])
+  expect wire.keeper.signal() is none
+}
+
+test "the bars go when a hung modem is restarted, though its start is never heard" {
+  var wire = online_with_four_bars()
+  while not wire.say("", after: 100ms).contains("RESTART") { expect wire.keeper.signal() == 4 }
+
+  var action = Action.nothing
+  while action != :set_pins(Pins { power: true, reset: false }) {
+    expect wire.keeper.signal() is none
+    wire.now += 100ms
+    action = wire.keeper.step(wire.now, "", _ => {})
+  }
+
+  _ = wire.say("?~+BOOT\r\n", after: 2s)
+  expect wire.next_line().contains("SYNC")
+  _ = wire.say(padding())
+  expect wire.keeper.signal() is none
+  _ = wire.say("+SIGNAL 3\r\n")
+  expect wire.keeper.signal() == 3
+}

@@ -2,7 +2,7 @@
 // claims that its rule is never broken. The package's users can't import this file.
 
 import ./driver/commands { Code, Command }
-import ./driver/messages { Notice, Reply, Tag, Tries, full_tries, max_block_size }
+import ./driver/messages { Bars, Notice, Reply, Tag, Tries, full_tries, max_block_size }
 import ./driver/parser { Parser }
 import ./driver/record
 import ./driver/recovery { Remedy }
@@ -295,6 +295,66 @@ pub fn the_right_code_is_never_recorded(
   }
 
   not lock.rejected_codes().has(right)
+}
+
+// Returns the event's reply, if it properly answers the awaited command.
+fn answer_in(session: Session, event: Event) -> Reply? {
+  :reply(tag, reply) = event else return none
+  awaited = try session.exchange.awaited
+  if tag == session.exchange.last_tag and fits(awaited.command, reply) { reply } else { none }
+}
+
+fn stops_the_radio(order: Order?) -> Bool {
+  order is some(:set_pins(_) | :send(_, :restart | :radio_off))
+}
+
+// Any bars that are shown are the latest report. It came after the keeper last found the network
+// lost, turned the radio off or started the modem again.
+pub fn the_bars_are_never_stale(code: Code?, audio_timeout: Duration?, history: History) -> Bool {
+  claim result
+
+  var session = Session.new(code, audio_timeout), fresh: Bars? = none, had_network = false
+  for (now, event) in history {
+    invariant session.signal is none or session.signal == fresh
+
+    answer = answer_in(session, event)
+    order = play(edit session, now, event)
+    is_lost = event is :notice(:network_down | :booted)
+      or (had_network
+        and answer is some(:network(:searching | :denied | :off) | :sim(:absent | :locked(_))))
+
+    if is_lost or stops_the_radio(order) { (fresh, had_network) = (none, false) }
+    if event is :notice(:signal(bars)) { fresh = bars }
+    if session.signal is not none and session.signal != fresh { return false }
+
+    had_network = had_network
+      or event is :notice(:network_up)
+      or answer == :network(:registered)
+      or session.status is :online
+  }
+
+  true
+}
+
+// A report that follows the loss of the network stands for as long as the search goes on.
+pub fn a_report_stands_during_a_search(
+  edit session: Session,
+  bars: Bars,
+  start: MonotonicTime,
+  history: History,
+) -> Bool {
+  claim result
+
+  session.receive_notice(:network_down, start)
+  session.receive_notice(:signal(bars), start)
+  for (now, event) in history {
+    invariant session.signal == bars
+
+    if event is not :advance | :reply(_, :sim(:ready) | :network(:searching | :denied)) { break }
+    if stops_the_radio(play(edit session, now, event)) { return true }
+  }
+
+  session.signal == bars
 }
 
 // These claims aren't on the methods, where they would also bind the closures that users pass.

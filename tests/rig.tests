@@ -18,6 +18,8 @@ pub data Rig {
   in_transit: List<u8> = [],
   bytes_per_tick: Int = 576,  // This is 115,200 baud.
   loses_commands: Bool = false,
+  // Whether +NET DOWN and +BOOT go missing.
+  loses_notices: Bool = false,
 }
 
 pub fn new_keeper(unlock_code: Text?, record: [u8]? = none) -> Keeper {
@@ -36,6 +38,9 @@ pub fn Rig.tick(edit self) {
   @now += tick
   if not @is_station_silent { @modem.station_says(tricky_audio) }
   @in_transit.extend(@modem.read(@now))
+  if @loses_notices {
+    @in_transit = @in_transit.replace("+NET DOWN\r\n", "").replace("+BOOT\r\n", "")
+  }
 
   size = min(@bytes_per_tick, @in_transit.size)
   action = @keeper.step(@now, @in_transit[..size], audio => @played.extend(audio))

@@ -89,6 +89,33 @@ test "no weather restarts the modem, and the session comes back after it" (spell
   expect rig.modem.restarts.is_empty()
 }
 
+type Cutoff = coverage | denied | sim | crash | hang(Restart)
+
+test "a box that has been cut off shows no bars, whatever came before" (
+  spell: Spell,
+  cutoff: Cutoff,
+  misses_notices: Bool,
+) {
+  var rig = on_air()
+  for (weather, pause) in spell {
+    change_weather(edit rig, weather)
+    rig.run(pause.time)
+  }
+
+  rig.modem.world.has_coverage = cutoff is :denied | :sim
+  match cutoff {
+    :coverage => {}
+    :denied => rig.modem.world.is_denied = true
+    :sim => rig.modem.world.has_sim = false
+    :crash => rig.modem.crash()
+    :hang(until) => rig.modem.hang(until)
+  }
+
+  rig.loses_notices = misses_notices
+  rig.run(90s)
+  expect rig.keeper.signal() is none
+}
+
 test "the session comes back after any storm" (storm: Storm) {
   var rig = Rig.new()
   for (mishap, pause) in storm {

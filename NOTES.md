@@ -16,6 +16,7 @@ SPEC.md is a brief, so these were decided here.
 5. The reset pin is only used after asking again and a restart command have failed, and the power is only cut after the reset pin has failed too.
 6. A dropped connection comes back by itself once its cause is gone, starting from the stage that was lost.
 7. Nothing that arrives on the line can crash the driver or make it use more memory.
+8. The bars shown were reported since the keeper last found the network lost, turned the radio off or started the modem again.
 
 ## Other rules
 - A new keeper switches the modem off for a second and then on, so that nothing is left over from an earlier run. It waits 4 seconds after any start before its first command.
@@ -29,4 +30,6 @@ SPEC.md is a brief, so these were decided here.
 - Audio is played as it arrives, before its block's ending has been checked, and whatever the status is.
 - The configured code is only sent to a SIM that has all three tries left. One that has lost a try for any reason waits for a person, whose code may use its last try.
 - If the answer to a code is lost, the code counts as rejected if the SIM has since lost a try, and as accepted if the SIM is ready.
+- A signal report counts from when the keeper reads it, and one that comes during a search stands while that search goes on. One that's read between `RADIO OFF` and its `OK` is dropped at the `OK`.
+- `+NET DOWN` always clears the signal, since the `+NET UP` before it may have been missed. After any sign of a network, so does a reply that it's searching, denied or off, or that the SIM is missing or locked.
 - A blocked SIM is only reported. The package doesn't unblock it.

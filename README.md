@@ -39,7 +39,7 @@ fn main() {
 | `status()` | `:online`, a step that's under way, or `:down(trouble)`, where `trouble.stage` is what was lost. It prints as a phrase. |
 | `enter_code(digits)` | Takes an unlock code from a person, after `:code_needed` or `:code_rejected`. |
 | `record()`, `rejected_count()` | The rejected codes as bytes to save, and how many they are. |
-| `tries_left()`, `signal()` | The locked SIM's remaining tries, and the signal in bars. |
+| `tries_left()`, `signal()` | The locked SIM's remaining tries, and the signal in bars. The signal is `none` from when the keeper finds the network lost, turns the radio off or starts the modem again, until the modem's next report. |
 
 `Settings` also takes an `unlock_code`, and an `audio_timeout`. That's 10 seconds unless you change it, so set it to `none` if the station may send nothing.
 
@@ -96,6 +96,7 @@ The laws are in proved.stet. They cover the parser, the state machine and the SI
 - A code that's in the record is never sent, whatever is entered and however often the box restarts with its latest record. A code gets there once the SIM has answered `WRONG CODE` in time, and the configured one once the SIM has answered `OK` to another. Working out a lost answer is only tested.
 - A record reads back as it was written, and no other bytes are accepted. Its count changes just when it does.
 - With or without a record, and whatever is lost, the SIM lock lets a wrong code cost only one try over any restarts, if no code is entered meanwhile. It never records the SIM's own code. Both assume that it's given the SIM's true count and answers, and that the keeper does so is only tested.
+- Any bars that are shown are the latest report, read since the keeper last found the network lost, turned the radio off or started the modem again. It counts as having had a network once it's told `NET UP` or goes online. A report that follows `+NET DOWN` stands through the search's replies. That other reports are shown and kept is only tested.
 - No input makes `step` panic or loop forever, and it doesn't allocate, apart from what your closure does. Only the count of commands could overflow, after 2^56 of them.
 
 ## What's only tested

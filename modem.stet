@@ -145,7 +145,8 @@ pub fn Keeper.status(self) -> Status { @session.status }
 // How many wrong codes would block the SIM. It's none unless the SIM was locked when last asked.
 pub fn Keeper.tries_left(self) -> Int? { @session.tries_left }
 
-// The signal from 0 to 5 bars, if the modem has reported it since it started.
+// The signal from 0 to 5 bars, if the modem has reported it since the network was last lost, the
+// radio was turned off or the modem was started again.
 pub fn Keeper.signal(self) -> Int? { @session.signal }
 
 fn Keeper.receive(edit self, received: [u8], now: MonotonicTime, play: fn([u8])) {

@@ -316,10 +316,14 @@ pub fn the_bars_are_never_stale(code: Code?, audio_timeout: Duration?, history: 
   var session = Session.new(code, audio_timeout), fresh: Bars? = none, had_network = false
   for (now, event) in history {
     invariant session.signal is none or session.signal == fresh
+    invariant if had_network or session.status is :online { session.has_network }
+    invariant session.is_consistent()
 
     answer = answer_in(session, event)
+    radio_went_off = answer == :ok and session.exchange.awaited?.command == :radio_off
     order = play(edit session, now, event)
     is_lost = event is :notice(:network_down | :booted)
+      or radio_went_off
       or (had_network
         and answer is some(:network(:searching | :denied | :off) | :sim(:absent | :locked(_))))
 
@@ -348,7 +352,7 @@ pub fn a_report_stands_during_a_search(
   session.receive_notice(:network_down, start)
   session.receive_notice(:signal(bars), start)
   for (now, event) in history {
-    invariant session.signal == bars
+    invariant session.signal == bars and not session.has_network
 
     if event is not :advance | :reply(_, :sim(:ready) | :network(:searching | :denied)) { break }
     if stops_the_radio(play(edit session, now, event)) { return true }

@@ -1,7 +1,7 @@
 // Decides what to do next, from the modem's messages and the time. It never sees a byte.
 //
-// It keeps no belief about which stages are up, since a notice can be missed. After any setback it
-// runs a check, which asks about each stage from the bottom, and sets up only what's missing. So
+// It acts on no belief about which stages are up, since a notice can be missed. After any setback
+// it runs a check, which asks about each stage from the bottom, and sets up only what's missing. So
 // the first connection and every later one take the same path.
 
 must only panic explicitly
@@ -33,11 +33,16 @@ pub type Order = send(Tag, Command) | set_pins(Pins)
 // The next thing to do, once it's due.
 pub type Task = cut_power | hold_reset | let_run | restart | check | send(Command) | await_reply
 
+type NetworkNews = up | down | nothing
+
 pub type Session {
   pub readonly status: Status = :starting,
   // This is none unless the SIM was locked when it was last asked.
   pub readonly tries_left: Tries? = none,
   pub readonly signal: Bars? = none,
+  // Whether the last news of the network was good. This tells a loss, which clears the signal, from
+  // a search that's still going on, which doesn't.
+  pub readonly has_network: Bool = false,
   // The modem may have been left in any state, with replies to another run's tags still to come.
   pub readonly task: Task = :cut_power,
   due: MonotonicTime = MonotonicTime.distant_past(),
@@ -97,18 +102,23 @@ pub fn Session.advance(edit self, now: MonotonicTime) -> Order? {
 
   match @task {
     :cut_power => {
+      @forget_network()
       @schedule(:let_run, now + power_off_time)
       :set_pins(Pins { power: false, reset: false })
     }
     :hold_reset => {
+      @forget_network()
       @schedule(:let_run, now + reset_time)
       :set_pins(Pins { power: true, reset: true })
     }
     :let_run => {
+      @forget_network()  // A report may have been on its way when the modem was stopped.
       @schedule(:check, now + boot_time)
       :set_pins(Pins { power: true, reset: false })
     }
     :restart => {
+      @forget_network()
+
       // There's no reply to await.
       tag = @exchange.start(:restart, now)
       @schedule(:check, now + boot_time)
@@ -122,12 +132,20 @@ pub fn Session.advance(edit self, now: MonotonicTime) -> Order? {
 
 pub fn Session.receive_reply(edit self, tag: Tag, reply: Reply, now: MonotonicTime) {
   command = @exchange.complete(tag) else return
+  match network_news(command, reply) {
+    :up => @has_network = true
+    :down => if @has_network { @forget_network() }
+    :nothing => {}
+  }
+
   match (command, reply) {
     (:sync, :ok) => {
       @needs_sync = false
       @schedule(:check, now)
     }
     (:close | :detach | :radio_off, :ok) => {
+      // A report that came ahead of this reply was made while the radio was still on.
+      if command is :radio_off { @forget_network() }
       @network.note_torn_down()
       @schedule(:check, now)
     }
@@ -185,18 +203,24 @@ pub fn Session.receive_reply(edit self, tag: Tag, reply: Reply, now: MonotonicTi
   }
 }
 
-// A notice only brings a check forward. One that comes during a check can be ignored, since the
-// next question or step will run into the same loss.
+// Apart from what it says of the signal, a notice only brings a check forward. A check that's under
+// way carries on, since its next question or step will run into the same loss.
 pub fn Session.receive_notice(edit self, notice: Notice, now: MonotonicTime) {
   is_online = @status is :online
   match notice {
     :signal(bars) => @signal = bars
     :booted => {
-      @signal = none
+      @forget_network()
       if @is_relying_on_modem() { @fault(:modem_restarted, now) }
     }
-    :network_up => if @task is :check and @status is :down(:searching | :denied) { @due = now }
-    :network_down => if is_online or @is_awaiting_network() { @wait_for_network(:searching, now) }
+    :network_up => {
+      @has_network = true
+      if @task is :check and @status is :down(:searching | :denied) { @due = now }
+    }
+    :network_down => {
+      @forget_network()
+      if is_online or @is_awaiting_network() { @wait_for_network(:searching, now) }
+    }
     :data_down => if is_online { @wait(:detached, @network.note_setback(), now) }
     :session_down => if is_online { @wait(:dropped, @network.note_setback(), now) }
   }
@@ -212,6 +236,23 @@ pub fn Session.line_damaged(edit self, now: MonotonicTime) {
 }
 
 pub fn Session.enter_code(edit self, code: Code) fails CodeRefused { @lock.enter(code) }
+
+// Each stage needs the one before, so a reply about any of them may show if there's a network.
+table network_news(command: Command, reply: Reply) -> NetworkNews {
+  :ask_sim     | :sim(:absent | :locked(_)) => :down
+  :ask_network | :network(:registered)      => :up
+  :ask_network | :network(_)                => :down
+  :ask_data    | :attached(true)            => :up
+  :attach      | :ok                        => :up
+  :ask_session | :session_open(true)        => :up
+  :open        | :ok or :refused            => :up
+  _            | _                          => :nothing
+}
+
+fn Session.forget_network(edit self) {
+  @has_network = false
+  @signal = none
+}
 
 fn Session.first_command_of_check(self) -> Command {
   if @needs_sync { return :sync }
@@ -308,6 +349,7 @@ fn Session.schedule(edit self, task: Task, due: MonotonicTime) {
 }
 
 fn Session.start(edit self, command: Command, now: MonotonicTime) -> Order {
+  if command is :radio_off { @forget_network() }
   @task = :await_reply
   :send(@exchange.start(command, now), command)
 }

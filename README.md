@@ -88,7 +88,7 @@ After any setback it asks about the SIM, the network, the data service and the s
 | The modem is silent or faulty three times in a row | Sends `RESTART`. After three more it pulls the reset pin, and after three more it cuts the power |
 
 ## What's proved
-The laws are in proved.stet. They cover the parser, the state machine and the SIM lock, for any bytes and any order of events.
+The laws are in proved.stet. They cover the parser, the state machine and the SIM lock, for any bytes and any order of events. The record's format has its claims in driver/record.stet.
 - Once a block's header has been read, exactly its counted bytes come out as audio and none as a message, however they're split. A parser that has lost its place isn't fooled by any block's contents. Recognizing a header, and noticing damage, are only tested.
 - Once a command has timed out, a reply with its tag changes nothing, and no later command gets that tag.
 - A running modem is never restarted, reset or switched off while its line is undamaged, it doesn't restart by itself, and it answers its own commands properly within 2 seconds. That holds whatever it reports of the network, and however long attaching and opening take.

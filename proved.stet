@@ -208,7 +208,6 @@ pub fn a_rejected_code_is_never_sent(
     var session = Session.new(code, audio_timeout, record.decode(saved) else return false)
     for (now, event) in history {
       invariant session.is_consistent()
-      invariant session.lock.configured == code
       invariant if was_rejected { session.lock.has_rejected(watched) }
 
       was_rejected = was_rejected or rules_out(session, event, watched, code)

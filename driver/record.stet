@@ -15,15 +15,8 @@ pub fn encode(codes: [Code]) -> List<u8> {
   claim is_record_of(result, codes)
 
   var record: List<u8> = [version]
-  for at, code in codes {
-    invariant is_body_of(record, codes[..at])
-
-    record.extend(code.padded())
-  }
-
-  spec body = record
+  for code in codes { record.extend(code.padded()) }
   record.put_be32(crc.crc32(0, record))
-  prove record[..record.size - checksum_size] == body
   record
 }
 

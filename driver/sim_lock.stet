@@ -26,7 +26,7 @@ CodeRefused is Shown {
 }
 
 pub type SimLock {
-  pub readonly configured: Code?,
+  configured: Code?,
   // The last code that was entered, or else the configured one if no earlier run rejected it.
   pub readonly code: Code?,
   pub readonly standing: Standing = :usable,

@@ -306,3 +306,25 @@ test "the signal outlasts the loss of a stage above the network" {
   script.answer(:attach, :failed)
   expect script.session.signal == 4
 }
+
+test "a higher stage that works shows that the network came back unannounced" {
+  var script = powered_up()
+  script.confirm_registered()
+  script.session.receive_notice(:network_down, script.now)
+  script.report(4)
+
+  is_attached = each(true, false)
+  script.answer(:ask_data, :attached(is_attached))
+  if is_attached {
+    script.answer(:ask_session, :session_open(false))
+  } else {
+    script.answer(:attach, :ok)
+  }
+
+  script.answer(:open, :failed)
+  expect script.session.signal == 4
+
+  script.answer(:ask_sim, :sim(:ready))
+  script.answer(:ask_network, each(Reply.network(:searching), Reply.network(:off)))
+  expect script.session.signal is none
+}

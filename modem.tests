@@ -167,3 +167,79 @@ test "the bars go when a hung modem is restarted, though its start is never hear
   _ = wire.say("+SIGNAL 3\r\n")
   expect wire.keeper.signal() == 3
 }
+
+// A keeper that has found its place on the line, and has just written a command.
+fn awaiting_reply(status: Status) -> Wire {
+  var wire = Wire { keeper: Keeper.new(Settings { ..settings(), unlock_code: "0042" }) }
+  expect wire.next_line() == "AT#1 SYNC\r\n"
+  _ = wire.say(padding())
+
+  replies = ["OK", "SIM LOCKED 3", "OK", "NET UP", "DATA DOWN", "OK", "OK", "LINK DOWN"]
+  for at, reply in replies {
+    if wire.keeper.status() == status and at > 0 { break }
+    if wire.say("#{at + 1} {reply}\r\n").is_empty() { _ = wire.next_line() }
+  }
+
+  expect wire.keeper.status() == status
+  wire
+}
+
+fn each_status() -> Status {
+  each(Status.starting, :unlocking, :attaching, :opening, :online, :down(:dropped))
+}
+
+test "audio is played whatever the status is" {
+  status = each_status()
+  var wire = awaiting_reply(status)
+  expect wire.say("+AUDIO 7\r\n+BO") == "" and wire.played == "+BO"
+  expect wire.say("OT\r\n\r\n") == "" and wire.played == "+BOOT\r\n"
+  expect wire.keeper.status() == status
+}
+
+test "a frame may pause for less than 500 ms and no longer, whatever the status is" {
+  status = each_status()
+  var wire = awaiting_reply(status)
+  _ = wire.say(each("+SIG", "+AUDIO 4\r\n", "+AUDIO 4\r\nab", "+AUDIO 2\r\nab", "+AUDIO 1\r\na\r"))
+  expect wire.say("", after: 500ms - 1us) == "" and wire.keeper.status() == status
+  expect wire.say("", after: 1us).ends_with(" SYNC\r\n")
+  expect wire.keeper.status() == :down(:line_damaged)
+}
+
+test "a late reply doesn't complete a later command, whatever it says" {
+  var wire = awaiting_reply(:attaching)
+  expect wire.say("", after: 30s) == "AT#7 SIM?\r\n"
+  _ = wire.say("#7 SIM READY\r\n")
+  _ = wire.say("#8 NET UP\r\n")
+  expect wire.say("#9 DATA DOWN\r\n") == "AT#10 ATTACH internet\r\n"
+
+  expect wire.say("#6 {each("OK", "FAILED", "REFUSED", "ERROR")}\r\n") == ""
+  expect wire.keeper.status() == :attaching
+  expect wire.say("#10 OK\r\n") == "AT#11 OPEN studio.example 9000\r\n"
+}
+
+test "a poor signal is shown, and isn't held against the modem" {
+  status = each_status()
+  var wire = awaiting_reply(status)
+  for bars in [5, 4, 3, 2, 1, 0, 0, 0] {
+    expect wire.say("+SIGNAL {bars}\r\n") == ""
+    expect wire.keeper.signal() == bars and wire.keeper.status() == status
+  }
+}
+
+test "a code whose answer was lost isn't accepted because the SIM is missing or the modem boots" {
+  var wire = awaiting_reply(:starting)
+  wire.keeper.enter_code("5555")
+  expect wire.say("#2 SIM LOCKED 3\r\n") == "AT#3 UNLOCK 5555\r\n"
+  if each(true, false) {
+    expect wire.say("+BOOT\r\n") == "AT#4 SIM?\r\n"
+  } else {
+    expect wire.say("", after: 2s) == "AT#4 SIM?\r\n"
+  }
+
+  _ = wire.say("#4 SIM ABSENT\r\n")
+  expect wire.keeper.rejected_count() == 0
+
+  wire.answer([("SIM?", "SIM LOCKED 2")])
+  expect wire.keeper.enter_code("5555") fails :already_rejected
+  expect wire.keeper.enter_code("0042") succeeds
+}

@@ -2,6 +2,8 @@
 
 must not panic
 
+import ./wording
+
 pub const max_block_size = 1024
 pub const full_tries = 3
 
@@ -31,17 +33,23 @@ pub type Message = reply(Tag, Reply) | notice(Notice)
 
 // Returns the size of the block that follows, if the line is a block's header.
 pub fn parse_block_header(line: [u8]) -> BlockSize? {
+  claim every size: Int { (result == size) == wording.is_header(line, size) }
+
   BlockSize.of(try number_after("+AUDIO ", line))
 }
 
 // Returns none for a line that the modem never sends.
 pub fn parse_message(line: [u8]) -> Message? {
+  claim every message: Message { (result == message) == wording.is_message(line, message) }
+
   tagged = line.strip_prefix("#") else return :notice(try parse_notice(line))
   (tag, words) = tagged.cut(' ')
   :reply(try tag.parse_digits(10), try parse_reply(try words))
 }
 
 fn parse_reply(words: [u8]) -> Reply? {
+  claim every reply: Reply { (result == reply) == wording.is_reply(words, reply) }
+
   match words {
     "OK" => :ok
     "ERROR" => :error
@@ -63,6 +71,8 @@ fn parse_reply(words: [u8]) -> Reply? {
 }
 
 fn parse_notice(line: [u8]) -> Notice? {
+  claim every notice: Notice { (result == notice) == wording.is_notice(line, notice) }
+
   match line {
     "+BOOT" => :booted
     "+NET UP" => :network_up

@@ -3,6 +3,7 @@
 must not panic
 
 import ./messages { BlockSize, Tag }
+import ./wording
 
 // These limits come from the standards for access point names, host names and SIM codes.
 const max_apn_size = 100
@@ -33,8 +34,12 @@ pub type Code { digits: [u8; max_code_size], size: Int }
     if i < @size { @digits[i].is_digit() } else { @digits[i] == 0 }
   }
 
+pub spec fn Code.spelling(self) -> [u8] { @digits[..@size] }
+
 // Returns none unless the text is 4 to 8 digits.
 pub fn Code.parse(text: [u8]) -> Code? {
+  claim every code: Code { (result == code) == (text == code.spelling()) }
+
   if not (min_code_size <= text.size <= max_code_size) { return none }
   if not text.all(c => c.is_digit()) { return none }
 
@@ -75,6 +80,8 @@ pub type Line { buffer: [u8; max_command_size] = [0; max_command_size], size: Si
 pub fn Line.bytes(self) -> [u8] { @buffer[..@size] }
 
 pub fn command_line(tag: Tag, command: Command, to: Destination) -> Line {
+  claim result.bytes() == wording.line_of(tag, command, to)
+
   var line = Line {}
   line.add("AT#")
   line.add_number(tag)
@@ -95,6 +102,8 @@ pub fn command_line(tag: Tag, command: Command, to: Destination) -> Line {
 }
 
 pub fn block_header(size: BlockSize) -> Line {
+  claim result.bytes() == "AT+AUDIO " + decimal(size) + "\r\n"
+
   var line = Line {}
   line.add("AT+AUDIO ")
   line.add_number(size)
@@ -122,6 +131,7 @@ fn Line.add(edit self, bytes: [u8]) {
   require @size + bytes.size <= max_command_size
 
   claim @size == old @size + bytes.size
+  claim @bytes() == (old self).bytes() + bytes
 
   @buffer[@size..@size + bytes.size].copy_from(bytes)
   @size += bytes.size
@@ -131,9 +141,13 @@ fn Line.add_number(edit self, number: Int) {
   require number >= 0, @size + max_digits <= max_command_size
 
   claim @size <= old @size + max_digits
+  claim @bytes() == (old self).bytes() + decimal(number)
 
+  proof number_reads_back(number, 0)
   var digits = [u8(0); max_digits], rest = number
   for at in reverse 0..max_digits {
+    invariant rest >= 0 and decimal(number) == decimal(rest) + digits[at..]
+
     digits[at] = '0' + u8(rest % 10)
     rest /= 10
     if rest == 0 { return @add(digits[at..]) }

@@ -5,6 +5,7 @@
 
 must not panic
 
+import ./framing { Item, Position, Reading }
 import ./messages { BlockSize, Message, max_block_size }
 
 pub const padding: u8 = 0x16
@@ -32,6 +33,34 @@ pub type Parser {
   buffer: [u8; max_line_size] = [0; max_line_size],
   buffered: Size = 0,
 } where buffered <= max_line_size
+  claim @buffered == 0 or @place is :line | :block_end
+  claim if @place is :line and @buffered > 0 { @buffer[0] != padding }
+
+pub spec fn Parser.position(self) -> Position { position_at(@place, @buffer[..@buffered]) }
+
+spec fn position_at(place: Place, text: [u8]) -> Position {
+  match place {
+    :line => :line(text)
+    :block(left) => :block(left)
+    :block_end => :block_end(text)
+    :lost(run) => :lost(run)
+  }
+}
+
+// What a piece of input held, given its event.
+pub spec fn items_in(piece: [u8], event: Event) -> [Item] {
+  match event {
+    :nothing => []
+    :audio => framing.as_audio(piece)
+    :message(message) => [:message(message)]
+    :damage => [:damage]
+  }
+}
+
+// Whether the piece leads from one position to the other, and holds just that event.
+pub spec fn is_read_as(before: Position, piece: [u8], event: Event, after: Position) -> Bool {
+  framing.read(before, piece) == Reading { position: after, items: items_in(piece, event) }
+}
 
 pub fn Parser.new() -> Parser { Parser {} }
 
@@ -41,10 +70,12 @@ pub fn Parser.next(edit self, input: [u8]) -> (Size, Event) {
 
   claim 1 <= result.0 <= input.size
   claim (result.1 is :audio) == (old @place is :block(_))
+  claim is_read_as((old self).position(), input[..result.0], result.1, @position())
 
   match @place {
     :block(left) => {
       size = min(left, input.size)
+      proof framing.read_in_block(left, input[..size])
       @place = if size < left { :block(left - size) } else { :block_end }
       (size, :audio)
     }
@@ -56,6 +87,8 @@ pub fn Parser.next(edit self, input: [u8]) -> (Size, Event) {
 
 // Whether a frame has begun and hasn't ended.
 pub fn Parser.is_inside_frame(self) -> Bool {
+  claim result == framing.is_inside_frame(@position())
+
   match @place {
     :line => @buffered > 0
     :block(_) | :block_end => true
@@ -65,6 +98,8 @@ pub fn Parser.is_inside_frame(self) -> Bool {
 
 // Stops trusting the line, because bytes may be missing.
 pub fn Parser.lose_place(edit self) {
+  claim @position() == :lost(0)
+
   @place = :lost(0)
   @buffered = 0
 }
@@ -72,13 +107,17 @@ pub fn Parser.lose_place(edit self) {
 // Skips input until a run of padding is too long to be audio, and returns how much it skipped.
 fn Parser.find_padding(edit self, run_so_far: PaddingCount, input: [u8]) -> Size {
   require not input.is_empty()
+  proved require @place == :lost(run_so_far)
 
   claim 1 <= result <= input.size
   claim @place is :lost(_) or (@place is :line and run_so_far + result > max_block_size)
   claim if @place is :lost(run_now) { run_now <= run_so_far + result }
+  claim is_read_as(:lost(run_so_far), input[..result], :nothing, @position())
 
   var run = run_so_far
   for at, byte in input {
+    invariant is_read_as(:lost(run_so_far), input[..at], :nothing, :lost(run))
+
     if byte != padding {
       run = 0
     } else if run < max_block_size {
@@ -95,11 +134,16 @@ fn Parser.find_padding(edit self, run_so_far: PaddingCount, input: [u8]) -> Size
 
 fn Parser.read_line(edit self, input: [u8]) -> (Size, Event) {
   require not input.is_empty()
+  proved require @place is :block_end
+    or (@place is :line and (@buffered > 0 or input[0] != padding))
 
   claim 1 <= result.0 <= input.size
+  claim result.1 is not :audio
+  claim is_read_as((old self).position(), input[..result.0], result.1, @position())
 
   room = max_line_size - @buffered
   size = input.first_items(room + 1).find_or_end('\n')
+  proof framing.read_in_line(@buffer[..@buffered], input[..min(size, room)])
   if size > room {
     @lose_place()
     return (size, :damage)
@@ -126,6 +170,12 @@ fn Parser.read_line(edit self, input: [u8]) -> (Size, Event) {
 
 // Returns where a whole line leads, and what it was. The line still has its CR.
 fn after_line(place: Place, line: [u8]) -> (Place, Event) {
+  proved require line.size <= max_line_size and place is :line | :block_end
+
+  claim result.1 is not :audio
+  claim framing.read_byte(position_at(place, line), '\n')
+    == Reading { position: position_at(result.0, []), items: items_in([], result.1) }
+
   if line.strip_suffix("\r") is some(text) {
     if place is :block_end {
       if text.is_empty() { return (:line, :nothing) }

@@ -8,12 +8,15 @@ pub module
 must only panic explicitly
 
 import ./driver/commands { Apn, Code, Destination, Host, Port }
+import ./driver/framing { Reading }
+import ./driver/listening { advanced, told }
 import ./driver/messages { max_block_size }
 import ./driver/parser { Parser }
 import ./driver/record
-import ./driver/session { Session }
+import ./driver/session { Order, Session }
 import ./driver/sim_lock
 import ./driver/status
+import ./driver/wording
 
 pub type Status = status.Status
 pub type Trouble = status.Trouble
@@ -65,10 +68,10 @@ Offline is Shown {
 
 // It's unique because a copy would reuse tags, and wouldn't learn of a rejected code.
 pub unique type Keeper {
-  destination: Destination,
-  session: Session,
-  parser: Parser = Parser.new(),
-  last_heard: MonotonicTime = MonotonicTime.distant_past(),
+  internal readonly destination: Destination,
+  internal readonly session: Session,
+  internal readonly parser: Parser = Parser.new(),
+  internal readonly last_heard: MonotonicTime = MonotonicTime.distant_past(),
 }
 
 // The keeper's first actions switch the modem off and on, so that it starts from a known state.
@@ -94,6 +97,13 @@ pub fn Keeper.new(settings: Settings, saved_record: [u8]? = none) -> Keeper fail
 // Takes the bytes that have arrived since the last call, which may be none, and passes each run of
 // audio in them to `play`. A block that arrives in pieces is played in pieces.
 pub fn Keeper.step(edit self, now: MonotonicTime, received: [u8], play: fn([u8])) -> Action {
+  spec reading = (old self).reading(now, received)
+  spec outcome = advanced(told(old @session, reading.items, now), now)
+
+  claim @parser.position() == reading.position
+  claim identical(@session, outcome.0) and order_in(result) == outcome.1
+  claim @last_heard == if received.is_empty() { old @last_heard } else { now }
+
   // The input comes first, so that a program that calls late doesn't make the modem look silent.
   if not received.is_empty() {
     @last_heard = now
@@ -104,7 +114,30 @@ pub fn Keeper.step(edit self, now: MonotonicTime, received: [u8], play: fn([u8])
 
   match @session.advance(now) else return :nothing {
     :set_pins(pins) => :set_pins(pins)
-    :send(tag, command) => :write(commands.command_line(tag, command, @destination))
+    :send(tag, command) => {
+      proof wording.a_command_reads_back(tag, command, @destination)
+      :write(commands.command_line(tag, command, @destination))
+    }
+  }
+}
+
+// What a step finds on the line, whatever the status is.
+internal spec fn Keeper.reading(self, now: MonotonicTime, received: [u8]) -> Reading {
+  position = @parser.position()
+  has_paused =
+    received.is_empty() and framing.is_inside_frame(position) and now - @last_heard >= 500ms
+  if has_paused { framing.damaged() } else { framing.read(position, received) }
+}
+
+// What the modem takes an action for.
+internal spec fn order_in(action: Action) -> Order? {
+  match action {
+    :nothing => none
+    :set_pins(pins) => :set_pins(pins)
+    :write(line) => {
+      (tag, command) = try wording.read_command(line.bytes())
+      :send(tag, command)
+    }
   }
 }
 
@@ -150,11 +183,31 @@ pub fn Keeper.tries_left(self) -> Int? { @session.tries_left }
 pub fn Keeper.signal(self) -> Int? { @session.signal }
 
 fn Keeper.receive(edit self, received: [u8], now: MonotonicTime, play: fn([u8])) {
+  spec start = (old @parser).position()
+  spec reading = framing.read(start, received)
+
+  claim @parser.position() == reading.position
+  claim identical(@session, told(old @session, reading.items, now))
+
   var rest = received
   while not rest.is_empty() {
+    spec done = received[..received.size - rest.size]
+    spec so_far = framing.read(start, done)
+
+    invariant rest.size <= received.size and rest == received[done.size..]
+    invariant @parser.position() == so_far.position
+    invariant identical(@session, told(old @session, so_far.items, now))
     decreases rest.size
 
+    spec before = @session
     (size, event) = @parser.next(rest)
+    proof {
+      prove received[..done.size + size] == done + rest[..size]
+      framing.read_in_two(start, done, rest[..size])
+      listening.told_in_two(old @session, so_far.items, parser.items_in(rest[..size], event), now)
+      listening.told_audio(before, rest[..size], now)
+    }
+
     match event {
       :nothing => {}
       :audio => {

@@ -1,0 +1,45 @@
+// What a keeper's session has to be told of the bytes that arrive, for claims to hold the keeper
+// to. None of this is built.
+
+import ./framing { Item }
+import ./session { Order, Session }
+import ./wording
+
+// The session once it has been told of each item in turn.
+pub spec fn told(session: Session, items: [Item], now: MonotonicTime) -> Session {
+  last = items.last() else return session
+  told_one(told(session, items[..items.size - 1], now), last, now)
+}
+
+pub spec fn told_one(session: Session, item: Item, now: MonotonicTime) -> Session {
+  var next = session
+  match item {
+    :audio(_) => next.heard_audio(now)
+    :message(:reply(tag, reply)) => next.receive_reply(tag, reply, now)
+    :message(:notice(notice)) => next.receive_notice(notice, now)
+    :damage => next.line_damaged(now)
+  }
+
+  next
+}
+
+// The session once it has been advanced, and the order that it gave.
+pub fn advanced(take session: Session, now: MonotonicTime) -> (Session, Order?) {
+  order = session.advance(now)
+  (session, order)
+}
+
+pub proof fn told_in_two(session: Session, first: [Item], second: [Item], now: MonotonicTime) {
+  claim identical(told(session, first + second, now), told(told(session, first, now), second, now))
+
+  if second.size > 0 { told_in_two(session, first, second[..second.size - 1], now) }
+}
+
+// A run of audio is the same news as its first byte.
+pub proof fn told_audio(session: Session, audio: [u8], now: MonotonicTime) {
+  require audio.size > 0
+
+  claim identical(told(session, framing.as_audio(audio), now), told_one(session, :audio(0), now))
+
+  if audio.size > 1 { told_audio(session, audio[..audio.size - 1], now) }
+}

@@ -72,6 +72,8 @@ pub unique type Keeper {
   internal readonly session: Session,
   internal readonly parser: Parser = Parser.new(),
   internal readonly last_heard: MonotonicTime = MonotonicTime.distant_past(),
+  // A claim can't name a closure's calls, so this lists the audio for proofs. It's never built.
+  internal readonly played: ProofOnly<List<u8>> = proof_only([]),
 }
 
 // The keeper's first actions switch the modem off and on, so that it starts from a known state.
@@ -103,6 +105,7 @@ pub fn Keeper.step(edit self, now: MonotonicTime, received: [u8], play: fn([u8])
   claim @parser.position() == reading.position
   claim identical(@session, outcome.0) and order_in(result) == outcome.1
   claim @last_heard == if received.is_empty() { old @last_heard } else { now }
+  claim @played == old @played + framing.audio_in(reading.items)
 
   // The input comes first, so that a program that calls late doesn't make the modem look silent.
   if not received.is_empty() {
@@ -188,6 +191,7 @@ fn Keeper.receive(edit self, received: [u8], now: MonotonicTime, play: fn([u8]))
 
   claim @parser.position() == reading.position
   claim identical(@session, told(old @session, reading.items, now))
+  claim @played == old @played + framing.audio_in(reading.items)
 
   var rest = received
   while not rest.is_empty() {
@@ -197,6 +201,7 @@ fn Keeper.receive(edit self, received: [u8], now: MonotonicTime, play: fn([u8]))
     invariant rest.size <= received.size and rest == received[done.size..]
     invariant @parser.position() == so_far.position
     invariant identical(@session, told(old @session, so_far.items, now))
+    invariant @played == old @played + framing.audio_in(so_far.items)
     decreases rest.size
 
     spec before = @session
@@ -206,6 +211,7 @@ fn Keeper.receive(edit self, received: [u8], now: MonotonicTime, play: fn([u8]))
       framing.read_in_two(start, done, rest[..size])
       listening.told_in_two(old @session, so_far.items, parser.items_in(rest[..size], event), now)
       listening.told_audio(before, rest[..size], now)
+      framing.audio_reads_back(rest[..size])
     }
 
     match event {
@@ -213,6 +219,7 @@ fn Keeper.receive(edit self, received: [u8], now: MonotonicTime, play: fn([u8]))
       :audio => {
         @session.heard_audio(now)
         play(rest[..size])
+        @played = proof_only(@played + rest[..size])
       }
       :message(:reply(tag, reply)) => @session.receive_reply(tag, reply, now)
       :message(:notice(notice)) => @session.receive_notice(notice, now)

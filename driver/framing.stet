@@ -103,3 +103,9 @@ pub proof fn read_in_line(text: [u8], more: [u8]) {
 
   if more.size > 0 { read_in_line(text, more[..more.size - 1]) }
 }
+
+pub spec fn audio_in(items: [Item]) -> [u8] {
+  items.flat_map(item => if item is :audio(byte) { [byte] } else { [] })
+}
+
+pub proof fn audio_reads_back(audio: [u8]) { claim audio_in(as_audio(audio)) == audio }

@@ -126,10 +126,15 @@ pub fn Keeper.step(edit self, now: MonotonicTime, received: [u8], play: fn([u8])
 
 // What a step finds on the line, whatever the status is.
 internal spec fn Keeper.reading(self, now: MonotonicTime, received: [u8]) -> Reading {
-  position = @parser.position()
-  has_paused =
-    received.is_empty() and framing.is_inside_frame(position) and now - @last_heard >= 500ms
-  if has_paused { framing.damaged() } else { framing.read(position, received) }
+  if @has_paused(now, received) {
+    framing.damaged()
+  } else {
+    framing.read(@parser.position(), received)
+  }
+}
+
+internal spec fn Keeper.has_paused(self, now: MonotonicTime, received: [u8]) -> Bool {
+  received.is_empty() and framing.is_inside_frame(@parser.position()) and now - @last_heard >= 500ms
 }
 
 // What the modem takes an action for.

@@ -1,14 +1,17 @@
 // Laws about many calls, which are here only to be proved. Each function makes the real calls, and
 // claims that its rule is never broken. The package's users can't import this file.
 
+part laws/audio
+
 import ./driver/commands { Code, Command }
-import ./driver/framing
-import ./driver/messages { Bars, Notice, Reply, Tag, Tries, full_tries, max_block_size }
+import ./driver/framing { Item, Reading }
+import ./driver/messages { Bars, Message, Notice, Reply, Tag, Tries, full_tries, max_block_size }
 import ./driver/parser { Parser }
 import ./driver/record
 import ./driver/recovery { Remedy }
 import ./driver/session { Order, Session }
 import ./driver/sim_lock { SimLock }
+import ./driver/wording
 import ./modem { Action, Keeper }
 
 // After a header, exactly the counted bytes are audio, whatever they are and however they're split.
@@ -373,23 +376,4 @@ pub fn a_step_ends_without_the_heap(
   _ = keeper.rejected_count()
   keeper.send_audio(bytes, _ => {}) catch _ {}
   keeper.step(now, bytes, _ => {})
-}
-
-// The closure is passed each byte of audio once, in order, and nothing else, whatever the status
-// is.
-pub fn a_step_plays_all_its_audio(
-  edit keeper: Keeper,
-  now: MonotonicTime,
-  received: [u8],
-) -> List<u8> {
-  claim result == framing.audio_in((old keeper).reading(now, received).items)
-
-  var played = List<u8>()
-  _ = keeper.step(now, received, audio => {
-    invariant keeper.played == (old keeper).played + played
-
-    played.extend(audio)
-  })
-
-  played
 }

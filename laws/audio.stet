@@ -1,0 +1,175 @@
+// Rule 1, of a Keeper: audio is never mistaken for a modem message.
+
+part of proved
+
+// The closure is passed each byte of audio once, in order, and nothing else, whatever the status
+// is.
+pub fn a_step_plays_all_its_audio(
+  edit keeper: Keeper,
+  now: MonotonicTime,
+  received: [u8],
+) -> List<u8> {
+  claim result == framing.audio_in((old keeper).reading(now, received).items)
+
+  var played = List<u8>()
+  _ = keeper.step(now, received, audio => {
+    invariant keeper.played == (old keeper).played + played
+
+    played.extend(audio)
+  })
+
+  played
+}
+
+// What a modem sends. A message comes with its line, which has no CR LF yet.
+pub spec type Frame = message([u8], Message) | block([u8]) | padding
+
+spec fn is_valid(frame: Frame) -> Bool {
+  match frame {
+    :message(line, message) => line.size <= 35 and wording.is_message(line, message)
+    :block(audio) => 1 <= audio.size <= 1024
+    :padding => true
+  }
+}
+
+spec fn bytes_of(frame: Frame) -> [u8] {
+  match frame {
+    :message(line, _) => line + "\r\n"
+    :block(audio) => "+AUDIO " + decimal(audio.size) + "\r\n" + audio + "\r\n"
+    :padding => repeated_byte(0x16, 1025)
+  }
+}
+
+spec fn items_of(frame: Frame) -> [Item] {
+  match frame {
+    :message(_, message) => [:message(message)]
+    :block(audio) => framing.as_audio(audio)
+    :padding => []
+  }
+}
+
+spec fn stream_of(frames: [Frame]) -> [u8] { frames.flat_map(bytes_of) }
+
+spec fn contents_of(frames: [Frame]) -> [Item] { frames.flat_map(items_of) }
+
+// The time of each step, and the bytes that it's given.
+pub type Reads = [(MonotonicTime, List<u8>)]
+
+spec fn joined(reads: Reads) -> [u8] { reads.flat_map(read => read.1) }
+
+// Steps through the reads, and returns all that the session was told of, or none if a frame paused.
+fn listen(edit keeper: Keeper, reads: Reads) -> ProofOnly<[Item]?> {
+  spec start = (old keeper).parser.position()
+
+  claim if result is some(items) {
+    items == framing.read(start, joined(reads)).items
+      and keeper.played == old keeper.played + framing.audio_in(items)
+  }
+
+  spec var items: [Item] = []
+  spec var has_paused = false
+  for at, (now, received) in reads {
+    invariant if not has_paused {
+      framing.read(start, joined(reads[..at]))
+          == Reading { position: keeper.parser.position(), items }
+        and keeper.played == old keeper.played + framing.audio_in(items)
+    }
+
+    spec has_paused = has_paused or keeper.has_paused(now, received)
+    spec items = items + keeper.reading(now, received).items
+    proof framing.read_in_two(start, joined(reads[..at]), received)
+    _ = keeper.step(now, received, _ => {})
+  }
+
+  proof_only(if has_paused { none } else { some(items) })
+}
+
+// The session is told of just the messages that the modem sent, and just its audio is played,
+// whatever that spells and however the reads split it.
+pub fn audio_is_never_taken_for_a_message(
+  edit keeper: Keeper,
+  frames: ProofOnly<[Frame]>,
+  reads: Reads,
+) -> ProofOnly<[Item]?> {
+  proved require keeper.parser.position() == framing.between_frames()
+  proved require frames.all(is_valid) and joined(reads) == stream_of(frames)
+
+  claim if result is some(items) {
+    items == contents_of(frames) and keeper.played == old keeper.played + framing.audio_in(items)
+  }
+
+  proof read_frames(frames)
+  listen(edit keeper, reads)
+}
+
+proof fn read_frames(frames: [Frame]) {
+  require frames.all(is_valid)
+
+  claim framing.read(framing.between_frames(), stream_of(frames))
+    == Reading { position: framing.between_frames(), items: contents_of(frames) }
+
+  if frames.last() is some(last) {
+    earlier = frames[..frames.size - 1]
+    read_frames(earlier)
+    read_frame(last)
+    framing.read_in_two(framing.between_frames(), stream_of(earlier), bytes_of(last))
+  }
+}
+
+proof fn read_frame(frame: Frame) {
+  require is_valid(frame)
+
+  claim framing.read(framing.between_frames(), bytes_of(frame))
+    == Reading { position: framing.between_frames(), items: items_of(frame) }
+
+  if frame is :message(line, message) { read_message(line, message) }
+  if frame is :block(audio) { read_block(audio) }
+  if frame is :padding { skip_padding(1025) }
+}
+
+proof fn read_message(line: [u8], message: Message) {
+  require is_valid(:message(line, message))
+
+  claim framing.read(framing.between_frames(), line + "\r\n")
+    == Reading { position: framing.between_frames(), items: [:message(message)] }
+
+  has_one_line(line, message)
+  framing.read_in_line([], line + "\r")
+  prove (line + "\r").strip_suffix("\r") == some(line)
+  prove messages.parse_message(line) == message
+  prove messages.parse_block_header(line) is none
+}
+
+proof fn has_one_line(line: [u8], message: Message) {
+  require wording.is_message(line, message)
+
+  claim line.size > 0 and line[0] != 0x16 and not line.has('\n')
+}
+
+proof fn read_block(audio: [u8]) {
+  require is_valid(:block(audio))
+
+  claim framing.read(framing.between_frames(), bytes_of(:block(audio)))
+    == Reading { position: framing.between_frames(), items: framing.as_audio(audio) }
+
+  start = framing.between_frames()
+  header = "+AUDIO " + decimal(audio.size)
+  number_reads_back(audio.size, 0)
+  prove header[7..] == decimal(audio.size)
+  prove wording.is_header(header, audio.size)
+  prove messages.parse_block_header(header) == audio.size
+  prove (header + "\r").strip_suffix("\r") == some(header)
+  framing.read_in_line([], header + "\r")
+  prove framing.read(start, header + "\r\n") == Reading { position: :block(audio.size) }
+  framing.read_in_block(audio.size, audio)
+  framing.read_in_two(start, header + "\r\n", audio)
+  framing.read_in_line([], "\r")
+  framing.read_in_two(start, header + "\r\n" + audio, "\r\n")
+}
+
+proof fn skip_padding(size: Int) {
+  claim framing.read(framing.between_frames(), repeated_byte(0x16, size))
+    == Reading { position: framing.between_frames() }
+
+  if size > 0 { skip_padding(size - 1) }
+}

@@ -1,7 +1,7 @@
 // Laws about many calls, which are here only to be proved. Each function makes the real calls, and
 // claims that its rule is never broken. The package's users can't import this file.
 
-part laws/audio
+part laws/audio, laws/lost_place
 
 import ./driver/commands { Code, Command }
 import ./driver/framing { Item, Reading }

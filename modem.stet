@@ -100,9 +100,11 @@ pub fn Keeper.new(settings: Settings, saved_record: [u8]? = none) -> Keeper fail
 // audio in them to `play`. A block that arrives in pieces is played in pieces.
 pub fn Keeper.step(edit self, now: MonotonicTime, received: [u8], play: fn([u8])) -> Action {
   spec reading = (old self).reading(now, received)
-  spec outcome = advanced(told(old @session, reading.items, now), now)
+  spec informed = told(old @session, reading.items, now)
+  spec outcome = advanced(informed, now)
 
   claim @parser.position() == reading.position
+  claim advanced(informed, now) returns _
   claim identical(@session, outcome.0) and order_in(result) == outcome.1
   claim @last_heard == if received.is_empty() { old @last_heard } else { now }
   claim @played == old @played + framing.audio_in(reading.items)

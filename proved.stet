@@ -1,10 +1,11 @@
 // Laws about many calls, which are here only to be proved. Each function makes the real calls, and
 // claims that its rule is never broken. The package's users can't import this file.
 
-part laws/audio, laws/lost_place
+part laws/audio, laws/lost_place, laws/late_replies
 
 import ./driver/commands { Code, Command }
 import ./driver/framing { Item, Reading }
+import ./driver/listening { advanced, told }
 import ./driver/messages { Bars, Message, Notice, Reply, Tag, Tries, full_tries, max_block_size }
 import ./driver/parser { Parser }
 import ./driver/record
@@ -12,7 +13,30 @@ import ./driver/recovery { Remedy }
 import ./driver/session { Order, Session }
 import ./driver/sim_lock { SimLock }
 import ./driver/wording
-import ./modem { Action, Keeper }
+import ./modem { Action, Keeper, order_in }
+
+// Each call that can change a keeper.
+pub type Call = step(List<u8>) | report_line_error | enter_code(Text)
+pub type Calls = [(MonotonicTime, Call)]
+
+fn make(edit keeper: Keeper, now: MonotonicTime, call: Call) -> Action {
+  match call {
+    :step(received) => return keeper.step(now, received, _ => {})
+    :report_line_error => keeper.report_line_error(now)
+    :enter_code(digits) => keeper.enter_code(digits) catch _ {}
+  }
+
+  :nothing
+}
+
+// What a call finds on the line, by the data sheet.
+spec fn items_in(keeper: Keeper, now: MonotonicTime, call: Call) -> [Item] {
+  match call {
+    :step(received) => keeper.reading(now, received).items
+    :report_line_error => [:damage]
+    :enter_code(_) => []
+  }
+}
 
 // After a header, exactly the counted bytes are audio, whatever they are and however they're split.
 // `read_sizes` gives the size of each read, and a read may run on past the block.

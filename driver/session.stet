@@ -96,6 +96,10 @@ pub fn Session.advance(edit self, now: MonotonicTime) -> Order? {
       and awaited.deadline >= now + 2s
   }
 
+  // No command is awaited past its deadline.
+  claim @exchange.is_over(old @exchange.last_tag)
+    or (old @exchange.awaited is some(awaited) and now < awaited.deadline)
+
   if @exchange.expire(now) is some(command) { @timed_out(command, now) }
   if @has_stalled(now) { @wait(:stalled, @network.note_stall(), now) }
   if now < @due { return none }

@@ -1,0 +1,75 @@
+// Rule 2, of a Keeper: a reply that arrives after its timeout never completes a later command.
+
+part of proved
+
+spec fn is_reply_to(item: Item, tag: Int) -> Bool {
+  item is :message(:reply(its_tag, _)) and its_tag == tag
+}
+
+spec fn without_replies_to(items: [Item], tag: Int) -> [Item] {
+  items.filter(item => not is_reply_to(item, tag))
+}
+
+// Once a step has reached a command's deadline, no later line has its tag, and each later step does
+// just what it would if the replies with that tag hadn't come.
+pub fn a_keeper_ignores_late_replies(
+  edit keeper: Keeper,
+  late: MonotonicTime,
+  received_late: [u8],
+  calls: Calls,
+) -> ProofOnly<Bool> {
+  claim result
+
+  tag = keeper.session.exchange.last_tag
+  awaited = keeper.session.exchange.awaited else return proof_only(true)
+  if late < awaited.deadline { return proof_only(true) }
+
+  proof news_starts_no_command(keeper.session, keeper.reading(late, received_late).items, late)
+  _ = keeper.step(late, received_late, _ => {})
+
+  spec var has_held = true
+  for (now, call) in calls {
+    invariant has_held and keeper.session.exchange.is_over(tag)
+
+    spec before = keeper.session
+    spec items = items_in(keeper, now, call)
+    proof {
+      news_starts_no_command(before, items, now)
+      late_replies_are_no_news(before, items, now, tag)
+    }
+
+    action = make(edit keeper, now, call)
+    if call is not :step(_) { continue }
+
+    spec unaware = told(before, without_replies_to(items, tag), now)
+    spec has_held = not (order_in(action) is some(:send(later, _)) and later == tag)
+      and if advanced(unaware, now) returns (session, order) {
+        identical(keeper.session, session) and order_in(action) == order
+      }
+  }
+
+  proof_only(has_held)
+}
+
+proof fn news_starts_no_command(session: Session, items: [Item], now: MonotonicTime) {
+  spec after = told(session, items, now).exchange
+
+  claim after.last_tag == session.exchange.last_tag
+  claim after.awaited is none or after.awaited == session.exchange.awaited
+
+  if items.size > 0 {
+    news_starts_no_command(session, items[..items.size - 1], now)
+  }
+}
+
+proof fn late_replies_are_no_news(session: Session, items: [Item], now: MonotonicTime, tag: Tag) {
+  require session.exchange.is_over(tag)
+
+  claim identical(told(session, items, now), told(session, without_replies_to(items, tag), now))
+
+  if items.size > 0 {
+    earlier = items[..items.size - 1]
+    late_replies_are_no_news(session, earlier, now, tag)
+    news_starts_no_command(session, earlier, now)
+  }
+}

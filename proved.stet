@@ -1,7 +1,7 @@
 // Laws about many calls, which are here only to be proved. Each function makes the real calls, and
 // claims that its rule is never broken. The package's users can't import this file.
 
-part laws/audio, laws/lost_place, laws/late_replies, laws/coverage
+part laws/audio, laws/lost_place, laws/late_replies, laws/coverage, laws/codes
 
 import ./driver/commands { Code, Command }
 import ./driver/framing { Item, Reading }
@@ -13,7 +13,7 @@ import ./driver/recovery { Remedy }
 import ./driver/session { Order, Session }
 import ./driver/sim_lock { SimLock }
 import ./driver/wording
-import ./modem { Action, Keeper, order_in }
+import ./modem { Action, Keeper, Settings, order_in }
 
 // Each call that can change a keeper.
 pub type Call = step(List<u8>) | report_line_error | enter_code(Text)

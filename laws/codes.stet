@@ -1,0 +1,217 @@
+// Rule 4, of a Keeper and a SIM: a rejected unlock code is never retried.
+
+part of proved
+
+pub type BoxRestart = with_record | without_record
+
+// One call of the keeper, and the luck that goes with it. Any reply may be lost or late, since the
+// call's bytes are arbitrary.
+pub data Turn {
+  now: MonotonicTime,
+  call: Call,
+  command_arrives: Bool,
+  // The modem has restarted, or the SIM has been taken out.
+  sim_locks: Bool,
+  restart: BoxRestart?,
+}
+
+// A SIM that follows PROTOCOL.md, and what has been done to it.
+pub spec data Card {
+  right: Code,
+  tries_left: Int,
+  is_unlocked: Bool = false,
+  // The last command that was written, and the SIM's answer if it got that command.
+  asked: (Tag, Command)? = none,
+  answer: Reply? = none,
+
+  // The laws follow one code, which may be any.
+  watched: Code,
+  // Whether the SIM has rejected that code during this run of the box, or this run's record has it.
+  has_rejected: Bool = false,
+  was_retried: Bool = false,
+  // No fewer tries than this may be left.
+  floor: Int,
+}
+
+spec fn Card.after(self, order: Order?, arrives: Bool) -> Card {
+  some(:send(tag, command)) = order else return self
+  is_watched = command == :unlock(@watched)
+  card = Card {
+    ..self,
+    asked: (tag, command),
+    answer: none,
+    was_retried: @was_retried or (is_watched and @has_rejected),
+  }
+
+  if not arrives { return card }
+  match command {
+    :ask_sim => Card {
+      ..card,
+      answer: :sim(if @is_unlocked { :ready } else { :locked(@tries_left.clamp(0, 3)) }),
+    }
+    :unlock(_) if @tries_left == 0 => card
+    :unlock(code) if code == @right => Card {
+      ..card,
+      tries_left: 3,
+      is_unlocked: true,
+      answer: :ok,
+    }
+    :unlock(_) => Card {
+      ..card,
+      tries_left: @tries_left - 1,
+      answer: :wrong_code,
+      has_rejected: @has_rejected or is_watched,
+    }
+    else => card
+  }
+}
+
+// Whether an item passes for the SIM's answer to the last command, and isn't. The modem may always
+// say ERROR or SIM ABSENT instead.
+spec fn Card.is_misquoted_by(self, item: Item) -> Bool {
+  :message(:reply(tag, reply)) = item else return false
+  (asked_tag, command) = @asked else return false
+  tag == asked_tag
+    and command is :ask_sim | :unlock(_)
+    and reply != @answer
+    and reply is not :error | :sim(:absent)
+}
+
+// Runs a box against a SIM. Returns the SIM and the box's last record, or none if a keeper
+// couldn't be made or the modem misquoted the SIM.
+pub fn a_keeper_spares_the_sim(
+  settings: Settings,
+  right: Code,
+  tries_at_start: Tries,
+  watched: Code,
+  turns: [Turn],
+) -> ProofOnly<(Card, [u8])?> {
+  // A code that the SIM has rejected is never sent again, even if the rejection was lost.
+  claim if result is some((card, _)) { not card.was_retried }
+
+  // The box only ever takes the first of three tries by itself. Any other goes on an entered code.
+  claim if result is some((card, _)) {
+    card.tries_left >= min(tries_at_start, 2) - turns.count(turn => turn.call is :enter_code(_))
+  }
+
+  // The SIM's own code never gets into the record, where it would lock the guest out for good.
+  claim if result is some((_, saved)) {
+    every codes: List<Code> {
+      if record.is_record_of(saved, codes) { not codes.has(right) }
+    }
+  }
+
+  var keeper = Keeper.new(settings) catch _ { return proof_only(none) }
+  spec var card = Card { right, tries_left: tries_at_start, watched, floor: min(tries_at_start, 2) }
+  spec var is_misquoted = false
+  for at, turn in turns {
+    invariant card.right == right and card.watched == watched
+    invariant card.floor
+      == min(tries_at_start, 2) - turns[..at].count(each => each.call is :enter_code(_))
+    invariant is_misquoted or agrees(keeper.session, card)
+
+    spec items = items_in(keeper, turn.now, turn.call)
+    spec is_misquoted = is_misquoted or items.any(item => card.is_misquoted_by(item))
+    proof if not is_misquoted {
+      news_keeps_agreement(keeper.session, card, items, turn.now)
+      an_order_keeps_agreement(
+        told(keeper.session, items, turn.now),
+        card,
+        turn.now,
+        turn.command_arrives,
+      )
+    }
+
+    action = make(edit keeper, turn.now, turn.call)
+    spec card = card.after(order_in(action), turn.command_arrives)
+    spec card = Card {
+      ..card,
+      is_unlocked: card.is_unlocked and not turn.sim_locks,
+      floor: card.floor - Int(turn.call is :enter_code(_)),
+    }
+
+    prove is_misquoted or agrees(keeper.session, card)
+
+    restart = turn.restart else continue
+    saved = keeper.record()
+    spec listed = keeper.session.lock.rejected_codes()
+    keeper = (if restart is :with_record {
+      Keeper.new(settings, saved)
+    } else {
+      Keeper.new(settings)
+    }) catch _ {
+      return proof_only(none)
+    }
+
+    spec card = Card {
+      ..card,
+      asked: none,
+      has_rejected: restart is :with_record and listed.has(watched),
+    }
+  }
+
+  saved = keeper.record()
+  proof_only(if is_misquoted { none } else { some((card, saved)) })
+}
+
+// What a session believes of the SIM is true, or errs on the safe side.
+spec fn agrees(session: Session, card: Card) -> Bool {
+  lock = session.lock
+  is_in_doubt = lock.standing is :in_doubt
+  could_send = lock.standing is not :rejected and card.tries_left >= lock.tries_needed
+
+  session.is_consistent()
+    and 0 <= card.tries_left <= 3
+    and not card.was_retried
+    and card.floor <= 2
+    and card.tries_left >= card.floor + Int(could_send)
+    and not lock.has_rejected(card.right)
+    and (if is_in_doubt {
+      lock.code is some(code) and if code == card.right { could_send } else { not card.is_unlocked }
+    })
+    and (if card.has_rejected {
+      card.watched != card.right
+        and (lock.has_rejected(card.watched)
+          or (is_in_doubt and lock.code == card.watched and not could_send))
+    })
+    and (if session.task is :send(:unlock(_)) { card.tries_left == lock.tries_needed })
+    and (if session.exchange.awaited is some(awaited) {
+      card.asked == (session.exchange.last_tag, awaited.command)
+        and is_answer_safe(lock, card, awaited.command)
+    })
+}
+
+spec fn is_answer_safe(lock: SimLock, card: Card, command: Command) -> Bool {
+  answer = card.answer else return true
+  match answer {
+    :sim(:ready) => lock.standing is not :in_doubt or lock.code == card.right
+    :sim(:locked(tries_left)) => tries_left == card.tries_left and not card.is_unlocked
+    :ok => command == :unlock(card.right)
+    :wrong_code => command is :unlock(code) and code != card.right
+    else => false
+  }
+}
+
+proof fn news_keeps_agreement(session: Session, card: Card, items: [Item], now: MonotonicTime) {
+  require agrees(session, card), not items.any(item => card.is_misquoted_by(item))
+
+  claim agrees(told(session, items, now), card)
+
+  if items.last() is some(last) {
+    earlier = items[..items.size - 1]
+    news_keeps_agreement(session, card, earlier, now)
+    one_item_keeps_agreement(told(session, earlier, now), card, last, now)
+  }
+}
+
+proof fn one_item_keeps_agreement(session: Session, card: Card, item: Item, now: MonotonicTime) {
+  require agrees(session, card), not card.is_misquoted_by(item)
+
+  claim agrees(told_one(session, item, now), card)
+}
+
+proof fn an_order_keeps_agreement(session: Session, card: Card, now: MonotonicTime, arrives: Bool) {
+  require agrees(session, card)
+
+  claim if advanced(session, now) returns (next, order) { agrees(next, card.after(order, arrives)) }
+}

@@ -27,6 +27,7 @@ SPEC.md is a brief, so these were decided here.
 - An open session is asked about every 5 seconds, and so is a missing SIM, code or network.
 - The wait between network retries starts afresh once a session has worked for 30 seconds.
 - A frame that pauses for 500 ms counts as damage. Audio that arrives between damage and the next sync is dropped.
+- A modem that restarts partway through a block can have its starting noise played as the rest of that block. One that starts slowly and noisily can make three faults by one crash, and then gets a `RESTART`.
 - Audio is played as it arrives, before its block's ending has been checked, and whatever the status is.
 - The configured code is only sent to a SIM that has all three tries left. One that has lost a try for any reason waits for a person, whose code may use its last try.
 - If the answer to a code is lost, the code counts as rejected if the SIM has since lost a try, and as accepted if the SIM is ready.

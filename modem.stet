@@ -26,7 +26,7 @@ pub type Pins = session.Pins
 pub type CodeRefused = sim_lock.CodeRefused
 
 // A frame that pauses for this long is given up. It's less than the modem takes to boot, so if the
-// modem restarts partway through a block, its next words aren't played as audio.
+// modem restarts quietly partway through a block, its next words aren't played as audio.
 const frame_timeout = 500ms
 
 pub data Settings {

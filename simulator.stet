@@ -4,9 +4,9 @@
 
 pub module
 
+import random
 import ./modem { Action, Pins }
 
-const boot_time = 2s
 const search_time = 3s
 
 // The modem's surroundings, which a program may change at any time.
@@ -21,6 +21,17 @@ pub data World {
   network_delay: Duration = 1s,
 }
 
+// How a working modem may differ from a quick and quiet one. A program may change these at any
+// time.
+pub data Quirks {
+  // How long it takes to get to a command. PROTOCOL.md allows up to a second.
+  reply_delay: Duration = 0s,
+  // PROTOCOL.md allows 1 to 3 seconds.
+  boot_time: Duration = 2s,
+  // How many random bytes it sends while it starts, spread evenly until +BOOT.
+  boot_noise: u16 = 0,
+}
+
 // The ways of starting the modem again, from the gentlest.
 pub type Restart = command | reset_pin | power
 
@@ -30,8 +41,12 @@ pub type Level = locked | unlocked | registered | attached | open
 // An ATTACH or an OPEN that's waiting for the network.
 data Attempt { tag: Text, from: Level, to: Level, ends: MonotonicTime }
 
+// A command that the modem hasn't got to yet.
+data Queued { tag: Text, command: Text, due: MonotonicTime }
+
 pub type Modem {
   pub world: World,
+  pub quirks: Quirks = Quirks {},
   pub readonly level: Level = :locked,
   // What has been done to the modem, not counting the first time that it got power.
   pub readonly restarts: List<Restart> = [],
@@ -43,9 +58,12 @@ pub type Modem {
   now: MonotonicTime = MonotonicTime.distant_past(),
   pins: Pins = Pins { power: false, reset: false },
   boot_ends: MonotonicTime? = none,
+  noise_left: Int = 0,
+  rng: random.Rng = random.new(1),
   hung_until: Restart? = none,
   is_radio_on: Bool = true,
   search_ends: MonotonicTime = MonotonicTime.distant_past(),
+  queue: List<Queued> = [],
   attempts: List<Attempt> = [],
   input: List<u8> = [],
   output: List<u8> = [],
@@ -55,6 +73,7 @@ pub fn Modem.new(take world: World = World {}) -> Modem { Modem { world } }
 
 // Moves the time on, and returns what the modem has sent since the last call.
 pub fn Modem.read(edit self, now: MonotonicTime) -> List<u8> {
+  @make_noise(until: now)
   @now = now
   if @boot_ends is some(ends) and now >= ends {
     @boot_ends = none
@@ -63,6 +82,7 @@ pub fn Modem.read(edit self, now: MonotonicTime) -> List<u8> {
 
   if @is_running() {
     @follow_world()
+    @answer_queue()
     for attempt in copy @attempts {
       if now >= attempt.ends { @finish(attempt) }
     }
@@ -136,11 +156,27 @@ fn Modem.restart(edit self, kind: Restart) {
 }
 
 fn Modem.boot(edit self) {
-  @boot_ends = @now + boot_time
+  @boot_ends = @now + @quirks.boot_time
+  @noise_left = @quirks.boot_noise
   @level = :locked
   @is_radio_on = true
+  @queue.clear()
   @attempts.clear()
   @input.clear()
+}
+
+fn Modem.make_noise(edit self, until: MonotonicTime) {
+  ends = @boot_ends else return
+  if until <= @now { return }
+  share = (until - @now).float_seconds() / (ends - @now).float_seconds()
+  size = if until >= ends {
+    @noise_left
+  } else {
+    (F64(@noise_left) * share).to_int_clamped(0, @noise_left)
+  }
+
+  @output.extend(@rng.bytes(size))
+  @noise_left -= size
 }
 
 fn Modem.is_listening(self) -> Bool { @pins.power and not @pins.reset and @boot_ends is none }
@@ -185,8 +221,16 @@ fn Modem.run(edit self, line: Str) {
   if command == "RESTART" {
     @restart(:command)
     if @is_running() { @boot() }
-  } else if @is_running() and @reply_to(tag, command) is some(reply) {
-    @say("#{tag} {reply}")
+  } else if @is_running() {
+    @queue.push(Queued { tag, command, due: @now + @quirks.reply_delay })
+    @answer_queue()
+  }
+}
+
+fn Modem.answer_queue(edit self) {
+  while @queue.first() is some(first) and first.due <= @now {
+    next = @queue.remove(0)
+    if @reply_to(next.tag, next.command) is some(reply) { @say("#{next.tag} {reply}") }
   }
 }
 

@@ -31,3 +31,28 @@ test "a hang is only cured by a restart that's strong enough" {
   expect modem.read(at(11s)) == "+BOOT\r\n"
   expect modem.restarts == [Restart.command, :reset_pin]
 }
+
+fn started(quirks: Quirks = Quirks {}) -> Modem {
+  var modem = Modem.new()
+  modem.apply(:set_pins(Pins { power: true, reset: false }))
+  expect modem.read(at(2s)) == "+BOOT\r\n"
+  modem.quirks = quirks
+  modem
+}
+
+test "a slow modem answers in order" {
+  var modem = started(Quirks { reply_delay: 1s })
+  expect modem.ask("AT#1 SIM?", 2500ms) == ""
+  modem.quirks.reply_delay = 0s
+  expect modem.ask("AT#2 DATA?", 3s - 1us) == ""
+  expect modem.read(at(3s)) == "#1 SIM READY\r\n#2 DATA DOWN\r\n"
+}
+
+test "a noisy modem makes noise all through its start, and forgets what it was asked" {
+  var modem = started(Quirks { reply_delay: 1s, boot_time: 3s, boot_noise: 40 })
+  modem.write("AT#1 SIM?\r\n")
+  modem.crash()
+  expect modem.read(at(3500ms)).size == 20
+  rest = modem.read(at(5s))
+  expect rest.size == 27 and rest.ends_with("+BOOT\r\n")
+}

@@ -1,7 +1,7 @@
 // One outage at a time, through the public interface, against the simulator.
 
 import ../simulator { Restart, World }
-import ./rig { Rig, new_keeper, on_air }
+import ./rig { Rig, each_awkward_modem, new_keeper, on_air, on_air_with }
 
 test "a healthy connection is made once, and left alone" {
   var rig = on_air()
@@ -143,4 +143,36 @@ test "a blocked SIM is reported, and sent nothing" {
   rig.keeper.enter_code("1234")
   rig.run(1m)
   expect rig.keeper.status() == :down(:sim_blocked) and rig.steps_taken() == ["SYNC"]
+}
+
+test "a slow or noisy modem is connected in the same steps, and left alone" {
+  var rig = on_air_with(each_awkward_modem())
+  rig.run(2m)
+  rig.expect_on_air()
+  expect rig.steps_taken() == ["SYNC", "UNLOCK 1234", "ATTACH internet", "OPEN studio 9000"]
+  expect rig.modem.restarts.is_empty()
+}
+
+test "a slow or noisy modem that hangs gets no stronger remedy than it needs" {
+  var rig = on_air_with(each_awkward_modem())
+  cure = each(Restart.all)
+  rig.modem.hang(until: cure)
+  rig.run(2m)
+  rig.expect_on_air()
+  expect rig.modem.restarts == Restart.all[..Int(cure) + 1]
+}
+
+test "a slow or noisy modem that crashes, even in a block, comes back without a reset" {
+  quirks = each_awkward_modem()
+  var rig = on_air_with(quirks)
+  rig.run(each(0s, 1s, 2s, 3s, 4s))
+  rig.in_transit.extend(each("", "+AUDIO 1024\r\nab"))
+  rig.modem.crash()
+  rig.run(30s)
+  rig.expect_on_air()
+
+  // A lost reply, the noise and an ignored SYNC can make three faults within one long start.
+  is_long_and_noisy = quirks.boot_time == 3s and quirks.boot_noise > 0
+  expect rig.modem.restarts.is_empty()
+    or (is_long_and_noisy and rig.modem.restarts == [Restart.command])
 }

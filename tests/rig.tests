@@ -1,7 +1,7 @@
 // A guest's box: a keeper and a simulated modem, joined by a line that a test can spoil.
 
 import modem { Keeper, Settings }
-import ../simulator { Modem, World }
+import ../simulator { Modem, Quirks, World }
 
 const tick = 50ms
 
@@ -74,6 +74,19 @@ pub fn Rig.expect_on_air(edit self) {
 pub fn on_air() -> Rig {
   var rig = Rig.new()
   rig.run(15s)
+  rig.expect_on_air()
+  rig
+}
+
+// Modems at each edge of what PROTOCOL.md allows. Thin noise pauses, and thick noise doesn't.
+pub fn each_awkward_modem() -> Quirks {
+  Quirks { reply_delay: each(0s, 1s), boot_time: each(1s, 3s), boot_noise: each(0, 3, 2000) }
+}
+
+pub fn on_air_with(quirks: Quirks) -> Rig {
+  var rig = Rig.new()
+  rig.modem.quirks = quirks
+  rig.run(25s)
   rig.expect_on_air()
   rig
 }

@@ -1,10 +1,13 @@
 // Generated runs of bad luck. After each, the box has to get back on the air by itself.
 
-import ../simulator { Restart, World }
+import ../simulator { Quirks, Restart, World }
 import ./rig { Rig, new_keeper, on_air }
 
-// What poor coverage can do.
+type Tenths = Int where 0 <= it <= 10
+
+// What poor coverage can do, and what a working modem may.
 type Weather =
+  | quirks(Tenths, Tenths, u8)
   | coverage(Bool)
   | denied(Bool)
   | network_delay(u8)
@@ -39,6 +42,11 @@ type Storm = List<(Mishap, Pause)> where it.size <= 24
 
 fn change_weather(edit rig: Rig, weather: Weather) {
   match weather {
+    :quirks(delay, boot, noise) => rig.modem.quirks = Quirks {
+      reply_delay: delay * 100ms,
+      boot_time: 1s + boot * 200ms,
+      boot_noise: u16(noise) * noise,
+    }
     :coverage(has) => rig.modem.world.has_coverage = has
     :denied(is_denied) => rig.modem.world.is_denied = is_denied
     :network_delay(seconds) => rig.modem.world.network_delay = Int(seconds) * 1s

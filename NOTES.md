@@ -31,6 +31,6 @@ SPEC.md is a brief, so these were decided here.
 - Audio is played as it arrives, before its block's ending has been checked, and whatever the status is.
 - The configured code is only sent to a SIM that has all three tries left. One that has lost a try for any reason waits for a person, whose code may use its last try.
 - If the answer to a code is lost, the code counts as rejected if the SIM has since lost a try, and as accepted if the SIM is ready.
-- A signal report counts from when the keeper reads it, and one that comes during a search stands while that search goes on. One that's read between `RADIO OFF` and its `OK` is dropped at the `OK`.
+- A signal report counts from when the keeper reads it, and one that comes during a search stands while that search goes on, even past a restart of the modem's own whose `+BOOT` is lost in noise. One that's read between `RADIO OFF` and its `OK` is dropped at the `OK`.
 - `+NET DOWN` always clears the signal, since the `+NET UP` before it may have been missed. After any sign of a network, so does a reply that it's searching, denied or off, or that the SIM is missing or locked.
 - A blocked SIM is only reported. The package doesn't unblock it.

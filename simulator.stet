@@ -62,6 +62,7 @@ pub type Modem {
   rng: random.Rng = random.new(1),
   hung_until: Restart? = none,
   is_radio_on: Bool = true,
+  bars: Int = 4,
   search_ends: MonotonicTime = MonotonicTime.distant_past(),
   queue: List<Queued> = [],
   attempts: List<Attempt> = [],
@@ -133,6 +134,14 @@ pub fn Modem.station_says(edit self, audio: [u8]) {
 pub fn Modem.drop_session(edit self) { @lose(:attached, "+LINK DOWN") }
 
 pub fn Modem.drop_data(edit self) { @lose(:registered, "+DATA DOWN") }
+
+// The modem reports the new signal if its radio is on, and again whenever it registers.
+pub fn Modem.change_signal(edit self, bars: Int) {
+  require 0 <= bars <= 5
+
+  @bars = bars
+  if @is_radio_on { @say("+SIGNAL {bars}") }
+}
 
 // The modem falls silent until it gets this kind of restart, or a stronger one.
 pub fn Modem.hang(edit self, until: Restart) { @hung_until = until }
@@ -210,7 +219,7 @@ fn Modem.follow_world(edit self) {
   } else if @level is :unlocked and @now >= @search_ends {
     @level = :registered
     @say("+NET UP")
-    @say("+SIGNAL 4")
+    @say("+SIGNAL {@bars}")
   }
 }
 

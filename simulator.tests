@@ -56,3 +56,11 @@ test "a noisy modem makes noise all through its start, and forgets what it was a
   rest = modem.read(at(5s))
   expect rest.size == 27 and rest.ends_with("+BOOT\r\n")
 }
+
+test "a change of signal is reported, unless the radio is off" {
+  var modem = started()
+  modem.change_signal(0)
+  expect modem.ask("AT#1 RADIO OFF", 2s) == "+SIGNAL 0\r\n#1 OK\r\n"
+  modem.change_signal(1)
+  expect modem.ask("AT#2 RADIO ON", 5s) == "#2 OK\r\n+NET UP\r\n+SIGNAL 1\r\n"
+}

@@ -1,6 +1,6 @@
 // One outage at a time, through the public interface, against the simulator.
 
-import ../simulator { Restart, World }
+import ../simulator { Quirks, Restart, World }
 import ./rig { Rig, each_awkward_modem, new_keeper, on_air, on_air_with }
 
 test "a healthy connection is made once, and left alone" {
@@ -175,4 +175,16 @@ test "a slow or noisy modem that crashes, even in a block, comes back without a 
   is_long_and_noisy = quirks.boot_time == 3s and quirks.boot_noise > 0
   expect rig.modem.restarts.is_empty()
     or (is_long_and_noisy and rig.modem.restarts == [Restart.command])
+}
+
+test "ten minutes of poor bars are shown, and disturb nothing" {
+  var rig = on_air_with(Quirks { reply_delay: each(0s, 1s) })
+  before = rig.modem.commands.size
+  for second in 0..600 {
+    rig.modem.change_signal(second / 7 % 3)
+    rig.run(1s)
+    expect rig.keeper.status() == :online and rig.keeper.signal() == second / 7 % 3
+  }
+
+  expect rig.steps_taken(before).is_empty()
 }

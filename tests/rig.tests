@@ -5,8 +5,8 @@ import ../simulator { Modem, Quirks, World }
 
 const tick = 50ms
 
-// The simulator never reports a signal of 0, so a keeper that does has taken audio for a notice.
-const tricky_audio = "\r\n+SIGNAL 0\r\n+LINK DOWN\r\n+BOOT\r\n#7 ERROR\r\n+AUDIO 9\r\n"
+// No test has the modem report a signal of 5, so a keeper that does has taken audio for a notice.
+const tricky_audio = "\r\n+SIGNAL 5\r\n+LINK DOWN\r\n+BOOT\r\n#7 ERROR\r\n+AUDIO 9\r\n"
 
 pub data Rig {
   keeper: Keeper,
@@ -46,7 +46,7 @@ pub fn Rig.tick(edit self) {
   action = @keeper.step(@now, @in_transit[..size], audio => @played.extend(audio))
   @in_transit.remove_range(0, size)
   if not (@loses_commands and action is :write(_)) { @modem.apply(action) }
-  expect @keeper.signal() != 0
+  expect @keeper.signal() != 5
 }
 
 pub fn Rig.run(edit self, time: Duration) {

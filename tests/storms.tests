@@ -5,9 +5,13 @@ import ./rig { Rig, new_keeper, on_air }
 
 type Tenths = Int where 0 <= it <= 10
 
+// The rig keeps 5 for its audio to spell.
+type Bars = Int where 0 <= it <= 4
+
 // What poor coverage can do, and what a working modem may.
 type Weather =
   | quirks(Tenths, Tenths, u8)
+  | signal(Bars)
   | coverage(Bool)
   | denied(Bool)
   | network_delay(u8)
@@ -47,6 +51,7 @@ fn change_weather(edit rig: Rig, weather: Weather) {
       boot_time: 1s + boot * 200ms,
       boot_noise: u16(noise) * noise,
     }
+    :signal(bars) => rig.modem.change_signal(bars)
     :coverage(has) => rig.modem.world.has_coverage = has
     :denied(is_denied) => rig.modem.world.is_denied = is_denied
     :network_delay(seconds) => rig.modem.world.network_delay = Int(seconds) * 1s
@@ -99,15 +104,17 @@ test "no weather restarts the modem, and the session comes back after it" (spell
 
 type Cutoff = coverage | denied | sim | crash | hang(Restart)
 
-test "a box that has been cut off shows no bars, whatever came before" (
+test "a box that has been cut off shows no bars but those of its present search" (
   spell: Spell,
   cutoff: Cutoff,
   misses_notices: Bool,
 ) {
-  var rig = on_air()
+  var rig = on_air(), reported_in_search: Int? = none
   for (weather, pause) in spell {
     change_weather(edit rig, weather)
     rig.run(pause.time)
+    if weather is :signal(bars) { reported_in_search = bars }
+    if rig.modem.level is not :unlocked { reported_in_search = none }
   }
 
   rig.modem.world.has_coverage = cutoff is :denied | :sim
@@ -121,7 +128,11 @@ test "a box that has been cut off shows no bars, whatever came before" (
 
   rig.loses_notices = misses_notices
   rig.run(90s)
-  expect rig.keeper.signal() is none
+
+  // A report stands until the keeper knows that the modem has started again. Noise hides +BOOT.
+  hears_boot = not misses_notices and rig.modem.quirks.boot_noise == 0
+  if cutoff is :hang(_) or (cutoff is :crash and hears_boot) { reported_in_search = none }
+  expect rig.keeper.signal() is none or rig.keeper.signal() == reported_in_search
 }
 
 test "the session comes back after any storm" (storm: Storm) {

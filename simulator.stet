@@ -44,6 +44,9 @@ data Attempt { tag: Text, from: Level, to: Level, ends: MonotonicTime }
 // A command that the modem hasn't got to yet.
 data Queued { tag: Text, command: Text, due: MonotonicTime }
 
+// An internal fault, in which the commands that start with `prefix` get ERROR.
+data Fault { prefix: Text, until: Restart }
+
 pub type Modem {
   pub world: World,
   pub quirks: Quirks = Quirks {},
@@ -61,6 +64,7 @@ pub type Modem {
   noise_left: Int = 0,
   rng: random.Rng = random.new(1),
   hung_until: Restart? = none,
+  fault: Fault? = none,
   is_radio_on: Bool = true,
   bars: Int = 4,
   search_ends: MonotonicTime = MonotonicTime.distant_past(),
@@ -146,6 +150,12 @@ pub fn Modem.change_signal(edit self, bars: Int) {
 // The modem falls silent until it gets this kind of restart, or a stronger one.
 pub fn Modem.hang(edit self, until: Restart) { @hung_until = until }
 
+// The modem answers ERROR until it gets this kind of restart, or a stronger one. With a `prefix`,
+// only the commands that start with it are affected.
+pub fn Modem.break_down(edit self, until: Restart, prefix: Str = "") {
+  @fault = Fault { prefix, until }
+}
+
 // The modem starts again by itself.
 pub fn Modem.crash(edit self) {
   if @is_running() { @boot() }
@@ -162,6 +172,11 @@ pub fn Modem.set_pins(edit self, pins: Pins) {
 fn Modem.restart(edit self, kind: Restart) {
   @restarts.push(kind)
   if @hung_until is some(cure) and Int(kind) >= Int(cure) { @hung_until = none }
+  if @fault is some(fault) and Int(kind) >= Int(fault.until) { @fault = none }
+}
+
+fn Modem.is_broken_for(self, command: Str) -> Bool {
+  @fault is some(fault) and command.starts_with(fault.prefix)
 }
 
 fn Modem.boot(edit self) {
@@ -227,8 +242,8 @@ fn Modem.run(edit self, line: Str) {
   (tag, rest) = (line.strip_prefix("AT#") else panic("not a command: {line}")).cut(' ')
   command = rest else panic("not a command: {line}")
   @commands.push(command)
-  if command == "RESTART" {
-    @restart(:command)
+  if command == "RESTART" { @restart(:command) }
+  if command == "RESTART" and not @is_broken_for(command) {
     if @is_running() { @boot() }
   } else if @is_running() {
     @queue.push(Queued { tag, command, due: @now + @quirks.reply_delay })
@@ -245,6 +260,7 @@ fn Modem.answer_queue(edit self) {
 
 // Returns none if the reply will come later.
 fn Modem.reply_to(edit self, tag: Str, command: Str) -> Text? {
+  if @is_broken_for(command) { return "ERROR" }
   ends = @now + @world.network_delay
   match command.words().list() {
     ["SIM?"] => return "SIM {@sim_state()}"
@@ -260,6 +276,7 @@ fn Modem.reply_to(edit self, tag: Str, command: Str) -> Text? {
       @attempts.push(Attempt { tag, from: :attached, to: :open, ends })
       return none
     }
+    ["RESTART"] => return "ERROR"  // It's only queued if the modem was broken when it came.
     ["SYNC"] => @output.grow_by(1025, 0x16)
     ["RADIO", "ON"] => @is_radio_on = true
     ["RADIO", "OFF"] => {

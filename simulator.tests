@@ -64,3 +64,15 @@ test "a change of signal is reported, unless the radio is off" {
   modem.change_signal(1)
   expect modem.ask("AT#2 RADIO ON", 5s) == "#2 OK\r\n+NET UP\r\n+SIGNAL 1\r\n"
 }
+
+test "an internal fault gives ERROR until a restart that's strong enough" {
+  var modem = started()
+  modem.break_down(until: :reset_pin)
+  expect modem.ask("AT#1 SYNC", 2s) == "#1 ERROR\r\n"
+  expect modem.ask("AT#2 RESTART", 2s) == "#2 ERROR\r\n"
+
+  modem.break_down(until: :command, prefix: "DATA")
+  expect modem.ask("AT#3 LINK?\r\nAT#4 DATA?", 2s) == "#3 LINK DOWN\r\n#4 ERROR\r\n"
+  expect modem.ask("AT#5 RESTART", 4s) == "+BOOT\r\n"
+  expect modem.ask("AT#6 DATA?", 4s) == "#6 DATA DOWN\r\n"
+}

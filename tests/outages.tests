@@ -1,7 +1,7 @@
 // One outage at a time, through the public interface, against the simulator.
 
 import ../simulator { Quirks, Restart, World }
-import ./rig { Rig, each_awkward_modem, new_keeper, on_air, on_air_with }
+import ./rig { Rig, Spoiled, each_awkward_modem, new_keeper, on_air, on_air_with }
 
 test "a healthy connection is made once, and left alone" {
   var rig = on_air()
@@ -187,4 +187,17 @@ test "ten minutes of poor bars are shown, and disturb nothing" {
   }
 
   expect rig.steps_taken(before).is_empty()
+}
+
+test "a modem that answers ERROR to any step gets the gentlest remedy that works, and no more" {
+  var rig = Rig.new()
+  rig.modem.quirks.reply_delay = each(0s, 1s)
+  rig.run(2s)
+  cure = each(Restart.all)
+  spoiled = each(Spoiled.all.filter(commands => commands is not :radio | :detach | :close))
+  rig.modem.break_down(until: cure, prefix: spoiled.prefix)
+  rig.run(4m)
+  rig.expect_on_air()
+  expect rig.modem.restarts == Restart.all[..Int(cure) + 1]
+  expect rig.modem.world.tries_left == 3 and rig.keeper.rejected_count() == 0
 }

@@ -90,3 +90,19 @@ pub fn on_air_with(quirks: Quirks) -> Rig {
   rig.expect_on_air()
   rig
 }
+
+// The commands that an internal fault can spoil.
+pub table Spoiled | prefix: Str {
+  everything      | ""
+  sync            | "SYNC"
+  ask_sim         | "SIM?"
+  unlock          | "UNLOCK"
+  ask_network     | "NET?"
+  ask_data        | "DATA?"
+  attach          | "ATTACH"
+  ask_session     | "LINK?"
+  open            | "OPEN"
+  radio           | "RADIO"
+  detach          | "DETACH"
+  close           | "CLOSE"
+}

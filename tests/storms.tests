@@ -1,7 +1,7 @@
 // Generated runs of bad luck. After each, the box has to get back on the air by itself.
 
 import ../simulator { Quirks, Restart, World }
-import ./rig { Rig, new_keeper, on_air }
+import ./rig { Rig, Spoiled, new_keeper, on_air }
 
 type Tenths = Int where 0 <= it <= 10
 
@@ -25,6 +25,7 @@ type Mishap =
   | weather(Weather)
   | crash
   | hang(Restart)
+  | break_down(Restart, Spoiled)
   | sim_present(Bool)
   | lose_commands(Bool)
   | line_speed(u8)
@@ -67,6 +68,7 @@ fn suffer(edit rig: Rig, mishap: Mishap) {
     :weather(weather) => change_weather(edit rig, weather)
     :crash => rig.modem.crash()
     :hang(until) => rig.modem.hang(until)
+    :break_down(until, spoiled) => rig.modem.break_down(until, spoiled.prefix)
     :sim_present(has) => rig.modem.world.has_sim = has
     :lose_commands(loses) => rig.loses_commands = loses
     :line_speed(bytes) => rig.bytes_per_tick = bytes

@@ -55,6 +55,8 @@ pub type Modem {
   pub readonly restarts: List<Restart> = [],
   // Every command so far, without its tag.
   pub readonly commands: List<Text> = [],
+  // Each code that the SIM has rejected.
+  pub readonly wrong_codes: List<Text> = [],
   // The audio that has reached the station.
   pub readonly station_heard: List<u8> = [],
 
@@ -306,6 +308,7 @@ fn Modem.unlock(edit self, code: Str) -> Text {
   if not @world.has_sim or @world.tries_left == 0 { return "ERROR" }
   if @world.sim_code is some(right) and code != right {
     @world.tries_left -= 1
+    @wrong_codes.push(code)
     return "WRONG CODE"
   }
 

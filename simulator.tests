@@ -9,7 +9,7 @@ test "the simulator follows the data sheet from power to audio" {
   var modem = Modem.new(World { sim_code: "1234" })
   modem.apply(:set_pins(Pins { power: true, reset: false }))
   expect modem.ask("AT#1 SIM?", 2s) == "+BOOT\r\n"
-  expect modem.ask("AT#2 UNLOCK 1111", 2s) == "#2 WRONG CODE\r\n"
+  expect modem.ask("AT#2 UNLOCK 1111", 2s) == "#2 WRONG CODE\r\n" and modem.wrong_codes == ["1111"]
   expect modem.ask("AT#3 SIM?", 2s) == "#3 SIM LOCKED 2\r\n"
   expect modem.ask("AT#4 UNLOCK 1234", 5s) == "#4 OK\r\n+NET UP\r\n+SIGNAL 4\r\n"
   expect modem.ask("AT#5 ATTACH internet", 5s) == ""

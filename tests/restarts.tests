@@ -1,7 +1,7 @@
 // What a box remembers of its SIM's codes when it restarts. The configured code is 1234.
 
 import ../simulator { World }
-import ./rig { Rig, new_keeper }
+import ./rig { Guess, Rig, new_keeper }
 
 fn get_on_air_with(edit rig: Rig, digits: Str) {
   rig.keeper.enter_code(digits)
@@ -98,13 +98,6 @@ test "a record is kept when the configured code is corrected or removed" {
   rig.run(15s)
   expect rig.keeper.status() == if is_corrected { :online } else { :down(:code_needed) }
   expect rig.keeper.record() == record
-}
-
-table Guess  | digits: Str {
-  configured | "1234"
-  wrong      | "5555"
-  longer     | "12340000"
-  right      | "7777"
 }
 
 // With `restore_tries`, someone has unlocked the SIM in a phone.

@@ -106,3 +106,11 @@ pub table Spoiled | prefix: Str {
   detach          | "DETACH"
   close           | "CLOSE"
 }
+
+// What a person may enter, for a SIM whose code is 7777.
+pub table Guess | digits: Str {
+  configured    | "1234"
+  wrong         | "5555"
+  longer        | "12340000"
+  right         | "7777"
+}

@@ -1,7 +1,7 @@
 // Generated runs of bad luck. After each, the box has to get back on the air by itself.
 
 import ../simulator { Quirks, Restart, World }
-import ./rig { Rig, Spoiled, new_keeper, on_air }
+import ./rig { Guess, Rig, Spoiled, new_keeper, on_air }
 
 type Tenths = Int where 0 <= it <= 10
 
@@ -174,4 +174,61 @@ test "a reply that's held up past its timeout doesn't spoil what follows" (ticks
   rig.run(20s)
   rig.expect_on_air()
   expect rig.modem.restarts.is_empty() and rig.modem.world.tries_left == 3
+}
+
+// With `until_code`, the next event lands while a code is on its way or unanswered.
+type Ordeal = mishap(Mishap) | enter(Guess) | lose_replies | wait(Pause) | until_code
+
+type Ordeals = List<Ordeal> where it.size <= 40
+
+// Runs for a while, and expects that no code is sent that the SIM has rejected since `run_start`.
+fn watch_codes(edit rig: Rig, run_start: Int, time: Duration, stops_at_code: Bool = false) {
+  for _ in 0..time / 50ms {
+    (commands, wrong) = (rig.modem.commands.size, rig.modem.wrong_codes.size)
+    rig.tick()
+    code = rig.codes_sent(commands).first() else continue
+    expect not rig.modem.wrong_codes[run_start..wrong].has(code)
+    if stops_at_code { return }
+  }
+}
+
+test "no storm gets an entered code retried, or the right one ruled out" (
+  ordeals: Ordeals,
+  is_slow: Bool,
+) {
+  var rig = Rig.new(World { sim_code: "7777" }), run_start = 0
+  if is_slow { rig.modem.quirks.reply_delay = 1s }
+  watch_codes(edit rig, run_start, 10s, stops_at_code: true)
+  for ordeal in ordeals {
+    match ordeal {
+      :mishap(mishap) => suffer(edit rig, mishap)
+      :enter(guess) => rig.keeper.enter_code(guess.digits) catch refusal {
+        expect guess is not :right or refusal is :still_trying_another
+      }
+      :lose_replies => {
+        rig.bytes_per_tick = 0
+        watch_codes(edit rig, run_start, 1s)
+        suffer(edit rig, :overrun(255))
+        rig.bytes_per_tick = 576
+      }
+      :wait(pause) => watch_codes(edit rig, run_start, pause.time)
+      :until_code => watch_codes(edit rig, run_start, 15s, stops_at_code: true)
+    }
+
+    if ordeal is :mishap(:restart_box | :restart_box_with_record) {
+      rig.tick()  // This cuts the power, which ends whatever the last run had sent.
+      run_start = rig.modem.wrong_codes.size
+    }
+  }
+
+  calm_down(edit rig)
+  watch_codes(edit rig, run_start, 7m)
+  if rig.modem.world.tries_left == 0 {
+    expect rig.keeper.status() == :down(:sim_blocked)
+    expect ordeals.count(ordeal => ordeal is :enter(guess) and guess is not :right) >= 2
+  } else {
+    rig.keeper.enter_code("7777")
+    watch_codes(edit rig, run_start, 5m)
+    rig.expect_on_air()
+  }
 }

@@ -66,7 +66,65 @@ test "padding is harmless when the place is already known" {
   expect heard == Heard { messages: [:reply(1, :ok), :reply(2, :ok)] }
 }
 
-// The plain version, which sees the whole stream at once.
+// The replies and notices in PROTOCOL.md that hold no number.
+const replies: List<(Text, messages.Reply)> = [
+  ("OK", :ok),
+  ("ERROR", :error),
+  ("FAILED", :failed),
+  ("REFUSED", :refused),
+  ("WRONG CODE", :wrong_code),
+  ("SIM READY", :sim(:ready)),
+  ("SIM ABSENT", :sim(:absent)),
+  ("NET UP", :network(:registered)),
+  ("NET SEARCHING", :network(:searching)),
+  ("NET DENIED", :network(:denied)),
+  ("NET OFF", :network(:off)),
+  ("DATA UP", :attached(true)),
+  ("DATA DOWN", :attached(false)),
+  ("LINK UP", :session_open(true)),
+  ("LINK DOWN", :session_open(false)),
+]
+
+const notices: List<(Text, messages.Notice)> = [
+  ("+BOOT", :booted),
+  ("+NET UP", :network_up),
+  ("+NET DOWN", :network_down),
+  ("+DATA DOWN", :data_down),
+  ("+LINK DOWN", :session_down),
+]
+
+fn number_in(text: [u8], prefix: [u8], low: Int, high: Int) -> Int? {
+  if text.size <= prefix.size or text[..prefix.size] != prefix { return none }
+  var number = 0
+  for byte in text[prefix.size..] {
+    if byte is not '0'..='9' { return none }
+    number = try (try number.checked_mul(10)).checked_add(byte - '0')
+  }
+
+  if low <= number <= high { number } else { none }
+}
+
+fn message_in(line: [u8]) -> Message? {
+  if number_in(line, "+SIGNAL ", 0, 5) is some(bars) { return :notice(:signal(bars)) }
+  for (text, notice) in notices {
+    if line == text.bytes { return :notice(notice) }
+  }
+
+  space = try line.find(' ')
+  tag = try number_in(line[..space], "#", 0, Int.max_value())
+  words = line[space + 1..]
+  if number_in(words, "SIM LOCKED ", 0, 3) is some(tries) {
+    return :reply(tag, :sim(:locked(tries)))
+  }
+
+  for (text, reply) in replies {
+    if words == text.bytes { return :reply(tag, reply) }
+  }
+
+  none
+}
+
+// The plain version, which shares no code with the parser, and sees the whole stream at once.
 fn hear_plainly(stream: [u8]) -> Heard {
   var heard = Heard {}, rest = stream
   loop {
@@ -76,14 +134,14 @@ fn hear_plainly(stream: [u8]) -> Heard {
       line = first_line(rest) else return heard
       rest = rest[line.size..]
       text = line.strip_suffix("\r\n") else break
-      if messages.parse_block_header(text) is some(size) {
+      if number_in(text, "+AUDIO ", 1, 1024) is some(size) {
         heard.audio.extend(rest.first_items(size))
         rest = rest.slice(size, rest.size) else return heard
         ending = first_line(rest) else return heard
         rest = rest[ending.size..]
         if ending != "\r\n" { break }
       } else {
-        heard.messages.push(messages.parse_message(text) else break)
+        heard.messages.push(message_in(text) else break)
       }
     }
 
@@ -119,4 +177,18 @@ test "any stream in any chunks is read as the plain version reads it" (
   }
 
   expect hear(stream, Int(size) + 1) == hear_plainly(stream)
+}
+
+test "a line with any byte added, changed or missing is read as the plain version reads it" {
+  lines = replies.map(reply => "#10 {reply.0}") + notices.map(notice => notice.0)
+  numbered: List<Text> = ["#10 SIM LOCKED 3", "+SIGNAL 0", "+AUDIO 1", "+AUDIO 1024"]
+  frame = concat([each(lines + numbered), "\r\n"])
+  for at in 0..frame.size {
+    for change in ["", "0", "4", "6", " ", "+", "-", "#", "a", "\r", "\n", "\u{16}"] {
+      for rest in [frame[at..], frame[at + 1..]] {
+        stream = concat([sync(), frame[..at], change, rest, "x\r\n+BOOT\r\n"])
+        expect hear(stream, 5) == hear_plainly(stream)
+      }
+    }
+  }
 }

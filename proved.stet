@@ -1,10 +1,10 @@
 // Laws about many calls, which are here only to be proved. Each function makes the real calls, and
 // claims that its rule is never broken. The package's users can't import this file.
 
-part laws/audio, laws/lost_place, laws/late_replies, laws/coverage, laws/codes
+part laws/audio, laws/lost_place, laws/late_replies, laws/coverage, laws/codes, laws/persistence
 
 import ./driver/commands { Code, Command }
-import ./driver/framing { Item, Reading }
+import ./driver/framing { Item, Position, Reading }
 import ./driver/listening { advanced, told, told_one }
 import ./driver/messages { Bars, Message, Notice, Reply, Tag, Tries, full_tries, max_block_size }
 import ./driver/parser { Parser }

@@ -45,8 +45,8 @@ pub type Session {
   pub readonly has_network: Bool = false,
   // The modem may have been left in any state, with replies to another run's tags still to come.
   pub readonly task: Task = :cut_power,
-  due: MonotonicTime = MonotonicTime.distant_past(),
-  needs_sync: Bool = true,
+  pub readonly due: MonotonicTime = MonotonicTime.distant_past(),
+  pub readonly needs_sync: Bool = true,
   pub readonly exchange: Exchange = Exchange.new(),
   pub readonly lock: SimLock,
   pub readonly modem: ModemRecovery = ModemRecovery.new(),

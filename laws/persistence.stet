@@ -1,0 +1,119 @@
+// Part of rule 6, of a Keeper: it never gives up. That its efforts succeed is only tested.
+
+part of proved
+
+// Whatever has happened, a keeper acts again within a minute of silence. While it has lost its
+// place on the line, all that it writes is SYNC, which brings the padding, or RESTART.
+pub fn a_keeper_never_gives_up(
+  settings: Settings,
+  calls: Calls,
+  latest: MonotonicTime,
+) -> ProofOnly<Bool> {
+  claim result
+
+  var keeper = Keeper.new(settings) catch _ { return proof_only(true) }
+  spec var has_held = true
+  for (now, call) in calls {
+    invariant has_held and keeper.last_heard <= latest
+    invariant is_persisting(keeper.session, latest)
+    invariant keeper.parser.position() is not :lost(_) or keeper.session.needs_sync
+
+    if now > latest { return proof_only(true) }
+    proof {
+      news_keeps_it_persisting(keeper.session, items_in(keeper, now, call), now, latest)
+      an_order_keeps_it_persisting(
+        told(keeper.session, items_in(keeper, now, call), now),
+        now,
+        latest,
+      )
+      if call is :step(received) {
+        a_lost_place_is_noticed(keeper.session, keeper.parser.position(), received, now)
+      }
+    }
+
+    action = make(edit keeper, now, call)
+    spec has_held = if keeper.parser.position() is :lost(_)
+        and order_in(action) is some(:send(_, command)) {
+      command is :sync | :restart
+    }
+  }
+
+  // The first step may only notice a timeout or a pause, and begin a wait.
+  first = keeper.step(latest + 30s, "", _ => {})
+  second = keeper.step(latest + 30s + 30s, "", _ => {})
+  proof_only(has_held and (first is not :nothing or second is not :nothing))
+}
+
+spec fn is_persisting(session: Session, latest: MonotonicTime) -> Bool {
+  session.is_consistent()
+    and session.due <= latest + 30s
+    and (if session.task is :await_reply {
+      session.exchange.awaited is some(awaited) and awaited.deadline <= latest + 30s
+    })
+    and (if session.needs_sync {
+      session.task is not :send(_) and session.exchange.awaited?.command is none | some(:sync)
+    })
+}
+
+proof fn news_keeps_it_persisting(
+  session: Session,
+  items: [Item],
+  now: MonotonicTime,
+  latest: MonotonicTime,
+) {
+  require is_persisting(session, latest), now <= latest
+
+  claim is_persisting(told(session, items, now), latest)
+
+  if items.last() is some(last) {
+    earlier = items[..items.size - 1]
+    news_keeps_it_persisting(session, earlier, now, latest)
+    one_item_keeps_it_persisting(told(session, earlier, now), last, now, latest)
+  }
+}
+
+proof fn one_item_keeps_it_persisting(
+  session: Session,
+  item: Item,
+  now: MonotonicTime,
+  latest: MonotonicTime,
+) {
+  require is_persisting(session, latest), now <= latest
+
+  claim is_persisting(told_one(session, item, now), latest)
+}
+
+proof fn an_order_keeps_it_persisting(session: Session, now: MonotonicTime, latest: MonotonicTime) {
+  require is_persisting(session, latest), now <= latest
+
+  claim if advanced(session, now) returns (next, order) {
+    is_persisting(next, latest)
+      and next.needs_sync == session.needs_sync
+      and if session.needs_sync and order is some(:send(_, command)) { command is :sync | :restart }
+  }
+}
+
+proof fn a_lost_place_is_noticed(
+  session: Session,
+  start: Position,
+  bytes: [u8],
+  now: MonotonicTime,
+) {
+  require start is not :lost(_) or session.needs_sync
+
+  spec reading = framing.read(start, bytes)
+
+  claim reading.position is not :lost(_) or told(session, reading.items, now).needs_sync
+
+  if bytes.last() is some(last) {
+    earlier = bytes[..bytes.size - 1]
+    before = framing.read(start, earlier)
+    a_lost_place_is_noticed(session, start, earlier, now)
+    listening.told_in_two(
+      session,
+      before.items,
+      framing.read_byte(before.position, last).items,
+      now,
+    )
+  }
+}

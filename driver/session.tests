@@ -328,3 +328,171 @@ test "a higher stage that works shows that the network came back unannounced" {
   script.answer(:ask_network, each(Reply.network(:searching), Reply.network(:off)))
   expect script.session.signal is none
 }
+
+test "faults aren't in a row if a check got through between them, whatever it found" {
+  has_network = each(true, false)
+  var script = powered_up()
+  script.answer(:ask_sim, :error)
+  for _ in 0..10 {
+    script.answer(:ask_sim, :error)
+    if has_network {
+      script.reopen(1s)
+      script.answer(:ask_session, :error, 5s)
+    } else {
+      script.answer(:ask_sim, :sim(:ready), 1s)
+      script.answer(:ask_network, :network(:searching))
+      script.answer(:ask_sim, :error, 5s)
+    }
+  }
+}
+
+test "a modem that fails again gets the reset pin, unless it has worked for five minutes" {
+  (polls, has_worked) = each((58, false), (60, true))
+  var script = powered_up()
+  for delay in [0s, 0s, 1s] { script.answer(:ask_sim, :error, delay) }
+  _ = script.expect_command(:restart)
+  script.reopen(4s)
+  for _ in 0..polls { script.answer(:ask_session, :session_open(true), 5s) }
+
+  script.answer(:ask_session, :error, 5s)
+  for delay in [0s, 1s] { script.answer(:ask_sim, :error, delay) }
+  if has_worked {
+    _ = script.expect_command(:restart)
+  } else {
+    script.expect_pins(power: true, reset: true, delay: 0s)
+  }
+}
+
+test "a start or damage while waiting to retry isn't a fault" {
+  var script = powered_up()
+  script.answer(:ask_sim, :sim(:absent))
+  for _ in 0..each(0, 3) { script.session.receive_notice(:booted, script.now) }
+  script.session.line_damaged(script.now)
+  expect script.session.status == :down(:no_sim)
+  script.answer(:sync, :ok, 5s)
+}
+
+test "a missing SIM has no tries, and is asked about every five seconds" {
+  var script = powered_up()
+  script.answer(:ask_sim, :sim(:locked(1)))
+  expect script.session.tries_left == 1
+  for _ in 0..3 { script.answer(:ask_sim, :sim(:absent), 5s) }
+  expect script.session.tries_left is none
+}
+
+test "a network that comes back ends the wait, whether it was missing or had refused" {
+  var script = powered_up()
+  script.answer(:ask_sim, :sim(:ready))
+  script.answer(:ask_network, each(Reply.network(:searching), Reply.network(:denied)))
+  script.now += 1s
+  script.session.receive_notice(:network_up, script.now)
+  script.confirm_registered(0s)
+}
+
+test "a step that needs the network is given up as soon as the network is lost" {
+  var script = powered_up()
+  script.confirm_registered()
+  script.answer(:ask_data, :attached(false))
+  if each(true, false) { script.answer(:attach, :ok) }
+  _ = script.next_order()
+  script.session.receive_notice(:network_down, script.now)
+  expect script.session.status == :down(:searching)
+  _ = script.expect_command(:ask_sim, 5s)
+}
+
+test "searches that each end within ten minutes never turn the radio off" {
+  var script = powered_up()
+  for _ in 0..3 {
+    script.reopen()
+    script.session.receive_notice(:network_down, script.now)
+    for _ in 0..110 {
+      script.answer(:ask_sim, :sim(:ready), 5s)
+      script.answer(:ask_network, :network(:searching))
+    }
+
+    script.session.receive_notice(:network_up, script.now)
+  }
+}
+
+// Fails a step that needs the network, or lets its 30 seconds pass without a reply.
+fn Script.fail_step(edit self, command: Command, is_answered: Bool) {
+  tag = @expect_command(command)
+  if is_answered { return @session.receive_reply(tag, :failed, @now) }
+  @now += 30s
+}
+
+fn Script.find_data_missing(edit self, delay: Duration) {
+  @confirm_registered(delay)
+  @answer(:ask_data, :attached(false))
+}
+
+test "three failures to attach turn the radio off, whether or not they were answered" {
+  is_answered = each(true, false)
+  var script = powered_up()
+  for delay in [0s, 0s, 1s] {
+    script.find_data_missing(delay)
+    script.fail_step(:attach, is_answered)
+  }
+
+  script.find_data_missing(2s)
+  _ = script.expect_command(:radio_off)
+}
+
+test "failures to attach are forgotten once it has attached, even if that was never answered" {
+  var script = powered_up()
+  for delay in [0s, 0s] {
+    script.find_data_missing(delay)
+    script.fail_step(:attach, is_answered: true)
+  }
+
+  script.find_data_missing(1s)
+  if each(true, false) {
+    script.answer(:attach, :ok)
+  } else {
+    script.fail_step(:attach, is_answered: false)
+    script.find_session_missing(2s)
+  }
+
+  script.answer(:open, :ok)
+  script.session.receive_notice(:data_down, script.now)
+  script.now += 30s
+  script.find_data_missing(0s)
+  script.fail_step(:attach, is_answered: true)
+  script.now += 30s
+  script.find_data_missing(0s)
+  _ = script.expect_command(:attach)
+}
+
+test "three sessions that are never answered, or carry no audio, get a fresh attachment" {
+  is_opened = each(true, false)
+  var script = powered_up(audio_timeout: 3s)
+  var delay = 0s
+  for next_delay in [0s, 1s, 2s] {
+    script.find_session_missing(delay)
+    if is_opened {
+      script.answer(:open, :ok)
+      script.answer(:close, :ok, 3s + next_delay)
+    } else {
+      script.fail_step(:open, is_answered: false)
+      delay = next_delay
+    }
+  }
+
+  script.find_session_missing(delay)
+  _ = script.expect_command(:detach)
+}
+
+test "a session only ends the backoff once it has carried audio for thirty seconds" {
+  (polls_with_audio, delay) = each((5, 1s), (6, 0s))
+  var script = online(audio_timeout: 1m)
+  script.session.receive_notice(:session_down, script.now)
+  script.reopen()
+  for at in 0..8 {
+    tag = script.expect_command(:ask_session, 5s)
+    if at < polls_with_audio { script.session.heard_audio(script.now) }
+    script.session.receive_reply(tag, :session_open(true), script.now)
+  }
+
+  script.session.receive_notice(:session_down, script.now)
+  script.reopen(delay)
+}

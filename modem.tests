@@ -243,3 +243,54 @@ test "a code whose answer was lost isn't accepted because the SIM is missing or 
   expect wire.keeper.enter_code("5555") fails :already_rejected
   expect wire.keeper.enter_code("0042") succeeds
 }
+
+test "audio is sent just while the status is online" {
+  status = each_status()
+  wire = awaiting_reply(status)
+  if status is :online {
+    expect sent_for(wire.keeper, "hi") == "AT+AUDIO 2\r\nhi\r\n"
+  } else {
+    expect sent_for(wire.keeper, "hi") fails Offline {}
+  }
+}
+
+test "after a line error nothing is played or believed, whatever the status is" {
+  var wire = awaiting_reply(each_status())
+  wire.keeper.report_line_error(wire.now)
+  expect wire.say("+SIGNAL 2\r\n+AUDIO 1\r\na\r\n").ends_with(" SYNC\r\n")
+  expect wire.keeper.signal() is none and wire.played == ""
+  _ = wire.say(concat([padding(), "+SIGNAL 4\r\n+AUDIO 1\r\nb\r\n"]))
+  expect wire.keeper.signal() == 4 and wire.played == "b"
+}
+
+test "an entered code is sent whole, and may use the last try" {
+  digits = each("0000", "00420", "98765432")
+  var wire = awaiting_reply(:starting)
+  wire.keeper.enter_code(digits)
+  expect wire.say("#2 SIM LOCKED 1\r\n") == "AT#3 UNLOCK {digits}\r\n"
+  expect wire.keeper.tries_left() == 1
+}
+
+test "a silent session is closed after the audio timeout that was set, if any" {
+  (chosen, silence) = each<(Settings, Duration?)>(
+    (settings(), 10s),
+    (Settings { ..settings(), audio_timeout: 17s }, 17s),
+    (Settings { ..settings(), audio_timeout: none }, none),
+  )
+  var wire = Wire { keeper: Keeper.new(chosen) }
+  _ = wire.next_line()
+  _ = wire.say(padding())
+  for at, reply in ["OK", "SIM READY", "NET UP", "DATA UP", "LINK UP"] {
+    _ = wire.say("#{at + 1} {reply}\r\n")
+  }
+
+  opened = wire.now
+  var closed_after: Duration? = none
+  while closed_after is none and wire.now - opened < 1m {
+    (tag, words) = wire.next_line().trim_prefix("AT").cut(' ')
+    if words == "CLOSE\r\n" { closed_after = wire.now - opened }
+    if words == "LINK?\r\n" { expect wire.say("{tag} LINK UP\r\n") == "" }
+  }
+
+  expect closed_after == silence
+}

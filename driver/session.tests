@@ -174,6 +174,14 @@ test "a session that keeps dropping is backed off, until it has held for a while
   script.reopen(0s)
 }
 
+test "a data service that keeps dropping is backed off too" {
+  var script = online()
+  for delay in [0s, 1s, 2s, 4s] {
+    script.session.receive_notice(:data_down, script.now)
+    script.reopen(delay)
+  }
+}
+
 test "an answer that was overtaken by a loss doesn't bring the session back" {
   var script = online()
   tag = script.expect_command(:ask_session, 5s)
@@ -378,6 +386,15 @@ test "a missing SIM has no tries, and is asked about every five seconds" {
   expect script.session.tries_left == 1
   for _ in 0..3 { script.answer(:ask_sim, :sim(:absent), 5s) }
   expect script.session.tries_left is none
+}
+
+test "a blocked SIM is sent no code, and is asked about every five seconds" {
+  var script = powered_up()
+  script.session.enter_code(try Code.parse("5678"))
+  for delay in [0s, 5s, 5s] {
+    script.answer(:ask_sim, :sim(:locked(0)), delay)
+    expect script.session.status == :down(:sim_blocked)
+  }
 }
 
 test "a network that comes back ends the wait, whether it was missing or had refused" {

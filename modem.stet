@@ -166,6 +166,9 @@ pub fn Keeper.send_audio<E>(self, audio: [u8], write: fn([u8]) fails E) fails Of
 // Call this when the UART reports an overrun, or a parity or framing error, before passing on any
 // byte that came after it. The keeper then believes nothing until it has found its place again.
 pub fn Keeper.report_line_error(edit self, now: MonotonicTime) {
+  claim @parser.position() == framing.damaged().position
+  claim identical(@session, told(old @session, framing.damaged().items, now))
+
   @parser.lose_place()
   @session.line_damaged(now)
 }

@@ -185,11 +185,17 @@ pub fn remedies_come_in_order(
   _ = session.advance(start)
   for (now, event) in history {
     invariant session.is_consistent()
-    invariant match session.task {
-      :restart => session.modem.last_remedy == :restart_command
-      :hold_reset => session.modem.last_remedy == :reset_pin and last == :restart_command
-      :cut_power => session.modem.last_remedy == :power_cycle and last == :reset_pin
-      else => session.modem.last_remedy is none or session.modem.last_remedy == last
+    invariant if session.task is :restart { session.modem.last_remedy == :restart_command }
+    invariant if session.task is :hold_reset {
+      session.modem.last_remedy == :reset_pin and last == :restart_command
+    }
+
+    invariant if session.task is :cut_power {
+      session.modem.last_remedy == :power_cycle and last == :reset_pin
+    }
+
+    invariant if session.task is not :restart | :hold_reset | :cut_power {
+      session.modem.last_remedy is none or session.modem.last_remedy == last
     }
 
     match play(edit session, now, event) else continue {

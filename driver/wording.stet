@@ -111,12 +111,8 @@ spec fn read_words(words: [u8]) -> Command? {
 pub proof fn a_command_reads_back(tag: Tag, command: Command, to: Destination) {
   claim read_command(line_of(tag, command, to)) == (tag, command)
 
-  number_reads_back(tag, 0)
   words = words_of(command, to)
   text = decimal(tag) + " " + words
-  prove line_of(tag, command, to).strip_prefix("AT#") == some(text + "\r\n")
-  prove (text + "\r\n").strip_suffix("\r\n") == some(text)
-  prove text[decimal(tag).size] == ' '
   prove text.cut(' ') == (decimal(tag), some(words))
-  prove read_words(words) == command by { cases command }
+  prove read_words(words) == command
 }

@@ -136,7 +136,6 @@ proof fn read_message(line: [u8], message: Message) {
   has_one_line(line, message)
   framing.read_in_line([], line + "\r")
   prove (line + "\r").strip_suffix("\r") == some(line)
-  prove messages.parse_message(line) == message
   prove messages.parse_block_header(line) is none
 }
 

@@ -76,9 +76,7 @@ proof fn skip_frame(run: Int, frame: Frame) {
   claim framing.read(:lost(run), bytes_of(frame)) == Reading { position: :lost(0) }
 
   bytes = bytes_of(frame)
-  if frame is :message(line, message) { has_one_line(line, message) }
   skip_tail(frame, 1)
-  prove bytes == [bytes[0]] + bytes[1..]
   framing.read_in_two(:lost(run), [bytes[0]], bytes[1..])
 }
 
@@ -89,12 +87,13 @@ proof fn skip_tail(frame: Frame, from: Int) {
   claim frame is :padding or framing.read(:lost(0), bytes_of(frame)[from..]).position == :lost(0)
 
   bytes = bytes_of(frame)
-  if frame is :block(audio) { number_reads_back(audio.size, 0) }
+  if frame is :block(audio) { number_reads_back(audio.size, 0) }  // A header has no padding in it.
+
+  // Only audio can look like padding, and that's at most 1,024 bytes, just before a CR LF.
   prove every i in 0..bytes.size {
     frame is :padding or bytes[i] != 0x16 or i >= bytes.size - 1026
   }
 
-  prove frame is :padding or bytes.ends_with("\r\n")
   skip_bytes(bytes[from..], if frame is :padding { 0 } else { bytes.size - 1026 - from })
 }
 

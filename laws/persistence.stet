@@ -107,13 +107,6 @@ proof fn a_lost_place_is_noticed(
 
   if bytes.last() is some(last) {
     earlier = bytes[..bytes.size - 1]
-    before = framing.read(start, earlier)
     a_lost_place_is_noticed(session, start, earlier, now)
-    listening.told_in_two(
-      session,
-      before.items,
-      framing.read_byte(before.position, last).items,
-      now,
-    )
   }
 }

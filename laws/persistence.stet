@@ -2,16 +2,18 @@
 
 part of proved
 
-// Whatever has happened, a keeper acts again within a minute of silence. While it has lost its
-// place on the line, all that it writes is SYNC, which brings the padding, or RESTART.
+// Whatever has happened, a keeper acts in one of two steps that come 30 and 60 seconds later. While
+// it has lost its place on the line, all that it writes is SYNC, which brings the padding, or
+// RESTART.
 pub fn a_keeper_never_gives_up(
   settings: Settings,
+  saved_record: [u8]?,
   calls: Calls,
   latest: MonotonicTime,
 ) -> ProofOnly<Bool> {
   claim result
 
-  var keeper = Keeper.new(settings) catch _ { return proof_only(true) }
+  var keeper = Keeper.new(settings, saved_record) catch _ { return proof_only(true) }
   spec var has_held = true
   for (now, call) in calls {
     invariant has_held and keeper.last_heard <= latest
@@ -38,10 +40,19 @@ pub fn a_keeper_never_gives_up(
     }
   }
 
+  acts = acts_after_silence(edit keeper, latest)
+  proof_only(has_held and acts)
+}
+
+fn acts_after_silence(edit keeper: Keeper, latest: MonotonicTime) -> Bool {
+  proved require is_persisting(keeper.session, latest) and keeper.last_heard <= latest
+
+  claim result
+
   // The first step may only notice a timeout or a pause, and begin a wait.
   first = keeper.step(latest + 30s, "", _ => {})
   second = keeper.step(latest + 30s + 30s, "", _ => {})
-  proof_only(has_held and (first is not :nothing or second is not :nothing))
+  first is not :nothing or second is not :nothing
 }
 
 spec fn is_persisting(session: Session, latest: MonotonicTime) -> Bool {

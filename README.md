@@ -88,20 +88,38 @@ After any setback it asks about the SIM, the network, the data service and the s
 | The modem is silent or faulty three times in a row | Sends `RESTART`. After three more it pulls the reset pin, and after three more it cuts the power |
 
 ## What's proved
-The laws are in proved.stet. They cover the parser, the state machine and the SIM lock, for any bytes and any order of events. The record's format has its claims in driver/record.stet.
-- Once a block's header has been read, exactly its counted bytes come out as audio and none as a message, however they're split. A parser that has lost its place isn't fooled by any block's contents. Recognizing a header, and noticing damage, are only tested.
-- Once a command has timed out, a reply with its tag changes nothing, and no later command gets that tag.
-- A running modem is never restarted, reset or switched off while its line is undamaged, it doesn't restart by itself, and it answers its own commands properly within 2 seconds. That holds whatever it reports of the network, and however long attaching and opening take.
-- After the first power-up, the reset pin only follows a restart command, and a power cut only follows the reset pin. That each takes three faults in a row is only tested.
-- A code that's in the record is never sent, whatever is entered and however often the box restarts with its latest record. A code gets there once the SIM has answered `WRONG CODE` in time, and the configured one once the SIM has answered `OK` to another. Working out a lost answer is only tested.
-- A record reads back as it was written, and no other bytes are accepted. Its count changes just when it does.
-- With or without a record, and whatever is lost, the SIM lock lets a wrong code cost only one try over any restarts, if no code is entered meanwhile. It never records the SIM's own code. Both assume that it's given the SIM's true count and answers, and that the keeper does so is only tested.
-- Any bars that are shown are the latest report, read since the keeper last found the network lost, turned the radio off or started the modem again. It counts as having had a network once it's told `NET UP` or goes online. A report that follows `+NET DOWN` stands through the search's replies. That other reports are shown and kept is only tested.
+The laws are in proved.stet and laws/. Those about `step` pass it a closure that keeps the audio or drops it, so they say nothing of what yours does.
+
+**The wire.** driver/wording.stet and driver/framing.stet restate PROTOCOL.md, and the code is held to them. That they restate it correctly is only tested.
+- A line of up to 35 bytes is read as a block's header, a reply or a notice just when it spells one. Any other line, or a block with the wrong ending, is damage. Each command is spelled as the data sheet says, and none can be taken for another.
+- For any bytes in any pieces, and whatever the status is, `step` plays just the audio that they hold, tells the state machine just their messages and damage, and returns just what the state machine orders. A frame that pauses for 500 ms counts as damage, and so does a reported line error.
+
+**The brief's four rules,** of a `Keeper` and the calls that a program makes.
+- Of any run of proper frames, just the audio is played and just the messages are heard, whatever the audio spells and however it's split. After a reported line error that cuts the start off a frame, nothing is played or heard until the modem's next padding, and then everything is. Both assume that no frame pauses for 500 ms, and that the line does no damage that isn't reported.
+- Once a step has reached a command's deadline, no later command gets its tag, and each later step does just what it would if no reply with that tag had come.
+- A running modem is never restarted, reset or switched off while its line is undamaged, it doesn't restart by itself, and it answers its own commands properly within 2 seconds. That's judged by the bytes in each direction, and holds whatever it reports of the network or the signal, and however long attaching and opening take.
+- A code that the SIM has rejected isn't sent again by that keeper, even if the rejection was lost, or by a keeper whose record has it. The SIM's own code is never recorded. With or without a record, the SIM keeps two tries, or all that it had if that's fewer, less one for each code that's entered. These hold whatever is lost, late or entered, and however often the box or the modem restarts. They assume one SIM that nothing else uses, and that any reply to `SIM?` or `UNLOCK` is the SIM's true answer, `ERROR` or `SIM ABSENT`.
+
+**More of a `Keeper`.**
+- No history leaves a keeper stuck: if its next two steps come after 30 and 60 seconds of silence, one of them acts. While it has lost its place on the line, it writes no command but `SYNC` or `RESTART`.
 - No input makes `step` panic or loop forever, and it doesn't allocate, apart from what your closure does. Only the count of commands could overflow, after 2^56 of them.
 
+**The state machine and the record,** for any order of events. `step` is tied to these as above.
+- After the first power-up, the reset pin only follows a restart command, and a power cut only follows the reset pin.
+- A code that's in the record is never sent, whatever the modem says, whatever is entered and however often the box restarts with its latest record. A code gets there once the SIM has answered `WRONG CODE` in time, and the configured one once the SIM has answered `OK` to another.
+- A record reads back as it was written, and no other bytes are accepted. Its count changes just when it does.
+- Any bars that are shown are the latest report, read since the keeper last found the network lost, turned the radio off or started the modem again. It counts as having had a network once it's told `NET UP` or goes online. A report that follows `+NET DOWN` stands through the search's replies.
+
 ## What's only tested
-- The wording of lines in both directions, and the `Keeper` that joins the proved parts. The parser is also compared with a plain version on generated streams.
-- That the connection does come back, from the right stage and after the waits above. The tests run single outages and generated storms against the simulator.
+- That the connection does come back, from the right stage and after the waits above, and that a remedy takes three faults in a row. A keeper that never sent a code or never got online would keep the laws.
+- That a rejection which was lost gets into the record, and that other reports of the signal are shown and kept.
+- That `Keeper.new` accepts good settings and its own record, that it and `enter_code` pass on what they're given, and that `status`, `signal`, `tries_left` and `rejected_count` show what the state machine holds.
+- That `send_audio` splits audio into blocks, and only sends it while online.
+
+The tests script the modem's side, compare the parser with a plain version that shares none of its code, and run single outages and generated storms against the simulator. No rule relies on a check at run time.
+
+## The simulator
+By default it's a quick and quiet modem. `quirks` makes it answer slowly, start early or late, and send noise while it starts. `change_signal` reports any bars, and `break_down` makes it answer `ERROR`, to every command or to some. `hang`, `crash`, `drop_data` and `drop_session` cause other outages, and `world` holds the SIM, the coverage and the station.
 
 ## Speed
 The parser has one buffer of 36 bytes, and audio is never copied. bench/main.stet passes an hour of 64 kbit/s audio (31 MB) through `step`. On the development machine that took 3 ms in reads of 256 bytes, and 120 ms a byte at a time.

@@ -201,3 +201,59 @@ test "a modem that answers ERROR to any step gets the gentlest remedy that works
   expect rig.modem.restarts == Restart.all[..Int(cure) + 1]
   expect rig.modem.world.tries_left == 3 and rig.keeper.rejected_count() == 0
 }
+
+test "a network that's found just as the search runs out is used" {
+  var rig = on_air_with(Quirks { reply_delay: 100ms })
+  rig.modem.world.has_coverage = false
+  rig.run(each(594..=609) * 1s)
+  rig.modem.world.has_coverage = true
+
+  var before = 0
+  while rig.modem.level is not :registered {
+    before = rig.modem.commands.size
+    rig.tick()
+  }
+
+  rig.run(15s)
+  rig.expect_on_air()
+  expect not rig.steps_taken(before).has("RADIO OFF")
+}
+
+test "time without a SIM doesn't count as a search" {
+  var rig = on_air()
+  before = rig.modem.commands.size
+  rig.modem.world.has_sim = false
+  rig.run(11m)
+  rig.modem.world.has_sim = true
+  rig.run(20s)
+  rig.expect_on_air()
+  expect rig.steps_taken(before).join(", ") == steps_to_restore(:modem)
+}
+
+test "a network that comes back isn't blamed for what failed as the last one faded" {
+  var rig = Rig.new(World { network_delay: 1h })
+  while rig.modem.commands.count(command => command == "ATTACH internet") < 3 { rig.tick() }
+  rig.run(31s)
+  before = rig.modem.commands.size
+  rig.modem.world = World { has_coverage: false }
+  rig.run(5m)
+  rig.modem.world.has_coverage = true
+  rig.run(20s)
+  rig.expect_on_air()
+  expect rig.steps_taken(before).join(", ") == steps_to_restore(:network)
+}
+
+test "a session that was slow to open is just opened again when the station hangs up" {
+  var rig = on_air()
+  rig.modem.world.network_delay = 80s  // It opens during the third try.
+  rig.modem.drop_session()
+  rig.tick()
+  while rig.keeper.status() is not :online { rig.tick() }
+  rig.run(20s)
+  before = rig.modem.commands.size
+  rig.modem.world.network_delay = 1s
+  rig.modem.drop_session()
+  rig.run(40s)
+  rig.expect_on_air()
+  expect rig.steps_taken(before).join(", ") == steps_to_restore(:session)
+}

@@ -215,6 +215,32 @@ pub fn remedies_come_in_order(
   true
 }
 
+// Once the network has come back, or a session has been open, the radio isn't turned off and the
+// data service isn't dropped until a step has been tried, the audio has stopped or the network has
+// been lost again.
+pub fn a_working_stage_gets_a_try(code: Code?, audio_timeout: Duration?, history: History) -> Bool {
+  claim result
+
+  var session = Session.new(code, audio_timeout), is_owed_a_try = false
+  for (now, event) in history {
+    invariant session.is_consistent()
+
+    had_network = session.has_network
+    was_online = session.status is :online
+    order = play(edit session, now, event)
+    if was_online and session.status is :down(:stalled) { is_owed_a_try = false }
+    if is_owed_a_try and order is some(:send(_, :radio_off | :detach)) { return false }
+
+    if not session.has_network or order is some(:send(_, :attach | :open)) {
+      is_owed_a_try = false
+    } else if not had_network or session.status is :online {
+      is_owed_a_try = true
+    }
+  }
+
+  true
+}
+
 // Whether an event is the SIM's timely answer that rules a code out. Accepting any other code rules
 // out the configured one.
 fn rules_out(session: Session, event: Event, code: Code, configured: Code?) -> Bool {

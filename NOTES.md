@@ -25,6 +25,8 @@ SPEC.md is a brief, so these were decided here.
 - The modem's faults are silence, `ERROR`, a reply that doesn't fit its command, an unexpected `+BOOT` and damage on the line. The last two don't count while the keeper is waiting to retry.
 - A remedy has worked if the modem is healthy 5 minutes later. Until then, three more faults get the next remedy. After a power cycle, the remedies begin again.
 - An open session is asked about every 5 seconds, and so is a missing SIM, code or network.
+- Failures to attach or open only count against the network and the attachment that they happened on. A session that has been open takes at least one more failure before either is taken down.
+- A search's 10 minutes begin again when the SIM is found missing or locked.
 - The wait between network retries starts afresh once a session has worked for 30 seconds.
 - A frame that pauses for 500 ms counts as damage. Audio that arrives between damage and the next sync is dropped.
 - A modem that restarts partway through a block can have its starting noise played as the rest of that block. One that starts slowly and noisily can make three faults by one crash, and then gets a `RESTART`.

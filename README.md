@@ -106,6 +106,7 @@ The laws are in proved.stet and laws/. Those about `step` pass it a closure that
 
 **The state machine and the record,** for any order of events. `step` is tied to these as above.
 - After the first power-up, the reset pin only follows a restart command, and a power cut only follows the reset pin.
+- Once the keeper has found that the network is back, or has been online, it doesn't detach or turn the radio off until it has tried to attach or open, the audio has stopped, or the network is lost again.
 - A code that's in the record is never sent, whatever the modem says, whatever is entered and however often the box restarts with its latest record. A code gets there once the SIM has answered `WRONG CODE` in time, and the configured one once the SIM has answered `OK` to another.
 - A record reads back as it was written, and no other bytes are accepted. Its count changes just when it does.
 - Any bars that are shown are the latest report, read since the keeper last found the network lost, turned the radio off or started the modem again. It counts as having had a network once it's told `NET UP` or goes online. A report that follows `+NET DOWN` stands through the search's replies.

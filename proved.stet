@@ -223,7 +223,14 @@ pub fn a_working_stage_gets_a_try(code: Code?, audio_timeout: Duration?, history
 
   var session = Session.new(code, audio_timeout), is_owed_a_try = false
   for (now, event) in history {
-    invariant session.is_consistent()
+    invariant is_ladder_sound(session, is_owed_a_try)
+
+    proof {
+      if event is :advance { an_order_keeps_the_ladder_sound(session, is_owed_a_try, now) }
+      if event is :reply(tag, reply) {
+        a_reply_keeps_the_ladder_sound(session, is_owed_a_try, tag, reply, now)
+      }
+    }
 
     had_network = session.has_network
     was_online = session.status is :online
@@ -239,6 +246,65 @@ pub fn a_working_stage_gets_a_try(code: Code?, audio_timeout: Duration?, history
   }
 
   true
+}
+
+// While a try is owed, nothing that's under way could call for a teardown, even if it fails.
+spec fn is_ladder_sound(session: Session, is_owed_a_try: Bool) -> Bool {
+  network = session.network
+  awaited = session.exchange.awaited?.command
+  in_hand = if session.task is :send(command) { some(command) } else { awaited }
+
+  session.is_consistent()
+    and session.task is not :send(:close | :detach | :radio_off)
+    and (network.teardown is none or in_hand is none | some(:sync | :close | :detach | :radio_off))
+    and (if in_hand is some(:ask_session | :open) { network.attach_failures == 0 })
+    and (if session.status is :online { is_owed_a_try })
+    and (if is_owed_a_try {
+      session.has_network
+        and network.teardown is none | some(:session)
+        and network.attach_failures + Int(awaited is some(:attach)) < 3
+        and network.session_failures + Int(awaited is some(:open)) < 3
+        and (if in_hand is some(:radio_on) { network.search_ends is none })
+    })
+}
+
+proof fn a_reply_keeps_the_ladder_sound(
+  session: Session,
+  is_owed_a_try: Bool,
+  tag: Tag,
+  reply: Reply,
+  now: MonotonicTime,
+) {
+  require is_ladder_sound(session, is_owed_a_try)
+
+  spec next = told_one(session, :message(:reply(tag, reply)), now)
+
+  claim is_ladder_sound(
+    next,
+    next.has_network and (is_owed_a_try or not session.has_network or next.status is :online),
+  ) by {
+    cases reply
+  }
+}
+
+proof fn an_order_keeps_the_ladder_sound(
+  session: Session,
+  is_owed_a_try: Bool,
+  now: MonotonicTime,
+) {
+  require is_ladder_sound(session, is_owed_a_try)
+
+  claim if advanced(session, now) returns (next, order) {
+    is_ladder_sound(
+      next,
+      is_owed_a_try
+        and next.has_network
+        and order is not some(:send(_, :attach | :open))
+        and not (session.status is :online and next.status is :down(:stalled)),
+    )
+  } by {
+    cases session.task
+  }
 }
 
 // Whether an event is the SIM's timely answer that rules a code out. Accepting any other code rules

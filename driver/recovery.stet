@@ -84,18 +84,19 @@ pub table command_for(teardown: Teardown) -> Command {
 }
 
 // A count that stops once it calls for a teardown.
-type Failures = Int where 0 <= it <= failures_per_teardown
+pub type Failures = Int where 0 <= it <= failures_per_teardown
 
 // When a stage keeps failing, the one below is taken down, since the modem may wrongly believe that
 // it's up. That waits until a check has found the stage still missing, because a step that timed
-// out may have succeeded since.
+// out may have succeeded since. Failures are no evidence against a stage that was set up after
+// them.
 pub type NetworkRecovery {
-  // This stays set until the modem has confirmed it.
+  // This stays set until the modem has confirmed it, or a new network has made it needless.
   pub readonly teardown: Teardown? = none,
-  attach_failures: Failures = 0,
-  session_failures: Failures = 0,
+  pub readonly attach_failures: Failures = 0,
+  pub readonly session_failures: Failures = 0,
   has_tried_reattaching: Bool = false,
-  search_ends: MonotonicTime? = none,
+  pub readonly search_ends: MonotonicTime? = none,
   backoff: Backoff = Backoff {},
 }
 
@@ -122,7 +123,14 @@ pub fn NetworkRecovery.note_stall(edit self) -> Duration {
 
 pub fn NetworkRecovery.note_attached(edit self) { @attach_failures = 0 }
 
+// The last try has worked, even if it had timed out, so a teardown takes another failure. The
+// earlier ones still count, since this session may carry nothing.
+pub fn NetworkRecovery.note_opened(edit self) {
+  @session_failures = min(@session_failures, failures_per_teardown - 1)
+}
+
 pub fn NetworkRecovery.note_data_missing(edit self) {
+  @session_failures = 0
   if @attach_failures < failures_per_teardown { return }
   @attach_failures = 0
   @teardown = :radio
@@ -136,12 +144,20 @@ pub fn NetworkRecovery.note_session_missing(edit self) {
 }
 
 pub fn NetworkRecovery.note_unregistered(edit self, now: MonotonicTime) {
-  ends = @search_ends else now + longest_search
-  @search_ends = ends
-  if now >= ends { @teardown = :radio }
+  match @search_ends {
+    none => @search_ends = now + longest_search
+    some(ends) => if now >= ends { @teardown = :radio }
+  }
 }
 
-pub fn NetworkRecovery.note_registered(edit self) { @search_ends = none }
+// The modem has registered, or has no SIM to search with.
+pub fn NetworkRecovery.note_search_over(edit self) { @search_ends = none }
+
+// The ladder begins again. A session can outlive a fade, so one that had stalled is still closed.
+pub fn NetworkRecovery.note_new_network(edit self) {
+  teardown = if @teardown == :session { @teardown } else { none }
+  self = NetworkRecovery { teardown, backoff: @backoff }
+}
 
 pub fn NetworkRecovery.note_torn_down(edit self) {
   @teardown = none

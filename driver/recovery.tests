@@ -83,7 +83,7 @@ test "other setbacks take nothing down" {
 test "a search starts afresh after ten minutes without a network" {
   var recovery = NetworkRecovery.new()
   recovery.note_unregistered(at(0m))
-  recovery.note_registered()
+  recovery.note_search_over()
   recovery.note_unregistered(at(5m))
   recovery.note_unregistered(at(14m))
   expect recovery.teardown is none

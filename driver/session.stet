@@ -50,7 +50,7 @@ pub type Session {
   pub readonly exchange: Exchange = Exchange.new(),
   pub readonly lock: SimLock,
   pub readonly modem: ModemRecovery = ModemRecovery.new(),
-  network: NetworkRecovery = NetworkRecovery.new(),
+  pub readonly network: NetworkRecovery = NetworkRecovery.new(),
   audio_timeout: Duration?,
   online_since: MonotonicTime = MonotonicTime.distant_past(),
   // When audio last came, or when the session opened if that's later.
@@ -137,7 +137,7 @@ pub fn Session.advance(edit self, now: MonotonicTime) -> Order? {
 pub fn Session.receive_reply(edit self, tag: Tag, reply: Reply, now: MonotonicTime) {
   command = @exchange.complete(tag) else return
   match network_news(command, reply) {
-    :up => @has_network = true
+    :up => @network_is_up()
     :down => if @has_network { @forget_network() }
     :nothing => {}
   }
@@ -162,6 +162,7 @@ pub fn Session.receive_reply(edit self, tag: Tag, reply: Reply, now: MonotonicTi
     (:ask_sim, :sim(:locked(tries_left))) => @sim_is_locked(tries_left, now)
     (:ask_sim, :sim(:absent)) => {
       @tries_left = none
+      @network.note_search_over()
       @wait(:no_sim, poll_interval, now)
     }
     (:unlock(_), :wrong_code) => {
@@ -170,7 +171,7 @@ pub fn Session.receive_reply(edit self, tag: Tag, reply: Reply, now: MonotonicTi
     }
 
     (:ask_network, :network(:registered)) => {
-      @network.note_registered()
+      @network.note_search_over()
       @send(:ask_data, now)
     }
     (:ask_network, :network(:off)) => @send(:radio_on, now)
@@ -218,7 +219,7 @@ pub fn Session.receive_notice(edit self, notice: Notice, now: MonotonicTime) {
       if @is_relying_on_modem() { @fault(:modem_restarted, now) }
     }
     :network_up => {
-      @has_network = true
+      @network_is_up()
       if @task is :check and @status is :down(:searching | :denied) { @due = now }
     }
     :network_down => {
@@ -253,6 +254,11 @@ table network_news(command: Command, reply: Reply) -> NetworkNews {
   _            | _                          => :nothing
 }
 
+fn Session.network_is_up(edit self) {
+  if not @has_network { @network.note_new_network() }
+  @has_network = true
+}
+
 fn Session.forget_network(edit self) {
   @has_network = false
   @signal = none
@@ -265,6 +271,7 @@ fn Session.first_command_of_check(self) -> Command {
 
 fn Session.sim_is_locked(edit self, tries_left: Tries, now: MonotonicTime) {
   @tries_left = tries_left
+  @network.note_search_over()
   if @lock.code_to_try(tries_left) is some(code) {
     @status = :unlocking
     @send(:unlock(code), now)
@@ -288,7 +295,9 @@ fn Session.set_up(edit self, command: Command, status: Status, now: MonotonicTim
 
 fn Session.wait_for_network(edit self, trouble: Trouble, now: MonotonicTime) {
   @network.note_unregistered(now)
-  @wait(trouble, poll_interval, now)
+
+  // A search that has run out is ended at once, since it could succeed during a wait.
+  @wait(trouble, if @network.teardown == :radio { 0s } else { poll_interval }, now)
 }
 
 fn Session.session_is_open(edit self, now: MonotonicTime) {
@@ -298,6 +307,7 @@ fn Session.session_is_open(edit self, now: MonotonicTime) {
     @last_progress = now
   }
 
+  @network.note_opened()
   worked_until = if @audio_timeout is none { now } else { @last_progress }
   if worked_until - @online_since >= steady_time { @network = NetworkRecovery.new() }
   @modem.note_healthy(now)

@@ -94,6 +94,17 @@ test "a session that won't open gets a fresh attachment, and then a fresh radio"
   expect script.session.status == :down(:searching)
 }
 
+test "an attachment that the network dropped gets three tries of its own when it's made again" {
+  var script = powered_up()
+  script.fail_to_open([0s, 0s, 1s])
+  script.find_data_missing(2s)
+  script.answer(:attach, :ok)
+  script.answer(:open, :failed)
+  script.fail_to_open([4s, 8s])
+  script.find_session_missing(16s)
+  _ = script.expect_command(:detach)
+}
+
 test "a silent modem is asked again, restarted, reset and then power cycled" {
   var script = powered_up()
   for delay in [0s, 2s, 3s] { _ = script.expect_command(:ask_sim, delay) }
@@ -211,6 +222,14 @@ test "a session whose audio has stopped is closed and reopened" {
   script.reopen()
 }
 
+test "a session whose audio has stopped is still closed after a short fade" {
+  var script = online(audio_timeout: 3s)
+  _ = script.expect_command(:close, 3s)
+  script.session.receive_notice(:network_down, script.now)
+  script.session.receive_notice(:network_up, script.now)
+  _ = script.expect_command(:close, 2s)
+}
+
 test "a modem that restarts by itself is unlocked again" {
   var script = online()
   script.session.receive_notice(:signal(4), script.now)
@@ -270,7 +289,7 @@ test "turning the radio off clears the signal, and a report in the new search st
   }
 
   expect script.session.signal == 1
-  tag = script.expect_command(:radio_off, 5s)
+  tag = script.expect_command(:radio_off)
   expect script.session.signal is none
   script.report(1)  // This was already on its way.
   script.session.receive_reply(tag, :ok, script.now)
@@ -453,6 +472,21 @@ test "three failures to attach turn the radio off, whether or not they were answ
 
   script.find_data_missing(2s)
   _ = script.expect_command(:radio_off)
+}
+
+test "a network that's announced again is only spared if it was lost in between" {
+  was_lost = each(true, false)
+  var script = powered_up()
+  for delay in [0s, 0s, 1s] {
+    script.find_data_missing(delay)
+    script.answer(:attach, :failed)
+  }
+
+  script.find_data_missing(2s)
+  if was_lost { script.session.receive_notice(:network_down, script.now) }
+  script.session.receive_notice(:network_up, script.now)
+  if was_lost { script.find_data_missing(0s) }
+  _ = script.expect_command(if was_lost { :attach } else { :radio_off })
 }
 
 test "failures to attach are forgotten once it has attached, even if that was never answered" {

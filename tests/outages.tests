@@ -257,3 +257,34 @@ test "a session that was slow to open is just opened again when the station hang
   rig.expect_on_air()
   expect rig.steps_taken(before).join(", ") == steps_to_restore(:session)
 }
+
+test "a session that has gone quiet is replaced, though the line keeps having errors" {
+  var rig = on_air()
+  before = rig.modem.commands.size
+  rig.is_station_silent = true
+  for _ in 0..2 {
+    rig.run(8s)
+    rig.keeper.report_line_error(rig.now)
+  }
+
+  expect rig.steps_taken(before) == ["SYNC", "CLOSE", "OPEN studio 9000"]
+}
+
+test "a session that has worked for thirty seconds is reopened at once" {
+  (line_errors, last_stretch) = each((0, 31s), (5, 2s))
+  var rig = Rig.new(World { station_accepts: false })
+  rig.run(3m)
+  rig.modem.world.station_accepts = true
+  while rig.keeper.status() is not :online { rig.tick() }
+
+  rig.modem.quirks.reply_delay = 700ms
+  for _ in 0..line_errors {
+    rig.keeper.report_line_error(rig.now)
+    rig.run(20s)
+  }
+
+  rig.run(last_stretch)
+  rig.modem.drop_session()
+  rig.run(6s)
+  rig.expect_on_air()
+}

@@ -547,3 +547,73 @@ test "a session only ends the backoff once it has carried audio for thirty secon
   script.session.receive_notice(:session_down, script.now)
   script.reopen(delay)
 }
+
+// The setbacks that a session can outlive.
+type Interruption = damage | fade
+
+// Each comes after that many tenths of a second online.
+type Interruptions = List<(u8, Interruption)> where it.size <= 12
+
+// Stays online for a tenth of a second, unless the keeper closes the session.
+fn Script.stay_online(edit self, has_audio: Bool) -> Bool {
+  @now += 100ms
+  if has_audio { @session.heard_audio(@now) }
+  if @session.advance(@now) is some(:send(tag, command)) {
+    if command is :close { return false }
+    @session.receive_reply(tag, :session_open(true), @now)
+  }
+
+  expect @session.status == :online
+  true
+}
+
+// Each takes a few seconds, and ends with the same session found open.
+fn Script.interrupt(edit self, interruption: Interruption) {
+  match interruption {
+    :damage => {
+      @session.line_damaged(@now)
+      _ = @expect_command(:sync)
+      @answer(:sync, :ok, 3s)
+      @confirm_registered()
+    }
+    :fade => {
+      @session.receive_notice(:network_down, @now)
+      @confirm_registered(5s)
+    }
+  }
+
+  @answer(:ask_data, :attached(true))
+  @answer(:ask_session, :session_open(true))
+}
+
+test "a silent session is online for just the audio timeout, however it's interrupted" (
+  interruptions: Interruptions,
+) {
+  var script = online(audio_timeout: 30s), silence = 0s
+  for (tenths, interruption) in interruptions {
+    for _ in 0..tenths {
+      silence += 100ms
+      expect script.stay_online(has_audio: false) == (silence < 30s)
+      if silence == 30s { return }
+    }
+
+    script.interrupt(interruption)
+  }
+}
+
+test "the backoff ends after just thirty seconds online, however they're interrupted" (
+  interruptions: Interruptions,
+  has_audio: Bool,
+) {
+  var script = online(audio_timeout: if has_audio { 1s } else { none }), worked = 0s
+  script.session.receive_notice(:session_down, script.now)
+  script.reopen()
+  for (tenths, interruption) in interruptions {
+    for _ in 0..tenths { expect script.stay_online(has_audio) }
+    worked += Int(tenths) * 100ms
+    script.interrupt(interruption)
+  }
+
+  script.session.receive_notice(:session_down, script.now)
+  script.reopen(if worked >= 30s { 0s } else { 1s })
+}

@@ -28,6 +28,7 @@ SPEC.md is a brief, so these were decided here.
 - Failures to attach or open only count against the network and the attachment that they happened on. A session that has been open takes at least one more failure before either is taken down.
 - A search's 10 minutes begin again when the SIM is found missing or locked.
 - The wait between network retries starts afresh once a session has worked for 30 seconds.
+- Those 30 seconds and the audio timeout count a session's time online. They stand still during a fade or a fault that the session outlives.
 - A frame that pauses for 500 ms counts as damage. Audio that arrives between damage and the next sync is dropped.
 - A modem that restarts partway through a block can have its starting noise played as the rest of that block. One that starts slowly and noisily can make three faults by one crash, and then gets a `RESTART`.
 - Audio is played as it arrives, before its block's ending has been checked, and whatever the status is.

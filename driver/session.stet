@@ -12,6 +12,7 @@ import ./messages { Bars, Notice, Reply, Tag, Tries }
 import ./recovery { ModemRecovery, NetworkRecovery }
 import ./sim_lock { CodeRefused, SimLock }
 import ./status { Status, Trouble }
+import ./uptime { Uptime }
 
 const power_off_time = 1s
 const reset_time = 200ms
@@ -52,9 +53,7 @@ pub type Session {
   pub readonly modem: ModemRecovery = ModemRecovery.new(),
   pub readonly network: NetworkRecovery = NetworkRecovery.new(),
   audio_timeout: Duration?,
-  online_since: MonotonicTime = MonotonicTime.distant_past(),
-  // When audio last came, or when the session opened if that's later.
-  last_progress: MonotonicTime = MonotonicTime.distant_past(),
+  uptime: Uptime = Uptime.new(),
 }
   claim every pub method {
     if (old self).is_consistent() { @is_consistent() }
@@ -101,7 +100,7 @@ pub fn Session.advance(edit self, now: MonotonicTime) -> Order? {
     or (old @exchange.awaited is some(awaited) and now < awaited.deadline)
 
   if @exchange.expire(now) is some(command) { @timed_out(command, now) }
-  if @has_stalled(now) { @wait(:stalled, @network.note_stall(), now) }
+  if @has_stalled(now) { @lose_session(:stalled, now) }
   if now < @due { return none }
 
   match @task {
@@ -192,9 +191,7 @@ pub fn Session.receive_reply(edit self, tag: Tag, reply: Reply, now: MonotonicTi
     }
     (:attach, :failed) => @wait(:attach_failed, @network.note_attach_failed(), now)
 
-    (:ask_session, :session_open(false)) if @status is :online => {
-      @wait(:dropped, @network.note_setback(), now)
-    }
+    (:ask_session, :session_open(false)) if @status is :online => @lose_session(:dropped, now)
     (:ask_session, :session_open(false)) => {
       @network.note_session_missing()
       @set_up(:open, :opening, now)
@@ -226,12 +223,12 @@ pub fn Session.receive_notice(edit self, notice: Notice, now: MonotonicTime) {
       @forget_network()
       if is_online or @is_awaiting_network() { @wait_for_network(:searching, now) }
     }
-    :data_down => if is_online { @wait(:detached, @network.note_setback(), now) }
-    :session_down => if is_online { @wait(:dropped, @network.note_setback(), now) }
+    :data_down => if is_online { @lose_session(:detached, now) }
+    :session_down => if is_online { @lose_session(:dropped, now) }
   }
 }
 
-pub fn Session.heard_audio(edit self, now: MonotonicTime) { @last_progress = now }
+pub fn Session.heard_audio(edit self, now: MonotonicTime) { @uptime.note_audio(now) }
 
 // The parser has lost its place, and hears nothing until the modem is asked to sync.
 pub fn Session.line_damaged(edit self, now: MonotonicTime) {
@@ -288,6 +285,7 @@ fn Session.sim_is_locked(edit self, tries_left: Tries, now: MonotonicTime) {
 
 // Sets up a missing stage, unless a lower one has to be taken down first.
 fn Session.set_up(edit self, command: Command, status: Status, now: MonotonicTime) {
+  @uptime.end()
   if @network.teardown is not none { return @schedule(:check, now) }
   @status = status
   @send(command, now)
@@ -301,22 +299,23 @@ fn Session.wait_for_network(edit self, trouble: Trouble, now: MonotonicTime) {
 }
 
 fn Session.session_is_open(edit self, now: MonotonicTime) {
-  if @status is not :online {
-    @status = :online
-    @online_since = now
-    @last_progress = now
-  }
-
+  if @status is not :online { @uptime.run(now) }
+  @status = :online
   @network.note_opened()
-  worked_until = if @audio_timeout is none { now } else { @last_progress }
-  if worked_until - @online_since >= steady_time { @network = NetworkRecovery.new() }
   @modem.note_healthy(now)
   @schedule(:send(:ask_session), now + poll_interval)
 }
 
 // A modem can go on calling a session open long after its far end has gone.
 fn Session.has_stalled(self, now: MonotonicTime) -> Bool {
-  @status is :online and @audio_timeout is some(timeout) and now - @last_progress >= timeout
+  @status is :online and @audio_timeout is some(timeout) and @uptime.silence(now) >= timeout
+}
+
+fn Session.lose_session(edit self, trouble: Trouble, now: MonotonicTime) {
+  @go_down(trouble, now)  // This comes first, since it may start the backoff afresh.
+  @uptime.end()
+  delay = if trouble is :stalled { @network.note_stall() } else { @network.note_setback() }
+  @wait(trouble, delay, now)
 }
 
 fn Session.is_awaiting_network(self) -> Bool {
@@ -337,20 +336,30 @@ fn Session.is_relying_on_modem(self) -> Bool { @task is :send(_) | :await_reply 
 
 // Ends a check that found trouble outside the modem.
 fn Session.wait(edit self, trouble: Trouble, delay: Duration, now: MonotonicTime) {
-  @status = :down(trouble)
+  @go_down(trouble, now)
   @modem.note_healthy(now)
   @schedule(:check, now + delay)
 }
 
 // Ends a check in which the modem itself failed. This is the only way to a remedy.
 fn Session.fault(edit self, trouble: Trouble, now: MonotonicTime) {
-  @status = :down(trouble)
+  @go_down(trouble, now)
   match @modem.note_fault(now) {
     :retry_after(delay) => @schedule(:check, now + delay)
     :apply(:restart_command) => @schedule(:restart, now)
     :apply(:reset_pin) => @schedule(:hold_reset, now)
     :apply(:power_cycle) => @schedule(:cut_power, now)
   }
+}
+
+fn Session.go_down(edit self, trouble: Trouble, now: MonotonicTime) {
+  if @status is :online {
+    worked = if @audio_timeout is none { @uptime.total(now) } else { @uptime.until_last_audio() }
+    if worked >= steady_time { @network = NetworkRecovery.new() }
+    @uptime.pause(now)
+  }
+
+  @status = :down(trouble)
 }
 
 fn Session.send(edit self, command: Command, now: MonotonicTime) { @schedule(:send(command), now) }

@@ -617,3 +617,31 @@ test "the backoff ends after just thirty seconds online, however they're interru
   script.session.receive_notice(:session_down, script.now)
   script.reopen(if worked >= 30s { 0s } else { 1s })
 }
+
+test "a new session gets the whole audio timeout, however the last one ended" {
+  var script = online(audio_timeout: 3s)
+  for _ in 0..20 { expect script.stay_online(has_audio: false) }
+  if each(true, false) {
+    script.session.receive_notice(:network_down, script.now)
+    script.reopen(5s)
+  } else {
+    // An earlier OPEN can finish late, so that the new session is found already open.
+    script.answer(:close, :ok, 1s)
+    script.confirm_registered()
+    script.answer(:ask_data, :attached(true))
+    script.answer(:ask_session, :session_open(true))
+  }
+
+  for _ in 0..29 { expect script.stay_online(has_audio: false) }
+}
+
+test "audio that comes during an interruption ends the silence" {
+  var script = online(audio_timeout: 3s)
+  for _ in 0..20 { expect script.stay_online(has_audio: false) }
+  script.session.receive_notice(:network_down, script.now)
+  script.confirm_registered(5s)
+  script.session.heard_audio(script.now)
+  script.answer(:ask_data, :attached(true))
+  script.answer(:ask_session, :session_open(true))
+  _ = script.expect_command(:close, 3s)
+}

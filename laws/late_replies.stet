@@ -57,9 +57,18 @@ proof fn news_starts_no_command(session: Session, items: [Item], now: MonotonicT
   claim after.last_tag == session.exchange.last_tag
   claim after.awaited is none or after.awaited == session.exchange.awaited
 
-  if items.size > 0 {
-    news_starts_no_command(session, items[..items.size - 1], now)
+  if items.last() is some(last) {
+    earlier = items[..items.size - 1]
+    news_starts_no_command(session, earlier, now)
+    one_item_starts_no_command(told(session, earlier, now), last, now)
   }
+}
+
+proof fn one_item_starts_no_command(session: Session, item: Item, now: MonotonicTime) {
+  spec after = told_one(session, item, now).exchange
+
+  claim after.last_tag == session.exchange.last_tag
+  claim after.awaited is none or after.awaited == session.exchange.awaited
 }
 
 proof fn late_replies_are_no_news(session: Session, items: [Item], now: MonotonicTime, tag: Tag) {

@@ -1,3 +1,6 @@
+import sim
+import tasks
+
 fn at(elapsed: Duration) -> MonotonicTime { MonotonicTime.distant_past() + elapsed }
 
 fn Modem.ask(edit self, line: Str, then_wait_until: Duration) -> Text {
@@ -75,4 +78,18 @@ test "an internal fault gives ERROR until a restart that's strong enough" {
   expect modem.ask("AT#3 LINK?\r\nAT#4 DATA?", 2s) == "#3 LINK DOWN\r\n#4 ERROR\r\n"
   expect modem.ask("AT#5 RESTART", 4s) == "+BOOT\r\n"
   expect modem.ask("AT#6 DATA?", 4s) == "#6 DATA DOWN\r\n"
+}
+
+test "a block is only accepted if the data sheet allows its size" {
+  sim.allow_panics(1)
+  size = each(0, 1, 1024, 1025)
+  is_accepted = tasks.isolated(() => {
+    var modem = started()
+    modem.write("AT+AUDIO {size}\r\n{"x".repeat(size)}\r\n")
+    true
+  }) catch _ {
+    false
+  }
+
+  expect is_accepted == (size is 1 | 1024)
 }

@@ -116,7 +116,9 @@ pub fn Modem.write(edit self, bytes: [u8]) {
     line = @input[..line_size].utf8_lossy()
     start = line_size + 2
     if line.strip_prefix("AT+AUDIO ") is some(digits) {
-      end = start + (digits.to_int() else panic("a block's header has a size"))
+      size = digits.parse_digits(10) else panic("a block's header has a size")
+      if not (1 <= size <= 1024) { panic("a block has 1 to 1,024 bytes") }
+      end = start + size
       ending = @input.slice(end, end + 2) else return
       if ending != "\r\n" { panic("a block ends with CR LF") }
       if @level is :open { @station_heard.extend(@input[start..end]) }

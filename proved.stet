@@ -282,9 +282,7 @@ proof fn a_reply_keeps_the_ladder_sound(
   claim is_ladder_sound(
     next,
     next.has_network and (is_owed_a_try or not session.has_network or next.status is :online),
-  ) by {
-    cases reply
-  }
+  )
 }
 
 proof fn an_order_keeps_the_ladder_sound(

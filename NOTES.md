@@ -1,7 +1,11 @@
 # Notes
 
 ## Open questions
-SPEC.md is a brief, so these were decided here.
+SPEC.md is a brief, so these were decided here. REVIEWS.md has a case for most of them, and the alternatives.
+- **Should a code be refused while none is needed?** It's accepted, and replaces even a code that has worked. A wrong one then costs a try when the modem next restarts, and the box stays down until a person enters the right one, despite rule 6.
+- **Should rule 1 cover the audio that's sent?** It only covers what's received. PROTOCOL.md gives a modem that starts partway through a block no way to find its place, so it reads the rest as commands.
+- **When are faults in a row?** Until a check has run to its end. So three line errors during one slow attachment get a remedy, though the modem answered in between.
+- **Should a stalled session be kept if its audio comes back?** It's still closed, after a wait of up to 30 seconds in which the guest can hear and can't send.
 - **Should a bad record have its own `BadSetting` case?** It's refused as `unlock_code`, because a new case would stop a program that matches on every case from building. A program can tell the two apart by calling `Keeper.new` without the record.
 - **Can "never retried" outlast every restart?** Only with the record. If the box restarts after the SIM has accepted the right code, and before any record with the configured code in it was saved, nothing shows that the configured code is wrong, and it's sent once more.
 - **What does the invented modem speak?** PROTOCOL.md. It repeats a tag in each reply, and can mark the start of a frame with padding that no audio can imitate. A real modem would need other ways to do both.

@@ -34,10 +34,10 @@ fn main() {
 | Call | What it does |
 |-|-|
 | `step(now, received, play)` | Passes the audio in `received` to `play`, and returns the next action. Call it every few milliseconds, even if nothing has arrived. |
-| `send_audio(audio, write)` | Sends the guest's audio. It fails with `Offline` unless the status is `:online`. |
+| `send_audio(audio, write)` | Sends the guest's audio. It fails with `Offline` unless the status is `:online`. Queue less than a second of it for the UART, since a command that waits behind it makes the modem look silent. |
 | `report_line_error(now)` | Tells the keeper of a UART overrun, or a parity or framing error. **Call it,** since lost bytes can't always be seen in the stream. |
 | `status()` | `:online`, a step that's under way, or `:down(trouble)`, where `trouble.stage` is what was lost. It prints as a phrase. |
-| `enter_code(digits)` | Takes an unlock code from a person, after `:code_needed` or `:code_rejected`. |
+| `enter_code(digits)` | Takes an unlock code from a person, after `:code_needed` or `:code_rejected`. The status can take 5 seconds to change. Don't call it at other times, since it replaces a code that works. |
 | `record()`, `rejected_count()` | The rejected codes as bytes to save, and how many they are. |
 | `tries_left()`, `signal()` | The locked SIM's remaining tries, and the signal in bars. The signal is `none` from when the keeper finds the network lost, turns the radio off or starts the modem again, until the modem's next report. |
 
@@ -95,9 +95,9 @@ The laws are in proved.stet and laws/. Those about `step` pass it a closure that
 - For any bytes in any pieces, and whatever the status is, `step` plays just the audio that they hold, tells the state machine just their messages and damage, and returns just what the state machine orders. A frame that pauses for 500 ms counts as damage, and so does a reported line error.
 
 **The brief's four rules,** of a `Keeper` and the calls that a program makes.
-- Of any run of proper frames, just the audio is played and just the messages are heard, whatever the audio spells and however it's split. After a reported line error that cuts the start off a frame, nothing is played or heard until the modem's next padding, and then everything is. Both assume that no frame pauses for 500 ms, and that the line does no damage that isn't reported.
+- Of any run of proper frames, just the audio is played and just the messages are heard, whatever the audio spells and however it's split. After a reported line error that cuts the start off a frame, nothing is played or heard until the modem's next padding, and then everything is. Both assume that no frame pauses for 500 ms, and that the line does no damage that isn't reported. Neither covers the audio that's sent, or a block that a restart of the modem cuts short.
 - Once a step has reached a command's deadline, no later command gets its tag, and each later step does just what it would if no reply with that tag had come.
-- A running modem is never restarted, reset or switched off while its line is undamaged, it doesn't restart by itself, and it answers its own commands properly within 2 seconds. That's judged by the bytes in each direction, and holds whatever it reports of the network or the signal, and however long attaching and opening take.
+- A running modem is never restarted, reset or switched off while its line is undamaged, it doesn't restart by itself, and it answers its own commands properly within 2 seconds of the step that returned them. That's judged by the bytes in each direction, and holds whatever it reports of the network or the signal, and however long attaching and opening take.
 - A code that the SIM has rejected isn't sent again by that keeper, even if the rejection was lost, or by a keeper whose record has it. The SIM's own code is never recorded. With or without a record, the SIM keeps two tries, or all that it had if that's fewer, less one for each code that's entered. These hold whatever is lost, late or entered, and however often the box or the modem restarts. They assume one SIM that nothing else uses, and that any reply to `SIM?` or `UNLOCK` is the SIM's true answer, `ERROR` or `SIM ABSENT`.
 
 **More of a `Keeper`.**
@@ -112,7 +112,7 @@ The laws are in proved.stet and laws/. Those about `step` pass it a closure that
 - Any bars that are shown are the latest report, read since the keeper last found the network lost, turned the radio off or started the modem again. It counts as having had a network once it's told `NET UP` or goes online. A report that follows `+NET DOWN` stands through the search's replies.
 
 ## What's only tested
-- That the connection does come back, from the right stage and after the waits above, and that a remedy takes three faults in a row. A keeper that never sent a code or never got online would keep the laws.
+- That the connection does come back, from the right stage and after the waits above, that a silent session is noticed, and that a remedy takes three faults in a row. A keeper that never sent a code or never got online would keep the laws.
 - That a rejection which was lost gets into the record, and that other reports of the signal are shown and kept.
 - That `Keeper.new` accepts good settings and its own record, that it and `enter_code` pass on what they're given, and that `status`, `signal`, `tries_left` and `rejected_count` show what the state machine holds.
 - That `send_audio` splits audio into blocks, and only sends it while online.

@@ -351,6 +351,54 @@ pub fn a_rejected_code_is_never_sent(
   true
 }
 
+// From when the SIM is found unlocked until it's found locked, each code is refused. At other times
+// one is only refused if it was rejected, or if another is being tried. A refusal changes nothing,
+// and the only code that's sent is the last one taken at those other times, or the configured one.
+pub fn a_stray_code_does_no_harm(
+  configured: Code?,
+  audio_timeout: Duration?,
+  take rejected: List<Code>,
+  history: History,
+) -> ProofOnly<Bool> {
+  claim result
+
+  var session = Session.new(configured, audio_timeout, rejected)
+  var wanted = configured, is_unlocked = false
+  spec var has_held = true
+  for (now, event) in history {
+    invariant has_held and session.is_consistent()
+    invariant session.lock.code is none or session.lock.code == wanted
+
+    if event is :enter_code(code) {
+      spec before = session
+      is_taken = takes_code(edit session, code)
+      spec has_held = (is_taken or identical(session, before))
+        and is_taken
+          != (is_unlocked or before.lock.has_rejected(code) or before.lock.standing is :in_doubt)
+
+      if is_taken and not is_unlocked { wanted = code }
+      continue
+    }
+
+    match (session.exchange.awaited?.command, answer_in(session, event)) {
+      (_, some(:sim(:ready))) | (some(:unlock(_)), some(:ok)) => is_unlocked = true
+      (_, some(:sim(:locked(_)))) => is_unlocked = false
+      else => {}
+    }
+
+    if play(edit session, now, event) is some(:send(_, :unlock(sent))) and sent != wanted {
+      return proof_only(false)
+    }
+  }
+
+  proof_only(has_held)
+}
+
+fn takes_code(edit session: Session, code: Code) -> Bool {
+  session.enter_code(code) catch _ { return false }
+  true
+}
+
 // What becomes of one check that finds the SIM locked.
 pub data Attempt {
   command_arrives: Bool,

@@ -2,7 +2,6 @@
 
 ## Open questions
 SPEC.md is a brief, so these were decided here. REVIEWS.md has a case for most of them, and the alternatives.
-- **Should a code be refused while none is needed?** It's accepted, and replaces even a code that has worked. A wrong one then costs a try when the modem next restarts, and the box stays down until a person enters the right one, despite rule 6.
 - **Should rule 1 cover the audio that's sent?** It only covers what's received. PROTOCOL.md gives a modem that starts partway through a block no way to find its place, so it reads the rest as commands.
 - **When are faults in a row?** Until a check has run to its end. So three line errors during one slow attachment get a remedy, though the modem answered in between.
 - **Should a stalled session be kept if its audio comes back?** It's still closed, after a wait of up to 30 seconds in which the guest can hear and can't send.
@@ -21,6 +20,7 @@ SPEC.md is a brief, so these were decided here. REVIEWS.md has a case for most o
 6. A dropped connection comes back by itself once its cause is gone, starting from the stage that was lost.
 7. Nothing that arrives on the line can crash the driver or make it use more memory.
 8. The bars shown were reported since the keeper last found the network lost, turned the radio off or started the modem again.
+9. A code entered while the SIM is known to be unlocked never costs a try or replaces the code that works.
 
 ## Other rules
 - A new keeper switches the modem off for a second and then on, so that nothing is left over from an earlier run. It waits 4 seconds after any start before its first command.

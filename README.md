@@ -37,7 +37,7 @@ fn main() {
 | `send_audio(audio, write)` | Sends the guest's audio. It fails with `Offline` unless the status is `:online`. Queue less than a second of it for the UART, since a command that waits behind it makes the modem look silent. |
 | `report_line_error(now)` | Tells the keeper of a UART overrun, or a parity or framing error. **Call it,** since lost bytes can't always be seen in the stream. |
 | `status()` | `:online`, a step that's under way, or `:down(trouble)`, where `trouble.stage` is what was lost. It prints as a phrase. |
-| `enter_code(digits)` | Takes an unlock code from a person, after `:code_needed` or `:code_rejected`. The status can take 5 seconds to change. Don't call it at other times, since it replaces a code that works. |
+| `enter_code(digits)` | Takes an unlock code from a person, after `:code_needed` or `:code_rejected`. The status can take 5 seconds to change. From when the keeper finds the SIM unlocked until it next finds it locked, this fails with `CodeRefused.not_needed`, unless another reason applies. A code that's entered before the SIM's first answer is taken, in place of the configured one. |
 | `record()`, `rejected_count()` | The rejected codes as bytes to save, and how many they are. |
 | `tries_left()`, `signal()` | The locked SIM's remaining tries, and the signal in bars. The signal is `none` from when the keeper finds the network lost, turns the radio off or starts the modem again, until the modem's next report. |
 
@@ -108,13 +108,14 @@ The laws are in proved.stet and laws/. Those about `step` pass it a closure that
 - After the first power-up, the reset pin only follows a restart command, and a power cut only follows the reset pin.
 - Once the keeper has found that the network is back, or has been online, it doesn't detach or turn the radio off until it has tried to attach or open, the audio has stopped, or the network is lost again.
 - A code that's in the record is never sent, whatever the modem says, whatever is entered and however often the box restarts with its latest record. A code gets there once the SIM has answered `WRONG CODE` in time, and the configured one once the SIM has answered `OK` to another.
+- From when the keeper finds the SIM unlocked until it next finds it locked, each code is refused. At other times a code of 4 to 8 digits is taken, unless it was rejected or another is being tried. A refusal changes nothing, and the only code that's sent is the last one taken, or else the configured one.
 - A record reads back as it was written, and no other bytes are accepted. Its count changes just when it does.
 - Any bars that are shown are the latest report, read since the keeper last found the network lost, turned the radio off or started the modem again. It counts as having had a network once it's told `NET UP` or goes online. A report that follows `+NET DOWN` stands through the search's replies.
 
 ## What's only tested
 - That the connection does come back, from the right stage and after the waits above, that a silent session is noticed, and that a remedy takes three faults in a row. A keeper that never sent a code or never got online would keep the laws.
 - That a rejection which was lost gets into the record, and that other reports of the signal are shown and kept.
-- That `Keeper.new` accepts good settings and its own record, that it and `enter_code` pass on what they're given, and that `status`, `signal`, `tries_left` and `rejected_count` show what the state machine holds.
+- That `Keeper.new` accepts good settings and its own record, that it and `enter_code` pass on what they're given, that a refused code gets the right reason, and that `status`, `signal`, `tries_left` and `rejected_count` show what the state machine holds.
 - That `send_audio` splits audio into blocks, and only sends it while online.
 
 The tests script the modem's side, compare the parser with a plain version that shares none of its code, and run single outages and generated storms against the simulator. No rule relies on a check at run time.

@@ -174,7 +174,8 @@ pub fn Keeper.report_line_error(edit self, now: MonotonicTime) {
 }
 
 // Takes a code that a person has just entered, and tries it when the SIM is next found locked. It
-// may use the SIM's last try, so a stored code belongs in Settings and never here.
+// may use the SIM's last try, so a stored code belongs in Settings and never here. It's refused
+// from when the SIM is found unlocked until it's next found locked.
 pub fn Keeper.enter_code(edit self, digits: Str) fails CodeRefused {
   @session.enter_code(Code.parse(digits) else fail :not_4_to_8_digits)
 }

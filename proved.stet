@@ -368,6 +368,7 @@ pub fn a_stray_code_does_no_harm(
   for (now, event) in history {
     invariant has_held and session.is_consistent()
     invariant session.lock.code is none or session.lock.code == wanted
+    invariant session.lock.is_unlocked == is_unlocked
 
     if event is :enter_code(code) {
       spec before = session

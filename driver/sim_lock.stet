@@ -13,7 +13,7 @@ import ./messages { Tries, full_tries }
 // `in_doubt` means that the code was sent, and its outcome isn't known yet.
 pub type Standing = usable | in_doubt | rejected
 
-pub type CodeRefused = not_4_to_8_digits | already_rejected | still_trying_another
+pub type CodeRefused = not_4_to_8_digits | already_rejected | still_trying_another | not_needed
 
 CodeRefused is Shown {
   fn text(self) -> Text {
@@ -21,6 +21,7 @@ CodeRefused is Shown {
       :not_4_to_8_digits => "an unlock code has to be 4 to 8 digits"
       :already_rejected => "the SIM has already rejected that code"
       :still_trying_another => "the SIM hasn't answered the last code yet"
+      :not_needed => "the SIM doesn't need a code"
     }
   }
 }
@@ -32,6 +33,8 @@ pub type SimLock {
   pub readonly standing: Standing = :usable,
   // The code is only sent to a SIM that has at least this many tries left.
   pub readonly tries_needed: Tries = full_tries,
+  // Whether the SIM has been found unlocked, and hasn't been found locked since.
+  pub readonly is_unlocked: Bool = false,
   earlier_rejected: List<Code> = [],
   // The configured code, if it's only known to be wrong because the SIM accepted another. It isn't
   // pushed onto the list, since a step mustn't allocate.
@@ -88,6 +91,7 @@ fn SimLock.last_rejected(self) -> Code? {
 pub fn SimLock.code_to_try(edit self, tries_left: Tries) -> Code? {
   claim if result is some(code) { not @has_rejected(code) and tries_left > 0 }
 
+  @is_unlocked = false
   if tries_left < @tries_needed {
     // If a try has been used up since the code was sent, it was rejected.
     @note_rejected()
@@ -102,6 +106,7 @@ pub fn SimLock.code_to_try(edit self, tries_left: Tries) -> Code? {
 }
 
 pub fn SimLock.note_unlocked(edit self) {
+  @is_unlocked = true
   if @standing is not :in_doubt { return }
   @standing = :usable
   @tries_needed = full_tries
@@ -114,10 +119,11 @@ pub fn SimLock.note_rejected(edit self) {
 
 // Takes a code that a person has entered, which may use even the SIM's last try.
 pub fn SimLock.enter(edit self, code: Code) fails CodeRefused {
-  claim fails == ((old self).has_rejected(code) or old @standing is :in_doubt)
+  claim fails == ((old self).has_rejected(code) or old @standing is :in_doubt or old @is_unlocked)
 
   if @has_rejected(code) { fail :already_rejected }
   if @standing is :in_doubt { fail :still_trying_another }
+  if @is_unlocked { fail :not_needed }
   if @last_rejected() is some(rejected) { @earlier_rejected.push(rejected) }
   @code = code
   @standing = :usable

@@ -117,7 +117,7 @@ test "no code that's known to be wrong is sent, whatever is entered, lost or res
         expect rig.keeper.enter_code(guess.digits) fails :already_rejected
       } else {
         rig.keeper.enter_code(guess.digits) catch refusal {
-          expect guess is not :right or refusal is :still_trying_another
+          expect guess is not :right or rig.may_refuse_right_code(refusal)
         }
       }
       :restart_box => rig.restart_box()

@@ -1,6 +1,6 @@
 // A guest's box: a keeper and a simulated modem, joined by a line that a test can spoil.
 
-import modem { Keeper, Settings }
+import modem { CodeRefused, Keeper, Settings }
 import ../simulator { Modem, Quirks, World }
 
 const tick = 50ms
@@ -113,4 +113,10 @@ pub table Guess | digits: Str {
   wrong         | "5555"
   longer        | "12340000"
   right         | "7777"
+}
+
+// The right code is only refused while another is being tried, or once it has unlocked the SIM.
+pub fn Rig.may_refuse_right_code(self, refusal: CodeRefused) -> Bool {
+  has_unlocked = @codes_sent().last() == Guess.right.digits and @keeper.tries_left() is none
+  refusal is :still_trying_another or (refusal is :not_needed and has_unlocked)
 }

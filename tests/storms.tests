@@ -203,7 +203,7 @@ test "no storm gets an entered code retried, or the right one ruled out" (
     match ordeal {
       :mishap(mishap) => suffer(edit rig, mishap)
       :enter(guess) => rig.keeper.enter_code(guess.digits) catch refusal {
-        expect guess is not :right or refusal is :still_trying_another
+        expect guess is not :right or rig.may_refuse_right_code(refusal)
       }
       :lose_replies => {
         rig.bytes_per_tick = 0
@@ -227,7 +227,12 @@ test "no storm gets an entered code retried, or the right one ruled out" (
     expect rig.keeper.status() == :down(:sim_blocked)
     expect ordeals.count(ordeal => ordeal is :enter(guess) and guess is not :right) >= 2
   } else {
-    rig.keeper.enter_code("7777")
+    if rig.keeper.status() is :online {
+      expect rig.keeper.enter_code("7777") fails :not_needed
+    } else {
+      rig.keeper.enter_code("7777")
+    }
+
     watch_codes(edit rig, run_start, 5m)
     rig.expect_on_air()
   }

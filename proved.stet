@@ -173,6 +173,42 @@ fn is_running(session: Session) -> Bool {
   session.task is not :cut_power | :hold_reset | :let_run | :restart | :send(:restart)
 }
 
+// How far the check has got that follows the last damage.
+type Recheck = under_way | found_stage_missing | clean
+
+// Nor does damage lead to a remedy, so long as a clean check follows it each time. That's one that
+// finds the session open, finds something to wait for, or acts on a stage that it found missing.
+pub fn lone_line_errors_never_restart_the_modem(edit session: Session, history: History) -> Bool {
+  claim result
+
+  if not is_running(session) or session.modem.faults > 0 { return true }
+  var recheck = Recheck.clean
+  for (now, event) in history {
+    invariant is_running(session)
+
+    if event is :damage {
+      if recheck is not :clean { return true }
+      recheck = :under_way
+    } else if is_modem_at_fault(session, now, event) {
+      return true
+    }
+
+    answer = answer_in(session, event)
+    order = play(edit session, now, event)
+    if order is some(:set_pins(_) | :send(_, :restart)) { return false }
+    if order is not none and recheck is :found_stage_missing { recheck = :clean }
+    if recheck is :under_way and answer is some(reply) { recheck = recheck_after(reply) }
+  }
+
+  true
+}
+
+table recheck_after(answer: Reply) -> Recheck {
+  :session_open(true) or :sim(:absent) or :network(:searching | :denied) => :clean
+  :attached(false) or :session_open(false) => :found_stage_missing
+  _                                        => :under_way
+}
+
 // After the first power-up, the reset pin only ever follows a restart command, and a power cut only
 // ever follows the reset pin.
 pub fn remedies_come_in_order(

@@ -50,3 +50,30 @@ test "a modem that answers each try with ERROR gets its remedies in order" {
   expect rig.modem.commands.count(command => command == step.command) == 10
   rig.expect_on_air()
 }
+
+type Tenths = Int where 0 <= it <= 10
+
+// How many tenths of a second of waiting for the step come before each error. The list repeats.
+type Gap = Int where 1 <= it <= 400
+type Gaps = List<Gap> where 1 <= it.size <= 6
+
+test "line errors neither put off nor hurry the network's remedy, however they're spaced" (
+  step: Step,
+  gaps: Gaps,
+  reply_delay: Tenths,
+) {
+  var rig = awaiting(step), errors = 0, waited = 0
+  rig.modem.quirks.reply_delay = reply_delay * 100ms
+  start = rig.now
+  while not rig.modem.commands.last_items(2).has(step.remedy) {
+    rig.run(100ms)
+    expect rig.modem.restarts == [] and rig.now - start <= 5m
+    if rig.keeper.status() is :attaching | :opening { waited += 1 }
+    if waited == gaps[errors % gaps.size] {
+      rig.keeper.report_line_error(rig.now)
+      (errors, waited) = (errors + 1, 0)
+    }
+  }
+
+  expect rig.now - start >= 90s
+}

@@ -104,6 +104,29 @@ test "no weather restarts the modem, and the session comes back after it" (spell
   expect rig.modem.restarts.is_empty()
 }
 
+test "no weather restarts the modem, even with a line error now and then" (
+  spell: Spell,
+  extra_ticks: u8,
+) {
+  // A slow modem needs this long to get through a check, if the error hides its padding.
+  gap = 9s + Int(extra_ticks) * 50ms
+  var rig = on_air(), last_error = MonotonicTime.distant_past()
+  for (weather, pause) in spell {
+    change_weather(edit rig, weather)
+    for _ in 0..pause.time / 50ms {
+      rig.tick()
+      if rig.now - last_error < gap { continue }
+      rig.keeper.report_line_error(rig.now)
+      last_error = rig.now
+    }
+  }
+
+  calm_down(edit rig)
+  rig.run(90s)
+  rig.expect_on_air()
+  expect rig.modem.restarts.is_empty()
+}
+
 type Cutoff = coverage | denied | sim | crash | hang(Restart)
 
 test "a box that has been cut off shows no bars but those of its present search" (

@@ -3,7 +3,6 @@
 ## Open questions
 SPEC.md is a brief, so these were decided here. REVIEWS.md has a case for most of them, and the alternatives.
 - **Should rule 1 cover the audio that's sent?** It only covers what's received. PROTOCOL.md gives a modem that starts partway through a block no way to find its place, so it reads the rest as commands.
-- **When are faults in a row?** Until a check has run to its end. So three line errors during one slow attachment get a remedy, though the modem answered in between.
 - **Should a stalled session be kept if its audio comes back?** It's still closed, after a wait of up to 30 seconds in which the guest can hear and can't send.
 - **Should a bad record have its own `BadSetting` case?** It's refused as `unlock_code`, because a new case would stop a program that matches on every case from building. A program can tell the two apart by calling `Keeper.new` without the record.
 - **Can "never retried" outlast every restart?** Only with the record. If the box restarts after the SIM has accepted the right code, and before any record with the configured code in it was saved, nothing shows that the configured code is wrong, and it's sent once more.
@@ -14,7 +13,7 @@ SPEC.md is a brief, so these were decided here. REVIEWS.md has a case for most o
 ## Rules that must always hold
 1. Audio is never mistaken for a modem message, whatever it spells and however it's split up.
 2. A reply that arrives after its timeout never completes a later command.
-3. Poor coverage alone never restarts, resets or power cycles the modem.
+3. Poor coverage never restarts, resets or power cycles the modem, alone or with line errors that are each followed by a clean check.
 4. An unlock code that the SIM rejected is never sent again, even if the rejection was lost. Across restarts that takes the record: a code that's in it is never sent, whatever is entered, and it holds only rejected codes. With or without a record, restarts alone never cost a SIM more than one try.
 5. The reset pin is only used after asking again and a restart command have failed, and the power is only cut after the reset pin has failed too.
 6. A dropped connection comes back by itself once its cause is gone, starting from the stage that was lost.
@@ -27,6 +26,8 @@ SPEC.md is a brief, so these were decided here. REVIEWS.md has a case for most o
 - `ATTACH` and `OPEN` time out after 30 seconds, and other commands after 2. Only the second kind of timeout counts against the modem.
 - A reply that's passed to `step` after its deadline still counts if no earlier `step` saw the deadline pass, so a slow program doesn't get a healthy modem reset.
 - The modem's faults are silence, `ERROR`, a reply that doesn't fit its command, an unexpected `+BOOT` and damage on the line. The last two don't count while the keeper is waiting to retry.
+- Faults are in a row until a check has run to its end, as one that calls for `DETACH` or `RADIO OFF` has. Damage while the status is attaching or opening is taken back, with its effect on later waits, once the next check sends `ATTACH` or `OPEN` with no other fault. It counts until then, so it can still be a third fault.
+- A try to attach or open keeps its 30 seconds when its command is sent again after a fault. Damage that interrupts it after those counts as its failure, and the next check follows without the network's wait.
 - A remedy has worked if the modem is healthy 5 minutes later. Until then, three more faults get the next remedy. After a power cycle, the remedies begin again.
 - An open session is asked about every 5 seconds, and so is a missing SIM, code or network.
 - Failures to attach or open only count against the network and the attachment that they happened on. A session that has been open takes at least one more failure before either is taken down.

@@ -184,7 +184,7 @@ pub fn lone_line_errors_never_restart_the_modem(edit session: Session, history: 
   if not is_running(session) or session.modem.faults > 0 { return true }
   var recheck = Recheck.clean
   for (now, event) in history {
-    invariant is_running(session)
+    invariant is_running(session) and is_short_of_a_remedy(session, recheck)
 
     if event is :damage {
       if recheck is not :clean { return true }
@@ -201,6 +201,22 @@ pub fn lone_line_errors_never_restart_the_modem(edit session: Session, history: 
   }
 
   true
+}
+
+// One fault at most is left standing, and the only damage that can come on top of it is excusable.
+spec fn is_short_of_a_remedy(session: Session, recheck: Recheck) -> Bool {
+  modem = session.modem
+  standing = modem.faults - Int(modem.backoff_if_excused is not none)
+  is_sending = session.task is :send(:attach | :open) and session.exchange.awaited is none
+  is_waiting =
+    session.task is :await_reply and session.exchange.awaited?.command is some(:attach | :open)
+  is_at_step = session.status is :attaching | :opening and (is_sending or is_waiting)
+
+  match recheck {
+    :under_way => standing <= 1
+    :found_stage_missing => modem.faults == 0 or (standing <= 1 and is_at_step and is_sending)
+    :clean => modem.faults <= Int(is_at_step)
+  }
 }
 
 table recheck_after(answer: Reply) -> Recheck {
@@ -294,6 +310,9 @@ spec fn is_ladder_sound(session: Session, is_owed_a_try: Bool) -> Bool {
     and session.task is not :send(:close | :detach | :radio_off)
     and (network.teardown is none or in_hand is none | some(:sync | :close | :detach | :radio_off))
     and (if in_hand is some(:ask_session | :open) { network.attach_failures == 0 })
+    and (if awaited is some(:attach | :open) and network.current_try is some(current) {
+      current.command == awaited
+    })
     and (if session.status is :online { is_owed_a_try })
     and (if is_owed_a_try {
       session.has_network

@@ -7,7 +7,7 @@ import ./messages { Tag }
 
 // The data sheet promises an answer within a second. The rest is for audio that's ahead of it.
 const local_timeout = 2s
-const network_timeout = 30s
+pub const network_timeout = 30s
 
 pub data Awaited { command: Command, deadline: MonotonicTime }
 

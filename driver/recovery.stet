@@ -38,17 +38,25 @@ pub type ModemRecovery {
   pub readonly last_remedy: Remedy? = none,
   probation_ends: MonotonicTime = MonotonicTime.distant_past(),
   backoff: Backoff = Backoff {},
+  // If the last fault can still be excused, this is the backoff from before it.
+  pub readonly backoff_if_excused: Backoff? = none,
 } where 0 <= faults < faults_per_remedy
+  claim @backoff_if_excused is none or @faults > 0
 
 pub fn ModemRecovery.new() -> ModemRecovery { ModemRecovery {} }
 
-pub fn ModemRecovery.note_fault(edit self, now: MonotonicTime) -> Response {
+pub fn ModemRecovery.note_fault(
+  edit self,
+  now: MonotonicTime,
+  is_excusable: Bool = false,
+) -> Response {
   claim (result is :apply(_)) == (old @faults == 2)
   claim if result is :apply(:reset_pin) { old @last_remedy == :restart_command }
   claim if result is :apply(:power_cycle) { old @last_remedy == :reset_pin }
 
   if @faults + 1 < faults_per_remedy {
     @faults += 1
+    @backoff_if_excused = if is_excusable { @backoff } else { none }
     return :retry_after(@backoff.next())
   }
 
@@ -59,15 +67,23 @@ pub fn ModemRecovery.note_fault(edit self, now: MonotonicTime) -> Response {
   }
 
   @faults = 0
+  @backoff_if_excused = none
   @last_remedy = remedy
   @probation_ends = now + probation
   :apply(remedy)
+}
+
+// Takes back the last fault, if it was excusable. Any earlier ones still count.
+pub fn ModemRecovery.excuse_last_fault(edit self) {
+  @backoff = @backoff_if_excused.take() else return
+  @faults -= 1
 }
 
 // The modem has answered all that it was asked, whether or not the news was good.
 pub fn ModemRecovery.note_healthy(edit self, now: MonotonicTime) {
   @faults = 0
   @backoff = Backoff {}
+  @backoff_if_excused = none
 
   // A restart can hide a fault until the modem has registered again. Without a probation, such a
   // modem would be restarted forever, and never reset.
@@ -86,6 +102,9 @@ pub table command_for(teardown: Teardown) -> Command {
 // A count that stops once it calls for a teardown.
 pub type Failures = Int where 0 <= it <= failures_per_teardown
 
+// A try to attach or open. If it's interrupted, it carries on when its command is sent again.
+pub data Try { command: Command, deadline: MonotonicTime }
+
 // When a stage keeps failing, the one below is taken down, since the modem may wrongly believe that
 // it's up. That waits until a check has found the stage still missing, because a step that timed
 // out may have succeeded since. Failures are no evidence against a stage that was set up after
@@ -96,6 +115,7 @@ pub type NetworkRecovery {
   pub readonly attach_failures: Failures = 0,
   pub readonly session_failures: Failures = 0,
   has_tried_reattaching: Bool = false,
+  pub readonly current_try: Try? = none,
   pub readonly search_ends: MonotonicTime? = none,
   backoff: Backoff = Backoff {},
 }
@@ -103,16 +123,31 @@ pub type NetworkRecovery {
 pub fn NetworkRecovery.new() -> NetworkRecovery { NetworkRecovery {} }
 
 // Returns how long to wait after a setback that doesn't put the lower stages in doubt.
-pub fn NetworkRecovery.note_setback(edit self) -> Duration { @backoff.next() }
+pub fn NetworkRecovery.note_setback(edit self) -> Duration {
+  @current_try = none
+  @backoff.next()
+}
 
 pub fn NetworkRecovery.note_attach_failed(edit self) -> Duration {
   @attach_failures = min(@attach_failures + 1, failures_per_teardown)
-  @backoff.next()
+  @note_setback()
 }
 
 pub fn NetworkRecovery.note_open_failed(edit self) -> Duration {
   @session_failures = min(@session_failures + 1, failures_per_teardown)
-  @backoff.next()
+  @note_setback()
+}
+
+pub fn NetworkRecovery.note_trying(edit self, command: Command, deadline: MonotonicTime) {
+  if @current_try?.command != command { @current_try = Try { command, deadline } }
+}
+
+// A command that keeps being interrupted never times out, so its try has to fail here. Failing it
+// any sooner would let a noisy line take down a network that's only slow.
+pub fn NetworkRecovery.note_try_interrupted(edit self, now: MonotonicTime) {
+  current = @current_try else return
+  if now < current.deadline { return }
+  _ = if current.command is :attach { @note_attach_failed() } else { @note_open_failed() }
 }
 
 // The session is open and carries nothing, so it has to be closed too.
@@ -127,6 +162,7 @@ pub fn NetworkRecovery.note_attached(edit self) { @attach_failures = 0 }
 // earlier ones still count, since this session may carry nothing.
 pub fn NetworkRecovery.note_opened(edit self) {
   @session_failures = min(@session_failures, failures_per_teardown - 1)
+  @current_try = none
 }
 
 pub fn NetworkRecovery.note_data_missing(edit self) {

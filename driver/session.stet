@@ -234,6 +234,7 @@ pub fn Session.heard_audio(edit self, now: MonotonicTime) { @uptime.note_audio(n
 pub fn Session.line_damaged(edit self, now: MonotonicTime) {
   if @needs_sync { return }
   @needs_sync = true
+  if @is_awaiting_network() { @network.note_try_interrupted(now) }
   if @is_relying_on_modem() { @fault(:line_damaged, now) }
 }
 
@@ -286,7 +287,11 @@ fn Session.sim_is_locked(edit self, tries_left: Tries, now: MonotonicTime) {
 // Sets up a missing stage, unless a lower one has to be taken down first.
 fn Session.set_up(edit self, command: Command, status: Status, now: MonotonicTime) {
   @uptime.end()
-  if @network.teardown is not none { return @schedule(:check, now) }
+  if @network.teardown is not none {
+    @modem.note_healthy(now)
+    return @schedule(:check, now)
+  }
+
   @status = status
   @send(command, now)
 }
@@ -343,8 +348,11 @@ fn Session.wait(edit self, trouble: Trouble, delay: Duration, now: MonotonicTime
 
 // Ends a check in which the modem itself failed. This is the only way to a remedy.
 fn Session.fault(edit self, trouble: Trouble, now: MonotonicTime) {
+  // These steps can take so long that unrelated line errors would add up to a remedy.
+  is_excusable = trouble is :line_damaged and @status is :attaching | :opening
+
   @go_down(trouble, now)
-  match @modem.note_fault(now) {
+  match @modem.note_fault(now, is_excusable) {
     :retry_after(delay) => @schedule(:check, now + delay)
     :apply(:restart_command) => @schedule(:restart, now)
     :apply(:reset_pin) => @schedule(:hold_reset, now)
@@ -373,6 +381,11 @@ fn Session.schedule(edit self, task: Task, due: MonotonicTime) {
 
 fn Session.start(edit self, command: Command, now: MonotonicTime) -> Order {
   if command is :radio_off { @forget_network() }
+  if exchange.waits_for_network(command) {
+    @modem.excuse_last_fault()
+    @network.note_trying(command, now + exchange.network_timeout)
+  }
+
   @task = :await_reply
   :send(@exchange.start(command, now), command)
 }

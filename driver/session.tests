@@ -645,3 +645,100 @@ test "audio that comes during an interruption ends the silence" {
   script.answer(:ask_session, :session_open(true))
   _ = script.expect_command(:close, 3s)
 }
+
+// Damages the line once the command has been awaited for this long.
+fn Script.damage_during(edit self, command: Command, after: Duration = 0s) {
+  _ = @expect_command(command)
+  @now += after
+  @session.line_damaged(@now)
+}
+
+fn Script.sync_and_find_data_missing(edit self, delay: Duration) {
+  @answer(:sync, :ok, delay)
+  @find_data_missing(0s)
+}
+
+test "excused damage leaves the modem's other faults, and their waits, as they were" {
+  var script = powered_up()
+  script.find_data_missing(0s)
+  if each(true, false) {
+    script.answer(:attach, :error)
+    script.find_data_missing(0s)
+  } else {
+    script.answer(:attach, :failed)
+    script.damage_during(:ask_sim)
+    script.sync_and_find_data_missing(0s)
+  }
+
+  for _ in 0..each(0, 1, 5) {
+    script.damage_during(:attach)
+    script.sync_and_find_data_missing(1s)
+  }
+
+  script.answer(:attach, :error)
+  script.find_data_missing(1s)
+  script.answer(:attach, :error)
+  _ = script.expect_command(:restart)
+}
+
+test "damage during a step still counts if the next check has another fault" {
+  var script = powered_up()
+  script.find_data_missing(0s)
+  script.damage_during(:attach)
+  script.answer(:sync, :ok)
+  script.damage_during(:ask_sim)
+  script.sync_and_find_data_missing(1s)
+  script.damage_during(:attach)
+  _ = script.expect_command(:restart)
+}
+
+test "a modem whose noise always keeps ATTACH from being sent is restarted" {
+  var script = powered_up()
+  script.find_data_missing(0s)
+  for delay in [0s, 1s] {
+    script.session.line_damaged(script.now)
+    script.sync_and_find_data_missing(delay)
+  }
+
+  script.session.line_damaged(script.now)
+  _ = script.expect_command(:restart)
+}
+
+test "line errors on each side of a teardown don't add up" {
+  var script = powered_up()
+  script.fail_to_open([0s, 0s, 1s])
+  script.now += 2s
+  script.damage_during(:ask_sim)
+  script.answer(:sync, :ok)
+  script.find_session_missing(0s)
+  script.answer(:detach, :ok)
+  script.damage_during(:ask_sim)
+  script.sync_and_find_data_missing(0s)
+  script.damage_during(:attach)
+  script.sync_and_find_data_missing(1s)
+}
+
+test "a try's thirty seconds aren't taken over by the next try" {
+  var script = powered_up()
+  script.find_session_missing(0s)
+  script.damage_during(:open, after: 29s)
+  script.answer(:sync, :ok)
+  reply = each<Reply?>(:ok, :refused, none)
+  if reply is some(answer) {
+    script.find_session_missing(0s)
+    script.answer(:open, answer)
+    script.session.receive_notice(:session_down, script.now)
+    script.find_session_missing(0s)
+  } else {
+    script.find_data_missing(0s)
+    script.answer(:attach, :ok)
+  }
+
+  for _ in 0..9 {
+    script.damage_during(:open, after: 10s)
+    script.answer(:sync, :ok)
+    script.find_session_missing(0s)
+  }
+
+  _ = script.expect_command(:detach)
+}

@@ -360,6 +360,40 @@ proof fn an_order_keeps_the_ladder_sound(
   }
 }
 
+// What has become of the last stall.
+type Stall = silent | close_sent | over
+
+// CLOSE is only sent for a stall with no audio since, or to repeat one that wasn't confirmed. And
+// only audio in time, or a confirmed CLOSE, gets a stalled keeper online again.
+pub fn only_a_silent_session_is_closed(
+  code: Code?,
+  audio_timeout: Duration?,
+  history: History,
+) -> Bool {
+  claim result
+
+  var session = Session.new(code, audio_timeout), stall = Stall.over
+  for (now, event) in history {
+    invariant session.is_consistent()
+
+    if event is :audio and stall is :silent { stall = :over }
+    if answer_in(session, event) == :ok and session.exchange.awaited?.command == :close {
+      stall = :over
+    }
+
+    was_online = session.status is :online
+    order = play(edit session, now, event)
+    if session.status is :online and stall is not :over { return false }
+    if was_online and session.status is :down(:stalled) { stall = :silent }
+    if order is some(:send(_, :close)) {
+      if stall is :over { return false }
+      stall = :close_sent
+    }
+  }
+
+  true
+}
+
 // Whether an event is the SIM's timely answer that rules a code out. Accepting any other code rules
 // out the configured one.
 fn rules_out(session: Session, event: Event, code: Code, configured: Code?) -> Bool {

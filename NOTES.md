@@ -2,8 +2,8 @@
 
 ## Open questions
 SPEC.md is a brief, so these were decided here. REVIEWS.md has a case for most of them, and the alternatives.
+- **Should a line error end a stall's wait?** It doesn't, as it ends no other wait. The keeper then hears no audio until its `SYNC`, which comes just before `CLOSE`. So a session whose audio came back unheard is still closed, which rule 10 could be read to forbid.
 - **Should rule 1 cover the audio that's sent?** It only covers what's received. PROTOCOL.md gives a modem that starts partway through a block no way to find its place, so it reads the rest as commands.
-- **Should a stalled session be kept if its audio comes back?** It's still closed, after a wait of up to 30 seconds in which the guest can hear and can't send.
 - **Should a bad record have its own `BadSetting` case?** It's refused as `unlock_code`, because a new case would stop a program that matches on every case from building. A program can tell the two apart by calling `Keeper.new` without the record.
 - **Can "never retried" outlast every restart?** Only with the record. If the box restarts after the SIM has accepted the right code, and before any record with the configured code in it was saved, nothing shows that the configured code is wrong, and it's sent once more.
 - **What does the invented modem speak?** PROTOCOL.md. It repeats a tag in each reply, and can mark the start of a frame with padding that no audio can imitate. A real modem would need other ways to do both.
@@ -20,6 +20,7 @@ SPEC.md is a brief, so these were decided here. REVIEWS.md has a case for most o
 7. Nothing that arrives on the line can crash the driver or make it use more memory.
 8. The bars shown were reported since the keeper last found the network lost, turned the radio off or started the modem again.
 9. A code entered while the SIM is known to be unlocked never costs a try or replaces the code that works.
+10. A stalled session whose audio has come back before `CLOSE` was returned isn't closed unless it stalls again. Audio never calls off or hurries anything that a modem fault has called for.
 
 ## Other rules
 - A new keeper switches the modem off for a second and then on, so that nothing is left over from an earlier run. It waits 4 seconds after any start before its first command.
@@ -31,6 +32,7 @@ SPEC.md is a brief, so these were decided here. REVIEWS.md has a case for most o
 - A remedy has worked if the modem is healthy 5 minutes later. Until then, three more faults get the next remedy. After a power cycle, the remedies begin again.
 - An open session is asked about every 5 seconds, and so is a missing SIM, code or network.
 - Failures to attach or open only count against the network and the attachment that they happened on. A session that has been open takes at least one more failure before either is taken down.
+- A stall whose audio comes back still counts as a failed try, but the audio shows that the session was open, so a teardown takes another. The status stays stalled until the check has found the session open.
 - A search's 10 minutes begin again when the SIM is found missing or locked.
 - The wait between network retries starts afresh once a session has worked for 30 seconds.
 - Those 30 seconds and the audio timeout count a session's time online. They stand still during a fade or a fault that the session outlives.

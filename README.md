@@ -83,10 +83,13 @@ After any setback it asks about the SIM, the network, the data service and the s
 | No network | Waits, and turns the radio off and on every 10 minutes |
 | It can't attach | Tries three times, and then turns the radio off and on |
 | The session won't open, or its audio stops | Tries three times, attaches afresh, tries three more, and then turns the radio off and on |
+| The audio comes back before `CLOSE` has been returned | Checks at once, and keeps the session if it's open, with a fresh audio timeout. The stall still lengthens later waits |
 | The station refuses or hangs up | Opens the session again |
 | Damage on the line | Believes nothing until the modem has marked the start of a frame |
 | Damage while it's attaching or opening | Doesn't hold it against the modem once a clean check has got back to either step. A try that's interrupted 30 seconds or more after it began has failed |
 | The modem is silent or faulty three times in a row | Sends `RESTART`. After three more it pulls the reset pin, and after three more it cuts the power |
+
+So a session that only trickles is kept, however little audio gets through.
 
 ## What's proved
 The laws are in proved.stet and laws/. Those about `step` pass it a closure that keeps the audio or drops it, so they say nothing of what yours does.
@@ -109,13 +112,14 @@ The laws are in proved.stet and laws/. Those about `step` pass it a closure that
 - After the first power-up, the reset pin only follows a restart command, and a power cut only follows the reset pin.
 - A running modem with no other fault is never restarted, reset or switched off for damage on the line, in any coverage, so long as a clean check comes before the next damage. That's one that finds the session open, finds no SIM or network, or sends its next command after finding the data service or the session down.
 - Once the keeper has found that the network is back, or has been online, it doesn't detach or turn the radio off until it has tried to attach or open, the audio has stopped, or the network is lost again.
+- `CLOSE` is only sent after a stall with no audio heard since, or to repeat one that wasn't confirmed. A stalled keeper isn't online again until audio has come before `CLOSE`, or `CLOSE` has been confirmed. Audio changes no count of the modem's faults and no remedy, and ends no wait unless the status is stalled.
 - A code that's in the record is never sent, whatever the modem says, whatever is entered and however often the box restarts with its latest record. A code gets there once the SIM has answered `WRONG CODE` in time, and the configured one once the SIM has answered `OK` to another.
 - From when the keeper finds the SIM unlocked until it next finds it locked, each code is refused. At other times a code of 4 to 8 digits is taken, unless it was rejected or another is being tried. A refusal changes nothing, and the only code that's sent is the last one taken, or else the configured one.
 - A record reads back as it was written, and no other bytes are accepted. Its count changes just when it does.
 - Any bars that are shown are the latest report, read since the keeper last found the network lost, turned the radio off or started the modem again. It counts as having had a network once it's told `NET UP` or goes online. A report that follows `+NET DOWN` stands through the search's replies.
 
 ## What's only tested
-- That the connection does come back, from the right stage and after the waits above, that a silent session is noticed, that line errors neither put off nor hurry the network's remedies, and that a remedy takes three faults in a row. A keeper that never sent a code or never got online would keep the laws.
+- That the connection does come back, from the right stage and after the waits above, that a silent session is noticed, that audio brings a stalled one back at once, that line errors neither put off nor hurry the network's remedies, and that a remedy takes three faults in a row. A keeper that never sent a code or never got online would keep the laws.
 - That a rejection which was lost gets into the record, and that other reports of the signal are shown and kept.
 - That `Keeper.new` accepts good settings and its own record, that it and `enter_code` pass on what they're given, that a refused code gets the right reason, and that `status`, `signal`, `tries_left` and `rejected_count` show what the state machine holds.
 - That `send_audio` splits audio into blocks, and only sends it while online.

@@ -316,7 +316,7 @@ spec fn is_ladder_sound(session: Session, is_owed_a_try: Bool) -> Bool {
     and (if session.status is :online { is_owed_a_try })
     and (if is_owed_a_try {
       session.has_network
-        and network.teardown is none | some(:session)
+        and network.teardown is none | some(:session | :session_again)
         and network.attach_failures + Int(awaited is some(:attach)) < 3
         and network.session_failures + Int(awaited is some(:open)) < 3
         and (if in_hand is some(:radio_on) { network.search_ends is none })
@@ -374,7 +374,7 @@ pub fn only_a_silent_session_is_closed(
 
   var session = Session.new(code, audio_timeout), stall = Stall.over
   for (now, event) in history {
-    invariant session.is_consistent()
+    invariant session.is_consistent() and is_acting_on(session, stall)
 
     if event is :audio and stall is :silent { stall = :over }
     if answer_in(session, event) == :ok and session.exchange.awaited?.command == :close {
@@ -389,9 +389,24 @@ pub fn only_a_silent_session_is_closed(
       if stall is :over { return false }
       stall = :close_sent
     }
+
+    prove is_acting_on(session, stall) by { cases event }
   }
 
   true
+}
+
+spec fn is_acting_on(session: Session, stall: Stall) -> Bool {
+  teardown = session.network.teardown
+  awaited = session.exchange.awaited?.command
+
+  session.task is not :send(:close)
+    and (stall is :over or (session.task is not :send(_) and session.status is not :online))
+    and match stall {
+      :silent => teardown == :session and awaited is none | some(:sync)
+      :close_sent => teardown == :session_again and awaited is none | some(:sync | :close)
+      :over => teardown is none | some(:data | :radio) and awaited != :close
+    }
 }
 
 // Whether an event is the SIM's timely answer that rules a code out. Accepting any other code rules

@@ -90,13 +90,14 @@ pub fn ModemRecovery.note_healthy(edit self, now: MonotonicTime) {
   if now >= @probation_ends { @last_remedy = none }
 }
 
-// A stage to take down on purpose, so that it's set up afresh.
-pub type Teardown = session | data | radio
+// A stage to take down on purpose, so that it's set up afresh. `session` becomes `session_again`
+// once CLOSE has been sent, when it's too late to call it off.
+pub type Teardown = session | session_again | data | radio
 
 pub table command_for(teardown: Teardown) -> Command {
-  :session => :close
-  :data    => :detach
-  :radio   => :radio_off
+  :session or :session_again => :close
+  :data                      => :detach
+  :radio                     => :radio_off
 }
 
 // A count that stops once it calls for a teardown.
@@ -110,7 +111,8 @@ pub data Try { command: Command, deadline: MonotonicTime }
 // out may have succeeded since. Failures are no evidence against a stage that was set up after
 // them.
 pub type NetworkRecovery {
-  // This stays set until the modem has confirmed it, or a new network has made it needless.
+  // This stays set until the modem has confirmed it, or a new network or audio has made it
+  // needless.
   pub readonly teardown: Teardown? = none,
   pub readonly attach_failures: Failures = 0,
   pub readonly session_failures: Failures = 0,
@@ -156,6 +158,14 @@ pub fn NetworkRecovery.note_stall(edit self) -> Duration {
   @note_open_failed()
 }
 
+// The stalled session works after all. The stall still lengthens later waits.
+pub fn NetworkRecovery.call_off_close(edit self) {
+  @teardown = none
+  @note_opened()
+}
+
+pub fn NetworkRecovery.note_close_sent(edit self) { @teardown = :session_again }
+
 pub fn NetworkRecovery.note_attached(edit self) { @attach_failures = 0 }
 
 // The last try has worked, even if it had timed out, so a teardown takes another failure. The
@@ -191,7 +201,7 @@ pub fn NetworkRecovery.note_search_over(edit self) { @search_ends = none }
 
 // The ladder begins again. A session can outlive a fade, so one that had stalled is still closed.
 pub fn NetworkRecovery.note_new_network(edit self) {
-  teardown = if @teardown == :session { @teardown } else { none }
+  teardown = if @teardown is some(:session | :session_again) { @teardown } else { none }
   self = NetworkRecovery { teardown, backoff: @backoff }
 }
 

@@ -228,7 +228,16 @@ pub fn Session.receive_notice(edit self, notice: Notice, now: MonotonicTime) {
   }
 }
 
-pub fn Session.heard_audio(edit self, now: MonotonicTime) { @uptime.note_audio(now) }
+pub fn Session.heard_audio(edit self, now: MonotonicTime) {
+  // Audio only ever ends a stall's own wait, and leaves alone whatever a fault has called for.
+  claim identical(self, Session { ..old self, uptime: @uptime, network: @network, due: @due })
+  claim @due == old @due or @status is :down(:stalled)
+
+  @uptime.note_audio(now)
+  if @network.teardown != :session { return }
+  @network.call_off_close()
+  if @task is :check and @status is :down(:stalled) { @due = now }
+}
 
 // The parser has lost its place, and hears nothing until the modem is asked to sync.
 pub fn Session.line_damaged(edit self, now: MonotonicTime) {
@@ -381,6 +390,7 @@ fn Session.schedule(edit self, task: Task, due: MonotonicTime) {
 
 fn Session.start(edit self, command: Command, now: MonotonicTime) -> Order {
   if command is :radio_off { @forget_network() }
+  if command is :close { @network.note_close_sent() }
   if exchange.waits_for_network(command) {
     @modem.excuse_last_fault()
     @network.note_trying(command, now + exchange.network_timeout)

@@ -742,3 +742,55 @@ test "a try's thirty seconds aren't taken over by the next try" {
 
   _ = script.expect_command(:detach)
 }
+
+// The session has just stalled for the third time in a row, so CLOSE is due in two seconds.
+fn stalled() -> Script {
+  var script = online(audio_timeout: 3s)
+  for delay in [3s, 4s] {
+    script.answer(:close, :ok, delay)
+    script.reopen()
+  }
+
+  script.now += 3s
+  expect script.session.advance(script.now) is none and script.session.status == :down(:stalled)
+  script
+}
+
+test "audio calls off the close until the last moment, and the session is then asked about" {
+  var script = stalled()
+  script.now += each(0s, 1s, 2s)
+  script.session.heard_audio(script.now)
+  script.confirm_registered()
+  script.answer(:ask_data, :attached(true))
+  expect script.session.status == :down(:stalled)
+  if each(true, false) {
+    script.answer(:ask_session, :session_open(true))
+    _ = script.expect_command(:close, 3s + 4s)
+  } else {
+    script.answer(:ask_session, :session_open(false))
+    _ = script.expect_command(:open)
+  }
+}
+
+test "audio doesn't call off a CLOSE that has been sent" {
+  var script = stalled()
+  _ = script.expect_command(:close, 2s)
+  script.session.heard_audio(script.now)
+  script.answer(:close, :error, 2s)
+  script.session.heard_audio(script.now)
+  _ = script.expect_command(:close, 1s)
+}
+
+test "audio calls off the close during a fault, and none of the fault's waits or remedies" {
+  var script = stalled()
+  script.session.line_damaged(script.now)
+  for _ in 0..each(1..=14) { _ = script.next_order() }
+
+  var unaware = copy script
+  script.session.heard_audio(script.now)
+  for _ in 0..14 { expect script.next_order() == unaware.next_order() }
+
+  while script.next_order().1 is not :send(_, :sync) {}
+  script.session.receive_reply(script.session.exchange.last_tag, :ok, script.now)
+  _ = script.expect_command(:ask_sim)
+}

@@ -1,20 +1,13 @@
 # Notes
 
 ## Open questions
-SPEC.md is a brief, so these were decided here. REVIEWS.md has a case for most of them, and the alternatives.
 - **Should a line error end a stall's wait?** It doesn't, as it ends no other wait. The keeper then hears no audio until its `SYNC`, which comes just before `CLOSE`. So a session whose audio came back unheard is still closed, which rule 10 could be read to forbid.
-- **Should rule 1 cover the audio that's sent?** It only covers what's received. PROTOCOL.md gives a modem that starts partway through a block no way to find its place, so it reads the rest as commands.
-- **Should a bad record have its own `BadSetting` case?** It's refused as `unlock_code`, because a new case would stop a program that matches on every case from building. A program can tell the two apart by calling `Keeper.new` without the record.
-- **Can "never retried" outlast every restart?** Only with the record. If the box restarts after the SIM has accepted the right code, and before any record with the configured code in it was saved, nothing shows that the configured code is wrong, and it's sent once more.
-- **What does the invented modem speak?** PROTOCOL.md. It repeats a tag in each reply, and can mark the start of a frame with padding that no audio can imitate. A real modem would need other ways to do both.
-- **What if the serial line itself loses or changes bytes?** No counted format can always tell. Rules 1 and 2 assume that the program reports its UART's errors. Damage that isn't reported is caught if it breaks a line or a block's ending.
-- **Does audio go both ways?** SPEC.md only speaks of receiving it, but a guest has to be heard, so the package sends it too.
 
 ## Rules that must always hold
-1. Audio is never mistaken for a modem message, whatever it spells and however it's split up.
+1. On a line whose damage is reported, received audio is never mistaken for a modem message, whatever it spells and however it's split up.
 2. A reply that arrives after its timeout never completes a later command.
 3. Poor coverage never restarts, resets or power cycles the modem, alone or with line errors that are each followed by a clean check.
-4. An unlock code that the SIM rejected is never sent again, even if the rejection was lost. Across restarts that takes the record: a code that's in it is never sent, whatever is entered, and it holds only rejected codes. With or without a record, restarts alone never cost a SIM more than one try.
+4. An unlock code that the SIM rejected is never sent again, even if the rejection was lost, so long as the SIM's count of tries still shows it. Across restarts that takes the record: a code that's in it is never sent, whatever is entered, and it holds only rejected codes. A code whose rejection was never read or saved may be sent once more. With or without a record, restarts alone never cost a SIM more than one try.
 5. The reset pin is only used after asking again and a restart command have failed, and the power is only cut after the reset pin has failed too.
 6. A dropped connection comes back by itself once its cause is gone, starting from the stage that was lost.
 7. Nothing that arrives on the line can crash the driver or make it use more memory.
@@ -37,7 +30,6 @@ SPEC.md is a brief, so these were decided here. REVIEWS.md has a case for most o
 - The wait between network retries starts afresh once a session has worked for 30 seconds.
 - Those 30 seconds and the audio timeout count a session's time online. They stand still during a fade or a fault that the session outlives.
 - A frame that pauses for 500 ms counts as damage. Audio that arrives between damage and the next sync is dropped.
-- A modem that restarts partway through a block can have its starting noise played as the rest of that block. One that starts slowly and noisily can make three faults by one crash, and then gets a `RESTART`.
 - Audio is played as it arrives, before its block's ending has been checked, and whatever the status is.
 - The configured code is only sent to a SIM that has all three tries left. One that has lost a try for any reason waits for a person, whose code may use its last try.
 - If the answer to a code is lost, the code counts as rejected if the SIM has since lost a try, and as accepted if the SIM is ready.

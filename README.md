@@ -89,7 +89,13 @@ After any setback it asks about the SIM, the network, the data service and the s
 | Damage while it's attaching or opening | Doesn't hold it against the modem once a clean check has got back to either step. A try that's interrupted 30 seconds or more after it began has failed |
 | The modem is silent or faulty three times in a row | Sends `RESTART`. After three more it pulls the reset pin, and after three more it cuts the power |
 
-So a session that only trickles is kept, however little audio gets through.
+## Limits
+- **A session that only trickles is kept,** however little audio gets through. But a line error during a stall's wait hides any audio that follows, so that session is still closed.
+- **Damage that isn't reported can turn audio into a message,** as when just a block's header is lost. It's only caught if it breaks a line or a block's ending.
+- **Audio that's sent can be read as a command,** by a modem that finishes starting partway through a block. Real audio is very unlikely to spell one.
+- **Pacing the audio that's sent is your program's job.** A long queue gets a healthy modem restarted.
+- **A code whose rejection was never read or saved may be sent once more,** when the SIM has its tries back.
+- **A crash of the modem can leave traces.** Partway through a block, it can play up to 1,024 bytes of noise. A slow and noisy start can get a needless `RESTART`. If `+BOOT` is lost during a search, that search's bars stay.
 
 ## What's proved
 The laws are in proved.stet and laws/. Those about `step` pass it a closure that keeps the audio or drops it, so they say nothing of what yours does.

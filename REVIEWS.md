@@ -13,7 +13,7 @@ I read the code and each law against SPEC.md, and built README.md's first exampl
 | The simulator is sent a block of 0 or 2,000 bytes | It panics, as for other bad frames | It accepted it, and a huge size overflowed |
 
 ### For the owner to decide
-Each was seen in a run, and is left as it is.
+Each was seen in a run. The owner has since had 1, 3 and 5 mended, and settled the rest as they stand, so README.md gives those as limits.
 1. **A code that's entered while online replaces the one that works.** I entered 5555 on a box that 1234 had unlocked. At the modem's next crash it lost a try and stayed off the air. It could be refused, but that takes a new `CodeRefused` case, which breaks programs that match on all of them.
 2. **Audio that's sent can be taken for a command.** The modem crashed unnoticed, and finished starting partway through a block that spelled `UNLOCK 0000`. The SIM lost a try. Real audio is very unlikely to spell that. To rule it out, the modem would have to ignore everything until the box had sent padding.
 3. **Line errors are punished harder in poor coverage.** With `ATTACH` unanswered and a reported error every 25 seconds, a modem that answered all else was restarted, reset and power cycled within 5 minutes. Online, each costs only a `SYNC`. Reaching `ATTACH` could count as healthy, but then a modem that fails just there needs a count of its own.
@@ -26,5 +26,5 @@ Each was seen in a run, and is left as it is.
 
 ### What the claims permit
 - A keeper that never gets online, or waits the wrong times, keeps every law. All of the driver's bugs above were in that gap. One new law covers needless teardowns, and generated tests cover the session's clocks.
-- The law on coverage says nothing once there has been one line error, which leaves room for 3.
-- The law on tries allows one lost try for each call of `enter_code`, however long ago, which leaves room for 1.
+- The law on coverage says nothing once there has been one line error, which left room for 3. A newer law covers it.
+- The law on tries allows one lost try for each call of `enter_code`, however long ago, which left room for 1. A newer law covers it.

@@ -355,8 +355,6 @@ proof fn an_order_keeps_the_ladder_sound(
         and order is not some(:send(_, :attach | :open))
         and not (session.status is :online and next.status is :down(:stalled)),
     )
-  } by {
-    cases session.task
   }
 }
 

@@ -1,19 +1,23 @@
 # Notes
 
 ## Open questions
-- **Should a line error end a stall's wait?** It doesn't, as it ends no other wait. The keeper then hears no audio until its `SYNC`, which comes just before `CLOSE`. So a session whose audio came back unheard is still closed, which rule 10 could be read to forbid.
+- **May a call shorten the later waits between tries to attach?** A session's failures lengthen those waits too. The ticket says that they stop counting at a call, and also that a call never hurries a remedy for attaching. A call takes out just the sessions' share, and leaves the wait that's under way, the count of tries and the data service's own share.
 
 ## Rules that must always hold
 1. On a line whose damage is reported, received audio is never mistaken for a modem message, whatever it spells and however it's split up.
 2. A reply that arrives after its timeout never completes a later command.
 3. Poor coverage never restarts, resets or power cycles the modem, alone or with line errors that are each followed by a clean check.
 4. An unlock code that the SIM rejected is never sent again, even if the rejection was lost, so long as the SIM's count of tries still shows it. Across restarts that takes the record: a code that's in it is never sent, whatever is entered, and it holds only rejected codes. A code whose rejection was never read or saved may be sent once more. With or without a record, restarts alone never cost a SIM more than one try.
-5. The reset pin is only used after asking again and a restart command have failed, and the power is only cut after the reset pin has failed too.
-6. A dropped connection comes back by itself once its cause is gone, starting from the stage that was lost.
+5. The reset pin is only used after asking again and a restart command have failed, and the power is only cut after the reset pin has failed too, or to switch off.
+6. A dropped connection that's still wanted comes back by itself once its cause is gone, starting from the stage that was lost.
 7. Nothing that arrives on the line can crash the driver or make it use more memory.
 8. The bars shown were reported since the keeper last found the network lost, turned the radio off or started the modem again.
 9. A code entered while the SIM is known to be unlocked never costs a try or replaces the code that works.
-10. A stalled session whose audio has come back before `CLOSE` was returned isn't closed unless it stalls again. Audio never calls off or hurries anything that a modem fault has called for.
+10. A stalled session whose audio has come back before `CLOSE` was returned isn't closed unless it stalls again or the program leaves it. Audio never calls off or hurries anything that a modem fault has called for.
+11. The guest only hears, and is only heard by, the station last asked for, and by none after hanging up or switching off, whatever is late, lost or damaged and reported.
+12. Switching off cuts the power within 5 seconds, with no remedy meanwhile, and the modem stays off until the program asks otherwise.
+13. No request gets a rejected code sent again, or gets a healthy modem restarted, reset or power cycled, other than by switching off.
+14. Calls and hang-ups, however frequent, never hurry, put off or call off a remedy for the modem, the search or attaching.
 
 ## Other rules
 - A new keeper switches the modem off for a second and then on, so that nothing is left over from an earlier run. It waits 4 seconds after any start before its first command.
@@ -27,12 +31,18 @@
 - Failures to attach or open only count against the network and the attachment that they happened on. A session that has been open takes at least one more failure before either is taken down.
 - A stall whose audio comes back still counts as a failed try, but the audio shows that the session was open, so a teardown takes another. The status stays stalled until the check has found the session open.
 - A search's 10 minutes begin again when the SIM is found missing or locked.
-- The wait between network retries starts afresh once a session has worked for 30 seconds.
+- The wait between network retries starts afresh once a session has worked, or the box has stood by, for 30 seconds.
 - Those 30 seconds and the audio timeout count a session's time online. They stand still during a fade or a fault that the session outlives.
 - A frame that pauses for 500 ms counts as damage. Audio that arrives between damage and the next sync is dropped.
-- Audio is played as it arrives, before its block's ending has been checked, and whatever the status is.
+- Audio is played as it arrives, before its block's ending has been checked, and whatever the status is, unless the keeper has left its station.
 - The configured code is only sent to a SIM that has all three tries left. One that has lost a try for any reason waits for a person, whose code may use its last try.
 - If the answer to a code is lost, the code counts as rejected if the SIM has since lost a try, and as accepted if the SIM is ready.
 - A signal report counts from when the keeper reads it, and one that comes during a search stands while that search goes on, even past a restart of the modem's own whose `+BOOT` is lost in noise. One that's read between `RADIO OFF` and its `OK` is dropped at the `OK`.
 - `+NET DOWN` always clears the signal, since the `+NET UP` before it may have been missed. After any sign of a network, so does a reply that it's searching, denied or off, or that the SIM is missing or locked.
 - A blocked SIM is only reported. The package doesn't unblock it.
+- A session counts as one that may be open from when `OPEN` is sent, or `LINK UP` is read, until `CLOSE` is confirmed or the modem is switched off. So one that was refused or has dropped still gets a `CLOSE` when it's left.
+- After a call or a hang-up, `CLOSE` waits for the answer to any command but `OPEN`, for an `ATTACH` that's due, and for any wait that the session didn't begin. A dropped data service's wait isn't the session's.
+- A hang-up forgets the session's failures as a call does, along with a `DETACH` or `RADIO OFF` that they had called for.
+- After a call, "hanging up" lasts until the next step or trouble, and "standing by" becomes opening at once.
+- Switching off cuts the power at the next step if no session may be open. Otherwise it does so when `CLOSE` is confirmed, when a remedy falls due, or after 4 seconds. That `CLOSE` only waits for one of the modem's own answers, or up to 3 seconds for a modem that's starting or has failed.
+- A call or a hang-up that comes before the power is cut calls the cut off. After the cut, the status stays "switched off" until the power is back, and no audio is played until the modem has answered `SYNC`.

@@ -23,7 +23,7 @@ A command is `AT#`, a decimal tag, a space, its words and CR LF. The reply repea
 | `DETACH` | `OK` | Detaches, and drops the session |
 | `LINK?` | `LINK UP`, `LINK DOWN` | Says whether the session is open |
 | `OPEN host port` | `OK`, `FAILED`, `REFUSED` | Opens the session. `REFUSED` comes from the station, so the network works |
-| `CLOSE` | `OK` | Closes the session |
+| `CLOSE` | `OK` | Closes the session, and cancels every `OPEN` that's still waiting. No audio of the closed session follows its `OK` |
 | `RESTART` | none | Starts the modem again |
 
 `ATTACH` and `OPEN` wait for the network, so their replies can take any time, or never come. Repeating one doesn't set it back. The modem answers all other commands itself, in order and within a second, whatever the coverage is and even while it waits for the network. Any command gets `ERROR` if the modem has an internal fault.

@@ -1,4 +1,4 @@
-// A modem that follows PROTOCOL.md, with a network and a station behind it, for trying a program
+// A modem that follows PROTOCOL.md, with a network and stations behind it, for trying a program
 // without the hardware. It shares no parsing with the driver, and panics on a line that isn't a
 // command.
 
@@ -9,6 +9,9 @@ import ./modem { Action, Pins }
 
 const search_time = 3s
 
+// Two stations are the same if their hosts are spelled alike and their ports are equal.
+pub data Station { host: Text, port: u16 }
+
 // The modem's surroundings, which a program may change at any time.
 pub data World {
   has_sim: Bool = true,
@@ -16,7 +19,9 @@ pub data World {
   tries_left: Int = 3,
   has_coverage: Bool = true,
   is_denied: Bool = false,
+  // While this is false, every station refuses. Otherwise just those in `refusing` do.
   station_accepts: Bool = true,
+  refusing: List<Station> = [],
   // How long ATTACH and OPEN take.
   network_delay: Duration = 1s,
 }
@@ -38,8 +43,8 @@ pub type Restart = command | reset_pin | power
 // Each level needs the ones before it.
 pub type Level = locked | unlocked | registered | attached | open
 
-// An ATTACH or an OPEN that's waiting for the network.
-data Attempt { tag: Text, from: Level, to: Level, ends: MonotonicTime }
+// An ATTACH or an OPEN that's waiting for the network. Only an OPEN has a station.
+data Attempt { tag: Text, from: Level, to: Level, ends: MonotonicTime, station: Station? = none }
 
 // A command that the modem hasn't got to yet.
 data Queued { tag: Text, command: Text, due: MonotonicTime }
@@ -57,7 +62,7 @@ pub type Modem {
   pub readonly commands: List<Text> = [],
   // Each code that the SIM has rejected.
   pub readonly wrong_codes: List<Text> = [],
-  // The audio that has reached the station.
+  // The audio that has reached any station.
   pub readonly station_heard: List<u8> = [],
 
   now: MonotonicTime = MonotonicTime.distant_past(),
@@ -72,6 +77,8 @@ pub type Modem {
   search_ends: MonotonicTime = MonotonicTime.distant_past(),
   queue: List<Queued> = [],
   attempts: List<Attempt> = [],
+  last_opened: Station? = none,
+  heard: Map<Station, List<u8>> = Map(),
   input: List<u8> = [],
   output: List<u8> = [],
 }
@@ -90,10 +97,7 @@ pub fn Modem.read(edit self, now: MonotonicTime) -> List<u8> {
   if @is_running() {
     @follow_world()
     @answer_queue()
-    for attempt in copy @attempts {
-      if now >= attempt.ends { @finish(attempt) }
-    }
-
+    for attempt in @attempts.filter(attempt => now >= attempt.ends) { @finish(attempt) }
     @attempts.retain(attempt => now < attempt.ends)
   }
 
@@ -121,7 +125,11 @@ pub fn Modem.write(edit self, bytes: [u8]) {
       end = start + size
       ending = @input.slice(end, end + 2) else return
       if ending != "\r\n" { panic("a block ends with CR LF") }
-      if @level is :open { @station_heard.extend(@input[start..end]) }
+      if @station() is some(station) {
+        @station_heard.extend(@input[start..end])
+        @heard.get_or_insert(station, []).extend(@input[start..end])
+      }
+
       @input.remove_range(0, end + 2)
     } else {
       @input.remove_range(0, start)
@@ -130,10 +138,20 @@ pub fn Modem.write(edit self, bytes: [u8]) {
   }
 }
 
-// The station sends a block of audio, which is lost unless the session is open.
-pub fn Modem.station_says(edit self, audio: [u8]) {
+// The station that the session is with, if one is open.
+pub fn Modem.station(self) -> Station? {
+  if @level is :open { @last_opened } else { none }
+}
+
+// The audio that has reached this station.
+pub fn Modem.heard_by(self, station: Station) -> List<u8> { @heard.get(station) else [] }
+
+// A station sends a block of audio, which is lost unless the session is with it. Without `from`,
+// it's whichever station the session is with.
+pub fn Modem.station_says(edit self, audio: [u8], from: Station? = none) {
   require 1 <= audio.size <= 1024
 
+  if from is not none and from != @station() { return }
   if @level is :open and @is_running() {
     @output.extend(concat(["+AUDIO {audio.size}\r\n", audio, "\r\n"]))
   }
@@ -276,8 +294,9 @@ fn Modem.reply_to(edit self, tag: Str, command: Str) -> Text? {
       @attempts.push(Attempt { tag, from: :registered, to: :attached, ends })
       return none
     }
-    ["OPEN", _, _] => {
-      @attempts.push(Attempt { tag, from: :attached, to: :open, ends })
+    ["OPEN", host, digits] => {
+      station = Station { host, port: parse_port(digits) else panic("not a command: {command}") }
+      @attempts.push(Attempt { tag, from: :attached, to: :open, ends, station })
       return none
     }
     ["RESTART"] => return "ERROR"  // It's only queued if the modem was broken when it came.
@@ -288,12 +307,17 @@ fn Modem.reply_to(edit self, tag: Str, command: Str) -> Text? {
       @fall_to(:unlocked)
     }
     ["DETACH"] => @fall_to(:registered)
-    ["CLOSE"] => @fall_to(:attached)
+    ["CLOSE"] => {
+      @attempts.retain(attempt => attempt.to is not :open)
+      @fall_to(:attached)
+    }
     else => panic("not a command: {command}")
   }
 
   "OK"
 }
+
+fn parse_port(digits: Str) -> u16? { u16.of(try digits.parse_digits(10)) }
 
 fn Modem.sim_state(self) -> Text {
   if not @world.has_sim { return "ABSENT" }
@@ -319,13 +343,20 @@ fn Modem.unlock(edit self, code: Str) -> Text {
   "OK"
 }
 
+fn World.accepts(self, station: Station) -> Bool { @station_accepts and not @refusing.has(station) }
+
 fn Modem.finish(edit self, attempt: Attempt) {
   if not @has(attempt.from) {
     @say("#{attempt.tag} FAILED")
-  } else if attempt.to is :open and not @world.station_accepts {
+  } else if attempt.station is some(station) and not @world.accepts(station) {
     @say("#{attempt.tag} REFUSED")
   } else {
-    if not @has(attempt.to) { @level = attempt.to }
+    // A session that's already open stays with its station, whichever one this OPEN names.
+    if not @has(attempt.to) {
+      @level = attempt.to
+      @last_opened = attempt.station
+    }
+
     @say("#{attempt.tag} OK")
   }
 }

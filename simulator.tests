@@ -93,3 +93,38 @@ test "a block is only accepted if the data sheet allows its size" {
 
   expect is_accepted == (size is 1 | 1024)
 }
+
+fn attached() -> Modem {
+  var modem = started()
+  _ = modem.read(at(5s))
+  expect modem.ask("AT#1 ATTACH internet", 6s) == "#1 OK\r\n"
+  modem
+}
+
+test "stations are told apart by host and port" {
+  studio = Station { host: "studio", port: 9000 }
+  other = each(Station { ..studio, host: "booth" }, Station { ..studio, port: 9001 })
+  var modem = attached()
+  modem.world.refusing = [other]
+  expect modem.ask("AT#2 OPEN {other.host} {other.port}", 7s) == "#2 REFUSED\r\n"
+  expect modem.station() is none
+  expect modem.ask("AT#3 OPEN studio 9000", 8s) == "#3 OK\r\n" and modem.station() == studio
+
+  modem.station_says("yes", from: studio)
+  modem.station_says("no", from: other)
+  expect modem.ask("AT+AUDIO 2\r\nhi", 8s) == "+AUDIO 3\r\nyes\r\n"
+  expect modem.heard_by(studio) == "hi" and modem.heard_by(other) == ""
+
+  modem.world.refusing = []
+  expect modem.ask("AT#4 OPEN {other.host} {other.port}", 9s) == "#4 OK\r\n"
+  expect modem.station() == studio
+  expect modem.ask("AT#5 CLOSE", 9s) == "#5 OK\r\n" and modem.station() is none
+  modem.station_says("late", from: studio)
+  expect modem.read(at(10s)) == ""
+}
+
+test "CLOSE cancels every OPEN that's waiting, and no ATTACH" {
+  var modem = attached()
+  modem.write("AT#2 OPEN studio 9000\r\nAT#3 ATTACH internet\r\nAT#4 OPEN booth 9000\r\n")
+  expect modem.ask("AT#5 CLOSE", 1m) == "#5 OK\r\n#3 OK\r\n" and modem.station() is none
+}

@@ -9,7 +9,7 @@ must only panic explicitly
 
 import ./driver/commands { Apn, Code, Destination, Host, Port }
 import ./driver/framing { Reading }
-import ./driver/listening { advanced, told }
+import ./driver/listening { advanced, audible, told }
 import ./driver/messages { max_block_size }
 import ./driver/parser { Parser }
 import ./driver/record
@@ -97,7 +97,8 @@ pub fn Keeper.new(settings: Settings, saved_record: [u8]? = none) -> Keeper fail
 }
 
 // Takes the bytes that have arrived since the last call, which may be none, and passes each run of
-// audio in them to `play`. A block that arrives in pieces is played in pieces.
+// audio in them to `play`. A block that arrives in pieces is played in pieces. The audio of a
+// station that has been left is dropped.
 pub fn Keeper.step(edit self, now: MonotonicTime, received: [u8], play: fn([u8])) -> Action {
   spec reading = (old self).reading(now, received)
   spec informed = told(old @session, reading.items, now)
@@ -107,7 +108,7 @@ pub fn Keeper.step(edit self, now: MonotonicTime, received: [u8], play: fn([u8])
   claim advanced(informed, now) returns _
   claim identical(@session, outcome.0) and order_in(result) == outcome.1
   claim @last_heard == if received.is_empty() { old @last_heard } else { now }
-  claim @played == old @played + framing.audio_in(reading.items)
+  claim @played == old @played + audible(old @session, reading.items, now)
 
   // The input comes first, so that a program that calls late doesn't make the modem look silent.
   if not received.is_empty() {
@@ -163,6 +164,9 @@ pub fn Keeper.send_audio<E>(self, audio: [u8], write: fn([u8]) fails E) fails Of
   }
 }
 
+// Leaves the station, and stands by with the data service up.
+pub fn Keeper.hang_up(edit self, now: MonotonicTime) { @session.hang_up(now) }
+
 // Call this when the UART reports an overrun, or a parity or framing error, before passing on any
 // byte that came after it. The keeper then believes nothing until it has found its place again.
 pub fn Keeper.report_line_error(edit self, now: MonotonicTime) {
@@ -202,7 +206,7 @@ fn Keeper.receive(edit self, received: [u8], now: MonotonicTime, play: fn([u8]))
 
   claim @parser.position() == reading.position
   claim identical(@session, told(old @session, reading.items, now))
-  claim @played == old @played + framing.audio_in(reading.items)
+  claim @played == old @played + audible(old @session, reading.items, now)
 
   var rest = received
   while not rest.is_empty() {
@@ -212,7 +216,7 @@ fn Keeper.receive(edit self, received: [u8], now: MonotonicTime, play: fn([u8]))
     invariant rest.size <= received.size and rest == received[done.size..]
     invariant @parser.position() == so_far.position
     invariant identical(@session, told(old @session, so_far.items, now))
-    invariant @played == old @played + framing.audio_in(so_far.items)
+    invariant @played == old @played + audible(old @session, so_far.items, now)
     decreases rest.size
 
     spec before = @session
@@ -229,8 +233,10 @@ fn Keeper.receive(edit self, received: [u8], now: MonotonicTime, play: fn([u8]))
       :nothing => {}
       :audio => {
         @session.heard_audio(now)
-        play(rest[..size])
-        @played = proof_only(@played + rest[..size])
+        if @session.is_on_call() {
+          play(rest[..size])
+          @played = proof_only(@played + rest[..size])
+        }
       }
       :message(:reply(tag, reply)) => @session.receive_reply(tag, reply, now)
       :message(:notice(notice)) => @session.receive_notice(notice, now)

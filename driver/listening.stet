@@ -23,6 +23,14 @@ pub spec fn told_one(session: Session, item: Item, now: MonotonicTime) -> Sessio
   next
 }
 
+// The audio that may be played, which is what comes while the session is on a call.
+pub spec fn audible(session: Session, items: [Item], now: MonotonicTime) -> [u8] {
+  last = items.last() else return []
+  earlier = items[..items.size - 1]
+  is_on_call = told(session, earlier, now).is_on_call()
+  audible(session, earlier, now) + if is_on_call and last is :audio(byte) { [byte] } else { [] }
+}
+
 // The session once it has been advanced, and the order that it gave.
 pub fn advanced(take session: Session, now: MonotonicTime) -> (Session, Order?) {
   order = session.advance(now)

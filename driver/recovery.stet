@@ -111,15 +111,19 @@ pub data Try { command: Command, deadline: MonotonicTime }
 // out may have succeeded since. Failures are no evidence against a stage that was set up after
 // them.
 pub type NetworkRecovery {
-  // This stays set until the modem has confirmed it, or a new network or audio has made it
-  // needless.
+  // This stays set until the modem has confirmed it, or a new network, audio or a request has made
+  // it needless.
   pub readonly teardown: Teardown? = none,
+  // Whether a session's failures called for the teardown, and not a search or tries to attach.
+  pub readonly is_teardown_for_session: Bool = false,
   pub readonly attach_failures: Failures = 0,
   pub readonly session_failures: Failures = 0,
   has_tried_reattaching: Bool = false,
   pub readonly current_try: Try? = none,
   pub readonly search_ends: MonotonicTime? = none,
   backoff: Backoff = Backoff {},
+  // What the backoff would be if only the data service's setbacks counted.
+  data_backoff: Backoff = Backoff {},
 }
 
 pub fn NetworkRecovery.new() -> NetworkRecovery { NetworkRecovery {} }
@@ -130,9 +134,14 @@ pub fn NetworkRecovery.note_setback(edit self) -> Duration {
   @backoff.next()
 }
 
+pub fn NetworkRecovery.note_data_setback(edit self) -> Duration {
+  _ = @data_backoff.next()
+  @note_setback()
+}
+
 pub fn NetworkRecovery.note_attach_failed(edit self) -> Duration {
   @attach_failures = min(@attach_failures + 1, failures_per_teardown)
-  @note_setback()
+  @note_data_setback()
 }
 
 pub fn NetworkRecovery.note_open_failed(edit self) -> Duration {
@@ -164,7 +173,24 @@ pub fn NetworkRecovery.call_off_close(edit self) {
   @note_opened()
 }
 
-pub fn NetworkRecovery.note_close_sent(edit self) { @teardown = :session_again }
+// CLOSE is also sent to leave a station, which is no part of any teardown.
+pub fn NetworkRecovery.note_close_sent(edit self) {
+  if @teardown == :session { @teardown = :session_again }
+}
+
+pub fn NetworkRecovery.note_closed(edit self) {
+  if @teardown == :session_again { @note_torn_down() }
+}
+
+// The failures of a station that has been left say nothing of the next one.
+pub fn NetworkRecovery.forget_session_failures(edit self) {
+  if @is_teardown_for_session or @teardown is some(:session | :session_again) { @teardown = none }
+  if @current_try?.command == :open { @current_try = none }
+  @is_teardown_for_session = false
+  @session_failures = 0
+  @has_tried_reattaching = false
+  @backoff = @data_backoff
+}
 
 pub fn NetworkRecovery.note_attached(edit self) { @attach_failures = 0 }
 
@@ -186,6 +212,7 @@ pub fn NetworkRecovery.note_session_missing(edit self) {
   if @session_failures < failures_per_teardown { return }
   @session_failures = 0
   @teardown = if @has_tried_reattaching { :radio } else { :data }
+  @is_teardown_for_session = true
   @has_tried_reattaching = not @has_tried_reattaching
 }
 
@@ -202,10 +229,11 @@ pub fn NetworkRecovery.note_search_over(edit self) { @search_ends = none }
 // The ladder begins again. A session can outlive a fade, so one that had stalled is still closed.
 pub fn NetworkRecovery.note_new_network(edit self) {
   teardown = if @teardown is some(:session | :session_again) { @teardown } else { none }
-  self = NetworkRecovery { teardown, backoff: @backoff }
+  self = NetworkRecovery { teardown, backoff: @backoff, data_backoff: @data_backoff }
 }
 
 pub fn NetworkRecovery.note_torn_down(edit self) {
   @teardown = none
+  @is_teardown_for_session = false
   @search_ends = none
 }

@@ -20,10 +20,10 @@ const reset_time = 200ms
 // The data sheet allows three seconds.
 const boot_time = 4s
 
-// How often to ask about an open session, or about something that the driver can only wait for.
+// How often to ask about what's up, or about something that the driver can only wait for.
 const poll_interval = 5s
 
-// A session that has worked for this long starts the network's backoff afresh.
+// Being online or standing by for this long starts the network's backoff afresh.
 const steady_time = 30s
 
 // The modem runs while it has power and isn't held in reset.
@@ -34,10 +34,18 @@ pub type Order = send(Tag, Command) | set_pins(Pins)
 // The next thing to do, once it's due.
 pub type Task = cut_power | hold_reset | let_run | restart | check | send(Command) | await_reply
 
+// The program's latest request.
+pub type Request = call | hang_up
+
+// Whether a session may be open, or may yet open. One that's `left` has to be closed.
+pub type Link = closed | in_use | left
+
 type NetworkNews = up | down | nothing
 
 pub type Session {
   pub readonly status: Status = :starting,
+  pub readonly request: Request = :call,
+  pub readonly link: Link = :closed,
   // This is none unless the SIM was locked when it was last asked.
   pub readonly tries_left: Tries? = none,
   pub readonly signal: Bars? = none,
@@ -85,6 +93,13 @@ pub fn Session.new(
   Session { lock: SimLock.new(code, rejected), audio_timeout }
 }
 
+// Whether a station is wanted, and no other can be on the line. Audio is only played while it is.
+pub fn Session.is_on_call(self) -> Bool { @request is :call and @link is :closed | :in_use }
+
+pub fn Session.hang_up(edit self, now: MonotonicTime) {
+  if @request is not :hang_up { @leave_station(:hang_up, now) }
+}
+
 // Notices timeouts, and returns the order that's due, if there is one.
 pub fn Session.advance(edit self, now: MonotonicTime) -> Order? {
   // What's awaited is what was sent, and the modem has at least two seconds to answer it.
@@ -128,6 +143,8 @@ pub fn Session.advance(edit self, now: MonotonicTime) -> Order? {
       :send(tag, :restart)
     }
     :check => @start(@first_command_of_check(), now)
+    // CLOSE cuts into a check, unless that would put off a try to attach.
+    :send(command) if @link is :left and command is not :attach => @start(:close, now)
     :send(command) => @start(command, now)
     :await_reply => none
   }
@@ -146,7 +163,8 @@ pub fn Session.receive_reply(edit self, tag: Tag, reply: Reply, now: MonotonicTi
       @needs_sync = false
       @schedule(:check, now)
     }
-    (:close | :detach | :radio_off, :ok) => {
+    (:close, :ok) => @session_is_closed(now)
+    (:detach | :radio_off, :ok) => {
       // A report that came ahead of this reply was made while the radio was still on.
       if command is :radio_off { @forget_network() }
       @network.note_torn_down()
@@ -177,10 +195,15 @@ pub fn Session.receive_reply(edit self, tag: Tag, reply: Reply, now: MonotonicTi
     (:ask_network, :network(:searching)) | (:radio_on, :ok) => @wait_for_network(:searching, now)
     (:ask_network, :network(:denied)) => @wait_for_network(:denied, now)
 
+    (:ask_data, :attached(true)) | (:attach, :ok) if not @is_on_call() => {
+      @network.note_attached()
+      @end_check_at_data(now)
+    }
     (:ask_data, :attached(true)) => {
       @network.note_attached()
       @send(:ask_session, now)
     }
+    (:ask_data, :attached(false)) if @status is :standing_by => @lose_session(:detached, now)
     (:ask_data, :attached(false)) => {
       @network.note_data_missing()
       @set_up(:attach, :attaching, now)
@@ -191,6 +214,10 @@ pub fn Session.receive_reply(edit self, tag: Tag, reply: Reply, now: MonotonicTi
     }
     (:attach, :failed) => @wait(:attach_failed, @network.note_attach_failed(), now)
 
+    (:ask_session, :session_open(is_open)) if not @is_on_call() => {
+      if is_open { @link = :left }
+      @end_check_at_data(now)
+    }
     (:ask_session, :session_open(false)) if @status is :online => @lose_session(:dropped, now)
     (:ask_session, :session_open(false)) => {
       @network.note_session_missing()
@@ -208,7 +235,7 @@ pub fn Session.receive_reply(edit self, tag: Tag, reply: Reply, now: MonotonicTi
 // Apart from what it says of the signal, a notice only brings a check forward. A check that's under
 // way carries on, since its next question or step will run into the same loss.
 pub fn Session.receive_notice(edit self, notice: Notice, now: MonotonicTime) {
-  is_online = @status is :online
+  is_up = @status is :online | :standing_by
   match notice {
     :signal(bars) => @signal = bars
     :booted => {
@@ -221,10 +248,10 @@ pub fn Session.receive_notice(edit self, notice: Notice, now: MonotonicTime) {
     }
     :network_down => {
       @forget_network()
-      if is_online or @is_awaiting_network() { @wait_for_network(:searching, now) }
+      if is_up or @is_awaiting_network() { @wait_for_network(:searching, now) }
     }
-    :data_down => if is_online { @lose_session(:detached, now) }
-    :session_down => if is_online { @lose_session(:dropped, now) }
+    :data_down => if is_up { @lose_session(:detached, now) }
+    :session_down => if @status is :online { @lose_session(:dropped, now) }
   }
 }
 
@@ -248,6 +275,25 @@ pub fn Session.line_damaged(edit self, now: MonotonicTime) {
 }
 
 pub fn Session.enter_code(edit self, code: Code) fails CodeRefused { @lock.enter(code) }
+
+// Only what concerns the session is cut short, so that no request disturbs a lower stage's remedy.
+fn Session.leave_station(edit self, request: Request, now: MonotonicTime) {
+  @request = request
+  if @link is :in_use { @link = :left }
+  if @status is :online | :opening { @change_status(:hanging_up, now) }
+  @uptime.end()
+  @network.forget_session_failures()
+  if @is_waiting_on_session() { @schedule(:check, now) }
+}
+
+// A question that has been asked isn't given up, since its silence may show that the modem is hung.
+fn Session.is_waiting_on_session(self) -> Bool {
+  match @task {
+    :check => @status is :down(trouble) and trouble.stage is :session
+    :send(command) => command is :ask_session | :open
+    else => @exchange.awaited?.command == :open
+  }
+}
 
 // Each stage needs the one before, so a reply about any of them may show if there's a network.
 table network_news(command: Command, reply: Reply) -> NetworkNews {
@@ -273,6 +319,7 @@ fn Session.forget_network(edit self) {
 
 fn Session.first_command_of_check(self) -> Command {
   if @needs_sync { return :sync }
+  if @link is :left { return :close }
   if @network.teardown is some(teardown) { recovery.command_for(teardown) } else { :ask_sim }
 }
 
@@ -280,7 +327,7 @@ fn Session.sim_is_locked(edit self, tries_left: Tries, now: MonotonicTime) {
   @tries_left = tries_left
   @network.note_search_over()
   if @lock.code_to_try(tries_left) is some(code) {
-    @status = :unlocking
+    @change_status(:unlocking, now)
     @send(:unlock(code), now)
   } else if tries_left == 0 {
     @wait(:sim_blocked, poll_interval, now)
@@ -315,9 +362,25 @@ fn Session.wait_for_network(edit self, trouble: Trouble, now: MonotonicTime) {
 fn Session.session_is_open(edit self, now: MonotonicTime) {
   if @status is not :online { @uptime.run(now) }
   @status = :online
+  @link = :in_use
   @network.note_opened()
   @modem.note_healthy(now)
   @schedule(:send(:ask_session), now + poll_interval)
+}
+
+fn Session.session_is_closed(edit self, now: MonotonicTime) {
+  @link = :closed
+  @network.note_closed()
+  @schedule(:check, now)
+}
+
+// Ends a check that has found the data service up, and mustn't go on to open a session.
+fn Session.end_check_at_data(edit self, now: MonotonicTime) {
+  @modem.note_healthy(now)
+  if @link is :left { return @schedule(:check, now) }
+  if @status is not :standing_by { @uptime.run(now) }
+  @status = :standing_by
+  @schedule(:send(:ask_sim), now + poll_interval)
 }
 
 // A modem can go on calling a session open long after its far end has gone.
@@ -328,7 +391,12 @@ fn Session.has_stalled(self, now: MonotonicTime) -> Bool {
 fn Session.lose_session(edit self, trouble: Trouble, now: MonotonicTime) {
   @go_down(trouble, now)  // This comes first, since it may start the backoff afresh.
   @uptime.end()
-  delay = if trouble is :stalled { @network.note_stall() } else { @network.note_setback() }
+  delay = match trouble {
+    :stalled => @network.note_stall()
+    :detached => @network.note_data_setback()
+    else => @network.note_setback()
+  }
+
   @wait(trouble, delay, now)
 }
 
@@ -370,13 +438,18 @@ fn Session.fault(edit self, trouble: Trouble, now: MonotonicTime) {
 }
 
 fn Session.go_down(edit self, trouble: Trouble, now: MonotonicTime) {
-  if @status is :online {
-    worked = if @audio_timeout is none { @uptime.total(now) } else { @uptime.until_last_audio() }
+  @change_status(:down(trouble), now)
+}
+
+fn Session.change_status(edit self, status: Status, now: MonotonicTime) {
+  if @status is :online | :standing_by {
+    needs_audio = @status is :online and @audio_timeout is not none
+    worked = if needs_audio { @uptime.until_last_audio() } else { @uptime.total(now) }
     if worked >= steady_time { @network = NetworkRecovery.new() }
     @uptime.pause(now)
   }
 
-  @status = :down(trouble)
+  @status = status
 }
 
 fn Session.send(edit self, command: Command, now: MonotonicTime) { @schedule(:send(command), now) }
@@ -390,6 +463,7 @@ fn Session.schedule(edit self, task: Task, due: MonotonicTime) {
 
 fn Session.start(edit self, command: Command, now: MonotonicTime) -> Order {
   if command is :radio_off { @forget_network() }
+  if command is :open { @link = :in_use }
   if command is :close { @network.note_close_sent() }
   if exchange.waits_for_network(command) {
     @modem.excuse_last_fault()

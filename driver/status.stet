@@ -23,7 +23,15 @@ pub table Trouble | stage: Stage | description: Str {
   stalled         | :session     | "the station's audio stopped"
 }
 
-pub type Status = starting | unlocking | attaching | opening | online | down(Trouble)
+pub type Status =
+  | starting
+  | unlocking
+  | attaching
+  | opening
+  | online
+  | hanging_up
+  | standing_by
+  | down(Trouble)
 
 Status is Shown {
   fn text(self) -> Text {
@@ -33,6 +41,8 @@ Status is Shown {
       :attaching => "attaching to the data service"
       :opening => "opening the session"
       :online => "online"
+      :hanging_up => "hanging up"
+      :standing_by => "standing by"
       :down(trouble) => trouble.description
     }
   }

@@ -1,4 +1,4 @@
-// How long a session has been online, and how long it has been silent.
+// How long a session has been online, and how long it has been silent. It also times a standby.
 //
 // A session can outlive a fade or a fault. Both clocks stand still during one, since the audio
 // couldn't be relied on to get through, and then carry on.

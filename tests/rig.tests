@@ -1,6 +1,6 @@
 // A guest's box: a keeper and a simulated modem, joined by a line that a test can spoil.
 
-import modem { CodeRefused, Keeper, Settings }
+import modem { CodeRefused, Keeper, Settings, Status }
 import ../simulator { Modem, Quirks, World }
 
 const tick = 50ms
@@ -51,6 +51,27 @@ pub fn Rig.tick(edit self) {
 
 pub fn Rig.run(edit self, time: Duration) {
   for _ in 0..time / tick { @tick() }
+}
+
+// Runs until the keeper has this status, and expects that to take no longer than the limit.
+pub fn Rig.reach(edit self, status: Status, limit: Duration) {
+  deadline = @now + limit
+  while @keeper.status() != status and @now < deadline { @tick() }
+  expect @keeper.status() == status
+}
+
+pub fn Rig.stay(edit self, status: Status, time: Duration) {
+  for _ in 0..time / tick {
+    @tick()
+    expect @keeper.status() == status
+  }
+}
+
+// Runs until the modem is next sent this command, and returns how long that took.
+pub fn Rig.time_to(edit self, command: Str) -> Duration {
+  (start, before) = (@now, @modem.commands.size)
+  while not @modem.commands[before..].has(command) { @tick() }
+  @now - start
 }
 
 // Returns the commands that changed something, without the questions.

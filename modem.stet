@@ -164,6 +164,20 @@ pub fn Keeper.send_audio<E>(self, audio: [u8], write: fn([u8]) fails E) fails Of
   }
 }
 
+// Leaves the station, and keeps a session with this one from now on. Nothing changes if it's
+// already the one that's wanted, with the same spelling and port.
+pub fn Keeper.call(edit self, now: MonotonicTime, host: Str, port: u16) fails BadSetting {
+  destination = Destination {
+    apn: @destination.apn,
+    host: Host.of(host) else fail :host,
+    port: Port.of(port) else fail :port,
+  }
+
+  if @session.request is :call and destination == @destination { return }
+  @destination = destination
+  @session.call(now)
+}
+
 // Leaves the station, and stands by with the data service up.
 pub fn Keeper.hang_up(edit self, now: MonotonicTime) { @session.hang_up(now) }
 

@@ -96,6 +96,16 @@ pub fn Session.new(
 // Whether a station is wanted, and no other can be on the line. Audio is only played while it is.
 pub fn Session.is_on_call(self) -> Bool { @request is :call and @link is :closed | :in_use }
 
+// Calls a station other than the one that's wanted, if any is. The keeper knows which.
+pub fn Session.call(edit self, now: MonotonicTime) {
+  @leave_station(:call, now)
+  if @status is :standing_by {
+    @change_status(:opening, now)
+    @uptime.end()
+    @due = now  // The next check opens the session, so it's brought forward.
+  }
+}
+
 pub fn Session.hang_up(edit self, now: MonotonicTime) {
   if @request is not :hang_up { @leave_station(:hang_up, now) }
 }

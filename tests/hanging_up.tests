@@ -2,9 +2,9 @@
 
 import modem { Offline }
 import ../simulator { World }
-import ./rig { Rig, on_air }
+import ./rig { Rig, on_air, studio }
 
-test "a box that hangs up closes its session once, and stands by" {
+test "a box that hangs up closes its session once, and stands by until it calls" {
   var rig = on_air()
   before = rig.modem.commands.size
   rig.played.clear()
@@ -16,6 +16,12 @@ test "a box that hangs up closes its session once, and stands by" {
   rig.stay(:standing_by, 15m)
   expect "{rig.keeper.status()}" == "standing by"
   expect rig.steps_taken(before) == ["CLOSE"] and rig.played == ""
+
+  rig.call(studio)
+  expect rig.keeper.status() == :opening
+  rig.reach(:online, 2s)
+  rig.expect_on_air()
+  expect rig.steps_taken(before) == ["CLOSE", "OPEN studio 9000"]
 }
 
 fn standing_by() -> Rig {

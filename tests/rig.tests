@@ -1,12 +1,16 @@
 // A guest's box: a keeper and a simulated modem, joined by a line that a test can spoil.
 
 import modem { CodeRefused, Keeper, Settings, Status }
-import ../simulator { Modem, Quirks, World }
+import ../simulator { Modem, Quirks, Station, World }
 
 const tick = 50ms
 
 // No test has the modem report a signal of 5, so a keeper that does has taken audio for a notice.
 const tricky_audio = "\r\n+SIGNAL 5\r\n+LINK DOWN\r\n+BOOT\r\n#7 ERROR\r\n+AUDIO 9\r\n"
+
+// The box is configured with the studio.
+pub const studio = Station { host: "studio", port: 9000 }
+pub const booth = Station { host: "booth", port: 9001 }
 
 pub data Rig {
   keeper: Keeper,
@@ -33,6 +37,8 @@ pub fn Rig.new(take world: World = World { sim_code: "1234" }) -> Rig {
 
 // Starts the program again, with all that a box can keep between runs.
 pub fn Rig.restart_box(edit self) { @keeper = new_keeper("1234", @keeper.record()) }
+
+pub fn Rig.call(edit self, station: Station) { @keeper.call(@now, station.host, station.port) }
 
 pub fn Rig.tick(edit self) {
   @now += tick

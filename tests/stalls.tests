@@ -3,7 +3,7 @@
 import ./rig { Rig, on_air }
 
 // The station has been silent for five minutes, and the next stall was two seconds ago.
-fn stalled() -> Rig {
+pub fn stalled() -> Rig {
   var rig = on_air()
   rig.is_station_silent = true
   rig.run(5m)

@@ -181,6 +181,10 @@ pub fn Keeper.call(edit self, now: MonotonicTime, host: Str, port: u16) fails Ba
 // Leaves the station, and stands by with the data service up.
 pub fn Keeper.hang_up(edit self, now: MonotonicTime) { @session.hang_up(now) }
 
+// Leaves the station and then cuts the power, within 5 seconds. Keep calling `step` until the
+// status is `:switched_off`. A later call or hang-up starts the modem again.
+pub fn Keeper.switch_off(edit self, now: MonotonicTime) { @session.switch_off(now) }
+
 // Call this when the UART reports an overrun, or a parity or framing error, before passing on any
 // byte that came after it. The keeper then believes nothing until it has found its place again.
 pub fn Keeper.report_line_error(edit self, now: MonotonicTime) {

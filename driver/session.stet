@@ -17,8 +17,12 @@ import ./uptime { Uptime }
 const power_off_time = 1s
 const reset_time = 200ms
 
-// The data sheet allows three seconds.
+// The data sheet allows the first, and a new start is given the second.
+const longest_boot = 3s
 const boot_time = 4s
+
+// Switching off waits this long for CLOSE. That leaves a slow program a second to cut the power.
+const closing_time = 4s
 
 // How often to ask about what's up, or about something that the driver can only wait for.
 const poll_interval = 5s
@@ -34,11 +38,12 @@ pub type Order = send(Tag, Command) | set_pins(Pins)
 // The next thing to do, once it's due.
 pub type Task = cut_power | hold_reset | let_run | restart | check | send(Command) | await_reply
 
-// The program's latest request.
-pub type Request = call | hang_up
+// The program's latest request. `switch_off` holds when it was made.
+pub type Request = call | hang_up | switch_off(MonotonicTime)
 
-// Whether a session may be open, or may yet open. One that's `left` has to be closed.
-pub type Link = closed | in_use | left
+// Whether a session may be open, or may yet open. One that's `left` has to be closed. One that's
+// `cut_off` went with the power, but its audio may be on the line until the modem has next synced.
+pub type Link = closed | in_use | left | cut_off
 
 type NetworkNews = up | down | nothing
 
@@ -110,6 +115,10 @@ pub fn Session.hang_up(edit self, now: MonotonicTime) {
   if @request is not :hang_up { @leave_station(:hang_up, now) }
 }
 
+pub fn Session.switch_off(edit self, now: MonotonicTime) {
+  if @request is not :switch_off(_) { @leave_station(:switch_off(now), now) }
+}
+
 // Notices timeouts, and returns the order that's due, if there is one.
 pub fn Session.advance(edit self, now: MonotonicTime) -> Order? {
   // What's awaited is what was sent, and the modem has at least two seconds to answer it.
@@ -126,14 +135,16 @@ pub fn Session.advance(edit self, now: MonotonicTime) -> Order? {
 
   if @exchange.expire(now) is some(command) { @timed_out(command, now) }
   if @has_stalled(now) { @lose_session(:stalled, now) }
+  if @request is :switch_off(asked_at) {
+    if @status is :switched_off { return none }
+    if not @may_still_close(now - asked_at) { return @power_down(now) }
+    if @is_holding_up_close(now - asked_at) { @schedule(:check, now) }
+  }
+
   if now < @due { return none }
 
   match @task {
-    :cut_power => {
-      @forget_network()
-      @schedule(:let_run, now + power_off_time)
-      :set_pins(Pins { power: false, reset: false })
-    }
+    :cut_power => @cut_power(now)
     :hold_reset => {
       @forget_network()
       @schedule(:let_run, now + reset_time)
@@ -141,6 +152,7 @@ pub fn Session.advance(edit self, now: MonotonicTime) -> Order? {
     }
     :let_run => {
       @forget_network()  // A report may have been on its way when the modem was stopped.
+      if @status is :switched_off { @status = :starting }
       @schedule(:check, now + boot_time)
       :set_pins(Pins { power: true, reset: false })
     }
@@ -171,6 +183,7 @@ pub fn Session.receive_reply(edit self, tag: Tag, reply: Reply, now: MonotonicTi
   match (command, reply) {
     (:sync, :ok) => {
       @needs_sync = false
+      if @link is :cut_off { @link = :closed }
       @schedule(:check, now)
     }
     (:close, :ok) => @session_is_closed(now)
@@ -245,6 +258,7 @@ pub fn Session.receive_reply(edit self, tag: Tag, reply: Reply, now: MonotonicTi
 // Apart from what it says of the signal, a notice only brings a check forward. A check that's under
 // way carries on, since its next question or step will run into the same loss.
 pub fn Session.receive_notice(edit self, notice: Notice, now: MonotonicTime) {
+  if @status is :switched_off { return }
   is_up = @status is :online | :standing_by
   match notice {
     :signal(bars) => @signal = bars
@@ -303,6 +317,38 @@ fn Session.is_waiting_on_session(self) -> Bool {
     :send(command) => command is :ask_session | :open
     else => @exchange.awaited?.command == :open
   }
+}
+
+// Whether switching off should go on waiting for CLOSE. A remedy that's due ends the wait.
+fn Session.may_still_close(self, waited: Duration) -> Bool {
+  @link is :left and waited < closing_time and @task is :check | :send(_) | :await_reply
+}
+
+// Whether switching off should drop the task for CLOSE. A modem that may be starting is given time
+// to, since its silence would count against it if the program then changed its mind.
+fn Session.is_holding_up_close(self, waited: Duration) -> Bool {
+  may_be_starting = @status is :down(trouble) and trouble.stage is :modem and waited < longest_boot
+  match @task {
+    :check => not may_be_starting
+    :send(_) => true
+    else => @is_awaiting_network()
+  }
+}
+
+// The modem's next start is left ready, and `advance` holds it back until it's wanted.
+fn Session.power_down(edit self, now: MonotonicTime) -> Order {
+  @status = :switched_off
+  @link = :cut_off
+  @needs_sync = true
+  @modem = ModemRecovery.new()
+  @network = NetworkRecovery.new()
+  @cut_power(now)
+}
+
+fn Session.cut_power(edit self, now: MonotonicTime) -> Order {
+  @forget_network()
+  @schedule(:let_run, now + power_off_time)
+  :set_pins(Pins { power: false, reset: false })
 }
 
 // Each stage needs the one before, so a reply about any of them may show if there's a network.

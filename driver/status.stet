@@ -31,6 +31,7 @@ pub type Status =
   | online
   | hanging_up
   | standing_by
+  | switched_off
   | down(Trouble)
 
 Status is Shown {
@@ -43,6 +44,7 @@ Status is Shown {
       :online => "online"
       :hanging_up => "hanging up"
       :standing_by => "standing by"
+      :switched_off => "switched off"
       :down(trouble) => trouble.description
     }
   }

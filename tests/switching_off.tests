@@ -1,0 +1,147 @@
+// A program that switches the modem off, and starts it again.
+
+import modem { Offline, Pins }
+import ../simulator { Restart, World }
+import ./rig { Rig, booth, each_awkward_modem, new_keeper, on_air, on_air_with, studio }
+
+fn switch_off(edit rig: Rig, limit: Duration = 1s) {
+  rig.keeper.switch_off(rig.now)
+  rig.reach(:switched_off, limit)
+}
+
+test "a box closes its session before it cuts the power, and then ignores the line" {
+  var rig = on_air()
+  before = rig.modem.commands.size
+  rig.played.clear()
+  rig.keeper.switch_off(rig.now)
+  expect rig.keeper.status() == :hanging_up
+  expect rig.keeper.send_audio("Bye", _ => {}) fails Offline {}
+  rig.reach(:switched_off, 1s)
+  expect rig.modem.commands[before..] == ["CLOSE"] and rig.modem.restarts == [Restart.power]
+
+  frames = concat([List.filled(1025, u8(0x16)), "+AUDIO 2\r\nhi\r\n+BOOT\r\n+SIGNAL 4\r\n"])
+  for second in 0..3600 {
+    rig.now += 1s
+    if second % 7 == 6 { rig.keeper.report_line_error(rig.now) }
+    received = concat([frames, if second % 3 == 2 { "?~\r\n" } else { "" }])
+    expect rig.keeper.step(rig.now, received, audio => rig.played.extend(audio)) is :nothing
+    expect "{rig.keeper.status()}" == "switched off" and rig.keeper.signal() is none
+  }
+
+  expect rig.played == ""
+  rig.call(booth)
+  rig.reach(:online, 15s)
+  rig.expect_on_air()
+  expect rig.modem.station() == booth
+}
+
+test "a hung modem is switched off without a remedy, and gets its whole second without power" {
+  var rig = on_air()
+  rig.modem.hang(until: :power)
+  for _ in 0..3 {
+    rig.keeper.switch_off(rig.now)  // Asking again doesn't put it off.
+    rig.run(1s)
+  }
+
+  switch_off(edit rig, 2s)
+  expect rig.modem.restarts == [Restart.power]
+
+  rig.run(200ms)
+  rig.call(booth)
+  rig.now += 800ms
+  expect rig.keeper.step(rig.now - 1us, "", _ => {}) is :nothing
+  expect rig.keeper.step(rig.now, "", _ => {}) == :set_pins(Pins { power: true, reset: false })
+}
+
+test "switching off starts no remedy, however near one is, and the remedies then begin afresh" {
+  var rig = on_air()
+  rig.loses_commands = true
+  rig.run(each(0..60) * 1s)
+  before = rig.modem.restarts.size
+  rig.keeper.switch_off(rig.now)
+  for _ in 0..100 {
+    rig.now += 50ms
+    action = rig.keeper.step(rig.now, "", _ => {})
+    match action {
+      :nothing => {}
+      :write(line) => expect line.bytes().ends_with(" CLOSE\r\n")
+      :set_pins(_) => rig.modem.apply(action)
+    }
+  }
+
+  expect rig.keeper.status() == :switched_off and rig.modem.restarts[before..] == [Restart.power]
+
+  rig.loses_commands = false
+  rig.modem.hang(until: :command)
+  rig.keeper.hang_up(rig.now)
+  rig.reach(:starting, 1s)
+  expect rig.time_to("RESTART") == 4s + 2s + 2s + 1s + 2s
+  rig.reach(:standing_by, 15s)
+}
+
+test "entered and rejected codes are remembered while the modem is off" {
+  var rig = Rig.new()
+  rig.keeper = new_keeper("1111")
+  _ = rig.time_to("UNLOCK 1111")
+  expect rig.modem.read(rig.now).contains("WRONG CODE")
+  switch_off(edit rig)
+  rig.run(1m)
+  rig.call(studio)
+  rig.run(30s)
+  expect rig.keeper.status() == :down(:code_rejected) and rig.keeper.tries_left() == 2
+
+  rig.keeper.enter_code("1234")
+  rig.reach(:online, 15s)
+  switch_off(edit rig)
+  rig.run(1m)
+  rig.call(studio)
+  rig.reach(:online, 15s)
+  expect rig.codes_sent() == ["1111", "1234", "1234"] and rig.modem.world.tries_left == 3
+}
+
+test "a box that's switched off before its first step never starts the modem" {
+  var rig = Rig.new()
+  rig.keeper.switch_off(rig.now)
+  expect rig.keeper.step(rig.now, "", _ => {}) == :set_pins(Pins { power: false, reset: false })
+  expect rig.keeper.step(rig.now + 1h, "", _ => {}) is :nothing
+  expect rig.keeper.status() == :switched_off
+}
+
+test "a call that comes before the cut calls it off, but not the CLOSE" {
+  var rig = on_air()
+  before = rig.modem.commands.size
+  rig.keeper.switch_off(rig.now)
+  rig.run(each(0s, 50ms))
+  rig.call(studio)
+  rig.reach(:online, 2s)
+  expect rig.steps_taken(before) == ["CLOSE", "OPEN studio 9000"] and rig.modem.restarts == []
+}
+
+test "CLOSE comes before the cut, whatever the keeper was waiting for" {
+  var rig = on_air_with(each_awkward_modem())
+  rig.modem.world = each(World { has_coverage: false }, World { network_delay: 1h })
+  rig.modem.drop_data()
+  rig.run(each(1s, 10s))
+  if each(false, true) { rig.keeper.report_line_error(rig.now) }
+  switch_off(edit rig, 2100ms)
+  expect rig.modem.commands.last() == "CLOSE"
+}
+
+test "audio that was held up from before the cut isn't played to the next call" {
+  var rig = on_air()
+  rig.played.clear()
+  (rig.bytes_per_tick, rig.loses_commands) = (0, true)
+  switch_off(edit rig, 5s)
+  before = rig.modem.commands.size
+  rig.call(booth)
+  rig.loses_commands = false
+
+  // The longest delay leaves the first SYNC's answer behind so much audio that it's late.
+  (delay, syncs) = each((0s, "SYNC"), (2s, "SYNC"), (6s, "SYNC, SYNC"))
+  rig.run(delay)
+  rig.bytes_per_tick = 576
+  rig.reach(:online, 15s)
+  expect rig.played == ""
+  expect rig.steps_taken(before).join(", ")
+    == "{syncs}, UNLOCK 1234, ATTACH internet, OPEN booth 9001"
+}

@@ -24,7 +24,7 @@
 - `ATTACH` and `OPEN` time out after 30 seconds, and other commands after 2. Only the second kind of timeout counts against the modem.
 - A reply that's passed to `step` after its deadline still counts if no earlier `step` saw the deadline pass, so a slow program doesn't get a healthy modem reset.
 - The modem's faults are silence, `ERROR`, a reply that doesn't fit its command, an unexpected `+BOOT` and damage on the line. The last two don't count while the keeper is waiting to retry.
-- Faults are in a row until a check has run to its end, as one that calls for `DETACH` or `RADIO OFF` has. Damage while the status is attaching or opening is taken back, with its effect on later waits, once the next check sends `ATTACH` or `OPEN` with no other fault. It counts until then, so it can still be a third fault.
+- Faults are in a row until a check has run to its end, as one that calls for `DETACH` or `RADIO OFF` has, or one whose `OPEN` a request has cancelled with no fault. Damage while the status is attaching, opening or hanging up is taken back, with its effect on later waits, once the next check sends `ATTACH` or `OPEN` with no other fault. It counts until then, so it can still be a third fault.
 - A try to attach or open keeps its 30 seconds when its command is sent again after a fault. Damage that interrupts it after those counts as its failure, and the next check follows without the network's wait.
 - A remedy has worked if the modem is healthy 5 minutes later. Until then, three more faults get the next remedy. After a power cycle, the remedies begin again.
 - An open session is asked about every 5 seconds, and so is a missing SIM, code or network.
@@ -46,3 +46,4 @@
 - After a call, "hanging up" lasts until the next step or trouble, and "standing by" becomes opening at once.
 - Switching off cuts the power at the next step if no session may be open. Otherwise it does so when `CLOSE` is confirmed, when a remedy falls due, or after 4 seconds. That `CLOSE` only waits for one of the modem's own answers, or up to 3 seconds for a modem that's starting or has failed.
 - A call or a hang-up that comes before the power is cut calls the cut off. After the cut, the status stays "switched off" until the power is back, and no audio is played until the modem has answered `SYNC`.
+- Standing by asks nothing of a session, so it finds no fault in `LINK?` or `OPEN`, and clears none of their errors. Those count again at the next one. An `ERROR` to an `OPEN` that `CLOSE` has overtaken counts when `CLOSE` is confirmed, unless another fault came first.

@@ -11,8 +11,17 @@ pub const network_timeout = 30s
 
 pub data Awaited { command: Command, deadline: MonotonicTime }
 
+// An OPEN that was dropped for CLOSE. Its outcome no longer matters, but ERROR still shows a fault.
+pub data Overtaken { tag: Tag, deadline: MonotonicTime, got_error: Bool = false }
+
 // The command that's awaited is always the one with the last tag.
-pub type Exchange { pub readonly last_tag: Size = 0, pub readonly awaited: Awaited? = none }
+pub type Exchange {
+  pub readonly last_tag: Size = 0,
+  pub readonly awaited: Awaited? = none,
+  pub readonly overtaken: Overtaken? = none,
+}
+  claim if @overtaken is some(overtaken) { overtaken.tag + Int(@awaited is not none) <= @last_tag }
+
   // Once a command is over, it stays over.
   claim every method {
     every tag: Tag {
@@ -24,7 +33,7 @@ pub fn Exchange.new() -> Exchange { Exchange {} }
 
 // Whether a command was sent with this tag, and has since been answered or given up on.
 pub spec fn Exchange.is_over(self, tag: Int) -> Bool {
-  tag < @last_tag or (tag == @last_tag and @awaited is none)
+  (tag < @last_tag or (tag == @last_tag and @awaited is none)) and @overtaken?.tag != tag
 }
 
 // Starts to await a command, in place of any other, and returns the tag to send it with.
@@ -50,11 +59,25 @@ pub fn Exchange.complete(edit self, tag: Tag) -> Command? {
 pub fn Exchange.expire(edit self, now: MonotonicTime) -> Command? {
   claim if result is not none { @is_over(old @last_tag) }
 
+  if @overtaken is some(overtaken) and now >= overtaken.deadline { @overtaken = none }
   if now < (try @awaited).deadline { return none }
   @awaited.take()?.command
 }
 
 pub fn Exchange.abandon(edit self) { @awaited = none }
+
+// Stops awaiting the command, but goes on listening for its ERROR until its deadline.
+pub fn Exchange.overtake(edit self) {
+  awaited = @awaited.take() else return
+  @overtaken = Overtaken { tag: @last_tag, deadline: awaited.deadline }
+}
+
+pub fn Exchange.note_error(edit self, tag: Tag) {
+  if edit @overtaken is some(overtaken) and overtaken.tag == tag { overtaken.got_error = true }
+}
+
+// Stops listening for the overtaken command, and returns whether it got ERROR.
+pub fn Exchange.settle_overtaken(edit self) -> Bool { @overtaken.take()?.got_error == true }
 
 // Whether the reply depends on coverage, so that its absence says nothing about the modem.
 pub fn waits_for_network(command: Command) -> Bool { command is :attach | :open }

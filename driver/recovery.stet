@@ -34,13 +34,16 @@ pub type Response = retry_after(Duration) | apply(Remedy)
 pub type ModemRecovery {
   // How many faults there have been in a row, since the last remedy.
   pub readonly faults: Int = 0,
+  // How many of the latest faults were errors from a session's own commands. A check that stops
+  // short of those commands can't show that they work, so this count outlasts it.
+  pub readonly session_errors: Int = 0,
   // The last remedy, unless it's known to have worked.
   pub readonly last_remedy: Remedy? = none,
   probation_ends: MonotonicTime = MonotonicTime.distant_past(),
   backoff: Backoff = Backoff {},
   // If the last fault can still be excused, this is the backoff from before it.
   pub readonly backoff_if_excused: Backoff? = none,
-} where 0 <= faults < faults_per_remedy
+} where 0 <= faults < faults_per_remedy and 0 <= session_errors < faults_per_remedy
   claim @backoff_if_excused is none or @faults > 0
 
 pub fn ModemRecovery.new() -> ModemRecovery { ModemRecovery {} }
@@ -67,10 +70,18 @@ pub fn ModemRecovery.note_fault(
   }
 
   @faults = 0
+  @session_errors = 0
   @backoff_if_excused = none
   @last_remedy = remedy
   @probation_ends = now + probation
   :apply(remedy)
+}
+
+pub fn ModemRecovery.note_session_error(edit self, now: MonotonicTime) -> Response {
+  @faults = max(@faults, @session_errors)
+  response = @note_fault(now)
+  if response is :retry_after(_) { @session_errors += 1 }
+  response
 }
 
 // Takes back the last fault, if it was excusable. Any earlier ones still count.
@@ -81,6 +92,12 @@ pub fn ModemRecovery.excuse_last_fault(edit self) {
 
 // The modem has answered all that it was asked, whether or not the news was good.
 pub fn ModemRecovery.note_healthy(edit self, now: MonotonicTime) {
+  @session_errors = 0
+  @note_healthy_below_session(now)
+}
+
+// The same, when a request has kept the check from seeing a session through.
+pub fn ModemRecovery.note_healthy_below_session(edit self, now: MonotonicTime) {
   @faults = 0
   @backoff = Backoff {}
   @backoff_if_excused = none

@@ -9,9 +9,9 @@ must only panic explicitly
 import ./commands { Code, Command }
 import ./exchange { Exchange }
 import ./messages { Bars, Notice, Reply, Tag, Tries }
-import ./recovery { ModemRecovery, NetworkRecovery }
+import ./recovery { ModemRecovery, NetworkRecovery, Response }
 import ./sim_lock { CodeRefused, SimLock }
-import ./status { Status, Trouble }
+import ./status { Stage, Status, Trouble }
 import ./uptime { Uptime }
 
 const power_off_time = 1s
@@ -132,6 +132,7 @@ pub fn Session.advance(edit self, now: MonotonicTime) -> Order? {
   // No command is awaited past its deadline.
   claim @exchange.is_over(old @exchange.last_tag)
     or (old @exchange.awaited is some(awaited) and now < awaited.deadline)
+    or (old @exchange.overtaken is some(overtaken) and now < overtaken.deadline)
 
   if @exchange.expire(now) is some(command) { @timed_out(command, now) }
   if @has_stalled(now) { @lose_session(:stalled, now) }
@@ -173,6 +174,7 @@ pub fn Session.advance(edit self, now: MonotonicTime) -> Order? {
 }
 
 pub fn Session.receive_reply(edit self, tag: Tag, reply: Reply, now: MonotonicTime) {
+  if reply is :error { @exchange.note_error(tag) }
   command = @exchange.complete(tag) else return
   match network_news(command, reply) {
     :up => @network_is_up()
@@ -251,6 +253,7 @@ pub fn Session.receive_reply(edit self, tag: Tag, reply: Reply, now: MonotonicTi
     (:open, :refused) => @wait(:refused, @network.note_setback(), now)
 
     // ERROR, or a reply that doesn't fit its command.
+    (:ask_session | :open, _) => @session_error(now)
     else => @fault(:modem_error, now)
   }
 }
@@ -307,16 +310,21 @@ fn Session.leave_station(edit self, request: Request, now: MonotonicTime) {
   if @status is :online | :opening { @change_status(:hanging_up, now) }
   @uptime.end()
   @network.forget_session_failures()
-  if @is_waiting_on_session() { @schedule(:check, now) }
+
+  // A question that has been asked isn't given up, since its silence may show a hung modem.
+  match @task {
+    :check if @troubled_stage() == :session => {}
+    :send(:ask_session) => {}
+    :send(:open) => @modem.note_healthy_below_session(now)
+    :await_reply if @exchange.awaited?.command == :open => @exchange.overtake()
+    else => return
+  }
+
+  @schedule(:check, now)
 }
 
-// A question that has been asked isn't given up, since its silence may show that the modem is hung.
-fn Session.is_waiting_on_session(self) -> Bool {
-  match @task {
-    :check => @status is :down(trouble) and trouble.stage is :session
-    :send(command) => command is :ask_session | :open
-    else => @exchange.awaited?.command == :open
-  }
+fn Session.troubled_stage(self) -> Stage? {
+  if @status is :down(trouble) { trouble.stage } else { none }
 }
 
 // Whether switching off should go on waiting for CLOSE. A remedy that's due ends the wait.
@@ -327,9 +335,8 @@ fn Session.may_still_close(self, waited: Duration) -> Bool {
 // Whether switching off should drop the task for CLOSE. A modem that may be starting is given time
 // to, since its silence would count against it if the program then changed its mind.
 fn Session.is_holding_up_close(self, waited: Duration) -> Bool {
-  may_be_starting = @status is :down(trouble) and trouble.stage is :modem and waited < longest_boot
   match @task {
-    :check => not may_be_starting
+    :check => @troubled_stage() != :modem or waited >= longest_boot
     :send(_) => true
     else => @is_awaiting_network()
   }
@@ -340,6 +347,7 @@ fn Session.power_down(edit self, now: MonotonicTime) -> Order {
   @status = :switched_off
   @link = :cut_off
   @needs_sync = true
+  _ = @exchange.settle_overtaken()
   @modem = ModemRecovery.new()
   @network = NetworkRecovery.new()
   @cut_power(now)
@@ -427,12 +435,21 @@ fn Session.session_is_open(edit self, now: MonotonicTime) {
 fn Session.session_is_closed(edit self, now: MonotonicTime) {
   @link = :closed
   @network.note_closed()
+  has_open_erred = @exchange.settle_overtaken()
+
+  // Nothing has gone wrong since the request, so this ends the check that it cut short. Otherwise
+  // frequent calls would keep every check from ending, and unrelated faults would add up.
+  if @status is :hanging_up {
+    if has_open_erred { return @session_error(now) }
+    @modem.note_healthy_below_session(now)
+  }
+
   @schedule(:check, now)
 }
 
 // Ends a check that has found the data service up, and mustn't go on to open a session.
 fn Session.end_check_at_data(edit self, now: MonotonicTime) {
-  @modem.note_healthy(now)
+  @modem.note_healthy_below_session(now)
   if @link is :left { return @schedule(:check, now) }
   if @status is not :standing_by { @uptime.run(now) }
   @status = :standing_by
@@ -479,13 +496,22 @@ fn Session.wait(edit self, trouble: Trouble, delay: Duration, now: MonotonicTime
   @schedule(:check, now + delay)
 }
 
-// Ends a check in which the modem itself failed. This is the only way to a remedy.
 fn Session.fault(edit self, trouble: Trouble, now: MonotonicTime) {
   // These steps can take so long that unrelated line errors would add up to a remedy.
-  is_excusable = trouble is :line_damaged and @status is :attaching | :opening
+  is_excusable = trouble is :line_damaged and @status is :attaching | :opening | :hanging_up
+  response = @modem.note_fault(now, is_excusable)
+  @respond_to_fault(trouble, response, now)
+}
 
+fn Session.session_error(edit self, now: MonotonicTime) {
+  response = @modem.note_session_error(now)
+  @respond_to_fault(:modem_error, response, now)
+}
+
+// Ends a check in which the modem itself failed. This is the only way to a remedy.
+fn Session.respond_to_fault(edit self, trouble: Trouble, response: Response, now: MonotonicTime) {
   @go_down(trouble, now)
-  match @modem.note_fault(now, is_excusable) {
+  match response {
     :retry_after(delay) => @schedule(:check, now + delay)
     :apply(:restart_command) => @schedule(:restart, now)
     :apply(:reset_pin) => @schedule(:hold_reset, now)

@@ -843,3 +843,26 @@ test "news that the old session is open doesn't put a box that has left it onlin
   script.answer(:close, :ok)
   script.reopen()
 }
+
+test "an OPEN that a call overtakes is only a fault if it gets ERROR in time" {
+  (reply, wait, is_fault) = each(
+    (Reply.error, 0s, true),
+    (Reply.error, 30s, false),
+    (Reply.ok, 0s, false),
+    (Reply.failed, 0s, false),
+    (Reply.refused, 0s, false),
+  )
+  var script = powered_up()
+  for delay in [0s, 0s, 1s] {
+    script.find_session_missing(if is_fault { delay } else { 0s })
+    open = script.expect_command(:open)
+    script.session.call(script.now)
+    script.now += wait
+    close = script.expect_command(:close)
+    script.session.receive_reply(open, reply, script.now)
+    expect script.session.status == :hanging_up
+    script.session.receive_reply(close, :ok, script.now)
+  }
+
+  _ = script.expect_command(if is_fault { :restart } else { :ask_sim })
+}

@@ -18,6 +18,8 @@ pub data Rig {
   now: MonotonicTime = MonotonicTime.distant_past(),
   played: List<u8> = [],
   is_station_silent: Bool = false,
+  // Whether each station says its host's name, so that a test can tell whose audio was played.
+  do_stations_say_names: Bool = false,
   // Bytes from the modem that haven't reached the keeper.
   in_transit: List<u8> = [],
   bytes_per_tick: Int = 576,  // This is 115,200 baud.
@@ -42,7 +44,7 @@ pub fn Rig.call(edit self, station: Station) { @keeper.call(@now, station.host, 
 
 pub fn Rig.tick(edit self) {
   @now += tick
-  if not @is_station_silent { @modem.station_says(tricky_audio) }
+  if not @is_station_silent { @let_stations_talk() }
   @in_transit.extend(@modem.read(@now))
   if @loses_notices {
     @in_transit = @in_transit.replace("+NET DOWN\r\n", "").replace("+BOOT\r\n", "")
@@ -53,6 +55,11 @@ pub fn Rig.tick(edit self) {
   @in_transit.remove_range(0, size)
   if not (@loses_commands and action is :write(_)) { @modem.apply(action) }
   expect @keeper.signal() != 5
+}
+
+fn Rig.let_stations_talk(edit self) {
+  if not @do_stations_say_names { return @modem.station_says(tricky_audio) }
+  for station in [studio, booth] { @modem.station_says(station.host, from: station) }
 }
 
 pub fn Rig.run(edit self, time: Duration) {

@@ -1,7 +1,8 @@
 // Generated runs of bad luck. After each, the box has to get back on the air by itself.
 
-import ../simulator { Quirks, Restart, World }
-import ./rig { Guess, Rig, Spoiled, new_keeper, on_air }
+import modem { Status }
+import ../simulator { Quirks, Restart, Station, World }
+import ./rig { Guess, Rig, Spoiled, booth, new_keeper, on_air, studio }
 
 type Tenths = Int where 0 <= it <= 10
 
@@ -200,7 +201,13 @@ test "a reply that's held up past its timeout doesn't spoil what follows" (ticks
 }
 
 // With `until_code`, the next event lands while a code is on its way or unanswered.
-type Ordeal = mishap(Mishap) | enter(Guess) | lose_replies | wait(Pause) | until_code
+type Ordeal =
+  | mishap(Mishap)
+  | request(Request)
+  | enter(Guess)
+  | lose_replies
+  | wait(Pause)
+  | until_code
 
 type Ordeals = List<Ordeal> where it.size <= 40
 
@@ -225,6 +232,7 @@ test "no storm gets an entered code retried, or the right one ruled out" (
   for ordeal in ordeals {
     match ordeal {
       :mishap(mishap) => suffer(edit rig, mishap)
+      :request(request) => ask(edit rig, request)
       :enter(guess) => rig.keeper.enter_code(guess.digits) catch refusal {
         expect guess is not :right or rig.may_refuse_right_code(refusal)
       }
@@ -245,6 +253,7 @@ test "no storm gets an entered code retried, or the right one ruled out" (
   }
 
   calm_down(edit rig)
+  rig.call(studio)
   watch_codes(edit rig, run_start, 7m)
   if rig.modem.world.tries_left == 0 {
     expect rig.keeper.status() == :down(:sim_blocked)
@@ -259,4 +268,104 @@ test "no storm gets an entered code retried, or the right one ruled out" (
     watch_codes(edit rig, run_start, 5m)
     rig.expect_on_air()
   }
+}
+
+type Request = call_studio | call_booth | hang_up | switch_off
+
+fn station_of(request: Request) -> Station? {
+  match request {
+    :call_studio => studio
+    :call_booth => booth
+    :hang_up | :switch_off => none
+  }
+}
+
+fn ask(edit rig: Rig, request: Request) {
+  if station_of(request) is some(station) { return rig.call(station) }
+  if request is :hang_up { rig.keeper.hang_up(rig.now) } else { rig.keeper.switch_off(rig.now) }
+}
+
+// A box, and its program's latest request.
+data Guest { rig: Rig, request: Request = :call_studio, asked_at: MonotonicTime }
+
+fn Guest.new() -> Guest {
+  var rig = on_air()
+  rig.do_stations_say_names = true
+  Guest { asked_at: rig.now, rig }
+}
+
+fn Guest.ask(edit self, request: Request) {
+  if request != @request { (@request, @asked_at) = (request, @rig.now) }
+  ask(edit @rig, request)
+}
+
+// Runs for a while, and expects that audio only passes to and from the station that's wanted.
+fn Guest.talk(edit self, time: Duration) {
+  wanted = station_of(@request)
+  for _ in 0..time / 50ms {
+    (was_off, restarts) = (@rig.keeper.status() is :switched_off, @rig.modem.restarts.size)
+    @rig.played.clear()
+    @rig.tick()
+
+    expect wanted is not none or @rig.played == ""
+    for station in [studio, booth] {
+      expect station == wanted or not @rig.played.contains(station.host)
+    }
+
+    if @rig.keeper.status() is :online {
+      expect wanted is not none and (@rig.modem.station() is none or @rig.modem.station() == wanted)
+    }
+
+    if @request is :switch_off {
+      expect @rig.modem.restarts[restarts..].all(restart => restart is :power)
+      if was_off or @rig.now - @asked_at >= 5s { expect @rig.keeper.status() == :switched_off }
+    }
+  }
+}
+
+fn Guest.expect_request_met(edit self, time: Duration) {
+  calm_down(edit @rig)
+  @talk(time)
+  expect @rig.modem.station() == station_of(@request)
+  expect @rig.keeper.status() == match @request {
+    :hang_up => Status.standing_by
+    :switch_off => :switched_off
+    :call_studio | :call_booth => :online
+  }
+}
+
+type BusySpell = List<(Weather?, Request?, Pause)> where it.size <= 24
+type BusyStorm = List<(Mishap?, Request?, Pause)> where it.size <= 24
+
+test "no storm lets the guest hear or be heard by a station that isn't wanted" (storm: BusyStorm) {
+  var guest = Guest.new()
+  for (mishap, request, pause) in storm {
+    if mishap is some(trouble) { suffer(edit guest.rig, trouble) }
+
+    // A box that restarts loses what its UART held, and has to make its request again.
+    if mishap is some(:restart_box | :restart_box_with_record) {
+      _ = guest.rig.modem.read(guest.rig.now)
+      guest.rig.in_transit.clear()
+      ask(edit guest.rig, guest.request)
+    }
+
+    if request is some(latest) { guest.ask(latest) }
+    guest.talk(pause.time)
+  }
+
+  guest.expect_request_met(7m)
+}
+
+test "no requests get a healthy modem restarted, in any weather" (spell: BusySpell) {
+  var guest = Guest.new()
+  for (weather, request, pause) in spell {
+    if weather is some(change) { change_weather(edit guest.rig, change) }
+    if request is some(latest) { guest.ask(latest) }
+    before = guest.rig.modem.restarts.size
+    guest.talk(pause.time)
+    expect guest.request is :switch_off or guest.rig.modem.restarts.size == before
+  }
+
+  guest.expect_request_met(90s)
+  expect guest.rig.modem.restarts.all(restart => restart is :power)
 }

@@ -9,7 +9,7 @@ must only panic explicitly
 
 import ./driver/commands { Apn, Code, Destination, Host, Port }
 import ./driver/framing { Reading }
-import ./driver/listening { advanced, audible, told }
+import ./driver/listening { advanced, asked, audible, told }
 import ./driver/messages { max_block_size }
 import ./driver/parser { Parser }
 import ./driver/record
@@ -107,6 +107,12 @@ pub fn Keeper.step(edit self, now: MonotonicTime, received: [u8], play: fn([u8])
   claim @parser.position() == reading.position
   claim advanced(informed, now) returns _
   claim identical(@session, outcome.0) and order_in(result) == outcome.1
+  claim if result is :write(line) {
+    outcome.1 is some(:send(tag, command))
+      and line.bytes() == wording.line_of(tag, command, old @destination)
+  }
+
+  claim @destination == old @destination
   claim @last_heard == if received.is_empty() { old @last_heard } else { now }
   claim @played == old @played + audible(old @session, reading.items, now)
 
@@ -167,6 +173,23 @@ pub fn Keeper.send_audio<E>(self, audio: [u8], write: fn([u8]) fails E) fails Of
 // Leaves the station, and keeps a session with this one from now on. Nothing changes if it's
 // already the one that's wanted, with the same spelling and port.
 pub fn Keeper.call(edit self, now: MonotonicTime, host: Str, port: u16) fails BadSetting {
+  spec was_wanted = old @session.request is :call
+    and old @destination.host == host
+    and old @destination.port == port
+
+  claim fails == (Host.of(host) is none or port == 0)
+  claim if succeeds {
+    @destination.host == host
+      and @destination.port == port
+      and @destination.apn == old @destination.apn
+  }
+
+  claim if fails or was_wanted {
+    identical(@session, old @session) and @destination == old @destination
+  } else {
+    identical(@session, asked(old @session, :call, now))
+  }
+
   destination = Destination {
     apn: @destination.apn,
     host: Host.of(host) else fail :host,
@@ -179,11 +202,19 @@ pub fn Keeper.call(edit self, now: MonotonicTime, host: Str, port: u16) fails Ba
 }
 
 // Leaves the station, and stands by with the data service up.
-pub fn Keeper.hang_up(edit self, now: MonotonicTime) { @session.hang_up(now) }
+pub fn Keeper.hang_up(edit self, now: MonotonicTime) {
+  claim identical(@session, asked(old @session, :hang_up, now))
+
+  @session.hang_up(now)
+}
 
 // Leaves the station and then cuts the power, within 5 seconds. Keep calling `step` until the
 // status is `:switched_off`. A later call or hang-up starts the modem again.
-pub fn Keeper.switch_off(edit self, now: MonotonicTime) { @session.switch_off(now) }
+pub fn Keeper.switch_off(edit self, now: MonotonicTime) {
+  claim identical(@session, asked(old @session, :switch_off(now), now))
+
+  @session.switch_off(now)
+}
 
 // Call this when the UART reports an overrun, or a parity or framing error, before passing on any
 // byte that came after it. The keeper then believes nothing until it has found its place again.

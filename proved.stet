@@ -7,18 +7,25 @@ part laws/audio, laws/lost_place, laws/late_replies, laws/coverage, laws/codes, 
 
 import ./driver/commands { Code, Command }
 import ./driver/framing { Item, Position, Reading }
-import ./driver/listening { advanced, told, told_one }
+import ./driver/listening { advanced, asked, audible, told, told_one }
 import ./driver/messages { Bars, Message, Notice, Reply, Tag, Tries, full_tries, max_block_size }
 import ./driver/parser { Parser }
 import ./driver/record
 import ./driver/recovery { Remedy }
-import ./driver/session { Order, Session }
+import ./driver/session { Order, Pins, Request, Session }
 import ./driver/sim_lock { SimLock }
 import ./driver/wording
 import ./modem { Action, Keeper, Settings, order_in }
 
 // Each call that can change a keeper.
-pub type Call = step(List<u8>) | report_line_error | enter_code(Text)
+pub type Call =
+  | step(List<u8>)
+  | report_line_error
+  | enter_code(Text)
+  | call(Text, u16)
+  | hang_up
+  | switch_off
+
 pub type Calls = [(MonotonicTime, Call)]
 
 fn make(edit keeper: Keeper, now: MonotonicTime, call: Call) -> Action {
@@ -26,9 +33,21 @@ fn make(edit keeper: Keeper, now: MonotonicTime, call: Call) -> Action {
     :step(received) => return keeper.step(now, received, _ => {})
     :report_line_error => keeper.report_line_error(now)
     :enter_code(digits) => keeper.enter_code(digits) catch _ {}
+    :call(host, port) => keeper.call(now, host, port) catch _ {}
+    :hang_up => keeper.hang_up(now)
+    :switch_off => keeper.switch_off(now)
   }
 
   :nothing
+}
+
+fn request_in(call: Call, now: MonotonicTime) -> Request? {
+  match call {
+    :call(_, _) => :call
+    :hang_up => :hang_up
+    :switch_off => :switch_off(now)
+    else => none
+  }
 }
 
 // What a call finds on the line, by the data sheet.
@@ -36,7 +55,7 @@ spec fn items_in(keeper: Keeper, now: MonotonicTime, call: Call) -> [Item] {
   match call {
     :step(received) => keeper.reading(now, received).items
     :report_line_error => [:damage]
-    :enter_code(_) => []
+    :enter_code(_) | :call(_, _) | :hang_up | :switch_off => []
   }
 }
 
@@ -85,7 +104,17 @@ pub fn a_lost_parser_is_not_fooled(edit parser: Parser, audio: [u8], read_sizes:
 }
 
 // Everything that can happen to a session. The times needn't even be in order.
-pub type Event = advance | reply(Tag, Reply) | notice(Notice) | audio | damage | enter_code(Code)
+pub type Event =
+  | advance
+  | reply(Tag, Reply)
+  | notice(Notice)
+  | audio
+  | damage
+  | enter_code(Code)
+  | call
+  | hang_up
+  | switch_off
+
 pub type History = [(MonotonicTime, Event)]
 
 fn play(edit session: Session, now: MonotonicTime, event: Event) -> Order? {
@@ -96,9 +125,18 @@ fn play(edit session: Session, now: MonotonicTime, event: Event) -> Order? {
     :audio => session.heard_audio(now)
     :damage => session.line_damaged(now)
     :enter_code(code) => session.enter_code(code) catch _ {}
+    :call => session.call(now)
+    :hang_up => session.hang_up(now)
+    :switch_off => session.switch_off(now)
   }
 
   none
+}
+
+// The session after an event, and the order that it gave.
+fn played(take session: Session, now: MonotonicTime, event: Event) -> (Session, Order?) {
+  order = play(edit session, now, event)
+  (session, order)
 }
 
 // Once a command's deadline has been reached, no reply with its tag changes anything, ever.
@@ -146,6 +184,7 @@ table fits(command: Command, reply: Reply) -> Bool {
 // Whether an event shows something wrong with the modem or its line. Coverage can cause the rest.
 fn is_modem_at_fault(session: Session, now: MonotonicTime, event: Event) -> Bool {
   if event is :damage | :notice(:booted) { return true }
+  if session.exchange.overtaken?.got_error == true { return true }
   awaited = session.exchange.awaited else return false
   match event {
     :advance => now >= awaited.deadline and awaited.command is not :attach | :open
@@ -163,13 +202,30 @@ pub fn coverage_never_restarts_the_modem(edit session: Session, history: History
     invariant is_running(session)
 
     if is_modem_at_fault(session, now, event) { return true }
-    if play(edit session, now, event) is some(:set_pins(_) | :send(_, :restart)) { return false }
+    asked_for = pins_asked_for(session)
+    if is_remedy(play(edit session, now, event), asked_for) { return false }
   }
 
   true
 }
 
+// Switching off cuts the power, and the next request puts it back.
+fn pins_asked_for(session: Session) -> Pins? {
+  is_off = session.status is :switched_off
+  if is_off == (session.request is :switch_off(_)) { return none }
+  Pins { power: is_off, reset: false }
+}
+
+fn is_remedy(order: Order?, asked_for: Pins?) -> Bool {
+  order is some(:send(_, :restart)) or (order is some(:set_pins(pins)) and pins != asked_for)
+}
+
+// Whether the modem is running, or else has been switched off and is ready to start.
 fn is_running(session: Session) -> Bool {
+  if session.status is :switched_off {
+    return session.task is :let_run and session.exchange.awaited is none
+  }
+
   session.task is not :cut_power | :hold_reset | :let_run | :restart | :send(:restart)
 }
 
@@ -193,14 +249,28 @@ pub fn lone_line_errors_never_restart_the_modem(edit session: Session, history: 
       return true
     }
 
+    proof {
+      if event is :advance { an_order_stays_short_of_a_remedy(session, recheck, now) }
+      if event is :reply(tag, reply) {
+        a_reply_stays_short_of_a_remedy(session, recheck, tag, reply, now)
+      }
+    }
+
     answer = answer_in(session, event)
+    asked_for = pins_asked_for(session)
     order = play(edit session, now, event)
-    if order is some(:set_pins(_) | :send(_, :restart)) { return false }
+    if is_remedy(order, asked_for) { return false }
     if order is not none and recheck is :found_stage_missing { recheck = :clean }
     if recheck is :under_way and answer is some(reply) { recheck = recheck_after(reply) }
+    prove is_running(session) and is_short_of_a_remedy(session, recheck) by { cases event }
   }
 
   true
+}
+
+// The command that's due to be sent, or else awaited.
+spec fn command_in_hand(session: Session) -> Command? {
+  if session.task is :send(command) { command } else { session.exchange.awaited?.command }
 }
 
 // One fault at most is left standing, and the only damage that can come on top of it is excusable.
@@ -210,12 +280,51 @@ spec fn is_short_of_a_remedy(session: Session, recheck: Recheck) -> Bool {
   is_sending = session.task is :send(:attach | :open) and session.exchange.awaited is none
   is_waiting =
     session.task is :await_reply and session.exchange.awaited?.command is some(:attach | :open)
-  is_at_step = session.status is :attaching | :opening and (is_sending or is_waiting)
+  is_at_step = session.status is :attaching | :opening
+    and (is_sending or is_waiting)
+    and (session.status is :opening) == (command_in_hand(session) == :open)
+    and (if session.status is :opening { session.may_send(:open) })
+  is_closing = session.status is :hanging_up and session.link is :left and match session.task {
+    :check => session.exchange.awaited is none
+    :await_reply => session.exchange.awaited?.command is some(:sync | :close)
+    else => false
+  }
 
   match recheck {
     :under_way => standing <= 1
     :found_stage_missing => modem.faults == 0 or (standing <= 1 and is_at_step and is_sending)
-    :clean => modem.faults <= Int(is_at_step)
+    :clean => modem.faults <= Int(is_at_step or is_closing)
+  }
+}
+
+proof fn an_order_stays_short_of_a_remedy(session: Session, recheck: Recheck, now: MonotonicTime) {
+  require is_running(session), is_short_of_a_remedy(session, recheck)
+  require not is_modem_at_fault(session, now, :advance)
+
+  claim if advanced(session, now) returns (next, order) {
+    has_acted = order is not none and recheck is :found_stage_missing
+    not is_remedy(order, pins_asked_for(session))
+      and is_running(next)
+      and is_short_of_a_remedy(next, if has_acted { :clean } else { recheck })
+  }
+}
+
+proof fn a_reply_stays_short_of_a_remedy(
+  session: Session,
+  recheck: Recheck,
+  tag: Tag,
+  reply: Reply,
+  now: MonotonicTime,
+) {
+  require is_running(session), is_short_of_a_remedy(session, recheck)
+  require not is_modem_at_fault(session, now, :reply(tag, reply))
+
+  spec next = told_one(session, :message(:reply(tag, reply)), now)
+  spec is_news = recheck is :under_way and answer_in(session, :reply(tag, reply)) is not none
+
+  claim is_running(next)
+      and is_short_of_a_remedy(next, if is_news { recheck_after(reply) } else { recheck }) by {
+    cases reply
   }
 }
 
@@ -226,7 +335,7 @@ table recheck_after(answer: Reply) -> Recheck {
 }
 
 // After the first power-up, the reset pin only ever follows a restart command, and a power cut only
-// ever follows the reset pin.
+// ever follows the reset pin or a request to switch off. After that one, the remedies begin again.
 pub fn remedies_come_in_order(
   code: Code?,
   audio_timeout: Duration?,
@@ -238,33 +347,88 @@ pub fn remedies_come_in_order(
   var session = Session.new(code, audio_timeout), last: Remedy? = none
   _ = session.advance(start)
   for (now, event) in history {
-    invariant session.is_consistent()
-    invariant if session.task is :restart { session.modem.last_remedy == :restart_command }
-    invariant if session.task is :hold_reset {
-      session.modem.last_remedy == :reset_pin and last == :restart_command
-    }
+    invariant is_climbing(session, last)
 
-    invariant if session.task is :cut_power {
-      session.modem.last_remedy == :power_cycle and last == :reset_pin
-    }
-
-    invariant if session.task is not :restart | :hold_reset | :cut_power {
-      session.modem.last_remedy is none or session.modem.last_remedy == last
-    }
-
-    match play(edit session, now, event) else continue {
-      :send(_, command) => if command is :restart { last = :restart_command }
-      :set_pins(pins) => if not pins.power {
-        if last != :reset_pin { return false }
-        last = :power_cycle
-      } else if pins.reset {
-        if last != :restart_command { return false }
-        last = :reset_pin
+    proof {
+      if event is :advance { an_order_keeps_it_climbing(session, last, now) }
+      if event is :reply(tag, reply) { a_reply_keeps_it_climbing(session, last, tag, reply, now) }
+      if event is not :advance | :reply(_, _) {
+        the_rest_keep_it_climbing(session, last, event, now)
       }
     }
+
+    order = play(edit session, now, event)
+    remedy = remedy_in(order, session)
+    if remedy == :power_cycle and last != :reset_pin { return false }
+    if remedy == :reset_pin and last != :restart_command { return false }
+    last = last_remedy_after(order, session, last)
+    prove is_climbing(session, last) by { cases event }
   }
 
   true
+}
+
+fn remedy_in(order: Order?, session: Session) -> Remedy? {
+  match try order {
+    :send(_, :restart) => :restart_command
+    :set_pins(pins) if not pins.power and session.request is not :switch_off(_) => :power_cycle
+    :set_pins(pins) if pins.reset => :reset_pin
+    else => none
+  }
+}
+
+fn last_remedy_after(order: Order?, session: Session, last: Remedy?) -> Remedy? {
+  if order is not none and session.status is :switched_off {
+    none
+  } else {
+    remedy_in(order, session) else last
+  }
+}
+
+// Any remedy that's due is the one that follows the last.
+spec fn is_climbing(session: Session, last: Remedy?) -> Bool {
+  noted = session.modem.last_remedy
+  session.is_consistent() and match session.task {
+    :restart => noted == :restart_command
+    :hold_reset => noted == :reset_pin and last == :restart_command
+    :cut_power => noted == :power_cycle and last == :reset_pin
+    else => noted is none or noted == last
+  }
+}
+
+proof fn a_reply_keeps_it_climbing(
+  session: Session,
+  last: Remedy?,
+  tag: Tag,
+  reply: Reply,
+  now: MonotonicTime,
+) {
+  require is_climbing(session, last)
+
+  claim is_climbing(told_one(session, :message(:reply(tag, reply)), now), last) by { cases reply }
+}
+
+proof fn the_rest_keep_it_climbing(
+  session: Session,
+  last: Remedy?,
+  event: Event,
+  now: MonotonicTime,
+) {
+  require is_climbing(session, last), event is not :advance | :reply(_, _)
+
+  claim if played(session, now, event) returns (next, _) { is_climbing(next, last) } by {
+    cases event
+  }
+}
+
+proof fn an_order_keeps_it_climbing(session: Session, last: Remedy?, now: MonotonicTime) {
+  require is_climbing(session, last)
+
+  claim if advanced(session, now) returns (next, order) {
+    is_climbing(next, last_remedy_after(order, next, last))
+      and (if remedy_in(order, next) == :power_cycle { last == :reset_pin })
+      and (if remedy_in(order, next) == :reset_pin { last == :restart_command })
+  }
 }
 
 // Once the network has come back, or a session has been open, the radio isn't turned off and the
@@ -304,7 +468,7 @@ pub fn a_working_stage_gets_a_try(code: Code?, audio_timeout: Duration?, history
 spec fn is_ladder_sound(session: Session, is_owed_a_try: Bool) -> Bool {
   network = session.network
   awaited = session.exchange.awaited?.command
-  in_hand = if session.task is :send(command) { some(command) } else { awaited }
+  in_hand = command_in_hand(session)
 
   session.is_consistent()
     and session.task is not :send(:close | :detach | :radio_off)
@@ -337,7 +501,9 @@ proof fn a_reply_keeps_the_ladder_sound(
   claim is_ladder_sound(
     next,
     next.has_network and (is_owed_a_try or not session.has_network or next.status is :online),
-  )
+  ) by {
+    cases reply
+  }
 }
 
 proof fn an_order_keeps_the_ladder_sound(
@@ -361,8 +527,8 @@ proof fn an_order_keeps_the_ladder_sound(
 // What has become of the last stall.
 type Stall = silent | close_sent | over
 
-// CLOSE is only sent for a stall with no audio since, or to repeat one that wasn't confirmed. And
-// only audio in time, or a confirmed CLOSE, gets a stalled keeper online again.
+// CLOSE is only sent for a request, for a stall with no audio since, or to repeat one that wasn't
+// confirmed. And only audio in time, a confirmed CLOSE or a request ends a stall.
 pub fn only_a_silent_session_is_closed(
   code: Code?,
   audio_timeout: Duration?,
@@ -370,13 +536,20 @@ pub fn only_a_silent_session_is_closed(
 ) -> Bool {
   claim result
 
-  var session = Session.new(code, audio_timeout), stall = Stall.over
+  var session = Session.new(code, audio_timeout), stall = Stall.over, has_left = false
   for (now, event) in history {
     invariant session.is_consistent() and is_acting_on(session, stall)
+    invariant has_left or not could_leave(session)
 
+    proof {
+      if event is :advance { an_order_acts_on_the_stall(session, stall, now) }
+      if event is :reply(tag, reply) { a_reply_acts_on_the_stall(session, stall, tag, reply, now) }
+    }
+
+    if event is :call | :hang_up | :switch_off { (stall, has_left) = (:over, true) }
     if event is :audio and stall is :silent { stall = :over }
     if answer_in(session, event) == :ok and session.exchange.awaited?.command == :close {
-      stall = :over
+      (stall, has_left) = (:over, false)
     }
 
     was_online = session.status is :online
@@ -384,8 +557,8 @@ pub fn only_a_silent_session_is_closed(
     if session.status is :online and stall is not :over { return false }
     if was_online and session.status is :down(:stalled) { stall = :silent }
     if order is some(:send(_, :close)) {
-      if stall is :over { return false }
-      stall = :close_sent
+      if stall is :over and not has_left { return false }
+      if stall is :silent { stall = :close_sent }
     }
 
     prove is_acting_on(session, stall) by { cases event }
@@ -394,17 +567,67 @@ pub fn only_a_silent_session_is_closed(
   true
 }
 
+// Whether a session has been left, or one that's found open would be.
+spec fn could_leave(session: Session) -> Bool {
+  session.link is :left or (command_in_hand(session) == :ask_session and not session.is_on_call())
+}
+
 spec fn is_acting_on(session: Session, stall: Stall) -> Bool {
   teardown = session.network.teardown
   awaited = session.exchange.awaited?.command
 
   session.task is not :send(:close)
     and (stall is :over or (session.task is not :send(_) and session.status is not :online))
+    and (stall is :over or (session.request is :call and session.link is :in_use))
     and match stall {
       :silent => teardown == :session and awaited is none | some(:sync)
       :close_sent => teardown == :session_again and awaited is none | some(:sync | :close)
-      :over => teardown is none | some(:data | :radio) and awaited != :close
+      :over =>
+        teardown is none | some(:data | :radio) and (awaited != :close or session.link is :left)
     }
+}
+
+proof fn a_reply_acts_on_the_stall(
+  session: Session,
+  stall: Stall,
+  tag: Tag,
+  reply: Reply,
+  now: MonotonicTime,
+) {
+  require session.is_consistent(), is_acting_on(session, stall)
+
+  spec next = told_one(session, :message(:reply(tag, reply)), now)
+  spec is_closed =
+    answer_in(session, :reply(tag, reply)) == :ok and session.exchange.awaited?.command == :close
+
+  claim is_acting_on(next, if is_closed { :over } else { stall })
+
+  if stall is :over {
+    prove next.network.teardown is none | some(:data | :radio) by { cases reply }
+    prove next.task is not :send(:close) by { cases reply }
+    prove next.exchange.awaited is none
+        or (next.link == session.link and next.exchange.awaited == session.exchange.awaited) by {
+      cases reply
+    }
+  } else {
+    prove is_acting_on(next, if is_closed { :over } else { stall }) by { cases reply }
+  }
+}
+
+proof fn an_order_acts_on_the_stall(session: Session, stall: Stall, now: MonotonicTime) {
+  require session.is_consistent(), is_acting_on(session, stall)
+
+  claim if advanced(session, now) returns (next, order) {
+    found = if session.status is :online and next.status is :down(:stalled) {
+      Stall.silent
+    } else {
+      stall
+    }
+
+    is_closing = order is some(:send(_, :close))
+    is_acting_on(next, if is_closing and found is :silent { :close_sent } else { found })
+      and (if could_leave(next) or (is_closing and found is :over) { could_leave(session) })
+  }
 }
 
 // Whether an event is the SIM's timely answer that rules a code out. Accepting any other code rules
@@ -592,7 +815,10 @@ pub fn the_bars_are_never_stale(code: Code?, audio_timeout: Duration?, history: 
   var session = Session.new(code, audio_timeout), fresh: Bars? = none, had_network = false
   for (now, event) in history {
     invariant session.signal is none or session.signal == fresh
-    invariant if had_network or session.status is :online { session.has_network }
+    invariant if had_network or session.status is :online {
+      session.has_network or session.status is :switched_off
+    }
+
     invariant session.is_consistent()
 
     answer = answer_in(session, event)
@@ -625,6 +851,7 @@ pub fn a_report_stands_during_a_search(
 ) -> Bool {
   claim result
 
+  if session.status is :switched_off { return true }
   session.receive_notice(:network_down, start)
   session.receive_notice(:signal(bars), start)
   for (now, event) in history {

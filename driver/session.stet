@@ -74,7 +74,16 @@ pub type Session {
 
 // How a session's parts agree with each other between calls.
 pub spec fn Session.is_consistent(self) -> Bool {
-  (if @status is :online { @task is :send(_) | :await_reply })
+  (if @status is :online {
+    @task is :send(_) | :await_reply and @request is :call and @link is :in_use
+  })
+    and (if @status is :standing_by {
+      @task is :check | :send(_) | :await_reply and @request is not :call
+    })
+    and (if @link is :cut_off { @needs_sync })
+    and (if @status is :switched_off {
+      @task is :let_run and @link is :cut_off and @signal is none
+    })
     and (if @task is :send(command) { @may_send(command) })
     and (if @exchange.awaited is some(awaited) {
       @task is :await_reply and @may_send(awaited.command)
@@ -83,8 +92,10 @@ pub spec fn Session.is_consistent(self) -> Bool {
 
 pub spec fn Session.may_send(self, command: Command) -> Bool {
   if @status is :online { return command is :ask_session }
+  if @link is :cut_off { return command is :sync }
   match command {
     :unlock(code) => @lock.code == code and @lock.standing is :in_doubt
+    :open => @request is :call and (@link is :in_use or (@link is :closed and @task is :send(_)))
     :restart => false  // That's a task of its own.
     else => true
   }
@@ -132,14 +143,20 @@ pub fn Session.advance(edit self, now: MonotonicTime) -> Order? {
   // No command is awaited past its deadline.
   claim @exchange.is_over(old @exchange.last_tag)
     or (old @exchange.awaited is some(awaited) and now < awaited.deadline)
-    or (old @exchange.overtaken is some(overtaken) and now < overtaken.deadline)
+    or (old @exchange.overtaken is some(overtaken)
+      and overtaken.tag == old @exchange.last_tag
+      and now < overtaken.deadline)
 
   if @exchange.expire(now) is some(command) { @timed_out(command, now) }
   if @has_stalled(now) { @lose_session(:stalled, now) }
   if @request is :switch_off(asked_at) {
     if @status is :switched_off { return none }
     if not @may_still_close(now - asked_at) { return @power_down(now) }
-    if @is_holding_up_close(now - asked_at) { @schedule(:check, now) }
+    if @is_holding_up_close(now - asked_at) {
+      // A check that had got as far as attaching mustn't leave earlier faults standing.
+      if @status is :attaching { @modem.note_healthy_below_session(now) }
+      @schedule(:check, now)
+    }
   }
 
   if now < @due { return none }

@@ -2,14 +2,21 @@
 
 part of proved
 
-// The closure is passed each byte of audio once, in order, and nothing else, whatever the status
-// is.
+// The closure is passed each byte of a call's audio once, in order, and nothing else, whatever the
+// status is.
 pub fn a_step_plays_all_its_audio(
   edit keeper: Keeper,
   now: MonotonicTime,
   received: [u8],
 ) -> List<u8> {
-  claim result == framing.audio_in((old keeper).reading(now, received).items)
+  spec items = (old keeper).reading(now, received).items
+
+  claim result == audible(old keeper.session, items, now)
+  claim if (old keeper).session.is_on_call() { result == framing.audio_in(items) }
+
+  proof if keeper.session.is_on_call() {
+    listening.a_call_hears_everything(keeper.session, items, now)
+  }
 
   var played = List<u8>()
   _ = keeper.step(now, received, audio => {
@@ -57,13 +64,19 @@ pub type Reads = [(MonotonicTime, List<u8>)]
 
 spec fn joined(reads: Reads) -> [u8] { reads.flat_map(read => read.1) }
 
+// A keeper that was on a call still is, and has played just the items' audio.
+spec fn plays_all(before: Keeper, items: [Item], after: Keeper) -> Bool {
+  if before.session.is_on_call() {
+    after.session.is_on_call() and after.played == before.played + framing.audio_in(items)
+  }
+}
+
 // Steps through the reads, and returns all that the session was told of, or none if a frame paused.
 fn listen(edit keeper: Keeper, reads: Reads) -> ProofOnly<[Item]?> {
   spec start = (old keeper).parser.position()
 
   claim if result is some(items) {
-    items == framing.read(start, joined(reads)).items
-      and keeper.played == old keeper.played + framing.audio_in(items)
+    items == framing.read(start, joined(reads)).items and plays_all(old keeper, items, keeper)
   }
 
   spec var items: [Item] = []
@@ -72,19 +85,23 @@ fn listen(edit keeper: Keeper, reads: Reads) -> ProofOnly<[Item]?> {
     invariant if not has_paused {
       framing.read(start, joined(reads[..at]))
           == Reading { position: keeper.parser.position(), items }
-        and keeper.played == old keeper.played + framing.audio_in(items)
+        and plays_all(old keeper, items, keeper)
     }
 
     spec has_paused = has_paused or keeper.has_paused(now, received)
     spec items = items + keeper.reading(now, received).items
     proof framing.read_in_two(start, joined(reads[..at]), received)
+    proof if keeper.session.is_on_call() {
+      listening.a_call_hears_everything(keeper.session, keeper.reading(now, received).items, now)
+    }
+
     _ = keeper.step(now, received, _ => {})
   }
 
   proof_only(if has_paused { none } else { some(items) })
 }
 
-// The session is told of just the messages that the modem sent, and just its audio is played,
+// The session is told of just the messages that the modem sent, and a call plays just its audio,
 // whatever that spells and however the reads split it.
 pub fn audio_is_never_taken_for_a_message(
   edit keeper: Keeper,
@@ -95,7 +112,7 @@ pub fn audio_is_never_taken_for_a_message(
   proved require frames.all(is_valid) and joined(reads) == stream_of(frames)
 
   claim if result is some(items) {
-    items == contents_of(frames) and keeper.played == old keeper.played + framing.audio_in(items)
+    items == contents_of(frames) and plays_all(old keeper, items, keeper)
   }
 
   proof read_frames(frames)

@@ -6,9 +6,11 @@ part of proved
 spec data Question { tag: Tag, command: Command, asked_at: MonotonicTime }
 
 // Whether an item shows something wrong with the modem or its line. Coverage can cause the rest.
-spec fn shows_fault(item: Item, question: Question?) -> Bool {
+// After a request, CLOSE may overtake an OPEN, so an ERROR needn't be for the last command.
+spec fn shows_fault(item: Item, question: Question?, has_requested: Bool) -> Bool {
   match item {
     :damage | :message(:notice(:booted)) => true
+    :message(:reply(_, :error)) if has_requested => true
     :message(:reply(tag, reply)) =>
       question is some(asked) and tag == asked.tag and not fits(asked.command, reply)
     else => false
@@ -24,36 +26,50 @@ spec fn is_overdue(question: Question?, now: MonotonicTime) -> Bool {
   question is some(asked) and asked.command is not :attach | :open and now >= asked.asked_at + 2s
 }
 
-// No step touches the pins or writes RESTART until the modem itself has failed. That's judged by
-// the bytes in each direction, and not by what the keeper makes of them.
+// No step writes RESTART, or touches the pins except to switch off and on as asked, until the modem
+// itself has failed. That's judged by the bytes in each direction, and not by what the keeper makes
+// of them.
 pub fn coverage_never_makes_a_keeper_restart_the_modem(
   edit keeper: Keeper,
   calls: Calls,
 ) -> ProofOnly<Bool> {
   claim result
 
-  if not is_running(keeper.session) or keeper.session.exchange.awaited is not none {
+  if not is_running(keeper.session)
+      or keeper.session.exchange.awaited is not none
+      or keeper.session.exchange.overtaken is not none {
     return proof_only(true)
   }
 
   spec var question: Question? = none
+  spec var has_requested = false
   spec var has_failed = false
   spec var has_held = true
   for (now, call) in calls {
     invariant has_held
     invariant has_failed or (is_running(keeper.session) and is_awaiting(keeper.session, question))
+    invariant has_failed or owes_no_fault(keeper.session, has_requested)
 
+    spec has_requested = has_requested or call is :call(_, _) | :hang_up | :switch_off
     spec items = items_in(keeper, now, call)
-    spec has_failed = has_failed or items.any(item => shows_fault(item, question))
+    spec has_failed = has_failed or items.any(item => shows_fault(item, question, has_requested))
     proof if not has_failed {
-      news_of_coverage_is_harmless(keeper.session, items, now, question)
+      news_of_coverage_is_harmless(keeper.session, items, now, question, has_requested)
     }
 
     spec question = still_open(question, items)
     spec has_failed = has_failed or is_overdue(question, now)
 
+    proof if not has_failed {
+      an_order_is_harmless(told(keeper.session, items, now), now, question, has_requested)
+      if request_in(call, now) is some(request) {
+        a_request_is_harmless(keeper.session, request, now, question)
+      }
+    }
+
+    spec asked_for = pins_asked_for(keeper.session)
     action = make(edit keeper, now, call)
-    spec has_held = has_failed or order_in(action) is not some(:set_pins(_) | :send(_, :restart))
+    spec has_held = has_failed or not is_remedy(order_in(action), asked_for)
     spec question = if order_in(action) is some(:send(tag, command)) {
       some(Question { tag, command, asked_at: now })
     } else {
@@ -62,6 +78,10 @@ pub fn coverage_never_makes_a_keeper_restart_the_modem(
   }
 
   proof_only(has_held)
+}
+
+spec fn owes_no_fault(session: Session, has_requested: Bool) -> Bool {
+  if session.exchange.overtaken is some(overtaken) { has_requested and not overtaken.got_error }
 }
 
 spec fn is_awaiting(session: Session, question: Question?) -> Bool {
@@ -77,18 +97,21 @@ proof fn news_of_coverage_is_harmless(
   items: [Item],
   now: MonotonicTime,
   question: Question?,
+  has_requested: Bool,
 ) {
-  require is_running(session), is_awaiting(session, question)
-  require not items.any(item => shows_fault(item, question))
+  require is_running(session), is_awaiting(session, question), owes_no_fault(session, has_requested)
+  require not items.any(item => shows_fault(item, question, has_requested))
 
   claim is_running(told(session, items, now))
+  claim owes_no_fault(told(session, items, now), has_requested)
+  claim pins_asked_for(told(session, items, now)) == pins_asked_for(session)
   claim is_awaiting(told(session, items, now), still_open(question, items))
 
   if items.last() is some(last) {
     earlier = items[..items.size - 1]
     before = told(session, earlier, now)
-    news_of_coverage_is_harmless(session, earlier, now, question)
-    one_item_is_harmless(before, last, now, still_open(question, earlier))
+    news_of_coverage_is_harmless(session, earlier, now, question, has_requested)
+    one_item_is_harmless(before, last, now, still_open(question, earlier), has_requested)
   }
 }
 
@@ -97,12 +120,54 @@ proof fn one_item_is_harmless(
   item: Item,
   now: MonotonicTime,
   question: Question?,
+  has_requested: Bool,
 ) {
-  require is_running(session), is_awaiting(session, question), not shows_fault(item, question)
+  require is_running(session), is_awaiting(session, question), owes_no_fault(session, has_requested)
+  require not shows_fault(item, question, has_requested)
 
   spec after = told_one(session, item, now)
 
-  claim is_running(after) and is_awaiting(after, question)
+  claim is_running(after) and is_awaiting(after, question) and owes_no_fault(after, has_requested)
+  claim pins_asked_for(after) == pins_asked_for(session)
   claim if is_reply_to(item, session.exchange.last_tag) { after.exchange.awaited is none }
   claim after.exchange.last_tag == session.exchange.last_tag
+
+  one_item_starts_no_command(session, item, now)
+
+  // Taking each reply in turn keeps the search short.
+  if item is :message(:reply(_, reply)) {
+    prove is_running(after) by { cases reply }
+    prove owes_no_fault(after, has_requested) by { cases reply }
+    prove pins_asked_for(after) == pins_asked_for(session) by { cases reply }
+  }
+}
+
+proof fn an_order_is_harmless(
+  session: Session,
+  now: MonotonicTime,
+  question: Question?,
+  has_requested: Bool,
+) {
+  require is_running(session), is_awaiting(session, question), owes_no_fault(session, has_requested)
+  require not is_overdue(question, now)
+
+  claim if advanced(session, now) returns (next, order) {
+    not is_remedy(order, pins_asked_for(session))
+      and is_running(next)
+      and owes_no_fault(next, has_requested)
+      and (order is some(:send(_, _)) or is_awaiting(next, question))
+  }
+}
+
+proof fn a_request_is_harmless(
+  session: Session,
+  request: Request,
+  now: MonotonicTime,
+  question: Question?,
+) {
+  require is_running(session), is_awaiting(session, question), owes_no_fault(session, true)
+
+  spec next = asked(session, request, now)
+
+  claim is_running(next) and is_awaiting(next, question) and owes_no_fault(next, true)
 }

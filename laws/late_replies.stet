@@ -36,6 +36,10 @@ pub fn a_keeper_ignores_late_replies(
     proof {
       news_starts_no_command(before, items, now)
       late_replies_are_no_news(before, items, now, tag)
+      an_order_reuses_no_tag(told(before, items, now), now, tag)
+      if request_in(call, now) is some(request) {
+        a_request_revives_no_tag(before, request, now, tag)
+      }
     }
 
     action = make(edit keeper, now, call)
@@ -56,6 +60,7 @@ proof fn news_starts_no_command(session: Session, items: [Item], now: MonotonicT
 
   claim after.last_tag == session.exchange.last_tag
   claim after.awaited is none or after.awaited == session.exchange.awaited
+  claim after.overtaken is none or after.overtaken?.tag == session.exchange.overtaken?.tag
 
   if items.last() is some(last) {
     earlier = items[..items.size - 1]
@@ -69,6 +74,7 @@ proof fn one_item_starts_no_command(session: Session, item: Item, now: Monotonic
 
   claim after.last_tag == session.exchange.last_tag
   claim after.awaited is none or after.awaited == session.exchange.awaited
+  claim after.overtaken is none or after.overtaken?.tag == session.exchange.overtaken?.tag
 }
 
 proof fn late_replies_are_no_news(session: Session, items: [Item], now: MonotonicTime, tag: Tag) {
@@ -81,4 +87,23 @@ proof fn late_replies_are_no_news(session: Session, items: [Item], now: Monotoni
     late_replies_are_no_news(session, earlier, now, tag)
     news_starts_no_command(session, earlier, now)
   }
+}
+
+proof fn an_order_reuses_no_tag(session: Session, now: MonotonicTime, tag: Tag) {
+  require session.exchange.is_over(tag)
+
+  claim if advanced(session, now) returns (next, order) {
+    next.exchange.is_over(tag) and not (order is some(:send(later, _)) and later == tag)
+  }
+}
+
+proof fn a_request_revives_no_tag(
+  session: Session,
+  request: Request,
+  now: MonotonicTime,
+  tag: Tag,
+) {
+  require session.exchange.is_over(tag)
+
+  claim asked(session, request, now).exchange.is_over(tag)
 }

@@ -16,8 +16,7 @@ pub fn a_lost_keeper_is_not_fooled(
   proved require joined(reads) == bytes_of(cut)[lost_size..] + stream_of(frames)
 
   claim if result is some(items) {
-    items == contents_of(after_padding(frames))
-      and keeper.played == old keeper.played + framing.audio_in(items)
+    items == contents_of(after_padding(frames)) and plays_all(old keeper, items, keeper)
   }
 
   keeper.report_line_error(now)

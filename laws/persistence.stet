@@ -2,9 +2,9 @@
 
 part of proved
 
-// Whatever has happened, a keeper acts in one of two steps that come 30 and 60 seconds later. While
-// it has lost its place on the line, all that it writes is SYNC, which brings the padding, or
-// RESTART.
+// Whatever has happened, a keeper acts in one of two steps that come 30 and 60 seconds later,
+// unless it has switched off as asked. While it has lost its place on the line, all that it writes
+// is SYNC, which brings the padding, or RESTART.
 pub fn a_keeper_never_gives_up(
   settings: Settings,
   saved_record: [u8]?,
@@ -40,12 +40,18 @@ pub fn a_keeper_never_gives_up(
     }
   }
 
+  if is_off_as_asked(keeper.session) { return proof_only(has_held) }
   acts = acts_after_silence(edit keeper, latest)
   proof_only(has_held and acts)
 }
 
+fn is_off_as_asked(session: Session) -> Bool {
+  session.request is :switch_off(_) and session.status is :switched_off
+}
+
 fn acts_after_silence(edit keeper: Keeper, latest: MonotonicTime) -> Bool {
   proved require is_persisting(keeper.session, latest) and keeper.last_heard <= latest
+  proved require not is_off_as_asked(keeper.session)
 
   claim result
 
@@ -92,6 +98,10 @@ proof fn one_item_keeps_it_persisting(
   require is_persisting(session, latest), now <= latest
 
   claim is_persisting(told_one(session, item, now), latest)
+
+  if item is :message(:reply(_, reply)) {
+    prove is_persisting(told_one(session, item, now), latest) by { cases reply }
+  }
 }
 
 proof fn an_order_keeps_it_persisting(session: Session, now: MonotonicTime, latest: MonotonicTime) {
@@ -99,7 +109,7 @@ proof fn an_order_keeps_it_persisting(session: Session, now: MonotonicTime, late
 
   claim if advanced(session, now) returns (next, order) {
     is_persisting(next, latest)
-      and next.needs_sync == session.needs_sync
+      and (if session.needs_sync { next.needs_sync })
       and if session.needs_sync and order is some(:send(_, command)) { command is :sync | :restart }
   }
 }

@@ -4,6 +4,7 @@
 // The parts in laws/ are about a whole Keeper. Most of the laws here are about one piece of it.
 
 part laws/audio, laws/lost_place, laws/late_replies, laws/coverage, laws/codes, laws/persistence
+part laws/requests
 
 import ./driver/commands { Code, Command }
 import ./driver/framing { Item, Position, Reading }

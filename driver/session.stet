@@ -130,8 +130,9 @@ pub fn Session.switch_off(edit self, now: MonotonicTime) {
   if @request is not :switch_off(_) { @leave_station(:switch_off(now), now) }
 }
 
-// Notices timeouts, and returns the order that's due, if there is one.
-pub fn Session.advance(edit self, now: MonotonicTime) -> Order? {
+// Notices timeouts, and returns the order that's due, if there is one. It's inline since most steps
+// find nothing to do.
+pub inline fn Session.advance(edit self, now: MonotonicTime) -> Order? {
   // What's awaited is what was sent, and the modem has at least two seconds to answer it.
   claim if result is some(:send(tag, command)) and command is not :restart {
     tag == @exchange.last_tag
@@ -159,8 +160,10 @@ pub fn Session.advance(edit self, now: MonotonicTime) -> Order? {
     }
   }
 
-  if now < @due { return none }
+  if now < @due { none } else { @do_task(now) }
+}
 
+fn Session.do_task(edit self, now: MonotonicTime) -> Order? {
   match @task {
     :cut_power => @cut_power(now)
     :hold_reset => {

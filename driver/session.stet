@@ -507,7 +507,9 @@ fn Session.timed_out(edit self, command: Command, now: MonotonicTime) {
 
 // While the connection is down and between checks, a modem that's booting or making noise does no
 // harm, and isn't counted as faulty.
-fn Session.is_relying_on_modem(self) -> Bool { @task is :send(_) | :await_reply }
+fn Session.is_relying_on_modem(self) -> Bool {
+  @task is :send(_) | :await_reply or (@task is :check and @status is :hanging_up)
+}
 
 // Ends a check that found trouble outside the modem.
 fn Session.wait(edit self, trouble: Trouble, delay: Duration, now: MonotonicTime) {

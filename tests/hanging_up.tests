@@ -99,3 +99,13 @@ test "CLOSE is repeated until it's confirmed, and the station isn't heard meanwh
   rig.reach(:standing_by, 3s)
   expect rig.modem.station() is none and rig.played == "" and rig.modem.restarts == []
 }
+
+test "a fault shows even if it comes before CLOSE is sent" {
+  var rig = on_air()
+  rig.keeper.hang_up(rig.now)
+  is_damage = each(true, false)
+  if is_damage { rig.keeper.report_line_error(rig.now) } else { rig.in_transit.extend("+BOOT\r\n") }
+  rig.tick()
+  expect rig.keeper.status() == :down(if is_damage { :line_damaged } else { :modem_restarted })
+  rig.reach(:standing_by, 1s)
+}

@@ -1,5 +1,5 @@
 # modem
-A driver that keeps a radio guest's box connected through a cellular modem. It powers the modem up, unlocks the SIM, waits for the network and opens a session with the station. It separates replies, notices and audio on the one serial line. When the connection drops, it finds the stage that was lost and carries on from there.
+A driver that keeps a radio guest's box connected through a cellular modem. It powers the modem up, unlocks the SIM, waits for the network and opens a session with the station. It separates replies, notices and audio on the one serial line. When the connection drops, it finds the stage that was lost and carries on from there. Your program can hang up, call another station or switch the modem off.
 
 The modem is invented, and PROTOCOL.md is its data sheet. The package has a simulator of it.
 
@@ -36,7 +36,8 @@ fn main() {
 | `step(now, received, play)` | Passes the audio in `received` to `play`, and returns the next action. Call it every few milliseconds, even if nothing has arrived. |
 | `send_audio(audio, write)` | Sends the guest's audio. It fails with `Offline` unless the status is `:online`. Queue less than a second of it for the UART, since a command that waits behind it makes the modem look silent. |
 | `report_line_error(now)` | Tells the keeper of a UART overrun, or a parity or framing error. **Call it,** since lost bytes can't always be seen in the stream. |
-| `status()` | `:online`, a step that's under way, or `:down(trouble)`, where `trouble.stage` is what was lost. It prints as a phrase. |
+| `call(now, host, port)`, `hang_up(now)`, `switch_off(now)` | Change what the keeper keeps up. See the next section. |
+| `status()` | `:online`, `:standing_by`, `:switched_off`, a step that's under way, or `:down(trouble)`, where `trouble.stage` is what was lost. It prints as a phrase. |
 | `enter_code(digits)` | Takes an unlock code from a person, after `:code_needed` or `:code_rejected`. The status can take 5 seconds to change. From when the keeper finds the SIM unlocked until it next finds it locked, this fails with `CodeRefused.not_needed`, unless another reason applies. A code that's entered before the SIM's first answer is taken, in place of the configured one. |
 | `record()`, `rejected_count()` | The rejected codes as bytes to save, and how many they are. |
 | `tries_left()`, `signal()` | The locked SIM's remaining tries, and the signal in bars. The signal is `none` from when the keeper finds the network lost, turns the radio off or starts the modem again, until the modem's next report. |
@@ -44,6 +45,17 @@ fn main() {
 `Settings` also takes an `unlock_code`, and an `audio_timeout`. That's 10 seconds unless you change it, so set it to `none` if the station may send nothing.
 
 For a longer story, with a dropped session, a cellar and a hung modem, run `stet run demo/main.stet`.
+
+## Hanging up, calling and switching off
+A new keeper calls the station in its settings. You can make a request at any time, even before the first step, and the latest one stands. `step` carries it out, so keep calling that.
+
+| Request | What the keeper does once it has left its station |
+|-|-|
+| `hang_up(now)` | Stands by. It keeps the modem, the SIM, the network and the data service up, and checks them every 5 seconds. |
+| `call(now, host, port)` | Keeps a session with this station, which inherits none of the last one's failures or waits. It fails with `BadSetting.host` or `BadSetting.port` as the settings do. A refusal changes nothing, and nor does calling the station that's already wanted, with the same spelling and port. |
+| `switch_off(now)` | Cuts the power, within 5 seconds whatever the modem does. A later call or hang-up starts the modem, once it has had a second without power. Entered and rejected codes are remembered, and faults, remedies and waits begin afresh. |
+
+From the request on, `send_audio` fails and nothing of the old station is played, even the rest of a block. A status of `:online` or `:opening` becomes `:hanging_up`. A session that may be open or opening gets `CLOSE` until the modem confirms it or is switched off, even if you call the same station straight back.
 
 ## Keeping rejected codes across a restart
 The package stores nothing. Save `record()` whenever `rejected_count()` changes, and give those bytes to the next keeper. It never sends a code that's in the record, refuses one that's entered, and keeps them all in its own record.
@@ -91,6 +103,7 @@ After any setback it asks about the SIM, the network, the data service and the s
 
 ## Limits
 - **A session that only trickles is kept,** however little audio gets through. But a line error during a stall's wait hides any audio that follows, so that session is still closed.
+- **Requests can change when a modem's fault is found.** `CLOSE` may find a hang before the next check would have, and a box that's standing by finds nothing wrong with `OPEN`.
 - **Damage that isn't reported can turn audio into a message,** as when just a block's header is lost. It's only caught if it breaks a line or a block's ending.
 - **Audio that's sent can be read as a command,** by a modem that finishes starting partway through a block. Real audio is very unlikely to spell one.
 - **Pacing the audio that's sent is your program's job.** A long queue gets a healthy modem restarted.
@@ -102,23 +115,27 @@ The laws are in proved.stet and laws/. Those about `step` pass it a closure that
 
 **The wire.** driver/wording.stet and driver/framing.stet restate PROTOCOL.md, and the code is held to them. That they restate it correctly is only tested.
 - A line of up to 35 bytes is read as a block's header, a reply or a notice just when it spells one. Any other line, or a block with the wrong ending, is damage. Each command is spelled as the data sheet says, and none can be taken for another.
-- For any bytes in any pieces, and whatever the status is, `step` plays just the audio that they hold, tells the state machine just their messages and damage, and returns just what the state machine orders. A frame that pauses for 500 ms counts as damage, and so does a reported line error.
+- For any bytes in any pieces, and whatever the status is, `step` plays just the audio that they hold while it's on a call, tells the state machine just their messages and damage, and returns just what the state machine orders. A frame that pauses for 500 ms counts as damage, and so does a reported line error.
+- `OPEN` names the station of the last call that was accepted. A call is refused just for a bad host or port. A refusal changes neither the station nor the state machine, and nor does calling the station that's wanted.
 
-**The brief's four rules,** of a `Keeper` and the calls that a program makes.
-- Of any run of proper frames, just the audio is played and just the messages are heard, whatever the audio spells and however it's split. After a reported line error that cuts the start off a frame, nothing is played or heard until the modem's next padding, and then everything is. Both assume that no frame pauses for 500 ms, and that the line does no damage that isn't reported. Neither covers the audio that's sent, or a block that a restart of the modem cuts short.
-- Once a step has reached a command's deadline, no later command gets its tag, and each later step does just what it would if no reply with that tag had come.
-- A running modem is never restarted, reset or switched off while its line is undamaged, it doesn't restart by itself, and it answers its own commands properly within 2 seconds of the step that returned them. That's judged by the bytes in each direction, and holds whatever it reports of the network or the signal, and however long attaching and opening take.
+**The brief's four rules,** of a `Keeper` and the calls that a program makes. The last three hold through any requests.
+- Of any run of proper frames, just the audio is played and just the messages are heard, whatever the audio spells and however it's split. After a reported line error that cuts the start off a frame, nothing is played or heard until the modem's next padding, and then everything is. A keeper that has left its station hears just the same messages. Both assume that no request comes partway, that no frame pauses for 500 ms, and that the line does no damage that isn't reported. Neither covers the audio that's sent, or a block that a restart of the modem cuts short.
+- Once a step has reached an awaited command's deadline, no later command gets its tag, and each later step does just what it would if no reply with that tag had come.
+- A running modem is never restarted, reset or switched off unasked while its line is undamaged, it doesn't restart by itself, and it answers its own commands properly within 2 seconds of the step that returned them. That's judged by the bytes in each direction, and holds whatever it reports of the network or the signal, and however long attaching and opening take. After a request, any `ERROR` counts as an improper answer, even a late one.
 - A code that the SIM has rejected isn't sent again by that keeper, even if the rejection was lost, or by a keeper whose record has it. The SIM's own code is never recorded. With or without a record, the SIM keeps two tries, or all that it had if that's fewer, less one for each code that's entered. These hold whatever is lost, late or entered, and however often the box or the modem restarts. They assume one SIM that nothing else uses, and that any reply to `SIM?` or `UNLOCK` is the SIM's true answer, `ERROR` or `SIM ABSENT`.
 
 **More of a `Keeper`.**
-- No history leaves a keeper stuck: if its next two steps come after 30 and 60 seconds of silence, one of them acts. While it has lost its place on the line, it writes no command but `SYNC` or `RESTART`.
+- No history leaves a keeper stuck: if its next two steps come after 30 and 60 seconds of silence, one of them acts, unless it has switched off as asked. While it has lost its place on the line, it writes no command but `SYNC` or `RESTART`.
 - No input makes `step` panic or loop forever, and it doesn't allocate, apart from what your closure does. Only the count of commands could overflow, after 2^56 of them.
 
 **The state machine and the record,** for any order of events. `step` is tied to these as above.
-- After the first power-up, the reset pin only follows a restart command, and a power cut only follows the reset pin.
-- A running modem with no other fault is never restarted, reset or switched off for damage on the line, in any coverage, so long as a clean check comes before the next damage. That's one that finds the session open, finds no SIM or network, or sends its next command after finding the data service or the session down.
+- After the first power-up, the reset pin only follows a restart command, and a power cut only follows the reset pin or a request to switch off.
+- Audio is only played, the status is only online and `OPEN` is only sent while a station is wanted and nothing can be left of an earlier one. That takes the modem's `OK` to a `CLOSE` that followed the earlier station's last `OPEN`, or to a command that followed a power cut. While the status is online, audio is played.
+- While a request to switch off stands, the only commands are `SYNC` and `CLOSE`, and the power is cut by the first step that's 4 seconds after it. From then on the keeper does nothing, plays nothing and shows "switched off" with no bars, until another request has come and a second has passed. The next step then puts the power back.
+- While the status is a step or a trouble below the session, and the check hasn't got to `LINK?` or `OPEN`, a call or a hang-up leaves alone the modem's faults and remedies, the awaited command, the wait, the search's deadline and the count of tries to attach.
+- A running modem with no other fault is never restarted, reset or power cycled for damage on the line, in any coverage, so long as a clean check comes before the next damage. That's one that finds the session open, finds no SIM or network, or sends its next command after finding the data service or the session down.
 - Once the keeper has found that the network is back, or has been online, it doesn't detach or turn the radio off until it has tried to attach or open, the audio has stopped, or the network is lost again.
-- `CLOSE` is only sent after a stall with no audio heard since, or to repeat one that wasn't confirmed. A stalled keeper isn't online again until audio has come before `CLOSE`, or `CLOSE` has been confirmed. Audio changes no count of the modem's faults and no remedy, and ends no wait unless the status is stalled.
+- `CLOSE` is only sent after a request, after a stall with no audio heard since, or to repeat one that wasn't confirmed. Without a request, a stalled keeper isn't online again until audio has come before `CLOSE`, or `CLOSE` has been confirmed. Audio changes no count of the modem's faults and no remedy, and ends no wait unless the status is stalled.
 - A code that's in the record is never sent, whatever the modem says, whatever is entered and however often the box restarts with its latest record. A code gets there once the SIM has answered `WRONG CODE` in time, and the configured one once the SIM has answered `OK` to another.
 - From when the keeper finds the SIM unlocked until it next finds it locked, each code is refused. At other times a code of 4 to 8 digits is taken, unless it was rejected or another is being tried. A refusal changes nothing, and the only code that's sent is the last one taken, or else the configured one.
 - A record reads back as it was written, and no other bytes are accepted. Its count changes just when it does.
@@ -126,6 +143,7 @@ The laws are in proved.stet and laws/. Those about `step` pass it a closure that
 
 ## What's only tested
 - That the connection does come back, from the right stage and after the waits above, that a silent session is noticed, that audio brings a stalled one back at once, that line errors neither put off nor hurry the network's remedies, and that a remedy takes three faults in a row. A keeper that never sent a code or never got online would keep the laws.
+- That a request gets its `CLOSE` promptly and ends in the right status, that a call forgets the last station's failures, that the remedies still come on time through frequent requests, and that they begin afresh after switching off.
 - That a rejection which was lost gets into the record, and that other reports of the signal are shown and kept.
 - That `Keeper.new` accepts good settings and its own record, that it and `enter_code` pass on what they're given, that a refused code gets the right reason, and that `status`, `signal`, `tries_left` and `rejected_count` show what the state machine holds.
 - That `send_audio` splits audio into blocks, and only sends it while online.
@@ -133,7 +151,9 @@ The laws are in proved.stet and laws/. Those about `step` pass it a closure that
 The tests script the modem's side, compare the parser with a plain version that shares none of its code, and run single outages and generated storms against the simulator. No rule relies on a check at run time.
 
 ## The simulator
-By default it's a quick and quiet modem. `quirks` makes it answer slowly, start early or late, and send noise while it starts. `change_signal` reports any bars, and `break_down` makes it answer `ERROR`, to every command or to some. `hang`, `crash`, `drop_data` and `drop_session` cause other outages, and `world` holds the SIM, the coverage and the station.
+By default it's a quick and quiet modem. `quirks` makes it answer slowly, start early or late, and send noise while it starts. `change_signal` reports any bars, and `break_down` makes it answer `ERROR`, to every command or to some. `hang`, `crash`, `drop_data` and `drop_session` cause other outages, and `world` holds the SIM, the coverage and which stations refuse.
+
+A `Station` is a host and a port. `station()` is the one that the session is with, `station_says(audio, from: station)` is lost unless it's that one, and `heard_by(station)` is what has reached it. An `OPEN` that finishes while a session is open gets `OK`, and leaves the session where it is.
 
 ## Speed
 The parser has one buffer of 36 bytes, and audio is never copied. bench/main.stet passes an hour of 64 kbit/s audio (31 MB) through `step`. On the development machine that took 3 ms in reads of 256 bytes, and 120 ms a byte at a time.

@@ -1,7 +1,7 @@
 // Laws about many calls, which are here only to be proved. Each function makes the real calls, and
 // claims that its rule is never broken. The package's users can't import this file.
 //
-// The parts in laws/ are about a whole Keeper. Most of the laws here are about one piece of it.
+// Most parts in laws/ are about a whole Keeper. Most of the laws here are about one piece of it.
 
 part laws/audio, laws/lost_place, laws/late_replies, laws/coverage, laws/codes, laws/persistence
 part laws/requests

@@ -194,7 +194,7 @@ proof fn an_event_follows_the_switch(
 }
 
 // While the keeper is at work on a stage below the session, a call or a hang-up changes none of
-// its counts or deadlines, nor what it does next or when.
+// that stage's counts or deadlines, nor the task or when it's due.
 pub fn a_request_leaves_the_lower_stages_alone(
   edit session: Session,
   is_call: Bool,

@@ -263,7 +263,7 @@ pub fn lone_line_errors_never_restart_the_modem(edit session: Session, history: 
     if is_remedy(order, asked_for) { return false }
     if order is not none and recheck is :found_stage_missing { recheck = :clean }
     if recheck is :under_way and answer is some(reply) { recheck = recheck_after(reply) }
-    prove is_running(session) and is_short_of_a_remedy(session, recheck) by { cases event }
+    prove is_running(session) and is_short_of_a_remedy(session, recheck)
   }
 
   true
@@ -363,7 +363,6 @@ pub fn remedies_come_in_order(
     if remedy == :power_cycle and last != :reset_pin { return false }
     if remedy == :reset_pin and last != :restart_command { return false }
     last = last_remedy_after(order, session, last)
-    prove is_climbing(session, last) by { cases event }
   }
 
   true
@@ -417,9 +416,7 @@ proof fn the_rest_keep_it_climbing(
 ) {
   require is_climbing(session, last), event is not :advance | :reply(_, _)
 
-  claim if played(session, now, event) returns (next, _) { is_climbing(next, last) } by {
-    cases event
-  }
+  claim if played(session, now, event) returns (next, _) { is_climbing(next, last) }
 }
 
 proof fn an_order_keeps_it_climbing(session: Session, last: Remedy?, now: MonotonicTime) {

@@ -55,6 +55,7 @@ pub fn only_the_wanted_station_is_on_the_line(
   spec var stations = Stations {}
   spec var has_held = true
   for (now, event) in history {
+    // The session's link errs on the safe side of what the modem may have.
     invariant has_held and knows_of(session, stations)
 
     proof an_event_keeps_track_of_stations(session, stations, event, now)
@@ -146,6 +147,7 @@ pub fn a_switched_off_modem_stays_off(
   spec var switch = Switch {}
   spec var has_held = true
   for (now, event) in history {
+    // The session holds both of the switch's times.
     invariant has_held and follows(session, switch)
 
     proof an_event_follows_the_switch(session, switch, event, now)
@@ -185,12 +187,6 @@ proof fn an_event_follows_the_switch(
   }
 
   claim holds
-
-  if event is :reply(_, reply) {
-    prove holds by { cases reply }
-  } else {
-    prove holds by { cases event }
-  }
 }
 
 // While the keeper is at work on a stage below the session, a call or a hang-up changes none of

@@ -75,6 +75,8 @@ pub unique type Keeper {
   // A claim can't name a closure's calls, so this lists the audio for proofs. It's never built.
   internal readonly played: ProofOnly<List<u8>> = proof_only([]),
 }
+  // Only a call changes the station.
+  claim every pub method except [call] { @destination == old @destination }
 
 // The keeper's first actions switch the modem off and on, so that it starts from a known state.
 // `saved_record` is what `record()` returned in the last run with the same SIM.
@@ -112,7 +114,6 @@ pub fn Keeper.step(edit self, now: MonotonicTime, received: [u8], play: fn([u8])
       and line.bytes() == wording.line_of(tag, command, old @destination)
   }
 
-  claim @destination == old @destination
   claim @last_heard == if received.is_empty() { old @last_heard } else { now }
   claim @played == old @played + audible(old @session, reading.items, now)
 

@@ -1,7 +1,7 @@
 # Notes
 
 ## Open questions
-- **May a call shorten the later waits between tries to attach?** A session's failures lengthen those waits too. The ticket says that they stop counting at a call, and also that a call never hurries a remedy for attaching. A call takes out just the sessions' share, and leaves the wait that's under way, the count of tries and the data service's own share.
+- **Should the idle limit end a call that has dropped, or that's waiting for coverage?** The ticket counts all time off the air. But a guest who spent the limit in a cellar would then have the power cut by poor coverage alone, and the connection would never come back. The ticket doesn't name rules 3 and 6, so they stand, and the limit spares just those two kinds of call. The price is that such a box still runs its battery flat unless its program hangs up, even if it was the station that ended the interview.
 
 ## Rules that must always hold
 1. On a line whose damage is reported, received audio is never mistaken for a modem message, whatever it spells and however it's split up.
@@ -47,3 +47,7 @@
 - Switching off cuts the power at the next step if no session may be open. Otherwise it does so when `CLOSE` is confirmed, when a remedy falls due, or after 4 seconds. That `CLOSE` only waits for one of the modem's own answers, or up to 3 seconds for a modem that's starting or has failed.
 - A call or a hang-up that comes before the power is cut calls the cut off. After the cut, the status stays "switched off" until the power is back, and no audio is played until the modem has answered `SYNC`.
 - Standing by asks nothing of a session, so it finds no fault in `LINK?` or `OPEN`, and clears none of their errors. Those count again at the next one. An `ERROR` to an `OPEN` that `CLOSE` has overtaken counts when `CLOSE` is confirmed, unless another fault came first.
+- A session's failures also lengthen the waits between tries to attach. A call takes out just the sessions' share, and leaves the wait that's under way, the count of tries and the data service's own share.
+- A step reads its bytes before it looks at the idle limit, so a box that they put online stays on. A hang-up or an accepted call also counts if it comes after the limit and before that step.
+- Calling the station that's already wanted is an accepted call, so it begins the idle count afresh. Entering a code doesn't.
+- The idle count runs on while a call that has never been online waits for coverage. Once it's past the limit, the first trouble of another kind switches the box off.

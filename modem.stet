@@ -9,6 +9,7 @@ must only panic explicitly
 
 import ./driver/commands { Apn, Code, Destination, Host, Port }
 import ./driver/framing { Reading }
+import ./driver/idle_timer { IdleTimer }
 import ./driver/listening { advanced, asked, audible, told }
 import ./driver/messages { max_block_size }
 import ./driver/parser { Parser }
@@ -39,11 +40,13 @@ pub data Settings {
   unlock_code: Text? = none,
   // The session is reopened if no audio comes for this long. Use none if the station may be silent.
   audio_timeout: Duration? = 10s,
+  // The keeper switches off once the box has been left idle for this long.
+  idle_limit: Duration? = none,
 }
 
 // `unlock_code` also covers the record of rejected codes. A case of its own would break the
 // programs that match on all of these.
-pub type BadSetting = apn | host | port | unlock_code | audio_timeout
+pub type BadSetting = apn | host | port | unlock_code | audio_timeout | idle_limit
 
 BadSetting is Shown {
   fn text(self) -> Text {
@@ -53,6 +56,7 @@ BadSetting is Shown {
       :port => "port can't be 0"
       :unlock_code => "unlock_code has to be 4 to 8 digits, and any saved_record has to be intact"
       :audio_timeout => "audio_timeout has to be more than 0"
+      :idle_limit => "idle_limit has to be more than 0"
     }
   }
 }
@@ -70,6 +74,7 @@ Offline is Shown {
 pub unique type Keeper {
   internal readonly destination: Destination,
   internal readonly session: Session,
+  internal readonly idle_timer: IdleTimer,
   internal readonly parser: Parser = Parser.new(),
   internal readonly last_heard: MonotonicTime = MonotonicTime.distant_past(),
   // A claim can't name a closure's calls, so this lists the audio for proofs. It's never built.
@@ -85,6 +90,7 @@ pub fn Keeper.new(settings: Settings, saved_record: [u8]? = none) -> Keeper fail
   host = Host.of(settings.host) else fail :host
   port = Port.of(settings.port) else fail :port
   if settings.audio_timeout is some(timeout) and timeout <= 0s { fail :audio_timeout }
+  if settings.idle_limit is some(limit) and limit <= 0s { fail :idle_limit }
 
   var code: Code? = none
   if settings.unlock_code is some(digits) { code = Code.parse(digits) else fail :unlock_code }
@@ -95,6 +101,7 @@ pub fn Keeper.new(settings: Settings, saved_record: [u8]? = none) -> Keeper fail
   Keeper {
     destination: Destination { apn, host, port },
     session: Session.new(code, settings.audio_timeout, rejected),
+    idle_timer: IdleTimer.new(settings.idle_limit),
   }
 }
 
@@ -124,6 +131,9 @@ pub fn Keeper.step(edit self, now: MonotonicTime, received: [u8], play: fn([u8])
   } else if @parser.is_inside_frame() and now - @last_heard >= frame_timeout {
     @report_line_error(now)
   }
+
+  @idle_timer.start_once(now)
+  if @idle_timer.has_run_out(now) and @session.is_idle() { @switch_off(now) }
 
   match @session.advance(now) else return :nothing {
     :set_pins(pins) => :set_pins(pins)
@@ -171,8 +181,8 @@ pub fn Keeper.send_audio<E>(self, audio: [u8], write: fn([u8]) fails E) fails Of
   }
 }
 
-// Leaves the station, and keeps a session with this one from now on. Nothing changes if it's
-// already the one that's wanted, with the same spelling and port.
+// Leaves the station, and keeps a session with this one from now on. If it's already the one that's
+// wanted, with the same spelling and port, this only begins the idle count afresh.
 pub fn Keeper.call(edit self, now: MonotonicTime, host: Str, port: u16) fails BadSetting {
   spec was_wanted = old @session.request is :call
     and old @destination.host == host
@@ -197,15 +207,18 @@ pub fn Keeper.call(edit self, now: MonotonicTime, host: Str, port: u16) fails Ba
     port: Port.of(port) else fail :port,
   }
 
+  @idle_timer.restart(now)
   if @session.request is :call and destination == @destination { return }
   @destination = destination
   @session.call(now)
 }
 
-// Leaves the station, and stands by with the data service up.
+// Leaves the station, and stands by with the data service up. If the box has already hung up, this
+// only begins the idle count afresh.
 pub fn Keeper.hang_up(edit self, now: MonotonicTime) {
   claim identical(@session, asked(old @session, :hang_up, now))
 
+  @idle_timer.restart(now)
   @session.hang_up(now)
 }
 

@@ -79,6 +79,12 @@ test "each bad setting is named" {
   expect keeper.enter_code("12ab") fails :not_4_to_8_digits
 }
 
+test "an idle limit has to be more than zero" {
+  expect Keeper.new(Settings { ..settings(), idle_limit: each(0s, -1s) }) fails :idle_limit
+  expect Keeper.new(Settings { ..settings(), idle_limit: 1us }) succeeds
+  expect "{BadSetting.idle_limit}" == "idle_limit has to be more than 0"
+}
+
 test "bytes that aren't a record are a bad setting" {
   saved = Keeper.new(settings()).record()
   expect Keeper.new(settings(), saved).record() == saved

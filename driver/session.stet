@@ -112,6 +112,9 @@ pub fn Session.new(
 // Whether a station is wanted, and no other can be on the line. Audio is only played while it is.
 pub fn Session.is_on_call(self) -> Bool { @request is :call and @link is :closed | :in_use }
 
+// Whether the idle limit may switch the box off.
+pub fn Session.is_idle(self) -> Bool { @request is :hang_up }
+
 // Calls a station other than the one that's wanted, if any is. The keeper knows which.
 pub fn Session.call(edit self, now: MonotonicTime) {
   @leave_station(:call, now)

@@ -28,8 +28,12 @@ pub data Rig {
   loses_notices: Bool = false,
 }
 
-pub fn new_keeper(unlock_code: Text?, record: [u8]? = none) -> Keeper {
-  settings = Settings { apn: "internet", host: "studio", port: 9000, unlock_code }
+pub fn new_keeper(
+  unlock_code: Text?,
+  record: [u8]? = none,
+  idle_limit: Duration? = none,
+) -> Keeper {
+  settings = Settings { apn: "internet", host: "studio", port: 9000, unlock_code, idle_limit }
   Keeper.new(settings, record) catch _ { panic("the settings are valid") }
 }
 

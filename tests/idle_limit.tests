@@ -1,0 +1,164 @@
+// A box that's left idle, and switches itself off.
+
+import modem { Offline, Pins, Status }
+import ../simulator { Modem, Restart, World }
+import ./rig { Rig, booth, new_keeper, on_air }
+
+fn with_limit(take world: World = World { sim_code: "1234" }, idle_limit: Duration = 10m) -> Rig {
+  Rig { keeper: new_keeper("1234", idle_limit: idle_limit), modem: Modem.new(world) }
+}
+
+fn online() -> Rig {
+  var rig = with_limit()
+  rig.reach(:online, 15s)
+  rig
+}
+
+// Returns the time of the hang-up.
+fn hang_up(edit rig: Rig) -> MonotonicTime {
+  rig.keeper.hang_up(rig.now)
+  rig.now
+}
+
+// Expects this status a second before the deadline, and the power to be cut a second after it.
+fn expect_cut_at(edit rig: Rig, deadline: MonotonicTime, status: Status = :standing_by) {
+  before = rig.modem.restarts.size
+  rig.run(deadline - 1s - rig.now)
+  expect rig.keeper.status() == status
+  expect rig.keeper.send_audio("Hello?", _ => {}) fails Offline {}
+  rig.run(2s)
+  expect rig.keeper.status() == :switched_off and rig.keeper.signal() is none
+  expect rig.modem.restarts[before..] == [Restart.power]
+}
+
+test "a box stays on while it's online, and switches off for good ten minutes after hanging up" {
+  var rig = online()
+  rig.stay(:online, 1h)
+  expect rig.modem.restarts == []
+
+  before = rig.modem.commands.size
+  start = hang_up(edit rig)
+  expect_cut_at(edit rig, start + 10m)
+  expect rig.steps_taken(before) == ["CLOSE"]
+  for _ in 0..3600 {
+    rig.now += 1s
+    expect rig.keeper.step(rig.now, "", _ => {}) is :nothing
+    expect rig.keeper.send_audio("Hello?", _ => {}) fails Offline {}
+  }
+}
+
+test "a box that hangs up before its first step switches off, and a call starts it again" {
+  var rig = with_limit()
+  start = hang_up(edit rig)
+  expect_cut_at(edit rig, start + 10m)
+  expect rig.steps_taken() == ["SYNC", "UNLOCK 1234", "ATTACH internet"]
+
+  rig.stay(:switched_off, start + 20m - rig.now)
+  rig.call(booth)
+  rig.reach(:online, 15s)
+  expect rig.modem.station() == booth
+}
+
+test "hanging up again begins the count afresh, and changes nothing else" {
+  var rig = online()
+  before = rig.modem.commands.size
+  start = hang_up(edit rig)
+  rig.run(9m)
+  rig.keeper.hang_up(rig.now)
+  expect_cut_at(edit rig, start + 19m)
+  expect rig.steps_taken(before) == ["CLOSE"]
+}
+
+test "a refused call doesn't begin the count afresh" {
+  var rig = online()
+  start = hang_up(edit rig)
+  rig.run(9m)
+  expect rig.keeper.call(rig.now, "", 9001) fails :host
+  expect rig.keeper.call(rig.now, "booth", 0) fails :port
+  expect_cut_at(edit rig, start + 10m)
+}
+
+test "a call in the last second keeps the box on" {
+  var rig = online()
+  rig.keeper.hang_up(rig.now)
+  rig.run(10m - 1s)
+  rig.call(booth)
+  rig.reach(:online, 2s)
+  rig.stay(:online, 1h)
+  expect rig.modem.station() == booth and rig.modem.restarts == []
+}
+
+test "troubles don't begin the count afresh" {
+  var rig = online()
+  start = hang_up(edit rig)
+  rig.run(3m)
+  rig.modem.drop_data()
+  rig.reach(:down(:detached), 1s)
+  rig.reach(:standing_by, 15s)
+
+  rig.run(start + 6m - rig.now)
+  rig.modem.crash()
+  rig.reach(:unlocking, 15s)
+  rig.reach(:standing_by, 15s)
+  expect_cut_at(edit rig, start + 10m)
+}
+
+test "remedies don't begin the count afresh" {
+  var rig = online()
+  start = hang_up(edit rig)
+  rig.modem.hang(until: :power)
+  rig.reach(:standing_by, 5m)
+  expect rig.modem.restarts == [Restart.command, :reset_pin, :power]
+  expect_cut_at(edit rig, start + 10m)
+}
+
+test "a hung modem is switched off with no remedy, and the limit applies again after a hang-up" {
+  var rig = online()
+  start = hang_up(edit rig)
+  rig.run(10m - 2s)
+  rig.modem.hang(until: :power)
+  rig.reach(:switched_off, 3s)
+  expect rig.modem.restarts == [Restart.power]
+
+  rig.run(start + 11m - rig.now)
+  rig.keeper.hang_up(rig.now)
+  rig.reach(:standing_by, 15s)
+  rig.stay(:standing_by, start + 21m - 1s - rig.now)
+  expect_cut_at(edit rig, start + 21m)
+}
+
+test "without a limit, a box stands by for hours" {
+  var rig = on_air()
+  rig.keeper.hang_up(rig.now)
+  rig.reach(:standing_by, 1s)
+  rig.stay(:standing_by, 2h)
+}
+
+test "the count begins at a request that comes long before the first step, and is exact" {
+  var rig = with_limit()
+  start = hang_up(edit rig)
+  _ = rig.keeper.step(start + 10m - 1us, "", _ => {})
+  expect rig.keeper.status() == :starting
+  expect rig.keeper.step(start + 10m, "", _ => {}) == :set_pins(Pins { power: false, reset: false })
+  expect rig.keeper.status() == :switched_off
+}
+
+test "the shortest limit still lets CLOSE come before the cut" {
+  var rig = with_limit(idle_limit: 1us)
+  while rig.keeper.status() is not :online {
+    rig.keeper.call(rig.now + 50ms, "studio", 9000)  // This is the time of the next step.
+    rig.tick()
+  }
+
+  before = rig.modem.commands.size
+  rig.keeper.hang_up(rig.now)
+  rig.reach(:switched_off, 100ms)
+  expect rig.modem.commands[before..] == ["CLOSE"]
+}
+
+test "the longest limit doesn't run out early" {
+  var rig = with_limit(idle_limit: MonotonicTime.distant_future() - MonotonicTime.distant_past())
+  rig.keeper.hang_up(rig.now + 1us)
+  _ = rig.keeper.step(MonotonicTime.distant_future(), "", _ => {})
+  expect rig.keeper.status() == :starting
+}

@@ -300,3 +300,16 @@ test "a silent session is closed after the audio timeout that was set, if any" {
 
   expect closed_after == silence
 }
+
+test "a step that comes after the idle limit reads its bytes first, which may put the box online" {
+  var wire = Wire { keeper: Keeper.new(Settings { ..settings(), idle_limit: 10m }) }
+  _ = wire.next_line()
+  _ = wire.say(padding())
+  for at, reply in ["OK", "SIM READY", "NET UP", "DATA UP"] {
+    _ = wire.say("#{at + 1} {reply}\r\n")
+  }
+
+  (received, status) = each(("#5 LINK UP\r\n", Status.online), ("", Status.switched_off))
+  _ = wire.say(received, after: 10m)
+  expect wire.keeper.status() == status
+}

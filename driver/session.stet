@@ -50,6 +50,8 @@ type NetworkNews = up | down | nothing
 pub type Session {
   pub readonly status: Status = :starting,
   pub readonly request: Request = :call,
+  // Whether the call that's wanted has ever been online.
+  pub readonly has_been_online: Bool = false,
   pub readonly link: Link = :closed,
   // This is none unless the SIM was locked when it was last asked.
   pub readonly tries_left: Tries? = none,
@@ -112,8 +114,15 @@ pub fn Session.new(
 // Whether a station is wanted, and no other can be on the line. Audio is only played while it is.
 pub fn Session.is_on_call(self) -> Bool { @request is :call and @link is :closed | :in_use }
 
-// Whether the idle limit may switch the box off.
-pub fn Session.is_idle(self) -> Bool { @request is :hang_up }
+// Whether the idle limit may switch the box off. A call that has dropped has to come back by
+// itself, and poor coverage alone mustn't cut the power, so those are spared.
+pub fn Session.is_idle(self) -> Bool {
+  match @request {
+    :call => not @has_been_online and not status.may_await_coverage(@status)
+    :hang_up => true
+    :switch_off(_) => false
+  }
+}
 
 // Calls a station other than the one that's wanted, if any is. The keeper knows which.
 pub fn Session.call(edit self, now: MonotonicTime) {
@@ -329,6 +338,7 @@ pub fn Session.enter_code(edit self, code: Code) fails CodeRefused { @lock.enter
 // Only what concerns the session is cut short, so that no request disturbs a lower stage's remedy.
 fn Session.leave_station(edit self, request: Request, now: MonotonicTime) {
   @request = request
+  @has_been_online = false
   if @link is :in_use { @link = :left }
   if @status is :online | :opening { @change_status(:hanging_up, now) }
   @uptime.end()
@@ -449,6 +459,7 @@ fn Session.wait_for_network(edit self, trouble: Trouble, now: MonotonicTime) {
 fn Session.session_is_open(edit self, now: MonotonicTime) {
   if @status is not :online { @uptime.run(now) }
   @status = :online
+  @has_been_online = true
   @link = :in_use
   @network.note_opened()
   @modem.note_healthy(now)

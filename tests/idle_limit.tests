@@ -2,7 +2,7 @@
 
 import modem { Offline, Pins, Status }
 import ../simulator { Modem, Restart, World }
-import ./rig { Rig, booth, new_keeper, on_air }
+import ./rig { Rig, booth, new_keeper, on_air, studio }
 
 fn with_limit(take world: World = World { sim_code: "1234" }, idle_limit: Duration = 10m) -> Rig {
   Rig { keeper: new_keeper("1234", idle_limit: idle_limit), modem: Modem.new(world) }
@@ -161,4 +161,91 @@ test "the longest limit doesn't run out early" {
   rig.keeper.hang_up(rig.now + 1us)
   _ = rig.keeper.step(MonotonicTime.distant_future(), "", _ => {})
   expect rig.keeper.status() == :starting
+}
+
+test "a call that can't get through is switched off, counting from the first step" {
+  (world, status) = each<(World, Status)>(
+    (World { has_sim: false }, :down(:no_sim)),
+    (World { sim_code: "7777" }, :down(:code_rejected)),
+    (World { sim_code: "1234", tries_left: 2 }, :down(:code_needed)),
+    (World { sim_code: "1234", tries_left: 0 }, :down(:sim_blocked)),
+    (World { is_denied: true }, :down(:denied)),
+    (World { station_accepts: false }, :down(:refused)),
+  )
+  var rig = with_limit(world)
+  rig.keeper.report_line_error(rig.now)
+  expect rig.keeper.call(rig.now, "", 9001) fails :host
+  rig.now += 1h
+  expect_cut_at(edit rig, rig.now + 10m, status)
+}
+
+test "an accepted call begins the count afresh, even to the station that's wanted" {
+  var rig = online()
+  rig.modem.world.station_accepts = false
+  rig.call(booth)
+  rig.run(9m)
+  rig.call(each(studio, booth))
+  expect_cut_at(edit rig, rig.now + 10m, :down(:refused))
+}
+
+test "an entered code doesn't begin the count afresh, and codes are remembered after the cut" {
+  var rig = with_limit(World { sim_code: "7777" })
+  start = hang_up(edit rig)
+  rig.run(9m)
+  rig.keeper.enter_code("7777")
+  expect_cut_at(edit rig, start + 10m)
+
+  rig.call(studio)
+  rig.reach(:online, 15s)
+  expect rig.codes_sent() == ["1234", "7777", "7777"] and rig.keeper.rejected_count() == 1
+}
+
+test "a call that has dropped still comes back, however long that takes" {
+  var rig = online()
+  rig.modem.world =
+    each(World { has_coverage: false }, World { has_sim: false }, World { station_accepts: false })
+  rig.modem.drop_session()
+  rig.run(1m)
+  rig.call(studio)  // It's still the same call.
+  rig.run(15m)
+  rig.modem.world = World {}
+  rig.reach(:online, 35s)
+  expect rig.modem.restarts == []
+}
+
+test "poor coverage doesn't end a call that has never been online, even with line errors" {
+  var rig = with_limit(each(World { has_coverage: false }, World { network_delay: 1h }))
+  for _ in 0..75 {
+    rig.run(20s)
+    rig.keeper.report_line_error(rig.now)
+  }
+
+  rig.modem.world = World {}
+  rig.reach(:online, 65s)
+  expect rig.modem.restarts == []
+}
+
+test "the count runs on through poor coverage" {
+  var rig = with_limit(World { has_coverage: false, station_accepts: false })
+  rig.run(15m)
+  rig.modem.world.has_coverage = true
+  _ = rig.time_to("OPEN studio 9000")
+  rig.reach(:switched_off, 1100ms)
+  expect rig.modem.commands.last() == "CLOSE"
+}
+
+test "a box that has hung up switches off without coverage too" {
+  var rig = online()
+  start = hang_up(edit rig)
+  rig.modem.world.has_coverage = false
+  expect_cut_at(edit rig, start + 10m, :down(:searching))
+}
+
+test "a hang-up that comes between the limit and the next step keeps the box on" {
+  var rig = online()
+  rig.keeper.hang_up(rig.now)
+  rig.reach(:standing_by, 1s)
+  rig.now += 11m
+  start = hang_up(edit rig)
+  expect_cut_at(edit rig, start + 10m)
 }

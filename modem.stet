@@ -132,8 +132,7 @@ pub fn Keeper.step(edit self, now: MonotonicTime, received: [u8], play: fn([u8])
     @report_line_error(now)
   }
 
-  @idle_timer.start_once(now)
-  if @idle_timer.has_run_out(now) and @session.is_idle() { @switch_off(now) }
+  if @idle_timer.tick(now) and @session.is_idle() { @switch_off(now) }
 
   match @session.advance(now) else return :nothing {
     :set_pins(pins) => :set_pins(pins)

@@ -6,12 +6,12 @@ pub type IdleTimer { pub readonly limit: Duration?, pub readonly started: Monoto
 
 pub fn IdleTimer.new(limit: Duration?) -> IdleTimer { IdleTimer { limit } }
 
-pub fn IdleTimer.start_once(edit self, now: MonotonicTime) {
-  if @started is none { @started = now }
-}
-
 pub fn IdleTimer.restart(edit self, now: MonotonicTime) { @started = now }
 
-pub fn IdleTimer.has_run_out(self, now: MonotonicTime) -> Bool {
-  @limit is some(limit) and @started is some(started) and now - started >= limit
+// Begins the count if nothing has yet, and returns whether it has reached the limit.
+pub inline fn IdleTimer.tick(edit self, now: MonotonicTime) -> Bool {
+  limit = @limit else return false
+  started = @started else now
+  @started = started
+  now - started >= limit
 }

@@ -369,3 +369,42 @@ test "no requests get a healthy modem restarted, in any weather" (spell: BusySpe
   guest.expect_request_met(90s)
   expect guest.rig.modem.restarts.all(restart => restart is :power)
 }
+
+test "in any storm, a box is only switched off when it's idle, and always once it has hung up" (
+  storm: BusyStorm,
+  extra_seconds: u8,
+) {
+  limit = 2s + Int(extra_seconds % 60) * 1s
+  var rig = Rig.new()
+  rig.keeper = new_keeper("1234", idle_limit: limit)
+  rig.do_stations_say_names = true
+  var guest = Guest { asked_at: rig.now, rig }
+  var count_began = guest.rig.now, has_been_online = false
+  for (mishap, request, pause) in storm {
+    if mishap is some(:restart_box | :restart_box_with_record) {
+      _ = guest.rig.modem.read(guest.rig.now)
+      guest.rig.in_transit.clear()
+      guest.rig.keeper = new_keeper("1234", idle_limit: limit)
+      ask(edit guest.rig, guest.request)
+      (count_began, has_been_online) = (guest.rig.now, false)
+    } else if mishap is some(trouble) {
+      suffer(edit guest.rig, trouble)
+    }
+
+    if request is some(latest) {
+      (count_began, has_been_online) = (guest.rig.now, has_been_online and latest == guest.request)
+      guest.ask(latest)
+    }
+
+    for _ in 0..pause.time / 50ms {
+      was_off = guest.rig.keeper.status() is :switched_off
+      guest.talk(50ms)
+      (status, waited) = (guest.rig.keeper.status(), guest.rig.now - count_began)
+      if status is :online { has_been_online = true }
+      if guest.request is :hang_up and waited >= limit + 4s { expect status == :switched_off }
+      if status is :switched_off and not was_off and guest.request is not :switch_off {
+        expect waited >= limit and not has_been_online
+      }
+    }
+  }
+}

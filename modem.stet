@@ -8,7 +8,7 @@ pub module
 must only panic explicitly
 
 import ./driver/commands { Apn, Code, Destination, Host, Port }
-import ./driver/framing { Reading }
+import ./driver/framing { Item, Reading }
 import ./driver/idle_timer { IdleTimer }
 import ./driver/listening { advanced, asked, audible, told }
 import ./driver/messages { max_block_size }
@@ -82,6 +82,7 @@ pub unique type Keeper {
 }
   // Only a call changes the station.
   claim every pub method except [call] { @destination == old @destination }
+  claim every pub method { @idle_timer.limit == old @idle_timer.limit }
 
 // The keeper's first actions switch the modem off and on, so that it starts from a known state.
 // `saved_record` is what `record()` returned in the last run with the same SIM.
@@ -110,7 +111,7 @@ pub fn Keeper.new(settings: Settings, saved_record: [u8]? = none) -> Keeper fail
 // station that has been left is dropped.
 pub fn Keeper.step(edit self, now: MonotonicTime, received: [u8], play: fn([u8])) -> Action {
   spec reading = (old self).reading(now, received)
-  spec informed = told(old @session, reading.items, now)
+  spec informed = (old self).informed(now, reading.items)
   spec outcome = advanced(informed, now)
 
   claim @parser.position() == reading.position
@@ -123,6 +124,7 @@ pub fn Keeper.step(edit self, now: MonotonicTime, received: [u8], play: fn([u8])
 
   claim @last_heard == if received.is_empty() { old @last_heard } else { now }
   claim @played == old @played + audible(old @session, reading.items, now)
+  claim @idle_timer.limit is none or @idle_timer.started == (old @idle_timer.started else now)
 
   // The input comes first, so that a program that calls late doesn't make the modem look silent.
   if not received.is_empty() {
@@ -154,6 +156,13 @@ internal spec fn Keeper.reading(self, now: MonotonicTime, received: [u8]) -> Rea
 
 internal spec fn Keeper.has_paused(self, now: MonotonicTime, received: [u8]) -> Bool {
   received.is_empty() and framing.is_inside_frame(@parser.position()) and now - @last_heard >= 500ms
+}
+
+// The session once a step has told it of these items, and has switched off if it's time to.
+internal spec fn Keeper.informed(self, now: MonotonicTime, items: [Item]) -> Session {
+  heard = told(@session, items, now)
+  is_due = @idle_timer.limit is some(limit) and now - (@idle_timer.started else now) >= limit
+  if is_due and heard.is_idle() { asked(heard, :switch_off(now), now) } else { heard }
 }
 
 // What the modem takes an action for.

@@ -4,9 +4,9 @@
 // Most parts in laws/ are about a whole Keeper. Most of the laws here are about one piece of it.
 
 part laws/audio, laws/lost_place, laws/late_replies, laws/coverage, laws/codes, laws/persistence
-part laws/requests
+part laws/requests, laws/idle_limit
 
-import ./driver/commands { Code, Command }
+import ./driver/commands { Code, Command, Host }
 import ./driver/framing { Item, Position, Reading }
 import ./driver/listening { advanced, asked, audible, told, told_one }
 import ./driver/messages { Bars, Message, Notice, Reply, Tag, Tries, full_tries, max_block_size }

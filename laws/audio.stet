@@ -64,9 +64,14 @@ pub type Reads = [(MonotonicTime, List<u8>)]
 
 spec fn joined(reads: Reads) -> [u8] { reads.flat_map(read => read.1) }
 
-// A keeper that was on a call still is, and has played just the items' audio.
+// A keeper that was on a call still is, and has played just the items' audio, unless the idle limit
+// has ended a call that had never been online.
 spec fn plays_all(before: Keeper, items: [Item], after: Keeper) -> Bool {
-  if before.session.is_on_call() {
+  has_idled = after.session.request is :switch_off(_)
+    and before.idle_timer.limit is not none
+    and not before.session.has_been_online
+
+  if before.session.is_on_call() and not has_idled {
     after.session.is_on_call() and after.played == before.played + framing.audio_in(items)
   }
 }
@@ -82,6 +87,8 @@ fn listen(edit keeper: Keeper, reads: Reads) -> ProofOnly<[Item]?> {
   spec var items: [Item] = []
   spec var has_paused = false
   for at, (now, received) in reads {
+    invariant keeper.idle_timer.limit == (old keeper).idle_timer.limit
+    invariant if has_got_through((old keeper).session) { has_got_through(keeper.session) }
     invariant if not has_paused {
       framing.read(start, joined(reads[..at]))
           == Reading { position: keeper.parser.position(), items }
@@ -91,6 +98,8 @@ fn listen(edit keeper: Keeper, reads: Reads) -> ProofOnly<[Item]?> {
     spec has_paused = has_paused or keeper.has_paused(now, received)
     spec items = items + keeper.reading(now, received).items
     proof framing.read_in_two(start, joined(reads[..at]), received)
+    proof news_keeps_the_request(keeper.session, keeper.reading(now, received).items, now)
+    proof an_order_keeps_the_request(keeper.informed(now, keeper.reading(now, received).items), now)
     proof if keeper.session.is_on_call() {
       listening.a_call_hears_everything(keeper.session, keeper.reading(now, received).items, now)
     }

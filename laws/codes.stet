@@ -115,7 +115,7 @@ pub fn a_keeper_spares_the_sim(
     proof if not is_misquoted {
       news_keeps_agreement(keeper.session, card, items, turn.now)
       an_order_keeps_agreement(
-        told(keeper.session, items, turn.now),
+        keeper.informed(turn.now, items),
         card,
         turn.now,
         turn.command_arrives,

@@ -28,7 +28,7 @@ spec fn is_overdue(question: Question?, now: MonotonicTime) -> Bool {
 
 // No step writes RESTART, or touches the pins except to switch off and on as asked, until the modem
 // itself has failed. That's judged by the bytes in each direction, and not by what the keeper makes
-// of them.
+// of them. The idle limit counts as asking, and laws/idle_limit.stet says when it may.
 pub fn coverage_never_makes_a_keeper_restart_the_modem(
   edit keeper: Keeper,
   calls: Calls,
@@ -57,17 +57,26 @@ pub fn coverage_never_makes_a_keeper_restart_the_modem(
       news_of_coverage_is_harmless(keeper.session, items, now, question, has_requested)
     }
 
+    spec informed = if call is :step(_) {
+      keeper.informed(now, items)
+    } else {
+      told(keeper.session, items, now)
+    }
+
+    spec has_idled = informed.request != told(keeper.session, items, now).request
     spec question = still_open(question, items)
     spec has_failed = has_failed or is_overdue(question, now)
+    spec has_requested = has_requested or has_idled
 
     proof if not has_failed {
-      an_order_is_harmless(told(keeper.session, items, now), now, question, has_requested)
+      a_request_is_harmless(told(keeper.session, items, now), :switch_off(now), now, question)
+      an_order_is_harmless(informed, now, question, has_requested)
       if request_in(call, now) is some(request) {
         a_request_is_harmless(keeper.session, request, now, question)
       }
     }
 
-    spec asked_for = pins_asked_for(keeper.session)
+    spec asked_for = pins_asked_for(if has_idled { informed } else { keeper.session })
     action = make(edit keeper, now, call)
     spec has_held = has_failed or not is_remedy(order_in(action), asked_for)
     spec question = if order_in(action) is some(:send(tag, command)) {

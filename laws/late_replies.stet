@@ -33,10 +33,12 @@ pub fn a_keeper_ignores_late_replies(
 
     spec before = keeper.session
     spec items = items_in(keeper, now, call)
+    spec unaware = keeper.informed(now, without_replies_to(items, tag))
     proof {
       news_starts_no_command(before, items, now)
       late_replies_are_no_news(before, items, now, tag)
-      an_order_reuses_no_tag(told(before, items, now), now, tag)
+      a_request_revives_no_tag(told(before, items, now), :switch_off(now), now, tag)
+      an_order_reuses_no_tag(keeper.informed(now, items), now, tag)
       if request_in(call, now) is some(request) {
         a_request_revives_no_tag(before, request, now, tag)
       }
@@ -45,7 +47,6 @@ pub fn a_keeper_ignores_late_replies(
     action = make(edit keeper, now, call)
     if call is not :step(_) { continue }
 
-    spec unaware = told(before, without_replies_to(items, tag), now)
     spec has_held = not (order_in(action) is some(:send(later, _)) and later == tag)
       and if advanced(unaware, now) returns (session, order) {
         identical(keeper.session, session) and order_in(action) == order

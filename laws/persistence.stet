@@ -3,8 +3,9 @@
 part of proved
 
 // Whatever has happened, a keeper acts in one of two steps that come 30 and 60 seconds later,
-// unless it has switched off as asked. While it has lost its place on the line, all that it writes
-// is SYNC, which brings the padding, or RESTART.
+// unless it has switched off as asked, or its idle limit runs out before the power is back. While
+// it has lost its place on the line, all that it writes is SYNC, which brings the padding, or
+// RESTART.
 pub fn a_keeper_never_gives_up(
   settings: Settings,
   saved_record: [u8]?,
@@ -23,11 +24,7 @@ pub fn a_keeper_never_gives_up(
     if now > latest { return proof_only(true) }
     proof {
       news_keeps_it_persisting(keeper.session, items_in(keeper, now, call), now, latest)
-      an_order_keeps_it_persisting(
-        told(keeper.session, items_in(keeper, now, call), now),
-        now,
-        latest,
-      )
+      an_order_keeps_it_persisting(keeper.informed(now, items_in(keeper, now, call)), now, latest)
       if call is :step(received) {
         a_lost_place_is_noticed(keeper.session, keeper.parser.position(), received, now)
       }
@@ -55,10 +52,43 @@ fn acts_after_silence(edit keeper: Keeper, latest: MonotonicTime) -> Bool {
 
   claim result
 
+  was_off = keeper.session.status is :switched_off
+  (first, second) = (latest + 30s, latest + 30s + 30s)
+
   // The first step may only notice a timeout or a pause, and begin a wait.
-  first = keeper.step(latest + 30s, "", _ => {})
-  second = keeper.step(latest + 30s + 30s, "", _ => {})
-  first is not :nothing or second is not :nothing
+  proof {
+    items = keeper.reading(first, "").items
+    prove items == [] or items == [Item.damage]
+    news_keeps_it_persisting(keeper.session, items, first, first)
+    news_starts_no_command(keeper.session, items, first)
+    a_quiet_step_leaves_a_short_wait(keeper.informed(first, items), first)
+  }
+
+  if keeper.step(first, "", _ => {}) is not :nothing { return true }
+  if was_off {
+    return keeper.idle_timer.limit is not none and is_off_as_asked(keeper.session)
+  }
+
+  prove is_ready_by(keeper.session, second)
+  prove keeper.reading(second, "").items.is_empty()
+  keeper.step(second, "", _ => {}) is not :nothing
+}
+
+spec fn is_ready_by(session: Session, time: MonotonicTime) -> Bool {
+  session.is_consistent()
+    and session.status is not :online | :switched_off
+    and session.task is not :await_reply
+    and session.due <= time
+}
+
+proof fn a_quiet_step_leaves_a_short_wait(session: Session, now: MonotonicTime) {
+  require is_persisting(session, now)
+  require if session.status is :online | :switched_off { session.due <= now }
+  require if session.exchange.awaited is some(awaited) { awaited.deadline <= now }
+
+  claim if advanced(session, now) returns (next, order) {
+    order is not none or is_off_as_asked(session) or is_ready_by(next, now + 30s)
+  }
 }
 
 spec fn is_persisting(session: Session, latest: MonotonicTime) -> Bool {

@@ -1,0 +1,154 @@
+// When the idle limit switches a box off, and when rules 3 and 6 keep it from doing so.
+
+part of proved
+
+// What the idle limit depends on, going by the program's calls and the statuses that it has seen.
+spec data Idleness { count_began: MonotonicTime? = none, has_call_been_online: Bool = false }
+
+spec fn Idleness.after(
+  self,
+  now: MonotonicTime,
+  call: Call,
+  before: Keeper,
+  next: Keeper,
+) -> Idleness {
+  is_refused = call is :call(host, port) and (Host.of(host) is none or port == 0)
+  is_same_call = next.session.request is :call and next.destination == before.destination
+  Idleness {
+    count_began: match call {
+      :call(_, _) | :hang_up if not is_refused => some(now)
+      :step(_) => some(@count_began else now)
+      else => @count_began
+    },
+    has_call_been_online: next.session.status is :online
+      or (@has_call_been_online and is_same_call),
+  }
+}
+
+// Only a step makes a request of its own, which is to switch off. It never does so without a limit,
+// before the whole limit has passed, or once the wanted call has been online. It always does so at
+// the limit if the box has hung up. `step`'s own claims say that it's just like the program's.
+pub fn only_an_idle_box_switches_itself_off(
+  settings: Settings,
+  saved_record: [u8]?,
+  calls: Calls,
+) -> ProofOnly<Bool> {
+  claim result
+
+  var keeper = Keeper.new(settings, saved_record) catch _ { return proof_only(true) }
+  spec var idleness = Idleness {}
+  spec var has_held = true
+  for (now, call) in calls {
+    invariant has_held and knows_if_online(keeper.session)
+    invariant keeper.idle_timer.limit == settings.idle_limit
+    invariant settings.idle_limit is none or keeper.idle_timer.started == idleness.count_began
+    invariant if idleness.has_call_been_online { has_got_through(keeper.session) }
+
+    spec before = keeper
+    spec items = items_in(keeper, now, call)
+    proof {
+      news_keeps_the_request(keeper.session, items, now)
+      an_order_keeps_the_request(keeper.informed(now, items), now)
+    }
+
+    _ = make(edit keeper, now, call)
+
+    spec is_due = call is :step(_)
+      and settings.idle_limit is some(limit)
+      and idleness.count_began is some(began)
+      and now - began >= limit
+    spec is_spared =
+      idleness.has_call_been_online or told(before.session, items, now).status is :online
+    spec has_held = request_in(call, now) is not none
+      or if keeper.session.request == before.session.request {
+        not (is_due and before.session.request is :hang_up)
+      } else {
+        keeper.session.request == :switch_off(now) and is_due and not is_spared
+      }
+
+    spec idleness = idleness.after(now, call, before, keeper)
+    prove knows_if_online(keeper.session)
+    prove if idleness.has_call_been_online { has_got_through(keeper.session) } by { cases call }
+  }
+
+  proof_only(has_held)
+}
+
+spec fn has_got_through(session: Session) -> Bool {
+  session.request is :call and session.has_been_online
+}
+
+spec fn knows_if_online(session: Session) -> Bool {
+  session.is_consistent() and if session.status is :online { session.has_been_online }
+}
+
+spec fn keeps_the_request(session: Session, next: Session) -> Bool {
+  next.request == session.request
+    and (if session.has_been_online { next.has_been_online })
+    and (if knows_if_online(session) { knows_if_online(next) })
+}
+
+proof fn news_keeps_the_request(session: Session, items: [Item], now: MonotonicTime) {
+  claim keeps_the_request(session, told(session, items, now))
+
+  if items.last() is some(last) {
+    earlier = items[..items.size - 1]
+    news_keeps_the_request(session, earlier, now)
+    one_item_keeps_the_request(told(session, earlier, now), last, now)
+  }
+}
+
+proof fn one_item_keeps_the_request(session: Session, item: Item, now: MonotonicTime) {
+  claim keeps_the_request(session, told_one(session, item, now))
+
+  if item is :message(:reply(_, reply)) {
+    prove keeps_the_request(session, told_one(session, item, now)) by { cases reply }
+  }
+}
+
+proof fn an_order_keeps_the_request(session: Session, now: MonotonicTime) {
+  claim if advanced(session, now) returns (next, _) { keeps_the_request(session, next) }
+}
+
+// A call that's searching, attaching or opening doesn't become idle, in any coverage and with any
+// damage on the line, until the modem fails or the SIM, the network or the station turns it away.
+pub fn coverage_never_makes_a_call_idle(edit session: Session, history: History) -> Bool {
+  proved require session.is_consistent() and session.request is :call
+  proved require session.status is :down(:searching) | :attaching | :opening
+
+  claim result
+
+  for (now, event) in history {
+    invariant is_still_calling(session)
+
+    if event is :call | :hang_up | :switch_off or is_turned_away(event) { break }
+    if event is not :damage and is_modem_at_fault(session, now, event) { break }
+    proof an_event_keeps_it_calling(session, event, now)
+    _ = play(edit session, now, event)
+  }
+
+  not session.is_idle()
+}
+
+fn is_turned_away(event: Event) -> Bool {
+  event is :reply(_, :sim(:absent | :locked(_)) | :network(:denied) | :refused)
+}
+
+spec fn is_still_calling(session: Session) -> Bool {
+  session.is_consistent() and session.request is :call and not session.is_idle()
+}
+
+proof fn an_event_keeps_it_calling(session: Session, event: Event, now: MonotonicTime) {
+  require is_still_calling(session), event is not :call | :hang_up | :switch_off
+  require not is_turned_away(event), event is :damage or not is_modem_at_fault(session, now, event)
+
+  spec holds = if played(session, now, event) returns (next, _) { is_still_calling(next) }
+
+  claim holds
+
+  if event is :reply(_, reply) {
+    prove holds by { cases reply }
+  } else {
+    prove holds by { cases event }
+  }
+}

@@ -1,5 +1,5 @@
 # modem
-A driver that keeps a radio guest's box connected through a cellular modem. It powers the modem up, unlocks the SIM, waits for the network and opens a session with the station. It separates replies, notices and audio on the one serial line. When the connection drops, it finds the stage that was lost and carries on from there. Your program can hang up, call another station or switch the modem off.
+A driver that keeps a radio guest's box connected through a cellular modem. It powers the modem up, unlocks the SIM, waits for the network and opens a session with the station. It separates replies, notices and audio on the one serial line. When the connection drops, it finds the stage that was lost and carries on from there. Your program can hang up, call another station or switch the modem off, and a box that's left idle can switch itself off.
 
 The modem is invented, and PROTOCOL.md is its data sheet. The package has a simulator of it.
 
@@ -42,7 +42,7 @@ fn main() {
 | `record()`, `rejected_count()` | The rejected codes as bytes to save, and how many they are. |
 | `tries_left()`, `signal()` | The locked SIM's remaining tries, and the signal in bars. The signal is `none` from when the keeper finds the network lost, turns the radio off or starts the modem again, until the modem's next report. |
 
-`Settings` also takes an `unlock_code`, and an `audio_timeout`. That's 10 seconds unless you change it, so set it to `none` if the station may send nothing.
+`Settings` also takes an `unlock_code`, an `idle_limit` (see below) and an `audio_timeout`. That's 10 seconds unless you change it, so set it to `none` if the station may send nothing.
 
 For a longer story, with a dropped session, a cellar and a hung modem, run `stet run demo/main.stet`.
 
@@ -52,10 +52,22 @@ A new keeper calls the station in its settings. You can make a request at any ti
 | Request | What the keeper does once it has left its station |
 |-|-|
 | `hang_up(now)` | Stands by. It keeps the modem, the SIM, the network and the data service up, and checks them every 5 seconds. |
-| `call(now, host, port)` | Keeps a session with this station, which inherits none of the last one's failures or waits. It fails with `BadSetting.host` or `BadSetting.port` as the settings do. A refusal changes nothing, and nor does calling the station that's already wanted, with the same spelling and port. |
+| `call(now, host, port)` | Keeps a session with this station, which inherits none of the last one's failures or waits. It fails with `BadSetting.host` or `BadSetting.port` as the settings do. A refusal changes nothing. Calling the station that's already wanted, with the same spelling and port, only begins the idle count afresh. |
 | `switch_off(now)` | Cuts the power, within 5 seconds whatever the modem does. A later call or hang-up starts the modem, once it has had a second without power. Entered and rejected codes are remembered, and faults, remedies and waits begin afresh. |
 
 From the request on, `send_audio` fails and nothing of the old station is played, even the rest of a block. A status of `:online` or `:opening` becomes `:hanging_up`. A session that may be open or opening gets `CLOSE` until the modem confirms it or is switched off, even if you call the same station straight back.
+
+## Switching off an idle box
+With `idle_limit: 10m` in its settings, a keeper that has been idle for 10 minutes switches off at its next step, just as if you had called `switch_off`. There's no limit unless you give one, and one of zero or less fails with `BadSetting.idle_limit`.
+
+The count begins at the first step, or at a request before it, and afresh at each hang-up or accepted call. So to keep a box that has hung up awake while the guest presses its buttons, hang up again. Refused calls, troubles, remedies and restarts of the modem leave the count alone.
+
+| The box | At the limit |
+|-|-|
+| Has hung up | Switches off, whatever its status is |
+| Is on a call that's online, or has been | Stays on, since a dropped connection has to come back. **Hang up when the interview is over,** even if the station has ended the session |
+| Is on a call that has never been online, and may just lack coverage: `:attaching`, `:opening`, or down with `:searching`, `:attach_failed`, `:detached`, `:open_failed` or `:line_damaged` | Stays on while that lasts, since poor coverage alone never cuts the power |
+| Is on any other call, as with no SIM, a missing code or a station that refuses | Switches off |
 
 ## Keeping rejected codes across a restart
 The package stores nothing. Save `record()` whenever `rejected_count()` changes, and give those bytes to the next keeper. It never sends a code that's in the record, refuses one that's entered, and keeps them all in its own record.
@@ -115,16 +127,17 @@ The laws are in proved.stet and laws/. Those about `step` pass it a closure that
 
 **The wire.** driver/wording.stet and driver/framing.stet restate PROTOCOL.md, and the code is held to them. That they restate it correctly is only tested.
 - A line of up to 35 bytes is read as a block's header, a reply or a notice just when it spells one. Any other line, or a block with the wrong ending, is damage. Each command is spelled as the data sheet says, and none can be taken for another.
-- For any bytes in any pieces, and whatever the status is, `step` plays just the audio that they hold while it's on a call, tells the state machine just their messages and damage, and returns just what the state machine orders. A frame that pauses for 500 ms counts as damage, and so does a reported line error.
+- For any bytes in any pieces, and whatever the status is, `step` plays just the audio that they hold while it's on a call, tells the state machine just their messages and damage and any switching off for the idle limit, and returns just what the state machine orders. A frame that pauses for 500 ms counts as damage, and so does a reported line error.
 - `OPEN` names the station of the last call that was accepted. A call is refused just for a bad host or port. A refusal changes neither the station nor the state machine, and nor does calling the station that's wanted.
 
-**The brief's four rules,** of a `Keeper` and the calls that a program makes. The last three hold through any requests.
+**The brief's four rules,** of a `Keeper` and the calls that a program makes. The last three hold through any requests. Here and below, switching off for the idle limit counts as a request.
 - Of any run of proper frames, just the audio is played and just the messages are heard, whatever the audio spells and however it's split. After a reported line error that cuts the start off a frame, nothing is played or heard until the modem's next padding, and then everything is. A keeper that has left its station hears just the same messages. Both assume that no request comes partway, that no frame pauses for 500 ms, and that the line does no damage that isn't reported. Neither covers the audio that's sent, or a block that a restart of the modem cuts short.
 - Once a step has reached an awaited command's deadline, no later command gets its tag, and each later step does just what it would if no reply with that tag had come.
 - A running modem is never restarted, reset or switched off unasked while its line is undamaged, it doesn't restart by itself, and it answers its own commands properly within 2 seconds of the step that returned them. That's judged by the bytes in each direction, and holds whatever it reports of the network or the signal, and however long attaching and opening take. After a request, any `ERROR` counts as an improper answer, even a late one.
 - A code that the SIM has rejected isn't sent again by that keeper, even if the rejection was lost, or by a keeper whose record has it. The SIM's own code is never recorded. With or without a record, the SIM keeps two tries, or all that it had if that's fewer, less one for each code that's entered. These hold whatever is lost, late or entered, and however often the box or the modem restarts. They assume one SIM that nothing else uses, and that any reply to `SIM?` or `UNLOCK` is the SIM's true answer, `ERROR` or `SIM ABSENT`.
 
 **More of a `Keeper`.**
+- It never switches itself off without an idle limit, before the whole limit has passed, while it's online, or while a call that has been online is still wanted. If it has hung up, it begins to at the first step that reaches the limit.
 - No history leaves a keeper stuck: if its next two steps come after 30 and 60 seconds of silence, one of them acts, unless it has switched off as asked. While it has lost its place on the line, it writes no command but `SYNC` or `RESTART`.
 - No input makes `step` panic or loop forever, and it doesn't allocate, apart from what your closure does. Only the count of commands could overflow, after 2^56 of them.
 
@@ -134,6 +147,7 @@ The laws are in proved.stet and laws/. Those about `step` pass it a closure that
 - While a request to switch off stands, the only commands are `SYNC` and `CLOSE`, and the power is cut by the first step that's 4 seconds after it. From then on the keeper does nothing, plays nothing and shows "switched off" with no bars, until another request has come and a second has passed. The next step then puts the power back.
 - While the status is a step or a trouble below the session, and the check hasn't got to `LINK?` or `OPEN`, a call or a hang-up leaves alone the modem's faults and remedies, the awaited command, the wait, the search's deadline and the count of tries to attach.
 - A running modem with no other fault is never restarted, reset or power cycled for damage on the line, in any coverage, so long as a clean check comes before the next damage. That's one that finds the session open, finds no SIM or network, or sends its next command after finding the data service or the session down.
+- A call that's searching, attaching or opening is spared by the idle limit, in any coverage and with any damage on the line, until a request comes, the modem fails, the SIM is found missing or locked, or the network or the station refuses.
 - Once the keeper has found that the network is back, or has been online, it doesn't detach or turn the radio off until it has tried to attach or open, the audio has stopped, or the network is lost again.
 - `CLOSE` is only sent after a request, after a stall with no audio heard since, or to repeat one that wasn't confirmed. Without a request, a stalled keeper isn't online again until audio has come before `CLOSE`, or `CLOSE` has been confirmed. Audio changes no count of the modem's faults and no remedy, and ends no wait unless the status is stalled.
 - A code that's in the record is never sent, whatever the modem says, whatever is entered and however often the box restarts with its latest record. A code gets there once the SIM has answered `WRONG CODE` in time, and the configured one once the SIM has answered `OK` to another.
@@ -144,6 +158,7 @@ The laws are in proved.stet and laws/. Those about `step` pass it a closure that
 ## What's only tested
 - That the connection does come back, from the right stage and after the waits above, that a silent session is noticed, that audio brings a stalled one back at once, that line errors neither put off nor hurry the network's remedies, and that a remedy takes three faults in a row. A keeper that never sent a code or never got online would keep the laws.
 - That a request gets its `CLOSE` promptly and ends in the right status, that a call forgets the last station's failures, that the remedies still come on time through frequent requests, and that they begin afresh after switching off.
+- That the idle limit does switch off a call that can't get through, and that a limit of zero or less is refused.
 - That a rejection which was lost gets into the record, and that other reports of the signal are shown and kept.
 - That `Keeper.new` accepts good settings and its own record, that it and `enter_code` pass on what they're given, that a refused code gets the right reason, and that `status`, `signal`, `tries_left` and `rejected_count` show what the state machine holds.
 - That `send_audio` splits audio into blocks, and only sends it while online.

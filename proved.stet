@@ -559,7 +559,7 @@ pub fn only_a_silent_session_is_closed(
       if stall is :silent { stall = :close_sent }
     }
 
-    prove is_acting_on(session, stall) by { cases event }
+    prove is_acting_on(session, stall)
   }
 
   true

@@ -142,13 +142,5 @@ proof fn an_event_keeps_it_calling(session: Session, event: Event, now: Monotoni
   require is_still_calling(session), event is not :call | :hang_up | :switch_off
   require not is_turned_away(event), event is :damage or not is_modem_at_fault(session, now, event)
 
-  spec holds = if played(session, now, event) returns (next, _) { is_still_calling(next) }
-
-  claim holds
-
-  if event is :reply(_, reply) {
-    prove holds by { cases reply }
-  } else {
-    prove holds by { cases event }
-  }
+  claim if played(session, now, event) returns (next, _) { is_still_calling(next) }
 }

@@ -171,4 +171,4 @@ By default it's a quick and quiet modem. `quirks` makes it answer slowly, start 
 A `Station` is a host and a port. `station()` is the one that the session is with, `station_says(audio, from: station)` is lost unless it's that one, and `heard_by(station)` is what has reached it. An `OPEN` that finishes while a session is open gets `OK`, and leaves the session where it is.
 
 ## Speed
-The parser has one buffer of 36 bytes, and audio is never copied. bench/main.stet passes an hour of 64 kbit/s audio (31 MB) through `step`. On the development machine that took 3 ms in reads of 256 bytes, and 120 ms a byte at a time.
+The parser has one buffer of 36 bytes, and audio is never copied. bench/main.stet passes an hour of 64 kbit/s audio (31 MB) through `step`. On the development machine that took 3 ms in reads of 256 bytes, and 130 ms a byte at a time.

@@ -125,32 +125,35 @@ After any setback it asks about the SIM, the network, the data service and the s
 ## What's proved
 The laws are in proved.stet and laws/. Those about `step` pass it a closure that keeps the audio or drops it, so they say nothing of what yours does.
 
+The *state machine* is the part of a keeper that decides what to do next. A *request* is a call, a hang-up or switching off, whether your program or the idle limit asks for that. Where a rule holds until the modem fails, **a command or a reply that the line loses can count as the modem failing,** since the keeper can't tell it from silence.
+
 **The wire.** driver/wording.stet and driver/framing.stet restate PROTOCOL.md, and the code is held to them. That they restate it correctly is only tested.
 - A line of up to 35 bytes is read as a block's header, a reply or a notice just when it spells one. Any other line, or a block with the wrong ending, is damage. Each command is spelled as the data sheet says, and none can be taken for another.
-- For any bytes in any pieces, and whatever the status is, `step` plays just the audio that they hold while it's on a call, tells the state machine just their messages and damage and any switching off for the idle limit, and returns just what the state machine orders. A frame that pauses for 500 ms counts as damage, and so does a reported line error.
+- For any bytes in any pieces, `step` plays just the audio that they hold, so long as a station is wanted and any earlier one is known to be gone. Otherwise it plays nothing.
+- `step` tells the state machine just what was on the line, and when to switch off for the idle limit. It returns just what the state machine orders. A frame that pauses for 500 ms counts as damage, and so does a reported line error.
 - `OPEN` names the station of the last call that was accepted. A call is refused just for a bad host or port. A refusal changes neither the station nor the state machine, and nor does calling the station that's wanted.
 
-**The brief's four rules,** of a `Keeper` and the calls that a program makes. The last three hold through any requests. Here and below, switching off for the idle limit counts as a request.
+**The brief's four rules,** of a `Keeper` and the calls that a program makes. The last three hold through any requests.
 - Of any run of proper frames, just the audio is played and just the messages are heard, whatever the audio spells and however it's split. After a reported line error that cuts the start off a frame, nothing is played or heard until the modem's next padding, and then everything is. A keeper that has left its station hears just the same messages. Both assume that no request comes partway, that no frame pauses for 500 ms, and that the line does no damage that isn't reported. Neither covers the audio that's sent, or a block that a restart of the modem cuts short.
 - Once a step has reached an awaited command's deadline, no later command gets its tag, and each later step does just what it would if no reply with that tag had come.
-- A running modem is never restarted, reset or switched off unasked while its line is undamaged, it doesn't restart by itself, and it answers its own commands properly within 2 seconds of the step that returned them. That's judged by the bytes in each direction, and holds whatever it reports of the network or the signal, and however long attaching and opening take. After a request, any `ERROR` counts as an improper answer, even a late one.
+- A running modem is never restarted, reset or switched off unasked while its line is undamaged, it doesn't restart by itself, and it answers its own commands properly within 2 seconds of the step that returned them. That's judged by the bytes in each direction, and holds whatever it reports of the network or the signal, and however long attaching and opening take. After a request, any `ERROR` counts as an improper answer, even a late one. The idle limit has its own rules below, and does switch off a box that has hung up in poor coverage.
 - A code that the SIM has rejected isn't sent again by that keeper, even if the rejection was lost, or by a keeper whose record has it. The SIM's own code is never recorded. With or without a record, the SIM keeps two tries, or all that it had if that's fewer, less one for each code that's entered. These hold whatever is lost, late or entered, and however often the box or the modem restarts. They assume one SIM that nothing else uses, and that any reply to `SIM?` or `UNLOCK` is the SIM's true answer, `ERROR` or `SIM ABSENT`.
 
 **More of a `Keeper`.**
-- It never switches itself off without an idle limit, before the whole limit has passed, while it's online, or while a call that has been online is still wanted. If it has hung up, it begins to at the first step that reaches the limit.
+- It never switches itself off without an idle limit, before the whole limit has passed, while it's online, or while a call that has been online is still wanted. A box that has hung up begins to switch off at the first step that reaches the limit.
 - No history leaves a keeper stuck: if its next two steps come after 30 and 60 seconds of silence, one of them acts, unless it has switched off as asked. While it has lost its place on the line, it writes no command but `SYNC` or `RESTART`.
 - No input makes `step` panic or loop forever, and it doesn't allocate, apart from what your closure does. Only the count of commands could overflow, after 2^56 of them.
 
 **The state machine and the record,** for any order of events. `step` is tied to these as above.
 - After the first power-up, the reset pin only follows a restart command, and a power cut only follows the reset pin or a request to switch off.
-- Audio is only played, the status is only online and `OPEN` is only sent while a station is wanted and nothing can be left of an earlier one. That takes the modem's `OK` to a `CLOSE` that followed the earlier station's last `OPEN`, or to a command that followed a power cut. While the status is online, audio is played.
+- Audio is only played, the status is only online and `OPEN` is only sent while a station is wanted and nothing can be left of an earlier one. That takes the modem's `OK` to a `CLOSE` that followed the earlier station's last `OPEN`, or to a command that followed a power cut. While the status is online, audio is played. This covers one keeper's stations, and not audio that an earlier keeper left on the line.
 - While a request to switch off stands, the only commands are `SYNC` and `CLOSE`, and the power is cut by the first step that's 4 seconds after it. From then on the keeper does nothing, plays nothing and shows "switched off" with no bars, until another request has come and a second has passed. The next step then puts the power back.
-- While the status is a step or a trouble below the session, and the check hasn't got to `LINK?` or `OPEN`, a call or a hang-up leaves alone the modem's faults and remedies, the awaited command, the wait, the search's deadline and the count of tries to attach.
+- Making a call or hanging up doesn't disturb work on the modem, the SIM, the network or the data service. It leaves alone the modem's faults and remedies, the awaited command, the wait, the search's deadline and the count of tries to attach. That's proved while the status names one of those stages, and the keeper hasn't got to `LINK?` or `OPEN`.
 - A running modem with no other fault is never restarted, reset or power cycled for damage on the line, in any coverage, so long as a clean check comes before the next damage. That's one that finds the session open, finds no SIM or network, or sends its next command after finding the data service or the session down.
-- A call that's searching, attaching or opening is spared by the idle limit, in any coverage and with any damage on the line, until a request comes, the modem fails, the SIM is found missing or locked, or the network or the station refuses.
+- The idle limit spares a call that's searching, attaching or opening, in any coverage, until a request comes, the modem fails, the SIM is found missing or locked, or the network or the station refuses. It spares it through line errors too, unless they make the modem look silent.
 - Once the keeper has found that the network is back, or has been online, it doesn't detach or turn the radio off until it has tried to attach or open, the audio has stopped, or the network is lost again.
 - `CLOSE` is only sent after a request, after a stall with no audio heard since, or to repeat one that wasn't confirmed. Without a request, a stalled keeper isn't online again until audio has come before `CLOSE`, or `CLOSE` has been confirmed. Audio changes no count of the modem's faults and no remedy, and ends no wait unless the status is stalled.
-- A code that's in the record is never sent, whatever the modem says, whatever is entered and however often the box restarts with its latest record. A code gets there once the SIM has answered `WRONG CODE` in time, and the configured one once the SIM has answered `OK` to another.
+- A code that's in the record is never sent, whatever the modem says, whatever is entered and however often the box restarts with its latest record. A code gets there once the SIM has answered `WRONG CODE`, and the configured one once the SIM has answered `OK` to another. That's only proved of an answer that the keeper is still waiting for. A timeout, a fault or switching off ends that wait.
 - From when the keeper finds the SIM unlocked until it next finds it locked, each code is refused. At other times a code of 4 to 8 digits is taken, unless it was rejected or another is being tried. A refusal changes nothing, and the only code that's sent is the last one taken, or else the configured one.
 - A record reads back as it was written, and no other bytes are accepted. Its count changes just when it does.
 - Any bars that are shown are the latest report, read since the keeper last found the network lost, turned the radio off or started the modem again. It counts as having had a network once it's told `NET UP` or goes online. A report that follows `+NET DOWN` stands through the search's replies.

@@ -55,3 +55,29 @@ README.md now gives each of these gaps.
 - The law on the record only counts an answer that the keeper is still waiting for, which left room for bug 1.
 - The laws on line damage count a command or a reply that the line lost as the modem's fault, which left room for bug 2.
 - The law on stations begins with a new keeper and nothing on the line, which left room for bug 3.
+
+## Review of the program around the keeper, January 2027
+The last review looked at requests, so this one looked at what a real box's loop does to the keeper. I added the package to a project of my own, and joined it to the simulator by a 115,200 baud line, in milliseconds, with buffers at both ends. I tried overruns, a speaker that blocks, a write that fails, a full send queue, each network delay from 1 to 300 seconds, and README.md's example of saving the record, which works.
+
+I also ran 4,000 random 10-minute stories with steps up to 3 seconds apart and four audio timeouts, half of them with modem faults and overruns. Their `play` never waited, and their overruns were reported just where the bytes were lost. None showed a signal that audio had spelled, cost the SIM a try or failed to recover, and none without faults restarted the modem.
+
+### Bugs
+1. **Audio is taken for a message after a reported overrun, if bytes from before the loss are passed after the report.** Online, the station sends a block every 128 ms, of 1,000 bytes of 0x16 and then `+SIGNAL 5` and CR LF. The program is busy for 612 ms, so its 4,096-byte receive buffer fills and drops what follows. It then calls `report_line_error`, passes the buffer to `step`, and carries on.
+   - The signal should stay at the modem's 4 bars, by rule 1 and SPEC.md's "whatever they spell". `report_line_error` only asks to be called "before passing on any byte that came after" the error, and it was. A program that just reads an overrun flag may not know where the loss fell.
+   - `signal()` became 5, and stayed so once the box was back online. That happened for 63 of the 300 pauses from 600 to 899 ms, and for none when the buffer was passed before the report. It takes audio with long runs of 0x16, so it's unlikely by chance.
+2. **With a `play` that waits for the speaker, short fades get a healthy modem restarted, reset and power cycled.** The station sends 64 kbit/s, and `play` returns once no more than 200 ms of audio is left to be heard. Each action is carried out as soon as `step` returns it. Once a minute, the network holds the audio back for 3 seconds, and the modem then sends it at the line's speed, with prompt replies between the blocks.
+   - The modem should be left alone, as it is when `play` doesn't wait. SPEC.md says that poor coverage alone never causes a power cycle, and NOTES.md that "a slow program doesn't get a healthy modem reset". README.md does ask for a step every few milliseconds, and here one took 2.8 seconds. But that time was spent inside `step`, and nothing says that `play` mustn't wait.
+   - It showed "the modem isn't answering" straight after writing a command, before any modem could have answered. The first fade got `RESTART`, the second the reset pin and the third a power cut. With no fades and an unbuffered speaker, a 2-second pause of the program once a minute did the same.
+
+### For the owner to decide
+Each was seen in a run.
+1. **After a slow `OPEN`, the guest hears the station and can't answer.** The session dropped, and `OPEN` then took 35 seconds. The station was played for 27 seconds while `send_audio` would have been refused, since the status wasn't online. With slower networks that lasted up to 58 seconds. Audio could bring the next check forward, as it does after a stall.
+2. **A steady network that's very slow may never connect.** After a drop, with `ATTACH` and `OPEN` each taking any time from 181 to 240 seconds, the box was still off the air 2 hours later. At 181 it kept detaching before `OPEN` could finish, and turned the radio off 17 times. Every other delay up to 300 seconds connected. PROTOCOL.md lets those replies take any time, so the tries could get longer, or README.md could give the limit.
+3. **One failed write in `send_audio` gets a healthy modem reset.** `write` took a block's header and then failed, as with a full queue, and the program sent no more audio. The modem took the keeper's commands for the rest of the block, `RESTART` included, so the reset pin followed, and the box was off the air for 30 seconds. The function's comment says that all its bytes have to reach the line. README.md doesn't, and nothing says how to recover.
+4. **The keeper's own reset can play noise.** With commands lost and the station's audio still coming, the reset pin was pulled partway through a block in 19 of 26 runs, and up to 964 bytes of the modem's starting noise were played. README.md gives that limit only for a crash. Here the keeper knows that the block has ended.
+5. **The simulator panics if it finishes starting partway through a command.** With commands sent at the line's speed, that took a `crash` while online and a `boot_time` of 2,137 ms. Its comment says that it panics on a line that isn't a command, but the keeper did nothing wrong. It can stop a user's test that paces the line. PROTOCOL.md doesn't say what a modem does with such a line.
+
+### What the claims permit
+README.md doesn't give either gap yet.
+- The law on a lost place has the error reported just where the bytes were lost, with none from before it still to come, which left room for bug 1.
+- The law on coverage counts a command's 2 seconds from the time that was passed to `step`, however late `step` returns it, which left room for bug 2.

@@ -46,8 +46,8 @@ pub fn Rig.restart_box(edit self) { @keeper = new_keeper("1234", @keeper.record(
 
 pub fn Rig.call(edit self, station: Station) { @keeper.call(@now, station.host, station.port) }
 
-pub fn Rig.tick(edit self) {
-  @now += tick
+pub fn Rig.tick(edit self, after: Duration = tick) {
+  @now += after
   if not @is_station_silent { @let_stations_talk() }
   @in_transit.extend(@modem.read(@now))
   if @loses_notices {

@@ -145,3 +145,50 @@ test "audio that was held up from before the cut isn't played to the next call" 
   expect rig.steps_taken(before).join(", ")
     == "{syncs}, UNLOCK 1234, ATTACH internet, OPEN booth 9001"
 }
+
+// 1234 has been rejected, and the box has just sent 5555, which is wrong too.
+fn awaiting_second_code(reply_delay: Duration = 0s, idle_limit: Duration? = none) -> Rig {
+  var rig = Rig.new(World { sim_code: "7777" })
+  rig.keeper = new_keeper("1234", idle_limit: idle_limit)
+  rig.reach(:down(:code_rejected), 10s)
+  rig.modem.quirks.reply_delay = reply_delay
+  rig.keeper.enter_code("5555")
+  _ = rig.time_to("UNLOCK 5555")
+  rig
+}
+
+fn expect_both_codes_recorded(edit rig: Rig) {
+  rig.bytes_per_tick = 11  // The answer takes two steps.
+  for _ in 0..1000 {
+    if rig.keeper.status() is not :switched_off { rig.tick(after: 1ms) }
+  }
+
+  expect rig.keeper.status() == :switched_off and rig.keeper.rejected_count() == 2
+  rig.bytes_per_tick = 576
+  rig.restart_box()
+  expect rig.keeper.enter_code(each("1234", "5555")) fails :already_rejected
+  rig.run(1m)
+  expect rig.modem.world.tries_left == 1
+}
+
+test "switching off waits for the answer to a code, and records its rejection" {
+  var rig = awaiting_second_code(reply_delay: each(0s, 900ms))
+  rig.keeper.switch_off(rig.now)
+  expect_both_codes_recorded(edit rig)
+}
+
+test "the idle limit waits for the answer to a code too" {
+  // The first step comes after 50 ms, so this limit runs out just after the code is sent.
+  sent_after = awaiting_second_code(900ms).now - Rig.new().now
+  var rig = awaiting_second_code(900ms, idle_limit: sent_after)
+  expect_both_codes_recorded(edit rig)
+}
+
+test "a code that's never answered puts off the cut until it times out, and gets no remedy" {
+  var rig = awaiting_second_code()
+  rig.bytes_per_tick = 0
+  rig.keeper.switch_off(rig.now)
+  rig.stay(:unlocking, 1950ms)
+  rig.reach(:switched_off, 100ms)
+  expect rig.modem.commands.last() == "UNLOCK 5555" and rig.modem.restarts == [Restart.power]
+}

@@ -220,3 +220,79 @@ proof fn an_order_keeps_agreement(session: Session, card: Card, now: MonotonicTi
 
   claim if advanced(session, now) returns (next, order) { agrees(next, card.after(order, arrives)) }
 }
+
+// A code that has been sent, and when its answer stops being in time.
+spec data SentCode { tag: Tag, code: Code, deadline: MonotonicTime }
+
+// The code whose answer the modem still owes after an event. This goes by what has passed in each
+// direction, and not by what the keeper is waiting for.
+spec fn answer_owed(owed: SentCode?, now: MonotonicTime, event: Event, order: Order?) -> SentCode? {
+  if order is some(:send(tag, :unlock(code))) { return SentCode { tag, code, deadline: now + 2s } }
+  sent = try owed
+  match event {
+    :damage | :notice(:booted) => none
+    :reply(tag, _) if tag == sent.tag => none
+    :advance if now >= sent.deadline => none
+    // This only matters if the times are out of order.
+    :switch_off => SentCode { ..sent, deadline: min(sent.deadline, now + 2s) }
+    else => sent
+  }
+}
+
+// Each rejection that comes in time on an undamaged line gets into the record, whatever is asked
+// for meanwhile. The status isn't "switched off" while one may still come.
+pub fn no_timely_rejection_is_lost(
+  configured: Code?,
+  audio_timeout: Duration?,
+  take rejected: List<Code>,
+  history: History,
+) -> ProofOnly<Bool> {
+  claim result
+
+  var session = Session.new(configured, audio_timeout, rejected)
+  spec var owed: SentCode? = none
+  spec var has_held = true
+  for (now, event) in history {
+    invariant has_held and listens_for(session, owed)
+
+    proof an_event_keeps_it_listening(session, owed, event, now)
+    order = play(edit session, now, event)
+    spec has_held = records_rejection(session, owed, event)
+      and (session.status is not :switched_off or answer_owed(owed, now, event, order) is none)
+    spec owed = answer_owed(owed, now, event, order)
+  }
+
+  proof_only(has_held)
+}
+
+spec fn records_rejection(session: Session, owed: SentCode?, event: Event) -> Bool {
+  if owed is some(sent) and event == :reply(sent.tag, :wrong_code) {
+    session.lock.has_rejected(sent.code)
+  }
+}
+
+spec fn listens_for(session: Session, owed: SentCode?) -> Bool {
+  session.is_consistent()
+    and (if session.task is :send(:unlock(_)) { session.status is :unlocking })
+    and if owed is some(sent) {
+      session.status is :unlocking
+        and session.exchange.last_tag == sent.tag
+        and session.exchange.awaited is some(awaited)
+        and awaited.command == :unlock(sent.code)
+        and awaited.deadline >= sent.deadline
+        and if session.request is :switch_off(asked_at) { sent.deadline <= asked_at + 2s }
+    }
+}
+
+proof fn an_event_keeps_it_listening(
+  session: Session,
+  owed: SentCode?,
+  event: Event,
+  now: MonotonicTime,
+) {
+  require listens_for(session, owed)
+
+  claim if played(session, now, event) returns (next, order) {
+    records_rejection(next, owed, event) and listens_for(next, answer_owed(owed, now, event, order))
+  }
+}

@@ -18,6 +18,7 @@
 12. Switching off cuts the power within 5 seconds, with no remedy meanwhile, and the modem stays off until the program asks otherwise.
 13. No request gets a rejected code sent again, or gets a healthy modem restarted, reset or power cycled, other than by switching off.
 14. Calls and hang-ups, however frequent, never hurry, put off or call off a remedy for the modem, the search or attaching.
+15. Once the status is "switched off", the record holds every code rejected in time on an undamaged line.
 
 ## Other rules
 - A new keeper switches the modem off for a second and then on, so that nothing is left over from an earlier run. It waits 4 seconds after any start before its first command.
@@ -44,7 +45,7 @@
 - After a call or a hang-up, `CLOSE` waits for the answer to any command but `OPEN`, for an `ATTACH` that's due, and for any wait that the session didn't begin. A dropped data service's wait isn't the session's.
 - A hang-up forgets the session's failures as a call does, along with a `DETACH` or `RADIO OFF` that they had called for.
 - After a call, "hanging up" lasts until the next step or trouble, and "standing by" becomes opening at once.
-- Switching off cuts the power at the next step if no session may be open. Otherwise it does so when `CLOSE` is confirmed, when a remedy falls due, or after 4 seconds. That `CLOSE` only waits for one of the modem's own answers, or up to 3 seconds for a modem that's starting or has failed.
+- Switching off first waits for the answer to a code that has been sent, until that times out. It then cuts the power at once if no session may be open, and otherwise when `CLOSE` is confirmed or a remedy falls due. It waits 4 seconds in all at most. That `CLOSE` only waits for one of the modem's own answers, or up to 3 seconds for a modem that's starting or has failed.
 - A call or a hang-up that comes before the power is cut calls the cut off. After the cut, the status stays "switched off" until the power is back, and no audio is played until the modem has answered `SYNC`.
 - Standing by asks nothing of a session, so it finds no fault in `LINK?` or `OPEN`, and clears none of their errors. Those count again at the next one. An `ERROR` to an `OPEN` that `CLOSE` has overtaken counts when `CLOSE` is confirmed, unless another fault came first.
 - A session's failures also lengthen the waits between tries to attach. A call takes out just the sessions' share, and leaves the wait that's under way, the count of tries and the data service's own share.

@@ -53,7 +53,7 @@ A new keeper calls the station in its settings. You can make a request at any ti
 |-|-|
 | `hang_up(now)` | Stands by. It keeps the modem, the SIM, the network and the data service up, and checks them every 5 seconds. |
 | `call(now, host, port)` | Keeps a session with this station, which inherits none of the last one's failures or waits. It fails with `BadSetting.host` or `BadSetting.port` as the settings do. A refusal changes nothing. Calling the station that's already wanted, with the same spelling and port, only begins the idle count afresh. |
-| `switch_off(now)` | Cuts the power, within 5 seconds whatever the modem does. A later call or hang-up starts the modem, once it has had a second without power. Entered and rejected codes are remembered, and faults, remedies and waits begin afresh. |
+| `switch_off(now)` | Cuts the power, within 5 seconds whatever the modem does. It first waits for the answer to a code that has been sent, so that the record has it. A later call or hang-up starts the modem, once it has had a second without power. Entered and rejected codes are remembered, and faults, remedies and waits begin afresh. |
 
 From the request on, `send_audio` fails and nothing of the old station is played, even the rest of a block. A status of `:online` or `:opening` becomes `:hanging_up`. A session that may be open or opening gets `CLOSE` until the modem confirms it or is switched off, even if you call the same station straight back.
 
@@ -153,7 +153,8 @@ The *state machine* is the part of a keeper that decides what to do next. A *req
 - The idle limit spares a call that's searching, attaching or opening, in any coverage, until a request comes, the modem fails, the SIM is found missing or locked, or the network or the station refuses. It spares it through line errors too, unless they make the modem look silent.
 - Once the keeper has found that the network is back, or has been online, it doesn't detach or turn the radio off until it has tried to attach or open, the audio has stopped, or the network is lost again.
 - `CLOSE` is only sent after a request, after a stall with no audio heard since, or to repeat one that wasn't confirmed. Without a request, a stalled keeper isn't online again until audio has come before `CLOSE`, or `CLOSE` has been confirmed. Audio changes no count of the modem's faults and no remedy, and ends no wait unless the status is stalled.
-- A code that's in the record is never sent, whatever the modem says, whatever is entered and however often the box restarts with its latest record. A code gets there once the SIM has answered `WRONG CODE`, and the configured one once the SIM has answered `OK` to another. That's only proved of an answer that the keeper is still waiting for. A timeout, a fault or switching off ends that wait.
+- A code that's in the record is never sent, whatever the modem says, whatever is entered and however often the box restarts with its latest record. A code gets there once the SIM has answered `WRONG CODE`, and the configured one once the SIM has answered `OK` to another. That's only proved of an answer that the keeper is still waiting for.
+- A `WRONG CODE` that comes within 2 seconds always gets into the record, and the status isn't "switched off" while one may still come. That holds through any requests, unless damage, `+BOOT` or another reply to that command comes first.
 - From when the keeper finds the SIM unlocked until it next finds it locked, each code is refused. At other times a code of 4 to 8 digits is taken, unless it was rejected or another is being tried. A refusal changes nothing, and the only code that's sent is the last one taken, or else the configured one.
 - A record reads back as it was written, and no other bytes are accepted. Its count changes just when it does.
 - Any bars that are shown are the latest report, read since the keeper last found the network lost, turned the radio off or started the modem again. It counts as having had a network once it's told `NET UP` or goes online. A report that follows `+NET DOWN` stands through the search's replies.

@@ -21,7 +21,7 @@ const reset_time = 200ms
 const longest_boot = 3s
 const boot_time = 4s
 
-// Switching off waits this long for CLOSE. That leaves a slow program a second to cut the power.
+// Switching off waits this long at most. That leaves a slow program a second to cut the power.
 const closing_time = 4s
 
 // How often to ask about what's up, or about something that the driver can only wait for.
@@ -164,7 +164,7 @@ pub inline fn Session.advance(edit self, now: MonotonicTime) -> Order? {
   if @has_stalled(now) { @lose_session(:stalled, now) }
   if @request is :switch_off(asked_at) {
     if @status is :switched_off { return none }
-    if not @may_still_close(now - asked_at) { return @power_down(now) }
+    if not @may_put_off_cut(now - asked_at) { return @power_down(now) }
     if @is_holding_up_close(now - asked_at) {
       // A check that had got as far as attaching mustn't leave earlier faults standing.
       if @status is :attaching { @modem.note_healthy_below_session(now) }
@@ -360,9 +360,11 @@ fn Session.troubled_stage(self) -> Stage? {
   if @status is :down(trouble) { trouble.stage } else { none }
 }
 
-// Whether switching off should go on waiting for CLOSE. A remedy that's due ends the wait.
-fn Session.may_still_close(self, waited: Duration) -> Bool {
-  @link is :left and waited < closing_time and @task is :check | :send(_) | :await_reply
+// Whether switching off should go on waiting, for CLOSE or for an answer that the record may need.
+// A remedy that's due ends the wait.
+fn Session.may_put_off_cut(self, waited: Duration) -> Bool {
+  may_still_close = @link is :left and @task is :check | :send(_) | :await_reply
+  waited < closing_time and (may_still_close or @exchange.awaited?.command is some(:unlock(_)))
 }
 
 // Whether switching off should drop the task for CLOSE. A modem that may be starting is given time

@@ -292,7 +292,15 @@ proof fn an_event_keeps_it_listening(
 ) {
   require listens_for(session, owed)
 
-  claim if played(session, now, event) returns (next, order) {
+  spec holds = if played(session, now, event) returns (next, order) {
     records_rejection(next, owed, event) and listens_for(next, answer_owed(owed, now, event, order))
+  }
+
+  claim holds
+
+  if event is :reply(_, reply) {
+    prove holds by { cases reply }
+  } else {
+    prove holds by { cases event }
   }
 }

@@ -84,7 +84,7 @@ test "entered and rejected codes are remembered while the modem is off" {
   rig.keeper = new_keeper("1111")
   _ = rig.time_to("UNLOCK 1111")
   expect rig.modem.read(rig.now).contains("WRONG CODE")
-  switch_off(edit rig)
+  switch_off(edit rig, 2100ms)  // That answer was lost, so it times out first.
   rig.run(1m)
   rig.call(studio)
   rig.run(30s)

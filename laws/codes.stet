@@ -221,20 +221,24 @@ proof fn an_order_keeps_agreement(session: Session, card: Card, now: MonotonicTi
   claim if advanced(session, now) returns (next, order) { agrees(next, card.after(order, arrives)) }
 }
 
-// A code that has been sent, and when its answer stops being in time.
-spec data SentCode { tag: Tag, code: Code, deadline: MonotonicTime }
+// A code that has been sent, and when its answer stops being in time. That's 2 seconds after the
+// next step, or after a request to switch off if that's earlier.
+spec data SentCode {
+  tag: Tag,
+  code: Code,
+  deadline: MonotonicTime = MonotonicTime.distant_future(),
+}
 
 // The code whose answer the modem still owes after an event. This goes by what has passed in each
 // direction, and not by what the keeper is waiting for.
 spec fn answer_owed(owed: SentCode?, now: MonotonicTime, event: Event, order: Order?) -> SentCode? {
-  if order is some(:send(tag, :unlock(code))) { return SentCode { tag, code, deadline: now + 2s } }
+  if order is some(:send(tag, :unlock(code))) { return SentCode { tag, code } }
   sent = try owed
   match event {
     :damage | :notice(:booted) => none
     :reply(tag, _) if tag == sent.tag => none
     :advance if now >= sent.deadline => none
-    // This only matters if the times are out of order.
-    :switch_off => SentCode { ..sent, deadline: min(sent.deadline, now + 2s) }
+    :advance | :switch_off => SentCode { ..sent, deadline: min(sent.deadline, now + 2s) }
     else => sent
   }
 }

@@ -2,8 +2,14 @@
 
 part of proved
 
-// The last command that was written, until a reply with its tag has come.
-spec data Question { tag: Tag, command: Command, asked_at: MonotonicTime }
+// The last command that was written, until a reply with its tag has come. The step that returned it
+// may have taken any time, so it's only known to have been written by the next one.
+spec data Question { tag: Tag, command: Command, written_by: MonotonicTime? = none }
+
+spec fn after_step(question: Question?, now: MonotonicTime) -> Question? {
+  asked = try question
+  Question { ..asked, written_by: asked.written_by else now }
+}
 
 // Whether an item shows something wrong with the modem or its line. Coverage can cause the rest.
 // After a request, CLOSE may overtake an OPEN, so an ERROR needn't be for the last command.
@@ -23,7 +29,10 @@ spec fn still_open(question: Question?, items: [Item]) -> Question? {
 }
 
 spec fn is_overdue(question: Question?, now: MonotonicTime) -> Bool {
-  question is some(asked) and asked.command is not :attach | :open and now >= asked.asked_at + 2s
+  question is some(asked)
+    and asked.command is not :attach | :open
+    and asked.written_by is some(written_by)
+    and now >= written_by + 2s
 }
 
 // No step writes RESTART, or touches the pins except to switch off and on as asked, until the modem
@@ -80,7 +89,9 @@ pub fn coverage_never_makes_a_keeper_restart_the_modem(
     action = make(edit keeper, now, call)
     spec has_held = has_failed or not is_remedy(order_in(action), asked_for)
     spec question = if order_in(action) is some(:send(tag, command)) {
-      some(Question { tag, command, asked_at: now })
+      some(Question { tag, command })
+    } else if call is :step(_) {
+      after_step(question, now)
     } else {
       question
     }
@@ -98,7 +109,8 @@ spec fn is_awaiting(session: Session, question: Question?) -> Bool {
   question is some(asked)
     and asked.tag == session.exchange.last_tag
     and asked.command == awaited.command
-    and awaited.deadline >= asked.asked_at + 2s
+    and (asked.command is :attach | :open
+      or (asked.written_by is some(written_by) and awaited.deadline >= written_by + 2s))
 }
 
 proof fn news_of_coverage_is_harmless(
@@ -164,7 +176,7 @@ proof fn an_order_is_harmless(
     not is_remedy(order, pins_asked_for(session))
       and is_running(next)
       and owes_no_fault(next, has_requested)
-      and (order is some(:send(_, _)) or is_awaiting(next, question))
+      and (order is some(:send(_, _)) or is_awaiting(next, after_step(question, now)))
   }
 }
 

@@ -2,7 +2,7 @@
 
 import modem { Keeper }
 import ../simulator { Modem, Restart }
-import ./rig { on_air }
+import ./rig { Rig, on_air }
 
 // The station sends 64 kbit/s.
 const block_size = 320
@@ -79,4 +79,50 @@ test "a hung modem gets each remedy on time" {
 
   rig.reach(:online, 15s)
   expect rig.modem.restarts == Restart.all
+}
+
+type Tenths = Int where 0 <= it <= 10
+
+// How many tenths of a second each step takes. The list repeats.
+type Slowness = Int where 0 <= it <= 80
+type Pace = List<Slowness> where 1 <= it.size <= 6
+
+// The action is carried out once the step has taken this long. Returns whether it was a command
+// that the modem missed.
+fn slow_tick(edit rig: Rig, takes: Duration) -> Bool {
+  rig.now += 5ms
+  rig.modem.station_says("Hello")
+  action = rig.keeper.step(rig.now, concat([rig.in_transit, rig.modem.read(rig.now)]), _ => {})
+  rig.now += takes
+  rig.in_transit = rig.modem.read(rig.now)
+  before = rig.modem.commands.size
+  rig.modem.apply(action)
+  action is :write(_) and rig.modem.commands.size == before
+}
+
+test "however long steps take, a modem is given time to start and to answer" (
+  pace: Pace,
+  reply_delay: Tenths,
+  boot_time: Tenths,
+  hangs_until: Restart?,
+) {
+  var rig = Rig.new()
+  rig.modem.quirks.reply_delay = reply_delay * 100ms
+  rig.modem.quirks.boot_time = 1s + boot_time * 200ms
+  needed = if hangs_until is some(cure) { Int(cure) + 1 } else { 0 }
+  if hangs_until is some(cure) { rig.modem.hang(until: cure) }
+
+  var steps = 0
+  start = rig.now
+  while rig.now - start < 10m {
+    (before, is_healthy) = (rig.keeper.status(), rig.modem.restarts.size >= needed)
+    expect not slow_tick(edit rig, takes: 45ms + pace[steps % pace.size] * 100ms)
+    if is_healthy and rig.keeper.status() is :down(trouble) and trouble.stage is :modem {
+      expect rig.keeper.status() == before
+    }
+
+    steps += 1
+  }
+
+  expect rig.keeper.status() == :online and rig.modem.restarts == Restart.all[..needed]
 }

@@ -19,10 +19,11 @@
 13. No request gets a rejected code sent again, or gets a healthy modem restarted, reset or power cycled, other than by switching off.
 14. Calls and hang-ups, however frequent, never hurry, put off or call off a remedy for the modem, the search or attaching.
 15. Once the status is "switched off", the record holds every code rejected in time on an undamaged line.
+16. Time spent inside a step never makes a healthy modem look silent.
 
 ## Other rules
-- A new keeper switches the modem off for a second and then on, so that nothing is left over from an earlier run. It waits 4 seconds after any start before its first command.
-- `ATTACH` and `OPEN` time out after 30 seconds, and other commands after 2. Only the second kind of timeout counts against the modem.
+- A new keeper switches the modem off for a second and then on, so that nothing is left over from an earlier run. After any start, its first command waits for 4 seconds, and for 3 from the next step.
+- `ATTACH` and `OPEN` time out 30 seconds after the step that returned them, and other commands 2 seconds after the next step. Only the second kind of timeout counts against the modem.
 - A reply that's passed to `step` after its deadline still counts if no earlier `step` saw the deadline pass, so a slow program doesn't get a healthy modem reset.
 - The modem's faults are silence, `ERROR`, a reply that doesn't fit its command, an unexpected `+BOOT` and damage on the line. The last two don't count while the keeper is waiting to retry.
 - Faults are in a row until a check has run to its end, as one that calls for `DETACH` or `RADIO OFF` has, or one whose `OPEN` a request has cancelled with no fault. Damage while the status is attaching, opening or hanging up is taken back, with its effect on later waits, once the next check sends `ATTACH` or `OPEN` with no other fault. It counts until then, so it can still be a third fault.

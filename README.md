@@ -33,7 +33,7 @@ fn main() {
 
 | Call | What it does |
 |-|-|
-| `step(now, received, play)` | Passes the audio in `received` to `play`, and returns the next action. Call it every few milliseconds, even if nothing has arrived. |
+| `step(now, received, play)` | Passes the audio in `received` to `play`, and returns the next action. Call it every few milliseconds, even if nothing has arrived. `play` may wait for the speaker. Carry out each action before the next step, and **pass each step all that has arrived** by its `now`, or a reply that's left waiting makes the modem look silent. |
 | `send_audio(audio, write)` | Sends the guest's audio. It fails with `Offline` unless the status is `:online`. Queue less than a second of it for the UART, since a command that waits behind it makes the modem look silent. |
 | `report_line_error(now)` | Tells the keeper of a UART overrun, or a parity or framing error. **Call it,** since lost bytes can't always be seen in the stream. |
 | `call(now, host, port)`, `hang_up(now)`, `switch_off(now)` | Change what the keeper keeps up. See the next section. |
@@ -136,12 +136,12 @@ The *state machine* is the part of a keeper that decides what to do next. A *req
 **The brief's four rules,** of a `Keeper` and the calls that a program makes. The last three hold through any requests.
 - Of any run of proper frames, just the audio is played and just the messages are heard, whatever the audio spells and however it's split. After a reported line error that cuts the start off a frame, nothing is played or heard until the modem's next padding, and then everything is. A keeper that has left its station hears just the same messages. Both assume that no request comes partway, that no frame pauses for 500 ms, and that the line does no damage that isn't reported. Neither covers the audio that's sent, or a block that a restart of the modem cuts short.
 - Once a step has reached an awaited command's deadline, no later command gets its tag, and each later step does just what it would if no reply with that tag had come.
-- A running modem is never restarted, reset or switched off unasked while its line is undamaged, it doesn't restart by itself, and it answers its own commands properly within 2 seconds of the step that returned them. That's judged by the bytes in each direction, and holds whatever it reports of the network or the signal, and however long attaching and opening take. After a request, any `ERROR` counts as an improper answer, even a late one. The idle limit has its own rules below, and does switch off a box that has hung up in poor coverage.
+- A running modem is never restarted, reset or switched off unasked while its line is undamaged, it doesn't restart by itself, and it answers its own commands properly within 2 seconds of the step after the one that returned them, however long that one took. That's judged by the bytes in each direction, and holds whatever it reports of the network or the signal, and however long attaching and opening take. After a request, any `ERROR` counts as an improper answer, even a late one. The idle limit has its own rules below, and does switch off a box that has hung up in poor coverage.
 - A code that the SIM has rejected isn't sent again by that keeper, even if the rejection was lost, or by a keeper whose record has it. The SIM's own code is never recorded. With or without a record, the SIM keeps two tries, or all that it had if that's fewer, less one for each code that's entered. These hold whatever is lost, late or entered, and however often the box or the modem restarts. They assume one SIM that nothing else uses, and that any reply to `SIM?` or `UNLOCK` is the SIM's true answer, `ERROR` or `SIM ABSENT`.
 
 **More of a `Keeper`.**
 - It never switches itself off without an idle limit, before the whole limit has passed, while it's online, or while a call that has been online is still wanted. A box that has hung up begins to switch off at the first step that reaches the limit.
-- No history leaves a keeper stuck: if its next two steps come after 30 and 60 seconds of silence, one of them acts, unless it has switched off as asked. While it has lost its place on the line, it writes no command but `SYNC` or `RESTART`.
+- No history leaves a keeper stuck: if a step does nothing, and the next two come after 30 and 60 seconds of silence, one of them acts, unless it has switched off as asked. While it has lost its place on the line, it writes no command but `SYNC` or `RESTART`.
 - No input makes `step` panic or loop forever, and it doesn't allocate, apart from what your closure does. Only the count of commands could overflow, after 2^56 of them.
 
 **The state machine and the record,** for any order of events. `step` is tied to these as above.
@@ -154,13 +154,14 @@ The *state machine* is the part of a keeper that decides what to do next. A *req
 - Once the keeper has found that the network is back, or has been online, it doesn't detach or turn the radio off until it has tried to attach or open, the audio has stopped, or the network is lost again.
 - `CLOSE` is only sent after a request, after a stall with no audio heard since, or to repeat one that wasn't confirmed. Without a request, a stalled keeper isn't online again until audio has come before `CLOSE`, or `CLOSE` has been confirmed. Audio changes no count of the modem's faults and no remedy, and ends no wait unless the status is stalled.
 - A code that's in the record is never sent, whatever the modem says, whatever is entered and however often the box restarts with its latest record. A code gets there once the SIM has answered `WRONG CODE`, and the configured one once the SIM has answered `OK` to another. That's only proved of an answer that the keeper is still waiting for.
-- A `WRONG CODE` that comes within 2 seconds always gets into the record, and the status isn't "switched off" while one may still come. That holds through any requests, unless damage, `+BOOT` or another reply to that command comes first.
+- A `WRONG CODE` that comes within 2 seconds of the next step, or of an earlier request to switch off, always gets into the record, and the status isn't "switched off" while one may still come. That holds through any requests, unless damage, `+BOOT` or another reply to that command comes first.
 - From when the keeper finds the SIM unlocked until it next finds it locked, each code is refused. At other times a code of 4 to 8 digits is taken, unless it was rejected or another is being tried. A refusal changes nothing, and the only code that's sent is the last one taken, or else the configured one.
 - A record reads back as it was written, and no other bytes are accepted. Its count changes just when it does.
 - Any bars that are shown are the latest report, read since the keeper last found the network lost, turned the radio off or started the modem again. It counts as having had a network once it's told `NET UP` or goes online. A report that follows `+NET DOWN` stands through the search's replies.
 
 ## What's only tested
 - That the connection does come back, from the right stage and after the waits above, that a silent session is noticed, that audio brings a stalled one back at once, that line errors neither put off nor hurry the network's remedies, and that a remedy takes three faults in a row. A keeper that never sent a code or never got online would keep the laws.
+- That a modem gets its time to start, however long the step that started it took.
 - That a request gets its `CLOSE` promptly and ends in the right status, that a call forgets the last station's failures, that the remedies still come on time through frequent requests, and that they begin afresh after switching off.
 - That the idle limit does switch off a call that can't get through, and that a limit of zero or less is refused.
 - That a rejection which was lost gets into the record, and that other reports of the signal are shown and kept.

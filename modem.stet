@@ -106,9 +106,9 @@ pub fn Keeper.new(settings: Settings, saved_record: [u8]? = none) -> Keeper fail
   }
 }
 
-// Takes the bytes that have arrived since the last call, which may be none, and passes each run of
-// audio in them to `play`. A block that arrives in pieces is played in pieces. The audio of a
-// station that has been left is dropped.
+// Takes all the bytes that have arrived by `now`, which may be none, and passes each run of audio
+// in them to `play`, which may wait. A block that arrives in pieces is played in pieces. The audio
+// of a station that has been left is dropped. Carry out the action before the next step.
 pub fn Keeper.step(edit self, now: MonotonicTime, received: [u8], play: fn([u8])) -> Action {
   spec reading = (old self).reading(now, received)
   spec informed = (old self).informed(now, reading.items)

@@ -20,7 +20,7 @@ fn padding() -> List<u8> { List.filled(1025, u8(0x16)) }
 
 fn online() -> Wire {
   var wire = Wire { keeper: Keeper.new(Settings { ..settings(), unlock_code: "0042" }) }
-  expect wire.say("") == "" and wire.say("", after: 1s) == ""
+  expect wire.say("") == "" and wire.say("", after: 1s) == "" and wire.say("") == ""
   expect wire.say("?~+BOOT\r\n", after: 4s) == "AT#1 SYNC\r\n"
   expect wire.say(concat([padding(), "#1 OK\r\n"])) == "AT#2 SIM?\r\n"
   expect wire.say("#2 SIM LOCKED 3\r\n") == "AT#3 UNLOCK 0042\r\n"
@@ -239,7 +239,7 @@ test "a code whose answer was lost isn't accepted because the SIM is missing or 
   if each(true, false) {
     expect wire.say("+BOOT\r\n") == "AT#4 SIM?\r\n"
   } else {
-    expect wire.say("", after: 2s) == "AT#4 SIM?\r\n"
+    expect wire.say("") == "" and wire.say("", after: 2s) == "AT#4 SIM?\r\n"
   }
 
   _ = wire.say("#4 SIM ABSENT\r\n")

@@ -151,8 +151,8 @@ pub fn a_late_reply_changes_nothing(
   claim result
 
   tag = session.exchange.last_tag
-  awaited = session.exchange.awaited else return proof_only(true)
-  if late < awaited.deadline { return proof_only(true) }
+  deadline = session.exchange.awaited?.deadline else return proof_only(true)
+  if late < deadline { return proof_only(true) }
 
   _ = session.advance(late)
   for (time, event) in history {
@@ -188,7 +188,9 @@ fn is_modem_at_fault(session: Session, now: MonotonicTime, event: Event) -> Bool
   if session.exchange.overtaken?.got_error == true { return true }
   awaited = session.exchange.awaited else return false
   match event {
-    :advance => now >= awaited.deadline and awaited.command is not :attach | :open
+    :advance => awaited.deadline is some(deadline)
+      and now >= deadline
+      and awaited.command is not :attach | :open
     :reply(tag, reply) => tag == session.exchange.last_tag and not fits(awaited.command, reply)
     else => false
   }

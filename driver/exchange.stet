@@ -9,7 +9,9 @@ import ./messages { Tag }
 const local_timeout = 2s
 pub const network_timeout = 30s
 
-pub data Awaited { command: Command, deadline: MonotonicTime }
+// The step that returns a command may take any time, so the modem's own time to answer only begins
+// at the next one. Until then, there's no deadline.
+pub data Awaited { command: Command, deadline: MonotonicTime? }
 
 // An OPEN that was dropped for CLOSE. Its outcome no longer matters, but ERROR still shows a fault.
 pub data Overtaken { tag: Tag, deadline: MonotonicTime, got_error: Bool = false }
@@ -40,8 +42,8 @@ pub spec fn Exchange.is_over(self, tag: Int) -> Bool {
 pub fn Exchange.start(edit self, command: Command, now: MonotonicTime) -> Tag {
   claim result == @last_tag and result > old @last_tag
 
-  timeout = if waits_for_network(command) { network_timeout } else { local_timeout }
-  @awaited = Awaited { command, deadline: now + timeout }
+  deadline = if waits_for_network(command) { some(now + network_timeout) } else { none }
+  @awaited = Awaited { command, deadline }
   @last_tag += 1
   @last_tag
 }
@@ -55,12 +57,18 @@ pub fn Exchange.complete(edit self, tag: Tag) -> Command? {
   @awaited.take()?.command
 }
 
-// Gives up on the awaited command if its time has run out, and returns it.
+// Call this at each step. Gives up on the awaited command if its time has run out, and returns it.
 pub fn Exchange.expire(edit self, now: MonotonicTime) -> Command? {
   claim if result is not none { @is_over(old @last_tag) }
 
   if @overtaken is some(overtaken) and now >= overtaken.deadline { @overtaken = none }
-  if now < (try @awaited).deadline { return none }
+  edit awaited = @awaited else return none
+  deadline = awaited.deadline else {
+    awaited.deadline = now + local_timeout
+    return none
+  }
+
+  if now < deadline { return none }
   @awaited.take()?.command
 }
 
@@ -68,8 +76,8 @@ pub fn Exchange.abandon(edit self) { @awaited = none }
 
 // Stops awaiting the command, but goes on listening for its ERROR until its deadline.
 pub fn Exchange.overtake(edit self) {
-  awaited = @awaited.take() else return
-  @overtaken = Overtaken { tag: @last_tag, deadline: awaited.deadline }
+  deadline = @awaited.take()?.deadline else return
+  @overtaken = Overtaken { tag: @last_tag, deadline }
 }
 
 pub fn Exchange.note_error(edit self, tag: Tag) {

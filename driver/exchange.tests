@@ -22,6 +22,16 @@ test "the network gets longer than the modem does" {
     each((Command.ask_data, 2s), (Command.close, 2s), (Command.attach, 30s), (Command.open, 30s))
   var exchange = Exchange.new()
   _ = exchange.start(command, at(0s))
+  expect exchange.expire(at(0s)) is none
   expect exchange.expire(at(timeout - 1us)) is none
   expect exchange.expire(at(timeout)) == command
+}
+
+test "the modem's time begins at the next step, and the network's doesn't wait for that" {
+  (command, deadline) = each((Command.ask_data, 12s), (Command.attach, 30s))
+  var exchange = Exchange.new()
+  _ = exchange.start(command, at(0s))
+  expect exchange.expire(at(10s)) is none
+  expect exchange.expire(at(deadline - 1us)) is none
+  expect exchange.expire(at(deadline)) == command
 }

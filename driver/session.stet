@@ -62,6 +62,8 @@ pub type Session {
   // The modem may have been left in any state, with replies to another run's tags still to come.
   pub readonly task: Task = :cut_power,
   pub readonly due: MonotonicTime = MonotonicTime.distant_past(),
+  // Whether the last step's order was to start the modem.
+  pub readonly has_just_started: Bool = false,
   pub readonly needs_sync: Bool = true,
   pub readonly exchange: Exchange = Exchange.new(),
   pub readonly lock: SimLock,
@@ -83,6 +85,7 @@ pub spec fn Session.is_consistent(self) -> Bool {
       @task is :check | :send(_) | :await_reply and @request is not :call
     })
     and (if @link is :cut_off { @needs_sync })
+    and (if @has_just_started { @task is :check })
     and (if @status is :switched_off {
       @task is :let_run and @link is :cut_off and @signal is none
     })
@@ -145,20 +148,27 @@ pub fn Session.switch_off(edit self, now: MonotonicTime) {
 // Notices timeouts, and returns the order that's due, if there is one. It's inline since most steps
 // find nothing to do.
 pub inline fn Session.advance(edit self, now: MonotonicTime) -> Order? {
-  // What's awaited is what was sent, and the modem has at least two seconds to answer it.
+  // What's awaited is what was sent, and only the network's timeout has begun.
   claim if result is some(:send(tag, command)) and command is not :restart {
     tag == @exchange.last_tag
       and @exchange.awaited is some(awaited)
       and awaited.command == command
-      and awaited.deadline >= now + 2s
+      and (if awaited.deadline is some(deadline) { deadline >= now + 30s })
   }
 
   // No command is awaited past its deadline.
   claim @exchange.is_over(old @exchange.last_tag)
-    or (old @exchange.awaited is some(awaited) and now < awaited.deadline)
+    or (old @exchange.awaited is some(awaited)
+      and if awaited.deadline is some(deadline) { now < deadline })
     or (old @exchange.overtaken is some(overtaken)
       and overtaken.tag == old @exchange.last_tag
       and now < overtaken.deadline)
+
+  // The last step may have been slow, so the modem may only now have begun to start.
+  if @has_just_started {
+    @has_just_started = false
+    @due = max(@due, now + longest_boot)
+  }
 
   if @exchange.expire(now) is some(command) { @timed_out(command, now) }
   if @has_stalled(now) { @lose_session(:stalled, now) }
@@ -186,7 +196,7 @@ fn Session.do_task(edit self, now: MonotonicTime) -> Order? {
     :let_run => {
       @forget_network()  // A report may have been on its way when the modem was stopped.
       if @status is :switched_off { @status = :starting }
-      @schedule(:check, now + boot_time)
+      @wait_for_start(now)
       :set_pins(Pins { power: true, reset: false })
     }
     :restart => {
@@ -194,7 +204,7 @@ fn Session.do_task(edit self, now: MonotonicTime) -> Order? {
 
       // There's no reply to await.
       tag = @exchange.start(:restart, now)
-      @schedule(:check, now + boot_time)
+      @wait_for_start(now)
       :send(tag, :restart)
     }
     :check => @start(@first_command_of_check(), now)
@@ -572,6 +582,11 @@ fn Session.change_status(edit self, status: Status, now: MonotonicTime) {
   @status = status
 }
 
+fn Session.wait_for_start(edit self, now: MonotonicTime) {
+  @schedule(:check, now + boot_time)
+  @has_just_started = true
+}
+
 fn Session.send(edit self, command: Command, now: MonotonicTime) { @schedule(:send(command), now) }
 
 // Replaces the task, and stops awaiting any reply.
@@ -579,6 +594,7 @@ fn Session.schedule(edit self, task: Task, due: MonotonicTime) {
   @exchange.abandon()
   @task = task
   @due = due
+  @has_just_started = false
 }
 
 fn Session.start(edit self, command: Command, now: MonotonicTime) -> Order {

@@ -283,7 +283,7 @@ spec fn listens_for(session: Session, owed: SentCode?) -> Bool {
         and session.exchange.last_tag == sent.tag
         and session.exchange.awaited is some(awaited)
         and awaited.command == :unlock(sent.code)
-        and awaited.deadline >= sent.deadline
+        and (if awaited.deadline is some(deadline) { deadline >= sent.deadline })
         and if session.request is :switch_off(asked_at) { sent.deadline <= asked_at + 2s }
     }
 }

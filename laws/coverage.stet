@@ -110,7 +110,7 @@ spec fn is_awaiting(session: Session, question: Question?) -> Bool {
     and asked.tag == session.exchange.last_tag
     and asked.command == awaited.command
     and (asked.command is :attach | :open
-      or (asked.written_by is some(written_by) and awaited.deadline >= written_by + 2s))
+      or awaited.deadline == asked.written_by.map(time => time + 2s))
 }
 
 proof fn news_of_coverage_is_harmless(

@@ -75,7 +75,8 @@ test "switching off starts no remedy, however near one is, and the remedies then
   rig.modem.hang(until: :command)
   rig.keeper.hang_up(rig.now)
   rig.reach(:starting, 1s)
-  expect rig.time_to("RESTART") == 4s + 2s + 2s + 1s + 2s
+  timeout = 50ms + 2s  // It begins at the next step.
+  expect rig.time_to("RESTART") == 4s + timeout + timeout + 1s + timeout
   rig.reach(:standing_by, 15s)
 }
 

@@ -249,3 +249,43 @@ test "a hang-up that comes between the limit and the next step keeps the box on"
   start = hang_up(edit rig)
   expect_cut_at(edit rig, start + 10m)
 }
+
+test "line errors or a crash don't switch off a call that has only lacked coverage" {
+  var rig = with_limit(World { sim_code: "1234", has_coverage: false })
+  rig.run(11m)
+  if each(true, false) {
+    rig.keeper.report_line_error(rig.now)
+    _ = rig.time_to("SYNC")
+    rig.tick()  // This brings about half of the padding.
+    rig.keeper.report_line_error(rig.now)
+  } else {
+    rig.modem.crash()
+  }
+
+  rig.run(10s)
+  rig.modem.world.has_coverage = true
+  rig.reach(:online, 15s)
+}
+
+// A box that has called a station that refuses, and gets coverage after this long.
+fn refused_after(cellar: Duration) -> Rig {
+  var rig = with_limit(World { sim_code: "1234", has_coverage: false, station_accepts: false })
+  rig.run(cellar)
+  rig.modem.world.has_coverage = true
+  rig
+}
+
+test "a call that has waited for coverage gets its retries" {
+  var rig = refused_after(11m)
+  rig.run(1m)
+  rig.modem.world.station_accepts = true
+  rig.reach(:online, 35s)
+}
+
+test "the count stands still while a call may just lack coverage, and then carries on" {
+  (cellar, still_on, off) = each((11m, 21m, 22m), (0s, 10m + 15s, 11m))
+  var rig = refused_after(cellar)
+  rig.run(still_on - cellar)
+  expect rig.modem.restarts == [] and rig.keeper.status() is :opening | :down(:refused)
+  rig.reach(:switched_off, off - still_on)
+}

@@ -3,7 +3,30 @@
 part of proved
 
 // What the idle limit depends on, going by the program's calls and the statuses that it has seen.
-spec data Idleness { count_began: MonotonicTime? = none, has_call_been_online: Bool = false }
+spec data Idleness {
+  count_began: MonotonicTime? = none,
+  // The last step, or the count's beginning if that came later.
+  last_seen: MonotonicTime? = none,
+  // How much of the time up to then a call spent waiting for coverage.
+  waited: Duration = 0s,
+  has_call_been_online: Bool = false,
+}
+
+// The time since the last step belongs to the status that the next one finds.
+spec fn Idleness.waited_by(self, now: MonotonicTime, before: Keeper) -> Duration {
+  is_waiting = before.session.request is :call and match before.session.status {
+    :attaching | :opening => true
+    :down(trouble) =>
+      trouble is :searching | :attach_failed | :detached | :open_failed | :line_damaged
+    else => false
+  }
+
+  if is_waiting and @last_seen is some(last) and now > last {
+    @waited + (now - last)
+  } else {
+    @waited
+  }
+}
 
 spec fn Idleness.after(
   self,
@@ -14,20 +37,27 @@ spec fn Idleness.after(
 ) -> Idleness {
   is_refused = call is :call(host, port) and (Host.of(host) is none or port == 0)
   is_same_call = next.session.request is :call and next.destination == before.destination
+  count = match call {
+    :call(_, _) | :hang_up if not is_refused => Idleness { count_began: now, last_seen: now }
+    :step(_) => Idleness {
+      count_began: @count_began else now,
+      last_seen: now,
+      waited: @waited_by(now, before),
+    }
+    else => self
+  }
+
   Idleness {
-    count_began: match call {
-      :call(_, _) | :hang_up if not is_refused => some(now)
-      :step(_) => some(@count_began else now)
-      else => @count_began
-    },
+    ..count,
     has_call_been_online: next.session.status is :online
       or (@has_call_been_online and is_same_call),
   }
 }
 
 // Only a step makes a request of its own, which is to switch off. It never does so without a limit,
-// before the whole limit has passed, or once the wanted call has been online. It always does so at
-// the limit if the box has hung up. `step`'s own claims say that it's just like the program's.
+// before the whole limit has passed on top of a call's waits for coverage, or once the wanted call
+// has been online. It always does so at the limit if the box has hung up. `step`'s own claims say
+// that it's just like the program's.
 pub fn only_an_idle_box_switches_itself_off(
   settings: Settings,
   saved_record: [u8]?,
@@ -57,13 +87,19 @@ pub fn only_an_idle_box_switches_itself_off(
       and settings.idle_limit is some(limit)
       and idleness.count_began is some(began)
       and now - began >= limit
+    spec is_due_without_waits = settings.idle_limit is some(limit)
+      and idleness.count_began is some(began)
+      and now - began - idleness.waited_by(now, before) >= limit
     spec is_spared =
       idleness.has_call_been_online or told(before.session, items, now).status is :online
     spec has_held = request_in(call, now) is not none
       or if keeper.session.request == before.session.request {
         not (is_due and before.session.request is :hang_up)
       } else {
-        keeper.session.request == :switch_off(now) and is_due and not is_spared
+        keeper.session.request == :switch_off(now)
+          and is_due
+          and is_due_without_waits
+          and not is_spared
       }
 
     spec idleness = idleness.after(now, call, before, keeper)

@@ -1,7 +1,7 @@
 # Notes
 
 ## Open questions
-- **Should the idle limit end a call that has dropped, or that's waiting for coverage?** The ticket counts all time off the air. But a guest who spent the limit in a cellar would then have the power cut by poor coverage alone, and the connection would never come back. The ticket doesn't name rules 3 and 6, so they stand, and the limit spares just those two kinds of call. The price is that such a box still runs its battery flat unless its program hangs up, even if it was the station that ended the interview.
+None.
 
 ## Rules that must always hold
 1. On a line whose damage is reported, received audio is never mistaken for a modem message, whatever it spells and however it's split up.
@@ -20,6 +20,7 @@
 14. Calls and hang-ups, however frequent, never hurry, put off or call off a remedy for the modem, the search or attaching.
 15. Once the status is "switched off", the record holds every code rejected in time on an undamaged line.
 16. Time spent inside a step never makes a healthy modem look silent.
+17. Time that a call spends waiting for coverage never brings switching off nearer.
 
 ## Other rules
 - A new keeper switches the modem off for a second and then on, so that nothing is left over from an earlier run. After any start, its first command waits for 4 seconds, and for 3 from the next step.
@@ -52,4 +53,4 @@
 - A session's failures also lengthen the waits between tries to attach. A call takes out just the sessions' share, and leaves the wait that's under way, the count of tries and the data service's own share.
 - A step reads its bytes before it looks at the idle limit, so a box that they put online stays on. A hang-up or an accepted call also counts if it comes after the limit and before that step.
 - Calling the station that's already wanted is an accepted call, so it begins the idle count afresh. Entering a code doesn't.
-- The idle count runs on while a call that has never been online waits for coverage. Once it's past the limit, the first trouble of another kind switches the box off.
+- The time between two steps goes into the idle count, or stays out of it, by the status that the second one finds. So the wait after a refusal counts, even if the coverage goes during it.

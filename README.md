@@ -60,13 +60,13 @@ From the request on, `send_audio` fails and nothing of the old station is played
 ## Switching off an idle box
 With `idle_limit: 10m` in its settings, a keeper that has been idle for 10 minutes switches off at its next step, just as if you had called `switch_off`. There's no limit unless you give one, and one of zero or less fails with `BadSetting.idle_limit`.
 
-The count begins at the first step, or at a request before it, and afresh at each hang-up or accepted call. So to keep a box that has hung up awake while the guest presses its buttons, hang up again. Refused calls, troubles, remedies and restarts of the modem leave the count alone.
+The count begins at the first step, or at a request before it, and afresh at each hang-up or accepted call. So to keep a box that has hung up awake while the guest presses its buttons, hang up again. Refused calls, troubles, remedies and restarts of the modem don't begin it afresh.
 
 | The box | At the limit |
 |-|-|
 | Has hung up | Switches off, whatever its status is |
 | Is on a call that's online, or has been | Stays on, since a dropped connection has to come back. **Hang up when the interview is over,** even if the station has ended the session |
-| Is on a call that has never been online, and may just lack coverage: `:attaching`, `:opening`, or down with `:searching`, `:attach_failed`, `:detached`, `:open_failed` or `:line_damaged` | Stays on while that lasts, since poor coverage alone never cuts the power |
+| Is on a call that has never been online, and may just lack coverage: `:attaching`, `:opening`, or down with `:searching`, `:attach_failed`, `:detached`, `:open_failed` or `:line_damaged` | Stays on, since poor coverage alone never cuts the power. The count stands still while that lasts, and carries on afterward |
 | Is on any other call, as with no SIM, a missing code or a station that refuses | Switches off |
 
 ## Keeping rejected codes across a restart
@@ -140,7 +140,7 @@ The *state machine* is the part of a keeper that decides what to do next. A *req
 - A code that the SIM has rejected isn't sent again by that keeper, even if the rejection was lost, or by a keeper whose record has it. The SIM's own code is never recorded. With or without a record, the SIM keeps two tries, or all that it had if that's fewer, less one for each code that's entered. These hold whatever is lost, late or entered, and however often the box or the modem restarts. They assume one SIM that nothing else uses, and that any reply to `SIM?` or `UNLOCK` is the SIM's true answer, `ERROR` or `SIM ABSENT`.
 
 **More of a `Keeper`.**
-- It never switches itself off without an idle limit, before the whole limit has passed, while it's online, or while a call that has been online is still wanted. A box that has hung up begins to switch off at the first step that reaches the limit.
+- It never switches itself off without an idle limit, before the whole limit has passed, while it's online, or while a call that has been online is still wanted. The limit has to pass on top of all the time that a call spent in a status that may just be a lack of coverage. A box that has hung up begins to switch off at the first step that reaches the limit.
 - No history leaves a keeper stuck: if a step does nothing, and the next two come after 30 and 60 seconds of silence, one of them acts, unless it has switched off as asked. While it has lost its place on the line, it writes no command but `SYNC` or `RESTART`.
 - No input makes `step` panic or loop forever, and it doesn't allocate, apart from what your closure does. Only the count of commands could overflow, after 2^56 of them.
 
@@ -163,7 +163,7 @@ The *state machine* is the part of a keeper that decides what to do next. A *req
 - That the connection does come back, from the right stage and after the waits above, that a silent session is noticed, that audio brings a stalled one back at once, that line errors neither put off nor hurry the network's remedies, and that a remedy takes three faults in a row. A keeper that never sent a code or never got online would keep the laws.
 - That a modem gets its time to start, however long the step that started it took.
 - That a request gets its `CLOSE` promptly and ends in the right status, that a call forgets the last station's failures, that the remedies still come on time through frequent requests, and that they begin afresh after switching off.
-- That the idle limit does switch off a call that can't get through, and that a limit of zero or less is refused.
+- That the idle limit does switch off a call that can't get through, once its count has carried on, and that a limit of zero or less is refused.
 - That a rejection which was lost gets into the record, and that other reports of the signal are shown and kept.
 - That `Keeper.new` accepts good settings and its own record, that it and `enter_code` pass on what they're given, that a refused code gets the right reason, and that `status`, `signal`, `tries_left` and `rejected_count` show what the state machine holds.
 - That `send_audio` splits audio into blocks, and only sends it while online.

@@ -40,7 +40,8 @@ pub data Settings {
   unlock_code: Text? = none,
   // The session is reopened if no audio comes for this long. Use none if the station may be silent.
   audio_timeout: Duration? = 10s,
-  // The keeper switches off once the box has been left idle for this long.
+  // The keeper switches off once the box has been left idle for this long. The time that a call
+  // spends waiting for coverage doesn't count.
   idle_limit: Duration? = none,
 }
 
@@ -124,7 +125,16 @@ pub fn Keeper.step(edit self, now: MonotonicTime, received: [u8], play: fn([u8])
 
   claim @last_heard == if received.is_empty() { old @last_heard } else { now }
   claim @played == old @played + audible(old @session, reading.items, now)
-  claim @idle_timer.limit is none or @idle_timer.started == (old @idle_timer.started else now)
+  claim if @idle_timer.limit is not none {
+    @idle_timer.started == (old @idle_timer.started else now)
+      and @idle_timer.last_tick == now
+      and @idle_timer.paused == (old self).paused_by(now)
+  }
+
+  // The time since the last step was spent in the status that this one finds.
+  if @idle_timer.limit is not none and @session.may_await_coverage() {
+    @idle_timer.stand_still(now)
+  }
 
   // The input comes first, so that a program that calls late doesn't make the modem look silent.
   if not received.is_empty() {
@@ -161,8 +171,15 @@ internal spec fn Keeper.has_paused(self, now: MonotonicTime, received: [u8]) -> 
 // The session once a step has told it of these items, and has switched off if it's time to.
 internal spec fn Keeper.informed(self, now: MonotonicTime, items: [Item]) -> Session {
   heard = told(@session, items, now)
-  is_due = @idle_timer.limit is some(limit) and now - (@idle_timer.started else now) >= limit
+  is_due = @idle_timer.limit is some(limit)
+    and now - (@idle_timer.started else now) - @paused_by(now) >= limit
   if is_due and heard.is_idle() { asked(heard, :switch_off(now), now) } else { heard }
+}
+
+// How long the idle count has stood still by a step at this time.
+internal spec fn Keeper.paused_by(self, now: MonotonicTime) -> Duration {
+  gap = max(now - (@idle_timer.last_tick else now), 0s)
+  @idle_timer.paused + if @session.may_await_coverage() { gap } else { 0s }
 }
 
 // What the modem takes an action for.

@@ -121,10 +121,15 @@ pub fn Session.is_on_call(self) -> Bool { @request is :call and @link is :closed
 // itself, and poor coverage alone mustn't cut the power, so those are spared.
 pub fn Session.is_idle(self) -> Bool {
   match @request {
-    :call => not @has_been_online and not status.may_await_coverage(@status)
+    :call => not @has_been_online and not @may_await_coverage()
     :hang_up => true
     :switch_off(_) => false
   }
+}
+
+// Whether there's a call, and coverage could be all that it's waiting for.
+pub fn Session.may_await_coverage(self) -> Bool {
+  @request is :call and status.may_await_coverage(@status)
 }
 
 // Calls a station other than the one that's wanted, if any is. The keeper knows which.

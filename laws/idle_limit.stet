@@ -71,7 +71,7 @@ pub fn only_an_idle_box_switches_itself_off(
   for (now, call) in calls {
     invariant has_held and knows_if_online(keeper.session)
     invariant keeper.idle_timer.limit == settings.idle_limit
-    invariant settings.idle_limit is none or keeper.idle_timer.started == idleness.count_began
+    invariant settings.idle_limit is none or keeps_count(keeper, idleness)
     invariant if idleness.has_call_been_online { has_got_through(keeper.session) }
 
     spec before = keeper
@@ -108,6 +108,16 @@ pub fn only_an_idle_box_switches_itself_off(
   }
 
   proof_only(has_held)
+}
+
+spec fn keeps_count(keeper: Keeper, idleness: Idleness) -> Bool {
+  timer = keeper.idle_timer
+  timer.started == idleness.count_began
+    and timer.last_tick == idleness.last_seen
+    and timer.paused == idleness.waited
+    and idleness.waited >= 0s
+    and (if idleness.count_began is none { idleness.last_seen is none })
+    and (if keeper.session.request is :hang_up { idleness.waited == 0s })
 }
 
 spec fn has_got_through(session: Session) -> Bool {

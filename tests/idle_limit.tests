@@ -31,6 +31,24 @@ fn expect_cut_at(edit rig: Rig, deadline: MonotonicTime, status: Status = :stand
   expect rig.modem.restarts[before..] == [Restart.power]
 }
 
+// Runs until a call has spent this long in anything but searching, attaching and opening.
+fn run_idle(edit rig: Rig, time: Duration) {
+  for _ in 0..time / 50ms {
+    while rig.keeper.status() is :down(:searching) | :attaching | :opening { rig.tick() }
+    rig.tick()
+  }
+}
+
+// Expects a call to have this status a second before its limit, and to be cut off a second after.
+fn expect_call_cut(edit rig: Rig, status: Status) {
+  run_idle(edit rig, 10m - 1s)
+  expect rig.keeper.status() == status and rig.modem.restarts == []
+  expect rig.keeper.send_audio("Hello?", _ => {}) fails Offline {}
+  run_idle(edit rig, 2s)
+  expect rig.keeper.status() == :switched_off and rig.keeper.signal() is none
+  expect rig.modem.restarts == [Restart.power]
+}
+
 test "a box stays on while it's online, and switches off for good ten minutes after hanging up" {
   var rig = online()
   rig.stay(:online, 1h)
@@ -176,7 +194,7 @@ test "a call that can't get through is switched off, counting from the first ste
   rig.keeper.report_line_error(rig.now)
   expect rig.keeper.call(rig.now, "", 9001) fails :host
   rig.now += 1h
-  expect_cut_at(edit rig, rig.now + 10m, status)
+  expect_call_cut(edit rig, status)
 }
 
 test "an accepted call begins the count afresh, even to the station that's wanted" {
@@ -185,7 +203,7 @@ test "an accepted call begins the count afresh, even to the station that's wante
   rig.call(booth)
   rig.run(9m)
   rig.call(each(studio, booth))
-  expect_cut_at(edit rig, rig.now + 10m, :down(:refused))
+  expect_call_cut(edit rig, :down(:refused))
 }
 
 test "an entered code doesn't begin the count afresh, and codes are remembered after the cut" {
@@ -223,15 +241,6 @@ test "poor coverage doesn't end a call that has never been online, even with lin
   rig.modem.world = World {}
   rig.reach(:online, 65s)
   expect rig.modem.restarts == []
-}
-
-test "the count runs on through poor coverage" {
-  var rig = with_limit(World { has_coverage: false, station_accepts: false })
-  rig.run(15m)
-  rig.modem.world.has_coverage = true
-  _ = rig.time_to("OPEN studio 9000")
-  rig.reach(:switched_off, 1100ms)
-  expect rig.modem.commands.last() == "CLOSE"
 }
 
 test "a box that has hung up switches off without coverage too" {
@@ -288,4 +297,5 @@ test "the count stands still while a call may just lack coverage, and then carri
   rig.run(still_on - cellar)
   expect rig.modem.restarts == [] and rig.keeper.status() is :opening | :down(:refused)
   rig.reach(:switched_off, off - still_on)
+  expect rig.modem.commands.last() == "CLOSE"
 }

@@ -4,7 +4,7 @@
 // Most parts in laws/ are about a whole Keeper. Most of the laws here are about one piece of it.
 
 part laws/audio, laws/lost_place, laws/late_replies, laws/coverage, laws/codes, laws/persistence
-part laws/requests, laws/idle_limit
+part laws/requests, laws/idle_limit, laws/crashes
 
 import ./driver/commands { Code, Command, Host }
 import ./driver/framing { Item, Position, Reading }

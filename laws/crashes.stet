@@ -1,0 +1,106 @@
+// Of the state machine: a modem that keeps restarting by itself gets a remedy.
+
+part of proved
+
+// The last two unexpected starts since a remedy or switching off, and when a third came, if its
+// remedy is still owed.
+spec data Crashes {
+  earlier: MonotonicTime? = none,
+  latest: MonotonicTime? = none,
+  owed_from: MonotonicTime? = none,
+}
+
+// A start does no harm while the keeper is only waiting to retry.
+spec fn is_crash(session: Session, event: Event) -> Bool {
+  event is :notice(:booted)
+    and (session.task is :send(_) | :await_reply
+      or (session.task is :check and session.status is :hanging_up))
+}
+
+spec fn Crashes.has_two_near(self, now: MonotonicTime) -> Bool {
+  @earlier is some(earlier) and now - earlier <= 5m
+}
+
+spec fn Crashes.after(
+  self,
+  session: Session,
+  now: MonotonicTime,
+  event: Event,
+  order: Order?,
+) -> Crashes {
+  if stops_the_modem(order) { return Crashes {} }
+  if not is_crash(session, event) { return self }
+  Crashes { earlier: @latest, latest: now, owed_from: if @has_two_near(now) { now } else { none } }
+}
+
+fn stops_the_modem(order: Order?) -> Bool {
+  order is some(:send(_, :restart))
+    or (order is some(:set_pins(pins)) and (pins.reset or not pins.power))
+}
+
+spec fn Crashes.allows(
+  self,
+  session: Session,
+  now: MonotonicTime,
+  event: Event,
+  next: Session,
+  order: Order?,
+) -> Bool {
+  (if event is :advance and @owed_from is some(from) and now >= from { stops_the_modem(order) })
+    and if is_crash(session, event) and not @has_two_near(now) and session.modem.faults < 2 {
+      next.task is :check
+    }
+}
+
+// After a third unexpected start within five minutes, the next step applies a remedy or switches
+// off, whatever came between them. Any other only gets a remedy as a third fault in a row.
+pub fn a_third_crash_gets_a_remedy(
+  code: Code?,
+  audio_timeout: Duration?,
+  history: History,
+) -> ProofOnly<Bool> {
+  claim result
+
+  var session = Session.new(code, audio_timeout)
+  spec var crashes = Crashes {}
+  spec var has_held = true
+  for (now, event) in history {
+    invariant has_held and counts(session, crashes)
+
+    spec before = session
+    proof an_event_keeps_count_of_crashes(session, crashes, event, now)
+    order = play(edit session, now, event)
+    spec has_held = crashes.allows(before, now, event, session, order)
+    spec crashes = crashes.after(before, now, event, order)
+  }
+
+  proof_only(has_held)
+}
+
+spec fn counts(session: Session, crashes: Crashes) -> Bool {
+  is_remedy_due = session.task is :restart | :hold_reset | :cut_power
+  session.is_consistent()
+    and if crashes.owed_from is some(from) { is_remedy_due and session.due == from }
+}
+
+proof fn an_event_keeps_count_of_crashes(
+  session: Session,
+  crashes: Crashes,
+  event: Event,
+  now: MonotonicTime,
+) {
+  require counts(session, crashes)
+
+  spec holds = if played(session, now, event) returns (next, order) {
+    crashes.allows(session, now, event, next, order)
+      and counts(next, crashes.after(session, now, event, order))
+  }
+
+  claim holds
+
+  if event is :reply(_, reply) {
+    prove holds by { cases reply }
+  } else {
+    prove holds by { cases event }
+  }
+}

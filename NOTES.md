@@ -30,6 +30,7 @@ None.
 - Faults are in a row until a check has run to its end, as one that calls for `DETACH` or `RADIO OFF` has, or one whose `OPEN` a request has cancelled with no fault. Damage while the status is attaching, opening or hanging up is taken back, with its effect on later waits, once the next check sends `ATTACH` or `OPEN` with no other fault. It counts until then, so it can still be a third fault.
 - A try to attach or open keeps its 30 seconds when its command is sent again after a fault. Damage that interrupts it after those counts as its failure, and the next check follows without the network's wait.
 - A remedy has worked if the modem is healthy 5 minutes later. Until then, three more faults get the next remedy. After a power cycle, the remedies begin again.
+- A third unexpected `+BOOT` counts if it's at most 5 minutes after the first of the three. Its remedy follows the last one that hadn't yet worked at that first, so that slow crashes still reach the reset pin.
 - An open session is asked about every 5 seconds, and so is a missing SIM, code or network.
 - Failures to attach or open only count against the network and the attachment that they happened on. A session that has been open takes at least one more failure before either is taken down.
 - A stall whose audio comes back still counts as a failed try, but the audio shows that the session was open, so a teardown takes another. The status stays stalled until the check has found the session open.

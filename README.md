@@ -112,6 +112,7 @@ After any setback it asks about the SIM, the network, the data service and the s
 | Damage on the line | Believes nothing until the modem has marked the start of a frame |
 | Damage while it's attaching or opening | Doesn't hold it against the modem once a clean check has got back to either step. A try that's interrupted 30 seconds or more after it began has failed |
 | The modem is silent or faulty three times in a row | Sends `RESTART`. After three more it pulls the reset pin, and after three more it cuts the power |
+| The modem restarts by itself three times within 5 minutes | Applies the next of those remedies, whatever worked in between. A start while the keeper is waiting to retry doesn't count, and the count begins afresh after any remedy or switching off |
 
 ## Limits
 - **A session that only trickles is kept,** however little audio gets through. But a line error during a stall's wait hides any audio that follows, so that session is still closed.
@@ -120,6 +121,7 @@ After any setback it asks about the SIM, the network, the data service and the s
 - **Audio that's sent can be read as a command,** by a modem that finishes starting partway through a block. Real audio is very unlikely to spell one.
 - **Pacing the audio that's sent is your program's job.** A long queue gets a healthy modem restarted.
 - **A code whose rejection was never read or saved may be sent once more,** when the SIM has its tries back.
+- **A `+BOOT` that's lost in noise can't be counted,** so a modem that keeps crashing and starts noisily may get no remedy. A program that sees it stay off the air can switch off and call again.
 - **A crash of the modem can leave traces.** Partway through a block, it can play up to 1,024 bytes of noise. A slow and noisy start can get a needless `RESTART`. If `+BOOT` is lost during a search, that search's bars stay.
 
 ## What's proved
@@ -146,6 +148,7 @@ The *state machine* is the part of a keeper that decides what to do next. A *req
 
 **The state machine and the record,** for any order of events. `step` is tied to these as above.
 - After the first power-up, the reset pin only follows a restart command, and a power cut only follows the reset pin or a request to switch off.
+- After a third unexpected `+BOOT` within 5 minutes, the next step applies a remedy or switches off, whatever came between them. Any other `+BOOT` only calls for one as a third fault in a row.
 - Audio is only played, the status is only online and `OPEN` is only sent while a station is wanted and nothing can be left of an earlier one. That takes the modem's `OK` to a `CLOSE` that followed the earlier station's last `OPEN`, or to a command that followed a power cut. While the status is online, audio is played. This covers one keeper's stations, and not audio that an earlier keeper left on the line.
 - While a request to switch off stands, the only commands are `SYNC` and `CLOSE`, and the power is cut by the first step that's 4 seconds after it. From then on the keeper does nothing, plays nothing and shows "switched off" with no bars, until another request has come and a second has passed. The next step then puts the power back.
 - Making a call or hanging up doesn't disturb work on the modem, the SIM, the network or the data service. It leaves alone the modem's faults and remedies, the awaited command, the wait, the search's deadline and the count of tries to attach. That's proved while the status names one of those stages, and the keeper hasn't got to `LINK?` or `OPEN`.
@@ -160,7 +163,7 @@ The *state machine* is the part of a keeper that decides what to do next. A *req
 - Any bars that are shown are the latest report, read since the keeper last found the network lost, turned the radio off or started the modem again. It counts as having had a network once it's told `NET UP` or goes online. A report that follows `+NET DOWN` stands through the search's replies.
 
 ## What's only tested
-- That the connection does come back, from the right stage and after the waits above, that a silent session is noticed, that audio brings a stalled one back at once, that line errors neither put off nor hurry the network's remedies, and that a remedy takes three faults in a row. A keeper that never sent a code or never got online would keep the laws.
+- That the connection does come back, from the right stage and after the waits above, that a silent session is noticed, that audio brings a stalled one back at once, that line errors neither put off nor hurry the network's remedies, that a remedy for other faults takes three in a row, and that repeated crashes get past `RESTART`. A keeper that never sent a code or never got online would keep the laws.
 - That a modem gets its time to start, however long the step that started it took.
 - That a request gets its `CLOSE` promptly and ends in the right status, that a call forgets the last station's failures, that the remedies still come on time through frequent requests, and that they begin afresh after switching off.
 - That the idle limit does switch off a call that can't get through, once its count has carried on, and that a limit of zero or less is refused.

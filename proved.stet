@@ -390,7 +390,15 @@ fn last_remedy_after(order: Order?, session: Session, last: Remedy?) -> Remedy? 
 // Any remedy that's due is the one that follows the last.
 spec fn is_climbing(session: Session, last: Remedy?) -> Bool {
   noted = session.modem.last_remedy
-  session.is_consistent() and match session.task {
+  (earlier, latest) = (session.modem.earlier_crash, session.modem.latest_crash)
+  are_crashes_current = if is_remedy_due(session) {
+    earlier is none and latest is none
+  } else {
+    (earlier?.after is none or earlier?.after == last)
+      and (latest?.after is none or latest?.after == last)
+  }
+
+  session.is_consistent() and are_crashes_current and match session.task {
     :restart => noted == :restart_command
     :hold_reset => noted == :reset_pin and last == :restart_command
     :cut_power => noted == :power_cycle and last == :reset_pin

@@ -16,6 +16,9 @@ const failures_per_teardown = 3
 // A remedy has worked if the modem is still healthy this long afterward.
 const probation = 5m
 
+// A third crash within this time gets a remedy.
+const crash_window = 5m
+
 // A search that has found nothing for this long is started afresh.
 const longest_search = 10m
 
@@ -31,12 +34,19 @@ fn Backoff.next(edit self) -> Duration {
 pub type Remedy = restart_command | reset_pin | power_cycle
 pub type Response = retry_after(Duration) | apply(Remedy)
 
+// An unexpected start, and the last remedy that wasn't known to have worked by then.
+pub data Crash { at: MonotonicTime, after: Remedy? }
+
 pub type ModemRecovery {
   // How many faults there have been in a row, since the last remedy.
   pub readonly faults: Int = 0,
   // How many of the latest faults were errors from a session's own commands. A check that stops
   // short of those commands can't show that they work, so this count outlasts it.
   pub readonly session_errors: Int = 0,
+  // The last two crashes since the last remedy. A modem that has just started always gets through a
+  // check, by finding no network yet, so these outlast that.
+  pub readonly earlier_crash: Crash? = none,
+  pub readonly latest_crash: Crash? = none,
   // The last remedy, unless it's known to have worked.
   pub readonly last_remedy: Remedy? = none,
   probation_ends: MonotonicTime = MonotonicTime.distant_past(),
@@ -63,7 +73,22 @@ pub fn ModemRecovery.note_fault(
     return :retry_after(@backoff.next())
   }
 
-  remedy: Remedy = match @last_remedy {
+  @apply_remedy(now, after: @last_remedy)
+}
+
+pub fn ModemRecovery.note_crash(edit self, now: MonotonicTime) -> Response {
+  // Slow crashes outlast a probation, and would otherwise never get further than a restart.
+  if @earlier_crash is some(first) and now - first.at <= crash_window {
+    return @apply_remedy(now, after: first.after)
+  }
+
+  @earlier_crash = @latest_crash
+  @latest_crash = Crash { at: now, after: @last_remedy }
+  @note_fault(now)
+}
+
+fn ModemRecovery.apply_remedy(edit self, now: MonotonicTime, after: Remedy?) -> Response {
+  remedy: Remedy = match after {
     none | some(:power_cycle) => :restart_command
     some(:restart_command) => :reset_pin
     some(:reset_pin) => :power_cycle
@@ -71,6 +96,8 @@ pub fn ModemRecovery.note_fault(
 
   @faults = 0
   @session_errors = 0
+  @earlier_crash = none
+  @latest_crash = none
   @backoff_if_excused = none
   @last_remedy = remedy
   @probation_ends = now + probation

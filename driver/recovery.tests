@@ -42,6 +42,17 @@ test "a restart only counts as a cure once it has held for five minutes" {
   expect three_faults(edit recovery, healthy_for) == :apply(next)
 }
 
+test "a crash is a third if two others came in the five minutes up to it" {
+  (third, is_third) = each((9m, true), (9m + 1us, false))
+  var recovery = ModemRecovery.new()
+  for time in [0m, 4m, 8m] {
+    expect recovery.note_crash(at(time)) == :retry_after(0s)
+    recovery.note_healthy(at(time))
+  }
+
+  expect (recovery.note_crash(at(third)) == :apply(:restart_command)) == is_third
+}
+
 test "every third failure to open takes down a lower stage" {
   var recovery = NetworkRecovery.new()
   expected: List<(Duration, Teardown?)> = [

@@ -314,7 +314,7 @@ pub fn Session.receive_notice(edit self, notice: Notice, now: MonotonicTime) {
     :signal(bars) => @signal = bars
     :booted => {
       @forget_network()
-      if @is_relying_on_modem() { @fault(:modem_restarted, now) }
+      if @is_relying_on_modem() { @crashed(now) }
     }
     :network_up => {
       @network_is_up()
@@ -554,6 +554,11 @@ fn Session.fault(edit self, trouble: Trouble, now: MonotonicTime) {
   is_excusable = trouble is :line_damaged and @status is :attaching | :opening | :hanging_up
   response = @modem.note_fault(now, is_excusable)
   @respond_to_fault(trouble, response, now)
+}
+
+fn Session.crashed(edit self, now: MonotonicTime) {
+  response = @modem.note_crash(now)
+  @respond_to_fault(:modem_restarted, response, now)
 }
 
 fn Session.session_error(edit self, now: MonotonicTime) {

@@ -77,10 +77,19 @@ pub fn a_third_crash_gets_a_remedy(
   proof_only(has_held)
 }
 
+spec fn is_remedy_due(session: Session) -> Bool {
+  session.task is :restart | :hold_reset | :cut_power
+}
+
 spec fn counts(session: Session, crashes: Crashes) -> Bool {
-  is_remedy_due = session.task is :restart | :hold_reset | :cut_power
   session.is_consistent()
-    and if crashes.owed_from is some(from) { is_remedy_due and session.due == from }
+    and (if crashes.owed_from is some(from) { is_remedy_due(session) and session.due == from })
+    and if is_remedy_due(session) {
+      session.modem.earlier_crash is none and session.modem.latest_crash is none
+    } else {
+      session.modem.earlier_crash?.at == crashes.earlier
+        and session.modem.latest_crash?.at == crashes.latest
+    }
 }
 
 proof fn an_event_keeps_count_of_crashes(
@@ -98,9 +107,43 @@ proof fn an_event_keeps_count_of_crashes(
 
   claim holds
 
-  if event is :reply(_, reply) {
-    prove holds by { cases reply }
+  if event is :reply(tag, reply) {
+    a_reply_keeps_count_of_crashes(session, crashes, tag, reply, now)
+  } else if event is :advance {
+    an_order_keeps_count_of_crashes(session, crashes, now)
   } else {
     prove holds by { cases event }
+  }
+}
+
+proof fn a_reply_keeps_count_of_crashes(
+  session: Session,
+  crashes: Crashes,
+  tag: Tag,
+  reply: Reply,
+  now: MonotonicTime,
+) {
+  require counts(session, crashes)
+
+  spec next = told_one(session, :message(:reply(tag, reply)), now)
+
+  claim counts(next, crashes)
+
+  if session.exchange.awaited is some(awaited) and tag == session.exchange.last_tag {
+    if fits(awaited.command, reply) {
+      prove next.task is :check | :send(_) or reply is :ok by { cases awaited.command }
+      prove counts(next, crashes) by { cases awaited.command }
+    } else {
+      prove counts(next, crashes) by { cases awaited.command }
+    }
+  }
+}
+
+proof fn an_order_keeps_count_of_crashes(session: Session, crashes: Crashes, now: MonotonicTime) {
+  require counts(session, crashes)
+
+  claim if advanced(session, now) returns (next, order) {
+    crashes.allows(session, now, :advance, next, order)
+      and counts(next, if stops_the_modem(order) { Crashes {} } else { crashes })
   }
 }

@@ -883,3 +883,70 @@ test "a switch-off that's called off leaves no faults standing from the ATTACH t
   script.session.line_damaged(script.now)
   _ = script.expect_command(:sync)
 }
+
+// How many seconds short of five minutes a step takes.
+type Margin = Int where 0 <= it < 300
+
+// A step that has no margin is never answered.
+data Delays { attach: Margin?, open: Margin? }
+
+// Unlike the simulator's, this network forgets a step when the stage below it is taken down, so no
+// step can succeed by luck.
+data SlowNetwork {
+  delays: Delays,
+  reply_delay: Duration,
+  is_radio_on: Bool = true,
+  attaches_at: MonotonicTime? = none,
+  opens_at: MonotonicTime? = none,
+}
+
+fn is_reached(time: MonotonicTime?, now: MonotonicTime) -> Bool { time is some(it) and now >= it }
+
+// Carries out a command, and returns its reply. The keeper has to find a step's outcome by asking.
+fn SlowNetwork.run(edit self, command: Command, now: MonotonicTime) -> Reply? {
+  match command {
+    :ask_sim => return :sim(:ready)
+    :ask_network => return :network(if @is_radio_on { :registered } else { :off })
+    :ask_data => return :attached(is_reached(@attaches_at, now))
+    :ask_session => return :session_open(is_reached(@opens_at, now))
+    :attach => @attaches_at = @attaches_at else (now + 5m - (try @delays.attach) * 1s)
+    :open => @opens_at = @opens_at else (now + 5m - (try @delays.open) * 1s)
+    :radio_on => @is_radio_on = true
+    :radio_off => (@is_radio_on, @attaches_at, @opens_at) = (false, none, none)
+    :detach => (@attaches_at, @opens_at) = (none, none)
+    else => panic("the modem is healthy, and no session is left")
+  }
+
+  if command is :attach | :open { none } else { :ok }
+}
+
+fn Script.serve(edit self, edit network: SlowNetwork) -> Command {
+  :send(tag, command) = @next_order().1 else panic("the modem is healthy")
+  reply = network.run(command, @now)
+  @now += network.reply_delay
+  if reply is some(answer) { @session.receive_reply(tag, answer, @now) }
+  command
+}
+
+test "steady delays connect within thirty minutes, or keep getting the radio turned off" (
+  earlier: Delays,
+  earlier_tens_of_seconds: u8,
+  delays: Delays,
+  is_modem_slow: Bool,
+) {
+  var script = powered_up()
+  var network = SlowNetwork { delays: earlier, reply_delay: if is_modem_slow { 1s } else { 0s } }
+  changes_at = script.now + Int(earlier_tens_of_seconds) * 10s
+  while script.now < changes_at { _ = script.serve(edit network) }
+
+  network = SlowNetwork { ..network, delays, opens_at: none }
+  script.session.receive_notice(:session_down, script.now)
+  var deadline = script.now + 30m
+  while script.session.status is not :online and script.now < changes_at + 2h {
+    command = script.serve(edit network)
+    expect script.now <= deadline
+    if command is :radio_off and (delays.attach is none or delays.open is none) {
+      deadline = script.now + 30m
+    }
+  }
+}

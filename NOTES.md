@@ -33,6 +33,7 @@ None.
 - A third unexpected `+BOOT` counts if it's at most 5 minutes after the first of the three. Its remedy follows the last one that hadn't yet worked at that first, so that slow crashes still reach the reset pin.
 - An open session is asked about every 5 seconds, and so is a missing SIM, code or network.
 - Failures to attach or open only count against the network and the attachment that they happened on. A session that has been open takes at least one more failure before either is taken down.
+- On the first network after any `RADIO OFF`, a step gets no teardown until 5 minutes 30 seconds after its first try, and is tried as often as usual meanwhile. That ends when the network is lost, or a session has worked or the box has stood by for 30 seconds. A request leaves it in force, and a new station's `OPEN` gets its own time.
 - A stall whose audio comes back still counts as a failed try, but the audio shows that the session was open, so a teardown takes another. The status stays stalled until the check has found the session open.
 - A search's 10 minutes begin again when the SIM is found missing or locked.
 - The wait between network retries starts afresh once a session has worked, or the box has stood by, for 30 seconds.

@@ -107,6 +107,7 @@ After any setback it asks about the SIM, the network, the data service and the s
 | No network | Waits, and turns the radio off and on every 10 minutes |
 | It can't attach | Tries three times, and then turns the radio off and on |
 | The session won't open, or its audio stops | Tries three times, attaches afresh, tries three more, and then turns the radio off and on |
+| It still can't attach or open once the radio has been turned off | The same, but it keeps trying each step for at least 5 minutes, in case the network is just slow |
 | The audio comes back before `CLOSE` has been returned | Checks at once, and keeps the session if it's open, with a fresh audio timeout. The stall still lengthens later waits |
 | The station refuses or hangs up | Opens the session again |
 | Damage on the line | Believes nothing until the modem has marked the start of a frame |
@@ -115,6 +116,7 @@ After any setback it asks about the SIM, the network, the data service and the s
 | The modem restarts by itself three times within 5 minutes | Applies the next of those remedies, whatever worked in between. A start while the keeper is waiting to retry doesn't count, and the count begins afresh after any remedy or switching off |
 
 ## Limits
+- **A network may take up to 5 minutes for each of `ATTACH` and `OPEN`.** Any steady delay up to that connects within 30 minutes. A slower network may never connect, and has the radio turned off at least every 30 minutes if it never answers.
 - **A session that only trickles is kept,** however little audio gets through. But a line error during a stall's wait hides any audio that follows, so that session is still closed.
 - **Requests can change when a modem's fault is found.** `CLOSE` may find a hang before the next check would have, and a box that's standing by finds nothing wrong with `OPEN`.
 - **Damage that isn't reported can turn audio into a message,** as when just a block's header is lost. It's only caught if it breaks a line or a block's ending.
@@ -163,7 +165,7 @@ The *state machine* is the part of a keeper that decides what to do next. A *req
 - Any bars that are shown are the latest report, read since the keeper last found the network lost, turned the radio off or started the modem again. It counts as having had a network once it's told `NET UP` or goes online. A report that follows `+NET DOWN` stands through the search's replies.
 
 ## What's only tested
-- That the connection does come back, from the right stage and after the waits above, that a silent session is noticed, that audio brings a stalled one back at once, that line errors neither put off nor hurry the network's remedies, that a remedy for other faults takes three in a row, and that repeated crashes get past `RESTART`. A keeper that never sent a code or never got online would keep the laws.
+- That the connection does come back, from the right stage, after the waits above and on a slow network, that a silent session is noticed, that audio brings a stalled one back at once, that line errors neither put off nor hurry the network's remedies, that a remedy for other faults takes three in a row, and that repeated crashes get past `RESTART`. A keeper that never sent a code or never got online would keep the laws.
 - That a modem gets its time to start, however long the step that started it took.
 - That a request gets its `CLOSE` promptly and ends in the right status, that a call forgets the last station's failures, that the remedies still come on time through frequent requests, and that they begin afresh after switching off.
 - That the idle limit does switch off a call that can't get through, once its count has carried on, and that a limit of zero or less is refused.

@@ -22,6 +22,9 @@ const crash_window = 5m
 // A search that has found nothing for this long is started afresh.
 const longest_search = 10m
 
+// The longest that a steady network may take to attach or to open, and still get connected.
+const slowest_network = 5m
+
 // The first retry is immediate, because someone may be on the air.
 type Backoff { delay: Duration = 0s } where 0s <= delay <= longest_backoff
 
@@ -154,6 +157,9 @@ pub data Try { command: Command, deadline: MonotonicTime }
 // it's up. That waits until a check has found the stage still missing, because a step that timed
 // out may have succeeded since. Failures are no evidence against a stage that was set up after
 // them.
+//
+// If turning the radio off hasn't helped, the network may just be slow, and a teardown would undo
+// what it's about to finish. So the network that's found next is given longer.
 pub type NetworkRecovery {
   // This stays set until the modem has confirmed it, or a new network, audio or a request has made
   // it needless.
@@ -164,6 +170,11 @@ pub type NetworkRecovery {
   pub readonly session_failures: Failures = 0,
   has_tried_reattaching: Bool = false,
   pub readonly current_try: Try? = none,
+  has_turned_radio_off: Bool = false,
+  // Whether this network is the first since the radio was turned off.
+  is_patient: Bool = false,
+  // A step that gets no teardown before this deadline, however many of its tries fail.
+  spared_step: Try? = none,
   pub readonly search_ends: MonotonicTime? = none,
   backoff: Backoff = Backoff {},
   // What the backoff would be if only the data service's setbacks counted.
@@ -195,6 +206,20 @@ pub fn NetworkRecovery.note_open_failed(edit self) -> Duration {
 
 pub fn NetworkRecovery.note_trying(edit self, command: Command, deadline: MonotonicTime) {
   if @current_try?.command != command { @current_try = Try { command, deadline } }
+
+  // Counting from the first try's deadline leaves the modem time to pass the news on.
+  if @is_patient and @spared_step?.command != command {
+    @spared_step = Try { command, deadline: deadline + slowest_network }
+  }
+}
+
+fn NetworkRecovery.is_sparing(self, command: Command, now: MonotonicTime) -> Bool {
+  @spared_step is some(step) and step.command == command and now < step.deadline
+}
+
+// The step has worked or been canceled, so its next try is a first one.
+fn NetworkRecovery.stop_sparing(edit self, command: Command) {
+  if @spared_step?.command == command { @spared_step = none }
 }
 
 // A command that keeps being interrupted never times out, so its try has to fail here. Failing it
@@ -230,30 +255,35 @@ pub fn NetworkRecovery.note_closed(edit self) {
 pub fn NetworkRecovery.forget_session_failures(edit self) {
   if @is_teardown_for_session or @teardown is some(:session | :session_again) { @teardown = none }
   if @current_try?.command == :open { @current_try = none }
+  @stop_sparing(:open)
   @is_teardown_for_session = false
   @session_failures = 0
   @has_tried_reattaching = false
   @backoff = @data_backoff
 }
 
-pub fn NetworkRecovery.note_attached(edit self) { @attach_failures = 0 }
+pub fn NetworkRecovery.note_attached(edit self) {
+  @attach_failures = 0
+  @stop_sparing(:attach)
+}
 
 // The last try has worked, even if it had timed out, so a teardown takes another failure. The
 // earlier ones still count, since this session may carry nothing.
 pub fn NetworkRecovery.note_opened(edit self) {
   @session_failures = min(@session_failures, failures_per_teardown - 1)
   @current_try = none
+  @stop_sparing(:open)
 }
 
-pub fn NetworkRecovery.note_data_missing(edit self) {
+pub fn NetworkRecovery.note_data_missing(edit self, now: MonotonicTime) {
   @session_failures = 0
-  if @attach_failures < failures_per_teardown { return }
+  if @attach_failures < failures_per_teardown or @is_sparing(:attach, now) { return }
   @attach_failures = 0
   @teardown = :radio
 }
 
-pub fn NetworkRecovery.note_session_missing(edit self) {
-  if @session_failures < failures_per_teardown { return }
+pub fn NetworkRecovery.note_session_missing(edit self, now: MonotonicTime) {
+  if @session_failures < failures_per_teardown or @is_sparing(:open, now) { return }
   @session_failures = 0
   @teardown = if @has_tried_reattaching { :radio } else { :data }
   @is_teardown_for_session = true
@@ -273,8 +303,15 @@ pub fn NetworkRecovery.note_search_over(edit self) { @search_ends = none }
 // The ladder begins again. A session can outlive a fade, so one that had stalled is still closed.
 pub fn NetworkRecovery.note_new_network(edit self) {
   teardown = if @teardown is some(:session | :session_again) { @teardown } else { none }
-  self = NetworkRecovery { teardown, backoff: @backoff, data_backoff: @data_backoff }
+  self = NetworkRecovery {
+    teardown,
+    is_patient: @has_turned_radio_off,
+    backoff: @backoff,
+    data_backoff: @data_backoff,
+  }
 }
+
+pub fn NetworkRecovery.note_radio_off(edit self) { @has_turned_radio_off = true }
 
 pub fn NetworkRecovery.note_torn_down(edit self) {
   @teardown = none

@@ -69,7 +69,7 @@ test "every third failure to open takes down a lower stage" {
 
   for (delay, teardown) in expected {
     expect recovery.note_open_failed() == delay and recovery.teardown is none
-    recovery.note_session_missing()
+    recovery.note_session_missing(at(0s))
     expect recovery.teardown == teardown
     recovery.note_torn_down()
   }
@@ -80,14 +80,14 @@ test "three failures to attach take down the radio, unless it attached after all
   for _ in 0..3 { _ = recovery.note_attach_failed() }
   has_attached = each(false, true)
   if has_attached { recovery.note_attached() }
-  recovery.note_data_missing()
+  recovery.note_data_missing(at(0s))
   expect recovery.teardown == if has_attached { none } else { :radio }
 }
 
 test "other setbacks take nothing down" {
   var recovery = NetworkRecovery.new()
   for _ in 0..20 { _ = recovery.note_setback() }
-  recovery.note_session_missing()
+  recovery.note_session_missing(at(0s))
   expect recovery.note_setback() == 30s and recovery.teardown is none
 }
 

@@ -237,8 +237,12 @@ pub fn Session.receive_reply(edit self, tag: Tag, reply: Reply, now: MonotonicTi
     }
     (:close, :ok) => @session_is_closed(now)
     (:detach | :radio_off, :ok) => {
-      // A report that came ahead of this reply was made while the radio was still on.
-      if command is :radio_off { @forget_network() }
+      if command is :radio_off {
+        // A report that came ahead of this reply was made while the radio was still on.
+        @forget_network()
+        @network.note_radio_off()
+      }
+
       @network.note_torn_down()
       @schedule(:check, now)
     }
@@ -277,7 +281,7 @@ pub fn Session.receive_reply(edit self, tag: Tag, reply: Reply, now: MonotonicTi
     }
     (:ask_data, :attached(false)) if @status is :standing_by => @lose_session(:detached, now)
     (:ask_data, :attached(false)) => {
-      @network.note_data_missing()
+      @network.note_data_missing(now)
       @set_up(:attach, :attaching, now)
     }
     (:attach, :ok) => {
@@ -292,7 +296,7 @@ pub fn Session.receive_reply(edit self, tag: Tag, reply: Reply, now: MonotonicTi
     }
     (:ask_session, :session_open(false)) if @status is :online => @lose_session(:dropped, now)
     (:ask_session, :session_open(false)) => {
-      @network.note_session_missing()
+      @network.note_session_missing(now)
       @set_up(:open, :opening, now)
     }
     (:ask_session, :session_open(true)) | (:open, :ok) => @session_is_open(now)

@@ -1,7 +1,7 @@
 // A network that takes minutes over ATTACH and OPEN, or never answers them.
 
 import ../simulator { World }
-import ./rig { Rig, on_air }
+import ./rig { Rig, booth, on_air }
 
 test "a steady delay of up to five minutes connects within thirty" {
   var rig = on_air()
@@ -23,4 +23,38 @@ test "a network that never answers keeps having the radio turned off, and is use
   rig.modem.world.network_delay = 1s
   rig.reach(:online, 2m)
   expect rig.modem.restarts == []
+}
+
+// The radio has been turned off once, and the next network is taking its time too.
+fn after_radio_off(network_delay: Duration) -> Rig {
+  var rig = Rig.new(World { network_delay: 24h })
+  _ = rig.time_to("RADIO OFF")
+  rig.modem.world.network_delay = network_delay
+  _ = rig.time_to("ATTACH internet")
+  rig
+}
+
+test "the remedies are quick again once a session has worked, or the network has been lost" {
+  var rig = after_radio_off(1s)
+  if each(true, false) {
+    rig.run(40s)
+    rig.expect_on_air()
+    rig.modem.drop_data()
+  } else {
+    rig.modem.world.has_coverage = false
+    rig.run(10s)
+  }
+
+  rig.modem.world = World { network_delay: 24h }
+  expect rig.time_to("RADIO OFF") <= 2m + 30s
+}
+
+test "a new station's OPEN gets its own five minutes" {
+  var rig = after_radio_off(5m)
+  _ = rig.time_to("OPEN studio 9000")
+  rig.run(4m)
+  before = rig.modem.commands.size
+  rig.call(booth)
+  rig.reach(:online, 6m)
+  expect rig.steps_taken(before).all(step => step is "CLOSE" | "OPEN booth 9001")
 }

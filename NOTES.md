@@ -4,7 +4,7 @@
 None.
 
 ## Rules that must always hold
-1. On a line whose damage is reported, received audio is never mistaken for a modem message, whatever it spells and however it's split up.
+1. On a line whose damage is reported just where it happened, received audio is never mistaken for a modem message, whatever it spells and however it's split up.
 2. A reply that arrives after its timeout never completes a later command.
 3. Poor coverage never restarts, resets or power cycles the modem, alone or with line errors that are each followed by a clean check.
 4. An unlock code that the SIM rejected is never sent again, even if the rejection was lost, so long as the SIM's count of tries still shows it. Across restarts that takes the record: a code that's in it is never sent, whatever is entered, and it holds only rejected codes. A code whose rejection was never read or saved may be sent once more. With or without a record, restarts alone never cost a SIM more than one try.
@@ -14,7 +14,7 @@ None.
 8. The bars shown were reported since the keeper last found the network lost, turned the radio off or started the modem again.
 9. A code entered while the SIM is known to be unlocked never costs a try or replaces the code that works.
 10. A stalled session whose audio has come back before `CLOSE` was returned isn't closed unless it stalls again or the program leaves it. Audio never calls off or hurries anything that a modem fault has called for.
-11. The guest only hears, and is only heard by, the station last asked for, and by none after hanging up or switching off, whatever is late, lost or damaged and reported.
+11. The guest only hears, and is only heard by, the station last asked for, and by none after hanging up or switching off, whatever is late, lost or damaged and reported. That leaves out audio that an earlier keeper left on the line.
 12. Switching off cuts the power within 5 seconds, with no remedy meanwhile, and the modem stays off until the program asks otherwise.
 13. No request gets a rejected code sent again, or gets a healthy modem restarted, reset or power cycled, other than by switching off.
 14. Calls and hang-ups, however frequent, never hurry, put off or call off a remedy for the modem, the search or attaching.

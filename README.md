@@ -35,7 +35,7 @@ fn main() {
 |-|-|
 | `step(now, received, play)` | Passes the audio in `received` to `play`, and returns the next action. Call it every few milliseconds, even if nothing has arrived. `play` may wait for the speaker. Carry out each action before the next step, and **pass each step all that has arrived** by its `now`, or a reply that's left waiting makes the modem look silent. |
 | `send_audio(audio, write)` | Sends the guest's audio. It fails with `Offline` unless the status is `:online`. Queue less than a second of it for the UART, since a command that waits behind it makes the modem look silent. |
-| `report_line_error(now)` | Tells the keeper of a UART overrun, or a parity or framing error. **Call it,** since lost bytes can't always be seen in the stream. |
+| `report_line_error(now)` | Tells the keeper of a UART overrun, or a parity or framing error. **Call it, just where the bytes were lost,** since they can't always be seen in the stream. |
 | `call(now, host, port)`, `hang_up(now)`, `switch_off(now)` | Change what the keeper keeps up. See the next section. |
 | `status()` | `:online`, `:standing_by`, `:switched_off`, a step that's under way, or `:down(trouble)`, where `trouble.stage` is what was lost. It prints as a phrase. |
 | `enter_code(digits)` | Takes an unlock code from a person, after `:code_needed` or `:code_rejected`. The status can take 5 seconds to change. From when the keeper finds the SIM unlocked until it next finds it locked, this fails with `CodeRefused.not_needed`, unless another reason applies. A code that's entered before the SIM's first answer is taken, in place of the configured one. |
@@ -119,12 +119,19 @@ After any setback it asks about the SIM, the network, the data service and the s
 - **A network may take up to 5 minutes for each of `ATTACH` and `OPEN`.** Any steady delay up to that connects within 30 minutes. A slower network may never connect, and has the radio turned off at least every 30 minutes if it never answers.
 - **A session that only trickles is kept,** however little audio gets through. But a line error during a stall's wait hides any audio that follows, so that session is still closed.
 - **Requests can change when a modem's fault is found.** `CLOSE` may find a hang before the next check would have, and a box that's standing by finds nothing wrong with `OPEN`.
+- **A line error has to be reported just where the bytes were lost.** Pass `step` the bytes from before it first. If your program can't tell where that was, discard all that's waiting, and then report it. Otherwise audio can be taken for a message.
 - **Damage that isn't reported can turn audio into a message,** as when just a block's header is lost. It's only caught if it breaks a line or a block's ending.
 - **Audio that's sent can be read as a command,** by a modem that finishes starting partway through a block. Real audio is very unlikely to spell one.
 - **Pacing the audio that's sent is your program's job.** A long queue gets a healthy modem restarted.
+- **A block that's only partly written gets the modem reset,** since it takes the next commands for the rest of the block. Only call `send_audio` when the UART's queue has room for all of it, or keep what didn't fit and write that first.
+- **A new keeper can play audio that the last one left on the line.** Switch the old one off first, or drop what's played until the new one is online.
+- **After a slow `OPEN`, the guest may hear the station for a minute before being heard.** Show the guest the status, or drop what's played until it's `:online`.
+- **A code that's entered just before the idle limit may wait for the next call.** To have it tried now, repeat the call or the hang-up when it's entered, which begins the count afresh.
 - **A code whose rejection was never read or saved may be sent once more,** when the SIM has its tries back.
 - **A `+BOOT` that's lost in noise can't be counted,** so a modem that keeps crashing and starts noisily may get no remedy. A program that sees it stay off the air can switch off and call again.
 - **A crash of the modem can leave traces.** Partway through a block, it can play up to 1,024 bytes of noise. A slow and noisy start can get a needless `RESTART`. If `+BOOT` is lost during a search, that search's bars stay.
+- **The keeper's own reset can play noise,** if it cuts a block short. To keep that from the guest, drop what's played while the status is down with a trouble whose stage is `:modem`.
+- **The simulator panics if it finishes starting partway through a command.** A test that paces the line should still pass each command to `write` whole.
 
 ## What's proved
 The laws are in proved.stet and laws/. Those about `step` pass it a closure that keeps the audio or drops it, so they say nothing of what yours does.
@@ -138,7 +145,7 @@ The *state machine* is the part of a keeper that decides what to do next. A *req
 - `OPEN` names the station of the last call that was accepted. A call is refused just for a bad host or port. A refusal changes neither the station nor the state machine, and nor does calling the station that's wanted.
 
 **The brief's four rules,** of a `Keeper` and the calls that a program makes. The last three hold through any requests.
-- Of any run of proper frames, just the audio is played and just the messages are heard, whatever the audio spells and however it's split. After a reported line error that cuts the start off a frame, nothing is played or heard until the modem's next padding, and then everything is. A keeper that has left its station hears just the same messages. Both assume that no request comes partway, that no frame pauses for 500 ms, and that the line does no damage that isn't reported. Neither covers the audio that's sent, or a block that a restart of the modem cuts short.
+- Of any run of proper frames, just the audio is played and just the messages are heard, whatever the audio spells and however it's split. After a line error that cuts the start off a frame, and is reported just there, nothing is played or heard until the modem's next padding, and then everything is. A keeper that has left its station hears just the same messages. Both assume that no request comes partway, that no frame pauses for 500 ms, and that the line does no damage that isn't reported. Neither covers the audio that's sent, or a block that a restart of the modem cuts short.
 - Once a step has reached an awaited command's deadline, no later command gets its tag, and each later step does just what it would if no reply with that tag had come.
 - A running modem is never restarted, reset or switched off unasked while its line is undamaged, it doesn't restart by itself, and it answers its own commands properly within 2 seconds of the step after the one that returned them, however long that one took. That's judged by the bytes in each direction, and holds whatever it reports of the network or the signal, and however long attaching and opening take. After a request, any `ERROR` counts as an improper answer, even a late one. The idle limit has its own rules below, and does switch off a box that has hung up in poor coverage.
 - A code that the SIM has rejected isn't sent again by that keeper, even if the rejection was lost, or by a keeper whose record has it. The SIM's own code is never recorded. With or without a record, the SIM keeps two tries, or all that it had if that's fewer, less one for each code that's entered. These hold whatever is lost, late or entered, and however often the box or the modem restarts. They assume one SIM that nothing else uses, and that any reply to `SIM?` or `UNLOCK` is the SIM's true answer, `ERROR` or `SIM ABSENT`.

@@ -33,7 +33,7 @@ Each was seen in a run. The owner has since had 1, 3 and 5 mended, and settled t
 I read the code and the laws against SPEC.md and the last two tickets. Against the simulator, I ran 18,000 random 16-minute stories of requests, outages, line errors and modem faults, about half of them with an idle limit. None played the wrong station, restarted a healthy modem, cut the power early or late, or failed to recover. By hand, I tried short limits, the longest host, mishaps after the limit, a code or its answer at the moment of the cut, and replacing a keeper that's in use.
 
 ### Bugs
-All three need narrow timing.
+All three need narrow timing. The owner has since had 1 and 2 mended, and README.md gives 3 as a limit.
 1. **Switching off throws away a rejection that does arrive, and the code is sent again.** The SIM's code is 7777, and the configured 1234 has been rejected. Enter 5555, and call `switch_off` just after `UNLOCK 5555` is returned. Pass `#8 WRONG CODE` and its CR LF to the next two steps, 1 ms apart and 11 bytes at most, as at 115,200 baud. A minute later, make a keeper from `record()`, and enter 5555 again.
    - It should be refused as already rejected, as it is in the same run without `switch_off`. Rule 13 says that no request gets a rejected code sent again, and README.md said that a code gets into the record once the SIM has answered `WRONG CODE` in time. The limit on rejections that are never read or saved doesn't fit, since `step` got the whole answer and the latest record was kept.
    - `rejected_count()` stayed at 1. The new keeper sent 5555 again, which blocked the SIM.
@@ -45,7 +45,7 @@ All three need narrow timing.
    - It played a block of B's audio. Replaced with no `SYNC` under way, it played none.
 
 ### For the owner to decide
-Each was seen in a run, with a limit of 10 minutes.
+Each was seen in a run, with a limit of 10 minutes. The owner has since had 2 mended, and settled the others as they stand.
 1. **A box whose program doesn't hang up can still run its battery flat.** This is NOTES.md's open question, and departs from the ticket. After the station ended the interview and refused more sessions, the box was still on 3 hours later, and had sent `OPEN` 351 times. It also stayed on with a silent station, and with no coverage, whether or not it had been online. A refusal shows that the coverage is good, so counting at least that would leave rule 3 alone.
 2. **After a long wait for coverage, a call gets no second chance.** After 11 minutes in a cellar, the station's first refusal switched the box off within 50 ms. So did one crash of the modem during the wait, which locked the SIM, though the right code was configured. Stopping the count while a call waits for coverage would give it its retries.
 3. **A right code that's entered just before the limit isn't tried.** Entered at 9:57, it was taken, and the box switched off at 10:00 without sending it. It worked at the next call. Entering a code could begin the count afresh, since the guest is plainly there.
@@ -62,6 +62,7 @@ The last review looked at requests, so this one looked at what a real box's loop
 I also ran 4,000 random 10-minute stories with steps up to 3 seconds apart and four audio timeouts, half of them with modem faults and overruns. Their `play` never waited, and their overruns were reported just where the bytes were lost. None showed a signal that audio had spelled, cost the SIM a try or failed to recover, and none without faults restarted the modem.
 
 ### Bugs
+The owner has since had 2 mended, and README.md gives 1 as a limit.
 1. **Audio is taken for a message after a reported overrun, if bytes from before the loss are passed after the report.** Online, the station sends a block every 128 ms, of 1,000 bytes of 0x16 and then `+SIGNAL 5` and CR LF. The program is busy for 612 ms, so its 4,096-byte receive buffer fills and drops what follows. It then calls `report_line_error`, passes the buffer to `step`, and carries on.
    - The signal should stay at the modem's 4 bars, by rule 1 and SPEC.md's "whatever they spell". `report_line_error` only asks to be called "before passing on any byte that came after" the error, and it was. A program that just reads an overrun flag may not know where the loss fell.
    - `signal()` became 5, and stayed so once the box was back online. That happened for 63 of the 300 pauses from 600 to 899 ms, and for none when the buffer was passed before the report. It takes audio with long runs of 0x16, so it's unlikely by chance.
@@ -70,7 +71,7 @@ I also ran 4,000 random 10-minute stories with steps up to 3 seconds apart and f
    - It showed "the modem isn't answering" straight after writing a command, before any modem could have answered. The first fade got `RESTART`, the second the reset pin and the third a power cut. With no fades and an unbuffered speaker, a 2-second pause of the program once a minute did the same.
 
 ### For the owner to decide
-Each was seen in a run.
+Each was seen in a run. The owner has since had 2 mended, and README.md gives the rest as limits.
 1. **After a slow `OPEN`, the guest hears the station and can't answer.** The session dropped, and `OPEN` then took 35 seconds. The station was played for 27 seconds while `send_audio` would have been refused, since the status wasn't online. With slower networks that lasted up to 58 seconds. Audio could bring the next check forward, as it does after a stall.
 2. **A steady network that's very slow may never connect.** After a drop, with `ATTACH` and `OPEN` each taking any time from 181 to 240 seconds, the box was still off the air 2 hours later. At 181 it kept detaching before `OPEN` could finish, and turned the radio off 17 times. Every other delay up to 300 seconds connected. PROTOCOL.md lets those replies take any time, so the tries could get longer, or README.md could give the limit.
 3. **One failed write in `send_audio` gets a healthy modem reset.** `write` took a block's header and then failed, as with a full queue, and the program sent no more audio. The modem took the keeper's commands for the rest of the block, `RESTART` included, so the reset pin followed, and the box was off the air for 30 seconds. The function's comment says that all its bytes have to reach the line. README.md doesn't, and nothing says how to recover.

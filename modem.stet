@@ -255,8 +255,9 @@ pub fn Keeper.switch_off(edit self, now: MonotonicTime) {
   @session.switch_off(now)
 }
 
-// Call this when the UART reports an overrun, or a parity or framing error, before passing on any
-// byte that came after it. The keeper then believes nothing until it has found its place again.
+// Call this when the UART reports an overrun, or a parity or framing error, after passing on the
+// bytes that came before it and none that came after. If you can't tell which those are, discard
+// all that's waiting first. The keeper then believes nothing until it has found its place again.
 pub fn Keeper.report_line_error(edit self, now: MonotonicTime) {
   claim @parser.position() == framing.damaged().position
   claim identical(@session, told(old @session, framing.damaged().items, now))

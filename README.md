@@ -124,7 +124,7 @@ After any setback it asks about the SIM, the network, the data service and the s
 - **Audio that's sent can be read as a command,** by a modem that finishes starting partway through a block. Real audio is very unlikely to spell one.
 - **Pacing the audio that's sent is your program's job.** A long queue gets a healthy modem restarted.
 - **A block that's only partly written gets the modem reset,** since it takes the next commands for the rest of the block. Only call `send_audio` when the UART's queue has room for all of it, or keep what didn't fit and write that first.
-- **A new keeper can play audio that the last one left on the line.** Switch the old one off first, or drop what's played until the new one is online.
+- **A new keeper can play audio that the last one left on the line.** To keep that from the guest, drop what's played until the new keeper is online.
 - **After a slow `OPEN`, the guest may hear the station for a minute before being heard.** Show the guest the status, or drop what's played until it's `:online`.
 - **A code that's entered just before the idle limit may wait for the next call.** To have it tried now, repeat the call or the hang-up when it's entered, which begins the count afresh.
 - **A code whose rejection was never read or saved may be sent once more,** when the SIM has its tries back.

@@ -326,9 +326,7 @@ proof fn a_reply_stays_short_of_a_remedy(
   spec is_news = recheck is :under_way and answer_in(session, :reply(tag, reply)) is not none
 
   claim is_running(next)
-      and is_short_of_a_remedy(next, if is_news { recheck_after(reply) } else { recheck }) by {
-    cases reply
-  }
+    and is_short_of_a_remedy(next, if is_news { recheck_after(reply) } else { recheck })
 }
 
 table recheck_after(answer: Reply) -> Recheck {

@@ -65,6 +65,7 @@ pub fn a_third_crash_gets_a_remedy(
   spec var crashes = Crashes {}
   spec var has_held = true
   for (now, event) in history {
+    // The session has the same two crashes, until their remedy is due.
     invariant has_held and counts(session, crashes)
 
     spec before = session
@@ -129,13 +130,9 @@ proof fn a_reply_keeps_count_of_crashes(
 
   claim counts(next, crashes)
 
+  // Taking each command in turn keeps the search short.
   if session.exchange.awaited is some(awaited) and tag == session.exchange.last_tag {
-    if fits(awaited.command, reply) {
-      prove next.task is :check | :send(_) or reply is :ok by { cases awaited.command }
-      prove counts(next, crashes) by { cases awaited.command }
-    } else {
-      prove counts(next, crashes) by { cases awaited.command }
-    }
+    prove counts(next, crashes) by { cases awaited.command }
   }
 }
 

@@ -165,6 +165,7 @@ pub fn coverage_never_makes_a_call_idle(edit session: Session, history: History)
   claim result
 
   for (now, event) in history {
+    // The call is spared after every event, and not just the last.
     invariant is_still_calling(session)
 
     if event is :call | :hang_up | :switch_off or is_turned_away(event) { break }

@@ -24,6 +24,7 @@ None.
 
 ## Other rules
 - A new keeper switches the modem off for a second and then on, so that nothing is left over from an earlier run. After any start, its first command waits for 4 seconds, and for 3 from the next step.
+- The reset pin's 200 ms and the second without power count from the time that was passed to `step`, so a slow step shortens them. PROTOCOL.md gives no minimum for either.
 - `ATTACH` and `OPEN` time out 30 seconds after the step that returned them, and other commands 2 seconds after the next step. Only the second kind of timeout counts against the modem.
 - A reply that's passed to `step` after its deadline still counts if no earlier `step` saw the deadline pass, so a slow program doesn't get a healthy modem reset.
 - The modem's faults are silence, `ERROR`, a reply that doesn't fit its command, an unexpected `+BOOT` and damage on the line. The last two don't count while the keeper is waiting to retry.

@@ -6,8 +6,8 @@ None.
 ## Rules that must always hold
 1. On a line whose damage is reported just where it happened, received audio is never mistaken for a modem message, whatever it spells and however it's split up.
 2. A reply that arrives after its timeout never completes a later command.
-3. Poor coverage never restarts, resets or power cycles the modem, alone or with line errors that are each followed by a clean check.
-4. An unlock code that the SIM rejected is never sent again, even if the rejection was lost, so long as the SIM's count of tries still shows it. Across restarts that takes the record: a code that's in it is never sent, whatever is entered, and it holds only rejected codes. A code whose rejection was never read or saved may be sent once more. With or without a record, restarts alone never cost a SIM more than one try.
+3. A healthy modem is never restarted, reset or power cycled, except to switch it off. That holds through poor coverage, line errors that are each followed by a clean check, any requests and any time spent inside a step. Nor does a call's wait for coverage bring switching off nearer.
+4. An unlock code that the SIM rejected is never sent again, whatever is requested and even if the rejection was lost, so long as the SIM's count of tries or the record shows it. The record holds only rejected codes, and once the status is "switched off" it holds all that were rejected in time on an undamaged line. With or without a record, restarts alone never cost a SIM more than one try.
 5. The reset pin is only used after asking again and a restart command have failed, and the power is only cut after the reset pin has failed too, or to switch off.
 6. A dropped connection that's still wanted comes back by itself once its cause is gone, starting from the stage that was lost.
 7. Nothing that arrives on the line can crash the driver or make it use more memory.
@@ -16,11 +16,7 @@ None.
 10. A stalled session whose audio has come back before `CLOSE` was returned isn't closed unless it stalls again or the program leaves it. Audio never calls off or hurries anything that a modem fault has called for.
 11. The guest only hears, and is only heard by, the station last asked for, and by none after hanging up or switching off, whatever is late, lost or damaged and reported. That leaves out audio that an earlier keeper left on the line.
 12. Switching off cuts the power within 5 seconds, with no remedy meanwhile, and the modem stays off until the program asks otherwise.
-13. No request gets a rejected code sent again, or gets a healthy modem restarted, reset or power cycled, other than by switching off.
-14. Calls and hang-ups, however frequent, never hurry, put off or call off a remedy for the modem, the search or attaching.
-15. Once the status is "switched off", the record holds every code rejected in time on an undamaged line.
-16. Time spent inside a step never makes a healthy modem look silent.
-17. Time that a call spends waiting for coverage never brings switching off nearer.
+13. Calls and hang-ups, however frequent, never hurry, put off or call off a remedy for the modem, the search or attaching.
 
 ## Other rules
 - A new keeper switches the modem off for a second and then on, so that nothing is left over from an earlier run. After any start, its first command waits for 4 seconds, and for 3 from the next step.

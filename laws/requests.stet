@@ -1,4 +1,4 @@
-// Rules 11, 12 and 14, of the state machine: what calls, hang-ups and switching off may do.
+// Rules 11, 12 and 13, of the state machine: what calls, hang-ups and switching off may do.
 
 part of proved
 

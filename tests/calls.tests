@@ -2,7 +2,7 @@
 
 import modem { Offline }
 import ../simulator { Restart, Station, World }
-import ./rig { Rig, booth, on_air, studio }
+import ./rig { Rig, booth, on_air, studio, tick }
 import ./stalls { stalled }
 
 test "a refused call changes nothing, and nor does calling the station that's wanted" {
@@ -78,7 +78,7 @@ test "a call cancels each OPEN that's still waiting, even one that has timed out
   rig.run(35s)
   rig.call(booth)
   called_at = rig.now
-  expect rig.time_to("CLOSE") == 50ms
+  expect rig.time_to("CLOSE") == tick
   while rig.keeper.status() is not :online {
     rig.tick()
     expect rig.modem.station() != studio and rig.now - called_at <= 90s

@@ -1,12 +1,12 @@
 // A modem that keeps restarting by itself, with checks that end well in between.
 
 import ../simulator { Restart }
-import ./rig { Rig, on_air, studio }
+import ./rig { Rig, on_air, studio, tick }
 
 test "a modem that crashes at each try to attach or open gets its remedies in order" {
   command = each("ATTACH internet", "OPEN studio 9000")
   var rig = Rig.new(), crashes = 0, crashes_by_remedy = List<Int>()
-  for _ in 0..2m / 50ms {
+  for _ in 0..2m / tick {
     (commands, restarts) = (rig.modem.commands.size, rig.modem.restarts.size)
     rig.tick()
     if rig.modem.restarts.size > restarts { crashes_by_remedy.push(crashes) }

@@ -1,7 +1,7 @@
 // Calls and hang-ups that come too often for any session to open, and the remedies beneath them.
 
 import ../simulator { Restart, World }
-import ./rig { Rig, Spoiled, booth, on_air, studio }
+import ./rig { Rig, Spoiled, booth, on_air, studio, tick }
 
 // What a program alternates with calls to the studio.
 type Habit = calls_booth | hangs_up
@@ -9,8 +9,8 @@ type Habit = calls_booth | hangs_up
 // Makes a request after each gap, and returns when each restart came.
 fn pester(edit rig: Rig, habit: Habit?, gap: Duration, time: Duration) -> List<Duration> {
   var restarted_at = List<Duration>()
-  for ticks in 0..time / 50ms {
-    elapsed = ticks * 50ms
+  for ticks in 0..time / tick {
+    elapsed = ticks * tick
     if habit is not none and elapsed / gap % 2 == 1 {
       if habit == :hangs_up { rig.keeper.hang_up(rig.now) } else { rig.call(booth) }
     } else {
@@ -30,13 +30,13 @@ test "a modem that never answers gets each remedy at the same moment, with or wi
   (quiet.loses_commands, busy.loses_commands) = (true, true)
   expected = pester(edit quiet, none, 1s, 5m)
   expect expected.size >= 2
-  expect pester(edit busy, each(Habit.all), each(50ms, 700ms, 9s), 5m) == expected
+  expect pester(edit busy, each(Habit.all), each(tick, 700ms, 9s), 5m) == expected
 }
 
 test "a search or an attachment that fails gets the same commands, with or without requests" {
   world = each(World { has_coverage: false }, World { network_delay: 1h })
   var quiet = Rig.new(world), busy = Rig.new(world)
-  (habit, gap) = (each(Habit.all), each(50ms, 700ms))
+  (habit, gap) = (each(Habit.all), each(tick, 700ms))
   for _ in 0..11m / 2s {
     _ = pester(edit quiet, none, gap, 2s)
     _ = pester(edit busy, habit, gap, 2s)
@@ -55,7 +55,7 @@ test "requests don't save a modem that answers ERROR to any one step from its re
 
   // A call has to last long enough for a check to reach the broken step.
   check_time = 300ms + 4 * rig.modem.quirks.reply_delay
-  (habit, gap) = each((Habit.calls_booth, 50ms), (Habit.hangs_up, check_time))
+  (habit, gap) = each((Habit.calls_booth, tick), (Habit.hangs_up, check_time))
   _ = pester(edit rig, habit, gap, 4m)
   expect rig.modem.restarts == Restart.all
 }

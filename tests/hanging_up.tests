@@ -2,7 +2,7 @@
 
 import modem { Offline }
 import ../simulator { World }
-import ./rig { Rig, on_air, studio }
+import ./rig { Rig, on_air, studio, tick }
 
 test "a box that hangs up closes its session once, and stands by until it calls" {
   var rig = on_air()
@@ -36,7 +36,7 @@ test "a box that's standing by restores what it loses, even unannounced, and ope
   var rig = standing_by()
   rig.modem.drop_data()
   if misses_notices { _ = rig.modem.read(rig.now) }
-  rig.reach(:down(:detached), if misses_notices { 6s } else { 50ms })
+  rig.reach(:down(:detached), if misses_notices { 6s } else { tick })
   rig.reach(:standing_by, 2s)
 
   rig.loses_notices = misses_notices
@@ -45,7 +45,7 @@ test "a box that's standing by restores what it loses, even unannounced, and ope
   rig.reach(:standing_by, 5s)
 
   rig.modem.world.has_coverage = false
-  rig.reach(:down(:searching), if misses_notices { 6s } else { 50ms })
+  rig.reach(:down(:searching), if misses_notices { 6s } else { tick })
   rig.modem.world.has_coverage = true
   rig.reach(:standing_by, 5s)
 
@@ -59,7 +59,7 @@ test "a box that's standing by checks each stage every five seconds, however oft
     before = rig.modem.commands.size
     rig.keeper.hang_up(rig.now)
     expect rig.time_to("SIM?") == 5s
-    rig.run(150ms)
+    rig.run(3 * tick)
     expect rig.modem.commands[before..] == ["SIM?", "NET?", "DATA?"]
   }
 }
@@ -69,7 +69,7 @@ test "a data service that keeps dropping is backed off, until the box has stood 
   for (held, delay) in [(0s, 0s), (0s, 1s), (29s, 2s), (30s, 0s)] {
     rig.run(held)
     rig.modem.drop_data()
-    expect rig.time_to("SIM?") == delay + 50ms
+    expect rig.time_to("SIM?") == delay + tick
     rig.reach(:standing_by, 2s)
   }
 }
@@ -81,7 +81,7 @@ test "hanging up waits neither for an unanswered OPEN nor for the next try" {
   _ = rig.time_to("OPEN studio 9000")
   rig.run(2s)
   rig.keeper.hang_up(rig.now)
-  expect rig.time_to("CLOSE") == 50ms
+  expect rig.time_to("CLOSE") == tick
   rig.reach(:standing_by, 1s)
   rig.stay(:standing_by, 1m)
   expect rig.modem.station() is none

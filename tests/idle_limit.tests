@@ -2,7 +2,7 @@
 
 import modem { Offline, Pins, Status }
 import ../simulator { Modem, Restart, World }
-import ./rig { Rig, booth, new_keeper, on_air, studio }
+import ./rig { Rig, booth, new_keeper, on_air, studio, tick }
 
 fn with_limit(take world: World = World { sim_code: "1234" }, idle_limit: Duration = 10m) -> Rig {
   Rig { keeper: new_keeper("1234", idle_limit: idle_limit), modem: Modem.new(world) }
@@ -33,7 +33,7 @@ fn expect_cut_at(edit rig: Rig, deadline: MonotonicTime, status: Status = :stand
 
 // Runs until a call has spent this long in anything but searching, attaching and opening.
 fn run_idle(edit rig: Rig, time: Duration) {
-  for _ in 0..time / 50ms {
+  for _ in 0..time / tick {
     while rig.keeper.status() is :down(:searching) | :attaching | :opening { rig.tick() }
     rig.tick()
   }
@@ -164,13 +164,13 @@ test "the count begins at a request that comes long before the first step, and i
 test "the shortest limit still lets CLOSE come before the cut" {
   var rig = with_limit(idle_limit: 1us)
   while rig.keeper.status() is not :online {
-    rig.keeper.call(rig.now + 50ms, "studio", 9000)  // This is the time of the next step.
+    rig.keeper.call(rig.now + tick, "studio", 9000)  // This is the time of the next step.
     rig.tick()
   }
 
   before = rig.modem.commands.size
   rig.keeper.hang_up(rig.now)
-  rig.reach(:switched_off, 100ms)
+  rig.reach(:switched_off, 2 * tick)
   expect rig.modem.commands[before..] == ["CLOSE"]
 }
 

@@ -1,7 +1,7 @@
 // Line errors while the network leaves ATTACH or OPEN unanswered.
 
 import ../simulator { Restart }
-import ./rig { Rig }
+import ./rig { Rig, Tenths }
 
 // A step that waits for the network, and the first remedy for one that keeps failing.
 table Step | command: Str       | remedy: Str {
@@ -50,8 +50,6 @@ test "a modem that answers each try with ERROR gets its remedies in order" {
   expect rig.modem.commands.count(command => command == step.command) == 10
   rig.expect_on_air()
 }
-
-type Tenths = Int where 0 <= it <= 10
 
 // How many tenths of a second of waiting for the step come before each error. The list repeats.
 type Gap = Int where 1 <= it <= 400

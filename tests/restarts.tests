@@ -1,7 +1,7 @@
 // What a box remembers of its SIM's codes when it restarts. The configured code is 1234.
 
 import ../simulator { World }
-import ./rig { Guess, Rig, new_keeper }
+import ./rig { Guess, Rig, new_keeper, tick }
 
 fn get_on_air_with(edit rig: Rig, digits: Str) {
   rig.keeper.enter_code(digits)
@@ -72,7 +72,7 @@ test "the right configured code unlocks the SIM at every start, and the record n
   var rig = Rig.new()
   record = rig.keeper.record()
   for _ in 0..3 {
-    for _ in 0..300 {
+    for _ in 0..15s / tick {
       rig.tick()
       expect rig.keeper.record() == record and rig.keeper.rejected_count() == 0
     }
@@ -127,7 +127,7 @@ test "no code that's known to be wrong is sent, whatever is entered, lost or res
     }
 
     if step is :restart_box | :lose_replies { unanswered = none }
-    for _ in 0..300 {
+    for _ in 0..15s / tick {
       before = rig.modem.commands.size
       rig.tick()
       if unanswered is some(code) {

@@ -3,7 +3,12 @@
 import modem { CodeRefused, Keeper, Settings, Status }
 import ../simulator { Modem, Quirks, Station, World }
 
-const tick = 50ms
+// The time between two steps, and how many bytes a line of 115,200 baud carries in it.
+pub const tick = 50ms
+pub const line_speed = 576
+
+// A count of tenths of a second, for a generated delay.
+pub type Tenths = Int where 0 <= it <= 10
 
 // No test has the modem report a signal of 5, so a keeper that does has taken audio for a notice.
 const tricky_audio = "\r\n+SIGNAL 5\r\n+LINK DOWN\r\n+BOOT\r\n#7 ERROR\r\n+AUDIO 9\r\n"
@@ -22,7 +27,7 @@ pub data Rig {
   do_stations_say_names: Bool = false,
   // Bytes from the modem that haven't reached the keeper.
   in_transit: List<u8> = [],
-  bytes_per_tick: Int = 576,  // This is 115,200 baud.
+  bytes_per_tick: Int = line_speed,
   loses_commands: Bool = false,
   // Whether +NET DOWN and +BOOT go missing.
   loses_notices: Bool = false,
@@ -106,7 +111,7 @@ pub fn Rig.expect_on_air(edit self) {
   @played.clear()
   @keeper.send_audio(tricky_audio, bytes => @modem.write(bytes))
   @run(1s)
-  expect @played == tricky_audio.repeat(20) and @modem.station_heard.ends_with(tricky_audio)
+  expect @played == tricky_audio.repeat(1s / tick) and @modem.station_heard.ends_with(tricky_audio)
 }
 
 pub fn on_air() -> Rig {

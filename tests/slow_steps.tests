@@ -2,7 +2,7 @@
 
 import modem { Keeper }
 import ../simulator { Modem, Restart }
-import ./rig { Rig, on_air }
+import ./rig { Rig, Tenths, on_air, tick }
 
 // The station sends 64 kbit/s.
 const block_size = 320
@@ -81,8 +81,6 @@ test "a hung modem gets each remedy on time" {
   expect rig.modem.restarts == Restart.all
 }
 
-type Tenths = Int where 0 <= it <= 10
-
 // How many tenths of a second each step takes. The list repeats.
 type Slowness = Int where 0 <= it <= 80
 type Pace = List<Slowness> where 1 <= it.size <= 6
@@ -116,7 +114,7 @@ test "however long steps take, a modem is given time to start and to answer" (
   start = rig.now
   while rig.now - start < 10m {
     (before, is_healthy) = (rig.keeper.status(), rig.modem.restarts.size >= needed)
-    expect not slow_tick(edit rig, takes: 45ms + pace[steps % pace.size] * 100ms)
+    expect not slow_tick(edit rig, takes: tick - 5ms + pace[steps % pace.size] * 100ms)
     if is_healthy and rig.keeper.status() is :down(trouble) and trouble.stage is :modem {
       expect rig.keeper.status() == before
     }

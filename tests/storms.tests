@@ -2,9 +2,7 @@
 
 import modem { Status }
 import ../simulator { Quirks, Restart, Station, World }
-import ./rig { Guess, Rig, Spoiled, booth, new_keeper, on_air, studio }
-
-type Tenths = Int where 0 <= it <= 10
+import ./rig { Guess, Rig, Spoiled, Tenths, booth, line_speed, new_keeper, on_air, studio, tick }
 
 // The rig keeps 5 for its audio to spell.
 type Bars = Int where 0 <= it <= 4
@@ -37,7 +35,7 @@ type Mishap =
 
 // How long passes after each event. The short ones land in the middle of a check.
 table Pause | time: Duration {
-  tick      | 50ms
+  one_tick  | tick
   moment    | 300ms
   seconds   | 3s
   long      | 40s
@@ -89,7 +87,7 @@ fn calm_down(edit rig: Rig) {
   rig.modem.world = World { sim_code: world.sim_code, tries_left: world.tries_left }
   rig.is_station_silent = false
   rig.loses_commands = false
-  rig.bytes_per_tick = 576
+  rig.bytes_per_tick = line_speed
 }
 
 test "no weather restarts the modem, and the session comes back after it" (spell: Spell) {
@@ -110,11 +108,11 @@ test "no weather restarts the modem, even with a line error now and then" (
   extra_ticks: u8,
 ) {
   // A slow modem needs this long to get through a check, if the error hides its padding.
-  gap = 9s + Int(extra_ticks) * 50ms
+  gap = 9s + Int(extra_ticks) * tick
   var rig = on_air(), last_error = MonotonicTime.distant_past()
   for (weather, pause) in spell {
     change_weather(edit rig, weather)
-    for _ in 0..pause.time / 50ms {
+    for _ in 0..pause.time / tick {
       rig.tick()
       if rig.now - last_error < gap { continue }
       rig.keeper.report_line_error(rig.now)
@@ -177,7 +175,7 @@ test "no storm gets a wrong code tried twice" (storm: Storm, ticks_before: u8) {
   var rig = Rig.new(World { sim_code: "7777" })
 
   // The code is first sent a little after five seconds.
-  rig.run(5s + Int(ticks_before % 10) * 50ms)
+  rig.run(5s + Int(ticks_before % 10) * tick)
   for (mishap, pause) in storm {
     suffer(edit rig, mishap)
     rig.run(pause.time)
@@ -191,10 +189,10 @@ test "no storm gets a wrong code tried twice" (storm: Storm, ticks_before: u8) {
 
 test "a reply that's held up past its timeout doesn't spoil what follows" (ticks_before: u8) {
   var rig = Rig.new()
-  rig.run(Int(ticks_before) * 50ms)
+  rig.run(Int(ticks_before) * tick)
   rig.bytes_per_tick = 0
   rig.run(2500ms)
-  rig.bytes_per_tick = 576
+  rig.bytes_per_tick = line_speed
   rig.run(20s)
   rig.expect_on_air()
   expect rig.modem.restarts.is_empty() and rig.modem.world.tries_left == 3
@@ -213,7 +211,7 @@ type Ordeals = List<Ordeal> where it.size <= 40
 
 // Runs for a while, and expects that no code is sent that the SIM has rejected since `run_start`.
 fn watch_codes(edit rig: Rig, run_start: Int, time: Duration, stops_at_code: Bool = false) {
-  for _ in 0..time / 50ms {
+  for _ in 0..time / tick {
     (commands, wrong) = (rig.modem.commands.size, rig.modem.wrong_codes.size)
     rig.tick()
     code = rig.codes_sent(commands).first() else continue
@@ -240,7 +238,7 @@ test "no storm gets an entered code retried, or the right one ruled out" (
         rig.bytes_per_tick = 0
         watch_codes(edit rig, run_start, 1s)
         suffer(edit rig, :overrun(255))
-        rig.bytes_per_tick = 576
+        rig.bytes_per_tick = line_speed
       }
       :wait(pause) => watch_codes(edit rig, run_start, pause.time)
       :until_code => watch_codes(edit rig, run_start, 15s, stops_at_code: true)
@@ -302,7 +300,7 @@ fn Guest.ask(edit self, request: Request) {
 // Runs for a while, and expects that audio only passes to and from the station that's wanted.
 fn Guest.talk(edit self, time: Duration) {
   wanted = station_of(@request)
-  for _ in 0..time / 50ms {
+  for _ in 0..time / tick {
     (was_off, restarts) = (@rig.keeper.status() is :switched_off, @rig.modem.restarts.size)
     @rig.played.clear()
     @rig.tick()
@@ -396,9 +394,9 @@ test "in any storm, a box is only switched off when it's idle, and always once i
       guest.ask(latest)
     }
 
-    for _ in 0..pause.time / 50ms {
+    for _ in 0..pause.time / tick {
       was_off = guest.rig.keeper.status() is :switched_off
-      guest.talk(50ms)
+      guest.talk(tick)
       (status, waited) = (guest.rig.keeper.status(), guest.rig.now - count_began)
       if status is :online { has_been_online = true }
       if guest.request is :hang_up and waited >= limit + 4s { expect status == :switched_off }

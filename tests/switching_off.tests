@@ -2,7 +2,9 @@
 
 import modem { Offline, Pins }
 import ../simulator { Restart, World }
-import ./rig { Rig, booth, each_awkward_modem, new_keeper, on_air, on_air_with, studio }
+import ./rig {
+  Rig, booth, each_awkward_modem, line_speed, new_keeper, on_air, on_air_with, studio, tick,
+}
 
 fn switch_off(edit rig: Rig, limit: Duration = 1s) {
   rig.keeper.switch_off(rig.now)
@@ -59,8 +61,8 @@ test "switching off starts no remedy, however near one is, and the remedies then
   rig.run(each(0..60) * 1s)
   before = rig.modem.restarts.size
   rig.keeper.switch_off(rig.now)
-  for _ in 0..100 {
-    rig.now += 50ms
+  for _ in 0..5s / tick {
+    rig.now += tick
     action = rig.keeper.step(rig.now, "", _ => {})
     match action {
       :nothing => {}
@@ -75,7 +77,7 @@ test "switching off starts no remedy, however near one is, and the remedies then
   rig.modem.hang(until: :command)
   rig.keeper.hang_up(rig.now)
   rig.reach(:starting, 1s)
-  timeout = 50ms + 2s  // It begins at the next step.
+  timeout = tick + 2s  // It begins at the next step.
   expect rig.time_to("RESTART") == 4s + timeout + timeout + 1s + timeout
   rig.reach(:standing_by, 15s)
 }
@@ -85,7 +87,7 @@ test "entered and rejected codes are remembered while the modem is off" {
   rig.keeper = new_keeper("1111")
   _ = rig.time_to("UNLOCK 1111")
   expect rig.modem.read(rig.now).contains("WRONG CODE")
-  switch_off(edit rig, 2100ms)  // That answer was lost, so it times out first.
+  switch_off(edit rig, 2s + 2 * tick)  // That answer was lost, so it times out first.
   rig.run(1m)
   rig.call(studio)
   rig.run(30s)
@@ -112,7 +114,7 @@ test "a call that comes before the cut calls it off, but not the CLOSE" {
   var rig = on_air()
   before = rig.modem.commands.size
   rig.keeper.switch_off(rig.now)
-  rig.run(each(0s, 50ms))
+  rig.run(each(0s, tick))
   rig.call(studio)
   rig.reach(:online, 2s)
   expect rig.steps_taken(before) == ["CLOSE", "OPEN studio 9000"] and rig.modem.restarts == []
@@ -124,7 +126,7 @@ test "CLOSE comes before the cut, whatever the keeper was waiting for" {
   rig.modem.drop_data()
   rig.run(each(1s, 10s))
   if each(false, true) { rig.keeper.report_line_error(rig.now) }
-  switch_off(edit rig, 2100ms)
+  switch_off(edit rig, 2s + 2 * tick)
   expect rig.modem.commands.last() == "CLOSE"
 }
 
@@ -140,7 +142,7 @@ test "audio that was held up from before the cut isn't played to the next call" 
   // The longest delay leaves the first SYNC's answer behind so much audio that it's late.
   (delay, syncs) = each((0s, "SYNC"), (2s, "SYNC"), (6s, "SYNC, SYNC"))
   rig.run(delay)
-  rig.bytes_per_tick = 576
+  rig.bytes_per_tick = line_speed
   rig.reach(:online, 15s)
   expect rig.played == ""
   expect rig.steps_taken(before).join(", ")
@@ -165,7 +167,7 @@ fn expect_both_codes_recorded(edit rig: Rig) {
   }
 
   expect rig.keeper.status() == :switched_off and rig.keeper.rejected_count() == 2
-  rig.bytes_per_tick = 576
+  rig.bytes_per_tick = line_speed
   rig.restart_box()
   expect rig.keeper.enter_code(each("1234", "5555")) fails :already_rejected
   rig.run(1m)
@@ -179,7 +181,7 @@ test "switching off waits for the answer to a code, and records its rejection" {
 }
 
 test "the idle limit waits for the answer to a code too" {
-  // The first step comes after 50 ms, so this limit runs out just after the code is sent.
+  // The first step comes after a tick, so this limit runs out just after the code is sent.
   sent_after = awaiting_second_code(900ms).now - Rig.new().now
   var rig = awaiting_second_code(900ms, idle_limit: sent_after)
   expect_both_codes_recorded(edit rig)
@@ -189,7 +191,7 @@ test "a code that's never answered puts off the cut until it times out, and gets
   var rig = awaiting_second_code()
   rig.bytes_per_tick = 0
   rig.keeper.switch_off(rig.now)
-  rig.stay(:unlocking, 1950ms)
-  rig.reach(:switched_off, 100ms)
+  rig.stay(:unlocking, 2s - tick)
+  rig.reach(:switched_off, 2 * tick)
   expect rig.modem.commands.last() == "UNLOCK 5555" and rig.modem.restarts == [Restart.power]
 }

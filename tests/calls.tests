@@ -77,13 +77,11 @@ test "a call cancels each OPEN that's still waiting, even one that has timed out
   _ = rig.time_to("OPEN studio 9000")
   rig.run(35s)
   rig.call(booth)
-  called_at = rig.now
   expect rig.time_to("CLOSE") == tick
-  while rig.keeper.status() is not :online {
-    rig.tick()
-    expect rig.modem.station() != studio and rig.now - called_at <= 90s
-  }
-
+  _ = rig.time_until(
+    box => box.keeper.status() is :online or box.modem.station() == studio,
+    90s - tick,
+  )
   expect rig.modem.station() == booth
 }
 

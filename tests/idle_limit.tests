@@ -34,7 +34,7 @@ fn expect_cut_at(edit rig: Rig, deadline: MonotonicTime, status: Status = :stand
 // Runs until a call has spent this long in anything but searching, attaching and opening.
 fn run_idle(edit rig: Rig, time: Duration) {
   for _ in 0..time / tick {
-    while rig.keeper.status() is :down(:searching) | :attaching | :opening { rig.tick() }
+    _ = rig.time_until(box => box.keeper.status() is not :down(:searching) | :attaching | :opening)
     rig.tick()
   }
 }

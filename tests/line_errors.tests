@@ -12,12 +12,9 @@ table Step | command: Str       | remedy: Str {
 // A box that has just sent the step's command, to a network that takes this long over it.
 fn awaiting(step: Step, network_delay: Duration = 24h) -> Rig {
   var rig = Rig.new()
-  if step is :open {
-    while rig.keeper.status() is not :attaching { rig.tick() }
-  }
-
+  if step is :open { rig.reach(:attaching, 15s) }
   rig.modem.world.network_delay = network_delay
-  while not rig.modem.commands.has(step.command) { rig.tick() }
+  _ = rig.time_to(step.command)
   rig
 }
 

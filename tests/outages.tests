@@ -208,11 +208,13 @@ test "a network that's found just as the search runs out is used" {
   rig.run(each(594..=609) * 1s)
   rig.modem.world.has_coverage = true
 
+  // The commands count from the start of the step in which the modem registers.
   var before = 0
-  while rig.modem.level is not :registered {
-    before = rig.modem.commands.size
-    rig.tick()
-  }
+  _ = rig.time_until(box => {
+    is_registered = box.modem.level is :registered
+    if not is_registered { before = box.modem.commands.size }
+    is_registered
+  })
 
   rig.run(15s)
   rig.expect_on_air()
@@ -232,7 +234,7 @@ test "time without a SIM doesn't count as a search" {
 
 test "a network that comes back isn't blamed for what failed as the last one faded" {
   var rig = Rig.new(World { network_delay: 1h })
-  while rig.modem.commands.count(command => command == "ATTACH internet") < 3 { rig.tick() }
+  for _ in 0..3 { _ = rig.time_to("ATTACH internet") }
   rig.run(31s)
   before = rig.modem.commands.size
   rig.modem.world = World { has_coverage: false }
@@ -248,7 +250,7 @@ test "a session that was slow to open is just opened again when the station hang
   rig.modem.world.network_delay = 80s  // It opens during the third try.
   rig.modem.drop_session()
   rig.tick()
-  while rig.keeper.status() is not :online { rig.tick() }
+  rig.reach(:online, 2m)
   rig.run(20s)
   before = rig.modem.commands.size
   rig.modem.world.network_delay = 1s
@@ -275,7 +277,7 @@ test "a session that has worked for thirty seconds is reopened at once" {
   var rig = Rig.new(World { station_accepts: false })
   rig.run(3m)
   rig.modem.world.station_accepts = true
-  while rig.keeper.status() is not :online { rig.tick() }
+  rig.reach(:online, 35s)
 
   rig.modem.quirks.reply_delay = 700ms
   for _ in 0..line_errors {

@@ -44,7 +44,7 @@ test "an entered code that was rejected is refused after a restart" {
 
 test "the configured code counts as rejected once another is accepted" {
   var rig = Rig.new(World { sim_code: "7777" })
-  while rig.codes_sent().is_empty() { rig.tick() }
+  _ = rig.time_to("UNLOCK 1234")
   rig.restart_box()
   rig.run(1m)
   expect rig.codes_sent() == ["1234"] and rig.keeper.tries_left() == 2
@@ -59,8 +59,9 @@ test "the configured code counts as rejected once another is accepted" {
 
 test "an answer that's lost on the line is recorded once the SIM has been asked" {
   var rig = Rig.new(World { sim_code: "7777" })
-  rig.keeper.enter_code(each("1234", "7777"))
-  while rig.codes_sent().is_empty() { rig.tick() }
+  digits = each("1234", "7777")
+  rig.keeper.enter_code(digits)
+  _ = rig.time_to("UNLOCK {digits}")
   _ = rig.modem.read(rig.now)
   rig.run(3s)
   rig.restart_box()

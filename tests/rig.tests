@@ -75,11 +75,32 @@ pub fn Rig.run(edit self, time: Duration) {
   for _ in 0..time / tick { @tick() }
 }
 
-// Runs until the keeper has this status, and expects that to take no longer than the limit.
+// Runs until something has happened, and returns how long that took. That's expected to be no
+// longer than the limit.
+pub fn Rig.time_until(
+  edit self,
+  has_happened: fn(Rig) -> Bool,
+  limit: Duration = 1h,
+  gap: Duration = tick,
+) -> Duration {
+  start = @now
+  while not has_happened(self) {
+    expect @now - start < limit
+    @tick(after: gap)
+  }
+
+  @now - start
+}
+
+// Runs until the modem is next sent this command, and returns how long that took.
+pub fn Rig.time_to(edit self, command: Str) -> Duration {
+  before = @modem.commands.size
+  @time_until(rig => rig.modem.commands[before..].has(command))
+}
+
+// Runs until the keeper has this status.
 pub fn Rig.reach(edit self, status: Status, limit: Duration) {
-  deadline = @now + limit
-  while @keeper.status() != status and @now < deadline { @tick() }
-  expect @keeper.status() == status
+  _ = @time_until(rig => rig.keeper.status() == status, limit)
 }
 
 pub fn Rig.stay(edit self, status: Status, time: Duration) {
@@ -87,13 +108,6 @@ pub fn Rig.stay(edit self, status: Status, time: Duration) {
     @tick()
     expect @keeper.status() == status
   }
-}
-
-// Runs until the modem is next sent this command, and returns how long that took.
-pub fn Rig.time_to(edit self, command: Str) -> Duration {
-  (start, before) = (@now, @modem.commands.size)
-  while not @modem.commands[before..].has(command) { @tick() }
-  @now - start
 }
 
 // Returns the commands that changed something, without the questions.

@@ -73,7 +73,7 @@ test "a hung modem gets each remedy on time" {
   rig.modem.hang(until: :power)
   start = rig.now
   for at, expected in [11.4s, 27.4s, 61.6s] {
-    while rig.modem.restarts.size == at { rig.tick(after: 10ms) }
+    _ = rig.time_until(box => box.modem.restarts.size > at, gap: 10ms)
     expect expected <= rig.now - start <= expected + 100ms
   }
 

@@ -7,17 +7,10 @@ pub fn stalled() -> Rig {
   var rig = on_air()
   rig.is_station_silent = true
   rig.run(5m)
-  while rig.keeper.status() is not :online { rig.tick() }
-  while rig.keeper.status() is :online { rig.tick() }
-  rig.run(2s)
-  expect rig.keeper.status() == :down(:stalled)
+  rig.reach(:online, 35s)
+  rig.reach(:down(:stalled), 10s)
+  rig.stay(:down(:stalled), 2s)
   rig
-}
-
-fn time_until(edit rig: Rig, has_happened: fn(Rig) -> Bool) -> Duration {
-  start = rig.now
-  while not has_happened(rig) { rig.tick() }
-  rig.now - start
 }
 
 test "a stalled session is kept when its audio comes back" {
@@ -33,7 +26,7 @@ test "a stalled session is kept when its audio comes back" {
 test "one block of audio gets a stalled session a new timeout, and no shorter wait" {
   var rig = stalled()
   rig.modem.station_says("Hello?")
-  expect time_until(edit rig, box => box.keeper.status() is :online) <= 1s
-  expect time_until(edit rig, box => box.keeper.status() is :down(:stalled)) == 10s
-  expect time_until(edit rig, box => box.modem.commands.last() == "CLOSE") == 30s
+  expect rig.time_until(box => box.keeper.status() is :online) <= 1s
+  expect rig.time_until(box => box.keeper.status() is :down(:stalled)) == 10s
+  expect rig.time_until(box => box.modem.commands.last() == "CLOSE") == 30s
 }

@@ -162,11 +162,8 @@ fn awaiting_second_code(reply_delay: Duration = 0s, idle_limit: Duration? = none
 
 fn expect_both_codes_recorded(edit rig: Rig) {
   rig.bytes_per_tick = 11  // The answer takes two steps.
-  for _ in 0..1000 {
-    if rig.keeper.status() is not :switched_off { rig.tick(after: 1ms) }
-  }
-
-  expect rig.keeper.status() == :switched_off and rig.keeper.rejected_count() == 2
+  _ = rig.time_until(box => box.keeper.status() is :switched_off, limit: 1s, gap: 1ms)
+  expect rig.keeper.rejected_count() == 2
   rig.bytes_per_tick = line_speed
   rig.restart_box()
   expect rig.keeper.enter_code(each("1234", "5555")) fails :already_rejected

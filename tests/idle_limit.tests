@@ -20,33 +20,35 @@ fn hang_up(edit rig: Rig) -> MonotonicTime {
   rig.now
 }
 
-// Expects this status a second before the deadline, and the power to be cut a second after it.
-fn expect_cut_at(edit rig: Rig, deadline: MonotonicTime, status: Status = :standing_by) {
-  before = rig.modem.restarts.size
-  rig.run(deadline - 1s - rig.now)
-  expect rig.keeper.status() == status
-  expect rig.keeper.send_audio("Hello?", _ => {}) fails Offline {}
-  rig.run(2s)
-  expect rig.keeper.status() == :switched_off and rig.keeper.signal() is none
-  expect rig.modem.restarts[before..] == [Restart.power]
-}
-
-// Runs until a call has spent this long in anything but searching, attaching and opening.
-fn run_idle(edit rig: Rig, time: Duration) {
+// Runs until the idle count has gone up by this much. A call's count stands still while it's
+// searching, attaching or opening.
+fn run_idle(edit rig: Rig, time: Duration, is_call: Bool) {
   for _ in 0..time / tick {
-    _ = rig.time_until(box => box.keeper.status() is not :down(:searching) | :attaching | :opening)
+    if is_call {
+      _ = rig.time_until(
+        box => box.keeper.status() is not :down(:searching) | :attaching | :opening
+      )
+    }
+
     rig.tick()
   }
 }
 
-// Expects a call to have this status a second before its limit, and to be cut off a second after.
-fn expect_call_cut(edit rig: Rig, status: Status) {
-  run_idle(edit rig, 10m - 1s)
-  expect rig.keeper.status() == status and rig.modem.restarts == []
+// Expects this status a second before the deadline, and the power to be cut a second after it. A
+// call's deadline is put off for as long as its count stands still.
+fn expect_cut_at(
+  edit rig: Rig,
+  deadline: MonotonicTime,
+  status: Status = :standing_by,
+  is_call: Bool = false,
+) {
+  before = rig.modem.restarts.size
+  run_idle(edit rig, deadline - 1s - rig.now, is_call)
+  expect rig.keeper.status() == status and rig.modem.restarts.size == before
   expect rig.keeper.send_audio("Hello?", _ => {}) fails Offline {}
-  run_idle(edit rig, 2s)
+  run_idle(edit rig, 2s, is_call)
   expect rig.keeper.status() == :switched_off and rig.keeper.signal() is none
-  expect rig.modem.restarts == [Restart.power]
+  expect rig.modem.restarts[before..] == [Restart.power]
 }
 
 test "a box stays on while it's online, and switches off for good ten minutes after hanging up" {
@@ -194,7 +196,7 @@ test "a call that can't get through is switched off, counting from the first ste
   rig.keeper.report_line_error(rig.now)
   expect rig.keeper.call(rig.now, "", 9001) fails :host
   rig.now += 1h
-  expect_call_cut(edit rig, status)
+  expect_cut_at(edit rig, rig.now + 10m, status, is_call: true)
 }
 
 test "an accepted call begins the count afresh, even to the station that's wanted" {
@@ -203,7 +205,8 @@ test "an accepted call begins the count afresh, even to the station that's wante
   rig.call(booth)
   rig.run(9m)
   rig.call(each(studio, booth))
-  expect_call_cut(edit rig, :down(:refused))
+  expect_cut_at(edit rig, rig.now + 10m, :down(:refused), is_call: true)
+  expect rig.modem.restarts == [Restart.power]
 }
 
 test "an entered code doesn't begin the count afresh, and codes are remembered after the cut" {

@@ -47,7 +47,9 @@ pub fn Rig.new(take world: World = World { sim_code: "1234" }) -> Rig {
 }
 
 // Starts the program again, with all that a box can keep between runs.
-pub fn Rig.restart_box(edit self) { @keeper = new_keeper("1234", @keeper.record()) }
+pub fn Rig.restart_box(edit self, idle_limit: Duration? = none) {
+  @keeper = new_keeper("1234", @keeper.record(), idle_limit)
+}
 
 pub fn Rig.call(edit self, station: Station) { @keeper.call(@now, station.host, station.port) }
 

@@ -62,7 +62,10 @@ fn change_weather(edit rig: Rig, weather: Weather) {
   }
 }
 
-fn suffer(edit rig: Rig, mishap: Mishap) {
+fn restarts_box(mishap: Mishap?) -> Bool { mishap is some(:restart_box | :restart_box_with_record) }
+
+// `idle_limit` is the setting of a box that restarts.
+fn suffer(edit rig: Rig, mishap: Mishap, idle_limit: Duration? = none) {
   match mishap {
     :weather(weather) => change_weather(edit rig, weather)
     :crash => rig.modem.crash()
@@ -77,8 +80,8 @@ fn suffer(edit rig: Rig, mishap: Mishap) {
       rig.keeper.report_line_error(rig.now)
     }
     :noise(bytes) => rig.in_transit.extend(concat([[u8(0xff)], bytes]))
-    :restart_box => rig.keeper = new_keeper("1234")
-    :restart_box_with_record => rig.restart_box()
+    :restart_box => rig.keeper = new_keeper("1234", idle_limit: idle_limit)
+    :restart_box_with_record => rig.restart_box(idle_limit)
   }
 }
 
@@ -244,7 +247,7 @@ test "no storm gets an entered code retried, or the right one ruled out" (
       :until_code => watch_codes(edit rig, run_start, 15s, stops_at_code: true)
     }
 
-    if ordeal is :mishap(:restart_box | :restart_box_with_record) {
+    if ordeal is :mishap(mishap) and restarts_box(mishap) {
       rig.tick()  // This cuts the power, which ends whatever the last run had sent.
       run_start = rig.modem.wrong_codes.size
     }
@@ -297,6 +300,15 @@ fn Guest.ask(edit self, request: Request) {
   ask(edit @rig, request)
 }
 
+// A box that restarts loses what its UART held, and has to make its request again.
+fn Guest.suffer(edit self, mishap: Mishap, idle_limit: Duration? = none) {
+  suffer(edit @rig, mishap, idle_limit)
+  if not restarts_box(mishap) { return }
+  _ = @rig.modem.read(@rig.now)
+  @rig.in_transit.clear()
+  ask(edit @rig, @request)
+}
+
 // Runs for a while, and expects that audio only passes to and from the station that's wanted.
 fn Guest.talk(edit self, time: Duration) {
   wanted = station_of(@request)
@@ -338,15 +350,7 @@ type BusyStorm = List<(Mishap?, Request?, Pause)> where it.size <= 24
 test "no storm lets the guest hear or be heard by a station that isn't wanted" (storm: BusyStorm) {
   var guest = Guest.new()
   for (mishap, request, pause) in storm {
-    if mishap is some(trouble) { suffer(edit guest.rig, trouble) }
-
-    // A box that restarts loses what its UART held, and has to make its request again.
-    if mishap is some(:restart_box | :restart_box_with_record) {
-      _ = guest.rig.modem.read(guest.rig.now)
-      guest.rig.in_transit.clear()
-      ask(edit guest.rig, guest.request)
-    }
-
+    if mishap is some(trouble) { guest.suffer(trouble) }
     if request is some(latest) { guest.ask(latest) }
     guest.talk(pause.time)
   }
@@ -379,16 +383,8 @@ test "in any storm, a box is only switched off when it's idle, and always once i
   var guest = Guest { asked_at: rig.now, rig }
   var count_began = guest.rig.now, has_been_online = false
   for (mishap, request, pause) in storm {
-    if mishap is some(:restart_box | :restart_box_with_record) {
-      _ = guest.rig.modem.read(guest.rig.now)
-      guest.rig.in_transit.clear()
-      guest.rig.keeper = new_keeper("1234", idle_limit: limit)
-      ask(edit guest.rig, guest.request)
-      (count_began, has_been_online) = (guest.rig.now, false)
-    } else if mishap is some(trouble) {
-      suffer(edit guest.rig, trouble)
-    }
-
+    if mishap is some(trouble) { guest.suffer(trouble, idle_limit: limit) }
+    if restarts_box(mishap) { (count_began, has_been_online) = (guest.rig.now, false) }
     if request is some(latest) {
       (count_began, has_been_online) = (guest.rig.now, has_been_online and latest == guest.request)
       guest.ask(latest)

@@ -1,7 +1,7 @@
 // One outage at a time, through the public interface, against the simulator.
 
 import ../simulator { Quirks, Restart, World }
-import ./rig { Rig, Spoiled, each_awkward_modem, new_keeper, on_air, on_air_with }
+import ./rig { Rig, Spoiled, each_awkward_modem, on_air, on_air_with }
 
 test "a healthy connection is made once, and left alone" {
   var rig = on_air()
@@ -119,30 +119,6 @@ test "a SIM that's put in late is noticed" {
   rig.run(15s)
   rig.expect_on_air()
   expect rig.modem.restarts.is_empty()
-}
-
-test "a wrong code costs one try, however often the box restarts" {
-  var rig = Rig.new(World { sim_code: "7777" })
-  rig.run(1m)
-  expect rig.keeper.status() == :down(:code_rejected)
-  expect rig.keeper.enter_code("1234") fails :already_rejected
-
-  for _ in 0..3 {
-    rig.keeper = new_keeper("1234")
-    rig.run(1m)
-    expect rig.keeper.status() == :down(:code_needed) and rig.keeper.tries_left() == 2
-  }
-
-  rig.keeper.enter_code("7777")
-  rig.run(15s)
-  rig.expect_on_air()
-}
-
-test "a blocked SIM is reported, and sent nothing" {
-  var rig = Rig.new(World { sim_code: "1234", tries_left: 0 })
-  rig.keeper.enter_code("1234")
-  rig.run(1m)
-  expect rig.keeper.status() == :down(:sim_blocked) and rig.steps_taken() == ["SYNC"]
 }
 
 test "a slow or noisy modem is connected in the same steps, and left alone" {

@@ -29,8 +29,8 @@ test "a call partway through a block drops the rest, and moves the guest for goo
   expect rig.keeper.send_audio("Hello", _ => {}) fails Offline {}
 
   rig.in_transit.extend("\r\n+BOOT\r\n\r\n")
-  rig.stay(:hanging_up, 200ms)
-  rig.reach(:online, 1800ms)
+  rig.stay(:hanging_up, 4 * tick)  // That's CLOSE and the check's questions.
+  rig.reach(:online, 2s - 4 * tick)
   expect rig.played == "first one" and rig.keeper.signal() == 4
   expect rig.steps_taken(before) == ["CLOSE", "OPEN booth 9001"]
   rig.keeper.send_audio("Hello", bytes => rig.modem.write(bytes))

@@ -54,7 +54,7 @@ test "requests don't save a modem that answers ERROR to any one step from its re
   rig.modem.break_down(until: :power, prefix: spoiled.prefix)
 
   // A call has to last long enough for a check to reach the broken step.
-  check_time = 300ms + 4 * rig.modem.quirks.reply_delay
+  check_time = 6 * tick + 4 * rig.modem.quirks.reply_delay
   (habit, gap) = each((Habit.calls_booth, tick), (Habit.hangs_up, check_time))
   _ = pester(edit rig, habit, gap, 4m)
   expect rig.modem.restarts == Restart.all

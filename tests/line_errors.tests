@@ -70,5 +70,5 @@ test "line errors neither put off nor hurry the network's remedy, however they'r
     }
   }
 
-  expect rig.now - start >= 90s
+  expect rig.now - start >= 3 * 30s  // That's three whole tries.
 }

@@ -64,7 +64,10 @@ test "a station that refuses is tried again, and nothing else is disturbed" {
   rig.run(5m)
   steps = rig.steps_taken()
   expect steps[..2] == ["SYNC", "ATTACH internet"]
-  expect steps[2..] == List<Text>.filled(15, "OPEN studio 9000")
+
+  // Six waits of 0 to 16 seconds get through seven tries in the first minute, and the waits of 30
+  // seconds leave time for eight more.
+  expect steps[2..] == List<Text>.filled(7 + 8, "OPEN studio 9000")
   rig.modem.world.station_accepts = true
   rig.run(35s)
   rig.expect_on_air()
@@ -181,7 +184,7 @@ test "a modem that answers ERROR to any step gets the gentlest remedy that works
 test "a network that's found just as the search runs out is used" {
   var rig = on_air_with(Quirks { reply_delay: 100ms })
   rig.modem.world.has_coverage = false
-  rig.run(each(594..=609) * 1s)
+  rig.run(10m + each(-6..=9) * 1s)  // The search runs out after ten minutes.
   rig.modem.world.has_coverage = true
 
   // The commands count from the start of the step in which the modem registers.

@@ -1,7 +1,7 @@
 // A network that takes minutes over ATTACH and OPEN, or never answers them.
 
 import ../simulator { World }
-import ./rig { Rig, booth, on_air }
+import ./rig { Rig, booth, on_air, tick }
 
 test "a steady delay of up to five minutes connects within thirty" {
   var rig = on_air()
@@ -14,12 +14,18 @@ test "a steady delay of up to five minutes connects within thirty" {
 
 test "a network that never answers keeps having the radio turned off, and is used once it does" {
   var rig = Rig.new(World { sim_code: "1234", network_delay: 24h })
-  expect rig.time_to("RADIO OFF") == 101.8s
+
+  // The modem has a second without power, 4 to start and 3 to find the network. The first step and
+  // the replies take the rest.
+  expect rig.time_to("ATTACH internet") == 1s + 4s + 3s + 7 * tick
+
+  // Each of three tries times out, and is followed by its wait and a check of three questions.
+  expect rig.time_to("RADIO OFF") == 3 * (30s + 3 * tick) + (0s + 1s + 2s)
 
   start = rig.now
   while rig.now - start < 3h { expect rig.time_to("RADIO OFF") <= 30m }
 
-  rig.run(each(0s, 45s, 200s, 320s))
+  rig.run(each(0s, 45s, 200s, 320s))  // These are spread over the 330 seconds that ATTACH is given.
   rig.modem.world.network_delay = 1s
   rig.reach(:online, 2m)
   expect rig.modem.restarts == []

@@ -72,7 +72,16 @@ test "a hung modem gets each remedy on time" {
   var rig = on_air()
   rig.modem.hang(until: :power)
   start = rig.now
-  for at, expected in [11.4s, 27.4s, 61.6s] {
+
+  // The session was last asked about 600 ms ago. Each remedy then takes three timeouts and the two
+  // waits between them, and is followed by 4 seconds for the modem to start.
+  (first_question, timeouts, reset_pulse) = (5s - 600ms, 3 * 2s, 200ms)
+  restart = first_question + timeouts + (0s + 1s)
+  reset = restart + 4s + timeouts + (2s + 4s)
+  power_cut = reset + reset_pulse + 4s + timeouts + (8s + 16s)
+
+  // Each of the nine timeouts begins a step late, which the 100 ms allow for.
+  for at, expected in [restart, reset, power_cut] {
     _ = rig.time_until(box => box.modem.restarts.size > at, gap: 10ms)
     expect expected <= rig.now - start <= expected + 100ms
   }

@@ -194,7 +194,7 @@ test "a reply that's held up past its timeout doesn't spoil what follows" (ticks
   var rig = Rig.new()
   rig.run(Int(ticks_before) * tick)
   rig.bytes_per_tick = 0
-  rig.run(2500ms)
+  rig.run(2500ms)  // A command times out after 2 seconds.
   rig.bytes_per_tick = line_speed
   rig.run(20s)
   rig.expect_on_air()

@@ -77,6 +77,8 @@ test "switching off starts no remedy, however near one is, and the remedies then
   rig.modem.hang(until: :command)
   rig.keeper.hang_up(rig.now)
   rig.reach(:starting, 1s)
+
+  // The modem gets 4 seconds to start, and a second's wait after its second fault.
   timeout = tick + 2s  // It begins at the next step.
   expect rig.time_to("RESTART") == 4s + timeout + timeout + 1s + timeout
   rig.reach(:standing_by, 15s)

@@ -79,6 +79,10 @@ test "each bad setting is named" {
   expect keeper.enter_code("12ab") fails :not_4_to_8_digits
 }
 
+test "of several bad settings, the first is named" {
+  expect Keeper.new(Settings { apn: "", host: "", port: 0 }) fails :apn
+}
+
 test "an idle limit has to be more than zero" {
   expect Keeper.new(Settings { ..settings(), idle_limit: each(0s, -1s) }) fails :idle_limit
   expect Keeper.new(Settings { ..settings(), idle_limit: 1us }) succeeds

@@ -108,6 +108,23 @@ test "a call ends the wait after a stall, and audio doesn't bring that station b
   expect rig.steps_taken(before) == ["CLOSE", "OPEN booth 9001"]
 }
 
+test "a guest who calls from a stall can't be heard until the new station is online" {
+  var rig = stalled()
+  studio_heard = rig.modem.heard_by(studio)
+  expect rig.keeper.send_audio("Hello?", bytes => rig.modem.write(bytes)) fails Offline {}
+
+  rig.call(booth)
+  called_at = rig.now
+  while rig.keeper.status() is not :online {
+    expect rig.keeper.send_audio("Hello?", bytes => rig.modem.write(bytes)) fails Offline {}
+    rig.tick()
+    expect rig.now - called_at <= 2s
+  }
+
+  rig.keeper.send_audio("Hello", bytes => rig.modem.write(bytes))
+  expect rig.modem.heard_by(booth) == "Hello" and rig.modem.heard_by(studio) == studio_heard
+}
+
 fn call_each_in_turn(edit rig: Rig, time: Duration) {
   for second in 0..time / 1s {
     rig.call(if second % 2 == 0 { booth } else { studio })

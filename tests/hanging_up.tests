@@ -1,7 +1,7 @@
 // A program that hangs up, and a box that stands by.
 
 import modem { Offline }
-import ../simulator { World }
+import ../simulator { Restart, World }
 import ./rig { Rig, on_air, studio, tick }
 
 test "a box that hangs up closes its session once, and stands by until it calls" {
@@ -98,6 +98,18 @@ test "CLOSE is repeated until it's confirmed, and the station isn't heard meanwh
   rig.loses_commands = false
   rig.reach(:standing_by, 3s)
   expect rig.modem.station() is none and rig.played == "" and rig.modem.restarts == []
+}
+
+test "a modem that answers each CLOSE with ERROR is restarted, and the station isn't heard" {
+  var rig = on_air()
+  rig.modem.break_down(until: :command, prefix: "CLOSE")
+  before = rig.modem.commands.size
+  rig.played.clear()
+  rig.keeper.hang_up(rig.now)
+  rig.reach(:standing_by, 15s)
+  expect rig.steps_taken(before)
+    == ["CLOSE", "CLOSE", "CLOSE", "RESTART", "CLOSE", "UNLOCK 1234", "ATTACH internet"]
+  expect rig.modem.restarts == [Restart.command] and rig.played == ""
 }
 
 test "a fault shows even if it comes before CLOSE is sent" {

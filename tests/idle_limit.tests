@@ -295,7 +295,7 @@ test "a call that has waited for coverage gets its retries" {
 }
 
 test "the count stands still while a call may just lack coverage, and then carries on" {
-  // The limit comes after the cellar, and after about 25 seconds of attaching and opening.
+  // The limit comes after the cellar, and after some half a minute of attaching and opening.
   (cellar, still_on, off) = each((11m, 21m, 22m), (0s, 10m + 15s, 11m))
   var rig = refused_after(cellar)
   rig.run(still_on - cellar)

@@ -1,7 +1,7 @@
 // One outage at a time, through the public interface, against the simulator.
 
 import ../simulator { Quirks, Restart, World }
-import ./rig { Rig, Spoiled, each_awkward_modem, on_air, on_air_with }
+import ./rig { Rig, Spoiled, each_awkward_modem, on_air, on_air_with, studio }
 
 test "a healthy connection is made once, and left alone" {
   var rig = on_air()
@@ -112,6 +112,31 @@ test "noise on the line costs a sync, and the session is kept" {
   rig.run(1s)
   rig.expect_on_air()
   expect rig.steps_taken(before) == ["SYNC"]
+}
+
+data QueueFull {}
+
+test "a write that fails between blocks ends send_audio with its error, and does no harm" {
+  var rig = on_air()
+  (before, heard) = (rig.modem.commands.size, rig.modem.heard_by(studio))
+  audio = "x".repeat(3000)
+
+  // There's room for one block, with its header and its ending.
+  var room = "AT+AUDIO 1024\r\n".size + 1024 + 2, failures = 0
+  expect room == 1041
+  expect rig.keeper.send_audio(audio, bytes => {
+    if room == 0 {
+      failures += 1
+      fail QueueFull {}
+    }
+
+    room -= bytes.size
+    rig.modem.write(bytes)
+  }) fails QueueFull {}
+
+  expect failures == 1 and rig.modem.heard_by(studio) == concat([heard, audio[..1024]])
+  rig.stay(:online, 1m)
+  expect rig.steps_taken(before) == [] and rig.modem.restarts == []
 }
 
 test "a SIM that's put in late is noticed" {

@@ -64,3 +64,34 @@ test "a new station's OPEN gets its own five minutes" {
   rig.reach(:online, 6m)
   expect rig.steps_taken(before).all(step => step is "CLOSE" | "OPEN booth 9001")
 }
+
+test "sessions that open and stall get no extra time after the radio has been turned off" {
+  var rig = Rig.new(World { sim_code: "1234", network_delay: 24h })
+  _ = rig.time_to("RADIO OFF")
+  (rig.modem.world.network_delay, rig.is_station_silent) = (1s, true)
+  _ = rig.time_to("ATTACH internet")
+  before = rig.modem.commands.size
+  open = "OPEN studio 9000"
+  _ = rig.time_to(open)
+
+  // Each session takes a second to open and 10 to stall. The failures to attach have already
+  // lengthened the waits that follow, to 4, 8 and 16 seconds.
+  expect 60s <= rig.time_to("DETACH") <= 65s
+  expect rig.steps_taken(before) == [open, "CLOSE", open, "CLOSE", open, "CLOSE", "DETACH"]
+}
+
+test "a box that has stood by only briefly still gives ATTACH its five minutes" {
+  var rig = Rig.new(World { sim_code: "1234", network_delay: 24h })
+  rig.keeper.hang_up(rig.now)
+  _ = rig.time_to("RADIO OFF")
+  rig.modem.world.network_delay = 20s
+  rig.reach(:standing_by, 30s)
+  rig.stay(:standing_by, 10s)
+
+  rig.modem.world.network_delay = 24h
+  rig.modem.drop_data()
+  _ = rig.time_to("ATTACH internet")
+
+  // The first check after 330 seconds follows seven tries of 30, and waits of 8, 16 and five of 30.
+  expect 380s <= rig.time_to("RADIO OFF") <= 390s
+}

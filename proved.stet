@@ -10,9 +10,9 @@ import ./driver/commands { Code, Command, Host }
 import ./driver/framing { Item, Position, Reading }
 import ./driver/listening { advanced, asked, audible, told, told_one }
 import ./driver/messages { Bars, Message, Notice, Reply, Tag, Tries, full_tries, max_block_size }
+import ./driver/modem_recovery { Remedy }
 import ./driver/parser { Parser }
 import ./driver/record
-import ./driver/recovery { Remedy }
 import ./driver/session { Order, Pins, Request, Session }
 import ./driver/sim_lock { SimLock }
 import ./driver/wording

@@ -9,7 +9,8 @@ must only panic explicitly
 import ./commands { Code, Command }
 import ./exchange { Exchange }
 import ./messages { Bars, Notice, Reply, Tag, Tries }
-import ./recovery { ModemRecovery, NetworkRecovery, Response }
+import ./modem_recovery { ModemRecovery, Response }
+import ./network_recovery { NetworkRecovery }
 import ./sim_lock { CodeRefused, SimLock }
 import ./status { Stage, Status, Trouble }
 import ./uptime { Uptime }
@@ -438,7 +439,11 @@ fn Session.forget_network(edit self) {
 fn Session.first_command_of_check(self) -> Command {
   if @needs_sync { return :sync }
   if @link is :left { return :close }
-  if @network.teardown is some(teardown) { recovery.command_for(teardown) } else { :ask_sim }
+  if @network.teardown is some(teardown) {
+    network_recovery.command_for(teardown)
+  } else {
+    :ask_sim
+  }
 }
 
 fn Session.sim_is_locked(edit self, tries_left: Tries, now: MonotonicTime) {

@@ -486,7 +486,7 @@ spec fn is_ladder_sound(session: Session, is_owed_a_try: Bool) -> Bool {
     and (if session.status is :online { is_owed_a_try })
     and (if is_owed_a_try {
       session.has_network
-        and network.teardown is none | some(:session | :session_again)
+        and network.teardown is none | some(:stall | :unconfirmed_close)
         and network.attach_failures + Int(awaited is some(:attach)) < 3
         and network.session_failures + Int(awaited is some(:open)) < 3
         and (if in_hand is some(:radio_on) { network.search_ends is none })
@@ -586,10 +586,10 @@ spec fn is_acting_on(session: Session, stall: Stall) -> Bool {
     and (stall is :over or (session.task is not :send(_) and session.status is not :online))
     and (stall is :over or (session.request is :call and session.link is :in_use))
     and match stall {
-      :silent => teardown == :session and awaited is none | some(:sync)
-      :close_sent => teardown == :session_again and awaited is none | some(:sync | :close)
-      :over =>
-        teardown is none | some(:data | :radio) and (awaited != :close or session.link is :left)
+      :silent => teardown == :stall and awaited is none | some(:sync)
+      :close_sent => teardown == :unconfirmed_close and awaited is none | some(:sync | :close)
+      :over => teardown is not some(:stall | :unconfirmed_close)
+        and (awaited != :close or session.link is :left)
     }
 }
 
@@ -609,7 +609,7 @@ proof fn a_reply_acts_on_the_stall(
   claim is_acting_on(next, if is_closed { :over } else { stall })
 
   if stall is :over {
-    prove next.network.teardown is none | some(:data | :radio) by { cases reply }
+    prove next.network.teardown is not some(:stall | :unconfirmed_close) by { cases reply }
     prove next.task is not :send(:close) by { cases reply }
     prove next.exchange.awaited is none
         or (next.link == session.link and next.exchange.awaited == session.exchange.awaited) by {

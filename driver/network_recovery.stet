@@ -15,14 +15,16 @@ const longest_search = 10m
 // The longest that a steady network may take to attach or to open, and still get connected.
 const slowest_network = 5m
 
-// A stage to take down on purpose, so that it's set up afresh. `session` becomes `session_again`
-// once CLOSE has been sent, when it's too late to call it off.
-pub type Teardown = session | session_again | data | radio
-
-pub table command_for(teardown: Teardown) -> Command {
-  :session or :session_again => :close
-  :data                      => :detach
-  :radio                     => :radio_off
+// Why a stage is to be taken down, so that it's set up afresh. A request calls off the teardowns
+// that the station was to blame for.
+pub table Teardown             | command: Command | blames_station: Bool {
+  stall                        | :close           | true
+  // CLOSE has been sent for a stall, so it's too late for audio to call it off.
+  unconfirmed_close            | :close           | true
+  failed_sessions              | :detach          | true
+  failed_sessions_after_detach | :radio_off       | true
+  failed_attaching             | :radio_off       | false
+  long_search                  | :radio_off       | false
 }
 
 // A count that stops once it calls for a teardown.
@@ -42,8 +44,6 @@ pub type NetworkRecovery {
   // This stays set until the modem has confirmed it, or a new network, audio or a request has made
   // it needless.
   pub readonly teardown: Teardown? = none,
-  // Whether a session's failures called for the teardown, and not a search or tries to attach.
-  pub readonly is_teardown_for_session: Bool = false,
   pub readonly attach_failures: Failures = 0,
   pub readonly session_failures: Failures = 0,
   has_tried_reattaching: Bool = false,
@@ -110,7 +110,7 @@ pub fn NetworkRecovery.note_try_interrupted(edit self, now: MonotonicTime) {
 
 // The session is open and carries nothing, so it has to be closed too.
 pub fn NetworkRecovery.note_stall(edit self) -> Duration {
-  @teardown = :session
+  @teardown = :stall
   @note_open_failed()
 }
 
@@ -122,19 +122,18 @@ pub fn NetworkRecovery.call_off_close(edit self) {
 
 // CLOSE is also sent to leave a station, which is no part of any teardown.
 pub fn NetworkRecovery.note_close_sent(edit self) {
-  if @teardown == :session { @teardown = :session_again }
+  if @teardown == :stall { @teardown = :unconfirmed_close }
 }
 
 pub fn NetworkRecovery.note_closed(edit self) {
-  if @teardown == :session_again { @note_torn_down() }
+  if @teardown == :unconfirmed_close { @note_torn_down() }
 }
 
 // The failures of a station that has been left say nothing of the next one.
 pub fn NetworkRecovery.forget_session_failures(edit self) {
-  if @is_teardown_for_session or @teardown is some(:session | :session_again) { @teardown = none }
+  if @teardown?.blames_station == true { @teardown = none }
   if @current_try?.command == :open { @current_try = none }
   @stop_sparing(:open)
-  @is_teardown_for_session = false
   @session_failures = 0
   @has_tried_reattaching = false
   @backoff = @data_backoff
@@ -157,21 +156,20 @@ pub fn NetworkRecovery.note_data_missing(edit self, now: MonotonicTime) {
   @session_failures = 0
   if @attach_failures < failures_per_teardown or @is_sparing(:attach, now) { return }
   @attach_failures = 0
-  @teardown = :radio
+  @teardown = :failed_attaching
 }
 
 pub fn NetworkRecovery.note_session_missing(edit self, now: MonotonicTime) {
   if @session_failures < failures_per_teardown or @is_sparing(:open, now) { return }
   @session_failures = 0
-  @teardown = if @has_tried_reattaching { :radio } else { :data }
-  @is_teardown_for_session = true
+  @teardown = if @has_tried_reattaching { :failed_sessions_after_detach } else { :failed_sessions }
   @has_tried_reattaching = not @has_tried_reattaching
 }
 
 pub fn NetworkRecovery.note_unregistered(edit self, now: MonotonicTime) {
   match @search_ends {
     none => @search_ends = now + longest_search
-    some(ends) => if now >= ends { @teardown = :radio }
+    some(ends) => if now >= ends { @teardown = :long_search }
   }
 }
 
@@ -180,7 +178,7 @@ pub fn NetworkRecovery.note_search_over(edit self) { @search_ends = none }
 
 // The ladder begins again. A session can outlive a fade, so one that had stalled is still closed.
 pub fn NetworkRecovery.note_new_network(edit self) {
-  teardown = if @teardown is some(:session | :session_again) { @teardown } else { none }
+  teardown = if @teardown is some(:stall | :unconfirmed_close) { @teardown } else { none }
   self = NetworkRecovery {
     teardown,
     is_patient: @has_turned_radio_off,
@@ -193,6 +191,5 @@ pub fn NetworkRecovery.note_radio_off(edit self) { @has_turned_radio_off = true 
 
 pub fn NetworkRecovery.note_torn_down(edit self) {
   @teardown = none
-  @is_teardown_for_session = false
   @search_ends = none
 }

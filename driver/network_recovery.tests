@@ -5,13 +5,13 @@ test "every third failure to open takes down a lower stage" {
   expected: List<(Duration, Teardown?)> = [
     (0s, none),
     (1s, none),
-    (2s, :data),
+    (2s, :failed_sessions),
     (4s, none),
     (8s, none),
-    (16s, :radio),
+    (16s, :failed_sessions_after_detach),
     (30s, none),
     (30s, none),
-    (30s, :data),
+    (30s, :failed_sessions),
   ]
 
   for (delay, teardown) in expected {
@@ -28,7 +28,7 @@ test "three failures to attach take down the radio, unless it attached after all
   has_attached = each(false, true)
   if has_attached { recovery.note_attached() }
   recovery.note_data_missing(at(0s))
-  expect recovery.teardown == if has_attached { none } else { :radio }
+  expect recovery.teardown == if has_attached { none } else { :failed_attaching }
 }
 
 test "other setbacks take nothing down" {
@@ -46,5 +46,5 @@ test "a search starts afresh after ten minutes without a network" {
   recovery.note_unregistered(at(14m))
   expect recovery.teardown is none
   recovery.note_unregistered(at(15m))
-  expect recovery.teardown == :radio
+  expect recovery.teardown == :long_search
 }

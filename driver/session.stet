@@ -340,7 +340,7 @@ pub fn Session.heard_audio(edit self, now: MonotonicTime) {
   claim @due == old @due or @status is :down(:stalled)
 
   @uptime.note_audio(now)
-  if @network.teardown != :session { return }
+  if @network.teardown != :stall { return }
   @network.call_off_close()
   if @task is :check and @status is :down(:stalled) { @due = now }
 }
@@ -439,11 +439,7 @@ fn Session.forget_network(edit self) {
 fn Session.first_command_of_check(self) -> Command {
   if @needs_sync { return :sync }
   if @link is :left { return :close }
-  if @network.teardown is some(teardown) {
-    network_recovery.command_for(teardown)
-  } else {
-    :ask_sim
-  }
+  @network.teardown?.command else :ask_sim
 }
 
 fn Session.sim_is_locked(edit self, tries_left: Tries, now: MonotonicTime) {
@@ -479,7 +475,7 @@ fn Session.wait_for_network(edit self, trouble: Trouble, now: MonotonicTime) {
   @network.note_unregistered(now)
 
   // A search that has run out is ended at once, since it could succeed during a wait.
-  @wait(trouble, if @network.teardown == :radio { 0s } else { poll_interval }, now)
+  @wait(trouble, if @network.teardown == :long_search { 0s } else { poll_interval }, now)
 }
 
 fn Session.session_is_open(edit self, now: MonotonicTime) {

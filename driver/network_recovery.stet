@@ -6,14 +6,12 @@ must not panic
 
 import ./backoff { Backoff }
 import ./commands { Command }
+import ./patience { Patience }
 
 const failures_per_teardown = 3
 
 // A search that has found nothing for this long is started afresh.
 const longest_search = 10m
-
-// The longest that a steady network may take to attach or to open, and still get connected.
-const slowest_network = 5m
 
 // Why a stage is to be taken down, so that it's set up afresh. A request calls off the teardowns
 // that the station was to blame for.
@@ -37,9 +35,6 @@ pub data Try { command: Command, deadline: MonotonicTime }
 // it's up. That waits until a check has found the stage still missing, because a step that timed
 // out may have succeeded since. Failures are no evidence against a stage that was set up after
 // them.
-//
-// If turning the radio off hasn't helped, the network may just be slow, and a teardown would undo
-// what it's about to finish. So the network that's found next is given longer.
 pub type NetworkRecovery {
   // This stays set until the modem has confirmed it, or a new network, audio or a request has made
   // it needless.
@@ -48,11 +43,7 @@ pub type NetworkRecovery {
   pub readonly session_failures: Failures = 0,
   has_tried_reattaching: Bool = false,
   pub readonly current_try: Try? = none,
-  has_turned_radio_off: Bool = false,
-  // Whether this network is the first since the radio was turned off.
-  is_patient: Bool = false,
-  // A step that gets no teardown before this deadline, however many of its tries fail.
-  spared_step: Try? = none,
+  patience: Patience = :usual,
   pub readonly search_ends: MonotonicTime? = none,
   backoff: Backoff = Backoff.new(),
   // What the backoff would be if only the data service's setbacks counted.
@@ -84,20 +75,7 @@ pub fn NetworkRecovery.note_open_failed(edit self) -> Duration {
 
 pub fn NetworkRecovery.note_trying(edit self, command: Command, deadline: MonotonicTime) {
   if @current_try?.command != command { @current_try = Try { command, deadline } }
-
-  // Counting from the first try's deadline leaves the modem time to pass the news on.
-  if @is_patient and @spared_step?.command != command {
-    @spared_step = Try { command, deadline: deadline + slowest_network }
-  }
-}
-
-fn NetworkRecovery.is_sparing(self, command: Command, now: MonotonicTime) -> Bool {
-  @spared_step is some(step) and step.command == command and now < step.deadline
-}
-
-// The step has worked or been canceled, so its next try is a first one.
-fn NetworkRecovery.stop_sparing(edit self, command: Command) {
-  if @spared_step?.command == command { @spared_step = none }
+  @patience.note_trying(command, deadline)
 }
 
 // A command that keeps being interrupted never times out, so its try has to fail here. Failing it
@@ -133,7 +111,7 @@ pub fn NetworkRecovery.note_closed(edit self) {
 pub fn NetworkRecovery.forget_session_failures(edit self) {
   if @teardown?.blames_station == true { @teardown = none }
   if @current_try?.command == :open { @current_try = none }
-  @stop_sparing(:open)
+  @patience.note_step_over(:open)
   @session_failures = 0
   @has_tried_reattaching = false
   @backoff = @data_backoff
@@ -141,7 +119,7 @@ pub fn NetworkRecovery.forget_session_failures(edit self) {
 
 pub fn NetworkRecovery.note_attached(edit self) {
   @attach_failures = 0
-  @stop_sparing(:attach)
+  @patience.note_step_over(:attach)
 }
 
 // The last try has worked, even if it had timed out, so a teardown takes another failure. The
@@ -149,18 +127,18 @@ pub fn NetworkRecovery.note_attached(edit self) {
 pub fn NetworkRecovery.note_opened(edit self) {
   @session_failures = min(@session_failures, failures_per_teardown - 1)
   @current_try = none
-  @stop_sparing(:open)
+  @patience.note_step_over(:open)
 }
 
 pub fn NetworkRecovery.note_data_missing(edit self, now: MonotonicTime) {
   @session_failures = 0
-  if @attach_failures < failures_per_teardown or @is_sparing(:attach, now) { return }
+  if @attach_failures < failures_per_teardown or @patience.spares(:attach, now) { return }
   @attach_failures = 0
   @teardown = :failed_attaching
 }
 
 pub fn NetworkRecovery.note_session_missing(edit self, now: MonotonicTime) {
-  if @session_failures < failures_per_teardown or @is_sparing(:open, now) { return }
+  if @session_failures < failures_per_teardown or @patience.spares(:open, now) { return }
   @session_failures = 0
   @teardown = if @has_tried_reattaching { :failed_sessions_after_detach } else { :failed_sessions }
   @has_tried_reattaching = not @has_tried_reattaching
@@ -181,13 +159,13 @@ pub fn NetworkRecovery.note_new_network(edit self) {
   teardown = if @teardown is some(:stall | :unconfirmed_close) { @teardown } else { none }
   self = NetworkRecovery {
     teardown,
-    is_patient: @has_turned_radio_off,
+    patience: @patience.for_next_network(),
     backoff: @backoff,
     data_backoff: @data_backoff,
   }
 }
 
-pub fn NetworkRecovery.note_radio_off(edit self) { @has_turned_radio_off = true }
+pub fn NetworkRecovery.note_radio_off(edit self) { @patience = :promised }
 
 pub fn NetworkRecovery.note_torn_down(edit self) {
   @teardown = none

@@ -479,7 +479,7 @@ spec fn is_ladder_sound(session: Session, is_owed_a_try: Bool) -> Bool {
   session.is_consistent()
     and session.task is not :send(:close | :detach | :radio_off)
     and (network.teardown is none or in_hand is none | some(:sync | :close | :detach | :radio_off))
-    and (if in_hand is some(:ask_session | :open) { network.attach_failures == 0 })
+    and (if in_hand is some(:ask_session | :open) { network.data.failures == 0 })
     and (if awaited is some(:attach | :open) and network.current_try is some(current) {
       current.command == awaited
     })
@@ -487,8 +487,8 @@ spec fn is_ladder_sound(session: Session, is_owed_a_try: Bool) -> Bool {
     and (if is_owed_a_try {
       session.has_network
         and network.teardown is none | some(:stall | :unconfirmed_close)
-        and network.attach_failures + Int(awaited is some(:attach)) < 3
-        and network.session_failures + Int(awaited is some(:open)) < 3
+        and network.data.failures + Int(awaited is some(:attach)) < 3
+        and network.session.failures + Int(awaited is some(:open)) < 3
         and (if in_hand is some(:radio_on) { network.search_ends is none })
     })
 }

@@ -15,7 +15,7 @@ test "every third failure to open takes down a lower stage" {
   ]
 
   for (delay, teardown) in expected {
-    expect recovery.note_open_failed() == delay and recovery.teardown is none
+    expect recovery.note_session_failed() == delay and recovery.teardown is none
     recovery.note_session_missing(at(0s))
     expect recovery.teardown == teardown
     recovery.note_torn_down()
@@ -33,9 +33,9 @@ test "three failures to attach take down the radio, unless it attached after all
 
 test "other setbacks take nothing down" {
   var recovery = NetworkRecovery.new()
-  for _ in 0..20 { _ = recovery.note_setback() }
+  for _ in 0..20 { _ = recovery.note_session_setback() }
   recovery.note_session_missing(at(0s))
-  expect recovery.note_setback() == 30s and recovery.teardown is none
+  expect recovery.note_session_setback() == 30s and recovery.teardown is none
 }
 
 test "a search starts afresh after ten minutes without a network" {

@@ -301,8 +301,8 @@ pub fn Session.receive_reply(edit self, tag: Tag, reply: Reply, now: MonotonicTi
       @set_up(:open, :opening, now)
     }
     (:ask_session, :session_open(true)) | (:open, :ok) => @session_is_open(now)
-    (:open, :failed) => @wait(:open_failed, @network.note_open_failed(), now)
-    (:open, :refused) => @wait(:refused, @network.note_setback(), now)
+    (:open, :failed) => @wait(:open_failed, @network.note_session_failed(), now)
+    (:open, :refused) => @wait(:refused, @network.note_session_setback(), now)
 
     // ERROR, or a reply that doesn't fit its command.
     (:ask_session | :open, _) => @session_error(now)
@@ -362,7 +362,7 @@ fn Session.leave_station(edit self, request: Request, now: MonotonicTime) {
   if @link is :in_use { @link = :left }
   if @status is :online | :opening { @change_status(:hanging_up, now) }
   @uptime.end()
-  @network.forget_session_failures()
+  @network.forget_station()
 
   // A question that has been asked isn't given up, since its silence may show a hung modem.
   match @task {
@@ -523,7 +523,7 @@ fn Session.lose_session(edit self, trouble: Trouble, now: MonotonicTime) {
   delay = match trouble {
     :stalled => @network.note_stall()
     :detached => @network.note_data_setback()
-    else => @network.note_setback()
+    else => @network.note_session_setback()
   }
 
   @wait(trouble, delay, now)
@@ -536,7 +536,7 @@ fn Session.is_awaiting_network(self) -> Bool {
 fn Session.timed_out(edit self, command: Command, now: MonotonicTime) {
   match command {
     :attach => @wait(:attach_failed, @network.note_attach_failed(), now)
-    :open => @wait(:open_failed, @network.note_open_failed(), now)
+    :open => @wait(:open_failed, @network.note_session_failed(), now)
     else => @fault(:modem_silent, now)
   }
 }

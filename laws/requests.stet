@@ -203,7 +203,7 @@ pub fn a_request_leaves_the_lower_stages_alone(
   claim identical(session.modem, before.modem) and identical(session.exchange, before.exchange)
   claim session.task == before.task and session.due == before.due
   claim session.network.search_ends == before.network.search_ends
-  claim session.network.attach_failures == before.network.attach_failures
+  claim session.network.data.failures == before.network.data.failures
   claim if before.network.current_try?.command == :attach {
     session.network.current_try == before.network.current_try
   }

@@ -202,7 +202,7 @@ fn Session.do_task(edit self, now: MonotonicTime) -> Order? {
     :let_run => {
       @forget_network()  // A report may have been on its way when the modem was stopped.
       if @status is :switched_off { @status = :starting }
-      @wait_for_start(now)
+      @schedule_check_after_boot(now)
       :set_pins(Pins { power: true, reset: false })
     }
     :restart => {
@@ -210,13 +210,13 @@ fn Session.do_task(edit self, now: MonotonicTime) -> Order? {
 
       // There's no reply to await.
       tag = @exchange.start(:restart, now)
-      @wait_for_start(now)
+      @schedule_check_after_boot(now)
       :send(tag, :restart)
     }
-    :check => @start(@first_command_of_check(), now)
+    :check => @send(@first_command_of_check(), now)
     // CLOSE cuts into a check, unless that would put off a try to attach.
-    :send(command) if @link is :left and command is not :attach => @start(:close, now)
-    :send(command) => @start(command, now)
+    :send(command) if @link is :left and command is not :attach => @send(:close, now)
+    :send(command) => @send(command, now)
     :await_reply => none
   }
 }
@@ -251,7 +251,7 @@ pub fn Session.receive_reply(edit self, tag: Tag, reply: Reply, now: MonotonicTi
     (:ask_sim, :sim(:ready)) | (:unlock(_), :ok) => {
       @lock.note_unlocked()
       @tries_left = none
-      @send(:ask_network, now)
+      @schedule_command(:ask_network, now)
     }
     (:ask_sim, :sim(:locked(tries_left))) => @sim_is_locked(tries_left, now)
     (:ask_sim, :sim(:absent)) => {
@@ -261,14 +261,14 @@ pub fn Session.receive_reply(edit self, tag: Tag, reply: Reply, now: MonotonicTi
     }
     (:unlock(_), :wrong_code) => {
       @lock.note_rejected()
-      @send(:ask_sim, now)
+      @schedule_command(:ask_sim, now)
     }
 
     (:ask_network, :network(:registered)) => {
       @network.note_search_over()
-      @send(:ask_data, now)
+      @schedule_command(:ask_data, now)
     }
-    (:ask_network, :network(:off)) => @send(:radio_on, now)
+    (:ask_network, :network(:off)) => @schedule_command(:radio_on, now)
     (:ask_network, :network(:searching)) | (:radio_on, :ok) => @wait_for_network(:searching, now)
     (:ask_network, :network(:denied)) => @wait_for_network(:denied, now)
 
@@ -278,7 +278,7 @@ pub fn Session.receive_reply(edit self, tag: Tag, reply: Reply, now: MonotonicTi
     }
     (:ask_data, :attached(true)) => {
       @network.note_attached()
-      @send(:ask_session, now)
+      @schedule_command(:ask_session, now)
     }
     (:ask_data, :attached(false)) if @status is :standing_by => @lose_session(:detached, now)
     (:ask_data, :attached(false)) => {
@@ -447,7 +447,7 @@ fn Session.sim_is_locked(edit self, tries_left: Tries, now: MonotonicTime) {
   @network.note_search_over()
   if @lock.code_to_try(tries_left) is some(code) {
     @change_status(:unlocking, now)
-    @send(:unlock(code), now)
+    @schedule_command(:unlock(code), now)
   } else if tries_left == 0 {
     @wait(:sim_blocked, poll_interval, now)
   } else {
@@ -468,7 +468,7 @@ fn Session.set_up(edit self, command: Command, status: Status, now: MonotonicTim
   }
 
   @status = status
-  @send(command, now)
+  @schedule_command(command, now)
 }
 
 fn Session.wait_for_network(edit self, trouble: Trouble, now: MonotonicTime) {
@@ -597,12 +597,14 @@ fn Session.change_status(edit self, status: Status, now: MonotonicTime) {
   @status = status
 }
 
-fn Session.wait_for_start(edit self, now: MonotonicTime) {
+fn Session.schedule_check_after_boot(edit self, now: MonotonicTime) {
   @schedule(:check, now + boot_time)
   @has_just_started = true
 }
 
-fn Session.send(edit self, command: Command, now: MonotonicTime) { @schedule(:send(command), now) }
+fn Session.schedule_command(edit self, command: Command, now: MonotonicTime) {
+  @schedule(:send(command), now)
+}
 
 // Replaces the task, and stops awaiting any reply.
 fn Session.schedule(edit self, task: Task, due: MonotonicTime) {
@@ -612,7 +614,7 @@ fn Session.schedule(edit self, task: Task, due: MonotonicTime) {
   @has_just_started = false
 }
 
-fn Session.start(edit self, command: Command, now: MonotonicTime) -> Order {
+fn Session.send(edit self, command: Command, now: MonotonicTime) -> Order {
   if command is :radio_off { @forget_network() }
   if command is :open { @link = :in_use }
   if command is :close { @network.note_close_sent() }

@@ -7,6 +7,7 @@ part laws/audio, laws/lost_place, laws/late_replies, laws/coverage, laws/codes, 
 part laws/requests, laws/idle_limit, laws/crashes
 
 import ./driver/commands { Code, Command, Host }
+import ./driver/deadline { Deadline }
 import ./driver/framing { Item, Position, Reading }
 import ./driver/listening { advanced, asked, audible, told, told_one }
 import ./driver/messages { Bars, Message, Notice, Reply, Tag, Tries, full_tries, max_block_size }
@@ -151,7 +152,7 @@ pub fn a_late_reply_changes_nothing(
   claim result
 
   tag = session.exchange.last_tag
-  deadline = session.exchange.awaited?.deadline else return proof_only(true)
+  deadline = session.exchange.awaited?.deadline.time() else return proof_only(true)
   if late < deadline { return proof_only(true) }
 
   _ = session.advance(late)
@@ -188,7 +189,7 @@ fn is_modem_at_fault(session: Session, now: MonotonicTime, event: Event) -> Bool
   if session.exchange.overtaken?.got_error == true { return true }
   awaited = session.exchange.awaited else return false
   match event {
-    :advance => awaited.deadline is some(deadline)
+    :advance => awaited.deadline.time() is some(deadline)
       and now >= deadline
       and awaited.command is not :attach | :open
     :reply(tag, reply) => tag == session.exchange.last_tag and not fits(awaited.command, reply)

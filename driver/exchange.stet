@@ -3,15 +3,14 @@
 must only panic explicitly
 
 import ./commands { Command }
+import ./deadline { Deadline }
 import ./messages { Tag }
 
 // The data sheet promises an answer within a second. The rest is for audio that's ahead of it.
 const local_timeout = 2s
 pub const network_timeout = 30s
 
-// The step that returns a command may take any time, so the modem's own time to answer only begins
-// at the next one. Until then, there's no deadline.
-pub data Awaited { command: Command, deadline: MonotonicTime? }
+pub data Awaited { command: Command, deadline: Deadline }
 
 // An OPEN that was dropped for CLOSE. Its outcome no longer matters, but ERROR still shows a fault.
 pub data Overtaken { tag: Tag, deadline: MonotonicTime, got_error: Bool = false }
@@ -42,7 +41,12 @@ pub spec fn Exchange.is_over(self, tag: Int) -> Bool {
 pub fn Exchange.start(edit self, command: Command, now: MonotonicTime) -> Tag {
   claim result == @last_tag and result > old @last_tag
 
-  deadline = if waits_for_network(command) { some(now + network_timeout) } else { none }
+  deadline = if waits_for_network(command) {
+    Deadline.at(now + network_timeout)
+  } else {
+    Deadline { from_next_step: local_timeout }
+  }
+
   @awaited = Awaited { command, deadline }
   @last_tag += 1
   @last_tag
@@ -57,18 +61,18 @@ pub fn Exchange.complete(edit self, tag: Tag) -> Command? {
   @awaited.take()?.command
 }
 
-// Call this at each step. Gives up on the awaited command if its time has run out, and returns it.
+// Call this at each step, so that the modem's time for the last step's command begins.
+pub fn Exchange.begin_wait(edit self, now: MonotonicTime) {
+  if edit @awaited is some(awaited) { awaited.deadline.begin_wait(now) }
+}
+
+// Gives up on the awaited command if its time has run out, and returns it.
 pub fn Exchange.expire(edit self, now: MonotonicTime) -> Command? {
   claim if result is not none { @is_over(old @last_tag) }
 
   if @overtaken is some(overtaken) and now >= overtaken.deadline { @overtaken = none }
-  edit awaited = @awaited else return none
-  deadline = awaited.deadline else {
-    awaited.deadline = now + local_timeout
-    return none
-  }
-
-  if now < deadline { return none }
+  awaited = try @awaited
+  if not awaited.deadline.is_reached(now) { return none }
   @awaited.take()?.command
 }
 
@@ -76,7 +80,7 @@ pub fn Exchange.abandon(edit self) { @awaited = none }
 
 // Stops awaiting the command, but goes on listening for its ERROR until its deadline.
 pub fn Exchange.overtake(edit self) {
-  deadline = @awaited.take()?.deadline else return
+  deadline = @awaited.take()?.deadline.time() else return
   @overtaken = Overtaken { tag: @last_tag, deadline }
 }
 

@@ -23,6 +23,7 @@ test "the network gets longer than the modem does" {
   var exchange = Exchange.new()
   _ = exchange.start(command, at(0s))
   expect exchange.expire(at(0s)) is none
+  exchange.begin_wait(at(0s))
   expect exchange.expire(at(timeout - 1us)) is none
   expect exchange.expire(at(timeout)) == command
 }
@@ -32,6 +33,7 @@ test "the modem's time begins at the next step, and the network's doesn't wait f
   var exchange = Exchange.new()
   _ = exchange.start(command, at(0s))
   expect exchange.expire(at(10s)) is none
+  exchange.begin_wait(at(10s))
   expect exchange.expire(at(deadline - 1us)) is none
   expect exchange.expire(at(deadline)) == command
 }

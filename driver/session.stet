@@ -7,6 +7,7 @@
 must only panic explicitly
 
 import ./commands { Code, Command }
+import ./deadline { Deadline }
 import ./exchange { Exchange }
 import ./messages { Bars, Notice, Reply, Tag, Tries }
 import ./modem_recovery { ModemRecovery, Response }
@@ -62,9 +63,7 @@ pub type Session {
   pub readonly has_network: Bool = false,
   // The modem may have been left in any state, with replies to another run's tags still to come.
   pub readonly task: Task = :cut_power,
-  pub readonly due: MonotonicTime = MonotonicTime.distant_past(),
-  // Whether the last step's order was to start the modem.
-  pub readonly has_just_started: Bool = false,
+  pub readonly due: Deadline = Deadline {},
   pub readonly needs_sync: Bool = true,
   pub readonly exchange: Exchange = Exchange.new(),
   pub readonly lock: SimLock,
@@ -86,7 +85,7 @@ pub spec fn Session.is_consistent(self) -> Bool {
       @task is :check | :send(_) | :await_reply and @request is not :call
     })
     and (if @link is :cut_off { @needs_sync })
-    and (if @has_just_started { @task is :check })
+    and (if @due.time() is none { @task is :check })
     and (if @status is :switched_off {
       @task is :let_run and @link is :cut_off and @signal is none
     })
@@ -139,7 +138,7 @@ pub fn Session.call(edit self, now: MonotonicTime) {
   if @status is :standing_by {
     @change_status(:opening, now)
     @uptime.end()
-    @due = now  // The next check opens the session, so it's brought forward.
+    @due.earliest = now  // The next check opens the session, so it's brought forward.
   }
 }
 
@@ -159,25 +158,24 @@ pub inline fn Session.advance(edit self, now: MonotonicTime) -> Order? {
     tag == @exchange.last_tag
       and @exchange.awaited is some(awaited)
       and awaited.command == command
-      and (if awaited.deadline is some(deadline) { deadline >= now + 30s })
+      and (if awaited.deadline.time() is some(deadline) { deadline >= now + 30s })
   }
 
   // No command is awaited past its deadline.
   claim @exchange.is_over(old @exchange.last_tag)
     or (old @exchange.awaited is some(awaited)
-      and if awaited.deadline is some(deadline) { now < deadline })
+      and if awaited.deadline.time() is some(deadline) { now < deadline })
     or (old @exchange.overtaken is some(overtaken)
       and overtaken.tag == old @exchange.last_tag
       and now < overtaken.deadline)
 
-  // The last step may have been slow, so the modem may only now have begun to start.
-  if @has_just_started {
-    @has_just_started = false
-    @due = max(@due, now + longest_boot)
-  }
-
   if @exchange.expire(now) is some(command) { @timed_out(command, now) }
   if @has_stalled(now) { @lose_session(:stalled, now) }
+
+  // The last step's order has been carried out by now.
+  @exchange.begin_wait(now)
+  @due.begin_wait(now)
+
   if @request is :switch_off(asked_at) {
     if @status is :switched_off { return none }
     if not @may_put_off_cut(now - asked_at) { return @power_down(now) }
@@ -188,7 +186,7 @@ pub inline fn Session.advance(edit self, now: MonotonicTime) -> Order? {
     }
   }
 
-  if now < @due { none } else { @do_task(now) }
+  if @due.is_reached(now) { @do_task(now) } else { none }
 }
 
 fn Session.do_task(edit self, now: MonotonicTime) -> Order? {
@@ -323,7 +321,7 @@ pub fn Session.receive_notice(edit self, notice: Notice, now: MonotonicTime) {
     }
     :network_up => {
       @network_is_up()
-      if @task is :check and @status is :down(:searching | :denied) { @due = now }
+      if @task is :check and @status is :down(:searching | :denied) { @due.earliest = now }
     }
     :network_down => {
       @forget_network()
@@ -337,12 +335,13 @@ pub fn Session.receive_notice(edit self, notice: Notice, now: MonotonicTime) {
 pub fn Session.heard_audio(edit self, now: MonotonicTime) {
   // Audio only ever ends a stall's own wait, and leaves alone whatever a fault has called for.
   claim identical(self, Session { ..old self, uptime: @uptime, network: @network, due: @due })
-  claim @due == old @due or @status is :down(:stalled)
+  claim @due == old @due
+    or (@status is :down(:stalled) and @due == Deadline { ..old @due, earliest: now })
 
   @uptime.note_audio(now)
   if @network.teardown != :stall { return }
   @network.call_off_close()
-  if @task is :check and @status is :down(:stalled) { @due = now }
+  if @task is :check and @status is :down(:stalled) { @due.earliest = now }
 }
 
 // The parser has lost its place, and hears nothing until the modem is asked to sync.
@@ -599,7 +598,7 @@ fn Session.change_status(edit self, status: Status, now: MonotonicTime) {
 
 fn Session.schedule_check_after_boot(edit self, now: MonotonicTime) {
   @schedule(:check, now + boot_time)
-  @has_just_started = true
+  @due.from_next_step = longest_boot
 }
 
 fn Session.schedule_command(edit self, command: Command, now: MonotonicTime) {
@@ -610,8 +609,7 @@ fn Session.schedule_command(edit self, command: Command, now: MonotonicTime) {
 fn Session.schedule(edit self, task: Task, due: MonotonicTime) {
   @exchange.abandon()
   @task = task
-  @due = due
-  @has_just_started = false
+  @due = Deadline.at(due)
 }
 
 fn Session.send(edit self, command: Command, now: MonotonicTime) -> Order {

@@ -283,7 +283,8 @@ spec fn listens_for(session: Session, owed: SentCode?) -> Bool {
         and session.exchange.last_tag == sent.tag
         and session.exchange.awaited is some(awaited)
         and awaited.command == :unlock(sent.code)
-        and (if awaited.deadline is some(deadline) { deadline >= sent.deadline })
+        and (awaited.deadline.from_next_step == 2s
+          or (awaited.deadline.time() is some(deadline) and deadline >= sent.deadline))
         and if session.request is :switch_off(asked_at) { sent.deadline <= asked_at + 2s }
     }
 }

@@ -110,7 +110,10 @@ spec fn is_awaiting(session: Session, question: Question?) -> Bool {
     and asked.tag == session.exchange.last_tag
     and asked.command == awaited.command
     and (asked.command is :attach | :open
-      or awaited.deadline == asked.written_by.map(time => time + 2s))
+      or awaited.deadline == match asked.written_by {
+        none => Deadline { from_next_step: 2s }
+        some(time) => Deadline.at(time + 2s)
+      })
 }
 
 proof fn news_of_coverage_is_harmless(

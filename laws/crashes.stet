@@ -84,7 +84,9 @@ spec fn is_remedy_due(session: Session) -> Bool {
 
 spec fn counts(session: Session, crashes: Crashes) -> Bool {
   session.is_consistent()
-    and (if crashes.owed_from is some(from) { is_remedy_due(session) and session.due == from })
+    and (if crashes.owed_from is some(from) {
+      is_remedy_due(session) and session.due.time() == from
+    })
     and if is_remedy_due(session) {
       session.modem.earlier_crash is none and session.modem.latest_crash is none
     } else {

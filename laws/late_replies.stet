@@ -21,7 +21,7 @@ pub fn a_keeper_ignores_late_replies(
   claim result
 
   tag = keeper.session.exchange.last_tag
-  deadline = keeper.session.exchange.awaited?.deadline else return proof_only(true)
+  deadline = keeper.session.exchange.awaited?.deadline.time() else return proof_only(true)
   if late < deadline { return proof_only(true) }
 
   proof news_starts_no_command(keeper.session, keeper.reading(late, received_late).items, late)

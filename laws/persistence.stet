@@ -88,32 +88,34 @@ spec fn is_ready_by(session: Session, time: MonotonicTime) -> Bool {
   session.is_consistent()
     and session.status is not :online | :switched_off
     and session.task is not :await_reply
-    and not session.has_just_started
-    and session.due <= time
+    and session.due.is_reached(time)
 }
 
 // Whether each wait has begun, as it has by the step after its order.
 spec fn is_timed(session: Session) -> Bool {
-  not session.has_just_started
-    and if session.exchange.awaited is some(awaited) { awaited.deadline is not none }
+  session.due.time() is not none
+    and if session.exchange.awaited is some(awaited) { awaited.deadline.time() is not none }
 }
 
 proof fn a_quiet_step_leaves_a_short_wait(session: Session, now: MonotonicTime) {
   require is_persisting(session, now), is_timed(session)
-  require if session.status is :online | :switched_off { session.due <= now }
-  require if session.exchange.awaited?.deadline is some(deadline) { deadline <= now }
+  require if session.status is :online | :switched_off { session.due.is_reached(now) }
+  require if session.exchange.awaited?.deadline.time() is some(deadline) { deadline <= now }
 
   claim if advanced(session, now) returns (next, order) {
     order is not none or is_off_as_asked(session) or is_ready_by(next, now + 30s)
   }
 }
 
+spec fn is_near(deadline: Deadline, latest: MonotonicTime) -> Bool {
+  deadline.earliest <= latest + 30s and if deadline.from_next_step is some(wait) { wait <= 30s }
+}
+
 spec fn is_persisting(session: Session, latest: MonotonicTime) -> Bool {
   session.is_consistent()
-    and session.due <= latest + 30s
+    and is_near(session.due, latest)
     and (if session.task is :await_reply {
-      session.exchange.awaited is some(awaited)
-        and if awaited.deadline is some(deadline) { deadline <= latest + 30s }
+      session.exchange.awaited is some(awaited) and is_near(awaited.deadline, latest)
     })
     and (if session.needs_sync {
       session.task is not :send(_) and session.exchange.awaited?.command is none | some(:sync)

@@ -171,7 +171,7 @@ spec fn follows(session: Session, switch: Switch) -> Bool {
     and shows(session, switch)
     and switch.asked_at
       == (if session.request is :switch_off(asked_at) { some(asked_at) } else { none })
-    and (if switch.cut_at is some(cut_at) { session.due == cut_at + 1s })
+    and (if switch.cut_at is some(cut_at) { session.due.time() == cut_at + 1s })
 }
 
 proof fn an_event_follows_the_switch(

@@ -6,6 +6,8 @@
 
 must only panic explicitly
 
+part session/switching_off
+
 import ./commands { Code, Command }
 import ./deadline { Deadline }
 import ./exchange { Exchange }
@@ -22,9 +24,6 @@ const reset_time = 200ms
 // The data sheet allows the first, and a new start is given the second.
 const longest_boot = 3s
 const boot_time = 4s
-
-// Switching off waits this long at most. That leaves a slow program a second to cut the power.
-const closing_time = 4s
 
 // How often to ask about what's up, or about something that the driver can only wait for.
 const poll_interval = 5s
@@ -176,16 +175,13 @@ pub inline fn Session.advance(edit self, now: MonotonicTime) -> Order? {
   @exchange.begin_wait(now)
   @due.begin_wait(now)
 
-  if @request is :switch_off(asked_at) {
-    if @status is :switched_off { return none }
-    if not @may_put_off_cut(now - asked_at) { return @power_down(now) }
-    if @is_holding_up_close(now - asked_at) {
-      // A check that had got as far as attaching mustn't leave earlier faults standing.
-      if @status is :attaching { @modem.note_healthy_below_session(now) }
-      @schedule(:check, now)
-    }
+  match @request {
+    :switch_off(asked_at) => @advance_switching_off(now - asked_at, now)
+    :call | :hang_up => @do_task_if_due(now)
   }
+}
 
+inline fn Session.do_task_if_due(edit self, now: MonotonicTime) -> Order? {
   if @due.is_reached(now) { @do_task(now) } else { none }
 }
 
@@ -373,38 +369,6 @@ fn Session.leave_station(edit self, request: Request, now: MonotonicTime) {
   }
 
   @schedule(:check, now)
-}
-
-fn Session.troubled_stage(self) -> Stage? {
-  if @status is :down(trouble) { trouble.stage } else { none }
-}
-
-// Whether switching off should go on waiting, for CLOSE or for an answer that the record may need.
-// A remedy that's due ends the wait.
-fn Session.may_put_off_cut(self, waited: Duration) -> Bool {
-  may_still_close = @link is :left and @task is :check | :send(_) | :await_reply
-  waited < closing_time and (may_still_close or @exchange.awaited?.command is some(:unlock(_)))
-}
-
-// Whether switching off should drop the task for CLOSE. A modem that may be starting is given time
-// to, since its silence would count against it if the program then changed its mind.
-fn Session.is_holding_up_close(self, waited: Duration) -> Bool {
-  match @task {
-    :check => @troubled_stage() != :modem or waited >= longest_boot
-    :send(_) => true
-    else => @is_awaiting_network()
-  }
-}
-
-// The modem's next start is left ready, and `advance` holds it back until it's wanted.
-fn Session.power_down(edit self, now: MonotonicTime) -> Order {
-  @status = :switched_off
-  @link = :cut_off
-  @needs_sync = true
-  _ = @exchange.settle_overtaken()
-  @modem = ModemRecovery.new()
-  @network = NetworkRecovery.new()
-  @cut_power(now)
 }
 
 fn Session.cut_power(edit self, now: MonotonicTime) -> Order {
@@ -623,4 +587,8 @@ fn Session.send(edit self, command: Command, now: MonotonicTime) -> Order {
 
   @task = :await_reply
   :send(@exchange.start(command, now), command)
+}
+
+fn Session.troubled_stage(self) -> Stage? {
+  if @status is :down(trouble) { trouble.stage } else { none }
 }

@@ -127,14 +127,11 @@ pub fn Keeper.step(edit self, now: MonotonicTime, received: [u8], play: fn([u8])
   claim @played == old @played + audible(old @session, reading.items, now)
   claim if @idle_timer.limit is not none {
     @idle_timer.started == (old @idle_timer.started else now)
-      and @idle_timer.last_tick == now
+      and @idle_timer.last_step == now
       and @idle_timer.paused == (old self).paused_by(now)
   }
 
-  // The time since the last step was spent in the status that this one finds.
-  if @idle_timer.limit is not none and @session.may_await_coverage() {
-    @idle_timer.stand_still(now)
-  }
+  found = @session.status
 
   // The input comes first, so that a program that calls late doesn't make the modem look silent.
   if not received.is_empty() {
@@ -144,7 +141,7 @@ pub fn Keeper.step(edit self, now: MonotonicTime, received: [u8], play: fn([u8])
     @report_line_error(now)
   }
 
-  if @idle_timer.tick(now) and @session.is_idle() { @switch_off(now) }
+  if @idle_timer.step(now, found, @session) { @switch_off(now) }
 
   match @session.advance(now) else return :nothing {
     :set_pins(pins) => :set_pins(pins)
@@ -173,13 +170,14 @@ internal spec fn Keeper.informed(self, now: MonotonicTime, items: [Item]) -> Ses
   heard = told(@session, items, now)
   is_due = @idle_timer.limit is some(limit)
     and now - (@idle_timer.started else now) - @paused_by(now) >= limit
-  if is_due and heard.is_idle() { asked(heard, :switch_off(now), now) } else { heard }
+  if is_due and idle_timer.is_idle(heard) { asked(heard, :switch_off(now), now) } else { heard }
 }
 
 // How long the idle count has stood still by a step at this time.
 internal spec fn Keeper.paused_by(self, now: MonotonicTime) -> Duration {
-  gap = max(now - (@idle_timer.last_tick else now), 0s)
-  @idle_timer.paused + if @session.may_await_coverage() { gap } else { 0s }
+  gap = max(now - (@idle_timer.last_step else now), 0s)
+  is_waiting = idle_timer.may_await_coverage(@session.request, @session.status)
+  @idle_timer.paused + if is_waiting { gap } else { 0s }
 }
 
 // What the modem takes an action for.

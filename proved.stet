@@ -9,6 +9,7 @@ part laws/requests, laws/idle_limit, laws/crashes
 import ./driver/commands { Code, Command, Host }
 import ./driver/deadline { Deadline }
 import ./driver/framing { Item, Position, Reading }
+import ./driver/idle_timer
 import ./driver/listening { advanced, asked, audible, told, told_one }
 import ./driver/messages { Bars, Message, Notice, Reply, Tag, Tries, full_tries, max_block_size }
 import ./driver/modem_recovery { Remedy }

@@ -116,21 +116,6 @@ pub fn Session.new(
 // Whether a station is wanted, and no other can be on the line. Audio is only played while it is.
 pub fn Session.is_on_call(self) -> Bool { @request is :call and @link is :closed | :in_use }
 
-// Whether the idle limit may switch the box off. A call that has dropped has to come back by
-// itself, and poor coverage alone mustn't cut the power, so those are spared.
-pub fn Session.is_idle(self) -> Bool {
-  match @request {
-    :call => not @has_been_online and not @may_await_coverage()
-    :hang_up => true
-    :switch_off(_) => false
-  }
-}
-
-// Whether there's a call, and coverage could be all that it's waiting for.
-pub fn Session.may_await_coverage(self) -> Bool {
-  @request is :call and status.may_await_coverage(@status)
-}
-
 // Calls a station other than the one that's wanted, if any is. The keeper knows which.
 pub fn Session.call(edit self, now: MonotonicTime) {
   @leave_station(:call, now)

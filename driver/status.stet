@@ -34,14 +34,6 @@ pub type Status =
   | switched_off
   | down(Trouble)
 
-// Whether coverage could be all that a call is waiting for. Damage on the line hides the status
-// that it interrupted.
-pub table may_await_coverage(status: Status) -> Bool {
-  :attaching or :opening => true
-  :down(:searching | :attach_failed | :detached | :open_failed | :line_damaged) => true
-  _                      => false
-}
-
 Status is Shown {
   fn text(self) -> Text {
     match self {

@@ -113,7 +113,7 @@ pub fn only_an_idle_box_switches_itself_off(
 spec fn keeps_count(keeper: Keeper, idleness: Idleness) -> Bool {
   timer = keeper.idle_timer
   timer.started == idleness.count_began
-    and timer.last_tick == idleness.last_seen
+    and timer.last_step == idleness.last_seen
     and timer.paused == idleness.waited
     and idleness.waited >= 0s
     and (if idleness.count_began is none { idleness.last_seen is none })
@@ -174,7 +174,7 @@ pub fn coverage_never_makes_a_call_idle(edit session: Session, history: History)
     _ = play(edit session, now, event)
   }
 
-  not session.is_idle()
+  not idle_timer.is_idle(session)
 }
 
 fn is_turned_away(event: Event) -> Bool {
@@ -182,7 +182,7 @@ fn is_turned_away(event: Event) -> Bool {
 }
 
 spec fn is_still_calling(session: Session) -> Bool {
-  session.is_consistent() and session.request is :call and not session.is_idle()
+  session.is_consistent() and session.request is :call and not idle_timer.is_idle(session)
 }
 
 proof fn an_event_keeps_it_calling(session: Session, event: Event, now: MonotonicTime) {

@@ -45,8 +45,7 @@ pub data Settings {
   idle_limit: Duration? = none,
 }
 
-// `unlock_code` also covers the record of rejected codes. A case of its own would break the
-// programs that match on all of these.
+// The first setting that's bad. A damaged `saved_record` fails with `unlock_code` too.
 pub type BadSetting = apn | host | port | unlock_code | audio_timeout | idle_limit
 
 BadSetting is Shown {
@@ -148,46 +147,6 @@ pub fn Keeper.step(edit self, now: MonotonicTime, received: [u8], play: fn([u8])
     :send(tag, command) => {
       proof wording.a_command_reads_back(tag, command, @destination)
       :write(commands.command_line(tag, command, @destination))
-    }
-  }
-}
-
-// What a step finds on the line, whatever the status is.
-internal spec fn Keeper.reading(self, now: MonotonicTime, received: [u8]) -> Reading {
-  if @has_paused(now, received) {
-    framing.damaged()
-  } else {
-    framing.read(@parser.position(), received)
-  }
-}
-
-internal spec fn Keeper.has_paused(self, now: MonotonicTime, received: [u8]) -> Bool {
-  received.is_empty() and framing.is_inside_frame(@parser.position()) and now - @last_heard >= 500ms
-}
-
-// The session once a step has told it of these items, and has switched off if it's time to.
-internal spec fn Keeper.informed(self, now: MonotonicTime, items: [Item]) -> Session {
-  heard = told(@session, items, now)
-  is_due = @idle_timer.limit is some(limit)
-    and now - (@idle_timer.started else now) - @paused_by(now) >= limit
-  if is_due and idle_timer.is_idle(heard) { asked(heard, :switch_off(now), now) } else { heard }
-}
-
-// How long the idle count has stood still by a step at this time.
-internal spec fn Keeper.paused_by(self, now: MonotonicTime) -> Duration {
-  gap = max(now - (@idle_timer.last_step else now), 0s)
-  is_waiting = idle_timer.may_await_coverage(@session.request, @session.status)
-  @idle_timer.paused + if is_waiting { gap } else { 0s }
-}
-
-// What the modem takes an action for.
-internal spec fn order_in(action: Action) -> Order? {
-  match action {
-    :nothing => none
-    :set_pins(pins) => :set_pins(pins)
-    :write(line) => {
-      (tag, command) = try wording.read_command(line.bytes())
-      :send(tag, command)
     }
   }
 }
@@ -331,5 +290,47 @@ fn Keeper.receive(edit self, received: [u8], now: MonotonicTime, play: fn([u8]))
     }
 
     rest = rest[size..]
+  }
+}
+
+// The terms that the claims above use. None of them is built.
+
+// What a step finds on the line, whatever the status is.
+internal spec fn Keeper.reading(self, now: MonotonicTime, received: [u8]) -> Reading {
+  if @has_paused(now, received) {
+    framing.damaged()
+  } else {
+    framing.read(@parser.position(), received)
+  }
+}
+
+internal spec fn Keeper.has_paused(self, now: MonotonicTime, received: [u8]) -> Bool {
+  received.is_empty() and framing.is_inside_frame(@parser.position()) and now - @last_heard >= 500ms
+}
+
+// The session once a step has told it of these items, and has switched off if it's time to.
+internal spec fn Keeper.informed(self, now: MonotonicTime, items: [Item]) -> Session {
+  heard = told(@session, items, now)
+  is_due = @idle_timer.limit is some(limit)
+    and now - (@idle_timer.started else now) - @paused_by(now) >= limit
+  if is_due and idle_timer.is_idle(heard) { asked(heard, :switch_off(now), now) } else { heard }
+}
+
+// How long the idle count has stood still by a step at this time.
+internal spec fn Keeper.paused_by(self, now: MonotonicTime) -> Duration {
+  gap = max(now - (@idle_timer.last_step else now), 0s)
+  is_waiting = idle_timer.may_await_coverage(@session.request, @session.status)
+  @idle_timer.paused + if is_waiting { gap } else { 0s }
+}
+
+// What the modem takes an action for.
+internal spec fn order_in(action: Action) -> Order? {
+  match action {
+    :nothing => none
+    :set_pins(pins) => :set_pins(pins)
+    :write(line) => {
+      (tag, command) = try wording.read_command(line.bytes())
+      :send(tag, command)
+    }
   }
 }

@@ -3,7 +3,7 @@
 // The count runs from the first step, or from the latest call or hang-up. It stands still while a
 // call may just lack coverage. Once it has reached the limit, a box that's idle is switched off.
 
-must not panic
+must only panic explicitly
 
 import ./session { Request, Session }
 import ./status { Status }

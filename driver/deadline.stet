@@ -16,14 +16,11 @@ pub fn Deadline.at(time: MonotonicTime) -> Deadline { Deadline { earliest: time 
 // Call this at each step.
 pub fn Deadline.begin_wait(edit self, now: MonotonicTime) {
   wait = @from_next_step else return
-  self = Deadline.at(max(@earliest, now + wait))
+  @earliest = max(@earliest, now + wait)
+  @from_next_step = none
 }
 
 // This is none until the wait has begun.
 pub fn Deadline.time(self) -> MonotonicTime? {
   if @from_next_step is none { @earliest } else { none }
-}
-
-pub fn Deadline.is_reached(self, now: MonotonicTime) -> Bool {
-  @from_next_step is none and now >= @earliest
 }

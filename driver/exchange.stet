@@ -61,6 +61,9 @@ pub fn Exchange.complete(edit self, tag: Tag) -> Command? {
   @awaited.take()?.command
 }
 
+// Whether any reply could still matter.
+pub fn Exchange.is_listening(self) -> Bool { @awaited is not none or @overtaken is not none }
+
 // Call this at each step, so that the modem's time for the last step's command begins.
 pub fn Exchange.begin_wait(edit self, now: MonotonicTime) {
   if edit @awaited is some(awaited) { awaited.deadline.begin_wait(now) }
@@ -71,9 +74,12 @@ pub fn Exchange.expire(edit self, now: MonotonicTime) -> Command? {
   claim if result is not none { @is_over(old @last_tag) }
 
   if @overtaken is some(overtaken) and now >= overtaken.deadline { @overtaken = none }
-  awaited = try @awaited
-  if not awaited.deadline.is_reached(now) { return none }
-  @awaited.take()?.command
+  if now < (try @awaited?.deadline.time()) { return none }
+
+  // `take` would copy the deadline at each step, which is measurably slower.
+  command = @awaited?.command
+  @abandon()
+  command
 }
 
 pub fn Exchange.abandon(edit self) { @awaited = none }

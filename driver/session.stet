@@ -153,21 +153,21 @@ pub inline fn Session.advance(edit self, now: MonotonicTime) -> Order? {
       and overtaken.tag == old @exchange.last_tag
       and now < overtaken.deadline)
 
-  if @exchange.expire(now) is some(command) { @timed_out(command, now) }
-  if @has_stalled(now) { @lose_session(:stalled, now) }
-
-  // The last step's order has been carried out by now.
-  @exchange.begin_wait(now)
-  @due.begin_wait(now)
-
-  match @request {
-    :switch_off(asked_at) => @advance_switching_off(now - asked_at, now)
-    :call | :hang_up => @do_task_if_due(now)
+  // The last step's order has been carried out by now, so the modem's time for it begins.
+  if @exchange.is_listening() {
+    if @exchange.expire(now) is some(command) { @timed_out(command, now) }
+    @exchange.begin_wait(now)
   }
+
+  @due.begin_wait(now)
+  if @has_stalled(now) { @lose_session(:stalled, now) }
+  if @request is :switch_off(asked_at) { return @advance_switching_off(now - asked_at, now) }
+  @do_task_if_due(now)
 }
 
+// An awaited reply is looked for here only to save its steps a call.
 inline fn Session.do_task_if_due(edit self, now: MonotonicTime) -> Order? {
-  if @due.is_reached(now) { @do_task(now) } else { none }
+  if now < @due.earliest or @task is :await_reply { none } else { @do_task(now) }
 }
 
 fn Session.do_task(edit self, now: MonotonicTime) -> Order? {

@@ -88,7 +88,8 @@ spec fn is_ready_by(session: Session, time: MonotonicTime) -> Bool {
   session.is_consistent()
     and session.status is not :online | :switched_off
     and session.task is not :await_reply
-    and session.due.is_reached(time)
+    and session.due.time() is some(due)
+    and due <= time
 }
 
 // Whether each wait has begun, as it has by the step after its order.
@@ -99,7 +100,7 @@ spec fn is_timed(session: Session) -> Bool {
 
 proof fn a_quiet_step_leaves_a_short_wait(session: Session, now: MonotonicTime) {
   require is_persisting(session, now), is_timed(session)
-  require if session.status is :online | :switched_off { session.due.is_reached(now) }
+  require if session.status is :online | :switched_off { session.due.earliest <= now }
   require if session.exchange.awaited?.deadline.time() is some(deadline) { deadline <= now }
 
   claim if advanced(session, now) returns (next, order) {

@@ -6,7 +6,8 @@ part of session
 const closing_time = 4s
 
 // Takes the place of the usual work while the request stands. `waited` is how long it has stood.
-fn Session.advance_switching_off(edit self, waited: Duration, now: MonotonicTime) -> Order? {
+// It's inline since a box may stay off for many steps.
+inline fn Session.advance_switching_off(edit self, waited: Duration, now: MonotonicTime) -> Order? {
   if @status is :switched_off { return none }
   if not @may_put_off_cut(waited) { return @power_down(now) }
   if @is_holding_up_close(waited) {

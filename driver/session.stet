@@ -6,7 +6,7 @@
 
 must only panic explicitly
 
-part session/switching_off
+part session/check, session/signal, session/requests, session/switching_off
 
 import ./commands { Code, Command }
 import ./deadline { Deadline }
@@ -45,8 +45,6 @@ pub type Request = call | hang_up | switch_off(MonotonicTime)
 // Whether a session may be open, or may yet open. One that's `left` has to be closed. One that's
 // `cut_off` went with the power, but its audio may be on the line until the modem has next synced.
 pub type Link = closed | in_use | left | cut_off
-
-type NetworkNews = up | down | nothing
 
 pub type Session {
   pub readonly status: Status = :starting,
@@ -111,27 +109,6 @@ pub fn Session.new(
   take rejected: List<Code> = [],
 ) -> Session {
   Session { lock: SimLock.new(code, rejected), audio_timeout }
-}
-
-// Whether a station is wanted, and no other can be on the line. Audio is only played while it is.
-pub fn Session.is_on_call(self) -> Bool { @request is :call and @link is :closed | :in_use }
-
-// Calls a station other than the one that's wanted, if any is. The keeper knows which.
-pub fn Session.call(edit self, now: MonotonicTime) {
-  @leave_station(:call, now)
-  if @status is :standing_by {
-    @change_status(:opening, now)
-    @uptime.end()
-    @due.earliest = now  // The next check opens the session, so it's brought forward.
-  }
-}
-
-pub fn Session.hang_up(edit self, now: MonotonicTime) {
-  if @request is not :hang_up { @leave_station(:hang_up, now) }
-}
-
-pub fn Session.switch_off(edit self, now: MonotonicTime) {
-  if @request is not :switch_off(_) { @leave_station(:switch_off(now), now) }
 }
 
 // Notices timeouts, and returns the order that's due, if there is one. It's inline since most steps
@@ -200,95 +177,6 @@ fn Session.do_task(edit self, now: MonotonicTime) -> Order? {
   }
 }
 
-pub fn Session.receive_reply(edit self, tag: Tag, reply: Reply, now: MonotonicTime) {
-  if reply is :error { @exchange.note_error(tag) }
-  command = @exchange.complete(tag) else return
-  match network_news(command, reply) {
-    :up => @network_is_up()
-    :down => if @has_network { @forget_network() }
-    :nothing => {}
-  }
-
-  match (command, reply) {
-    (:sync, :ok) => {
-      @needs_sync = false
-      if @link is :cut_off { @link = :closed }
-      @schedule(:check, now)
-    }
-    (:close, :ok) => @session_is_closed(now)
-    (:detach | :radio_off, :ok) => {
-      if command is :radio_off {
-        // A report that came ahead of this reply was made while the radio was still on.
-        @forget_network()
-        @network.note_radio_off()
-      }
-
-      @network.note_torn_down()
-      @schedule(:check, now)
-    }
-
-    (:ask_sim, :sim(:ready)) | (:unlock(_), :ok) => {
-      @lock.note_unlocked()
-      @tries_left = none
-      @schedule_command(:ask_network, now)
-    }
-    (:ask_sim, :sim(:locked(tries_left))) => @sim_is_locked(tries_left, now)
-    (:ask_sim, :sim(:absent)) => {
-      @tries_left = none
-      @network.note_search_over()
-      @wait(:no_sim, poll_interval, now)
-    }
-    (:unlock(_), :wrong_code) => {
-      @lock.note_rejected()
-      @schedule_command(:ask_sim, now)
-    }
-
-    (:ask_network, :network(:registered)) => {
-      @network.note_search_over()
-      @schedule_command(:ask_data, now)
-    }
-    (:ask_network, :network(:off)) => @schedule_command(:radio_on, now)
-    (:ask_network, :network(:searching)) | (:radio_on, :ok) => @wait_for_network(:searching, now)
-    (:ask_network, :network(:denied)) => @wait_for_network(:denied, now)
-
-    (:ask_data, :attached(true)) | (:attach, :ok) if not @is_on_call() => {
-      @network.note_attached()
-      @end_check_at_data(now)
-    }
-    (:ask_data, :attached(true)) => {
-      @network.note_attached()
-      @schedule_command(:ask_session, now)
-    }
-    (:ask_data, :attached(false)) if @status is :standing_by => @lose_session(:detached, now)
-    (:ask_data, :attached(false)) => {
-      @network.note_data_missing(now)
-      @set_up(:attach, :attaching, now)
-    }
-    (:attach, :ok) => {
-      @network.note_attached()
-      @set_up(:open, :opening, now)
-    }
-    (:attach, :failed) => @wait(:attach_failed, @network.note_attach_failed(), now)
-
-    (:ask_session, :session_open(is_open)) if not @is_on_call() => {
-      if is_open { @link = :left }
-      @end_check_at_data(now)
-    }
-    (:ask_session, :session_open(false)) if @status is :online => @lose_session(:dropped, now)
-    (:ask_session, :session_open(false)) => {
-      @network.note_session_missing(now)
-      @set_up(:open, :opening, now)
-    }
-    (:ask_session, :session_open(true)) | (:open, :ok) => @session_is_open(now)
-    (:open, :failed) => @wait(:open_failed, @network.note_session_failed(), now)
-    (:open, :refused) => @wait(:refused, @network.note_session_setback(), now)
-
-    // ERROR, or a reply that doesn't fit its command.
-    (:ask_session | :open, _) => @session_error(now)
-    else => @fault(:modem_error, now)
-  }
-}
-
 // Apart from what it says of the signal, a notice only brings a check forward. A check that's under
 // way carries on, since its next question or step will run into the same loss.
 pub fn Session.receive_notice(edit self, notice: Notice, now: MonotonicTime) {
@@ -335,88 +223,10 @@ pub fn Session.line_damaged(edit self, now: MonotonicTime) {
 
 pub fn Session.enter_code(edit self, code: Code) fails CodeRefused { @lock.enter(code) }
 
-// Only what concerns the session is cut short, so that no request disturbs a lower stage's remedy.
-fn Session.leave_station(edit self, request: Request, now: MonotonicTime) {
-  @request = request
-  @has_been_online = false
-  if @link is :in_use { @link = :left }
-  if @status is :online | :opening { @change_status(:hanging_up, now) }
-  @uptime.end()
-  @network.forget_station()
-
-  // A question that has been asked isn't given up, since its silence may show a hung modem.
-  match @task {
-    :check if @troubled_stage() == :session => {}
-    :send(:ask_session) => {}
-    :send(:open) => @modem.note_healthy_below_session(now)
-    :await_reply if @exchange.awaited?.command == :open => @exchange.overtake()
-    else => return
-  }
-
-  @schedule(:check, now)
-}
-
 fn Session.cut_power(edit self, now: MonotonicTime) -> Order {
   @forget_network()
   @schedule(:let_run, now + power_off_time)
   :set_pins(Pins { power: false, reset: false })
-}
-
-// Each stage needs the one before, so a reply about any of them may show if there's a network.
-table network_news(command: Command, reply: Reply) -> NetworkNews {
-  :ask_sim     | :sim(:absent | :locked(_)) => :down
-  :ask_network | :network(:registered)      => :up
-  :ask_network | :network(_)                => :down
-  :ask_data    | :attached(true)            => :up
-  :attach      | :ok                        => :up
-  :ask_session | :session_open(true)        => :up
-  :open        | :ok or :refused            => :up
-  _            | _                          => :nothing
-}
-
-fn Session.network_is_up(edit self) {
-  if not @has_network { @network.note_new_network() }
-  @has_network = true
-}
-
-fn Session.forget_network(edit self) {
-  @has_network = false
-  @signal = none
-}
-
-fn Session.first_command_of_check(self) -> Command {
-  if @needs_sync { return :sync }
-  if @link is :left { return :close }
-  @network.teardown?.command else :ask_sim
-}
-
-fn Session.sim_is_locked(edit self, tries_left: Tries, now: MonotonicTime) {
-  @tries_left = tries_left
-  @network.note_search_over()
-  if @lock.code_to_try(tries_left) is some(code) {
-    @change_status(:unlocking, now)
-    @schedule_command(:unlock(code), now)
-  } else if tries_left == 0 {
-    @wait(:sim_blocked, poll_interval, now)
-  } else {
-    @wait(
-      if @lock.standing is :rejected { :code_rejected } else { :code_needed },
-      poll_interval,
-      now,
-    )
-  }
-}
-
-// Sets up a missing stage, unless a lower one has to be taken down first.
-fn Session.set_up(edit self, command: Command, status: Status, now: MonotonicTime) {
-  @uptime.end()
-  if @network.teardown is not none {
-    @modem.note_healthy(now)
-    return @schedule(:check, now)
-  }
-
-  @status = status
-  @schedule_command(command, now)
 }
 
 fn Session.wait_for_network(edit self, trouble: Trouble, now: MonotonicTime) {
@@ -424,40 +234,6 @@ fn Session.wait_for_network(edit self, trouble: Trouble, now: MonotonicTime) {
 
   // A search that has run out is ended at once, since it could succeed during a wait.
   @wait(trouble, if @network.teardown == :long_search { 0s } else { poll_interval }, now)
-}
-
-fn Session.session_is_open(edit self, now: MonotonicTime) {
-  if @status is not :online { @uptime.run(now) }
-  @status = :online
-  @has_been_online = true
-  @link = :in_use
-  @network.note_opened()
-  @modem.note_healthy(now)
-  @schedule(:send(:ask_session), now + poll_interval)
-}
-
-fn Session.session_is_closed(edit self, now: MonotonicTime) {
-  @link = :closed
-  @network.note_closed()
-  has_open_erred = @exchange.settle_overtaken()
-
-  // Nothing has gone wrong since the request, so this ends the check that it cut short. Otherwise
-  // frequent calls would keep every check from ending, and unrelated faults would add up.
-  if @status is :hanging_up {
-    if has_open_erred { return @session_error(now) }
-    @modem.note_healthy_below_session(now)
-  }
-
-  @schedule(:check, now)
-}
-
-// Ends a check that has found the data service up, and mustn't go on to open a session.
-fn Session.end_check_at_data(edit self, now: MonotonicTime) {
-  @modem.note_healthy_below_session(now)
-  if @link is :left { return @schedule(:check, now) }
-  if @status is not :standing_by { @uptime.run(now) }
-  @status = :standing_by
-  @schedule(:send(:ask_sim), now + poll_interval)
 }
 
 // A modem can go on calling a session open long after its far end has gone.

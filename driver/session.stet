@@ -3,10 +3,13 @@
 // It acts on no belief about which stages are up, since a notice can be missed. After any setback
 // it runs a check, which asks about each stage from the bottom, and sets up only what's missing. So
 // the first connection and every later one take the same path.
+//
+// This file has the state, and carries out the task that's due. The parts choose that task.
 
 must only panic explicitly
 
-part session/check, session/signal, session/requests, session/switching_off
+part session/check, session/setbacks, session/stalls, session/faults, session/signal
+part session/requests, session/switching_off
 
 import ./commands { Code, Command }
 import ./deadline { Deadline }
@@ -111,6 +114,8 @@ pub fn Session.new(
   Session { lock: SimLock.new(code, rejected), audio_timeout }
 }
 
+pub fn Session.enter_code(edit self, code: Code) fails CodeRefused { @lock.enter(code) }
+
 // Notices timeouts, and returns the order that's due, if there is one. It's inline since most steps
 // find nothing to do.
 pub inline fn Session.advance(edit self, now: MonotonicTime) -> Order? {
@@ -140,6 +145,14 @@ pub inline fn Session.advance(edit self, now: MonotonicTime) -> Order? {
   if @has_stalled(now) { @lose_session(:stalled, now) }
   if @request is :switch_off(asked_at) { return @advance_switching_off(now - asked_at, now) }
   @do_task_if_due(now)
+}
+
+fn Session.timed_out(edit self, command: Command, now: MonotonicTime) {
+  match command {
+    :attach => @wait(:attach_failed, @network.note_attach_failed(), now)
+    :open => @wait(:open_failed, @network.note_session_failed(), now)
+    else => @fault(:modem_silent, now)
+  }
 }
 
 // An awaited reply is looked for here only to save its steps a call.
@@ -177,51 +190,34 @@ fn Session.do_task(edit self, now: MonotonicTime) -> Order? {
   }
 }
 
-// Apart from what it says of the signal, a notice only brings a check forward. A check that's under
-// way carries on, since its next question or step will run into the same loss.
-pub fn Session.receive_notice(edit self, notice: Notice, now: MonotonicTime) {
-  if @status is :switched_off { return }
-  is_up = @status is :online | :standing_by
-  match notice {
-    :signal(bars) => @signal = bars
-    :booted => {
-      @forget_network()
-      if @is_relying_on_modem() { @crashed(now) }
-    }
-    :network_up => {
-      @network_is_up()
-      if @task is :check and @status is :down(:searching | :denied) { @due.earliest = now }
-    }
-    :network_down => {
-      @forget_network()
-      if is_up or @is_awaiting_network() { @wait_for_network(:searching, now) }
-    }
-    :data_down => if is_up { @lose_session(:detached, now) }
-    :session_down => if @status is :online { @lose_session(:dropped, now) }
+fn Session.send(edit self, command: Command, now: MonotonicTime) -> Order {
+  if command is :radio_off { @forget_network() }
+  if command is :open { @link = :in_use }
+  if command is :close { @network.note_close_sent() }
+  if exchange.waits_for_network(command) {
+    @modem.excuse_last_fault()
+    @network.note_trying(command, now + exchange.network_timeout)
   }
+
+  @task = :await_reply
+  :send(@exchange.start(command, now), command)
 }
 
-pub fn Session.heard_audio(edit self, now: MonotonicTime) {
-  // Audio only ever ends a stall's own wait, and leaves alone whatever a fault has called for.
-  claim identical(self, Session { ..old self, uptime: @uptime, network: @network, due: @due })
-  claim @due == old @due
-    or (@status is :down(:stalled) and @due == Deadline { ..old @due, earliest: now })
-
-  @uptime.note_audio(now)
-  if @network.teardown != :stall { return }
-  @network.call_off_close()
-  if @task is :check and @status is :down(:stalled) { @due.earliest = now }
+// Replaces the task, and stops awaiting any reply.
+fn Session.schedule(edit self, task: Task, due: MonotonicTime) {
+  @exchange.abandon()
+  @task = task
+  @due = Deadline.at(due)
 }
 
-// The parser has lost its place, and hears nothing until the modem is asked to sync.
-pub fn Session.line_damaged(edit self, now: MonotonicTime) {
-  if @needs_sync { return }
-  @needs_sync = true
-  if @is_awaiting_network() { @network.note_try_interrupted(now) }
-  if @is_relying_on_modem() { @fault(:line_damaged, now) }
+fn Session.schedule_command(edit self, command: Command, now: MonotonicTime) {
+  @schedule(:send(command), now)
 }
 
-pub fn Session.enter_code(edit self, code: Code) fails CodeRefused { @lock.enter(code) }
+fn Session.schedule_check_after_boot(edit self, now: MonotonicTime) {
+  @schedule(:check, now + boot_time)
+  @due.from_next_step = longest_boot
+}
 
 fn Session.cut_power(edit self, now: MonotonicTime) -> Order {
   @forget_network()
@@ -229,81 +225,8 @@ fn Session.cut_power(edit self, now: MonotonicTime) -> Order {
   :set_pins(Pins { power: false, reset: false })
 }
 
-fn Session.wait_for_network(edit self, trouble: Trouble, now: MonotonicTime) {
-  @network.note_unregistered(now)
-
-  // A search that has run out is ended at once, since it could succeed during a wait.
-  @wait(trouble, if @network.teardown == :long_search { 0s } else { poll_interval }, now)
-}
-
-// A modem can go on calling a session open long after its far end has gone.
-fn Session.has_stalled(self, now: MonotonicTime) -> Bool {
-  @status is :online and @audio_timeout is some(timeout) and @uptime.silence(now) >= timeout
-}
-
-fn Session.lose_session(edit self, trouble: Trouble, now: MonotonicTime) {
-  @go_down(trouble, now)  // This comes first, since it may start the backoff afresh.
-  @uptime.end()
-  delay = match trouble {
-    :stalled => @network.note_stall()
-    :detached => @network.note_data_setback()
-    else => @network.note_session_setback()
-  }
-
-  @wait(trouble, delay, now)
-}
-
 fn Session.is_awaiting_network(self) -> Bool {
   @exchange.awaited is some(awaited) and exchange.waits_for_network(awaited.command)
-}
-
-fn Session.timed_out(edit self, command: Command, now: MonotonicTime) {
-  match command {
-    :attach => @wait(:attach_failed, @network.note_attach_failed(), now)
-    :open => @wait(:open_failed, @network.note_session_failed(), now)
-    else => @fault(:modem_silent, now)
-  }
-}
-
-// While the connection is down and between checks, a modem that's booting or making noise does no
-// harm, and isn't counted as faulty.
-fn Session.is_relying_on_modem(self) -> Bool {
-  @task is :send(_) | :await_reply or (@task is :check and @status is :hanging_up)
-}
-
-// Ends a check that found trouble outside the modem.
-fn Session.wait(edit self, trouble: Trouble, delay: Duration, now: MonotonicTime) {
-  @go_down(trouble, now)
-  @modem.note_healthy(now)
-  @schedule(:check, now + delay)
-}
-
-fn Session.fault(edit self, trouble: Trouble, now: MonotonicTime) {
-  // These steps can take so long that unrelated line errors would add up to a remedy.
-  is_excusable = trouble is :line_damaged and @status is :attaching | :opening | :hanging_up
-  response = @modem.note_fault(now, is_excusable)
-  @respond_to_fault(trouble, response, now)
-}
-
-fn Session.crashed(edit self, now: MonotonicTime) {
-  response = @modem.note_crash(now)
-  @respond_to_fault(:modem_restarted, response, now)
-}
-
-fn Session.session_error(edit self, now: MonotonicTime) {
-  response = @modem.note_session_error(now)
-  @respond_to_fault(:modem_error, response, now)
-}
-
-// Ends a check in which the modem itself failed. This is the only way to a remedy.
-fn Session.respond_to_fault(edit self, trouble: Trouble, response: Response, now: MonotonicTime) {
-  @go_down(trouble, now)
-  match response {
-    :retry_after(delay) => @schedule(:check, now + delay)
-    :apply(:restart_command) => @schedule(:restart, now)
-    :apply(:reset_pin) => @schedule(:hold_reset, now)
-    :apply(:power_cycle) => @schedule(:cut_power, now)
-  }
 }
 
 fn Session.go_down(edit self, trouble: Trouble, now: MonotonicTime) {
@@ -319,35 +242,6 @@ fn Session.change_status(edit self, status: Status, now: MonotonicTime) {
   }
 
   @status = status
-}
-
-fn Session.schedule_check_after_boot(edit self, now: MonotonicTime) {
-  @schedule(:check, now + boot_time)
-  @due.from_next_step = longest_boot
-}
-
-fn Session.schedule_command(edit self, command: Command, now: MonotonicTime) {
-  @schedule(:send(command), now)
-}
-
-// Replaces the task, and stops awaiting any reply.
-fn Session.schedule(edit self, task: Task, due: MonotonicTime) {
-  @exchange.abandon()
-  @task = task
-  @due = Deadline.at(due)
-}
-
-fn Session.send(edit self, command: Command, now: MonotonicTime) -> Order {
-  if command is :radio_off { @forget_network() }
-  if command is :open { @link = :in_use }
-  if command is :close { @network.note_close_sent() }
-  if exchange.waits_for_network(command) {
-    @modem.excuse_last_fault()
-    @network.note_trying(command, now + exchange.network_timeout)
-  }
-
-  @task = :await_reply
-  :send(@exchange.start(command, now), command)
 }
 
 fn Session.troubled_stage(self) -> Stage? {

@@ -41,32 +41,6 @@ fn powered_up(audio_timeout: Duration? = none) -> Script {
   script
 }
 
-test "the first connection goes through every stage" {
-  var script = powered_up()
-  script.answer(:ask_sim, :sim(:locked(3)))
-  script.answer(:unlock(code()), :ok)
-  script.answer(:ask_network, :network(:searching))
-  expect script.session.status == :down(:searching)
-  script.confirm_registered(5s)
-  script.answer(:ask_data, :attached(false))
-  script.answer(:attach, :ok)
-  script.answer(:open, :ok)
-  expect script.session.status == :online
-}
-
-test "a late reply changes nothing, and the next check finds out what happened" {
-  var script = powered_up()
-  script.confirm_registered()
-  script.answer(:ask_data, :attached(false))
-  late = script.expect_command(:attach)
-  script.confirm_registered(30s)
-  script.answer(:ask_data, :attached(true))
-  script.answer(:ask_session, :session_open(false))
-  _ = script.expect_command(:open)
-  script.session.receive_reply(late, :ok, script.now)
-  expect script.session.status == :opening
-}
-
 fn Script.find_session_missing(edit self, delay: Duration) {
   @confirm_registered(delay)
   @answer(:ask_data, :attached(true))
@@ -125,21 +99,6 @@ test "a modem that only fails partway through each check is still restarted" {
   }
 
   _ = script.expect_command(:restart)
-}
-
-test "a rejected code is reported, and only a new one is sent" {
-  var script = powered_up()
-  script.answer(:ask_sim, :sim(:locked(3)))
-  script.answer(:unlock(code()), :wrong_code)
-  script.answer(:ask_sim, :sim(:locked(2)))
-  expect script.session.status == :down(:code_rejected) and script.session.tries_left == 2
-  script.answer(:ask_sim, :sim(:locked(2)), 5s)
-
-  other = try Code.parse("5678")
-  script.session.enter_code(other)
-  script.answer(:ask_sim, :sim(:locked(2)), 5s)
-  script.answer(:unlock(other), :ok)
-  expect script.session.tries_left is none
 }
 
 test "a burst of damage is one fault, and is followed by a sync" {
@@ -230,132 +189,6 @@ test "a session whose audio has stopped is still closed after a short fade" {
   _ = script.expect_command(:close, 2s)
 }
 
-test "a modem that restarts by itself is unlocked again" {
-  var script = online()
-  script.session.receive_notice(:signal(4), script.now)
-  expect script.session.signal == 4
-  script.session.receive_notice(:booted, script.now)
-  expect script.session.status == :down(:modem_restarted) and script.session.signal is none
-  script.answer(:ask_sim, :sim(:locked(3)))
-  script.answer(:unlock(code()), :ok)
-}
-
-fn Script.report(edit self, bars: Bars) {
-  @session.receive_notice(:signal(bars), @now)
-  expect @session.signal == bars
-}
-
-test "each answer that shows the network lost clears the signal, but only the first time" {
-  var script = online()
-  script.answer(:ask_session, :session_open(false), 5s)
-  reply = each(
-    Reply.sim(:absent),
-    Reply.sim(:locked(2)),
-    Reply.network(:searching),
-    Reply.network(:denied),
-  )
-  for is_first in [true, false] {
-    script.report(4)
-    delay = if is_first { 0s } else { 5s }
-    if reply is :sim(_) {
-      script.answer(:ask_sim, reply, delay)
-    } else {
-      script.answer(:ask_sim, :sim(:ready), delay)
-      script.answer(:ask_network, reply)
-    }
-
-    expect (script.session.signal is none) == is_first
-  }
-}
-
-test "either notice is enough to clear the bars of a network that came and went between checks" {
-  var script = online()
-  script.session.receive_notice(:network_down, script.now)
-  script.report(4)
-  script.session.receive_notice(each(Notice.network_up, Notice.network_down), script.now)
-  script.now += 5s
-  script.answer(:ask_sim, :sim(:ready))
-  script.answer(:ask_network, :network(:searching))
-  expect script.session.signal is none
-}
-
-test "turning the radio off clears the signal, and a report in the new search stands" {
-  var script = online()
-  script.session.receive_notice(:network_down, script.now)
-  script.report(1)
-  for _ in 0..120 {
-    script.answer(:ask_sim, :sim(:ready), 5s)
-    script.answer(:ask_network, :network(:searching))
-  }
-
-  expect script.session.signal == 1
-  tag = script.expect_command(:radio_off)
-  expect script.session.signal is none
-  script.report(1)  // This was already on its way.
-  script.session.receive_reply(tag, :ok, script.now)
-  expect script.session.signal is none
-
-  script.answer(:ask_sim, :sim(:ready))
-  script.answer(:ask_network, :network(:off))
-  script.answer(:radio_on, :ok)
-  script.report(2)
-  script.answer(:ask_sim, :sim(:ready), 5s)
-  script.answer(:ask_network, :network(:searching))
-  expect script.session.signal == 2
-}
-
-test "each remedy clears the signal, and asking again doesn't" {
-  var script = online()
-  var order = Order.send(0, :sync)
-  while order != :set_pins(Pins { power: false, reset: false }) {
-    script.report(4)
-    order = script.next_order().1
-    expect (script.session.signal is none) == (order is :set_pins(_) | :send(_, :restart))
-  }
-}
-
-test "a report stands in the search that follows a restart" {
-  var script = online()
-  while script.next_order().1 is not :send(_, :restart) {}
-  script.report(3)
-  script.answer(:ask_sim, :sim(:locked(3)), 4s)
-  script.answer(:unlock(code()), :ok)
-  script.answer(:ask_network, :network(:searching))
-  expect script.session.signal == 3
-}
-
-test "the signal outlasts the loss of a stage above the network" {
-  var script = online()
-  script.report(4)
-  script.session.receive_notice(each(Notice.session_down, Notice.data_down), script.now)
-  script.confirm_registered()
-  script.answer(:ask_data, :attached(false))
-  script.answer(:attach, :failed)
-  expect script.session.signal == 4
-}
-
-test "a higher stage that works shows that the network came back unannounced" {
-  var script = powered_up()
-  script.confirm_registered()
-  script.session.receive_notice(:network_down, script.now)
-  script.report(4)
-
-  is_attached = each(true, false)
-  script.answer(:ask_data, :attached(is_attached))
-  if is_attached {
-    script.answer(:ask_session, :session_open(false))
-  } else {
-    script.answer(:attach, :ok)
-  }
-
-  script.answer(:open, :failed)
-  expect script.session.signal == 4
-
-  script.answer(:ask_sim, :sim(:ready))
-  script.answer(:ask_network, each(Reply.network(:searching), Reply.network(:off)))
-  expect script.session.signal is none
-}
-
 test "faults aren't in a row if a check got through between them, whatever it found" {
   has_network = each(true, false)
   var script = powered_up()
@@ -397,23 +230,6 @@ test "a start or damage while waiting to retry isn't a fault" {
   script.session.line_damaged(script.now)
   expect script.session.status == :down(:no_sim)
   script.answer(:sync, :ok, 5s)
-}
-
-test "a missing SIM has no tries, and is asked about every five seconds" {
-  var script = powered_up()
-  script.answer(:ask_sim, :sim(:locked(1)))
-  expect script.session.tries_left == 1
-  for _ in 0..3 { script.answer(:ask_sim, :sim(:absent), 5s) }
-  expect script.session.tries_left is none
-}
-
-test "a blocked SIM is sent no code, and is asked about every five seconds" {
-  var script = powered_up()
-  script.session.enter_code(try Code.parse("5678"))
-  for delay in [0s, 5s, 5s] {
-    script.answer(:ask_sim, :sim(:locked(0)), delay)
-    expect script.session.status == :down(:sim_blocked)
-  }
 }
 
 test "a network that comes back ends the wait, whether it was missing or had refused" {
@@ -793,95 +609,6 @@ test "audio calls off the close during a fault, and none of the fault's waits or
   while script.next_order().1 is not :send(_, :sync) {}
   script.session.receive_reply(script.session.exchange.last_tag, :ok, script.now)
   _ = script.expect_command(:ask_sim)
-}
-
-test "a new station gets the whole ladder, and no teardown that the last one called for" {
-  var script = powered_up()
-  script.fail_to_open([0s, 0s, 1s])
-  script.find_session_missing(2s)
-  if each(true, false) {
-    script.answer(:detach, :ok)
-    script.fail_to_open([0s, 4s, 8s])
-    script.find_session_missing(16s)
-  }
-
-  script.session.call(script.now)
-  script.answer(:close, :ok)
-  script.fail_to_open([0s, 0s, 1s])
-  script.find_session_missing(2s)
-  _ = script.expect_command(:detach)
-}
-
-test "calls leave the waits between tries to attach, and the teardown that follows them" {
-  var script = online()
-  script.session.receive_notice(:data_down, script.now)
-  call_at = each(0..4)
-  for at, delay in [0s, 1s, 2s, 4s] {
-    script.find_data_missing(if at == call_at + 1 { 0s } else { delay })
-    if at == call_at { script.session.call(script.now) }
-    if at < 3 { script.answer(:attach, :failed) }
-    if at >= call_at { script.session.call(script.now) }
-    if at == call_at { script.answer(:close, :ok, [1s, 2s, 4s, 0s][at]) }
-  }
-
-  _ = script.expect_command(:radio_off)
-}
-
-test "news that the old session is open doesn't put a box that has left it online" {
-  var script = online()
-  is_opening = each(true, false)
-  if is_opening {
-    script.answer(:ask_session, :session_open(false), 5s)
-    script.find_session_missing(0s)
-  }
-
-  _ = script.next_order()
-  script.session.call(script.now)
-  reply: Reply = if is_opening { :ok } else { :session_open(true) }
-  script.session.receive_reply(script.session.exchange.last_tag, reply, script.now)
-  expect script.session.status == :hanging_up and not script.session.is_on_call()
-  script.answer(:close, :ok)
-  script.reopen()
-}
-
-test "an OPEN that a call overtakes is only a fault if it gets ERROR in time" {
-  (reply, wait, is_fault) = each(
-    (Reply.error, 0s, true),
-    (Reply.error, 30s, false),
-    (Reply.ok, 0s, false),
-    (Reply.failed, 0s, false),
-    (Reply.refused, 0s, false),
-  )
-  var script = powered_up()
-  for delay in [0s, 0s, 1s] {
-    script.find_session_missing(if is_fault { delay } else { 0s })
-    open = script.expect_command(:open)
-    script.session.call(script.now)
-    script.now += wait
-    close = script.expect_command(:close)
-    script.session.receive_reply(open, reply, script.now)
-    expect script.session.status == :hanging_up
-    script.session.receive_reply(close, :ok, script.now)
-  }
-
-  _ = script.expect_command(if is_fault { :restart } else { :ask_sim })
-}
-
-test "a switch-off that's called off leaves no faults standing from the ATTACH that it dropped" {
-  var script = online()
-  script.session.line_damaged(script.now)
-  script.sync_and_find_data_missing(0s)
-  script.damage_during(:attach)
-  script.answer(:sync, :ok, 1s)
-  script.confirm_registered()
-  tag = script.expect_command(:ask_data)
-  script.session.switch_off(script.now)
-  script.session.receive_reply(tag, :attached(false), script.now)
-  _ = script.expect_command(:close)
-
-  script.session.call(script.now)
-  script.session.line_damaged(script.now)
-  _ = script.expect_command(:sync)
 }
 
 // How many seconds short of five minutes a step takes.

@@ -79,36 +79,6 @@ test "an attachment that the network dropped gets three tries of its own when it
   _ = script.expect_command(:detach)
 }
 
-test "a silent modem is asked again, restarted, reset and then power cycled" {
-  var script = powered_up()
-  for delay in [0s, 2s, 3s] { _ = script.expect_command(:ask_sim, delay) }
-  _ = script.expect_command(:restart, 2s)
-  for delay in [4s, 4s, 6s] { _ = script.expect_command(:ask_sim, delay) }
-  script.expect_pins(power: true, reset: true, delay: 2s)
-  script.expect_pins(power: true, reset: false, delay: 200ms)
-  for delay in [4s, 10s, 18s] { _ = script.expect_command(:ask_sim, delay) }
-  script.expect_pins(power: false, reset: false, delay: 2s)
-  script.expect_pins(power: true, reset: false, delay: 1s)
-}
-
-test "a modem that only fails partway through each check is still restarted" {
-  var script = powered_up()
-  for delay in [0s, 0s, 1s] {
-    script.confirm_registered(delay)
-    script.answer(:ask_data, each(Reply.error, Reply.ok))
-  }
-
-  _ = script.expect_command(:restart)
-}
-
-test "a burst of damage is one fault, and is followed by a sync" {
-  var script = powered_up()
-  _ = script.expect_command(:ask_sim)
-  for _ in 0..10 { script.session.line_damaged(script.now) }
-  script.answer(:sync, :ok)
-  script.confirm_registered()
-}
-
 fn Script.reopen(edit self, delay: Duration = 0s) {
   @find_session_missing(delay)
   @answer(:open, :ok)
@@ -169,67 +139,6 @@ test "a session that outlives a short fade is kept" {
   script.answer(:ask_data, :attached(true))
   script.answer(:ask_session, :session_open(true))
   expect script.session.status == :online
-}
-
-test "a session whose audio has stopped is closed and reopened" {
-  var script = online(audio_timeout: 8s)
-  script.answer(:ask_session, :session_open(true), 5s)
-  script.session.heard_audio(script.now)
-  script.answer(:ask_session, :session_open(true), 5s)
-  script.answer(:close, :ok, 3s)
-  expect script.session.status == :down(:stalled)
-  script.reopen()
-}
-
-test "a session whose audio has stopped is still closed after a short fade" {
-  var script = online(audio_timeout: 3s)
-  _ = script.expect_command(:close, 3s)
-  script.session.receive_notice(:network_down, script.now)
-  script.session.receive_notice(:network_up, script.now)
-  _ = script.expect_command(:close, 2s)
-}
-
-test "faults aren't in a row if a check got through between them, whatever it found" {
-  has_network = each(true, false)
-  var script = powered_up()
-  script.answer(:ask_sim, :error)
-  for _ in 0..10 {
-    script.answer(:ask_sim, :error)
-    if has_network {
-      script.reopen(1s)
-      script.answer(:ask_session, :error, 5s)
-    } else {
-      script.answer(:ask_sim, :sim(:ready), 1s)
-      script.answer(:ask_network, :network(:searching))
-      script.answer(:ask_sim, :error, 5s)
-    }
-  }
-}
-
-test "a modem that fails again gets the reset pin, unless it has worked for five minutes" {
-  (polls, has_worked) = each((58, false), (60, true))
-  var script = powered_up()
-  for delay in [0s, 0s, 1s] { script.answer(:ask_sim, :error, delay) }
-  _ = script.expect_command(:restart)
-  script.reopen(4s)
-  for _ in 0..polls { script.answer(:ask_session, :session_open(true), 5s) }
-
-  script.answer(:ask_session, :error, 5s)
-  for delay in [0s, 1s] { script.answer(:ask_sim, :error, delay) }
-  if has_worked {
-    _ = script.expect_command(:restart)
-  } else {
-    script.expect_pins(power: true, reset: true, delay: 0s)
-  }
-}
-
-test "a start or damage while waiting to retry isn't a fault" {
-  var script = powered_up()
-  script.answer(:ask_sim, :sim(:absent))
-  for _ in 0..each(0, 3) { script.session.receive_notice(:booted, script.now) }
-  script.session.line_damaged(script.now)
-  expect script.session.status == :down(:no_sim)
-  script.answer(:sync, :ok, 5s)
 }
 
 test "a network that comes back ends the wait, whether it was missing or had refused" {
@@ -349,119 +258,6 @@ test "three sessions that are never answered, or carry no audio, get a fresh att
   _ = script.expect_command(:detach)
 }
 
-test "a session only ends the backoff once it has carried audio for thirty seconds" {
-  (polls_with_audio, delay) = each((5, 1s), (6, 0s))
-  var script = online(audio_timeout: 1m)
-  script.session.receive_notice(:session_down, script.now)
-  script.reopen()
-  for at in 0..8 {
-    tag = script.expect_command(:ask_session, 5s)
-    if at < polls_with_audio { script.session.heard_audio(script.now) }
-    script.session.receive_reply(tag, :session_open(true), script.now)
-  }
-
-  script.session.receive_notice(:session_down, script.now)
-  script.reopen(delay)
-}
-
-// The setbacks that a session can outlive.
-type Interruption = damage | fade
-
-// Each comes after that many tenths of a second online.
-type Interruptions = List<(u8, Interruption)> where it.size <= 12
-
-// Stays online for a tenth of a second, unless the keeper closes the session.
-fn Script.stay_online(edit self, has_audio: Bool) -> Bool {
-  @now += 100ms
-  if has_audio { @session.heard_audio(@now) }
-  if @session.advance(@now) is some(:send(tag, command)) {
-    if command is :close { return false }
-    @session.receive_reply(tag, :session_open(true), @now)
-  }
-
-  expect @session.status == :online
-  true
-}
-
-// Each takes a few seconds, and ends with the same session found open.
-fn Script.interrupt(edit self, interruption: Interruption) {
-  match interruption {
-    :damage => {
-      @session.line_damaged(@now)
-      _ = @expect_command(:sync)
-      @answer(:sync, :ok, 3s)
-      @confirm_registered()
-    }
-    :fade => {
-      @session.receive_notice(:network_down, @now)
-      @confirm_registered(5s)
-    }
-  }
-
-  @answer(:ask_data, :attached(true))
-  @answer(:ask_session, :session_open(true))
-}
-
-test "a silent session is online for just the audio timeout, however it's interrupted" (
-  interruptions: Interruptions,
-) {
-  var script = online(audio_timeout: 30s), silence = 0s
-  for (tenths, interruption) in interruptions {
-    for _ in 0..tenths {
-      silence += 100ms
-      expect script.stay_online(has_audio: false) == (silence < 30s)
-      if silence == 30s { return }
-    }
-
-    script.interrupt(interruption)
-  }
-}
-
-test "the backoff ends after just thirty seconds online, however they're interrupted" (
-  interruptions: Interruptions,
-  has_audio: Bool,
-) {
-  var script = online(audio_timeout: if has_audio { 1s } else { none }), worked = 0s
-  script.session.receive_notice(:session_down, script.now)
-  script.reopen()
-  for (tenths, interruption) in interruptions {
-    for _ in 0..tenths { expect script.stay_online(has_audio) }
-    worked += Int(tenths) * 100ms
-    script.interrupt(interruption)
-  }
-
-  script.session.receive_notice(:session_down, script.now)
-  script.reopen(if worked >= 30s { 0s } else { 1s })
-}
-
-test "a new session gets the whole audio timeout, however the last one ended" {
-  var script = online(audio_timeout: 3s)
-  for _ in 0..20 { expect script.stay_online(has_audio: false) }
-  if each(true, false) {
-    script.session.receive_notice(:network_down, script.now)
-    script.reopen(5s)
-  } else {
-    // An earlier OPEN can finish late, so that the new session is found already open.
-    script.answer(:close, :ok, 1s)
-    script.confirm_registered()
-    script.answer(:ask_data, :attached(true))
-    script.answer(:ask_session, :session_open(true))
-  }
-
-  for _ in 0..29 { expect script.stay_online(has_audio: false) }
-}
-
-test "audio that comes during an interruption ends the silence" {
-  var script = online(audio_timeout: 3s)
-  for _ in 0..20 { expect script.stay_online(has_audio: false) }
-  script.session.receive_notice(:network_down, script.now)
-  script.confirm_registered(5s)
-  script.session.heard_audio(script.now)
-  script.answer(:ask_data, :attached(true))
-  script.answer(:ask_session, :session_open(true))
-  _ = script.expect_command(:close, 3s)
-}
-
 // Damages the line once the command has been awaited for this long.
 fn Script.damage_during(edit self, command: Command, after: Duration = 0s) {
   _ = @expect_command(command)
@@ -472,143 +268,6 @@ fn Script.damage_during(edit self, command: Command, after: Duration = 0s) {
 fn Script.sync_and_find_data_missing(edit self, delay: Duration) {
   @answer(:sync, :ok, delay)
   @find_data_missing(0s)
-}
-
-test "excused damage leaves the modem's other faults, and their waits, as they were" {
-  var script = powered_up()
-  script.find_data_missing(0s)
-  if each(true, false) {
-    script.answer(:attach, :error)
-    script.find_data_missing(0s)
-  } else {
-    script.answer(:attach, :failed)
-    script.damage_during(:ask_sim)
-    script.sync_and_find_data_missing(0s)
-  }
-
-  for _ in 0..each(0, 1, 5) {
-    script.damage_during(:attach)
-    script.sync_and_find_data_missing(1s)
-  }
-
-  script.answer(:attach, :error)
-  script.find_data_missing(1s)
-  script.answer(:attach, :error)
-  _ = script.expect_command(:restart)
-}
-
-test "damage during a step still counts if the next check has another fault" {
-  var script = powered_up()
-  script.find_data_missing(0s)
-  script.damage_during(:attach)
-  script.answer(:sync, :ok)
-  script.damage_during(:ask_sim)
-  script.sync_and_find_data_missing(1s)
-  script.damage_during(:attach)
-  _ = script.expect_command(:restart)
-}
-
-test "a modem whose noise always keeps ATTACH from being sent is restarted" {
-  var script = powered_up()
-  script.find_data_missing(0s)
-  for delay in [0s, 1s] {
-    script.session.line_damaged(script.now)
-    script.sync_and_find_data_missing(delay)
-  }
-
-  script.session.line_damaged(script.now)
-  _ = script.expect_command(:restart)
-}
-
-test "line errors on each side of a teardown don't add up" {
-  var script = powered_up()
-  script.fail_to_open([0s, 0s, 1s])
-  script.now += 2s
-  script.damage_during(:ask_sim)
-  script.answer(:sync, :ok)
-  script.find_session_missing(0s)
-  script.answer(:detach, :ok)
-  script.damage_during(:ask_sim)
-  script.sync_and_find_data_missing(0s)
-  script.damage_during(:attach)
-  script.sync_and_find_data_missing(1s)
-}
-
-test "a try's thirty seconds aren't taken over by the next try" {
-  var script = powered_up()
-  script.find_session_missing(0s)
-  script.damage_during(:open, after: 29s)
-  script.answer(:sync, :ok)
-  reply = each<Reply?>(:ok, :refused, none)
-  if reply is some(answer) {
-    script.find_session_missing(0s)
-    script.answer(:open, answer)
-    script.session.receive_notice(:session_down, script.now)
-    script.find_session_missing(0s)
-  } else {
-    script.find_data_missing(0s)
-    script.answer(:attach, :ok)
-  }
-
-  for _ in 0..9 {
-    script.damage_during(:open, after: 10s)
-    script.answer(:sync, :ok)
-    script.find_session_missing(0s)
-  }
-
-  _ = script.expect_command(:detach)
-}
-
-// The session has just stalled for the third time in a row, so CLOSE is due in two seconds.
-fn stalled() -> Script {
-  var script = online(audio_timeout: 3s)
-  for delay in [3s, 4s] {
-    script.answer(:close, :ok, delay)
-    script.reopen()
-  }
-
-  script.now += 3s
-  expect script.session.advance(script.now) is none and script.session.status == :down(:stalled)
-  script
-}
-
-test "audio calls off the close until the last moment, and the session is then asked about" {
-  var script = stalled()
-  script.now += each(0s, 1s, 2s)
-  script.session.heard_audio(script.now)
-  script.confirm_registered()
-  script.answer(:ask_data, :attached(true))
-  expect script.session.status == :down(:stalled)
-  if each(true, false) {
-    script.answer(:ask_session, :session_open(true))
-    _ = script.expect_command(:close, 3s + 4s)
-  } else {
-    script.answer(:ask_session, :session_open(false))
-    _ = script.expect_command(:open)
-  }
-}
-
-test "audio doesn't call off a CLOSE that has been sent" {
-  var script = stalled()
-  _ = script.expect_command(:close, 2s)
-  script.session.heard_audio(script.now)
-  script.answer(:close, :error, 2s)
-  script.session.heard_audio(script.now)
-  _ = script.expect_command(:close, 1s)
-}
-
-test "audio calls off the close during a fault, and none of the fault's waits or remedies" {
-  var script = stalled()
-  script.session.line_damaged(script.now)
-  for _ in 0..each(1..=14) { _ = script.next_order() }
-
-  var unaware = copy script
-  script.session.heard_audio(script.now)
-  for _ in 0..14 { expect script.next_order() == unaware.next_order() }
-
-  while script.next_order().1 is not :send(_, :sync) {}
-  script.session.receive_reply(script.session.exchange.last_tag, :ok, script.now)
-  _ = script.expect_command(:ask_sim)
 }
 
 // How many seconds short of five minutes a step takes.

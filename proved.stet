@@ -120,7 +120,7 @@ pub type Event =
 
 pub type History = [(MonotonicTime, Event)]
 
-fn play(edit session: Session, now: MonotonicTime, event: Event) -> Order? {
+fn apply(edit session: Session, now: MonotonicTime, event: Event) -> Order? {
   match event {
     :advance => return session.advance(now)
     :reply(tag, reply) => session.receive_reply(tag, reply, now)
@@ -137,8 +137,8 @@ fn play(edit session: Session, now: MonotonicTime, event: Event) -> Order? {
 }
 
 // The session after an event, and the order that it gave.
-fn played(take session: Session, now: MonotonicTime, event: Event) -> (Session, Order?) {
-  order = play(edit session, now, event)
+fn applied(take session: Session, now: MonotonicTime, event: Event) -> (Session, Order?) {
+  order = apply(edit session, now, event)
   (session, order)
 }
 
@@ -161,7 +161,7 @@ pub fn a_late_reply_changes_nothing(
     invariant session.exchange.is_over(tag)
 
     // No later command is given the same tag.
-    if play(edit session, time, event) is some(:send(later, _)) and later == tag {
+    if apply(edit session, time, event) is some(:send(later, _)) and later == tag {
       return proof_only(false)
     }
   }
@@ -208,7 +208,7 @@ pub fn coverage_never_restarts_the_modem(edit session: Session, history: History
 
     if is_modem_at_fault(session, now, event) { return true }
     asked_for = pins_asked_for(session)
-    if is_remedy(play(edit session, now, event), asked_for) { return false }
+    if is_remedy(apply(edit session, now, event), asked_for) { return false }
   }
 
   true
@@ -263,7 +263,7 @@ pub fn lone_line_errors_never_restart_the_modem(edit session: Session, history: 
 
     answer = answer_in(session, event)
     asked_for = pins_asked_for(session)
-    order = play(edit session, now, event)
+    order = apply(edit session, now, event)
     if is_remedy(order, asked_for) { return false }
     if order is not none and recheck is :found_stage_missing { recheck = :clean }
     if recheck is :under_way and answer is some(reply) { recheck = recheck_after(reply) }
@@ -360,7 +360,7 @@ pub fn remedies_come_in_order(
       }
     }
 
-    order = play(edit session, now, event)
+    order = apply(edit session, now, event)
     remedy = remedy_in(order, session)
     if remedy == :power_cycle and last != :reset_pin { return false }
     if remedy == :reset_pin and last != :restart_command { return false }
@@ -426,7 +426,7 @@ proof fn the_rest_keep_it_climbing(
 ) {
   require is_climbing(session, last), event is not :advance | :reply(_, _)
 
-  claim if played(session, now, event) returns (next, _) { is_climbing(next, last) }
+  claim if applied(session, now, event) returns (next, _) { is_climbing(next, last) }
 }
 
 proof fn an_order_keeps_it_climbing(session: Session, last: Remedy?, now: MonotonicTime) {
@@ -458,7 +458,7 @@ pub fn a_working_stage_gets_a_try(code: Code?, audio_timeout: Duration?, history
 
     had_network = session.has_network
     was_online = session.status is :online
-    order = play(edit session, now, event)
+    order = apply(edit session, now, event)
     if was_online and session.status is :down(:stalled) { is_owed_a_try = false }
     if is_owed_a_try and order is some(:send(_, :radio_off | :detach)) { return false }
 
@@ -561,7 +561,7 @@ pub fn only_a_silent_session_is_closed(
     }
 
     was_online = session.status is :online
-    order = play(edit session, now, event)
+    order = apply(edit session, now, event)
     if session.status is :online and stall is not :over { return false }
     if was_online and session.status is :down(:stalled) { stall = :silent }
     if order is some(:send(_, :close)) {
@@ -670,7 +670,7 @@ pub fn a_rejected_code_is_never_sent(
       invariant if was_rejected { session.lock.has_rejected(watched) }
 
       was_rejected = was_rejected or rules_out(session, event, watched, code)
-      order = play(edit session, now, event)
+      order = apply(edit session, now, event)
       if was_rejected and order is some(:send(_, :unlock(sent))) and sent == watched {
         return false
       }
@@ -720,7 +720,7 @@ pub fn a_stray_code_does_no_harm(
       else => {}
     }
 
-    if play(edit session, now, event) is some(:send(_, :unlock(sent))) and sent != wanted {
+    if apply(edit session, now, event) is some(:send(_, :unlock(sent))) and sent != wanted {
       return proof_only(false)
     }
   }
@@ -831,7 +831,7 @@ pub fn the_bars_are_never_stale(code: Code?, audio_timeout: Duration?, history: 
 
     answer = answer_in(session, event)
     radio_went_off = answer == :ok and session.exchange.awaited?.command == :radio_off
-    order = play(edit session, now, event)
+    order = apply(edit session, now, event)
     is_lost = event is :notice(:network_down | :booted)
       or radio_went_off
       or (had_network
@@ -866,7 +866,7 @@ pub fn a_report_stands_during_a_search(
     invariant session.signal == bars and not session.has_network
 
     if event is not :advance | :reply(_, :sim(:ready) | :network(:searching | :denied)) { break }
-    if stops_the_radio(play(edit session, now, event)) { return true }
+    if stops_the_radio(apply(edit session, now, event)) { return true }
   }
 
   session.signal == bars

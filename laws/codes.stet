@@ -260,7 +260,7 @@ pub fn no_timely_rejection_is_lost(
     invariant has_held and listens_for(session, owed)
 
     proof an_event_keeps_it_listening(session, owed, event, now)
-    order = play(edit session, now, event)
+    order = apply(edit session, now, event)
     spec has_held = records_rejection(session, owed, event)
       and (session.status is not :switched_off or answer_owed(owed, now, event, order) is none)
     spec owed = answer_owed(owed, now, event, order)
@@ -297,7 +297,7 @@ proof fn an_event_keeps_it_listening(
 ) {
   require listens_for(session, owed)
 
-  spec holds = if played(session, now, event) returns (next, order) {
+  spec holds = if applied(session, now, event) returns (next, order) {
     records_rejection(next, owed, event) and listens_for(next, answer_owed(owed, now, event, order))
   }
 

@@ -70,7 +70,7 @@ pub fn a_third_crash_gets_a_remedy(
 
     spec before = session
     proof an_event_keeps_count_of_crashes(session, crashes, event, now)
-    order = play(edit session, now, event)
+    order = apply(edit session, now, event)
     spec has_held = crashes.allows(before, now, event, session, order)
     spec crashes = crashes.after(before, now, event, order)
   }
@@ -103,7 +103,7 @@ proof fn an_event_keeps_count_of_crashes(
 ) {
   require counts(session, crashes)
 
-  spec holds = if played(session, now, event) returns (next, order) {
+  spec holds = if applied(session, now, event) returns (next, order) {
     crashes.allows(session, now, event, next, order)
       and counts(next, crashes.after(session, now, event, order))
   }

@@ -171,7 +171,7 @@ pub fn coverage_never_makes_a_call_idle(edit session: Session, history: History)
     if event is :call | :hang_up | :switch_off or is_turned_away(event) { break }
     if event is not :damage and is_modem_at_fault(session, now, event) { break }
     proof an_event_keeps_it_calling(session, event, now)
-    _ = play(edit session, now, event)
+    _ = apply(edit session, now, event)
   }
 
   not idle_timer.is_idle(session)
@@ -189,5 +189,5 @@ proof fn an_event_keeps_it_calling(session: Session, event: Event, now: Monotoni
   require is_still_calling(session), event is not :call | :hang_up | :switch_off
   require not is_turned_away(event), event is :damage or not is_modem_at_fault(session, now, event)
 
-  claim if played(session, now, event) returns (next, _) { is_still_calling(next) }
+  claim if applied(session, now, event) returns (next, _) { is_still_calling(next) }
 }

@@ -59,7 +59,7 @@ pub fn only_the_wanted_station_is_on_the_line(
     invariant has_held and knows_of(session, stations)
 
     proof an_event_keeps_track_of_stations(session, stations, event, now)
-    order = play(edit session, now, event)
+    order = apply(edit session, now, event)
     spec stations = stations.after(event, order, session.status is :online)
     spec has_held = is_private(session, order, stations)
   }
@@ -96,7 +96,7 @@ proof fn an_event_keeps_track_of_stations(
 ) {
   require knows_of(session, stations)
 
-  spec holds = if played(session, now, event) returns (next, order) {
+  spec holds = if applied(session, now, event) returns (next, order) {
     later = stations.after(event, order, next.status is :online)
     knows_of(next, later) and is_private(next, order, later)
   }
@@ -151,7 +151,7 @@ pub fn a_switched_off_modem_stays_off(
     invariant has_held and follows(session, switch)
 
     proof an_event_follows_the_switch(session, switch, event, now)
-    order = play(edit session, now, event)
+    order = apply(edit session, now, event)
     spec has_held =
       switch.allows(now, event, order) and shows(session, switch.after(now, event, order))
     spec switch = switch.after(now, event, order)
@@ -182,7 +182,7 @@ proof fn an_event_follows_the_switch(
 ) {
   require follows(session, switch)
 
-  spec holds = if played(session, now, event) returns (next, order) {
+  spec holds = if applied(session, now, event) returns (next, order) {
     switch.allows(now, event, order) and follows(next, switch.after(now, event, order))
   }
 

@@ -3,6 +3,7 @@
 //
 // Most parts in laws/ are about a whole Keeper. Most of the laws here are about one piece of it.
 
+part laws/shared/histories, laws/shared/terms, laws/shared/lemmas
 part laws/audio, laws/lost_place, laws/late_replies, laws/coverage, laws/codes, laws/persistence
 part laws/requests, laws/idle_limit, laws/crashes
 
@@ -19,48 +20,6 @@ import ./driver/session { Order, Pins, Request, Session }
 import ./driver/sim_lock { SimLock }
 import ./driver/wording
 import ./modem { Action, Keeper, Settings, order_in }
-
-// Each call that can change a keeper.
-pub type Call =
-  | step(List<u8>)
-  | report_line_error
-  | enter_code(Text)
-  | call(Text, u16)
-  | hang_up
-  | switch_off
-
-pub type Calls = [(MonotonicTime, Call)]
-
-fn make(edit keeper: Keeper, now: MonotonicTime, call: Call) -> Action {
-  match call {
-    :step(received) => return keeper.step(now, received, _ => {})
-    :report_line_error => keeper.report_line_error(now)
-    :enter_code(digits) => keeper.enter_code(digits) catch _ {}
-    :call(host, port) => keeper.call(now, host, port) catch _ {}
-    :hang_up => keeper.hang_up(now)
-    :switch_off => keeper.switch_off(now)
-  }
-
-  :nothing
-}
-
-fn request_in(call: Call, now: MonotonicTime) -> Request? {
-  match call {
-    :call(_, _) => :call
-    :hang_up => :hang_up
-    :switch_off => :switch_off(now)
-    else => none
-  }
-}
-
-// What a call finds on the line, by the data sheet.
-spec fn items_in(keeper: Keeper, now: MonotonicTime, call: Call) -> [Item] {
-  match call {
-    :step(received) => keeper.reading(now, received).items
-    :report_line_error => [:damage]
-    :enter_code(_) | :call(_, _) | :hang_up | :switch_off => []
-  }
-}
 
 // After a header, exactly the counted bytes are audio, whatever they are and however they're split.
 // `read_sizes` gives the size of each read, and a read may run on past the block.
@@ -106,42 +65,6 @@ pub fn a_lost_parser_is_not_fooled(edit parser: Parser, audio: [u8], read_sizes:
   true
 }
 
-// Everything that can happen to a session. The times needn't even be in order.
-pub type Event =
-  | advance
-  | reply(Tag, Reply)
-  | notice(Notice)
-  | audio
-  | damage
-  | enter_code(Code)
-  | call
-  | hang_up
-  | switch_off
-
-pub type History = [(MonotonicTime, Event)]
-
-fn apply(edit session: Session, now: MonotonicTime, event: Event) -> Order? {
-  match event {
-    :advance => return session.advance(now)
-    :reply(tag, reply) => session.receive_reply(tag, reply, now)
-    :notice(notice) => session.receive_notice(notice, now)
-    :audio => session.heard_audio(now)
-    :damage => session.line_damaged(now)
-    :enter_code(code) => session.enter_code(code) catch _ {}
-    :call => session.call(now)
-    :hang_up => session.hang_up(now)
-    :switch_off => session.switch_off(now)
-  }
-
-  none
-}
-
-// The session after an event, and the order that it gave.
-fn applied(take session: Session, now: MonotonicTime, event: Event) -> (Session, Order?) {
-  order = apply(edit session, now, event)
-  (session, order)
-}
-
 // Once a command's deadline has been reached, no reply with its tag changes anything, ever.
 pub fn a_late_reply_changes_nothing(
   edit session: Session,
@@ -169,33 +92,6 @@ pub fn a_late_reply_changes_nothing(
   spec before = session
   session.receive_reply(tag, reply, now)
   proof_only(identical(session, before))
-}
-
-// The replies that PROTOCOL.md allows a working modem, however bad their news is.
-table fits(command: Command, reply: Reply) -> Bool {
-  :sync or :radio_on or :radio_off or :detach or :close | :ok => true
-  :ask_sim     | :sim(_)                    => true
-  :unlock(_)   | :ok or :wrong_code         => true
-  :ask_network | :network(_)                => true
-  :ask_data    | :attached(_)               => true
-  :ask_session | :session_open(_)           => true
-  :attach      | :ok or :failed             => true
-  :open        | :ok or :failed or :refused => true
-  _            | _                          => false
-}
-
-// Whether an event shows something wrong with the modem or its line. Coverage can cause the rest.
-fn is_modem_at_fault(session: Session, now: MonotonicTime, event: Event) -> Bool {
-  if event is :damage | :notice(:booted) { return true }
-  if session.exchange.overtaken?.got_error == true { return true }
-  awaited = session.exchange.awaited else return false
-  match event {
-    :advance => awaited.deadline.time() is some(deadline)
-      and now >= deadline
-      and awaited.command is not :attach | :open
-    :reply(tag, reply) => tag == session.exchange.last_tag and not fits(awaited.command, reply)
-    else => false
-  }
 }
 
 // Unless a remedy is already under way, none is ordered until the modem itself has failed.
@@ -271,11 +167,6 @@ pub fn lone_line_errors_never_restart_the_modem(edit session: Session, history: 
   }
 
   true
-}
-
-// The command that's due to be sent, or else awaited.
-spec fn command_in_hand(session: Session) -> Command? {
-  if session.task is :send(command) { command } else { session.exchange.awaited?.command }
 }
 
 // One fault at most is left standing, and the only damage that can come on top of it is excusable.
@@ -802,13 +693,6 @@ pub fn the_right_code_is_never_recorded(
   }
 
   not lock.rejected_codes().has(right)
-}
-
-// Returns the event's reply, if it properly answers the awaited command.
-fn answer_in(session: Session, event: Event) -> Reply? {
-  :reply(tag, reply) = event else return none
-  awaited = try session.exchange.awaited
-  if tag == session.exchange.last_tag and fits(awaited.command, reply) { reply } else { none }
 }
 
 fn stops_the_radio(order: Order?) -> Bool {

@@ -78,10 +78,6 @@ pub fn a_third_crash_gets_a_remedy(
   proof_only(has_held)
 }
 
-spec fn is_remedy_due(session: Session) -> Bool {
-  session.task is :restart | :hold_reset | :cut_power
-}
-
 spec fn counts(session: Session, crashes: Crashes) -> Bool {
   session.is_consistent()
     and (if crashes.owed_from is some(from) {

@@ -120,42 +120,6 @@ spec fn keeps_count(keeper: Keeper, idleness: Idleness) -> Bool {
     and (if keeper.session.request is :hang_up { idleness.waited == 0s })
 }
 
-spec fn has_got_through(session: Session) -> Bool {
-  session.request is :call and session.has_been_online
-}
-
-spec fn knows_if_online(session: Session) -> Bool {
-  session.is_consistent() and if session.status is :online { session.has_been_online }
-}
-
-spec fn keeps_the_request(session: Session, next: Session) -> Bool {
-  next.request == session.request
-    and (if session.has_been_online { next.has_been_online })
-    and (if knows_if_online(session) { knows_if_online(next) })
-}
-
-proof fn news_keeps_the_request(session: Session, items: [Item], now: MonotonicTime) {
-  claim keeps_the_request(session, told(session, items, now))
-
-  if items.last() is some(last) {
-    earlier = items[..items.size - 1]
-    news_keeps_the_request(session, earlier, now)
-    one_item_keeps_the_request(told(session, earlier, now), last, now)
-  }
-}
-
-proof fn one_item_keeps_the_request(session: Session, item: Item, now: MonotonicTime) {
-  claim keeps_the_request(session, told_one(session, item, now))
-
-  if item is :message(:reply(_, reply)) {
-    prove keeps_the_request(session, told_one(session, item, now)) by { cases reply }
-  }
-}
-
-proof fn an_order_keeps_the_request(session: Session, now: MonotonicTime) {
-  claim if advanced(session, now) returns (next, _) { keeps_the_request(session, next) }
-}
-
 // A call that's searching, attaching or opening doesn't become idle, in any coverage and with any
 // damage on the line, until the modem fails or the SIM, the network or the station turns it away.
 pub fn coverage_never_makes_a_call_idle(edit session: Session, history: History) -> Bool {

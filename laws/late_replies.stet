@@ -2,10 +2,6 @@
 
 part of proved
 
-spec fn is_reply_to(item: Item, tag: Int) -> Bool {
-  item is :message(:reply(its_tag, _)) and its_tag == tag
-}
-
 spec fn without_replies_to(items: [Item], tag: Int) -> [Item] {
   items.filter(item => not is_reply_to(item, tag))
 }
@@ -54,28 +50,6 @@ pub fn a_keeper_ignores_late_replies(
   }
 
   proof_only(has_held)
-}
-
-proof fn news_starts_no_command(session: Session, items: [Item], now: MonotonicTime) {
-  spec after = told(session, items, now).exchange
-
-  claim after.last_tag == session.exchange.last_tag
-  claim after.awaited is none or after.awaited == session.exchange.awaited
-  claim after.overtaken is none or after.overtaken?.tag == session.exchange.overtaken?.tag
-
-  if items.last() is some(last) {
-    earlier = items[..items.size - 1]
-    news_starts_no_command(session, earlier, now)
-    one_item_starts_no_command(told(session, earlier, now), last, now)
-  }
-}
-
-proof fn one_item_starts_no_command(session: Session, item: Item, now: MonotonicTime) {
-  spec after = told_one(session, item, now).exchange
-
-  claim after.last_tag == session.exchange.last_tag
-  claim after.awaited is none or after.awaited == session.exchange.awaited
-  claim after.overtaken is none or after.overtaken?.tag == session.exchange.overtaken?.tag
 }
 
 proof fn late_replies_are_no_news(session: Session, items: [Item], now: MonotonicTime, tag: Tag) {

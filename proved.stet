@@ -21,213 +21,6 @@ import ./driver/sim_lock { SimLock }
 import ./driver/wording
 import ./modem { Action, Keeper, Settings, order_in }
 
-// After a header, exactly the counted bytes are audio, whatever they are and however they're split.
-// `read_sizes` gives the size of each read, and a read may run on past the block.
-pub fn a_block_is_all_audio(edit parser: Parser, stream: [u8], read_sizes: [Size]) -> Bool {
-  claim result
-
-  :block(block_size) = parser.place else return true
-  var played = 0
-  for read_size in read_sizes {
-    invariant parser.place is :block(left) and played + left == block_size
-
-    input = stream[played..].first_items(read_size)
-    if input.is_empty() { continue }
-    (size, event) = parser.next(input)
-    if event is not :audio or size != min(input.size, block_size - played) { return false }
-    played += size
-    if played == block_size { return parser.place is :block_end }
-  }
-
-  true
-}
-
-// A parser that has lost its place hears nothing in a block, and doesn't find its place there.
-pub fn a_lost_parser_is_not_fooled(edit parser: Parser, audio: [u8], read_sizes: [Size]) -> Bool {
-  claim result
-
-  if parser.place is not :lost(_) or audio.size > max_block_size { return true }
-
-  // This is the last byte of the block's header.
-  _ = parser.next("\n")
-
-  var skipped = 0
-  for read_size in read_sizes {
-    invariant parser.place is :lost(run) and run <= skipped
-
-    input = audio[skipped..].first_items(read_size)
-    if input.is_empty() { continue }
-    (size, event) = parser.next(input)
-    if event is not :nothing or parser.place is not :lost(_) { return false }
-    skipped += size
-  }
-
-  true
-}
-
-// Once a command's deadline has been reached, no reply with its tag changes anything, ever.
-pub fn a_late_reply_changes_nothing(
-  edit session: Session,
-  late: MonotonicTime,
-  history: History,
-  reply: Reply,
-  now: MonotonicTime,
-) -> ProofOnly<Bool> {
-  claim result
-
-  tag = session.exchange.last_tag
-  deadline = session.exchange.awaited?.deadline.time() else return proof_only(true)
-  if late < deadline { return proof_only(true) }
-
-  _ = session.advance(late)
-  for (time, event) in history {
-    invariant session.exchange.is_over(tag)
-
-    // No later command is given the same tag.
-    if apply(edit session, time, event) is some(:send(later, _)) and later == tag {
-      return proof_only(false)
-    }
-  }
-
-  spec before = session
-  session.receive_reply(tag, reply, now)
-  proof_only(identical(session, before))
-}
-
-// Unless a remedy is already under way, none is ordered until the modem itself has failed.
-pub fn coverage_never_restarts_the_modem(edit session: Session, history: History) -> Bool {
-  claim result
-
-  if not is_running(session) { return true }
-  for (now, event) in history {
-    invariant is_running(session)
-
-    if is_modem_at_fault(session, now, event) { return true }
-    asked_for = pins_asked_for(session)
-    if is_remedy(apply(edit session, now, event), asked_for) { return false }
-  }
-
-  true
-}
-
-// Switching off cuts the power, and the next request puts it back.
-fn pins_asked_for(session: Session) -> Pins? {
-  is_off = session.status is :switched_off
-  if is_off == (session.request is :switch_off(_)) { return none }
-  Pins { power: is_off, reset: false }
-}
-
-fn is_remedy(order: Order?, asked_for: Pins?) -> Bool {
-  order is some(:send(_, :restart)) or (order is some(:set_pins(pins)) and pins != asked_for)
-}
-
-// Whether the modem is running, or else has been switched off and is ready to start.
-fn is_running(session: Session) -> Bool {
-  if session.status is :switched_off {
-    return session.task is :let_run and session.exchange.awaited is none
-  }
-
-  session.task is not :cut_power | :hold_reset | :let_run | :restart | :send(:restart)
-}
-
-// How far the check has got that follows the last damage.
-type Recheck = under_way | found_stage_missing | clean
-
-// Nor does damage lead to a remedy, so long as a clean check follows it each time. That's one that
-// finds the session open, finds something to wait for, or acts on a stage that it found missing.
-pub fn lone_line_errors_never_restart_the_modem(edit session: Session, history: History) -> Bool {
-  claim result
-
-  if not is_running(session) or session.modem.faults > 0 { return true }
-  var recheck = Recheck.clean
-  for (now, event) in history {
-    invariant is_running(session) and is_short_of_a_remedy(session, recheck)
-
-    if event is :damage {
-      if recheck is not :clean { return true }
-      recheck = :under_way
-    } else if is_modem_at_fault(session, now, event) {
-      return true
-    }
-
-    proof {
-      if event is :advance { an_order_stays_short_of_a_remedy(session, recheck, now) }
-      if event is :reply(tag, reply) {
-        a_reply_stays_short_of_a_remedy(session, recheck, tag, reply, now)
-      }
-    }
-
-    answer = answer_in(session, event)
-    asked_for = pins_asked_for(session)
-    order = apply(edit session, now, event)
-    if is_remedy(order, asked_for) { return false }
-    if order is not none and recheck is :found_stage_missing { recheck = :clean }
-    if recheck is :under_way and answer is some(reply) { recheck = recheck_after(reply) }
-    prove is_running(session) and is_short_of_a_remedy(session, recheck)
-  }
-
-  true
-}
-
-// One fault at most is left standing, and the only damage that can come on top of it is excusable.
-spec fn is_short_of_a_remedy(session: Session, recheck: Recheck) -> Bool {
-  modem = session.modem
-  standing = modem.faults - Int(modem.backoff_if_excused is not none)
-  is_sending = session.task is :send(:attach | :open) and session.exchange.awaited is none
-  is_waiting =
-    session.task is :await_reply and session.exchange.awaited?.command is some(:attach | :open)
-  is_at_step = session.status is :attaching | :opening
-    and (is_sending or is_waiting)
-    and (session.status is :opening) == (command_in_hand(session) == :open)
-    and (if session.status is :opening { session.may_send(:open) })
-  is_closing = session.status is :hanging_up and session.link is :left and match session.task {
-    :check => session.exchange.awaited is none
-    :await_reply => session.exchange.awaited?.command is some(:sync | :close)
-    else => false
-  }
-
-  match recheck {
-    :under_way => standing <= 1
-    :found_stage_missing => modem.faults == 0 or (standing <= 1 and is_at_step and is_sending)
-    :clean => modem.faults <= Int(is_at_step or is_closing)
-  }
-}
-
-proof fn an_order_stays_short_of_a_remedy(session: Session, recheck: Recheck, now: MonotonicTime) {
-  require is_running(session), is_short_of_a_remedy(session, recheck)
-  require not is_modem_at_fault(session, now, :advance)
-
-  claim if advanced(session, now) returns (next, order) {
-    has_acted = order is not none and recheck is :found_stage_missing
-    not is_remedy(order, pins_asked_for(session))
-      and is_running(next)
-      and is_short_of_a_remedy(next, if has_acted { :clean } else { recheck })
-  }
-}
-
-proof fn a_reply_stays_short_of_a_remedy(
-  session: Session,
-  recheck: Recheck,
-  tag: Tag,
-  reply: Reply,
-  now: MonotonicTime,
-) {
-  require is_running(session), is_short_of_a_remedy(session, recheck)
-  require not is_modem_at_fault(session, now, :reply(tag, reply))
-
-  spec next = told_one(session, :message(:reply(tag, reply)), now)
-  spec is_news = recheck is :under_way and answer_in(session, :reply(tag, reply)) is not none
-
-  claim is_running(next)
-    and is_short_of_a_remedy(next, if is_news { recheck_after(reply) } else { recheck })
-}
-
-table recheck_after(answer: Reply) -> Recheck {
-  :session_open(true) or :sim(:absent) or :network(:searching | :denied) => :clean
-  :attached(false) or :session_open(false) => :found_stage_missing
-  _                                        => :under_way
-}
-
 // After the first power-up, the reset pin only ever follows a restart command, and a power cut only
 // ever follows the reset pin or a request to switch off. After that one, the remedies begin again.
 pub fn remedies_come_in_order(

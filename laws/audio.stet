@@ -1,4 +1,4 @@
-// Rule 1, of a Keeper: audio is never mistaken for a modem message.
+// Rule 1: audio is never mistaken for a modem message.
 
 part of proved
 
@@ -197,4 +197,28 @@ proof fn skip_padding(size: Int) {
     == Reading { position: framing.between_frames() }
 
   if size > 0 { skip_padding(size - 1) }
+}
+
+// After a header, exactly the counted bytes are audio, whatever they are and however they're split.
+// `read_sizes` gives the size of each read, and a read may run on past the block.
+//
+// The laws above go by driver/framing.stet, and would let a read's audio be played a byte at a
+// time. This one adds that it comes in a single run, and doesn't depend on that model.
+pub fn a_block_is_all_audio(edit parser: Parser, stream: [u8], read_sizes: [Size]) -> Bool {
+  claim result
+
+  :block(block_size) = parser.place else return true
+  var played = 0
+  for read_size in read_sizes {
+    invariant parser.place is :block(left) and played + left == block_size
+
+    input = stream[played..].first_items(read_size)
+    if input.is_empty() { continue }
+    (size, event) = parser.next(input)
+    if event is not :audio or size != min(input.size, block_size - played) { return false }
+    played += size
+    if played == block_size { return parser.place is :block_end }
+  }
+
+  true
 }

@@ -1,6 +1,26 @@
-// Rule 3, of a Keeper: poor coverage alone never restarts, resets or power cycles the modem.
+// Rule 3: poor coverage alone never restarts, resets or power cycles the modem.
 
 part of proved
+
+// Whether the modem is running, or else has been switched off and is ready to start.
+fn is_running(session: Session) -> Bool {
+  if session.status is :switched_off {
+    return session.task is :let_run and session.exchange.awaited is none
+  }
+
+  session.task is not :cut_power | :hold_reset | :let_run | :restart | :send(:restart)
+}
+
+// Switching off cuts the power, and the next request puts it back.
+fn pins_asked_for(session: Session) -> Pins? {
+  is_off = session.status is :switched_off
+  if is_off == (session.request is :switch_off(_)) { return none }
+  Pins { power: is_off, reset: false }
+}
+
+fn is_remedy(order: Order?, asked_for: Pins?) -> Bool {
+  order is some(:send(_, :restart)) or (order is some(:set_pins(pins)) and pins != asked_for)
+}
 
 // The last command that was written, until a reply with its tag has come. The step that returned it
 // may have taken any time, so it's only known to have been written by the next one.
@@ -194,4 +214,118 @@ proof fn a_request_is_harmless(
   spec next = asked(session, request, now)
 
   claim is_running(next) and is_awaiting(next, question) and owes_no_fault(next, true)
+}
+
+// Unless a remedy is already under way, none is ordered until the modem itself has failed.
+pub fn coverage_never_restarts_the_modem(edit session: Session, history: History) -> Bool {
+  claim result
+
+  if not is_running(session) { return true }
+  for (now, event) in history {
+    invariant is_running(session)
+
+    if is_modem_at_fault(session, now, event) { return true }
+    asked_for = pins_asked_for(session)
+    if is_remedy(apply(edit session, now, event), asked_for) { return false }
+  }
+
+  true
+}
+
+// How far the check has got that follows the last damage.
+type Recheck = under_way | found_stage_missing | clean
+
+table recheck_after(answer: Reply) -> Recheck {
+  :session_open(true) or :sim(:absent) or :network(:searching | :denied) => :clean
+  :attached(false) or :session_open(false) => :found_stage_missing
+  _                                        => :under_way
+}
+
+// Nor does damage lead to a remedy, so long as a clean check follows it each time. That's one that
+// finds the session open, finds something to wait for, or acts on a stage that it found missing.
+pub fn lone_line_errors_never_restart_the_modem(edit session: Session, history: History) -> Bool {
+  claim result
+
+  if not is_running(session) or session.modem.faults > 0 { return true }
+  var recheck = Recheck.clean
+  for (now, event) in history {
+    invariant is_running(session) and is_short_of_a_remedy(session, recheck)
+
+    if event is :damage {
+      if recheck is not :clean { return true }
+      recheck = :under_way
+    } else if is_modem_at_fault(session, now, event) {
+      return true
+    }
+
+    proof {
+      if event is :advance { an_order_stays_short_of_a_remedy(session, recheck, now) }
+      if event is :reply(tag, reply) {
+        a_reply_stays_short_of_a_remedy(session, recheck, tag, reply, now)
+      }
+    }
+
+    answer = answer_in(session, event)
+    asked_for = pins_asked_for(session)
+    order = apply(edit session, now, event)
+    if is_remedy(order, asked_for) { return false }
+    if order is not none and recheck is :found_stage_missing { recheck = :clean }
+    if recheck is :under_way and answer is some(reply) { recheck = recheck_after(reply) }
+    prove is_running(session) and is_short_of_a_remedy(session, recheck)
+  }
+
+  true
+}
+
+// One fault at most is left standing, and the only damage that can come on top of it is excusable.
+spec fn is_short_of_a_remedy(session: Session, recheck: Recheck) -> Bool {
+  modem = session.modem
+  standing = modem.faults - Int(modem.backoff_if_excused is not none)
+  is_sending = session.task is :send(:attach | :open) and session.exchange.awaited is none
+  is_waiting =
+    session.task is :await_reply and session.exchange.awaited?.command is some(:attach | :open)
+  is_at_step = session.status is :attaching | :opening
+    and (is_sending or is_waiting)
+    and (session.status is :opening) == (command_in_hand(session) == :open)
+    and (if session.status is :opening { session.may_send(:open) })
+  is_closing = session.status is :hanging_up and session.link is :left and match session.task {
+    :check => session.exchange.awaited is none
+    :await_reply => session.exchange.awaited?.command is some(:sync | :close)
+    else => false
+  }
+
+  match recheck {
+    :under_way => standing <= 1
+    :found_stage_missing => modem.faults == 0 or (standing <= 1 and is_at_step and is_sending)
+    :clean => modem.faults <= Int(is_at_step or is_closing)
+  }
+}
+
+proof fn an_order_stays_short_of_a_remedy(session: Session, recheck: Recheck, now: MonotonicTime) {
+  require is_running(session), is_short_of_a_remedy(session, recheck)
+  require not is_modem_at_fault(session, now, :advance)
+
+  claim if advanced(session, now) returns (next, order) {
+    has_acted = order is not none and recheck is :found_stage_missing
+    not is_remedy(order, pins_asked_for(session))
+      and is_running(next)
+      and is_short_of_a_remedy(next, if has_acted { :clean } else { recheck })
+  }
+}
+
+proof fn a_reply_stays_short_of_a_remedy(
+  session: Session,
+  recheck: Recheck,
+  tag: Tag,
+  reply: Reply,
+  now: MonotonicTime,
+) {
+  require is_running(session), is_short_of_a_remedy(session, recheck)
+  require not is_modem_at_fault(session, now, :reply(tag, reply))
+
+  spec next = told_one(session, :message(:reply(tag, reply)), now)
+  spec is_news = recheck is :under_way and answer_in(session, :reply(tag, reply)) is not none
+
+  claim is_running(next)
+    and is_short_of_a_remedy(next, if is_news { recheck_after(reply) } else { recheck })
 }

@@ -1,4 +1,4 @@
-// Rule 2, of a Keeper: a reply that arrives after its timeout never completes a later command.
+// Rule 2: a reply that arrives after its timeout never completes a later command.
 
 part of proved
 
@@ -81,4 +81,36 @@ proof fn a_request_revives_no_tag(
   require session.exchange.is_over(tag)
 
   claim asked(session, request, now).exchange.is_over(tag)
+}
+
+// Once a command's deadline has been reached, no reply with its tag changes anything, ever.
+//
+// The law above only compares what a whole step leaves. This one adds that the reply itself changes
+// nothing, and covers any order of events, even one that no step could bring.
+pub fn a_late_reply_changes_nothing(
+  edit session: Session,
+  late: MonotonicTime,
+  history: History,
+  reply: Reply,
+  now: MonotonicTime,
+) -> ProofOnly<Bool> {
+  claim result
+
+  tag = session.exchange.last_tag
+  deadline = session.exchange.awaited?.deadline.time() else return proof_only(true)
+  if late < deadline { return proof_only(true) }
+
+  _ = session.advance(late)
+  for (time, event) in history {
+    invariant session.exchange.is_over(tag)
+
+    // No later command is given the same tag.
+    if apply(edit session, time, event) is some(:send(later, _)) and later == tag {
+      return proof_only(false)
+    }
+  }
+
+  spec before = session
+  session.receive_reply(tag, reply, now)
+  proof_only(identical(session, before))
 }

@@ -1,4 +1,4 @@
-// Rule 1 again, for a Keeper that has lost its place on the line.
+// Rule 1 again, for a keeper that has lost its place on the line.
 
 part of proved
 
@@ -105,4 +105,31 @@ proof fn skip_bytes(bytes: [u8], first: Int) {
     and 0 <= run <= if bytes.last() == 0x16 { bytes.size - first } else { 0 }
 
   if bytes.size > 0 { skip_bytes(bytes[..bytes.size - 1], first) }
+}
+
+// A parser that has lost its place hears nothing in a block, and doesn't find its place there.
+//
+// The law above starts at a reported error, and judges what's heard by the end of a frame. This one
+// adds any lost parser, however much padding it has counted, and that it's still lost after each
+// read.
+pub fn a_lost_parser_is_not_fooled(edit parser: Parser, audio: [u8], read_sizes: [Size]) -> Bool {
+  claim result
+
+  if parser.place is not :lost(_) or audio.size > max_block_size { return true }
+
+  // This is the last byte of the block's header.
+  _ = parser.next("\n")
+
+  var skipped = 0
+  for read_size in read_sizes {
+    invariant parser.place is :lost(run) and run <= skipped
+
+    input = audio[skipped..].first_items(read_size)
+    if input.is_empty() { continue }
+    (size, event) = parser.next(input)
+    if event is not :nothing or parser.place is not :lost(_) { return false }
+    skipped += size
+  }
+
+  true
 }

@@ -1,4 +1,4 @@
-// Rule 4, of a Keeper and a SIM: a rejected unlock code is never retried.
+// Rules 4 and 9: a rejected unlock code is never retried, and a stray one does no harm.
 
 part of proved
 
@@ -308,4 +308,173 @@ proof fn an_event_keeps_it_listening(
   } else {
     prove holds by { cases event }
   }
+}
+
+// Whether an event is the SIM's timely answer that rules a code out. Accepting any other code rules
+// out the configured one.
+fn rules_out(session: Session, event: Event, code: Code, configured: Code?) -> Bool {
+  :reply(tag, reply) = event else return false
+  some(:unlock(sent)) = session.exchange.awaited?.command else return false
+  if tag != session.exchange.last_tag { return false }
+  if sent == code { reply is :wrong_code } else { reply is :ok and code == configured }
+}
+
+// Once a code is in the record, or the SIM has ruled it out, it's never sent again. That covers
+// each later run of the box that's given the record of the run before.
+pub fn a_rejected_code_is_never_sent(
+  code: Code?,
+  audio_timeout: Duration?,
+  first_record: [Code],
+  runs: [List<(MonotonicTime, Event)>],
+  watched: Code,
+) -> Bool {
+  claim result
+
+  var saved = record.encode(first_record), was_rejected = first_record.has(watched)
+  spec var listed = first_record
+  for history in runs {
+    invariant record.is_record_of(saved, listed)
+    invariant if was_rejected { listed.has(watched) }
+
+    var session = Session.new(code, audio_timeout, record.decode(saved) else return false)
+    for (now, event) in history {
+      invariant session.is_consistent()
+      invariant if was_rejected { session.lock.has_rejected(watched) }
+
+      was_rejected = was_rejected or rules_out(session, event, watched, code)
+      order = apply(edit session, now, event)
+      if was_rejected and order is some(:send(_, :unlock(sent))) and sent == watched {
+        return false
+      }
+    }
+
+    rejected = session.lock.rejected_codes()
+    saved = record.encode(rejected)
+    spec listed = rejected
+  }
+
+  true
+}
+
+// From when the SIM is found unlocked until it's found locked, each code is refused. At other times
+// one is only refused if it was rejected, or if another is being tried. A refusal changes nothing,
+// and the only code that's sent is the last one taken at those other times, or the configured one.
+pub fn a_stray_code_does_no_harm(
+  configured: Code?,
+  audio_timeout: Duration?,
+  take rejected: List<Code>,
+  history: History,
+) -> ProofOnly<Bool> {
+  claim result
+
+  var session = Session.new(configured, audio_timeout, rejected)
+  var wanted = configured, is_unlocked = false
+  spec var has_held = true
+  for (now, event) in history {
+    invariant has_held and session.is_consistent()
+    invariant session.lock.code is none or session.lock.code == wanted
+    invariant session.lock.is_unlocked == is_unlocked
+
+    if event is :enter_code(code) {
+      spec before = session
+      is_taken = takes_code(edit session, code)
+      spec has_held = (is_taken or identical(session, before))
+        and is_taken
+          != (is_unlocked or before.lock.has_rejected(code) or before.lock.standing is :in_doubt)
+
+      if is_taken and not is_unlocked { wanted = code }
+      continue
+    }
+
+    match (session.exchange.awaited?.command, answer_in(session, event)) {
+      (_, some(:sim(:ready))) | (some(:unlock(_)), some(:ok)) => is_unlocked = true
+      (_, some(:sim(:locked(_)))) => is_unlocked = false
+      else => {}
+    }
+
+    if apply(edit session, now, event) is some(:send(_, :unlock(sent))) and sent != wanted {
+      return proof_only(false)
+    }
+  }
+
+  proof_only(has_held)
+}
+
+fn takes_code(edit session: Session, code: Code) -> Bool {
+  session.enter_code(code) catch _ { return false }
+  true
+}
+
+// What becomes of one check that finds the SIM locked.
+pub data Attempt {
+  command_arrives: Bool,
+  reply_arrives: Bool,
+  box_restarts: Bool,
+  keeps_record: Bool,
+}
+
+// A wrong code costs the SIM one try at most, whatever is lost and however often the box restarts.
+pub fn a_wrong_code_costs_one_try(
+  take start: SimLock,
+  tries_at_start: Tries,
+  attempts: [Attempt],
+) -> Int {
+  claim result >= tries_at_start - 1
+
+  code = start.code
+  var lock = start, tries_left = tries_at_start
+  for attempt in attempts {
+    invariant tries_left == tries_at_start
+      or (tries_left == tries_at_start - 1 and tries_left < lock.tries_needed)
+
+    if lock.code_to_try(tries_left) is not none and attempt.command_arrives {
+      tries_left -= 1
+      if attempt.reply_arrives { lock.note_rejected() }
+    }
+
+    if attempt.box_restarts {
+      lock = SimLock.new(code, if attempt.keeps_record { lock.rejected_codes() } else { [] })
+    }
+  }
+
+  tries_left
+}
+
+// The SIM's own code never gets into the record, where it would lock the guest out for good. Before
+// each attempt, a person may enter a code.
+//
+// `a_keeper_spares_the_sim` says this of a whole keeper, but says nothing of a run in which
+// `Keeper.new` fails. This one has no such exception, and holds of the lock whatever drives it.
+pub fn the_right_code_is_never_recorded(
+  right: Code,
+  configured: Code?,
+  tries_at_start: Tries,
+  attempts: [(Code?, Attempt)],
+) -> Bool {
+  claim result
+
+  var lock = SimLock.new(configured), tries_left = tries_at_start
+  for (entered, attempt) in attempts {
+    invariant not lock.has_rejected(right)
+    invariant if lock.standing is :in_doubt and lock.code == right {
+      tries_left >= lock.tries_needed
+    }
+
+    if entered is some(code) {
+      lock.enter(code) catch _ {}
+    }
+
+    if lock.code_to_try(tries_left) is some(sent) and attempt.command_arrives {
+      tries_left = if sent == right { full_tries } else { tries_left - 1 }
+      if attempt.reply_arrives {
+        if sent == right { lock.note_unlocked() } else { lock.note_rejected() }
+      }
+    }
+
+    if attempt.box_restarts {
+      lock = SimLock.new(configured, if attempt.keeps_record { lock.rejected_codes() } else { [] })
+    }
+  }
+
+  not lock.rejected_codes().has(right)
 }

@@ -225,11 +225,28 @@ pub fn coverage_never_restarts_the_modem(edit session: Session, history: History
     invariant is_running(session)
 
     if is_modem_at_fault(session, now, event) { return true }
+    proof an_event_leaves_it_running(session, event, now)
     asked_for = pins_asked_for(session)
     if is_remedy(apply(edit session, now, event), asked_for) { return false }
   }
 
   true
+}
+
+proof fn an_event_leaves_it_running(session: Session, event: Event, now: MonotonicTime) {
+  require is_running(session), not is_modem_at_fault(session, now, event)
+
+  spec holds = if applied(session, now, event) returns (next, order) {
+    is_running(next) and not is_remedy(order, pins_asked_for(session))
+  }
+
+  claim holds
+
+  if event is :reply(_, reply) {
+    prove holds by { cases reply }
+  } else {
+    prove holds by { cases event }
+  }
 }
 
 // How far the check has got that follows the last damage.

@@ -78,7 +78,11 @@ pub fn only_an_idle_box_switches_itself_off(
     spec items = items_in(keeper, now, call)
     proof {
       news_keeps_the_request(keeper.session, items, now)
+      a_request_keeps_it_knowing(told(keeper.session, items, now), :switch_off(now), now)
       an_order_keeps_the_request(keeper.informed(now, items), now)
+      if request_in(call, now) is some(request) {
+        a_request_keeps_it_knowing(keeper.session, request, now)
+      }
     }
 
     _ = make(edit keeper, now, call)
@@ -103,7 +107,7 @@ pub fn only_an_idle_box_switches_itself_off(
       }
 
     spec idleness = idleness.after(now, call, before, keeper)
-    prove knows_if_online(keeper.session)
+    prove knows_if_online(keeper.session) by { cases call }
     prove if idleness.has_call_been_online { has_got_through(keeper.session) } by { cases call }
   }
 
@@ -118,6 +122,12 @@ spec fn keeps_count(keeper: Keeper, idleness: Idleness) -> Bool {
     and idleness.waited >= 0s
     and (if idleness.count_began is none { idleness.last_seen is none })
     and (if keeper.session.request is :hang_up { idleness.waited == 0s })
+}
+
+proof fn a_request_keeps_it_knowing(session: Session, request: Request, now: MonotonicTime) {
+  require knows_if_online(session)
+
+  claim knows_if_online(asked(session, request, now))
 }
 
 // A call that's searching, attaching or opening doesn't become idle, in any coverage and with any

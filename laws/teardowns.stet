@@ -30,6 +30,8 @@ pub fn a_working_stage_gets_a_try(code: Code?, audio_timeout: Duration?, history
     } else if not had_network or session.status is :online {
       is_owed_a_try = true
     }
+
+    prove is_ladder_sound(session, is_owed_a_try) by { cases event }
   }
 
   true

@@ -111,7 +111,12 @@ fn listen(edit keeper: Keeper, reads: Reads) -> ProofOnly<[Item]?> {
 }
 
 // The session is told of just the messages that the modem sent, and a call plays just its audio,
-// whatever that spells and however the reads split it.
+// whatever that spells and however the reads split it. A keeper that has left its station hears
+// just the same messages.
+//
+// This assumes that no request comes partway, that no frame pauses for 500 ms, and that the line
+// does no damage. It doesn't cover the audio that's sent, or a block that a restart of the modem
+// cuts short.
 pub fn audio_is_never_taken_for_a_message(
   edit keeper: Keeper,
   frames: ProofOnly<[Frame]>,

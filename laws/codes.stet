@@ -79,6 +79,10 @@ spec fn Card.is_misquoted_by(self, item: Item) -> Bool {
 
 // Runs a box against a SIM. Returns the SIM and the box's last record, or none if a keeper
 // couldn't be made or the modem misquoted the SIM.
+//
+// This holds whatever is lost, late, entered or requested, and however often the box or the modem
+// restarts. It assumes one SIM that nothing else uses, and that any reply to SIM? or UNLOCK is the
+// SIM's true answer, ERROR or SIM ABSENT.
 pub fn a_keeper_spares_the_sim(
   settings: Settings,
   right: Code,
@@ -244,7 +248,8 @@ spec fn answer_owed(owed: SentCode?, now: MonotonicTime, event: Event, order: Or
 }
 
 // Each rejection that comes in time on an undamaged line gets into the record, whatever is asked
-// for meanwhile. The status isn't "switched off" while one may still come.
+// for meanwhile. The status isn't "switched off" while one may still come. +BOOT or another reply
+// to that command ends the wait for it.
 pub fn no_timely_rejection_is_lost(
   configured: Code?,
   audio_timeout: Duration?,
@@ -320,7 +325,8 @@ fn rules_out(session: Session, event: Event, code: Code, configured: Code?) -> B
 }
 
 // Once a code is in the record, or the SIM has ruled it out, it's never sent again. That covers
-// each later run of the box that's given the record of the run before.
+// each later run of the box that's given the record of the run before. Only an answer that the
+// keeper is still waiting for counts as ruling a code out.
 pub fn a_rejected_code_is_never_sent(
   code: Code?,
   audio_timeout: Duration?,

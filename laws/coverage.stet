@@ -58,6 +58,11 @@ spec fn is_overdue(question: Question?, now: MonotonicTime) -> Bool {
 // No step writes RESTART, or touches the pins except to switch off and on as asked, until the modem
 // itself has failed. That's judged by the bytes in each direction, and not by what the keeper makes
 // of them. The idle limit counts as asking, and laws/idle_limit.stet says when it may.
+//
+// The modem has failed if the line is damaged, if it restarts by itself, or if it doesn't answer
+// one of its own commands properly within 2 seconds of the step after the one that returned it.
+// After a request, any ERROR counts as improper, even a late one. ATTACH and OPEN may take any
+// time.
 pub fn coverage_never_makes_a_keeper_restart_the_modem(
   edit keeper: Keeper,
   calls: Calls,

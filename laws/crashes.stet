@@ -1,4 +1,4 @@
-// Of the state machine: a modem that keeps restarting by itself gets a remedy.
+// Part of rule 6, of the state machine: a modem that keeps restarting by itself gets a remedy.
 
 part of proved
 

@@ -132,6 +132,7 @@ proof fn a_request_keeps_it_knowing(session: Session, request: Request, now: Mon
 
 // A call that's searching, attaching or opening doesn't become idle, in any coverage and with any
 // damage on the line, until the modem fails or the SIM, the network or the station turns it away.
+// Damage that makes the modem look silent counts as its failing.
 pub fn coverage_never_makes_a_call_idle(edit session: Session, history: History) -> Bool {
   proved require session.is_consistent() and session.request is :call
   proved require session.status is :down(:searching) | :attaching | :opening

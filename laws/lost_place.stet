@@ -4,6 +4,9 @@ part of proved
 
 // A line error strikes partway through `cut`, which loses its first bytes. The keeper then hears
 // nothing until the modem sends padding, whatever the audio spells, and all that follows it.
+//
+// This assumes that the error is reported just there and is the only one, that no request comes
+// partway, and that no frame pauses for 500 ms.
 pub fn a_lost_keeper_is_not_fooled(
   edit keeper: Keeper,
   now: MonotonicTime,

@@ -44,6 +44,10 @@ spec fn Stations.after(self, event: Event, order: Order?, is_online: Bool) -> St
 
 // Audio is only played, the status is only online and OPEN is only sent while a station is wanted
 // and nothing can be left of an earlier one. While the status is online, audio is played.
+//
+// Being rid of a station takes the modem's OK to a CLOSE that followed its last OPEN, or to a
+// command that followed a power cut. This covers one keeper's stations, and not audio that an
+// earlier keeper left on the line.
 pub fn only_the_wanted_station_is_on_the_line(
   code: Code?,
   audio_timeout: Duration?,
@@ -190,7 +194,8 @@ proof fn an_event_follows_the_switch(
 }
 
 // While the keeper is at work on a stage below the session, a call or a hang-up changes none of
-// that stage's counts or deadlines, nor the task or when it's due.
+// that stage's counts or deadlines, nor the task or when it's due. That's while the status names
+// such a stage, and the keeper hasn't got to LINK? or OPEN.
 pub fn a_request_leaves_the_lower_stages_alone(
   edit session: Session,
   is_call: Bool,

@@ -7,7 +7,8 @@ fn stops_the_radio(order: Order?) -> Bool {
 }
 
 // Any bars that are shown are the latest report. It came after the keeper last found the network
-// lost, turned the radio off or started the modem again.
+// lost, turned the radio off or started the modem again. A reply only shows a loss if the keeper
+// had a network, which it has once it's told NET UP or goes online.
 pub fn the_bars_are_never_stale(code: Code?, audio_timeout: Duration?, history: History) -> Bool {
   claim result
 

@@ -27,6 +27,7 @@ spec fn is_reply_to(item: Item, tag: Int) -> Bool {
 }
 
 // Whether an event shows something wrong with the modem or its line. Coverage can cause the rest.
+// A command or a reply that the line loses counts too, since the keeper can't tell it from silence.
 fn is_modem_at_fault(session: Session, now: MonotonicTime, event: Event) -> Bool {
   if event is :damage | :notice(:booted) { return true }
   if session.exchange.overtaken?.got_error == true { return true }

@@ -19,37 +19,30 @@ None.
 13. Calls and hang-ups, however frequent, never hurry, put off or call off a remedy for the modem, the search or attaching.
 
 ## Other rules
-- A new keeper switches the modem off for a second and then on, so that nothing is left over from an earlier run. After any start, its first command waits for 4 seconds, and for 3 from the next step.
-- The reset pin's 200 ms and the second without power count from the time that was passed to `step`, so a slow step shortens them. PROTOCOL.md gives no minimum for either.
-- `ATTACH` and `OPEN` time out 30 seconds after the step that returned them, and other commands 2 seconds after the next step. Only the second kind of timeout counts against the modem.
-- A reply that's passed to `step` after its deadline still counts if no earlier `step` saw the deadline pass, so a slow program doesn't get a healthy modem reset.
-- The modem's faults are silence, `ERROR`, a reply that doesn't fit its command, an unexpected `+BOOT` and damage on the line. The last two don't count while the keeper is waiting to retry.
-- Faults are in a row until a check has run to its end, as one that calls for `DETACH` or `RADIO OFF` has, or one whose `OPEN` a request has cancelled with no fault. Damage while the status is attaching, opening or hanging up is taken back, with its effect on later waits, once the next check sends `ATTACH` or `OPEN` with no other fault. It counts until then, so it can still be a third fault.
-- A try to attach or open keeps its 30 seconds when its command is sent again after a fault. Damage that interrupts it after those counts as its failure, and the next check follows without the network's wait.
-- A remedy has worked if the modem is healthy 5 minutes later. Until then, three more faults get the next remedy. After a power cycle, the remedies begin again.
-- A third unexpected `+BOOT` counts if it's at most 5 minutes after the first of the three. Its remedy follows the last one that hadn't yet worked at that first, so that slow crashes still reach the reset pin.
-- An open session is asked about every 5 seconds, and so is a missing SIM, code or network.
-- Failures to attach or open only count against the network and the attachment that they happened on. A session that has been open takes at least one more failure before either is taken down.
-- On the first network after any `RADIO OFF`, a step gets no teardown until 5 minutes 30 seconds after its first try, and is tried as often as usual meanwhile. That ends when the network is lost, or a session has worked or the box has stood by for 30 seconds. A request leaves it in force, and a new station's `OPEN` gets its own time.
-- A stall whose audio comes back still counts as a failed try, but the audio shows that the session was open, so a teardown takes another. The status stays stalled until the check has found the session open.
-- A search's 10 minutes begin again when the SIM is found missing or locked.
-- The wait between network retries starts afresh once a session has worked, or the box has stood by, for 30 seconds.
-- Those 30 seconds and the audio timeout count a session's time online. They stand still during a fade or a fault that the session outlives.
-- A frame that pauses for 500 ms counts as damage. Audio that arrives between damage and the next sync is dropped.
-- Audio is played as it arrives, before its block's ending has been checked, and whatever the status is, unless the keeper has left its station.
-- The configured code is only sent to a SIM that has all three tries left. One that has lost a try for any reason waits for a person, whose code may use its last try.
-- If the answer to a code is lost, the code counts as rejected if the SIM has since lost a try, and as accepted if the SIM is ready.
-- A signal report counts from when the keeper reads it, and one that comes during a search stands while that search goes on, even past a restart of the modem's own whose `+BOOT` is lost in noise. One that's read between `RADIO OFF` and its `OK` is dropped at the `OK`.
-- `+NET DOWN` always clears the signal, since the `+NET UP` before it may have been missed. After any sign of a network, so does a reply that it's searching, denied or off, or that the SIM is missing or locked.
-- A blocked SIM is only reported. The package doesn't unblock it.
-- A session counts as one that may be open from when `OPEN` is sent, or `LINK UP` is read, until `CLOSE` is confirmed or the modem is switched off. So one that was refused or has dropped still gets a `CLOSE` when it's left.
-- After a call or a hang-up, `CLOSE` waits for the answer to any command but `OPEN`, for an `ATTACH` that's due, and for any wait that the session didn't begin. A dropped data service's wait isn't the session's.
-- A hang-up forgets the session's failures as a call does, along with a `DETACH` or `RADIO OFF` that they had called for.
-- After a call, "hanging up" lasts until the next step or trouble, and "standing by" becomes opening at once.
-- Switching off first waits for the answer to a code that has been sent, until that times out. It then cuts the power at once if no session may be open, and otherwise when `CLOSE` is confirmed or a remedy falls due. It waits 4 seconds in all at most. That `CLOSE` only waits for one of the modem's own answers, or up to 3 seconds for a modem that's starting or has failed.
-- A call or a hang-up that comes before the power is cut calls the cut off. After the cut, the status stays "switched off" until the power is back, and no audio is played until the modem has answered `SYNC`.
-- Standing by asks nothing of a session, so it finds no fault in `LINK?` or `OPEN`, and clears none of their errors. Those count again at the next one. An `ERROR` to an `OPEN` that `CLOSE` has overtaken counts when `CLOSE` is confirmed, unless another fault came first.
-- A session's failures also lengthen the waits between tries to attach. A call takes out just the sessions' share, and leaves the wait that's under way, the count of tries and the data service's own share.
-- A step reads its bytes before it looks at the idle limit, so a box that they put online stays on. A hang-up or an accepted call also counts if it comes after the limit and before that step.
-- Calling the station that's already wanted is an accepted call, so it begins the idle count afresh. Entering a code doesn't.
-- The time between two steps goes into the idle count, or stays out of it, by the status that the second one finds. So the wait after a refusal counts, even if the coverage goes during it.
+### Starting the modem, and its faults
+- A new keeper switches the modem off for a second and then on. That second and the reset pin's 200 ms count from the time that was passed to `step`, so a slow step shortens them. After any start, the first command waits for 4 seconds, and for 3 from the next step.
+- `ATTACH` and `OPEN` time out 30 seconds after the step that returned them, and other commands 2 seconds after the next step. A reply still counts until a step has seen its deadline pass.
+- The modem's faults are silence to a command other than `ATTACH` or `OPEN`, `ERROR`, a reply that doesn't fit, an unexpected `+BOOT` and damage on the line. The last two don't count while the keeper is waiting to retry. A frame that pauses for 500 ms is damage.
+- Faults are in a row until a check has run to its end, called for a teardown, or had its `OPEN` canceled by a request. Damage while attaching, opening or hanging up counts only until the next check sends `ATTACH` or `OPEN` with no other fault. Errors from `LINK?` and `OPEN` outlast a standby, and one from an `OPEN` that `CLOSE` overtook counts when `CLOSE` is confirmed, unless another fault came first.
+- A remedy has worked if the modem is healthy 5 minutes later, and until then the next one follows it. A third crash's remedy follows the one that stood at the first of the three. The count of crashes begins afresh after any remedy, and the remedies do after a power cycle.
+
+### The network
+- An open session, a standby, and a missing SIM, code or network are each asked about every 5 seconds. A search's 10 minutes begin again when the SIM is found missing or locked.
+- A try to attach or open keeps its 30 seconds when its command is sent again after a fault. Damage after those counts as its failure, with no wait. Failures only count against the network and the attachment that they happened on, and a session that has been open takes one more before either is taken down.
+- On the first network after any `RADIO OFF`, a step gets no teardown until 5 minutes 30 seconds after its first try, and is tried as often as usual meanwhile. A new station's `OPEN` gets its own time.
+- The waits start afresh, and that extra time ends, once a session has worked or the box has stood by for 30 seconds. Those 30 seconds and the audio timeout stand still during a fade or a fault that the session outlives.
+- Audio that comes back after a stall brings a check at once, and the status stays stalled until that finds the session open. The session gets a fresh audio timeout, and the stall still counts as a failed try.
+
+### Audio, the signal and codes
+- Audio is played as it arrives, before its block's ending has been checked, and whatever the status is. It's dropped from damage or switching off until the next sync, and from a request until the old session is closed.
+- A signal report counts from when the keeper reads it, and stands through a search that's under way. `+NET DOWN` and the `OK` to `RADIO OFF` always clear it. After any sign of a network, so does a reply that it's searching, denied or off, or that the SIM is missing or locked.
+- If the answer to a code is lost, the code counts as rejected if the SIM has since lost a try, and as accepted if the SIM is ready. Once the SIM has accepted another code, the configured one counts as rejected. A blocked SIM is only reported.
+- An entered code replaces the configured one, even before the SIM's first answer. It's refused unless it's 4 to 8 digits, and also if it was rejected, another is being tried or the SIM is known to be unlocked, in that order.
+
+### Requests
+- A session may be open from when `OPEN` is sent, or `LINK UP` is read, until `CLOSE` is confirmed or the modem is switched off. One that's left gets `CLOSE` until then, even if it was refused, has dropped or is called straight back. That `CLOSE` waits for the answer to any command but `OPEN`, for an `ATTACH` that's due, and for any wait that the session didn't begin.
+- A call or a hang-up forgets the session's failures, their share of the waits, and any `DETACH` or `RADIO OFF` that they had called for. A station is the same one only if its spelling and port are.
+- A request turns "online" or "opening" into "hanging up", which after a call lasts until the next step or trouble. A call turns "standing by" into "opening" at once.
+- Switching off first waits for the answer to a code that has been sent. It then cuts the power at once if no session may be open, and otherwise when `CLOSE` is confirmed or a remedy falls due. That `CLOSE` only waits for one of the modem's own answers, or up to 3 seconds for a modem that's starting or has failed. All of this takes 4 seconds at most.
+- A call or a hang-up that comes before the cut calls it off. After it, the status stays "switched off" until the power is back, which takes at least a second. Codes are remembered, and faults, remedies and waits begin afresh.
+- The idle count's time between two steps goes by the status that the second one finds. A step reads its bytes before it looks at the limit, so a box that they put online stays on. A hang-up or an accepted call begins the count even before the first step, or between the limit and the next step. Nothing else begins it afresh.

@@ -130,7 +130,7 @@ pub fn Keeper.step(edit self, now: MonotonicTime, received: [u8], play: fn([u8])
       and @idle_timer.paused == (old self).paused_by(now)
   }
 
-  found = @session.status
+  found = @session.status  // The time since the last step was spent in this.
 
   // The input comes first, so that a program that calls late doesn't make the modem look silent.
   if not received.is_empty() {

@@ -24,7 +24,8 @@ import ./uptime { Uptime }
 const power_off_time = 1s
 const reset_time = 200ms
 
-// The data sheet allows the first, and a new start is given the second.
+// The data sheet allows a start the first. It's given that from the next step, and the second from
+// the step that ordered it.
 const longest_boot = 3s
 const boot_time = 4s
 
@@ -141,7 +142,7 @@ pub inline fn Session.advance(edit self, now: MonotonicTime) -> Order? {
     @exchange.begin_wait(now)
   }
 
-  @due.begin_wait(now)
+  if @task is :check { @due.begin_wait(now) }  // Only a check ever follows a start.
   if @has_stalled(now) { @lose_session(:stalled, now) }
   if @request is :switch_off(asked_at) { return @advance_switching_off(now - asked_at, now) }
   @do_task_if_due(now)
@@ -155,7 +156,7 @@ fn Session.timed_out(edit self, command: Command, now: MonotonicTime) {
   }
 }
 
-// An awaited reply is looked for here only to save its steps a call.
+// The second test only saves a call of `do_task` at each step that awaits a reply.
 inline fn Session.do_task_if_due(edit self, now: MonotonicTime) -> Order? {
   if now < @due.earliest or @task is :await_reply { none } else { @do_task(now) }
 }

@@ -104,6 +104,8 @@ pub fn a_late_reply_changes_nothing(
   for (time, event) in history {
     invariant session.exchange.is_over(tag)
 
+    proof an_event_revives_no_tag(session, event, time, tag)
+
     // No later command is given the same tag.
     if apply(edit session, time, event) is some(:send(later, _)) and later == tag {
       return proof_only(false)
@@ -113,4 +115,22 @@ pub fn a_late_reply_changes_nothing(
   spec before = session
   session.receive_reply(tag, reply, now)
   proof_only(identical(session, before))
+}
+
+proof fn an_event_revives_no_tag(session: Session, event: Event, now: MonotonicTime, tag: Tag) {
+  require session.exchange.is_over(tag)
+
+  spec holds = if applied(session, now, event) returns (next, order) {
+    next.exchange.is_over(tag) and not (order is some(:send(later, _)) and later == tag)
+  }
+
+  claim holds
+
+  if event is :reply(its_tag, reply) {
+    one_item_starts_no_command(session, :message(:reply(its_tag, reply)), now)
+  } else if event is :advance {
+    an_order_reuses_no_tag(session, now, tag)
+  } else {
+    prove holds by { cases event }
+  }
 }

@@ -227,6 +227,7 @@ pub fn coverage_never_restarts_the_modem(edit session: Session, history: History
 
   if not is_running(session) { return true }
   for (now, event) in history {
+    // No remedy is ever due, so none can be ordered.
     invariant is_running(session)
 
     if is_modem_at_fault(session, now, event) { return true }

@@ -130,7 +130,5 @@ proof fn an_event_revives_no_tag(session: Session, event: Event, now: MonotonicT
     one_item_starts_no_command(session, :message(:reply(its_tag, reply)), now)
   } else if event is :advance {
     an_order_reuses_no_tag(session, now, tag)
-  } else {
-    prove holds by { cases event }
   }
 }

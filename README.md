@@ -55,7 +55,7 @@ A new keeper calls the station in its settings. You can make a request at any ti
 - `call(now, host, port)` moves to another station. A bad host or port fails with a `BadSetting`, and changes nothing. Calling the station that's already wanted leaves its session alone.
 - `switch_off(now)` cuts the power within 5 seconds, whatever the modem does. A later call or hang-up starts it again.
 
-With `idle_limit: 10m` in its settings, a box that has been idle for 10 minutes switches itself off. The count begins at the first step, and afresh at each hang-up or accepted call.
+With `idle_limit: 10m` in its settings, a box that has been idle for 10 minutes switches itself off. The count begins at the first step, and afresh at each hang-up or accepted call. There's no limit unless you give one, which has to be more than zero.
 
 | The box | What it does at the limit |
 |-|-|
@@ -67,7 +67,7 @@ With `idle_limit: 10m` in its settings, a box that has been idle for 10 minutes 
 ## Unlock codes
 Three wrong codes block a SIM, so the `unlock_code` in the settings is only sent to a SIM that has all three tries left. When the status is `:down(:code_needed)` or `:down(:code_rejected)`, ask a person for the code and pass it to `enter_code(digits)`. That may use the SIM's last try, so show them `tries_left()`. The status can take 5 seconds to change. An entered code that worked isn't kept when the box restarts.
 
-A keeper doesn't send a rejected code again, but the package stores nothing. So save `record()` whenever `rejected_count()` changes, and give those bytes to the next keeper. To let your program use a file for that, add this line to the `limits` block in its package.stet.
+A keeper doesn't send a rejected code again, but the package stores nothing. So save `record()` whenever `rejected_count()` changes, and give those bytes to the next keeper, which keeps them all in its own record. To let your program use a file for that, add this line to the `limits` block in its package.stet.
 
 ```text
   may edit rejected-codes
@@ -156,7 +156,7 @@ NOTES.md has the finer rules.
 
 ### Codes
 - **A record belongs to one SIM,** and could refuse a code that's right for another. When the SIM or its code is changed, discard the record and make a new keeper.
-- **A code whose rejection was never read or saved may be sent again.** A person can enter it, and the configured one is sent whenever a new keeper finds all three tries left. Save the record at each change. Even without it, restarts alone never cost a SIM more than one try.
+- **A code whose rejection was never read or saved may be sent again.** A person can enter it, and the configured one is sent whenever a new keeper finds all three tries left, as it does once the right code has been entered. Save the record at each change. Even without it, restarts alone never cost a SIM more than one try.
 - **A code that's entered just before the idle limit may wait for the next call.** To have it tried now, repeat the call or the hang-up when it's entered.
 
 ## What's proved
